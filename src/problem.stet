@@ -1,0 +1,25 @@
+// Why input is refused.
+
+// A case that holds a number gives the position of the item at fault, counted from 0.
+pub type Problem =
+  | no_gears
+  | too_few_teeth(Size)
+  | bad_shaft_number(Size)
+  | bad_mesh(Size)
+  | conflicting_mesh(Size)
+  | ratio_too_large(Size)
+  | shaft_not_driven(Size)
+
+pub Problem is Shown {
+  fn text(self) -> Text {
+    match self {
+      :no_gears => "there are no gears"
+      :too_few_teeth(gear) => "gear {gear} has fewer than 6 teeth"
+      :bad_shaft_number(gear) => "gear {gear} has a bad shaft: number them from 0, with no gaps"
+      :bad_mesh(mesh) => "mesh {mesh} doesn't join two gears on different shafts"
+      :conflicting_mesh(mesh) => "mesh {mesh} would make a shaft turn at two speeds"
+      :ratio_too_large(mesh) => "the exact ratio through mesh {mesh} doesn't fit in 64 bits"
+      :shaft_not_driven(shaft) => "no meshes join shaft {shaft} to the tachometer's shaft"
+    }
+  }
+}

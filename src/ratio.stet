@@ -1,0 +1,23 @@
+// A shaft's speed as an exact fraction of the tachometer shaft's.
+
+pub type Positive = Int where it >= 1
+
+// The shaft makes exactly `turns` turns while the tachometer's shaft makes `tach_turns`.
+pub data Ratio { turns: Positive, tach_turns: Positive }
+
+// Returns, in lowest terms, the ratio of a shaft whose gear of `driven` teeth meshes with a gear of
+// `driver` teeth on this one. Returns none, and never rounds, if a term would overflow.
+pub fn Ratio.through(self, driver: Positive, driven: Positive) -> Ratio? {
+  claim (result is none) == (max(@turns * driver, @tach_turns * driven) > Int.max_value())
+  claim if result is some(other) { keeps_step(self, driver, other, driven) }
+
+  turns = try @turns.checked_mul(driver)
+  tach_turns = try @tach_turns.checked_mul(driven)
+  common = turns.gcd(tach_turns)
+  Ratio { turns: turns / common, tach_turns: tach_turns / common }
+}
+
+// Whether two gears pass exactly as many teeth as each other in any time.
+pub spec fn keeps_step(a: Ratio, a_teeth: Int, b: Ratio, b_teeth: Int) -> Bool {
+  a.turns * a_teeth * b.tach_turns == b.turns * b_teeth * a.tach_turns
+}
