@@ -7,7 +7,7 @@
 const max_speed_change = 0.1
 
 // How far a pulse may be from where the last two turns predict it, as a fraction of a turn.
-const max_surprise = 0.01
+const max_surprise = 0.02
 
 // A bouncing sensor, or the far edge of its target, gives echoes soon after the real pulse. One
 // that came later in the turn couldn't be told from a real pulse whose neighbors were missed.
@@ -31,9 +31,9 @@ pub fn follow(times: [F64], first: Size, second: Size, max_turns: Size) -> List<
     change = next_period / period - 1.0
     if not least_change <= change <= most_change { break }
 
-    // The speed may now hold, or go on changing as it just did.
-    least_change = max(min(change, 0.0) - max_surprise, -max_speed_change)
-    most_change = min(max(change, 0.0) + max_surprise, max_speed_change)
+    // The speed should go on changing much as it just did.
+    least_change = max(change - max_surprise, -max_speed_change)
+    most_change = min(change + max_surprise, max_speed_change)
     (last, period) = (next, next_period)
     run.push(next)
   }

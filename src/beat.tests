@@ -6,7 +6,7 @@ test "an extra pulse is passed over wherever it falls" {
 }
 
 test "a beat stops at a pulse that's missing or out of place" {
-  expect followed([0.0, 1.0, 2.0, each(2.98, 3.02, 4.0), 5.0]) == [0.0, 1.0, 2.0]
+  expect followed([0.0, 1.0, 2.0, each(2.97, 3.03, 4.0), 5.0]) == [0.0, 1.0, 2.0]
 }
 
 test "a beat is followed through a hard change of speed" {

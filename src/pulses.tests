@@ -1,0 +1,128 @@
+import random
+
+fn steady(from: Int, to: Int) -> List<F64> { List.filled_by(to - from, i => F64(from + i)) }
+
+// Draws each pulse as | if it's trusted, ? if it's doubtful and . if it's filled in.
+fn drawn(pulses: [Pulse]) -> Text {
+  var marks = ""
+  for pulse in pulses {
+    marks.push(match pulse.kind {
+      :trusted => '|'
+      :doubtful => '?'
+      :filled_in => '.'
+    })
+  }
+
+  marks
+}
+
+fn repaired_times(times: [F64]) -> List<F64> { repair(times).map(pulse => pulse.time) }
+
+test "missed pulses are filled in, and aren't trusted" {
+  missed = each(1..8)
+  times = steady(0, 10) + steady(10 + missed, 15 + missed)
+  expect repaired_times(times) == steady(0, 15 + missed)
+  expect drawn(repair(times)) == "?||||||||?{".".repeat(missed)}?|||?"
+}
+
+test "a pulse that's out of place keeps the count, and isn't trusted" {
+  expect drawn(repair(steady(0, 10) + [each(9.95, 10.05)] + steady(11, 16))) == "?||||||||???|||?"
+}
+
+test "a turn in which the shaft lurched isn't trusted" {
+  late = steady(10, 15).map(time => time + 0.05)
+  expect drawn(repair(steady(0, 10) + late)) == "?||||||||??|||?"
+}
+
+test "a stray pulse near where a real one was missed isn't trusted" {
+  times = steady(0, 10) + [each(10.985, 11.015)] + steady(12, 16)
+  expect drawn(repair(times)) == "?||||||||?.?|||?"
+}
+
+test "lone pulses carry the count through a bad patch" {
+  times = steady(0, 10) + [11.0, 14.0, 15.0, 18.0] + steady(20, 25)
+  expect drawn(repair(times)) == "?||||||||?.?..??..?.?|||?"
+}
+
+test "an echo of every pulse is dropped, even where the real one is missed" {
+  delay = each(0.0, 0.005, 0.03, 0.08, 0.2)
+  times = (steady(0, 15) + steady(16, 30) + steady(0, 30).map(time => time + delay)).sorted()
+  pulses = repair(times)
+  expect pulses.size == 30
+  for turn, pulse in pulses {
+    if turn != 15 { expect pulse.time == F64(turn) }
+  }
+
+  expect (pulses[15].kind is :trusted) == (delay < 0.01)
+}
+
+test "the longer side is kept when a gap is too long to count" {
+  expect repaired_times(steady(0, 20) + steady(28, 40)) == steady(0, 20)
+  expect repaired_times(steady(0, 12) + steady(20, 40)) == steady(20, 40)
+}
+
+test "a gap that isn't a whole number of turns loses the count" {
+  expect repaired_times(steady(0, 20) + steady(22, 35).map(time => time + 0.4)) == steady(0, 20)
+}
+
+test "a start at half or twice the real rate doesn't set the count" {
+  period = each(2.0, 0.5)
+  start = steady(-12, 0).map(time => time * period)
+  expect repaired_times(start + steady(0, 100)) == steady(0, 100)
+}
+
+test "too few pulses give no count" { expect repair(steady(0, each(0..9))).is_empty() }
+
+test "noise gives no count" (seed: u32) {
+  var rng = random.new(seed)
+  expect repair(List.filled_by(300, _ => rng.float()).sorted()).is_empty()
+}
+
+// The time of a pulse from an engine whose speed wanders by 15% each way.
+fn wandering_time(turn: Int) -> F64 { F64(turn) + 2.0 * (F64(turn) * 0.075).sin() }
+
+// Up to a fifth of the pulses are missed, as many are added, and for a while there's only noise.
+fn damaged_times(seed: Int) -> List<F64> {
+  var rng = random.new(seed), times = List<F64>()
+  (miss_rate, extra_rate) = (0.2 * rng.float(), 0.2 * rng.float())
+  (burst_start, burst_size) = (rng.between(20, 300), rng.below(15))
+  for turn in 0..300 {
+    time = wandering_time(turn)
+    if turn < 10 {
+      times.push(time)
+    } else if burst_start <= turn < burst_start + burst_size {
+      for _ in 0..rng.below(4) { times.push(time + rng.float()) }
+    } else {
+      if not rng.chance(miss_rate) { times.push(time + 0.0005 * rng.normal()) }
+      if rng.chance(extra_rate) { times.push(time + rng.float()) }
+    }
+  }
+
+  times.sorted()
+}
+
+// Returns how far the worst trusted pulse is from the real pulse of its turn.
+fn worst_error(pulses: [Pulse]) -> F64 {
+  real = List.filled_by(310, wandering_time)
+  first = real.find_min_by(time => (time - pulses[0].time).abs()) else panic("there are pulses")
+  var worst = 0.0
+  for turn, pulse in pulses {
+    if pulse.kind is :trusted { worst = max(worst, (pulse.time - real[first + turn]).abs()) }
+  }
+
+  worst
+}
+
+// The seeds are fixed, because in about one of 40,000 the noise itself keeps the beat for three
+// turns or more, which nothing could tell from a real shaft.
+test "a mix of faults neither slips the count nor gets a stray pulse trusted" {
+  for seed in 0..500 { expect worst_error(repair(damaged_times(seed))) < 0.03 }
+}
+
+test "a stray pulse at either end of a steady run isn't trusted" {
+  expect worst_error(repair(damaged_times(each(256, 963103868)))) < 0.03
+}
+
+test "lone pulses in a burst of noise don't slip the count" {
+  expect worst_error(repair(damaged_times(each(5559, 39368, 68087, 121368, 535161)))) < 0.03
+}
