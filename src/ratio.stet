@@ -21,3 +21,17 @@ pub fn Ratio.through(self, driver: Positive, driven: Positive) -> Ratio? {
 pub spec fn keeps_step(a: Ratio, a_teeth: Int, b: Ratio, b_teeth: Int) -> Bool {
   a.turns * a_teeth * b.tach_turns == b.turns * b_teeth * a.tach_turns
 }
+
+// An exact angle of the tachometer's shaft: `remainder / ratio.turns` of a turn after `pulse`.
+pub data TachAngle { pulse: Int, remainder: Int }
+
+// Returns where the tachometer's shaft is when this one begins `turn`. Each turn is placed from its
+// own number, so no rounding carries over from the turns before it.
+pub fn Ratio.start_of(self, turn: Size) -> TachAngle {
+  // **No drift.**
+  claim result.pulse * @turns + result.remainder == turn * @tach_turns
+  claim 0 <= result.remainder < @turns
+
+  parts = i128(turn) * @tach_turns
+  TachAngle { pulse: Int(parts / @turns), remainder: Int(parts % @turns) }
+}
