@@ -9,6 +9,9 @@ pub type Problem =
   | conflicting_mesh(Size)
   | ratio_too_large(Size)
   | shaft_not_driven(Size)
+  | bad_sample_rate
+  | bad_sample(Size)
+  | bad_pulse_time(Size)
 
 pub Problem is Shown {
   fn text(self) -> Text {
@@ -20,6 +23,9 @@ pub Problem is Shown {
       :conflicting_mesh(mesh) => "mesh {mesh} would make a shaft turn at two speeds"
       :ratio_too_large(mesh) => "the exact ratio through mesh {mesh} doesn't fit in 64 bits"
       :shaft_not_driven(shaft) => "no meshes join shaft {shaft} to the tachometer's shaft"
+      :bad_sample_rate => "the sample rate isn't a positive, finite number"
+      :bad_sample(at) => "sample {at} isn't finite"
+      :bad_pulse_time(at) => "pulse {at} has a time that isn't finite, or goes backward"
     }
   }
 }

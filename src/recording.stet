@@ -1,0 +1,28 @@
+// What the sensors measured.
+
+import ./problem { Problem }
+
+pub data Recording {
+  // Vibration at equal steps of time, in any unit.
+  samples: [F32],
+
+  // Samples per second.
+  sample_rate: F64,
+
+  // When shaft 0 passed the tachometer, in order, in seconds from the first sample.
+  pulse_times: [F64],
+}
+
+pub fn Recording.validate(self) fails Problem {
+  if not (@sample_rate.is_finite() and @sample_rate > 0.0) { fail :bad_sample_rate }
+  if @samples.find_where(sample => not sample.is_finite()) is some(at) { fail :bad_sample(at) }
+
+  for at, time in @pulse_times {
+    if not time.is_finite() or (at > 0 and time < @pulse_times[at - 1]) { fail :bad_pulse_time(at) }
+  }
+}
+
+// Returns the pulses that came while vibration was being recorded.
+pub fn Recording.covered_pulse_times(self) -> List<F64> {
+  @pulse_times.filter(time => 0.0 <= time * @sample_rate <= F64(@samples.size - 1))
+}
