@@ -5,7 +5,7 @@
 // explains it and it stands out as a tone. Removing every multiple would cut into the burst too,
 // and leave a ghost of it on each of the other teeth.
 
-import sorted
+import ./statistics { quantile }
 import ./fourier
 
 // Imbalance, misalignment and the engine's firing give tones up to this order.
@@ -70,8 +70,7 @@ fn is_meshing(order: Int, teeth: [Int], other_meshes: [F64], sidebands: Int) -> 
 
 fn is_tone(amplitudes: [F64], order: Int, reach: Int) -> Bool {
   around = amplitudes[max(order - reach, 1)..min(order + reach + 1, amplitudes.size)]
-  level = sorted.quantiles(around, [level_quantile]) else panic("amplitudes are finite")
-  amplitudes[order] > tone_factor * level[0]
+  amplitudes[order] > tone_factor * quantile(around, level_quantile)
 }
 
 // Returns the largest tone among a gear's main harmonics.

@@ -1,0 +1,26 @@
+test "a shaft's teeth are ranked by their highest peak, and ties keep their order" {
+  gears = [Gear { shaft: 1, teeth: 2 }, Gear { shaft: 0, teeth: 6 }, Gear { shaft: 1, teeth: 3 }]
+  ranked = rank([1.0, 6.0, 2.0, 5.9, 9.0, 0.0], 1, gears, 6.0)
+  expect ranked.map(tooth => (tooth.gear, tooth.number, tooth.score, tooth.is_suspicious)) == [
+    (0, 1, 9.0, true),
+    (2, 2, 9.0, true),
+    (0, 0, 6.0, true),
+    (2, 0, 6.0, true),
+    (2, 1, 5.9, false),
+  ]
+}
+
+// Scores a peak in a background whose standard deviation is 1.
+fn peak_score(peak: F64, standard_error: F64) -> F64 {
+  residual = [peak, 0.6745, -0.6745, 0.6745]
+  average = Average { mean: residual, standard_error: [standard_error, 1.0, 1.0, 1.0] }
+  score_angles(residual, average)[0]
+}
+
+test "a peak of either sign is measured against the background" {
+  expect peak_score(each(-20.0, 20.0), 1.0) == 20.0
+}
+
+test "a peak that came from one turn scores low" { expect peak_score(100.0, 100.0) == 2.0 }
+
+expect score_angles([0.0], Average { mean: [3.0], standard_error: [0.0] }) == [0.0]
