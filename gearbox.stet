@@ -1,1 +1,135 @@
 // Finds damaged gear teeth in vibration that was recorded while the engine's speed wandered.
+
+import ./src/averaging
+import ./src/meshing
+import ./src/problem { Problem }
+import ./src/pulses { Pulse }
+import ./src/ratio { Ratio }
+import ./src/recording { Recording }
+import ./src/statistics { quantile }
+import ./src/teeth { Tooth }
+import ./src/train { Gear, Mesh }
+import ./src/turns { usable_turns }
+
+const min_points_per_tooth = 8
+
+pub data Options {
+  // A shaft with fewer usable turns is untested. It takes at least 2 to see what repeats.
+  min_turns: Int = 20,
+
+  // A tooth that scores this much is suspicious. Normal noise hardly ever reaches 6.
+  suspicious_score: F64 = 6.0,
+}
+
+// `sampled_too_slowly` means that a gear meshes faster than half the sample rate.
+// `meshing_not_heard` suggests a dead sensor, the wrong gear selected, or a wrong tooth count.
+pub type Untested = too_few_turns | sampled_too_slowly | meshing_not_heard
+
+// `untested` comes first, so that a zeroed struct in C doesn't read as healthy.
+pub type Verdict = untested(Untested) | suspect | healthy
+
+// If a shaft has too few turns or is sampled too slowly, it has no traces and no teeth.
+pub data Shaft {
+  verdict: Verdict,
+  ratio: Ratio,
+
+  // The numbers of its complete turns with trustworthy pulses.
+  turns: List<Size> = [],
+
+  // The average of those turns, at equal angles from 0, in the samples' unit.
+  average: List<F64> = [],
+
+  // The same trace, without the vibration of normal meshing.
+  residual: List<F64> = [],
+
+  // Every tooth of every gear on the shaft, highest score first.
+  teeth: List<Tooth> = [],
+}
+
+pub data Report {
+  // One for each turn of shaft 0. The first is where every shaft has angle 0 and begins turn 0.
+  pulses: List<Pulse>,
+
+  // By shaft number.
+  shafts: List<Shaft>,
+}
+
+export fn default_options() -> Options { Options {} }
+
+// Examines every shaft. Give it only the gears that were in mesh throughout the recording.
+export fn analyze(recording: Recording, gears: [Gear], meshes: [Mesh], options: Options) -> Report
+    fails Problem {
+  if options.min_turns < 2 { fail :bad_min_turns }
+  if not 0.0 < options.suspicious_score < F64.infinity() { fail :bad_suspicious_score }
+  ratios = train.shaft_ratios(gears, meshes)
+  recording.validate()
+
+  repaired = pulses.repair(recording.covered_pulse_times())
+  field_test = FieldTest { recording, repaired, gears, ratios, options }
+  shafts = List.filled_by(ratios.size, shaft => field_test.examine(shaft))
+  Report { pulses: repaired, shafts }
+}
+
+// The input, once it's checked, with what all the shafts share.
+data FieldTest {
+  recording: Recording,
+  repaired: [Pulse],
+  gears: [Gear],
+  ratios: [Ratio],
+  options: Options,
+}
+
+fn FieldTest.examine(self, shaft: Size) -> Shaft {
+  ratio = @ratios[shaft]
+  tooth_counts = @gears.filter(gear => gear.shaft == shaft).map(gear => gear.teeth)
+  most_teeth = tooth_counts.max() else panic("every shaft has a gear")
+
+  // This comes first, as it also keeps the numbers of turns and teeth below the number of samples.
+  if @is_sampled_too_slowly(ratio, most_teeth) {
+    return Shaft { verdict: :untested(:sampled_too_slowly), ratio }
+  }
+
+  turns = usable_turns(ratio, @repaired)
+  if turns.size < @options.min_turns {
+    return Shaft { verdict: :untested(:too_few_turns), ratio, turns }
+  }
+
+  min_points = most_teeth * min_points_per_tooth
+  average = averaging.average_turns(@recording, @repaired, ratio, turns, min_points)
+  separation = meshing.separate(average.mean, tooth_counts, @other_meshes(shaft))
+  scores = teeth.score_angles(separation.residual, average)
+  ranked = teeth.rank(scores, shaft, @gears, @options.suspicious_score)
+
+  // A tone that doesn't follow this shaft still leaks into its average, but by less than this.
+  is_heard = separation.weakest_mesh > quantile(average.standard_error, 0.5)
+  verdict = judge(ranked.any(tooth => tooth.is_suspicious), is_heard)
+  Shaft {
+    verdict,
+    ratio,
+    turns,
+    average: average.mean,
+    residual: separation.residual,
+    teeth: ranked,
+  }
+}
+
+// If a gear's meshing didn't survive the averaging, its damage wouldn't have either.
+table judge(has_suspicious_tooth: Bool, is_meshing_heard: Bool) -> Verdict {
+  true  | _     => :suspect
+  false | true  => :healthy
+  false | false => :untested(:meshing_not_heard)
+}
+
+fn FieldTest.is_sampled_too_slowly(self, ratio: Ratio, tooth_count: Int) -> Bool {
+  if @repaired.size < 2 { return false }
+
+  seconds = @repaired[@repaired.size - 1].time - @repaired[0].time
+  teeth_passed = F64(@repaired.size - 1) * ratio.to_float() * F64(tooth_count)
+  seconds * @recording.sample_rate <= 2.0 * teeth_passed
+}
+
+// Returns how many teeth of each gear on another shaft pass in one turn of this one.
+fn FieldTest.other_meshes(self, shaft: Size) -> List<F64> {
+  others = @gears.filter(gear => gear.shaft != shaft)
+  others.map(gear => F64(gear.teeth) * @ratios[gear.shaft].to_float() / @ratios[shaft].to_float())
+}

@@ -12,6 +12,8 @@ pub type Problem =
   | bad_sample_rate
   | bad_sample(Size)
   | bad_pulse_time(Size)
+  | bad_min_turns
+  | bad_suspicious_score
 
 pub Problem is Shown {
   fn text(self) -> Text {
@@ -26,6 +28,11 @@ pub Problem is Shown {
       :bad_sample_rate => "the sample rate isn't a positive, finite number"
       :bad_sample(at) => "sample {at} isn't finite"
       :bad_pulse_time(at) => "pulse {at} has a time that isn't finite, or goes backward"
+      :bad_min_turns => "min_turns is less than 2"
+      :bad_suspicious_score => "suspicious_score isn't a positive, finite number"
     }
   }
 }
+
+// Says in English why input was refused.
+export fn Problem.message(self) -> Text { "{self}" }

@@ -5,6 +5,9 @@ pub type Positive = Int where it >= 1
 // The shaft makes exactly `turns` turns while the tachometer's shaft makes `tach_turns`.
 pub data Ratio { turns: Positive, tach_turns: Positive }
 
+// This rounds, so it's never used to say where a turn begins.
+pub fn Ratio.to_float(self) -> F64 { F64(@turns) / F64(@tach_turns) }
+
 // Returns, in lowest terms, the ratio of a shaft whose gear of `driven` teeth meshes with a gear of
 // `driver` teeth on this one. Returns none, and never rounds, if a term would overflow.
 pub fn Ratio.through(self, driver: Positive, driven: Positive) -> Ratio? {

@@ -1,0 +1,72 @@
+// A simulated field test, whose engine wanders between about 21 and 29 turns a second.
+
+import math { tau }
+import random
+import ./gearbox { Options, Report, analyze }
+import ./src/recording { Recording }
+import ./src/train { Gear, Mesh }
+
+pub data Chip { gear: Int, tooth: Int }
+
+pub data Tractor {
+  // Stage k has a driver on shaft k, which is gear 2k, and a driven gear on the next shaft.
+  stages: List<(Int, Int)> = [(23, 47), (19, 31)],
+  chips: List<Chip> = [],
+  noise: F64 = 0.3,
+  tach_turns: Int = 120,
+  sample_rate: F64 = 6000.0,
+  seed: Int = 1,
+}
+
+pub data Capture {
+  samples: List<F32> = [],
+  sample_rate: F64,
+  pulse_times: List<F64> = [],
+  gears: List<Gear> = [],
+  meshes: List<Mesh> = [],
+}
+
+pub fn Capture.report(self, options: Options = Options {}) -> Report {
+  recording = Recording { samples: @samples, sample_rate: @sample_rate, pulse_times: @pulse_times }
+  analyze(recording, @gears, @meshes, options)
+}
+
+fn engine_angle(time: F64) -> F64 {
+  25.0 * time + 1.5 * (2.0 * time).sin() + 0.1 * (9.0 * time).sin()
+}
+
+pub fn Tractor.capture(self) -> Capture {
+  var capture = Capture { sample_rate: @sample_rate }, speeds: List<F64> = [1.0]
+  for shaft, (driver, driven) in @stages {
+    capture.gears.extend([Gear { shaft, teeth: driver }, Gear { shaft: shaft + 1, teeth: driven }])
+    capture.meshes.push(Mesh { first: 2 * shaft, second: 2 * shaft + 1 })
+    speeds.push(speeds[shaft] * F64(driver) / F64(driven))
+  }
+
+  var rng = random.new(@seed), time = 0.0
+  for turn in 0..=@tach_turns {
+    for _ in 0..30 { time += (F64(turn) - engine_angle(time)) / 25.0 }
+    capture.pulse_times.push(time)
+  }
+
+  while F64(capture.samples.size - 1) < time * @sample_rate {
+    angle = engine_angle(F64(capture.samples.size) / @sample_rate)
+    var value = @noise * rng.normal() + 0.5 * (tau * 2.0 * angle).sin()
+    for shaft, (driver, _) in @stages {
+      radians = tau * angle * speeds[shaft]
+      meshing = (F64(driver) * radians).sin() + 0.3 * (2.0 * F64(driver) * radians).cos()
+      value += (1.0 + 0.2 * radians.sin()) * meshing
+    }
+
+    // A chip gives one sharp swing, at the middle of its tooth.
+    for chip in @chips {
+      gear = capture.gears[chip.gear]
+      offset = 6.0 * ((angle * speeds[gear.shaft] % 1.0) * F64(gear.teeth) - F64(chip.tooth) - 0.5)
+      if offset.abs() < 4.0 { value += 4.0 * offset * (-offset * offset).exp() }
+    }
+
+    capture.samples.push(F32(value))
+  }
+
+  capture
+}
