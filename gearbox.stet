@@ -96,7 +96,7 @@ fn FieldTest.examine(self, shaft: Size) -> Shaft {
 
   min_points = most_teeth * min_points_per_tooth
   average = averaging.average_turns(@recording, @repaired, ratio, turns, min_points)
-  separation = meshing.separate(average.mean, tooth_counts, @other_meshes(shaft))
+  separation = meshing.separate(average.mean, tooth_counts, @sources_seen_from(shaft))
   scores = teeth.score_angles(separation.residual, average)
   ranked = teeth.rank(scores, shaft, @gears, @options.suspicious_score)
 
@@ -128,8 +128,9 @@ fn FieldTest.is_sampled_too_slowly(self, ratio: Ratio, tooth_count: Int) -> Bool
   seconds * @recording.sample_rate <= 2.0 * teeth_passed
 }
 
-// Returns how many teeth of each gear on another shaft pass in one turn of this one.
-fn FieldTest.other_meshes(self, shaft: Size) -> List<F64> {
-  others = @gears.filter(gear => gear.shaft != shaft)
-  others.map(gear => F64(gear.teeth) * @ratios[gear.shaft].to_float() / @ratios[shaft].to_float())
+fn FieldTest.sources_seen_from(self, shaft: Size) -> List<meshing.Source> {
+  @gears.map(gear => meshing.Source {
+    speed: @ratios[gear.shaft].to_float() / @ratios[shaft].to_float(),
+    teeth: gear.teeth,
+  })
 }

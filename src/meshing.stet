@@ -2,26 +2,33 @@
 //
 // Sound teeth are all alike, so they give tones at multiples of their count. A damaged one gives a
 // short burst, which spreads evenly over many orders. An order is removed only if the gearbox
-// explains it and it stands out as a tone. Removing every multiple would cut into the burst too,
-// and leave a ghost of it on each of the other teeth.
+// explains it and it stands out as a tone.
 
-import ./statistics { quantile }
+import ./statistics { noise_level, quantile }
 import ./fourier
 
 // Imbalance, misalignment and the engine's firing give tones up to this order.
 const max_low_order = 8
 
 // The same causes modulate a meshing tone, which puts sidebands this many orders to each side.
-const max_sideband = 3
+const max_sideband = 6
 
 // Nearly all of a mesh's vibration is in this many harmonics.
 const main_harmonics = 3
 
-// A tone is this many times as large as the orders around it, as far as `max_reach` each way. Their
-// level is taken above the median, as two or three evenly spaced chips leave most orders empty.
-const tone_factor = 3.0
+// An order is compared with those around it, as far as `max_reach` each way. Their level is taken
+// above the median, because two or three evenly spaced chips leave most orders empty.
 const max_reach = 24
 const level_quantile = 0.7
+
+// Above the first multiple of that level, an order holds more tone than burst. Noise hardly ever
+// reaches the second.
+const removal_factor = 1.5
+const hearing_factor = 3.0
+
+// Peaks are clipped at this many standard deviations while the tones are fitted.
+const clipping_level = 1.5
+const refitting_passes = 10
 
 pub data Separation {
   residual: List<F64>,
@@ -30,25 +37,26 @@ pub data Separation {
   weakest_mesh: F64,
 }
 
-// `teeth` has the count for each gear on this shaft. `other_meshes` has the orders, in this shaft's
-// turns, at which the other shafts' gears mesh. With simple ratios, those survive the averaging.
-pub fn separate(mean: [F64], teeth: [Int], other_meshes: [F64]) -> Separation {
-  var spectrum = fourier.transform(mean)
+// A gear, as one shaft sees it. It makes `speed` turns in each of that shaft's.
+pub data Source { speed: F64, teeth: Int }
+
+// `teeth` has the count for each gear on this shaft, and `sources` has every gear in the box.
+pub fn separate(mean: [F64], teeth: [Int], sources: [Source]) -> Separation {
+  spectrum = fourier.transform(mean)
   amplitudes = spectrum[..mean.size / 2].map(part => 2.0 * part.re.hypot(part.im) / F64(mean.size))
 
   // A burst as wide as a tooth spreads over only as many orders as there are teeth, so everything
   // has to be narrower for a small gear, or its burst would be taken for tones.
   fewest_teeth = teeth.min() else panic("every shaft has a gear")
   reach = min(fewest_teeth * 2 / 3, max_reach)
-  sidebands = min(fewest_teeth / 6, max_sideband)
-  low_orders = min(fewest_teeth / 3, max_low_order)
+  sidebands = (fewest_teeth / 8).clamp(1, max_sideband)
 
-  spectrum[0] = fourier.Complex {}
+  var normal: List<Int> = [0]
   for order in 1..amplitudes.size {
-    is_normal = order <= low_orders or is_meshing(order, teeth, other_meshes, sidebands)
-    if is_normal and is_tone(amplitudes, order, reach) {
-      spectrum[order] = fourier.Complex {}
-      spectrum[mean.size - order] = fourier.Complex {}
+    is_explained = teeth.any(count => (order + sidebands) % count <= 2 * sidebands)
+      or sources.any(source => source.explains(order, sidebands))
+    if is_explained and amplitudes[order] > removal_factor * level_near(amplitudes, order, reach) {
+      normal.push(order)
     }
   }
 
@@ -57,20 +65,49 @@ pub fn separate(mean: [F64], teeth: [Int], other_meshes: [F64]) -> Separation {
     weakest_mesh = min(weakest_mesh, mesh_amplitude(amplitudes, count, reach))
   }
 
-  Separation { residual: fourier.invert(spectrum), weakest_mesh }
+  Separation { residual: remove_tones(mean, normal), weakest_mesh }
 }
 
-fn is_meshing(order: Int, teeth: [Int], other_meshes: [F64], sidebands: Int) -> Bool {
-  teeth.any(count => (order + sidebands) % count <= 2 * sidebands) or other_meshes.any(mesh => {
-    any harmonic in 1..=main_harmonics {
-      (F64(order) - (F64(harmonic) * mesh).round()).abs() <= F64(sidebands)
+// A burst has a share in the tones' orders too, so just deleting those would leave a ghost of it on
+// every tooth, and hide it among them. Each pass fits the tones again with the peaks clipped off.
+fn remove_tones(mean: [F64], orders: [Int]) -> List<F64> {
+  var residual = without_orders(mean, orders)
+  for _ in 0..refitting_passes {
+    limit = clipping_level * noise_level(residual)
+    clipped = residual.map(value => value.clamp(-limit, limit))
+    for point, value in without_orders(clipped, orders) {
+      residual[point] += value - clipped[point]
     }
-  })
+  }
+
+  residual
 }
 
-fn is_tone(amplitudes: [F64], order: Int, reach: Int) -> Bool {
+fn without_orders(values: [F64], orders: [Int]) -> List<F64> {
+  var spectrum = fourier.transform(values)
+  for order in orders {
+    spectrum[order] = fourier.Complex {}
+    spectrum[(values.size - order) % values.size] = fourier.Complex {}
+  }
+
+  fourier.invert(spectrum)
+}
+
+// Another shaft's tones count too, since they survive the averaging when the ratio is simple.
+fn Source.explains(self, order: Int, sidebands: Int) -> Bool {
+  is_near_harmonic(order, @speed, max_low_order, 0)
+    or is_near_harmonic(order, @speed * F64(@teeth), main_harmonics, sidebands)
+}
+
+fn is_near_harmonic(order: Int, fundamental: F64, harmonics: Int, distance: Int) -> Bool {
+  any harmonic in 1..=harmonics {
+    (F64(order) - (F64(harmonic) * fundamental).round()).abs() <= F64(distance)
+  }
+}
+
+fn level_near(amplitudes: [F64], order: Int, reach: Int) -> F64 {
   around = amplitudes[max(order - reach, 1)..min(order + reach + 1, amplitudes.size)]
-  amplitudes[order] > tone_factor * quantile(around, level_quantile)
+  quantile(around, level_quantile)
 }
 
 // Returns the largest tone among a gear's main harmonics.
@@ -78,7 +115,8 @@ fn mesh_amplitude(amplitudes: [F64], teeth: Int, reach: Int) -> F64 {
   var largest = 0.0
   for harmonic in 1..=main_harmonics {
     order = harmonic * teeth
-    if order < amplitudes.size and is_tone(amplitudes, order, reach) {
+    if order >= amplitudes.size { break }
+    if amplitudes[order] > hearing_factor * level_near(amplitudes, order, reach) {
       largest = max(largest, amplitudes[order])
     }
   }

@@ -14,34 +14,45 @@ fn normal_running(angle: F64) -> F64 {
   5.0 + tone(1, angle) + eccentric + 0.4 * tone(46, angle) + 0.1 * tone(230, angle)
 }
 
+fn separated(mean: [F64], teeth: [Int], others: [Source]) -> Separation {
+  separate(mean, teeth, teeth.map(count => Source { speed: 1.0, teeth: count }) + others)
+}
+
 test "offset, imbalance, meshing and its sidebands are all removed" {
-  separation = separate(turn_of(normal_running), [23], [])
+  separation = separated(turn_of(normal_running), [23], [])
   expect separation.residual.all(value => value.abs() < 1e-9)
   expect (separation.weakest_mesh - 1.0).abs() < 1e-9
 }
 
 test "the meshing of a second gear, or of another shaft, is removed" {
   mean = turn_of(angle => normal_running(angle) + 0.5 * tone(35, angle))
-  expect separate(mean, [23], []).residual.any(value => value > 0.49)
-  expect separate(mean, [23, 35], []).residual.all(value => value.abs() < 1e-9)
-  expect separate(mean, [23], [17.5]).residual.all(value => value.abs() < 1e-9)
+  expect separated(mean, [23], []).residual.any(value => value > 0.49)
+  expect separated(mean, [23, 35], []).residual.all(value => value.abs() < 1e-9)
+  expect separated(mean, [23], [Source { speed: 0.5, teeth: 35 }]).residual
+    .all(value => value.abs() < 1e-9)
 }
 
-test "a burst is kept, where it was" {
+test "the engine's firing is removed from a shaft at a third of its speed" {
+  mean = turn_of(angle => normal_running(angle) + tone(9, angle))
+  residual = separated(mean, [23], [Source { speed: 3.0, teeth: 20 }]).residual
+  expect residual.all(value => value.abs() < 1e-9)
+}
+
+test "a burst is kept where it was, and leaves no ghost" {
   mean = turn_of(angle => normal_running(angle) + burst(angle - 0.25))
-  for point, value in separate(mean, [23], []).residual {
-    expect (value - burst(F64(point) / 1024.0 - 0.25)).abs() < 0.06
+  for point, value in separated(mean, [23], []).residual {
+    expect (value - burst(F64(point) / 1024.0 - 0.25)).abs() < 0.001
   }
 }
 
 test "evenly spaced bursts aren't taken for meshing" {
   count = F64(each(2, 3, 4, 6))
   mean = turn_of(angle => tone(24, angle) + burst(((angle * count + 0.5) % 1.0 - 0.5) / count))
-  expect separate(mean, [24], []).residual[0] > 0.7
+  expect separated(mean, [24], []).residual[0] > 0.9
 }
 
 test "a gear with no tone isn't heard" {
-  expect separate(turn_of(_ => 3.0), [23], []).weakest_mesh == 0.0
+  expect separated(turn_of(_ => 3.0), [23], []).weakest_mesh == 0.0
   mean = turn_of(angle => normal_running(angle) + burst(angle - 0.25))
-  expect separate(mean, [23, 35], []).weakest_mesh == 0.0
+  expect separated(mean, [23, 35], []).weakest_mesh == 0.0
 }

@@ -1,6 +1,6 @@
 // Scores each tooth by the vibration that's left at its angles, and ranks them.
 
-import ./statistics { quantile }
+import ./statistics { noise_level, quantile }
 import ./averaging { Average }
 import ./train { Gear }
 
@@ -12,9 +12,6 @@ const resampling_error = 0.002
 // however hard it was, while a chip that strikes harder on some turns than others still scores
 // well.
 const standard_error_weight = 0.5
-
-// The median size of normal noise, in standard deviations.
-const median_deviation = 0.6745
 
 pub data Tooth {
   // The gear's position among those that were given.
@@ -31,8 +28,7 @@ pub data Tooth {
 // Returns how far the residual rises above the background at each angle.
 pub fn score_angles(residual: [F64], average: Average) -> List<F64> {
   range = quantile(average.mean, 1.0) - quantile(average.mean, 0.0)
-  noise = quantile(residual.map(value => value.abs()), 0.5) / median_deviation
-  background = max(noise, resampling_error * range)
+  background = max(noise_level(residual), resampling_error * range)
   if background == 0.0 { return List.filled(residual.size, 0.0) }  // The average is flat.
 
   List.filled_by(residual.size, i => {
