@@ -1,4 +1,5 @@
-import ./simulated { Chip, Tractor }
+import random
+import ./simulated { Capture, Chip, Tractor }
 
 fn verdicts(report: Report) -> List<Verdict> { report.shafts.map(shaft => shaft.verdict) }
 
@@ -34,4 +35,131 @@ test "options that could pass anything as healthy are refused" {
   expect capture.report(Options { min_turns: each(1, 0, -1) }) fails :bad_min_turns
   suspicious_score = each(0.0, F64.nan(), F64.infinity())
   expect capture.report(Options { suspicious_score }) fails :bad_suspicious_score
+}
+
+test "missed and doubled pulses don't move the blame" {
+  var capture = Tractor { chips: [Chip { gear: 3, tooth: 12 }], tach_turns: 160 }.capture()
+  real = copy capture.pulse_times
+  for turn in [131, 92, 91, 90, 47, 20] { capture.pulse_times.remove(turn) }
+  capture.pulse_times.extend([real[12] + 0.0002, real[60] + 0.02, real[110] - 0.004])
+  capture.pulse_times.sort()
+
+  report = capture.report()
+  expect report.pulses.size == real.size
+  expect verdicts(report) == [:healthy, :healthy, :suspect]
+  expect suspects(report.shafts[2], 3) == [12]
+}
+
+test "vibration near an untrusted pulse has no effect on the report" {
+  var capture = Tractor {}.capture()
+  real = copy capture.pulse_times
+  capture.pulse_times.remove(50)
+  before = capture.report()
+
+  for at, edit sample in capture.samples {
+    time = F64(at) / capture.sample_rate
+    is_untrusted = time < real[1] - 0.001 or real[48] + 0.001 < time < real[52] - 0.001
+    if is_untrusted or time > real[119] + 0.001 { sample = 1e9 }
+  }
+
+  expect verdicts(before) == [:healthy, :healthy, :healthy]
+  expect capture.report() == before
+}
+
+test "after the count is lost, teeth are numbered from the first pulse that's reported" {
+  var capture = Tractor { chips: [Chip { gear: 1, tooth: 5 }] }.capture()
+  capture.pulse_times.remove_range(20, 40)
+
+  report = capture.report()
+  expect report.pulses[0].time == capture.pulse_times[20]
+  expect suspects(report.shafts[1], 1) == [(5 - 40 * 23).floor_mod(47)]
+}
+
+test "two chips on one gear are both found" {
+  chips: List<Chip> = [Chip { gear: 0, tooth: 4 }, Chip { gear: 0, tooth: each(5, 16) }]
+  shaft = Tractor { chips }.capture().report().shafts[0]
+  expect suspects(shaft, 0).sorted() == [4, chips[1].tooth]
+}
+
+test "a chip on a small pinion is found" {
+  stages: List<(Int, Int)> = [(each(6..13), 29)]
+  report = Tractor { stages, chips: [Chip { gear: 0, tooth: 3 }] }.capture().report()
+  expect suspects(report.shafts[0], 0) == [3]
+}
+
+test "with a simple ratio a chip shows on both shafts, and scores higher on its own" {
+  report = Tractor { stages: [(20, 40)], chips: [Chip { gear: 1, tooth: 27 }] }.capture().report()
+  expect suspects(report.shafts[0], 0) == [7] and suspects(report.shafts[1], 1) == [27]
+  expect report.shafts[1].teeth[0].score > report.shafts[0].teeth[0].score
+}
+
+test "one hard knock isn't a chipped tooth" {
+  var capture = Tractor {}.capture()
+  capture.samples[9000] = 200.0
+  expect verdicts(capture.report()) == [:healthy, :healthy, :healthy]
+}
+
+test "a dead tachometer leaves every shaft untested" {
+  var capture = Tractor {}.capture()
+  capture.pulse_times.truncate(each(0, 1, 12))
+  expect verdicts(capture.report()) == List.filled(3, Verdict.untested(:too_few_turns))
+}
+
+test "a dead vibration sensor leaves every shaft untested" {
+  var capture = Tractor {}.capture(), rng = random.new(1)
+  (offset, hiss) = each((0.0, 0.0), (9.8, 0.0), (9.8, 0.01))
+  for edit sample in capture.samples { sample = F32(offset + hiss * rng.normal()) }
+  expect verdicts(capture.report()) == List.filled(3, Verdict.untested(:meshing_not_heard))
+}
+
+test "a wrong tooth count doesn't let the shafts behind it pass" {
+  var capture = Tractor { chips: [Chip { gear: 3, tooth: 12 }] }.capture()
+  capture.gears[1].teeth = 48
+  unheard = Verdict.untested(:meshing_not_heard)
+  expect verdicts(capture.report()) == [:healthy, unheard, unheard]
+}
+
+test "a gear that meshes too fast for the sample rate is untested" {
+  too_slow = Verdict.untested(:sampled_too_slowly)
+  expect verdicts(Tractor { sample_rate: 1000.0 }.capture().report())
+    == [too_slow, too_slow, :healthy]
+}
+
+test "absurd but valid input gets a report, in finite numbers" (seed: u32) {
+  var rng = random.new(seed)
+  sample_rate = 10.0.powi(rng.between(-304, 308))
+  var capture = Capture { sample_rate, meshes: [Mesh { first: 0, second: 1 }] }
+  for shaft in 0..2 {
+    teeth_bits = if rng.chance(0.8) { 5 } else { rng.below(63) }
+    capture.gears.push(Gear { shaft, teeth: 6 + rng.below(1 << teeth_bits) })
+  }
+
+  loudness = 3.0 * 10.0.powi(rng.between(-45, 38))
+  for _ in 0..2000 {
+    capture.samples.push(F32(loudness * (2.0 * rng.float() - 1.0)))
+  }
+
+  var position = -10.0, period = 1.0 + 100.0 * rng.float()
+  growth = 0.9 + 0.2 * rng.float()
+  while position < 2100.0 and capture.pulse_times.size < 300 {
+    capture.pulse_times.push(position / sample_rate)
+    (position, period) = (position + period, period * growth)
+  }
+
+  for shaft in capture.report(Options { min_turns: 2 }).shafts {
+    expect (shaft.average + shaft.residual).all(value => value.is_finite())
+    expect shaft.teeth.all(tooth => tooth.score.is_finite())
+  }
+}
+
+test "any added gear is analyzed, or refused with a reason" (gear: Gear, meshes: List<Mesh>) {
+  var capture = Tractor { tach_turns: 12 }.capture()
+  capture.gears.push(gear)
+  capture.meshes.extend(meshes)
+  report = capture.report(Options { min_turns: 2 }) catch problem {
+    expect not problem.message().is_empty()
+    return
+  }
+
+  expect report.shafts.size == max(3, gear.shaft + 1)
 }

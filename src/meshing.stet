@@ -5,7 +5,7 @@
 // explains it and it stands out as a tone.
 
 import ./statistics { noise_level, quantile }
-import ./fourier
+import ./fourier { Complex }
 
 // Imbalance, misalignment and the engine's firing give tones up to this order.
 const max_low_order = 8
@@ -21,14 +21,15 @@ const main_harmonics = 3
 const max_reach = 24
 const level_quantile = 0.7
 
-// Above the first multiple of that level, an order holds more tone than burst. Noise hardly ever
-// reaches the second.
-const removal_factor = 1.5
+// Noise hardly ever reaches this multiple of that level.
 const hearing_factor = 3.0
+
+// The multiples that count as a tone in each search. Above 1.5, an order is more tone than burst.
+const removal_factors = [1.5, hearing_factor]
 
 // Peaks are clipped at this many standard deviations while the tones are fitted.
 const clipping_level = 1.5
-const refitting_passes = 10
+const fitting_passes = 12
 
 pub data Separation {
   residual: List<F64>,
@@ -42,55 +43,61 @@ pub data Source { speed: F64, teeth: Int }
 
 // `teeth` has the count for each gear on this shaft, and `sources` has every gear in the box.
 pub fn separate(mean: [F64], teeth: [Int], sources: [Source]) -> Separation {
-  spectrum = fourier.transform(mean)
-  amplitudes = spectrum[..mean.size / 2].map(part => 2.0 * part.re.hypot(part.im) / F64(mean.size))
-
   // A burst as wide as a tooth spreads over only as many orders as there are teeth, so everything
   // has to be narrower for a small gear, or its burst would be taken for tones.
   fewest_teeth = teeth.min() else panic("every shaft has a gear")
   reach = min(fewest_teeth * 2 / 3, max_reach)
   sidebands = (fewest_teeth / 8).clamp(1, max_sideband)
 
-  var normal: List<Int> = [0]
-  for order in 1..amplitudes.size {
-    is_explained = teeth.any(count => (order + sidebands) % count <= 2 * sidebands)
-      or sources.any(source => source.explains(order, sidebands))
-    if is_explained and amplitudes[order] > removal_factor * level_near(amplitudes, order, reach) {
-      normal.push(order)
-    }
+  var explained = List<Int>()
+  for order in 1..mean.size / 2 {
+    is_own = teeth.any(count => (order + sidebands) % count <= 2 * sidebands)
+    if is_own or sources.any(source => source.explains(order, sidebands)) { explained.push(order) }
   }
 
+  amplitudes = amplitudes_of(fourier.transform(mean))
   var weakest_mesh = F64.infinity()
   for count in teeth {
     weakest_mesh = min(weakest_mesh, mesh_amplitude(amplitudes, count, reach))
   }
 
-  Separation { residual: remove_tones(mean, normal), weakest_mesh }
+  Separation { residual: remove_tones(mean, explained, reach), weakest_mesh }
 }
 
-// A burst has a share in the tones' orders too, so just deleting those would leave a ghost of it on
-// every tooth, and hide it among them. Each pass fits the tones again with the peaks clipped off.
-fn remove_tones(mean: [F64], orders: [Int]) -> List<F64> {
-  var residual = without_orders(mean, orders)
-  for _ in 0..refitting_passes {
-    limit = clipping_level * noise_level(residual)
-    clipped = residual.map(value => value.clamp(-limit, limit))
-    for point, value in without_orders(clipped, orders) {
-      residual[point] += value - clipped[point]
+// Removes the offset, and any tones among the `explained` orders.
+//
+// A burst has a share in those orders too. It hides the weaker tones, and deleting its share leaves
+// a ghost of it on every tooth. So each pass after the first fits the tones with the peaks clipped.
+fn remove_tones(mean: [F64], explained: [Int], reach: Int) -> List<F64> {
+  var residual = copy mean, limit = F64.infinity()
+  var is_tone = List.filled_by(mean.size / 2 + 1, order => order == 0)
+  for pass in 0..fitting_passes {
+    var spectrum = fourier.transform(residual.map(value => value.clamp(-limit, limit)))
+
+    // Clipping makes small tones of its own, so the search is repeated just once, and more
+    // strictly.
+    if removal_factors.get(pass) is some(factor) {
+      amplitudes = amplitudes_of(spectrum)
+      for order in explained {
+        if amplitudes[order] > factor * level_near(amplitudes, order, reach) {
+          is_tone[order] = true
+        }
+      }
     }
+
+    for at, edit part in spectrum {
+      if not is_tone[min(at, mean.size - at)] { part = Complex {} }
+    }
+
+    for point, value in fourier.invert(spectrum) { residual[point] -= value }
+    limit = clipping_level * noise_level(residual)
   }
 
   residual
 }
 
-fn without_orders(values: [F64], orders: [Int]) -> List<F64> {
-  var spectrum = fourier.transform(values)
-  for order in orders {
-    spectrum[order] = fourier.Complex {}
-    spectrum[(values.size - order) % values.size] = fourier.Complex {}
-  }
-
-  fourier.invert(spectrum)
+fn amplitudes_of(spectrum: [Complex]) -> List<F64> {
+  spectrum[..spectrum.size / 2].map(part => 2.0 * part.re.hypot(part.im) / F64(spectrum.size))
 }
 
 // Another shaft's tones count too, since they survive the averaging when the ratio is simple.
