@@ -4,12 +4,12 @@ import ./src/averaging
 import ./src/meshing
 import ./src/problem { Problem }
 import ./src/pulses { Pulse }
-import ./src/ratio { Ratio }
+import ./src/ratio { Ratio, direct }
 import ./src/recording { Recording }
 import ./src/statistics { quantile }
 import ./src/teeth { Tooth }
-import ./src/train { Gear, Mesh }
-import ./src/turns { usable_turns }
+import ./src/train { Gear, Mesh, is_in_step }
+import ./src/turns { are_usable, usable_turns }
 
 const min_points_per_tooth = 8
 
@@ -46,6 +46,16 @@ pub data Shaft {
   teeth: List<Tooth> = [],
 }
 
+spec fn Shaft.has_fair_verdict(self, min_turns: Int) -> Bool {
+  has_suspect = any tooth in @teeth { tooth.is_suspicious }
+  match @verdict {
+    :untested(:too_few_turns) => @turns.size < min_turns and not has_suspect
+    :untested(_) => not has_suspect
+    :suspect => @turns.size >= min_turns and has_suspect
+    :healthy => @turns.size >= min_turns and not has_suspect
+  }
+}
+
 pub data Report {
   // One for each turn of shaft 0. The first is where every shaft has angle 0 and begins turn 0.
   pulses: List<Pulse>,
@@ -59,6 +69,23 @@ export fn default_options() -> Options { Options {} }
 // Examines every shaft. Give it only the gears that were in mesh throughout the recording.
 export fn analyze(recording: Recording, gears: [Gear], meshes: [Mesh], options: Options) -> Report
     fails Problem {
+  // **No drift.** The ratios that are reported keep every mesh in step.
+  claim if succeeds { result.shafts.size > 0 and result.shafts[0].ratio == direct }
+  claim if succeeds {
+    ratios = result.shafts.map(shaft => shaft.ratio)
+    every mesh in meshes { is_in_step(mesh, gears, ratios) }
+  }
+
+  // **Only trustworthy turns.**
+  claim if succeeds {
+    every shaft in result.shafts { are_usable(shaft.turns, shaft.ratio, result.pulses) }
+  }
+
+  // **Never healthy without evidence.**
+  claim if succeeds {
+    every shaft in result.shafts { shaft.has_fair_verdict(options.min_turns) }
+  }
+
   if options.min_turns < 2 { fail :bad_min_turns }
   if not 0.0 < options.suspicious_score < F64.infinity() { fail :bad_suspicious_score }
   ratios = train.shaft_ratios(gears, meshes)
@@ -67,6 +94,7 @@ export fn analyze(recording: Recording, gears: [Gear], meshes: [Mesh], options: 
   repaired = pulses.repair(recording.covered_pulse_times())
   field_test = FieldTest { recording, repaired, gears, ratios, options }
   shafts = List.filled_by(ratios.size, shaft => field_test.examine(shaft))
+  prove shafts.map(shaft => shaft.ratio) == ratios
   Report { pulses: repaired, shafts }
 }
 
@@ -80,6 +108,10 @@ data FieldTest {
 }
 
 fn FieldTest.examine(self, shaft: Size) -> Shaft {
+  claim result.ratio == @ratios[shaft]
+  claim are_usable(result.turns, result.ratio, @repaired)
+  claim result.has_fair_verdict(@options.min_turns)
+
   ratio = @ratios[shaft]
   tooth_counts = @gears.filter(gear => gear.shaft == shaft).map(gear => gear.teeth)
   most_teeth = tooth_counts.max() else panic("every shaft has a gear")

@@ -3,6 +3,7 @@
 import ./pulses { Pulse }
 import ./ratio { Ratio }
 import ./recording { Recording }
+import ./turns { are_usable }
 
 // Both lists cover one turn, at equal angles from 0.
 pub data Average {
@@ -21,6 +22,7 @@ pub fn average_turns(
   min_points: Size,
 ) -> Average {
   require turns.size >= 2
+  proved require are_usable(turns, speed, repaired)  // **Only trustworthy turns.**
 
   // With a point for every sample of the slowest turn, no high tone aliases to a lower one.
   var points: Size = 1

@@ -24,13 +24,24 @@ const max_turns_in_doubt = 32
 // One pulse for each turn, of which the last is at position `end` among the measured times.
 data Stretch { pulses: List<Pulse>, end: Size }
 
+spec fn are_honest(pulses: [Pulse], times: [F64]) -> Bool {
+  every pulse in pulses {
+    pulse.kind is :filled_in or any time in times { identical(time, pulse.time) }
+  }
+}
+
 // Returns one pulse for each turn of a stretch whose turns can all be counted.
 //
 // Once the count is lost, nothing says where the other shafts' teeth are, so stretches can't be
 // combined. This returns the one that has the most trusted time.
 pub fn repair(times: [F64]) -> List<Pulse> {
+  // **Only trustworthy turns.** A time that was guessed is never passed off as a measured one.
+  claim are_honest(result, times)
+
   var best = List<Pulse>(), best_time = 0.0, first: Size = 0
   while first < times.size {
+    invariant are_honest(best, times)
+
     second = beat.pick_up(times, first, turns_to_start) else {
       first += 1
       continue
@@ -57,11 +68,17 @@ fn trusted_time(pulses: [Pulse]) -> F64 {
 
 // Counts turns from the one between `first` and `second`, until the count is lost.
 fn count_from(times: [F64], first: Size, second: Size) -> Stretch {
+  claim are_honest(result.pulses, times)
+
   var stretch = Stretch { pulses: [Pulse { time: times[first], kind: :doubtful }], end: first }
   var next = second
   loop {
+    invariant are_honest(stretch.pulses, times)
+
     run = beat.follow(times, stretch.end, next, times.size)
     for at in run[1..] {
+      invariant are_honest(stretch.pulses, times)
+
       period = times[at] - times[stretch.end]
       is_overtaken = begins_faster_beat(times, at, period)
       is_last = is_overtaken or at == run[run.size - 1]
@@ -89,8 +106,12 @@ fn begins_faster_beat(times: [F64], at: Size, period: F64) -> Bool {
 // one where the beat resumes, and the position of the pulse after that. Returns none if the count
 // is in doubt.
 fn cross_gap(times: [F64], from: Size, period: F64) -> (Stretch, Size)? {
+  claim if result is some((crossed, _)) { are_honest(crossed.pulses, times) }
+
   var gap = Stretch { pulses: [], end: from }
   for at in from + 1..times.size {
+    invariant are_honest(gap.pulses, times)
+
     elapsed = times[at] - times[gap.end]
     if elapsed > F64(max_gap + 1) * period or gap.pulses.size > max_turns_in_doubt { break }
 
@@ -129,6 +150,8 @@ fn count_turns(elapsed: F64, before: F64, after: F64) -> Int? {
 
 // Adds the measured pulse `at`, which is `turns` after the end, and fills in those between.
 fn Stretch.advance(edit self, times: [F64], at: Size, turns: Int, kind: PulseKind) {
+  claim if are_honest(old @pulses, times) { are_honest(@pulses, times) }
+
   period = (times[at] - times[@end]) / F64(turns)
   for turn in 1..turns {
     @pulses.push(Pulse { time: times[@end] + F64(turn) * period, kind: :filled_in })

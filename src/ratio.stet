@@ -5,6 +5,8 @@ pub type Positive = Int where it >= 1
 // The shaft makes exactly `turns` turns while the tachometer's shaft makes `tach_turns`.
 pub data Ratio { turns: Positive, tach_turns: Positive }
 
+pub const direct = Ratio { turns: 1, tach_turns: 1 }
+
 // This rounds, so it's never used to say where a turn begins.
 pub fn Ratio.to_float(self) -> F64 { F64(@turns) / F64(@tach_turns) }
 

@@ -1,5 +1,3 @@
-const direct = Ratio { turns: 1, tach_turns: 1 }
-
 type Teeth = Int where 1 <= it <= 500
 
 expect direct.through(20, 45) == Ratio { turns: 4, tach_turns: 9 }

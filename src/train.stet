@@ -1,7 +1,7 @@
 // Works out how fast each shaft turns from the gears' tooth counts.
 
 import ./problem { Problem }
-import ./ratio { Ratio, keeps_step }
+import ./ratio { Ratio, direct, keeps_step }
 
 // A damaged tooth is found by how it differs from the rest, so there have to be several.
 pub const min_teeth = 6
@@ -14,6 +14,8 @@ pub data Mesh { first: Int, second: Int }
 
 // Returns each shaft's ratio, by its number.
 pub fn shaft_ratios(gears: [Gear], meshes: [Mesh]) -> List<Ratio> fails Problem {
+  claim if succeeds { result.size > 0 and result[0] == direct }
+
   // **No drift.** Neither gear of a mesh ever gains on the other.
   claim if succeeds {
     every mesh in meshes { is_in_step(mesh, gears, result) }
@@ -24,7 +26,7 @@ pub fn shaft_ratios(gears: [Gear], meshes: [Mesh]) -> List<Ratio> fails Problem 
     fail :bad_mesh(index)
   }
 
-  known[0] = Ratio { turns: 1, tach_turns: 1 }
+  known[0] = direct
   while spread_ratios(edit known, gears, meshes) {}
 
   var ratios = List<Ratio>()

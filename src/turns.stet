@@ -14,11 +14,17 @@ pub spec fn is_usable(turn: Int, speed: Ratio, repaired: [Pulse]) -> Bool {
   }
 }
 
+// Whether all of `turns` are usable, and none is counted twice.
+pub spec fn are_usable(turns: [Size], speed: Ratio, repaired: [Pulse]) -> Bool {
+  (every turn in turns { is_usable(turn, speed, repaired) })
+    and every i in 1..turns.size { turns[i - 1] < turns[i] }
+}
+
 // Returns the numbers of the turns to average, in order.
 pub fn usable_turns(speed: Ratio, repaired: [Pulse]) -> List<Size> {
   // **Only trustworthy turns,** all of them, and each once.
   claim every turn: Size { result.has(turn) == is_usable(turn, speed, repaired) }
-  claim every i in 1..result.size { result[i - 1] < result[i] }
+  claim are_usable(result, speed, repaired)
 
   var usable = List<Size>()
   if repaired.is_empty() { return usable }
