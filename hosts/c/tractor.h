@@ -1,0 +1,21 @@
+// Stands in for the dealer's sensors, on a simulated tractor whose engine speed wanders.
+#ifndef TRACTOR_H
+#define TRACTOR_H
+
+#include "gearbox.h"
+
+// Four shafts, joined by three pairs of gears.
+extern const gearbox_GearSlice tractor_gears;
+extern const gearbox_MeshSlice tractor_meshes;
+
+typedef struct {
+  int gear;
+  int tooth;
+} Chip;
+
+// Records a field test. `chip` is NULL for a sound gearbox. The tachometer misses one pulse in 97,
+// and doubles one in 41.
+gearbox_Recording tractor_record(double seconds, const Chip *chip);
+void tractor_free(gearbox_Recording *recording);
+
+#endif
