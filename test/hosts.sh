@@ -9,6 +9,9 @@ compile() {
     dist/c/libgearbox.a -pthread -lm -o "dist/$1"
 }
 
+compile tests
+dist/tests
+
 compile demo
 rm -rf dist/traces
 mkdir dist/traces
