@@ -1,12 +1,15 @@
 # Notes
 
 ## Open questions
-- **Is a repaired pulse trustworthy?** Taken as no for a pulse that was filled in: it keeps the count
-  of turns, but its time is a guess, so the turns that touch it are left out. A turn from which an
+- **Is a repaired pulse trustworthy?** Taken as no for a pulse that was filled in: it keeps the
+  count of turns, but its time is a guess, so the turns around it are left out. A turn from which an
   extra pulse was dropped is still used.
 - **Where is a trace written?** Taken as into the report that C gets. The library opens no files,
-  and the sample caller saves each trace as CSV.
-- **How few turns are too few?** Taken as fewer than 20, which the caller can change.
+  and the sample caller saves each trace as CSV. A shaft with too few turns gets an empty trace.
+- **How few turns are too few, and what's suspicious?** Taken as fewer than 20 turns, and a peak of
+  6 standard deviations. The caller can change both, and they need checking on real tractors.
+- **What if the count of turns is lost?** Tooth positions on either side can't be matched, so only
+  the stretch with the most trusted time is used, for every shaft.
 
 ## Rules that must always hold
 1. Tooth positions never drift, however long the test runs: shaft ratios are exact fractions.
@@ -16,3 +19,19 @@
 5. A chipped tooth is ranked first on its gear, and a sound gearbox isn't accused, even though the
    engine's speed wanders.
 6. Bad input is refused with a reason. It doesn't crash the dealer's program or pass as healthy.
+
+## Other rules
+- A turn is steady if it lasts within 10% of the one before, and within 2% of what the last two
+  predict. A pulse is trusted if it was measured and has a steady turn on each side.
+- Counting starts with 8 steady turns and resumes with 4. In those, any extra pulses have to be in
+  the first quarter of the turn, so a tachometer that always doubles at a third of a turn gives
+  untested shafts. One that always doubles at exactly half a turn reads as twice the speed.
+- When several pulses fit the beat, the earliest is taken as the real one.
+- Up to 7 missed pulses in a row are filled in. The count is lost at a longer gap, at one that isn't
+  a whole number of turns, or after 32 turns with no steady run.
+- Pulses from before the first sample or after the last are ignored.
+- Input is refused if a number isn't finite, the sample rate or `suspicious_score` isn't positive,
+  `min_turns` is below 2, or pulses go backward.
+- A gear train is refused if it's empty, a gear has fewer than 6 teeth, a mesh doesn't join two
+  shafts, a shaft has no speed or two, or a term of a ratio overflows 64 bits.
+- Two meshes of one gear, as on an idler, give one list of teeth. A chip may show there twice.

@@ -4,8 +4,8 @@
 // short burst, which spreads evenly over many orders. An order is removed only if the gearbox
 // explains it and it stands out as a tone.
 
-import ./statistics { noise_level, quantile }
 import ./fourier { Complex }
+import ./statistics { noise_level, quantile }
 
 // Imbalance, misalignment and the engine's firing give tones up to this order.
 const max_low_order = 8
@@ -74,8 +74,7 @@ fn remove_tones(mean: [F64], explained: [Int], reach: Int) -> List<F64> {
   for pass in 0..fitting_passes {
     var spectrum = fourier.transform(residual.map(value => value.clamp(-limit, limit)))
 
-    // Clipping makes small tones of its own, so the search is repeated just once, and more
-    // strictly.
+    // Clipping makes small tones of its own, so the search is repeated only once, more strictly.
     if removal_factors.get(pass) is some(factor) {
       amplitudes = amplitudes_of(spectrum)
       for order in explained {

@@ -1,7 +1,7 @@
 // Scores each tooth by the vibration that's left at its angles, and ranks them.
 
-import ./statistics { noise_level, quantile }
 import ./averaging { Average }
+import ./statistics { noise_level, quantile }
 import ./train { Gear }
 
 // Resampling is only accurate to about this fraction of the average's range, so in a very clean
