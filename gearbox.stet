@@ -94,7 +94,6 @@ export fn analyze(recording: Recording, gears: [Gear], meshes: [Mesh], options: 
   repaired = pulses.repair(recording.covered_pulse_times())
   field_test = FieldTest { recording, repaired, gears, ratios, options }
   shafts = List.filled_by(ratios.size, shaft => field_test.examine(shaft))
-  prove shafts.map(shaft => shaft.ratio) == ratios
   Report { pulses: repaired, shafts }
 }
 

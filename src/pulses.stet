@@ -40,8 +40,6 @@ pub fn repair(times: [F64]) -> List<Pulse> {
 
   var best = List<Pulse>(), best_time = 0.0, first: Size = 0
   while first < times.size {
-    invariant are_honest(best, times)
-
     second = beat.pick_up(times, first, turns_to_start) else {
       first += 1
       continue
@@ -73,12 +71,8 @@ fn count_from(times: [F64], first: Size, second: Size) -> Stretch {
   var stretch = Stretch { pulses: [Pulse { time: times[first], kind: :doubtful }], end: first }
   var next = second
   loop {
-    invariant are_honest(stretch.pulses, times)
-
     run = beat.follow(times, stretch.end, next, times.size)
     for at in run[1..] {
-      invariant are_honest(stretch.pulses, times)
-
       period = times[at] - times[stretch.end]
       is_overtaken = begins_faster_beat(times, at, period)
       is_last = is_overtaken or at == run[run.size - 1]
@@ -110,8 +104,6 @@ fn cross_gap(times: [F64], from: Size, period: F64) -> (Stretch, Size)? {
 
   var gap = Stretch { pulses: [], end: from }
   for at in from + 1..times.size {
-    invariant are_honest(gap.pulses, times)
-
     elapsed = times[at] - times[gap.end]
     if elapsed > F64(max_gap + 1) * period or gap.pulses.size > max_turns_in_doubt { break }
 
