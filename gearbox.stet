@@ -77,6 +77,7 @@ export fn analyze(recording: Recording, gears: [Gear], meshes: [Mesh], options: 
   }
 
   // **Only trustworthy turns.**
+  claim if succeeds { pulses.are_honest(result.pulses, recording.pulse_times) }
   claim if succeeds {
     every shaft in result.shafts { are_usable(shaft.turns, shaft.ratio, result.pulses) }
   }

@@ -24,7 +24,8 @@ const max_turns_in_doubt = 32
 // One pulse for each turn, of which the last is at position `end` among the measured times.
 data Stretch { pulses: List<Pulse>, end: Size }
 
-spec fn are_honest(pulses: [Pulse], times: [F64]) -> Bool {
+// Whether every pulse either was measured, or says that it was filled in.
+pub spec fn are_honest(pulses: [Pulse], times: [F64]) -> Bool {
   every pulse in pulses {
     pulse.kind is :filled_in or any time in times { identical(time, pulse.time) }
   }
