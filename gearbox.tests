@@ -1,5 +1,6 @@
+import math { tau }
 import random
-import ./simulated { Capture, Chip, Tractor }
+import ./simulated { Capture, Chip, Tractor, engine_angle }
 
 fn verdicts(report: Report) -> List<Verdict> { report.shafts.map(shaft => shaft.verdict) }
 
@@ -28,6 +29,64 @@ test "a shaft with one turn too few is untested" {
   report = capture.report(Options { min_turns: 35 })
   expect verdicts(report) == [:healthy, :healthy, :untested(:too_few_turns)]
   expect report.shafts.map(shaft => shaft.turns.size) == [118, 57, 34]
+}
+
+test "a tooth is suspicious from the caller's score upward" {
+  // The highest score is far above the default with a chip, and below it without one.
+  chips = each(List<Chip>(), [Chip { gear: 0, tooth: 4 }])
+  capture = Tractor { chips }.capture()
+  highest = capture.report().shafts[0].teeth[0]
+
+  reached = capture.report(Options { suspicious_score: highest.score }).shafts[0]
+  expect reached.verdict == :suspect and suspects(reached, 0) == [highest.number]
+
+  missed = capture.report(Options { suspicious_score: highest.score + 1e-9 }).shafts[0]
+  expect missed.verdict == :healthy and suspects(missed, 0).is_empty()
+}
+
+test "the average keeps the meshing, and the residual doesn't" {
+  shaft = Tractor { stages: [(23, 47)], noise: 0.0 }.capture().report().shafts[0]
+  expect shaft.average.size == 512 and shaft.residual.size == 512
+
+  for point, value in shaft.average {
+    radians = tau * F64(point) / 512.0
+    meshing = (1.0 + 0.2 * radians.sin()) * ((23.0 * radians).sin() + 0.3 * (46.0 * radians).cos())
+    expect (value - (0.5 * (2.0 * radians).sin() + meshing)).abs() < 0.03
+
+    // Scoring allows for a resampling error of 0.2% of the average's range, which is over 3.
+    expect shaft.residual[point].abs() < 0.002 * 3.0
+  }
+}
+
+test "the residual's highest peak is the chip, at about its real height" {
+  residual = Tractor { chips: [Chip { gear: 0, tooth: 4 }] }.capture().report().shafts[0].residual
+  peak = residual.find_max_by(value => value.abs()) else panic("there's a trace")
+  expect peak * 23 / residual.size == 4
+
+  // The simulated swing reaches 1.72.
+  expect (residual[peak].abs() - 1.72).abs() < 0.2
+}
+
+test "each turn that's reported has an equal share in the average, and no other has any" {
+  (number, speed) = each((0, 1.0), (1, 23.0 / 47.0), (2, 437.0 / 1457.0))
+  var capture = Tractor {}.capture(), rng = random.new(1)
+  capture.pulse_times.remove(50)
+
+  // Every turn of this shaft has one smooth hump, of a height of its own.
+  heights = List.filled_by(121, _ => rng.float())
+  for at, edit sample in capture.samples {
+    angle = speed * engine_angle(F64(at) / capture.sample_rate)
+    turn = angle.to_int() else panic("the angle is finite")
+    sample = F32(heights[turn] * (1.0 - (tau * angle).cos()))
+  }
+
+  shaft = capture.report().shafts[number]
+  expect shaft.turns.size == [118 - 4, 57 - 3, 34 - 2][number]  // Some turns touch the gap.
+  height = shaft.turns.sum(turn => heights[turn]) / F64(shaft.turns.size)
+  for point, value in shaft.average {
+    expect (value - height * (1.0 - (tau * F64(point) / F64(shaft.average.size)).cos())).abs()
+      < 1e-4
+  }
 }
 
 test "options that could pass anything as healthy are refused" {
@@ -110,6 +169,12 @@ test "a dead vibration sensor leaves every shaft untested" {
   (offset, hiss) = each((0.0, 0.0), (9.8, 0.0), (9.8, 0.01))
   for edit sample in capture.samples { sample = F32(offset + hiss * rng.normal()) }
   expect verdicts(capture.report()) == List.filled(3, Verdict.untested(:meshing_not_heard))
+}
+
+test "a shaft isn't healthy unless each of its gears is heard" {
+  unheard = Verdict.untested(:meshing_not_heard)
+  expect verdicts(Tractor { silent_stage: 0 }.capture().report()) == [unheard, unheard, :healthy]
+  expect verdicts(Tractor { silent_stage: 1 }.capture().report()) == [:healthy, unheard, unheard]
 }
 
 test "a wrong tooth count doesn't let the shafts behind it pass" {

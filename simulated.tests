@@ -12,6 +12,9 @@ pub data Tractor {
   // Stage k has a driver on shaft k, which is gear 2k, and a driven gear on the next shaft.
   stages: List<(Int, Int)> = [(23, 47), (19, 31)],
   chips: List<Chip> = [],
+
+  // The sensor picks up no meshing from this stage.
+  silent_stage: Int? = none,
   noise: F64 = 0.3,
   tach_turns: Int = 120,
   sample_rate: F64 = 6000.0,
@@ -31,7 +34,8 @@ pub fn Capture.report(self, options: Options = Options {}) -> Report {
   analyze(recording, @gears, @meshes, options)
 }
 
-fn engine_angle(time: F64) -> F64 {
+// In turns.
+pub fn engine_angle(time: F64) -> F64 {
   25.0 * time + 1.5 * (2.0 * time).sin() + 0.1 * (9.0 * time).sin()
 }
 
@@ -53,6 +57,8 @@ pub fn Tractor.capture(self) -> Capture {
     angle = engine_angle(F64(capture.samples.size) / @sample_rate)
     var value = @noise * rng.normal() + 0.5 * (tau * 2.0 * angle).sin()
     for shaft, (driver, _) in @stages {
+      if shaft == @silent_stage { continue }
+
       radians = tau * angle * speeds[shaft]
       meshing = (F64(driver) * radians).sin() + 0.3 * (2.0 * F64(driver) * radians).cos()
       value += (1.0 + 0.2 * radians.sin()) * meshing

@@ -56,3 +56,9 @@ test "a gear with no tone isn't heard" {
   mean = turn_of(angle => normal_running(angle) + burst(angle - 0.25))
   expect separated(mean, [23, 35], []).weakest_mesh == 0.0
 }
+
+test "the quietest gear is found wherever it's listed" {
+  mean = turn_of(angle => tone(23, angle) + 0.25 * tone(35, angle) + 0.5 * tone(51, angle))
+  teeth = each([35, 23, 51], [23, 35, 51], [23, 51, 35])
+  expect (separated(mean, teeth, []).weakest_mesh - 0.25).abs() < 1e-9
+}
