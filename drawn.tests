@@ -1,0 +1,116 @@
+// Rules 4 and 5, and README.md's limits, on gearboxes that are drawn at random.
+//
+// The seeds are fixed, because a verdict is statistical: noise alone gets about one sound gearbox
+// in a few thousand accused, so fresh seeds would fail now and then with nothing wrong.
+
+import random { Rng }
+import ./gearbox { Report, Shaft }
+import ./simulated { Capture, Chip, Tractor, engine_angle }
+
+// The range of every gear's tooth count.
+data Sizes { fewest: Int, most: Int }
+
+const ordinary = Sizes { fewest: 13, most: 60 }
+
+// Draws one to three stages. The slowest shaft makes `turns` turns, and the fastest mesh gets 10 to
+// 16 samples for each tooth.
+fn draw_tractor(edit rng: Rng, sizes: Sizes, turns: F64 = 40.0) -> Tractor {
+  var stages = List<(Int, Int)>(), speed = 1.0, slowest = 1.0, fastest_mesh = 0.0
+  for _ in 0..rng.between(1, 3) {
+    driver = rng.between(sizes.fewest, sizes.most)
+    driven = rng.between(sizes.fewest, sizes.most)
+    stages.push((driver, driven))
+    fastest_mesh = max(fastest_mesh, speed * F64(driver))
+    speed *= F64(driver) / F64(driven)
+    slowest = min(slowest, speed)
+  }
+
+  Tractor {
+    stages,
+    noise: [0.0, 0.02, 0.3, 1.0][rng.below(4)],
+    tach_turns: (turns / slowest).to_int() else panic("a speed is positive"),
+    sample_rate: 25.0 * fastest_mesh * (10.0 + 6.0 * rng.float()),
+    seed: rng.below(1_000_000),
+  }
+}
+
+fn Tractor.tooth_count(self, gear: Int) -> Int {
+  (driver, driven) = @stages[gear / 2]
+  if gear % 2 == 0 { driver } else { driven }
+}
+
+fn Tractor.draw_chip(edit self, edit rng: Rng) -> Chip {
+  gear = rng.below(2 * @stages.size)
+  chip = Chip { gear, tooth: rng.below(@tooth_count(gear)) }
+  @chips.push(chip)
+  chip
+}
+
+fn Chip.shaft_in(self, report: Report) -> Shaft { report.shafts[(@gear + 1) / 2] }
+
+// The gear's first tooth in the ranking, if that's suspicious.
+fn Chip.blamed_tooth(self, report: Report) -> Int? {
+  first = try @shaft_in(report).teeth.first_where(tooth => tooth.gear == @gear)
+  if first.is_suspicious { first.number } else { none }
+}
+
+test "a sound gearbox is healthy" {
+  var rng = random.new(each(0..300))
+  report = draw_tractor(edit rng, ordinary).capture().report()
+  expect report.shafts.all(shaft => shaft.verdict is :healthy)
+}
+
+test "a sound gearbox isn't accused if pulse times are rounded to samples" {
+  var rng = random.new(each(1000..1100))
+  var capture = draw_tractor(edit rng, ordinary).capture()
+  for edit time in capture.pulse_times {
+    time = (time * capture.sample_rate).round() / capture.sample_rate
+  }
+
+  expect not capture.report().shafts.any(shaft => shaft.verdict is :suspect)
+}
+
+test "a chipped tooth is ranked first on its gear" {
+  var rng = random.new(each(2000..2300))
+  var tractor = draw_tractor(edit rng, ordinary)
+  chip = tractor.draw_chip(edit rng)
+  report = tractor.capture().report()
+  expect chip.blamed_tooth(report) == chip.tooth
+  expect chip.shaft_in(report).verdict == :suspect
+}
+
+// Adds up to one stray pulse for every ten real ones, and makes three gaps of up to four pulses.
+fn Capture.damage_pulses(edit self, edit rng: Rng) {
+  strays = rng.sample(@pulse_times, 1 + rng.below(@pulse_times.size / 10))
+  for _ in 0..3 {
+    start = rng.below(@pulse_times.size - 4)
+    @pulse_times.remove_range(start, start + rng.between(1, 4))
+  }
+
+  for time in strays { @pulse_times.push(time + rng.float() / 25.0) }
+  @pulse_times.sort()
+}
+
+test "missed and doubled pulses don't move the blame" {
+  var rng = random.new(each(3000..3200))
+  var tractor = draw_tractor(edit rng, ordinary, turns: 80.0)
+  chip = tractor.draw_chip(edit rng)
+  var capture = tractor.capture()
+  capture.damage_pulses(edit rng)
+  report = capture.report()
+
+  // Teeth are numbered from the report's first pulse, which may not be the real first.
+  teeth = F64(tractor.tooth_count(chip.gear))
+  var passed = engine_angle(report.pulses[0].time).round() * teeth
+  for (driver, driven) in tractor.stages[..(chip.gear + 1) / 2] {
+    passed *= F64(driver) / F64(driven)
+  }
+
+  // A chip's two peaks are 0.12 of a tooth from its middle, so they may then fall on two teeth.
+  expected = [-0.15, 0.15].map(peak => {
+    angle = F64(chip.tooth) + 0.5 + peak - passed
+    (angle - teeth * (angle / teeth).floor()).to_int()
+  })
+
+  expect expected.has(chip.blamed_tooth(report))
+}
