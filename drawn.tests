@@ -11,6 +11,7 @@ import ./simulated { Capture, Chip, Tractor, engine_angle }
 data Sizes { fewest: Int, most: Int }
 
 const ordinary = Sizes { fewest: 13, most: 60 }
+const small = Sizes { fewest: 6, most: 12 }
 
 // Draws one to three stages. The slowest shaft makes `turns` turns, and the fastest mesh gets 10 to
 // 16 samples for each tooth.
@@ -77,6 +78,38 @@ test "a chipped tooth is ranked first on its gear" {
   report = tractor.capture().report()
   expect chip.blamed_tooth(report) == chip.tooth
   expect chip.shaft_in(report).verdict == :suspect
+}
+
+// Counts the seeds for which `goes_wrong` is true.
+fn count_errors(seeds: Size, goes_wrong: fn(edit Rng) -> Bool) -> Int {
+  var errors = 0
+  for seed in 0..seeds {
+    var rng = random.new(seed)
+    if goes_wrong(edit rng) { errors += 1 }
+  }
+
+  errors
+}
+
+// The tones of small gears can add up to the very shape of a chip, so some errors have to remain.
+test "with only small gears, at most 1 sound gearbox in 200 is accused" {
+  set_time_limit(120s)
+  accused = count_errors(1000, (edit rng) => {
+    draw_tractor(edit rng, small).capture().report().shafts.any(shaft => shaft.verdict is :suspect)
+  })
+
+  expect accused <= 5
+}
+
+test "with only small gears, at most 1 chip in 200 is missed" {
+  set_time_limit(120s)
+  missed = count_errors(1000, (edit rng) => {
+    var tractor = draw_tractor(edit rng, small)
+    chip = tractor.draw_chip(edit rng)
+    chip.blamed_tooth(tractor.capture().report()) != chip.tooth
+  })
+
+  expect missed <= 5
 }
 
 // Adds up to one stray pulse for every ten real ones, and makes three gaps of up to four pulses.

@@ -146,6 +146,26 @@ test "a chip on a small pinion is found" {
   expect suspects(report.shafts[0], 0) == [3]
 }
 
+test "the crowded tones of small gears don't hide a chip" {
+  chips: List<Chip> = [Chip { gear: 0, tooth: 4 }]
+  tractor = Tractor {
+    stages: [(6, 11)],
+    chips,
+    noise: 1.0,
+    tach_turns: 73,
+    sample_rate: 2230.4,
+    seed: 275196,
+  }
+
+  expect suspects(tractor.capture().report().shafts[0], 0) == [4]
+}
+
+test "the crowded tones of small gears don't add up to a chip" {
+  stages: List<(Int, Int)> = each([(6, 12), (7, 12)], [(11, 11), (7, 9), (8, 10)])
+  report = Tractor { stages, noise: 0.0, sample_rate: 2400.0 }.capture().report()
+  expect verdicts(report).all(verdict => verdict is :healthy)
+}
+
 test "with a simple ratio a chip shows on both shafts, and scores higher on its own" {
   report = Tractor { stages: [(20, 40)], chips: [Chip { gear: 1, tooth: 27 }] }.capture().report()
   expect suspects(report.shafts[0], 0) == [7] and suspects(report.shafts[1], 1) == [27]

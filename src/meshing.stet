@@ -25,7 +25,13 @@ const level_quantile = 0.7
 const hearing_factor = 3.0
 
 // The multiples that count as a tone in each search. Above 1.5, an order is more tone than burst.
+// Clipping makes small tones of its own, so the search is repeated only once, more strictly.
 const removal_factors = [1.5, hearing_factor]
+
+// Up to this many teeth, tones are so close that they raise each other's level, and one search
+// finds only the loudest. Any that stayed would hide a chip, or add up to a false one.
+const max_crowded_teeth = 12
+const crowded_removal_factors = [1.5, 1.5, hearing_factor]
 
 // Peaks are clipped at this many standard deviations while the tones are fitted.
 const clipping_level = 1.5
@@ -61,21 +67,22 @@ pub fn separate(mean: [F64], teeth: [Int], sources: [Source]) -> Separation {
     weakest_mesh = min(weakest_mesh, mesh_amplitude(amplitudes, count, reach))
   }
 
-  Separation { residual: remove_tones(mean, explained, reach), weakest_mesh }
+  is_crowded = fewest_teeth <= max_crowded_teeth
+  factors = if is_crowded { crowded_removal_factors[..] } else { removal_factors[..] }
+  Separation { residual: remove_tones(mean, explained, reach, factors), weakest_mesh }
 }
 
-// Removes the offset, and any tones among the `explained` orders.
+// Removes the offset, and any tones among the `explained` orders. It searches once for each factor.
 //
 // A burst has a share in those orders too. It hides the weaker tones, and deleting its share leaves
 // a ghost of it on every tooth. So each pass after the first fits the tones with the peaks clipped.
-fn remove_tones(mean: [F64], explained: [Int], reach: Int) -> List<F64> {
+fn remove_tones(mean: [F64], explained: [Int], reach: Int, factors: [F64]) -> List<F64> {
   var residual = copy mean, limit = F64.infinity()
   var is_tone = List.filled_by(mean.size / 2 + 1, order => order == 0)
   for pass in 0..fitting_passes {
     var spectrum = fourier.transform(residual.map(value => value.clamp(-limit, limit)))
 
-    // Clipping makes small tones of its own, so the search is repeated only once, more strictly.
-    if removal_factors.get(pass) is some(factor) {
+    if factors.get(pass) is some(factor) {
       amplitudes = amplitudes_of(spectrum)
       for order in explained {
         if amplitudes[order] > factor * level_near(amplitudes, order, reach) {
