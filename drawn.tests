@@ -91,6 +91,31 @@ fn count_errors(seeds: Size, goes_wrong: fn(edit Rng) -> Bool) -> Int {
   errors
 }
 
+fn Shaft.highest_score(self) -> F64 { @teeth.first()?.score else 0.0 }
+
+test "at most 1 chip in 5 also marks another shaft" {
+  set_time_limit(120s)
+  spread = count_errors(300, (edit rng) => {
+    var tractor = draw_tractor(edit rng, ordinary)
+    _ = tractor.draw_chip(edit rng)
+    tractor.capture().report().shafts.count(shaft => shaft.verdict is :suspect) > 1
+  })
+
+  expect spread <= 60
+}
+
+test "at most 1 chip in 30 scores higher on another shaft" {
+  set_time_limit(120s)
+  misled = count_errors(300, (edit rng) => {
+    var tractor = draw_tractor(edit rng, ordinary)
+    chip = tractor.draw_chip(edit rng)
+    report = tractor.capture().report()
+    report.shafts.any(shaft => shaft.highest_score() > chip.shaft_in(report).highest_score())
+  })
+
+  expect misled <= 10
+}
+
 // The tones of small gears can add up to the very shape of a chip, so some errors have to remain.
 test "with only small gears, at most 1 sound gearbox in 200 is accused" {
   set_time_limit(120s)
