@@ -21,13 +21,33 @@ pub fn shaft_ratios(gears: [Gear], meshes: [Mesh]) -> List<Ratio> fails Problem 
     every mesh in meshes { is_in_step(mesh, gears, result) }
   }
 
+  // **Bad input is refused,** and the item that's blamed is at fault.
+  claim if succeeds { fit_shafts(gears, result.size) }
+  claim if succeeds {
+    every shaft in 0..result.size { has_gear(shaft, gears) }
+  }
+
+  claim if succeeds {
+    every mesh in meshes { joins_two_shafts(mesh, gears) }
+  }
+
+  claim if fails problem { is_train_at_fault(problem, gears, meshes) }
+  claim never panics
+  claim terminates
+
   var known: List<Ratio?> = List.filled(count_shafts(gears), none)
   if meshes.find_where(mesh => not joins_two_shafts(mesh, gears)) is some(index) {
     fail :bad_mesh(index)
   }
 
   known[0] = direct
-  while spread_ratios(edit known, gears, meshes) {}
+  loop {
+    invariant known.size > 0 and known[0] == direct and fit_shafts(gears, known.size)
+    invariant is_reached_by_gears(known, gears)
+    decreases known.count(found => found is none)
+
+    if not spread_ratios(edit known, gears, meshes) { break }
+  }
 
   var ratios = List<Ratio>()
   for shaft, found in known { ratios.push(found else fail :shaft_not_driven(shaft)) }
@@ -50,7 +70,38 @@ pub spec fn is_in_step(mesh: Mesh, gears: [Gear], ratios: [Ratio]) -> Bool {
   keeps_step(a_ratio, a.teeth, b_ratio, b.teeth)
 }
 
+// Whether each gear has enough teeth, and is on one of the shafts.
+pub spec fn fit_shafts(gears: [Gear], shaft_count: Int) -> Bool {
+  every gear in gears { gear.teeth >= 6 and 0 <= gear.shaft < shaft_count }
+}
+
+pub spec fn has_gear(shaft: Int, gears: [Gear]) -> Bool {
+  any gear in gears { gear.shaft == shaft }
+}
+
+// The three problems that depend on the whole train are only tested to be real.
+pub spec fn is_train_at_fault(problem: Problem, gears: [Gear], meshes: [Mesh]) -> Bool {
+  match problem {
+    :no_gears => gears.size == 0
+    :too_few_teeth(at) => gears.get(at) is some(gear) and gear.teeth < 6
+    :bad_shaft_number(at) => gears.get(at) is some(gear) and not 0 <= gear.shaft < gears.size
+    :bad_mesh(at) => meshes.get(at) is some(mesh) and not joins_two_shafts(mesh, gears)
+    :conflicting_mesh(at) | :ratio_too_large(at) => at < meshes.size
+    :shaft_not_driven(shaft) => 0 < shaft < gears.size
+    else => false
+  }
+}
+
+// Once a ratio has spread from shaft 0, that shaft and the one that it reached both have a gear.
+spec fn is_reached_by_gears(known: [Ratio?], gears: [Gear]) -> Bool {
+  every shaft in 1..known.size {
+    if known[shaft] is not none { has_gear(shaft, gears) and has_gear(0, gears) }
+  }
+}
+
 fn count_shafts(gears: [Gear]) -> Size fails Problem {
+  claim if succeeds { 0 < result <= gears.size and fit_shafts(gears, result) }
+
   if gears.is_empty() { fail :no_gears }
 
   var count: Size = 1
@@ -71,8 +122,20 @@ fn joins_two_shafts(mesh: Mesh, gears: [Gear]) -> Bool {
 
 // Gives a ratio to each shaft that meshes with a known one, and returns whether there were any.
 fn spread_ratios(edit known: [Ratio?], gears: [Gear], meshes: [Mesh]) -> Bool fails Problem {
+  proved require fit_shafts(gears, known.size) and is_reached_by_gears(known, gears)
+  proved require every mesh in meshes { joins_two_shafts(mesh, gears) }
+  spec unknown_before = (old known).count(found => found is none)
+
+  claim is_reached_by_gears(known, gears)
+  claim every shaft, found in old known { found is none or known[shaft] == found }
+  claim if succeeds and result { known.count(found => found is none) < unknown_before }
+  claim if fails problem { problem is :ratio_too_large(at) and at < meshes.size }
+
   var has_spread = false
   for index, mesh in meshes {
+    invariant is_reached_by_gears(known, gears)
+    invariant known.count(found => found is none) <= unknown_before - if has_spread { 1 } else { 0 }
+
     (a, b) = (gears[mesh.first], gears[mesh.second])
     (from, to) = if known[a.shaft] is none { (b, a) } else { (a, b) }
     if known[from.shaft] is some(driver) and known[to.shaft] is none {

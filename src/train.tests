@@ -1,3 +1,5 @@
+import random
+
 // Takes gears as (shaft, teeth), and returns ratios as (turns, tachometer turns).
 fn solve(gears: [(Int, Int)], meshes: [(Int, Int)]) -> List<(Int, Int)> {
   ratios = shaft_ratios(
@@ -12,6 +14,25 @@ test "ratios multiply along the train, however its meshes are listed" {
   gears = [(0, 23), (1, 47), (1, 19), (2, 53)]
   meshes = each([(0, 1), (2, 3)], [(3, 2), (1, 0)])
   expect solve(gears, meshes) == [(1, 1), (23, 47), (437, 2491)]
+}
+
+test "a branching train is accepted, and refused if any one mesh is left out" (seed: u32) {
+  var rng = random.new(seed), gears = List<Gear>(), meshes = List<Mesh>()
+  shaft_count = rng.between(2, 8)
+  for shaft in 1..shaft_count {
+    pair = [rng.below(shaft), shaft].map(each => Gear { shaft: each, teeth: rng.between(6, 99) })
+    driver = rng.below(2)
+    meshes.push(Mesh { first: gears.size + driver, second: gears.size + 1 - driver })
+    gears.extend(pair)
+  }
+
+  rng.shuffle(edit meshes)
+  expect shaft_ratios(gears, meshes).size == shaft_count
+
+  // The shaft that this mesh drove has the lowest number of those that are cut off.
+  lost = meshes.remove(0)
+  cut_off = gears[max(lost.first, lost.second)].shaft
+  expect shaft_ratios(gears, meshes) fails :shaft_not_driven(shaft) and shaft == cut_off
 }
 
 test "twin countershafts are accepted only if they agree" {
