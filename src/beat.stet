@@ -14,14 +14,51 @@ const max_surprise = 0.02
 const echo_span = 0.25
 const max_echoes = 7
 
+// Whether no time is earlier than one before it.
+pub spec fn is_in_order(times: [F64]) -> Bool {
+  every j in 0..times.size {
+    every i in 0..=j { times[i] <= times[j] }
+  }
+}
+
+// Whether the turn from `middle` to `end` lasts within 10% of the one from `start` to `middle`.
+pub spec fn is_steady(start: F64, middle: F64, end: F64) -> Bool {
+  -0.1 <= (end - middle) / (middle - start) - 1.0 <= 0.1
+}
+
+// Whether each position in `run` is later than the one before, and each turn is steady.
+pub spec fn is_steady_run(run: [Size], times: [F64]) -> Bool {
+  (every at in run { at < times.size })
+    and (every i in 1..run.size { run[i - 1] < run[i] and times[run[i - 1]] < times[run[i]] })
+    and every i in 2..run.size {
+      is_steady(times[run[i - 2]], times[run[i - 1]], times[run[i]])
+    }
+}
+
+// Whether the pulses at two positions could begin and end a turn.
+pub spec fn is_turn(times: [F64], first: Int, second: Int) -> Bool {
+  0 <= first < second < times.size and times[first] < times[second]
+}
+
 // Returns `first`, `second` and the pulses that keep up their beat, for at most `max_turns` turns.
 // It passes over extra pulses, and stops where one is missing or out of place.
 pub fn follow(times: [F64], first: Size, second: Size, max_turns: Size) -> List<Size> {
+  proved require is_in_order(times) and is_turn(times, first, second)
+  claim result.size >= 2 and result[0] == first and result[1] == second
+  claim is_steady_run(result, times)
+
   var run: List<Size> = [first, second], last = second
   var period = times[second] - times[first]
   var least_change = -max_speed_change, most_change = max_speed_change
 
   while run.size <= max_turns {
+    invariant run.size >= 2 and run[0] == first and run[1] == second and run[run.size - 1] == last
+    invariant is_steady_run(run, times)
+    invariant identical(period, times[last] - times[run[run.size - 2]])
+    invariant least_change >= -0.1 and most_change <= 0.1
+    invariant run.size <= last + 1
+    decreases times.size - last
+
     // If several pulses fit, the earliest is the real one and the rest are its echoes.
     earliest = times[last] + period * (1.0 + least_change)
     next = last + 1 + times[last + 1..].partition_point(time => time < earliest)
@@ -30,6 +67,8 @@ pub fn follow(times: [F64], first: Size, second: Size, max_turns: Size) -> List<
     next_period = times[next] - times[last]
     change = next_period / period - 1.0
     if not least_change <= change <= most_change { break }
+
+    prove times[last] < times[next]
 
     // The speed should go on changing much as it just did.
     least_change = max(change - max_surprise, -max_speed_change)
@@ -45,6 +84,9 @@ pub fn follow(times: [F64], first: Size, second: Size, max_turns: Size) -> List<
 // that ends the first of those. A beat is only picked up at such a place, since every second real
 // pulse keeps a steady beat too, and so do the echoes.
 pub fn pick_up(times: [F64], first: Size, turns: Size) -> Size? {
+  proved require is_in_order(times)
+  claim if result is some(second) { is_turn(times, first, second) }
+
   for second in first + 1..min(first + 2 + max_echoes, times.size) {
     period = times[second] - times[first]
     is_echo = first > 0 and times[first] - times[first - 1] < echo_span * period

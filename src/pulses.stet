@@ -1,6 +1,6 @@
 // Repairs the tachometer's pulses, so that there's exactly one for each turn.
 
-import ./beat
+import ./beat { is_in_order, is_steady, is_turn }
 
 // A pulse is `trusted` if it was measured, and the turns on both sides of it kept a steady beat.
 // Any other measured one is `doubtful`, and `filled_in` stands for one that was missed. Those two
@@ -24,11 +24,35 @@ const max_turns_in_doubt = 32
 // One pulse for each turn, of which the last is at position `end` among the measured times.
 data Stretch { pulses: List<Pulse>, end: Size }
 
-// Whether every pulse either was measured, or says that it was filled in.
+// Whether the pulses can be taken at their word, by all three of the rules below.
 pub spec fn are_honest(pulses: [Pulse], times: [F64]) -> Bool {
+  are_measured(pulses, times) and are_rising(pulses) and is_trust_earned(pulses)
+}
+
+// Whether every pulse either was measured, or says that it was filled in.
+pub spec fn are_measured(pulses: [Pulse], times: [F64]) -> Bool {
   every pulse in pulses {
     pulse.kind is :filled_in or any time in times { identical(time, pulse.time) }
   }
+}
+
+// Whether no pulse repeats or goes backward.
+pub spec fn are_rising(pulses: [Pulse]) -> Bool {
+  every i in 1..pulses.size { pulses[i - 1].time < pulses[i].time }
+}
+
+pub spec fn is_trust_earned(pulses: [Pulse]) -> Bool {
+  every i, pulse in pulses {
+    if pulse.kind is :trusted { has_steady_sides(pulses, i) }
+  }
+}
+
+// Whether a pulse has a measured one on each side, and the two turns between them are steady.
+pub spec fn has_steady_sides(pulses: [Pulse], i: Int) -> Bool {
+  0 < i < pulses.size - 1
+    and pulses[i - 1].kind is not :filled_in
+    and pulses[i + 1].kind is not :filled_in
+    and is_steady(pulses[i - 1].time, pulses[i].time, pulses[i + 1].time)
 }
 
 // Returns one pulse for each turn of a stretch whose turns can all be counted.
@@ -36,11 +60,19 @@ pub spec fn are_honest(pulses: [Pulse], times: [F64]) -> Bool {
 // Once the count is lost, nothing says where the other shafts' teeth are, so stretches can't be
 // combined. This returns the one that has the most trusted time.
 pub fn repair(times: [F64]) -> List<Pulse> {
-  // **Only trustworthy turns.** A time that was guessed is never passed off as a measured one.
+  proved require is_in_order(times)
+
+  // **Only trustworthy turns.** A time that was guessed is never passed off as a measured one, and
+  // is never next to a trusted one.
   claim are_honest(result, times)
+  claim never panics
+  claim terminates
 
   var best = List<Pulse>(), best_time = 0.0, first: Size = 0
   while first < times.size {
+    invariant are_honest(best, times)
+    decreases times.size - first
+
     second = beat.pick_up(times, first, turns_to_start) else {
       first += 1
       continue
@@ -67,19 +99,19 @@ fn trusted_time(pulses: [Pulse]) -> F64 {
 
 // Counts turns from the one between `first` and `second`, until the count is lost.
 fn count_from(times: [F64], first: Size, second: Size) -> Stretch {
+  proved require is_in_order(times) and is_turn(times, first, second)
   claim are_honest(result.pulses, times)
+  claim first < result.end < times.size
 
   var stretch = Stretch { pulses: [Pulse { time: times[first], kind: :doubtful }], end: first }
   var next = second
   loop {
+    invariant stretch.ends_in_doubt(times) and are_honest(stretch.pulses, times)
+    invariant first <= stretch.end and is_turn(times, stretch.end, next)
+    decreases times.size - stretch.end
+
     run = beat.follow(times, stretch.end, next, times.size)
-    for at in run[1..] {
-      period = times[at] - times[stretch.end]
-      is_overtaken = begins_faster_beat(times, at, period)
-      is_last = is_overtaken or at == run[run.size - 1]
-      stretch.advance(times, at, 1, if is_last { :doubtful } else { :trusted })
-      if is_overtaken { return stretch }
-    }
+    if not stretch.add_run(times, run) { return stretch }
 
     period = times[stretch.end] - times[run[run.size - 2]]
     (gap, resumed) = cross_gap(times, stretch.end, period) else return stretch
@@ -88,9 +120,54 @@ fn count_from(times: [F64], first: Size, second: Size) -> Stretch {
   }
 }
 
+// Whether the last pulse is the measured one at `end`, and isn't trusted.
+spec fn Stretch.ends_in_doubt(self, times: [F64]) -> Bool {
+  @end < times.size
+    and @pulses.size > 0
+    and identical(@pulses[@pulses.size - 1], Pulse { time: times[@end], kind: :doubtful })
+}
+
+// Adds a steady run that begins at the end. Returns false if a faster beat cut it short.
+fn Stretch.add_run(edit self, times: [F64], run: [Size]) -> Bool {
+  proved require is_in_order(times) and beat.is_steady_run(run, times)
+  proved require run.size >= 2 and run[0] == @end
+  proved require @ends_in_doubt(times) and are_honest(@pulses, times)
+  claim @ends_in_doubt(times) and are_honest(@pulses, times)
+  claim @end > old @end
+
+  spec start = @pulses.size - 1
+  for i in 1..run.size {
+    invariant @end == run[i - 1] and @end >= old @end and (i == 1 or @end > old @end)
+    invariant @pulses.size == start + i
+    invariant are_measured(@pulses, times) and are_rising(@pulses)
+    invariant identical(@pulses[start + i - 1].time, times[@end])
+    invariant @pulses[start + i - 1].kind
+      == if i == 1 or i == run.size { :doubtful } else { :trusted }
+    invariant if i > 1 {
+      identical(@pulses[start + i - 2].time, times[run[i - 2]])
+        and @pulses[start + i - 2].kind is not :filled_in
+    }
+
+    invariant every k in 0..start + i - 1 {
+      if @pulses[k].kind is :trusted { has_steady_sides(@pulses, k) }
+    }
+
+    at = run[i]
+    is_overtaken = begins_faster_beat(times, at, times[at] - times[@end])
+    is_last = is_overtaken or i == run.size - 1
+    @pulses.push(Pulse { time: times[at], kind: if is_last { :doubtful } else { :trusted } })
+    @end = at
+    if is_overtaken { return false }
+  }
+
+  true
+}
+
 // A count that began while every second pulse was being missed would drop half of the real ones
 // from then on. This detects the real ones' return.
 fn begins_faster_beat(times: [F64], at: Size, period: F64) -> Bool {
+  proved require is_in_order(times) and at < times.size
+
   times.get(at + 1) is some(next)
     and next - times[at] < 0.75 * period
     and beat.pick_up(times, at, max_turns_in_doubt) is some(second)
@@ -101,32 +178,54 @@ fn begins_faster_beat(times: [F64], at: Size, period: F64) -> Bool {
 // one where the beat resumes, and the position of the pulse after that. Returns none if the count
 // is in doubt.
 fn cross_gap(times: [F64], from: Size, period: F64) -> (Stretch, Size)? {
-  claim if result is some((crossed, _)) { are_honest(crossed.pulses, times) }
+  proved require is_in_order(times) and from < times.size
+  claim if result is some((crossed, resumed)) {
+    are_untrusted(crossed.pulses, times)
+      and are_rising(crossed.pulses)
+      and crossed.ends_in_doubt(times)
+      and times[from] < crossed.pulses[0].time
+      and from < crossed.end
+      and is_turn(times, crossed.end, resumed)
+  }
 
   var gap = Stretch { pulses: [], end: from }
   for at in from + 1..times.size {
+    invariant gap.end < at and are_untrusted(gap.pulses, times)
+
     elapsed = times[at] - times[gap.end]
     if elapsed > F64(max_gap + 1) * period or gap.pulses.size > max_turns_in_doubt { break }
 
     if beat.pick_up(times, at, turns_to_resume) is some(next)
         and count_turns(elapsed, period, times[next] - times[at]) is some(turns) {
-      gap.advance(times, at, turns, :doubtful)
+      gap.advance(times, at, turns)
 
       // Small errors at each lone pulse could add up to a turn, so the total has to fit too.
       mean_period = (period + times[next] - times[at]) / 2.0
       total = ((times[at] - times[from]) / mean_period).round()
-      return if total == F64(gap.pulses.size) { (gap, next) } else { none }
+      if total != F64(gap.pulses.size) or not rise_from(times[from], gap.pulses) { return none }
+      return (gap, next)
     }
 
     // In a burst of noise some pulse always fits, so one only counts if it stands alone.
     if beat.has_only_echoes(times, gap.end, at, period)
         and count_turns(elapsed, period, period) is some(turns)
         and turns <= max_gap_to_lone_pulse {
-      gap.advance(times, at, turns, :doubtful)
+      gap.advance(times, at, turns)
     }
   }
 
   none
+}
+
+spec fn are_untrusted(pulses: [Pulse], times: [F64]) -> Bool {
+  are_measured(pulses, times) and every pulse in pulses { pulse.kind is not :trusted }
+}
+
+// A time that's filled in is rounded, so it could fall on its neighbor if the two were very close.
+fn rise_from(start: F64, pulses: [Pulse]) -> Bool {
+  every i in 0..pulses.size {
+    pulses[i].time > if i == 0 { start } else { pulses[i - 1].time }
+  }
 }
 
 // Returns how many turns took `elapsed`, if the periods before and after them agree on that.
@@ -141,15 +240,16 @@ fn count_turns(elapsed: F64, before: F64, after: F64) -> Int? {
   whole.to_int(1, max_gap)
 }
 
-// Adds the measured pulse `at`, which is `turns` after the end, and fills in those between.
-fn Stretch.advance(edit self, times: [F64], at: Size, turns: Int, kind: PulseKind) {
-  claim if are_honest(old @pulses, times) { are_honest(@pulses, times) }
+// Adds the doubtful pulse `at`, which is `turns` after the end, and fills in those between.
+fn Stretch.advance(edit self, times: [F64], at: Size, turns: Int) {
+  proved require @end < at < times.size and are_untrusted(@pulses, times)
+  claim @end == at and @ends_in_doubt(times) and are_untrusted(@pulses, times)
 
   period = (times[at] - times[@end]) / F64(turns)
   for turn in 1..turns {
     @pulses.push(Pulse { time: times[@end] + F64(turn) * period, kind: :filled_in })
   }
 
-  @pulses.push(Pulse { time: times[at], kind })
+  @pulses.push(Pulse { time: times[at], kind: :doubtful })
   @end = at
 }

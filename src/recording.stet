@@ -1,5 +1,6 @@
 // What the sensors measured.
 
+import ./beat { is_in_order }
 import ./problem { Problem }
 
 pub data Recording {
@@ -14,15 +15,21 @@ pub data Recording {
 }
 
 pub fn Recording.validate(self) fails Problem {
+  claim if succeeds { is_in_order(@pulse_times) }
+
   if not (@sample_rate.is_finite() and @sample_rate > 0.0) { fail :bad_sample_rate }
   if @samples.find_where(sample => not sample.is_finite()) is some(at) { fail :bad_sample(at) }
 
   for at, time in @pulse_times {
+    invariant is_in_order(@pulse_times[..at])
+
     if not time.is_finite() or (at > 0 and time < @pulse_times[at - 1]) { fail :bad_pulse_time(at) }
   }
 }
 
 // Returns the pulses that came while vibration was being recorded.
 pub fn Recording.covered_pulse_times(self) -> List<F64> {
+  claim if is_in_order(@pulse_times) { is_in_order(result) }
+
   @pulse_times.filter(time => 0.0 <= time * @sample_rate <= F64(@samples.size - 1))
 }
