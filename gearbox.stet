@@ -8,8 +8,8 @@ import ./src/ratio { Ratio, direct }
 import ./src/recording { Recording }
 import ./src/statistics { quantile }
 import ./src/teeth { Tooth }
-import ./src/train { Gear, Mesh, is_in_step }
-import ./src/turns { are_usable, usable_turns }
+import ./src/train { Gear, Mesh, fit_shafts, has_gear, is_in_step }
+import ./src/turns { are_usable, count_complete, usable_turns }
 
 const min_points_per_tooth = 8
 
@@ -108,13 +108,17 @@ data FieldTest {
 }
 
 fn FieldTest.examine(self, shaft: Size) -> Shaft {
+  proved require shaft < @ratios.size
+    and fit_shafts(@gears, @ratios.size)
+    and has_gear(shaft, @gears)
+  proved require pulses.is_trust_earned(@repaired) and @options.min_turns >= 2
   claim result.ratio == @ratios[shaft]
   claim are_usable(result.turns, result.ratio, @repaired)
   claim result.has_fair_verdict(@options.min_turns)
 
   ratio = @ratios[shaft]
   tooth_counts = @gears.filter(gear => gear.shaft == shaft).map(gear => gear.teeth)
-  most_teeth = tooth_counts.max() else panic("every shaft has a gear")
+  most_teeth = tooth_counts.max() else never
 
   // This comes first, as it also keeps the numbers of turns and teeth below the number of samples.
   if @is_sampled_too_slowly(ratio, most_teeth) {
@@ -153,7 +157,13 @@ table judge(has_suspicious_tooth: Bool, is_meshing_heard: Bool) -> Verdict {
 }
 
 fn FieldTest.is_sampled_too_slowly(self, ratio: Ratio, tooth_count: Int) -> Bool {
+  proved require tooth_count > 0
+  claim result or count_complete(ratio, @repaired) * tooth_count <= @recording.samples.size
+
   if @repaired.size < 2 { return false }
+
+  // The test below covers this case too, but it rounds, so it couldn't be proved to limit a size.
+  if count_complete(ratio, @repaired) > @recording.samples.size / tooth_count { return true }
 
   seconds = @repaired[@repaired.size - 1].time - @repaired[0].time
   teeth_passed = F64(@repaired.size - 1) * ratio.to_float() * F64(tooth_count)

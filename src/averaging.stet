@@ -1,9 +1,9 @@
 // Resamples a shaft's turns at equal angles, and averages them.
 
-import ./pulses { Pulse }
-import ./ratio { Ratio }
+import ./pulses { Pulse, is_trust_earned }
+import ./ratio { Ratio, TachAngle }
 import ./recording { Recording }
-import ./turns { are_usable }
+import ./turns { are_usable, closing_pulse, is_usable }
 
 // Both lists cover one turn, at equal angles from 0.
 pub data Average {
@@ -23,14 +23,14 @@ pub fn average_turns(
 ) -> Average {
   require turns.size >= 2
   proved require are_usable(turns, speed, repaired)  // **Only trustworthy turns.**
+  proved require is_trust_earned(repaired) and every turn in turns { turn < 1 << 56 }
+  proved require recording.samples.size > 0 and min_points <= 1 << 55
+  claim result.mean.size.is_power_of_two() and result.mean.size >= min_points
+  claim result.standard_error.size == result.mean.size
+  claim never panics except [turn_is_outside_recording]
+  claim terminates
 
-  // With a point for every sample of the slowest turn, no high tone aliases to a lower one.
-  var points: Size = 1
-  for turn in turns {
-    seconds = start_time(turn + 1, speed, repaired) - start_time(turn, speed, repaired)
-    while points < min_points or F64(points) < seconds * recording.sample_rate { points *= 2 }
-  }
-
+  points = count_points(recording, repaired, speed, turns, min_points)
   var positions = List.filled(points, 0.0)
   var sums = List.filled(points, 0.0), squares = List.filled(points, 0.0)
   for turn in turns {
@@ -46,6 +46,50 @@ pub fn average_turns(
   })
 
   Average { mean, standard_error }
+}
+
+// With a point for every sample of the slowest turn, no high tone aliases to a lower one.
+fn count_points(
+  recording: Recording,
+  repaired: [Pulse],
+  speed: Ratio,
+  turns: [Size],
+  min_points: Size,
+) -> Size {
+  proved require every turn in turns { can_locate(turn, speed, repaired) }
+  proved require min_points <= 1 << 55
+  claim result.is_power_of_two() and result >= min_points
+
+  var needed = min_points
+  for turn in turns {
+    invariant min_points <= needed <= 1 << 55
+
+    samples = duration(turn, speed, repaired) * recording.sample_rate
+    needed =
+      max(needed, samples.ceil().to_int(0, recording.samples.size) else turn_is_outside_recording())
+  }
+
+  var points: Size = 1
+  while points < needed {
+    invariant points.is_power_of_two()
+
+    points *= 2
+  }
+
+  points
+}
+
+// A turn's pulses are inside the recording, and the curve between two steady ones stays between
+// them. The prover can't follow that through the rounding.
+pub fn turn_is_outside_recording() -> never { panic("a trusted turn lies inside the recording") }
+
+spec fn can_locate(turn: Size, speed: Ratio, repaired: [Pulse]) -> Bool {
+  turn < 1 << 56 and is_usable(turn, speed, repaired) and is_trust_earned(repaired)
+}
+
+// Whether the pulses from `first` to `last` are all trusted.
+spec fn are_trusted(repaired: [Pulse], first: Int, last: Int) -> Bool {
+  0 <= first and last < repaired.size and every i in first..=last { repaired[i].kind is :trusted }
 }
 
 // A smooth curve between the middle two of four equally spaced values (a Catmull-Rom spline).
@@ -68,14 +112,32 @@ inline fn Cubic.at(self, fraction: F64) -> F64 {
 // Time against angle, for the tachometer's turn that begins at `pulse`. A straight line would have
 // the speed jump at each pulse. Both ends of the turn are trusted, so both have a pulse beyond.
 fn time_curve(repaired: [Pulse], pulse: Int) -> Cubic {
+  proved require is_trust_earned(repaired) and are_trusted(repaired, pulse, pulse + 1)
+
   near = repaired[pulse - 1..=pulse + 2]
   Cubic.through(near[0].time, near[1].time, near[2].time, near[3].time)
 }
 
-fn start_time(turn: Size, speed: Ratio, repaired: [Pulse]) -> F64 {
-  start = speed.start_of(turn)
-  if start.remainder == 0 { return repaired[start.pulse].time }
-  time_curve(repaired, start.pulse).at(F64(start.remainder) / F64(speed.turns))
+// In seconds.
+fn duration(turn: Size, speed: Ratio, repaired: [Pulse]) -> F64 {
+  proved require can_locate(turn, speed, repaired)
+
+  prove are_trusted(repaired, speed.start_of(turn).pulse, closing_pulse(turn, speed))
+
+  time_at(speed.start_of(turn + 1), speed, repaired)
+    - time_at(speed.start_of(turn), speed, repaired)
+}
+
+fn time_at(angle: TachAngle, speed: Ratio, repaired: [Pulse]) -> F64 {
+  proved require is_trust_earned(repaired)
+  proved require are_trusted(
+    repaired,
+    angle.pulse,
+    angle.pulse + if angle.remainder == 0 { 0 } else { 1 },
+  )
+
+  if angle.remainder == 0 { return repaired[angle.pulse].time }
+  time_curve(repaired, angle.pulse).at(F64(angle.remainder) / F64(speed.turns))
 }
 
 // Fills `positions` with the times, counted in samples, of equal angles through `turn`.
@@ -86,14 +148,24 @@ fn locate_angles(
   repaired: [Pulse],
   sample_rate: F64,
 ) {
+  proved require can_locate(turn, speed, repaired)
+
   start = speed.start_of(turn)
+  pulses_spanned = closing_pulse(turn, speed) - start.pulse
+  prove pulses_spanned >= 1 and are_trusted(repaired, start.pulse, start.pulse + pulses_spanned)
+
   first = F64(start.remainder) / F64(speed.turns)
   step = F64(speed.tach_turns) / F64(speed.turns) / F64(positions.size)
 
   var pulses_passed = 0, curve = time_curve(repaired, start.pulse)
   for point in 0..positions.size {
+    invariant 0 <= pulses_passed < pulses_spanned
+
+    // The angle is rounded, so it's the exact count that keeps this among the trusted pulses.
     angle = first + F64(point) * step
-    while angle > F64(pulses_passed + 1) {
+    while angle > F64(pulses_passed + 1) and pulses_passed + 1 < pulses_spanned {
+      invariant 0 <= pulses_passed < pulses_spanned
+
       pulses_passed += 1
       curve = time_curve(repaired, start.pulse + pulses_passed)
     }
@@ -104,6 +176,7 @@ fn locate_angles(
 
 fn add_turn(edit sums: [F64], edit squares: [F64], positions: [F64], samples: [F32]) {
   require sums.size == positions.size, squares.size == positions.size
+  proved require samples.size > 0
 
   for point, position in positions {
     value = sample_at(samples, position)
@@ -113,10 +186,12 @@ fn add_turn(edit sums: [F64], edit squares: [F64], positions: [F64], samples: [F
 }
 
 inline fn sample_at(samples: [F32], position: F64) -> F64 {
-  at = position.to_int() else panic("a trusted turn lies inside the recording")
+  proved require samples.size > 0
+
+  last = samples.size - 1
+  at = position.to_int(0, last) else turn_is_outside_recording()
 
   // At either end of the recording, the end sample stands in for its missing neighbors.
-  last = samples.size - 1
   curve = Cubic.through(
     samples[max(at - 1, 0)],
     samples[at],

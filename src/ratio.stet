@@ -33,6 +33,8 @@ pub data TachAngle { pulse: Int, remainder: Int }
 // Returns where the tachometer's shaft is when this one begins `turn`. Each turn is placed from its
 // own number, so no rounding carries over from the turns before it.
 pub fn Ratio.start_of(self, turn: Size) -> TachAngle {
+  proved require turn * @tach_turns <= (1 << 56) * @turns
+
   // **No drift.**
   claim result.pulse * @turns + result.remainder == turn * @tach_turns
   claim 0 <= result.remainder < @turns
