@@ -188,8 +188,10 @@ fn add_turn(edit sums: [F64], edit squares: [F64], positions: [F64], samples: [F
 inline fn sample_at(samples: [F32], position: F64) -> F64 {
   proved require samples.size > 0
 
+  // Passing this range to `to_int` makes the whole analysis a tenth slower.
   last = samples.size - 1
-  at = position.to_int(0, last) else turn_is_outside_recording()
+  at = position.to_int() else turn_is_outside_recording()
+  if not 0 <= at <= last { turn_is_outside_recording() }
 
   // At either end of the recording, the end sample stands in for its missing neighbors.
   curve = Cubic.through(
