@@ -4,9 +4,11 @@ import math { tau }
 
 pub data Complex { re: F64 = 0.0, im: F64 = 0.0 }
 
-// Order k of a real signal is split between items k and size - k. The size has to be a power of
-// two.
+// Order k of a real signal is split between items k and size - k.
 pub fn transform(values: [F64]) -> List<Complex> {
+  proved require values.size.is_power_of_two()
+  claim result.size == values.size
+
   var spectrum = values.map(re => Complex { re })
   transform_in_place(edit spectrum, -1.0)
   spectrum
@@ -14,13 +16,16 @@ pub fn transform(values: [F64]) -> List<Complex> {
 
 // Undoes `transform`.
 pub fn invert(take spectrum: List<Complex>) -> List<F64> {
+  proved require spectrum.size.is_power_of_two()
+  claim result.size == old spectrum.size
+
   transform_in_place(edit spectrum, 1.0)
   spectrum.map(value => value.re / F64(spectrum.size))
 }
 
 // The radix-2 Cooley-Tukey algorithm. `direction` is the sign of the exponent.
 fn transform_in_place(edit values: [Complex], direction: F64) {
-  require values.size > 0 and (values.size & (values.size - 1)) == 0
+  require values.size.is_power_of_two()
 
   size = values.size
   reorder_by_reversed_bits(edit values)
@@ -46,11 +51,21 @@ fn transform_in_place(edit values: [Complex], direction: F64) {
 }
 
 fn reorder_by_reversed_bits(edit values: [Complex]) {
+  proved require values.size.is_power_of_two()
+
   var reversed = 0
   for at in 1..values.size {
+    invariant 0 <= reversed < values.size
+
     // This adds 1 to `reversed`, carrying from its top bit downward.
     var bit = values.size / 2
-    while (reversed & bit) != 0 { (reversed, bit) = (reversed ^ bit, bit / 2) }
+    while (reversed & bit) != 0 {
+      invariant 0 <= reversed < values.size and 0 <= bit < values.size
+      decreases bit
+
+      (reversed, bit) = (reversed ^ bit, bit / 2)
+    }
+
     reversed |= bit
     if at < reversed { values.swap(at, reversed) }
   }

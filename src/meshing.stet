@@ -5,7 +5,7 @@
 // explains it and it stands out as a tone.
 
 import ./fourier { Complex }
-import ./statistics { noise_level, quantile }
+import ./statistics { noise_level, quantile, trace_has_nan }
 
 // Imbalance, misalignment and the engine's firing give tones up to this order.
 const max_low_order = 8
@@ -49,10 +49,17 @@ pub data Source { speed: F64, teeth: Int }
 
 // `teeth` has the count for each gear on this shaft, and `sources` has every gear in the box.
 pub fn separate(mean: [F64], teeth: [Int], sources: [Source]) -> Separation {
-  // A burst as wide as a tooth spreads over only as many orders as there are teeth, so everything
-  // has to be narrower for a small gear, or its burst would be taken for tones.
-  fewest_teeth = teeth.min() else panic("every shaft has a gear")
-  reach = min(fewest_teeth * 2 / 3, max_reach)
+  proved require can_separate(mean, teeth)
+  claim result.residual.size == mean.size
+
+  // No gear is quieter than the weakest, which is one of them.
+  claim every count in teeth { result.weakest_mesh <= mesh_tone(mean, teeth, count) }
+  claim any count in teeth { result.weakest_mesh == mesh_tone(mean, teeth, count) }
+  claim never panics except [trace_has_nan]
+  claim terminates
+
+  fewest_teeth = teeth.min() else never
+  reach = reach_for(fewest_teeth)
   sidebands = (fewest_teeth / 8).clamp(1, max_sideband)
 
   var explained = List<Int>()
@@ -63,7 +70,14 @@ pub fn separate(mean: [F64], teeth: [Int], sources: [Source]) -> Separation {
 
   amplitudes = amplitudes_of(fourier.transform(mean))
   var weakest_mesh = F64.infinity()
-  for count in teeth {
+  for at, count in teeth {
+    invariant every i in 0..at { weakest_mesh <= mesh_amplitude(amplitudes, teeth[i], reach) }
+    invariant if at == 0 {
+      weakest_mesh == F64.infinity()
+    } else {
+      any i in 0..at { weakest_mesh == mesh_amplitude(amplitudes, teeth[i], reach) }
+    }
+
     weakest_mesh = min(weakest_mesh, mesh_amplitude(amplitudes, count, reach))
   }
 
@@ -72,11 +86,32 @@ pub fn separate(mean: [F64], teeth: [Int], sources: [Source]) -> Separation {
   Separation { residual: remove_tones(mean, explained, reach, factors), weakest_mesh }
 }
 
+pub spec fn can_separate(mean: [F64], teeth: [Int]) -> Bool {
+  mean.size.is_power_of_two()
+    and teeth.size > 0
+    and every count in teeth { 6 <= count <= mean.size }
+}
+
+// The amplitude of the meshing of the gear that has `count` teeth, or 0 if it has no tone.
+pub fn mesh_tone(mean: [F64], teeth: [Int], count: Int) -> F64 {
+  proved require can_separate(mean, teeth) and teeth.has(count)
+
+  mesh_amplitude(amplitudes_of(fourier.transform(mean)), count, reach_for(teeth.min() else never))
+}
+
+// A burst as wide as a tooth spreads over only as many orders as there are teeth, so everything has
+// to be narrower for a small gear, or its burst would be taken for tones.
+fn reach_for(fewest_teeth: Size) -> Size { min(fewest_teeth * 2 / 3, max_reach) }
+
 // Removes the offset, and any tones among the `explained` orders. It searches once for each factor.
 //
 // A burst has a share in those orders too. It hides the weaker tones, and deleting its share leaves
 // a ghost of it on every tooth. So each pass after the first fits the tones with the peaks clipped.
 fn remove_tones(mean: [F64], explained: [Int], reach: Int, factors: [F64]) -> List<F64> {
+  proved require mean.size.is_power_of_two() and 0 <= reach <= max_reach
+  proved require every order in explained { 1 <= order < mean.size / 2 }
+  claim result.size == mean.size
+
   var residual = copy mean, limit = F64.infinity()
   var is_tone = List.filled_by(mean.size / 2 + 1, order => order == 0)
   for pass in 0..fitting_passes {
@@ -119,12 +154,17 @@ fn is_near_harmonic(order: Int, fundamental: F64, harmonics: Int, distance: Int)
 }
 
 fn level_near(amplitudes: [F64], order: Int, reach: Int) -> F64 {
+  proved require 1 <= order < amplitudes.size and 0 <= reach <= max_reach
+
   around = amplitudes[max(order - reach, 1)..min(order + reach + 1, amplitudes.size)]
   quantile(around, level_quantile)
 }
 
 // Returns the largest tone among a gear's main harmonics.
 fn mesh_amplitude(amplitudes: [F64], teeth: Int, reach: Int) -> F64 {
+  proved require 1 <= teeth <= 1 << 56 and 0 <= reach <= max_reach
+  claim result >= 0.0
+
   var largest = 0.0
   for harmonic in 1..=main_harmonics {
     order = harmonic * teeth

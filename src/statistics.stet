@@ -5,11 +5,18 @@ const median_deviation = 0.6745
 
 // Returns the value that has `fraction` of the values below it.
 pub fn quantile(values: [F64], fraction: F64) -> F64 {
-  found = sorted.quantiles(values, [fraction]) else panic("a trace is finite, and isn't empty")
+  proved require values.size > 0 and 0.0 <= fraction <= 1.0
+
+  found = sorted.quantiles(values, [fraction]) else trace_has_nan()
   found[0]
 }
 
+// Samples are finite F32s, and no sum of them or of their squares comes near an F64's limit.
+pub fn trace_has_nan() -> never { panic("a trace has no NaN") }
+
 // Estimates the standard deviation of values around 0, in a way that a few peaks can't affect.
 pub fn noise_level(values: [F64]) -> F64 {
+  proved require values.size > 0
+
   quantile(values.map(value => value.abs()), 0.5) / median_deviation
 }
