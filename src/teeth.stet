@@ -40,23 +40,93 @@ pub fn score_angles(residual: [F64], average: Average) -> List<F64> {
   })
 }
 
+// Whether `teeth` has every tooth of every gear on `shaft`, once each, and nothing else.
+pub spec fn lists_each_once(teeth: [Tooth], shaft: Int, gears: [Gear]) -> Bool {
+  (every tooth in teeth { is_on_shaft(tooth.gear, tooth.number, shaft, gears) })
+    and every gear: Size {
+      every number: Size {
+        if is_on_shaft(gear, number, shaft, gears) { times_listed(teeth, gear, number) == 1 }
+      }
+    }
+}
+
+spec fn is_on_shaft(gear: Int, number: Int, shaft: Int, gears: [Gear]) -> Bool {
+  gears.get(gear) is some(found) and found.shaft == shaft and number < found.teeth
+}
+
+spec fn times_listed(teeth: [Tooth], gear: Int, number: Int) -> Int {
+  teeth.count(tooth => tooth.gear == gear and tooth.number == number)
+}
+
+// Whether no tooth comes after one with a lower score.
+pub spec fn are_ranked(teeth: [Tooth]) -> Bool {
+  every j in 0..teeth.size {
+    every i in 0..j { not teeth[i].score < teeth[j].score }
+  }
+}
+
+// Whether a tooth is suspicious exactly when it reaches the score.
+pub spec fn are_marked_from(teeth: [Tooth], suspicious_score: F64) -> Bool {
+  every tooth in teeth { tooth.is_suspicious == (tooth.score >= suspicious_score) }
+}
+
 // Returns every tooth on `shaft`, highest score first. Ties keep the order of gears and teeth.
 pub fn rank(scores: [F64], shaft: Int, gears: [Gear], suspicious_score: F64) -> List<Tooth> {
+  proved require every gear in gears {
+    if gear.shaft == shaft { 0 < gear.teeth <= scores.size }
+  }
+
+  claim lists_each_once(result, shaft, gears)
+  claim are_ranked(result)
+  claim are_marked_from(result, suspicious_score)
+
   var ranked = List<Tooth>()
   for index, gear in gears {
-    if gear.shaft != shaft { continue }
-
-    var peaks = List.filled(gear.teeth, 0.0)
-    for point, score in scores {
-      number = Int(i128(point) * gear.teeth / scores.size)
-      peaks[number] = max(peaks[number], score)
+    invariant are_marked_from(ranked, suspicious_score)
+    invariant every tooth in ranked { is_on_shaft(tooth.gear, tooth.number, shaft, gears) }
+    invariant every g: Size {
+      every n: Size {
+        times_listed(ranked, g, n)
+          == if g < index and is_on_shaft(g, n, shaft, gears) { 1 } else { 0 }
+      }
     }
 
-    for number, score in peaks {
+    if gear.shaft != shaft { continue }
+
+    for number, score in peak_scores(scores, gear.teeth) {
+      invariant are_marked_from(ranked, suspicious_score)
+      invariant every tooth in ranked { is_on_shaft(tooth.gear, tooth.number, shaft, gears) }
+      invariant every g: Size {
+        every n: Size {
+          is_done = g < index or (g == index and n < number)
+          times_listed(ranked, g, n)
+            == if is_done and is_on_shaft(g, n, shaft, gears) { 1 } else { 0 }
+        }
+      }
+
       ranked.push(Tooth { gear: index, number, score, is_suspicious: score >= suspicious_score })
     }
   }
 
   ranked.sort_by(tooth => -tooth.score)
   ranked
+}
+
+// Returns the highest score at each tooth's angles.
+fn peak_scores(scores: [F64], teeth: Int) -> List<F64> {
+  proved require 0 < teeth <= scores.size
+  claim result.size == teeth
+
+  // No peak is lost.
+  claim every point, score in scores { not score > result[point * teeth / scores.size] }
+
+  var peaks = List.filled(teeth, 0.0)
+  for point, score in scores {
+    invariant every p in 0..point { not scores[p] > peaks[p * teeth / scores.size] }
+
+    number = Int(i128(point) * teeth / scores.size)
+    peaks[number] = max(peaks[number], score)
+  }
+
+  peaks
 }
