@@ -1,12 +1,14 @@
 // Finds damaged gear teeth in vibration that was recorded while the engine's speed wandered.
 
-import ./src/averaging
+must only panic explicitly
+
+import ./src/averaging { turn_is_outside_recording }
 import ./src/meshing
 import ./src/problem { Problem }
 import ./src/pulses { Pulse }
 import ./src/ratio { Ratio, direct }
 import ./src/recording { Recording }
-import ./src/statistics { quantile }
+import ./src/statistics { quantile, trace_has_nan }
 import ./src/teeth { Tooth }
 import ./src/train { Gear, Mesh, fit_shafts, has_gear, is_in_step }
 import ./src/turns { are_usable, count_complete, usable_turns }
@@ -19,6 +21,10 @@ pub data Options {
 
   // A tooth that scores this much is suspicious. Normal noise hardly ever reaches 6.
   suspicious_score: F64 = 6.0,
+}
+
+spec fn Options.are_valid(self) -> Bool {
+  @min_turns >= 2 and @suspicious_score.is_finite() and @suspicious_score > 0.0
 }
 
 // `sampled_too_slowly` means that a gear meshes faster than half the sample rate.
@@ -87,6 +93,19 @@ export fn analyze(recording: Recording, gears: [Gear], meshes: [Mesh], options: 
     every shaft in result.shafts { shaft.has_fair_verdict(options.min_turns) }
   }
 
+  // **No crash.** These two panics stand for the facts about rounding that aren't proved.
+  claim never panics except [turn_is_outside_recording, trace_has_nan]
+  claim terminates
+
+  // **Bad input is refused,** and the item that's blamed is at fault.
+  claim if fails problem { is_at_fault(problem, recording, gears, meshes, options) }
+  claim if succeeds { options.are_valid() and recording.is_valid() }
+  claim if succeeds {
+    fit_shafts(gears, result.shafts.size)
+      and (every shaft in 0..result.shafts.size { has_gear(shaft, gears) })
+      and every mesh in meshes { train.is_between_shafts(mesh, gears) }
+  }
+
   if options.min_turns < 2 { fail :bad_min_turns }
   if not 0.0 < options.suspicious_score < F64.infinity() { fail :bad_suspicious_score }
   ratios = train.shaft_ratios(gears, meshes)
@@ -96,6 +115,21 @@ export fn analyze(recording: Recording, gears: [Gear], meshes: [Mesh], options: 
   field_test = FieldTest { recording, repaired, gears, ratios, options }
   shafts = List.filled_by(ratios.size, shaft => field_test.examine(shaft))
   Report { pulses: repaired, shafts }
+}
+
+spec fn is_at_fault(
+  problem: Problem,
+  recording: Recording,
+  gears: [Gear],
+  meshes: [Mesh],
+  options: Options,
+) -> Bool {
+  match problem {
+    :bad_min_turns => options.min_turns < 2
+    :bad_suspicious_score =>
+      not (options.suspicious_score.is_finite() and options.suspicious_score > 0.0)
+    else => recording.is_at_fault(problem) or train.is_train_at_fault(problem, gears, meshes)
+  }
 }
 
 // The input, once it's checked, with what all the shafts share.
@@ -171,6 +205,8 @@ fn FieldTest.is_sampled_too_slowly(self, ratio: Ratio, tooth_count: Int) -> Bool
 }
 
 fn FieldTest.sources_seen_from(self, shaft: Size) -> List<meshing.Source> {
+  proved require shaft < @ratios.size and fit_shafts(@gears, @ratios.size)
+
   @gears.map(gear => meshing.Source {
     speed: @ratios[gear.shaft].to_float() / @ratios[shaft].to_float(),
     teeth: gear.teeth,

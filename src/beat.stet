@@ -102,5 +102,7 @@ pub fn pick_up(times: [F64], first: Size, turns: Size) -> Size? {
 
 // Whether any pulses between `first` and `second` are echoes of `first`.
 pub fn has_only_echoes(times: [F64], first: Size, second: Size, period: F64) -> Bool {
+  proved require first < second < times.size
+
   times[second - 1] - times[first] < echo_span * period
 }

@@ -14,8 +14,26 @@ pub data Recording {
   pulse_times: [F64],
 }
 
+pub spec fn Recording.is_valid(self) -> Bool {
+  0.0 < @sample_rate < F64.infinity()
+    and (every sample in @samples { sample.is_finite() })
+    and (every time in @pulse_times { time.is_finite() })
+    and is_in_order(@pulse_times)
+}
+
+pub spec fn Recording.is_at_fault(self, problem: Problem) -> Bool {
+  match problem {
+    :bad_sample_rate => not 0.0 < @sample_rate < F64.infinity()
+    :bad_sample(at) => @samples.get(at) is some(sample) and not sample.is_finite()
+    :bad_pulse_time(at) => @pulse_times.get(at) is some(time)
+      and (not time.is_finite() or any earlier in @pulse_times[..at] { earlier > time })
+    else => false
+  }
+}
+
 pub fn Recording.validate(self) fails Problem {
-  claim if succeeds { is_in_order(@pulse_times) }
+  claim succeeds == @is_valid()
+  claim if fails problem { @is_at_fault(problem) }
 
   if not (@sample_rate.is_finite() and @sample_rate > 0.0) { fail :bad_sample_rate }
   if @samples.find_where(sample => not sample.is_finite()) is some(at) { fail :bad_sample(at) }

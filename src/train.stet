@@ -28,7 +28,7 @@ pub fn shaft_ratios(gears: [Gear], meshes: [Mesh]) -> List<Ratio> fails Problem 
   }
 
   claim if succeeds {
-    every mesh in meshes { joins_two_shafts(mesh, gears) }
+    every mesh in meshes { is_between_shafts(mesh, gears) }
   }
 
   claim if fails problem { is_train_at_fault(problem, gears, meshes) }
@@ -79,13 +79,19 @@ pub spec fn has_gear(shaft: Int, gears: [Gear]) -> Bool {
   any gear in gears { gear.shaft == shaft }
 }
 
+pub spec fn is_between_shafts(mesh: Mesh, gears: [Gear]) -> Bool {
+  0 <= mesh.first < gears.size
+    and 0 <= mesh.second < gears.size
+    and gears[mesh.first].shaft != gears[mesh.second].shaft
+}
+
 // The three problems that depend on the whole train are only tested to be real.
 pub spec fn is_train_at_fault(problem: Problem, gears: [Gear], meshes: [Mesh]) -> Bool {
   match problem {
     :no_gears => gears.size == 0
     :too_few_teeth(at) => gears.get(at) is some(gear) and gear.teeth < 6
     :bad_shaft_number(at) => gears.get(at) is some(gear) and not 0 <= gear.shaft < gears.size
-    :bad_mesh(at) => meshes.get(at) is some(mesh) and not joins_two_shafts(mesh, gears)
+    :bad_mesh(at) => meshes.get(at) is some(mesh) and not is_between_shafts(mesh, gears)
     :conflicting_mesh(at) | :ratio_too_large(at) => at < meshes.size
     :shaft_not_driven(shaft) => 0 < shaft < gears.size
     else => false
@@ -123,7 +129,7 @@ fn joins_two_shafts(mesh: Mesh, gears: [Gear]) -> Bool {
 // Gives a ratio to each shaft that meshes with a known one, and returns whether there were any.
 fn spread_ratios(edit known: [Ratio?], gears: [Gear], meshes: [Mesh]) -> Bool fails Problem {
   proved require fit_shafts(gears, known.size) and is_reached_by_gears(known, gears)
-  proved require every mesh in meshes { joins_two_shafts(mesh, gears) }
+  proved require every mesh in meshes { is_between_shafts(mesh, gears) }
   spec unknown_before = (old known).count(found => found is none)
 
   claim is_reached_by_gears(known, gears)
