@@ -2,6 +2,8 @@
 
 must only panic explicitly
 
+part promises
+
 import ./src/averaging { turn_is_outside_recording }
 import ./src/meshing
 import ./src/problem { Problem }
@@ -9,9 +11,9 @@ import ./src/pulses { Pulse }
 import ./src/ratio { Ratio, direct }
 import ./src/recording { Recording }
 import ./src/statistics { quantile, trace_has_nan }
-import ./src/teeth { Tooth }
+import ./src/teeth { Tooth, are_marked_from, are_ranked, lists_each_once }
 import ./src/train { Gear, Mesh, fit_shafts, has_gear, is_in_step }
-import ./src/turns { are_usable, count_complete, usable_turns }
+import ./src/turns { are_usable, count_complete, is_usable, usable_turns }
 
 const min_points_per_tooth = 8
 
@@ -21,10 +23,6 @@ pub data Options {
 
   // A tooth that scores this much is suspicious. Normal noise hardly ever reaches 6.
   suspicious_score: F64 = 6.0,
-}
-
-spec fn Options.are_valid(self) -> Bool {
-  @min_turns >= 2 and @suspicious_score.is_finite() and @suspicious_score > 0.0
 }
 
 // `sampled_too_slowly` means that a gear meshes faster than half the sample rate.
@@ -50,16 +48,6 @@ pub data Shaft {
 
   // Every tooth of every gear on the shaft, highest score first.
   teeth: List<Tooth> = [],
-}
-
-spec fn Shaft.has_fair_verdict(self, min_turns: Int) -> Bool {
-  has_suspect = any tooth in @teeth { tooth.is_suspicious }
-  match @verdict {
-    :untested(:too_few_turns) => @turns.size < min_turns and not has_suspect
-    :untested(_) => not has_suspect
-    :suspect => @turns.size >= min_turns and has_suspect
-    :healthy => @turns.size >= min_turns and not has_suspect
-  }
 }
 
 pub data Report {
@@ -93,6 +81,19 @@ export fn analyze(recording: Recording, gears: [Gear], meshes: [Mesh], options: 
     every shaft in result.shafts { shaft.has_fair_verdict(options.min_turns) }
   }
 
+  // **Nothing is left out:** no usable turn, and no tooth.
+  claim if succeeds {
+    every number, shaft in result.shafts {
+      shaft.has_all_turns(number, gears, recording, result.pulses)
+    }
+  }
+
+  claim if succeeds {
+    every number, shaft in result.shafts {
+      shaft.has_all_teeth(number, gears, options.suspicious_score)
+    }
+  }
+
   // **No crash.** These two panics stand for the facts about rounding that aren't proved.
   claim never panics except [turn_is_outside_recording, trace_has_nan]
   claim terminates
@@ -117,21 +118,6 @@ export fn analyze(recording: Recording, gears: [Gear], meshes: [Mesh], options: 
   Report { pulses: repaired, shafts }
 }
 
-spec fn is_at_fault(
-  problem: Problem,
-  recording: Recording,
-  gears: [Gear],
-  meshes: [Mesh],
-  options: Options,
-) -> Bool {
-  match problem {
-    :bad_min_turns => options.min_turns < 2
-    :bad_suspicious_score =>
-      not (options.suspicious_score.is_finite() and options.suspicious_score > 0.0)
-    else => recording.is_at_fault(problem) or train.is_train_at_fault(problem, gears, meshes)
-  }
-}
-
 // The input, once it's checked, with what all the shafts share.
 data FieldTest {
   recording: Recording,
@@ -141,21 +127,27 @@ data FieldTest {
   options: Options,
 }
 
-fn FieldTest.examine(self, shaft: Size) -> Shaft {
-  proved require shaft < @ratios.size
-    and fit_shafts(@gears, @ratios.size)
+spec fn FieldTest.can_examine(self, shaft: Size) -> Bool {
+  shaft < @ratios.size
     and has_gear(shaft, @gears)
-  proved require pulses.is_trust_earned(@repaired) and @options.min_turns >= 2
+    and fit_shafts(@gears, @ratios.size)
+    and pulses.is_trust_earned(@repaired)
+    and @options.min_turns >= 2
+}
+
+fn FieldTest.examine(self, shaft: Size) -> Shaft {
+  proved require @can_examine(shaft)
   claim result.ratio == @ratios[shaft]
   claim are_usable(result.turns, result.ratio, @repaired)
   claim result.has_fair_verdict(@options.min_turns)
+  claim result.has_all_turns(shaft, @gears, @recording, @repaired)
+  claim result.has_all_teeth(shaft, @gears, @options.suspicious_score)
 
   ratio = @ratios[shaft]
-  tooth_counts = @gears.filter(gear => gear.shaft == shaft).map(gear => gear.teeth)
-  most_teeth = tooth_counts.max() else never
+  tooth_counts = train.tooth_counts(shaft, @gears)
 
   // This comes first, as it also keeps the numbers of turns and teeth below the number of samples.
-  if @is_sampled_too_slowly(ratio, most_teeth) {
+  if tooth_counts.any(count => @is_sampled_too_slowly(ratio, count)) {
     return Shaft { verdict: :untested(:sampled_too_slowly), ratio }
   }
 
@@ -164,7 +156,24 @@ fn FieldTest.examine(self, shaft: Size) -> Shaft {
     return Shaft { verdict: :untested(:too_few_turns), ratio, turns }
   }
 
-  min_points = most_teeth * min_points_per_tooth
+  @examine_turns(shaft, turns)
+}
+
+fn FieldTest.examine_turns(self, shaft: Size, take turns: List<Size>) -> Shaft {
+  proved require @can_examine(shaft) and turns.size >= @options.min_turns
+  proved require are_usable(turns, @ratios[shaft], @repaired)
+    and every turn in turns { turn < 1 << 56 }
+  proved require every gear in @gears {
+    if gear.shaft == shaft { gear.teeth <= @recording.samples.size }
+  }
+
+  claim result.ratio == @ratios[shaft] and result.turns == old turns and result.is_averaged()
+  claim result.has_fair_verdict(@options.min_turns)
+  claim result.has_all_teeth(shaft, @gears, @options.suspicious_score)
+
+  ratio = @ratios[shaft]
+  tooth_counts = train.tooth_counts(shaft, @gears)
+  min_points = (tooth_counts.max() else never) * min_points_per_tooth
   average = averaging.average_turns(@recording, @repaired, ratio, turns, min_points)
   separation = meshing.separate(average.mean, tooth_counts, @sources_seen_from(shaft))
   scores = teeth.score_angles(separation.residual, average)
@@ -192,6 +201,7 @@ table judge(has_suspicious_tooth: Bool, is_meshing_heard: Bool) -> Verdict {
 
 fn FieldTest.is_sampled_too_slowly(self, ratio: Ratio, tooth_count: Int) -> Bool {
   proved require tooth_count > 0
+  claim result == outruns_samples(tooth_count, ratio, @recording, @repaired)
   claim result or count_complete(ratio, @repaired) * tooth_count <= @recording.samples.size
 
   if @repaired.size < 2 { return false }
@@ -205,7 +215,7 @@ fn FieldTest.is_sampled_too_slowly(self, ratio: Ratio, tooth_count: Int) -> Bool
 }
 
 fn FieldTest.sources_seen_from(self, shaft: Size) -> List<meshing.Source> {
-  proved require shaft < @ratios.size and fit_shafts(@gears, @ratios.size)
+  proved require @can_examine(shaft)
 
   @gears.map(gear => meshing.Source {
     speed: @ratios[gear.shaft].to_float() / @ratios[shaft].to_float(),

@@ -62,6 +62,19 @@ pub fn shaft_ratios(gears: [Gear], meshes: [Mesh]) -> List<Ratio> fails Problem 
   ratios
 }
 
+// Returns the count of each gear on `shaft`.
+pub fn tooth_counts(shaft: Int, gears: [Gear]) -> List<Int> {
+  claim every gear in gears {
+    if gear.shaft == shaft { result.has(gear.teeth) }
+  }
+
+  claim every count in result {
+    any gear in gears { gear.shaft == shaft and gear.teeth == count }
+  }
+
+  gears.filter(gear => gear.shaft == shaft).map(gear => gear.teeth)
+}
+
 pub spec fn is_in_step(mesh: Mesh, gears: [Gear], ratios: [Ratio]) -> Bool {
   a = gears.get(mesh.first) else return false
   b = gears.get(mesh.second) else return false

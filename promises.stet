@@ -1,0 +1,74 @@
+// The terms in which `analyze` makes its claims. None of this is built.
+
+part of gearbox
+
+// Whether a shaft got as far as having its turns averaged.
+spec fn Shaft.is_averaged(self) -> Bool {
+  @verdict is not :untested(:too_few_turns | :sampled_too_slowly)
+}
+
+spec fn Shaft.has_fair_verdict(self, min_turns: Int) -> Bool {
+  has_suspect = any tooth in @teeth { tooth.is_suspicious }
+  match @verdict {
+    :untested(:sampled_too_slowly) => @turns.size == 0 and not has_suspect
+    :untested(:too_few_turns) => @turns.size < min_turns and not has_suspect
+    :untested(:meshing_not_heard) | :healthy => @turns.size >= min_turns and not has_suspect
+    :suspect => @turns.size >= min_turns and has_suspect
+  }
+}
+
+// Whether a shaft has all of its usable turns, or else has a gear that's too fast for the samples.
+spec fn Shaft.has_all_turns(
+  self,
+  number: Int,
+  gears: [Gear],
+  recording: Recording,
+  repaired: [Pulse],
+) -> Bool {
+  has_fast_gear = any gear in gears {
+    gear.shaft == number and outruns_samples(gear.teeth, @ratio, recording, repaired)
+  }
+
+  (@verdict is :untested(:sampled_too_slowly)) == has_fast_gear
+    and (has_fast_gear
+      or every turn: Size { @turns.has(turn) == is_usable(turn, @ratio, repaired) })
+}
+
+// Whether a gear gets no more than two samples for each tooth, between the first pulse and the
+// last.
+spec fn outruns_samples(teeth: Int, ratio: Ratio, recording: Recording, repaired: [Pulse]) -> Bool {
+  tach_turns = repaired.size - 1
+  if tach_turns < 1 { return false }
+
+  samples = (repaired[tach_turns].time - repaired[0].time) * recording.sample_rate
+  teeth_passed = F64(tach_turns) * (F64(ratio.turns) / F64(ratio.tach_turns)) * F64(teeth)
+  samples <= 2.0 * teeth_passed
+    or tach_turns * ratio.turns / ratio.tach_turns * teeth > recording.samples.size
+}
+
+spec fn Shaft.has_all_teeth(self, number: Int, gears: [Gear], suspicious_score: F64) -> Bool {
+  if not @is_averaged() { return @teeth.size == 0 }
+
+  lists_each_once(@teeth, number, gears)
+    and are_ranked(@teeth)
+    and are_marked_from(@teeth, suspicious_score)
+}
+
+spec fn Options.are_valid(self) -> Bool {
+  @min_turns >= 2 and @suspicious_score.is_finite() and @suspicious_score > 0.0
+}
+
+spec fn is_at_fault(
+  problem: Problem,
+  recording: Recording,
+  gears: [Gear],
+  meshes: [Mesh],
+  options: Options,
+) -> Bool {
+  match problem {
+    :bad_min_turns => options.min_turns < 2
+    :bad_suspicious_score =>
+      not (options.suspicious_score.is_finite() and options.suspicious_score > 0.0)
+    else => recording.is_at_fault(problem) or train.is_train_at_fault(problem, gears, meshes)
+  }
+}
