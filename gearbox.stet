@@ -76,6 +76,10 @@ export fn analyze(recording: Recording, gears: [Gear], meshes: [Mesh], options: 
     every shaft in result.shafts { are_usable(shaft.turns, shaft.ratio, result.pulses) }
   }
 
+  claim if succeeds {
+    every shaft in result.shafts { shaft.has_true_traces(recording, result.pulses) }
+  }
+
   // **Never healthy without evidence.**
   claim if succeeds {
     every shaft in result.shafts { shaft.has_fair_verdict(options.min_turns) }
@@ -142,6 +146,7 @@ fn FieldTest.examine(self, shaft: Size) -> Shaft {
   claim result.has_fair_verdict(@options.min_turns)
   claim result.has_all_turns(shaft, @gears, @recording, @repaired)
   claim result.has_all_teeth(shaft, @gears, @options.suspicious_score)
+  claim result.has_true_traces(@recording, @repaired)
 
   ratio = @ratios[shaft]
   tooth_counts = train.tooth_counts(shaft, @gears)
@@ -170,6 +175,7 @@ fn FieldTest.examine_turns(self, shaft: Size, take turns: List<Size>) -> Shaft {
   claim result.ratio == @ratios[shaft] and result.turns == old turns and result.is_averaged()
   claim result.has_fair_verdict(@options.min_turns)
   claim result.has_all_teeth(shaft, @gears, @options.suspicious_score)
+  claim result.has_true_traces(@recording, @repaired)
 
   ratio = @ratios[shaft]
   tooth_counts = train.tooth_counts(shaft, @gears)

@@ -54,6 +54,13 @@ spec fn Shaft.has_all_teeth(self, number: Int, gears: [Gear], suspicious_score: 
     and are_marked_from(@teeth, suspicious_score)
 }
 
+// Whether `average` is the mean of the shaft's `turns`, and `residual` covers the same angles.
+spec fn Shaft.has_true_traces(self, recording: Recording, repaired: [Pulse]) -> Bool {
+  @residual.size == @average.size
+    and (@average.size > 0) == @is_averaged()
+    and averaging.is_mean_of(@average, recording, repaired, @ratio, @turns)
+}
+
 spec fn Options.are_valid(self) -> Bool {
   @min_turns >= 2 and @suspicious_score.is_finite() and @suspicious_score > 0.0
 }

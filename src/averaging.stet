@@ -22,20 +22,21 @@ pub fn average_turns(
   min_points: Size,
 ) -> Average {
   require turns.size >= 2
-  proved require are_usable(turns, speed, repaired)  // **Only trustworthy turns.**
-  proved require is_trust_earned(repaired) and every turn in turns { turn < 1 << 56 }
-  proved require recording.samples.size > 0 and min_points <= 1 << 55
+  proved require can_average(recording, repaired, speed, turns, min_points)
   claim result.mean.size.is_power_of_two() and result.mean.size >= min_points
   claim result.standard_error.size == result.mean.size
+  claim is_mean_of(result.mean, recording, repaired, speed, turns)
   claim never panics except [turn_is_outside_recording]
   claim terminates
 
   points = count_points(recording, repaired, speed, turns, min_points)
-  var positions = List.filled(points, 0.0)
   var sums = List.filled(points, 0.0), squares = List.filled(points, 0.0)
-  for turn in turns {
-    locate_angles(edit positions, turn, speed, repaired, recording.sample_rate)
-    add_turn(edit sums, edit squares, positions, recording.samples)
+  for done, turn in turns {
+    invariant every point, sum in sums {
+      identical(sum, total_at(point, points, recording, repaired, speed, turns[..done]))
+    }
+
+    add_turn(edit sums, edit squares, resample(recording, repaired, speed, turn, points))
   }
 
   count = F64(turns.size)
@@ -46,6 +47,71 @@ pub fn average_turns(
   })
 
   Average { mean, standard_error }
+}
+
+// **Only trustworthy turns.**
+pub spec fn can_average(
+  recording: Recording,
+  repaired: [Pulse],
+  speed: Ratio,
+  turns: [Size],
+  min_points: Int,
+) -> Bool {
+  are_usable(turns, speed, repaired)
+    and is_trust_earned(repaired)
+    and (every turn in turns { turn < 1 << 56 })
+    and turns.size >= 2
+    and recording.samples.size > 0
+    and 0 <= min_points <= 1 << 55
+}
+
+// Whether each of `turns` has an equal share in `trace`, and nothing else has any.
+pub spec fn is_mean_of(
+  trace: [F64],
+  recording: Recording,
+  repaired: [Pulse],
+  speed: Ratio,
+  turns: [Size],
+) -> Bool {
+  every point, value in trace {
+    identical(
+      value,
+      total_at(point, trace.size, recording, repaired, speed, turns) / F64(turns.size),
+    )
+  }
+}
+
+spec fn total_at(
+  point: Int,
+  points: Int,
+  recording: Recording,
+  repaired: [Pulse],
+  speed: Ratio,
+  turns: [Size],
+) -> F64 {
+  turn = turns.last() else return 0.0
+  earlier = total_at(point, points, recording, repaired, speed, turns[..turns.size - 1])
+  if not (can_locate(turn, speed, repaired)
+      and recording.samples.size > 0
+      and 0 <= points <= 1 << 56) {
+    return F64.nan()
+  }
+
+  values = resampled(recording, repaired, speed, turn, points) else return F64.nan()
+  earlier + (values.get(point) else F64.nan())
+}
+
+// To a proof, this is none if `resample` panics.
+fn resampled(
+  recording: Recording,
+  repaired: [Pulse],
+  speed: Ratio,
+  turn: Size,
+  points: Size,
+) -> List<F64>? {
+  proved require can_locate(turn, speed, repaired) and recording.samples.size > 0
+
+  resample(recording, repaired, speed, turn, points)
 }
 
 // With a point for every sample of the slowest turn, no high tone aliases to a lower one.
@@ -140,6 +206,23 @@ fn time_at(angle: TachAngle, speed: Ratio, repaired: [Pulse]) -> F64 {
   time_curve(repaired, angle.pulse).at(F64(angle.remainder) / F64(speed.turns))
 }
 
+// Returns the vibration at `points` equal angles through `turn`.
+fn resample(
+  recording: Recording,
+  repaired: [Pulse],
+  speed: Ratio,
+  turn: Size,
+  points: Size,
+) -> List<F64> {
+  proved require can_locate(turn, speed, repaired) and recording.samples.size > 0
+  claim result.size == points
+
+  var values = List.filled(points, 0.0)
+  locate_angles(edit values, turn, speed, repaired, recording.sample_rate)
+  for edit value in values { value = sample_at(recording.samples, value) }
+  values
+}
+
 // Fills `positions` with the times, counted in samples, of equal angles through `turn`.
 fn locate_angles(
   edit positions: [F64],
@@ -174,12 +257,11 @@ fn locate_angles(
   }
 }
 
-fn add_turn(edit sums: [F64], edit squares: [F64], positions: [F64], samples: [F32]) {
-  require sums.size == positions.size, squares.size == positions.size
-  proved require samples.size > 0
+fn add_turn(edit sums: [F64], edit squares: [F64], values: [F64]) {
+  require sums.size == values.size, squares.size == values.size
+  claim every point, value in values { identical(sums[point], (old sums)[point] + value) }
 
-  for point, position in positions {
-    value = sample_at(samples, position)
+  for point, value in values {
     sums[point] += value
     squares[point] += value * value
   }
