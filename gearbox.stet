@@ -85,6 +85,12 @@ export fn analyze(recording: Recording, gears: [Gear], meshes: [Mesh], options: 
     every shaft in result.shafts { shaft.has_fair_verdict(options.min_turns) }
   }
 
+  claim if succeeds {
+    every number, shaft in result.shafts {
+      shaft.is_judged_by_ear(number, gears, recording, result.pulses)
+    }
+  }
+
   // **Nothing is left out:** no usable turn, and no tooth.
   claim if succeeds {
     every number, shaft in result.shafts {
@@ -147,6 +153,7 @@ fn FieldTest.examine(self, shaft: Size) -> Shaft {
   claim result.has_all_turns(shaft, @gears, @recording, @repaired)
   claim result.has_all_teeth(shaft, @gears, @options.suspicious_score)
   claim result.has_true_traces(@recording, @repaired)
+  claim result.is_judged_by_ear(shaft, @gears, @recording, @repaired)
 
   ratio = @ratios[shaft]
   tooth_counts = train.tooth_counts(shaft, @gears)
@@ -176,6 +183,7 @@ fn FieldTest.examine_turns(self, shaft: Size, take turns: List<Size>) -> Shaft {
   claim result.has_fair_verdict(@options.min_turns)
   claim result.has_all_teeth(shaft, @gears, @options.suspicious_score)
   claim result.has_true_traces(@recording, @repaired)
+  claim result.is_judged_by_ear(shaft, @gears, @recording, @repaired)
 
   ratio = @ratios[shaft]
   tooth_counts = train.tooth_counts(shaft, @gears)

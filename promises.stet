@@ -61,6 +61,28 @@ spec fn Shaft.has_true_traces(self, recording: Recording, repaired: [Pulse]) -> 
     and averaging.is_mean_of(@average, recording, repaired, @ratio, @turns)
 }
 
+// Whether a shaft with no suspicious tooth is healthy exactly when each of its gears has a meshing
+// tone above the average's median standard error.
+spec fn Shaft.is_judged_by_ear(
+  self,
+  number: Int,
+  gears: [Gear],
+  recording: Recording,
+  repaired: [Pulse],
+) -> Bool {
+  if @verdict is not (:healthy | :untested(:meshing_not_heard)) { return true }
+
+  counts = train.tooth_counts(number, gears)
+  min_points = (counts.max() else 0) * min_points_per_tooth
+  if not averaging.can_average(recording, repaired, @ratio, @turns, min_points) { return false }
+  if not meshing.can_separate(@average, counts) { return false }
+
+  average = averaging.average_turns(recording, repaired, @ratio, @turns, min_points)
+  leakage = quantile(average.standard_error, 0.5)
+  (@verdict is :healthy)
+    == every count in counts { meshing.mesh_tone(@average, counts, count) > leakage }
+}
+
 spec fn Options.are_valid(self) -> Bool {
   @min_turns >= 2 and @suspicious_score.is_finite() and @suspicious_score > 0.0
 }
