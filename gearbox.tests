@@ -237,6 +237,39 @@ test "absurd but valid input gets a report, in finite numbers" (seed: u32) {
   }
 }
 
+// This aims at the two panics that aren't ruled out by proof.
+test "the wildest speed that's trusted stays inside the recording, at any scale" (seed: u32) {
+  var rng = random.new(seed), positions: List<F64> = [0.0]
+  var period = 40.0, change = 0.0
+  for turn in 0..rng.between(20, 60) {
+    // The speed swerves as hard as a steady beat allows, until it's changing by nearly 10% a turn.
+    is_slowing = if 20.0 < period < 200.0 { rng.chance(0.5 + 4.0 * change) } else { period < 40.0 }
+    change = (change + if is_slowing { 0.0199 } else { -0.0199 }).clamp(-0.0999, 0.0999)
+    period *= 1.0 + change
+    positions.push(positions[turn] + period)
+  }
+
+  // The last pulse is on the last sample or just before it, and may have about the largest time.
+  end = positions[positions.size - 1]
+  sample_rate = each(end / 1.79e308, 1.0, 1.79e308)
+  var capture = Capture { sample_rate, meshes: [Mesh { first: 0, second: 1 }] }
+  capture.pulse_times = positions.map(position => position / sample_rate)
+  for shaft in 0..2 { capture.gears.push(Gear { shaft, teeth: rng.between(6, 9) }) }
+
+  loudness = each(F32.max_value(), F32.from_bits(1))
+  while F64(capture.samples.size - 1) < end {
+    capture.samples.push(if rng.chance(0.5) { loudness } else { -loudness })
+  }
+
+  report = capture.report(Options { min_turns: 2 })
+  expect report.pulses.size == positions.size
+  for shaft in report.shafts {
+    expect not shaft.average.is_empty()
+    expect (shaft.average + shaft.residual).all(value => value.is_finite())
+    expect shaft.teeth.all(tooth => tooth.score.is_finite())
+  }
+}
+
 test "any added gear is analyzed, or refused with a reason" (gear: Gear, meshes: List<Mesh>) {
   var capture = Tractor { tach_turns: 12 }.capture()
   capture.gears.push(gear)
