@@ -31,6 +31,8 @@ test "a shaft with one turn too few is untested" {
   expect report.shafts.map(shaft => shaft.turns.size) == [118, 57, 34]
 }
 
+expect default_options() == Options { min_turns: 20, suspicious_score: 6.0 }
+
 test "a tooth is suspicious from the caller's score upward" {
   // The highest score is far above the default with a chip, and below it without one.
   chips = each(List<Chip>(), [Chip { gear: 0, tooth: 4 }])
@@ -208,6 +210,11 @@ test "a gear that meshes too fast for the sample rate is untested" {
   too_slow = Verdict.untested(:sampled_too_slowly)
   expect verdicts(Tractor { sample_rate: 1000.0 }.capture().report())
     == [too_slow, too_slow, :healthy]
+}
+
+test "a trace has at least 8 points for each tooth, however few the samples" {
+  shaft = Tractor { stages: [(23, 47)], sample_rate: 1400.0 }.capture().report().shafts[0]
+  expect shaft.average.size == 256
 }
 
 test "absurd but valid input gets a report, in finite numbers" (seed: u32) {

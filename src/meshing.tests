@@ -62,3 +62,9 @@ test "the quietest gear is found wherever it's listed" {
   teeth = each([35, 23, 51], [23, 35, 51], [23, 51, 35])
   expect (separated(mean, teeth, []).weakest_mesh - 0.25).abs() < 1e-9
 }
+
+test "a gear is heard by any of its first three harmonics" {
+  harmonic = each(1..=4)
+  mean = turn_of(angle => tone(23 * harmonic, angle) + burst(angle - 0.25))
+  expect (separated(mean, [23], []).weakest_mesh > 0.9) == (harmonic <= 3)
+}

@@ -44,6 +44,24 @@ test "lone pulses carry the count through a bad patch" {
   expect drawn(repair(times)) == "?||||||||?.?..??..?.?|||?"
 }
 
+test "a lone pulse only carries the count over three turns" {
+  expect repair(steady(0, 20) + [22.0, 25.0] + steady(30, 40)).size == 40
+  expect repair(steady(0, 20) + [23.0, 27.0] + steady(30, 40)).size == 20
+}
+
+test "the count is lost after 32 turns with no steady run" {
+  // After turn 19, two pulses in every four are missed. Turn 51 is the 32nd in doubt.
+  (resumed, counted) = each((54, 64), (58, 20))
+  patchy = List.filled_by(resumed - 20, i => 20 + i).filter(turn => turn % 4 >= 2)
+  times = steady(0, 20) + patchy.map(turn => F64(turn)) + steady(resumed, resumed + 10)
+  expect repair(times).size == counted
+}
+
+test "a pulse that's always doubled a third of a turn later gives no count" {
+  doubles = steady(0, 30).map(time => time + 1.0 / 3.0)
+  expect repair((steady(0, 30) + doubles).sorted()).is_empty()
+}
+
 test "an echo of every pulse is dropped, even where the real one is missed" {
   delay = each(0.0, 0.005, 0.03, 0.08, 0.2)
   times = (steady(0, 15) + steady(16, 30) + steady(0, 30).map(time => time + delay)).sorted()
@@ -59,6 +77,12 @@ test "an echo of every pulse is dropped, even where the real one is missed" {
 test "the longer side is kept when a gap is too long to count" {
   expect repaired_times(steady(0, 20) + steady(28, 40)) == steady(0, 20)
   expect repaired_times(steady(0, 12) + steady(20, 40)) == steady(20, 40)
+}
+
+test "a stretch is chosen by its trusted time, and not by its length" {
+  gappy = steady(0, 10) + steady(17, 22) + steady(29, 34)
+  expect repair(gappy).size == 34
+  expect repaired_times(gappy + steady(50, 70)) == steady(50, 70)
 }
 
 test "a gap that isn't a whole number of turns loses the count" {

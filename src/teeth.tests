@@ -23,4 +23,9 @@ test "a peak of either sign is measured against the background" {
 
 test "a peak that came from one turn scores low" { expect peak_score(100.0, 100.0) == 2.0 }
 
+test "in a very clean recording, the background is 0.2% of the average's range" {
+  average = Average { mean: [-250.0, 0.0, 0.0, 250.0], standard_error: [0.0, 0.0, 0.0, 0.0] }
+  expect score_angles([3.0, 1e-9, -1e-9, 1e-9], average)[0] == 3.0
+}
+
 expect score_angles([0.0], Average { mean: [3.0], standard_error: [0.0] }) == [0.0]
