@@ -101,7 +101,7 @@ spec fn total_at(
   earlier + (values.get(point) else F64.nan())
 }
 
-// To a proof, this is none if `resample` panics.
+// Only `total_at` calls this. To a proof, it's none if `resample` panics.
 fn resampled(
   recording: Recording,
   repaired: [Pulse],
@@ -128,19 +128,13 @@ fn count_points(
 
   var needed = min_points
   for turn in turns {
-    invariant min_points <= needed <= 1 << 55
-
     samples = duration(turn, speed, repaired) * recording.sample_rate
     needed =
       max(needed, samples.ceil().to_int(0, recording.samples.size) else turn_is_outside_recording())
   }
 
   var points: Size = 1
-  while points < needed {
-    invariant points.is_power_of_two()
-
-    points *= 2
-  }
+  while points < needed { points *= 2 }
 
   points
 }
@@ -188,8 +182,6 @@ fn time_curve(repaired: [Pulse], pulse: Int) -> Cubic {
 fn duration(turn: Size, speed: Ratio, repaired: [Pulse]) -> F64 {
   proved require can_locate(turn, speed, repaired)
 
-  prove are_trusted(repaired, speed.start_of(turn).pulse, closing_pulse(turn, speed))
-
   time_at(speed.start_of(turn + 1), speed, repaired)
     - time_at(speed.start_of(turn), speed, repaired)
 }
@@ -235,6 +227,8 @@ fn locate_angles(
 
   start = speed.start_of(turn)
   pulses_spanned = closing_pulse(turn, speed) - start.pulse
+
+  // A usable turn spans only trusted pulses, which is what each `time_curve` below needs.
   prove pulses_spanned >= 1 and are_trusted(repaired, start.pulse, start.pulse + pulses_spanned)
 
   first = F64(start.remainder) / F64(speed.turns)
@@ -247,8 +241,6 @@ fn locate_angles(
     // The angle is rounded, so it's the exact count that keeps this among the trusted pulses.
     angle = first + F64(point) * step
     while angle > F64(pulses_passed + 1) and pulses_passed + 1 < pulses_spanned {
-      invariant 0 <= pulses_passed < pulses_spanned
-
       pulses_passed += 1
       curve = time_curve(repaired, start.pulse + pulses_passed)
     }

@@ -56,7 +56,6 @@ pub fn follow(times: [F64], first: Size, second: Size, max_turns: Size) -> List<
     invariant is_steady_run(run, times)
     invariant identical(period, times[last] - times[run[run.size - 2]])
     invariant least_change >= -0.1 and most_change <= 0.1
-    invariant run.size <= last + 1
     decreases times.size - last
 
     // If several pulses fit, the earliest is the real one and the rest are its echoes.

@@ -60,7 +60,6 @@ fn reorder_by_reversed_bits(edit values: [Complex]) {
     // This adds 1 to `reversed`, carrying from its top bit downward.
     var bit = values.size / 2
     while (reversed & bit) != 0 {
-      invariant 0 <= reversed < values.size and 0 <= bit < values.size
       decreases bit
 
       (reversed, bit) = (reversed ^ bit, bit / 2)

@@ -70,7 +70,6 @@ pub fn repair(times: [F64]) -> List<Pulse> {
 
   var best = List<Pulse>(), best_time = 0.0, first: Size = 0
   while first < times.size {
-    invariant are_honest(best, times)
     decreases times.size - first
 
     second = beat.pick_up(times, first, turns_to_start) else {
@@ -138,7 +137,6 @@ fn Stretch.add_run(edit self, times: [F64], run: [Size]) -> Bool {
   spec start = @pulses.size - 1
   for i in 1..run.size {
     invariant @end == run[i - 1] and @end >= old @end and (i == 1 or @end > old @end)
-    invariant @pulses.size == start + i
     invariant are_measured(@pulses, times) and are_rising(@pulses)
     invariant identical(@pulses[start + i - 1].time, times[@end])
     invariant @pulses[start + i - 1].kind

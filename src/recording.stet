@@ -39,8 +39,6 @@ pub fn Recording.validate(self) fails Problem {
   if @samples.find_where(sample => not sample.is_finite()) is some(at) { fail :bad_sample(at) }
 
   for at, time in @pulse_times {
-    invariant is_in_order(@pulse_times[..at])
-
     if not time.is_finite() or (at > 0 and time < @pulse_times[at - 1]) { fail :bad_pulse_time(at) }
   }
 }

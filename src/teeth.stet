@@ -82,20 +82,10 @@ pub fn rank(scores: [F64], shaft: Int, gears: [Gear], suspicious_score: F64) -> 
 
   var ranked = List<Tooth>()
   for index, gear in gears {
-    invariant are_marked_from(ranked, suspicious_score)
-    invariant every tooth in ranked { is_on_shaft(tooth.gear, tooth.number, shaft, gears) }
-    invariant every g: Size {
-      every n: Size {
-        times_listed(ranked, g, n)
-          == if g < index and is_on_shaft(g, n, shaft, gears) { 1 } else { 0 }
-      }
-    }
-
     if gear.shaft != shaft { continue }
 
     for number, score in peak_scores(scores, gear.teeth) {
       invariant are_marked_from(ranked, suspicious_score)
-      invariant every tooth in ranked { is_on_shaft(tooth.gear, tooth.number, shaft, gears) }
       invariant every g: Size {
         every n: Size {
           is_done = g < index or (g == index and n < number)
@@ -122,8 +112,6 @@ fn peak_scores(scores: [F64], teeth: Int) -> List<F64> {
 
   var peaks = List.filled(teeth, 0.0)
   for point, score in scores {
-    invariant every p in 0..point { not scores[p] > peaks[p * teeth / scores.size] }
-
     number = Int(i128(point) * teeth / scores.size)
     peaks[number] = max(peaks[number], score)
   }

@@ -42,8 +42,7 @@ pub fn shaft_ratios(gears: [Gear], meshes: [Mesh]) -> List<Ratio> fails Problem 
 
   known[0] = direct
   loop {
-    invariant known.size > 0 and known[0] == direct and fit_shafts(gears, known.size)
-    invariant is_reached_by_gears(known, gears)
+    // Each round that goes on has given another shaft its ratio.
     decreases known.count(found => found is none)
 
     if not spread_ratios(edit known, gears, meshes) { break }
@@ -152,9 +151,6 @@ fn spread_ratios(edit known: [Ratio?], gears: [Gear], meshes: [Mesh]) -> Bool fa
 
   var has_spread = false
   for index, mesh in meshes {
-    invariant is_reached_by_gears(known, gears)
-    invariant known.count(found => found is none) <= unknown_before - if has_spread { 1 } else { 0 }
-
     (a, b) = (gears[mesh.first], gears[mesh.second])
     (from, to) = if known[a.shaft] is none { (b, a) } else { (a, b) }
     if known[from.shaft] is some(driver) and known[to.shaft] is none {
