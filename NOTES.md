@@ -10,6 +10,9 @@
   6 standard deviations. The caller can change both, and they need checking on real tractors.
 - **What if the count of turns is lost?** Tooth positions on either side can't be matched, so only
   the stretch with the most trusted time is used, for every shaft.
+- **How often may rules 4 and 5 fail?** Noise can keep the beat or look like a chip, and so can the
+  tones of small gears, so no threshold keeps them for every recording. README.md gives the rates
+  that the tests allow. Are those good enough, or should very small gears be untested?
 
 ## Rules that must always hold
 1. Tooth positions never drift, however long the test runs: shaft ratios are exact fractions.
@@ -30,6 +33,7 @@
 - Up to 7 missed pulses in a row are filled in. The count is lost at a longer gap, at one that isn't
   a whole number of turns, or after 32 turns with no steady run.
 - Pulses from before the first sample or after the last are ignored.
+- Whether a shaft is sampled too slowly is judged at its mean speed. If it is, it lists no turns.
 - Input is refused if a number isn't finite, the sample rate or `suspicious_score` isn't positive,
   `min_turns` is below 2, or pulses go backward.
 - A gear train is refused if it's empty, a gear has fewer than 6 teeth, a mesh doesn't join two
