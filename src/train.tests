@@ -54,3 +54,14 @@ test "a ratio that's too large is refused, and not rounded" {
   gears = [(0, 1 << 40), (1, 7), (1, 1 << 40), (2, 7)]
   expect solve(gears, [(0, 1), (2, 3)]) fails :ratio_too_large(1)
 }
+
+test "a ratio that fits is accepted, whichever way round its last mesh is listed" {
+  var gears = List<(Int, Int)>(), meshes = List<(Int, Int)>()
+  for shaft in 0..9 {
+    gears.extend([(shaft, 97), (shaft + 1, 101)])
+    meshes.push((2 * shaft, 2 * shaft + 1))
+  }
+
+  meshes[8] = each((16, 17), (17, 16))
+  expect solve(gears, meshes)[9] == (97.pow(9), 101.pow(9))
+}
