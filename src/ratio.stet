@@ -13,7 +13,15 @@ pub fn Ratio.to_float(self) -> F64 { F64(@turns) / F64(@tach_turns) }
 // Returns, in lowest terms, the ratio of a shaft whose gear of `driven` teeth meshes with a gear of
 // `driver` teeth on this one. Returns none, and never rounds, if a term would overflow.
 pub fn Ratio.through(self, driver: Positive, driven: Positive) -> Ratio? {
-  claim (result is none) == (max(@turns * driver, @tach_turns * driven) > Int.max_value())
+  // It's only refused if no common factor could bring both terms into range.
+  claim if result is none {
+    every factor: Positive {
+      if @turns * driver % factor == 0 and @tach_turns * driven % factor == 0 {
+        max(@turns * driver, @tach_turns * driven) / factor > Int.max_value()
+      }
+    }
+  }
+
   claim if result is some(other) { keeps_step(self, driver, other, driven) }
 
   turns = try @turns.checked_mul(driver)
