@@ -16,7 +16,7 @@ pub fn Ratio.through(self, driver: Positive, driven: Positive) -> Ratio? {
   // It's only refused if no common factor could bring both terms into range.
   claim if result is none {
     every factor: Positive {
-      if @turns * driver % factor == 0 and @tach_turns * driven % factor == 0 {
+      if divides_both(factor, @turns * driver, @tach_turns * driven) {
         max(@turns * driver, @tach_turns * driven) / factor > Int.max_value()
       }
     }
@@ -24,10 +24,37 @@ pub fn Ratio.through(self, driver: Positive, driven: Positive) -> Ratio? {
 
   claim if result is some(other) { keeps_step(self, driver, other, driven) }
 
-  turns = try @turns.checked_mul(driver)
-  tach_turns = try @tach_turns.checked_mul(driven)
-  common = turns.gcd(tach_turns)
-  Ratio { turns: turns / common, tach_turns: tach_turns / common }
+  (turns, tach_turns) = (i128(@turns) * driver, i128(@tach_turns) * driven)
+  common = gcd(turns, tach_turns)
+  if max(turns, tach_turns) / common > Int.max_value() { return none }
+  Ratio { turns: Int(turns / common), tach_turns: Int(tach_turns / common) }
+}
+
+// The prelude only has this for an Int.
+fn gcd(first: i128, second: i128) -> i128 {
+  proved require first > 0 and second > 0
+  claim divides_both(result, first, second)
+  claim every factor: Positive {
+    if divides_both(factor, first, second) { factor <= result }
+  }
+
+  var divisor = first, remainder = second
+  while remainder > 0 {
+    invariant divisor > 0 and remainder >= 0
+    invariant every factor: i128 {
+      divides_both(factor, divisor, remainder) == divides_both(factor, first, second)
+    }
+
+    decreases remainder
+
+    (divisor, remainder) = (remainder, divisor % remainder)
+  }
+
+  divisor
+}
+
+spec fn divides_both(factor: Int, first: Int, second: Int) -> Bool {
+  factor > 0 and first % factor == 0 and second % factor == 0
 }
 
 // Whether two gears pass exactly as many teeth as each other in any time.
