@@ -150,3 +150,9 @@ test "a stray pulse at either end of a steady run isn't trusted" {
 test "lone pulses in a burst of noise don't slip the count" {
   expect worst_error(repair(damaged_times(each(5559, 39368, 68087, 121368, 535161)))) < 0.03
 }
+
+test "the count resumes on the real pulses, and not on echoes that outlasted them" {
+  echoes = steady(0, 60).map(time => time + 0.05)
+  pulses = repair((steady(0, 20) + steady(25, 60) + echoes).sorted())
+  expect pulses.size == 60 and pulses[40] == Pulse { time: 40.0, kind: :trusted }
+}
