@@ -156,3 +156,16 @@ test "the count resumes on the real pulses, and not on echoes that outlasted the
   pulses = repair((steady(0, 20) + steady(25, 60) + echoes).sorted())
   expect pulses.size == 60 and pulses[40] == Pulse { time: 40.0, kind: :trusted }
 }
+
+test "only real pulses are trusted, however late their echoes and however long they're missed" {
+  var rng = random.new(each(0..500)), times = List<F64>()
+  (delay, start, missed) = (0.03 + 0.15 * rng.float(), rng.between(10, 100), rng.between(1, 60))
+  for turn in 0..200 {
+    if not start <= turn < start + missed { times.push(wandering_time(turn)) }
+    times.push(wandering_time(turn) + delay)
+  }
+
+  pulses = repair(times)
+  expect worst_error(pulses) == 0.0
+  if missed <= 7 { expect pulses.size == 200 }
+}
