@@ -99,6 +99,20 @@ pub fn pick_up(times: [F64], first: Size, turns: Size) -> Size? {
   none
 }
 
+// Returns the echoes of `first` and `second`, and the pulses that keep up their beat, for at most
+// `max_turns` turns. It's empty unless both have an echo that's too late to fit the real beat.
+pub fn follow_echoes(times: [F64], first: Size, second: Size, max_turns: Size) -> List<Size> {
+  proved require is_in_order(times) and is_turn(times, first, second)
+
+  period = times[second] - times[first]
+  has_echoes = [first, second].all(at => {
+    times.get(at + 1) is some(echo) and max_surprise < (echo - times[at]) / period < echo_span
+  })
+
+  if not (has_echoes and times[first + 1] < times[second + 1]) { return [] }
+  follow(times, first + 1, second + 1, max_turns)
+}
+
 // Whether any pulses between `first` and `second` are echoes of `first`.
 pub fn has_only_echoes(times: [F64], first: Size, second: Size, period: F64) -> Bool {
   proved require first < second < times.size

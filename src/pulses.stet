@@ -112,8 +112,7 @@ fn count_from(times: [F64], first: Size, second: Size) -> Stretch {
     run = beat.follow(times, stretch.end, next, times.size)
     if not stretch.add_run(times, run) { return stretch }
 
-    period = times[stretch.end] - times[run[run.size - 2]]
-    (gap, resumed) = cross_gap(times, stretch.end, period) else return stretch
+    (gap, resumed) = cross_gap(times, run[run.size - 2], stretch.end) else return stretch
     stretch.pulses.extend(gap.pulses)
     (stretch.end, next) = (gap.end, resumed)
   }
@@ -133,6 +132,7 @@ fn Stretch.add_run(edit self, times: [F64], run: [Size]) -> Bool {
   proved require @ends_in_doubt(times) and are_honest(@pulses, times)
   claim @ends_in_doubt(times) and are_honest(@pulses, times)
   claim @end > old @end
+  claim if result { @end == run[run.size - 1] }
 
   spec start = @pulses.size - 1
   for i in 1..run.size {
@@ -172,11 +172,11 @@ fn begins_faster_beat(times: [F64], at: Size, period: F64) -> Bool {
     and times[second] - times[at] < 0.75 * period
 }
 
-// Counts the turns after `from`, where a beat of `period` stopped. Returns their pulses, up to the
-// one where the beat resumes, and the position of the pulse after that. Returns none if the count
-// is in doubt.
-fn cross_gap(times: [F64], from: Size, period: F64) -> (Stretch, Size)? {
-  proved require is_in_order(times) and from < times.size
+// Counts the turns after the one from `previous` to `from`, where the beat stopped. Returns their
+// pulses, up to the one where the beat resumes, and the position of the pulse after that. Returns
+// none if the count is in doubt.
+fn cross_gap(times: [F64], previous: Size, from: Size) -> (Stretch, Size)? {
+  proved require is_in_order(times) and is_turn(times, previous, from)
   claim if result is some((crossed, resumed)) {
     are_untrusted(crossed.pulses, times)
       and are_rising(crossed.pulses)
@@ -186,6 +186,9 @@ fn cross_gap(times: [F64], from: Size, period: F64) -> (Stretch, Size)? {
       and is_turn(times, crossed.end, resumed)
   }
 
+  // Echoes that go on through the gap look just like the real beat, only late.
+  echoes = beat.follow_echoes(times, previous, from, max_turns_in_doubt + max_gap + 1)
+  period = times[from] - times[previous]
   var gap = Stretch { pulses: [], end: from }
   for at in from + 1..times.size {
     invariant gap.end < at and are_untrusted(gap.pulses, times)
@@ -193,7 +196,8 @@ fn cross_gap(times: [F64], from: Size, period: F64) -> (Stretch, Size)? {
     elapsed = times[at] - times[gap.end]
     if elapsed > F64(max_gap + 1) * period or gap.pulses.size > max_turns_in_doubt { break }
 
-    if beat.pick_up(times, at, turns_to_resume) is some(next)
+    if not echoes.has(at)
+        and beat.pick_up(times, at, turns_to_resume) is some(next)
         and count_turns(elapsed, period, times[next] - times[at]) is some(turns) {
       gap.advance(times, at, turns)
 
