@@ -176,3 +176,10 @@ test "a count never moves to the echoes, however long the real pulses are missed
 
   expect worst_error(pulses) < 1e-12
 }
+
+// This takes a moment, and minutes if each new count reads on to the end of the recording.
+test "hours of pulses that keep dropping to half their rate are repaired in time" {
+  pattern = List.filled_by(20, i => 2.0 * F64(i)) + steady(40, 74)
+  times = steady(0, 8000).flat_map(round => pattern.map(time => 74.0 * round + time))
+  expect repair(times).size == 35
+}
