@@ -183,3 +183,21 @@ test "hours of pulses that keep dropping to half their rate are repaired in time
   times = steady(0, 8000).flat_map(round => pattern.map(time => 74.0 * round + time))
   expect repair(times).size == 35
 }
+
+test "hours of pulses are repaired in time, whichever fault keeps coming back" {
+  // In a bad spell, only every `kept`th pulse comes, and `extra` is the chance of a stray one.
+  (kept, extra) = each((2, 0.0), (3, 0.0), (1000, 0.0), (1, 1.0), (1000, 1.0))
+  var rng = random.new(kept), times = List<F64>(), turn = 0
+  while times.size < 500_000 {
+    (recovery, relapse) = (turn + rng.between(40, 80), turn + rng.between(120, 140))
+    for bad in turn..recovery {
+      if bad % kept == 0 { times.push(F64(bad)) }
+      if rng.chance(extra) { times.push(F64(bad) + rng.float()) }
+    }
+
+    times.extend(steady(recovery, relapse))
+    turn = relapse
+  }
+
+  expect repair(times).size >= 40
+}
