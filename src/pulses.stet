@@ -109,10 +109,12 @@ fn count_from(times: [F64], first: Size, second: Size) -> Stretch {
     invariant first <= stretch.end and is_turn(times, stretch.end, next)
     decreases times.size - stretch.end
 
-    run = beat.follow(times, stretch.end, next, times.size)
-    if not stretch.add_run(times, run) { return stretch }
+    run = follow_until_overtaken(times, stretch.end, next)
+    stretch.add_run(times, run)
+    previous = run[run.size - 2]
+    if is_overtaken(times, previous, stretch.end) { return stretch }
 
-    (gap, resumed) = cross_gap(times, run[run.size - 2], stretch.end) else return stretch
+    (gap, resumed) = cross_gap(times, previous, stretch.end) else return stretch
     stretch.pulses.extend(gap.pulses)
     (stretch.end, next) = (gap.end, resumed)
   }
@@ -125,14 +127,14 @@ spec fn Stretch.ends_in_doubt(self, times: [F64]) -> Bool {
     and identical(@pulses[@pulses.size - 1], Pulse { time: times[@end], kind: :doubtful })
 }
 
-// Adds a steady run that begins at the end. Returns false if a faster beat cut it short.
-fn Stretch.add_run(edit self, times: [F64], run: [Size]) -> Bool {
+// Adds a steady run that begins at the end.
+fn Stretch.add_run(edit self, times: [F64], run: [Size]) {
   proved require is_in_order(times) and beat.is_steady_run(run, times)
   proved require run.size >= 2 and run[0] == @end
   proved require @ends_in_doubt(times) and are_honest(@pulses, times)
   claim @ends_in_doubt(times) and are_honest(@pulses, times)
   claim @end > old @end
-  claim if result { @end == run[run.size - 1] }
+  claim @end == run[run.size - 1]
 
   spec start = @pulses.size - 1
   for i in 1..run.size {
@@ -151,21 +153,39 @@ fn Stretch.add_run(edit self, times: [F64], run: [Size]) -> Bool {
     }
 
     at = run[i]
-    is_overtaken = begins_faster_beat(times, at, times[at] - times[@end])
-    is_last = is_overtaken or i == run.size - 1
+    is_last = i == run.size - 1
     @pulses.push(Pulse { time: times[at], kind: if is_last { :doubtful } else { :trusted } })
     @end = at
-    if is_overtaken { return false }
   }
+}
 
-  true
+// Follows a beat until it stops or is overtaken. It looks ahead in steps that double, so that a
+// short run never costs a pass over the rest of the recording.
+fn follow_until_overtaken(times: [F64], first: Size, second: Size) -> List<Size> {
+  proved require is_in_order(times) and is_turn(times, first, second)
+  claim result.size >= 2 and result[0] == first and beat.is_steady_run(result, times)
+
+  var max_turns: Size = turns_to_start
+  loop {
+    invariant max_turns > 0
+    decreases max(times.size - max_turns, 0)
+
+    run = beat.follow(times, first, second, max_turns)
+    for i in 1..run.size {
+      if is_overtaken(times, run[i - 1], run[i]) { return run[..=i] }
+    }
+
+    if run.size <= max_turns or max_turns >= times.size { return run }
+    max_turns = min(2 * max_turns, times.size)
+  }
 }
 
 // A count that began while every second pulse was being missed would drop half of the real ones
-// from then on. This detects the real ones' return.
-fn begins_faster_beat(times: [F64], at: Size, period: F64) -> Bool {
-  proved require is_in_order(times) and at < times.size
+// from then on. This detects the real ones' return, as a faster beat that begins with `at`.
+fn is_overtaken(times: [F64], previous: Size, at: Size) -> Bool {
+  proved require is_in_order(times) and previous < at < times.size
 
+  period = times[at] - times[previous]
   times.get(at + 1) is some(next)
     and next - times[at] < 0.75 * period
     and beat.pick_up(times, at, max_turns_in_doubt) is some(second)

@@ -181,7 +181,7 @@ test "a count never moves to the echoes, however long the real pulses are missed
 test "hours of pulses that keep dropping to half their rate are repaired in time" {
   pattern = List.filled_by(20, i => 2.0 * F64(i)) + steady(40, 74)
   times = steady(0, 8000).flat_map(round => pattern.map(time => 74.0 * round + time))
-  expect repair(times).size == 35
+  expect repair(times).size == 21  // The slow stretches have more trusted time.
 }
 
 test "hours of pulses are repaired in time, whichever fault keeps coming back" {
