@@ -189,21 +189,15 @@ fn FieldTest.examine_turns(self, shaft: Size, take turns: List<Size>) -> Shaft {
   tooth_counts = train.tooth_counts(shaft, @gears)
   min_points = (tooth_counts.max() else never) * min_points_per_tooth
   average = averaging.average_turns(@recording, @repaired, ratio, turns, min_points)
-  separation = meshing.separate(average.mean, tooth_counts, @sources_seen_from(shaft))
-  scores = teeth.score_angles(separation.residual, average)
+  residual = meshing.separate(average.mean, tooth_counts, @sources_seen_from(shaft))
+  scores = teeth.score_angles(residual, average)
   ranked = teeth.rank(scores, shaft, @gears, @options.suspicious_score)
 
   // A tone that doesn't follow this shaft still leaks into its average, but by less than this.
-  is_heard = separation.weakest_mesh > quantile(average.standard_error, 0.5)
+  is_heard =
+    meshing.weakest_mesh(average.mean, tooth_counts) > quantile(average.standard_error, 0.5)
   verdict = judge(ranked.any(tooth => tooth.is_suspicious), is_heard)
-  Shaft {
-    verdict,
-    ratio,
-    turns,
-    average: average.mean,
-    residual: separation.residual,
-    teeth: ranked,
-  }
+  Shaft { verdict, ratio, turns, average: average.mean, residual, teeth: ranked }
 }
 
 // If a gear's meshing didn't survive the averaging, its damage wouldn't have either.

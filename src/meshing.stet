@@ -37,29 +37,18 @@ const crowded_removal_factors = [1.5, 1.5, hearing_factor]
 const clipping_level = 1.5
 const fitting_passes = 12
 
-pub data Separation {
-  residual: List<F64>,
-
-  // The amplitude of the meshing tone of the shaft's quietest gear, or 0 if one has no tone.
-  weakest_mesh: F64,
-}
-
 // A gear, as one shaft sees it. It makes `speed` turns in each of that shaft's.
 pub data Source { speed: F64, teeth: Int }
 
-// `teeth` has the count for each gear on this shaft, and `sources` has every gear in the box.
-pub fn separate(mean: [F64], teeth: [Int], sources: [Source]) -> Separation {
+// Returns `mean` without its tones. `teeth` has the count for each gear on this shaft, and
+// `sources` has every gear in the box.
+pub fn separate(mean: [F64], teeth: [Int], sources: [Source]) -> List<F64> {
   proved require can_separate(mean, teeth)
-  claim result.residual.size == mean.size
-
-  // No gear is quieter than the weakest, which is one of them.
-  claim every count in teeth { result.weakest_mesh <= mesh_tone(mean, teeth, count) }
-  claim any count in teeth { result.weakest_mesh == mesh_tone(mean, teeth, count) }
+  claim result.size == mean.size
   claim never panics except [trace_has_nan]
   claim terminates
 
   fewest_teeth = teeth.min() else never
-  reach = reach_for(fewest_teeth)
   sidebands = (fewest_teeth / 8).clamp(1, max_sideband)
 
   var explained = List<Int>()
@@ -68,22 +57,36 @@ pub fn separate(mean: [F64], teeth: [Int], sources: [Source]) -> Separation {
     if is_own or sources.any(source => source.explains(order, sidebands)) { explained.push(order) }
   }
 
-  amplitudes = amplitudes_of(fourier.transform(mean))
-  var weakest_mesh = F64.infinity()
-  for at, count in teeth {
-    invariant every i in 0..at { weakest_mesh <= mesh_amplitude(amplitudes, teeth[i], reach) }
-    invariant if at == 0 {
-      weakest_mesh == F64.infinity()
-    } else {
-      any i in 0..at { weakest_mesh == mesh_amplitude(amplitudes, teeth[i], reach) }
-    }
-
-    weakest_mesh = min(weakest_mesh, mesh_amplitude(amplitudes, count, reach))
-  }
-
   is_crowded = fewest_teeth <= max_crowded_teeth
   factors = if is_crowded { crowded_removal_factors[..] } else { removal_factors[..] }
-  Separation { residual: remove_tones(mean, explained, reach, factors), weakest_mesh }
+  remove_tones(mean, explained, reach_for(fewest_teeth), factors)
+}
+
+// Returns the amplitude of the meshing tone of the shaft's quietest gear, or 0 if one has no tone.
+pub fn weakest_mesh(mean: [F64], teeth: [Int]) -> F64 {
+  proved require can_separate(mean, teeth)
+
+  // No gear is quieter than the weakest, which is one of them.
+  claim every count in teeth { result <= mesh_tone(mean, teeth, count) }
+  claim any count in teeth { result == mesh_tone(mean, teeth, count) }
+  claim never panics except [trace_has_nan]
+  claim terminates
+
+  reach = reach_for(teeth.min() else never)
+  amplitudes = amplitudes_of(fourier.transform(mean))
+  var weakest = F64.infinity()
+  for at, count in teeth {
+    invariant every i in 0..at { weakest <= mesh_amplitude(amplitudes, teeth[i], reach) }
+    invariant if at == 0 {
+      weakest == F64.infinity()
+    } else {
+      any i in 0..at { weakest == mesh_amplitude(amplitudes, teeth[i], reach) }
+    }
+
+    weakest = min(weakest, mesh_amplitude(amplitudes, count, reach))
+  }
+
+  weakest
 }
 
 pub spec fn can_separate(mean: [F64], teeth: [Int]) -> Bool {

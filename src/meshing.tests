@@ -14,33 +14,32 @@ fn normal_running(angle: F64) -> F64 {
   5.0 + tone(1, angle) + eccentric + 0.4 * tone(46, angle) + 0.1 * tone(230, angle)
 }
 
-fn separated(mean: [F64], teeth: [Int], others: [Source]) -> Separation {
+fn separated(mean: [F64], teeth: [Int], others: [Source]) -> List<F64> {
   separate(mean, teeth, teeth.map(count => Source { speed: 1.0, teeth: count }) + others)
 }
 
 test "offset, imbalance, meshing and its sidebands are all removed" {
-  separation = separated(turn_of(normal_running), [23], [])
-  expect separation.residual.all(value => value.abs() < 1e-9)
-  expect (separation.weakest_mesh - 1.0).abs() < 1e-9
+  mean = turn_of(normal_running)
+  expect separated(mean, [23], []).all(value => value.abs() < 1e-9)
+  expect (weakest_mesh(mean, [23]) - 1.0).abs() < 1e-9
 }
 
 test "the meshing of a second gear, or of another shaft, is removed" {
   mean = turn_of(angle => normal_running(angle) + 0.5 * tone(35, angle))
-  expect separated(mean, [23], []).residual.any(value => value > 0.49)
-  expect separated(mean, [23, 35], []).residual.all(value => value.abs() < 1e-9)
-  expect separated(mean, [23], [Source { speed: 0.5, teeth: 35 }]).residual
-    .all(value => value.abs() < 1e-9)
+  expect separated(mean, [23], []).any(value => value > 0.49)
+  expect separated(mean, [23, 35], []).all(value => value.abs() < 1e-9)
+  expect separated(mean, [23], [Source { speed: 0.5, teeth: 35 }]).all(value => value.abs() < 1e-9)
 }
 
 test "the engine's firing is removed from a shaft at a third of its speed" {
   mean = turn_of(angle => normal_running(angle) + tone(9, angle))
-  residual = separated(mean, [23], [Source { speed: 3.0, teeth: 20 }]).residual
+  residual = separated(mean, [23], [Source { speed: 3.0, teeth: 20 }])
   expect residual.all(value => value.abs() < 1e-9)
 }
 
 test "a burst is kept where it was, and leaves no ghost" {
   mean = turn_of(angle => normal_running(angle) + burst(angle - 0.25))
-  for point, value in separated(mean, [23], []).residual {
+  for point, value in separated(mean, [23], []) {
     expect (value - burst(F64(point) / 1024.0 - 0.25)).abs() < 0.001
   }
 }
@@ -48,23 +47,23 @@ test "a burst is kept where it was, and leaves no ghost" {
 test "evenly spaced bursts aren't taken for meshing" {
   count = F64(each(2, 3, 4, 6))
   mean = turn_of(angle => tone(24, angle) + burst(((angle * count + 0.5) % 1.0 - 0.5) / count))
-  expect separated(mean, [24], []).residual[0] > 0.9
+  expect separated(mean, [24], [])[0] > 0.9
 }
 
 test "a gear with no tone isn't heard" {
-  expect separated(turn_of(_ => 3.0), [23], []).weakest_mesh == 0.0
+  expect weakest_mesh(turn_of(_ => 3.0), [23]) == 0.0
   mean = turn_of(angle => normal_running(angle) + burst(angle - 0.25))
-  expect separated(mean, [23, 35], []).weakest_mesh == 0.0
+  expect weakest_mesh(mean, [23, 35]) == 0.0
 }
 
 test "the quietest gear is found wherever it's listed" {
   mean = turn_of(angle => tone(23, angle) + 0.25 * tone(35, angle) + 0.5 * tone(51, angle))
   teeth = each([35, 23, 51], [23, 35, 51], [23, 51, 35])
-  expect (separated(mean, teeth, []).weakest_mesh - 0.25).abs() < 1e-9
+  expect (weakest_mesh(mean, teeth) - 0.25).abs() < 1e-9
 }
 
 test "a gear is heard by any of its first three harmonics" {
   harmonic = each(1..=4)
   mean = turn_of(angle => tone(23 * harmonic, angle) + burst(angle - 0.25))
-  expect (separated(mean, [23], []).weakest_mesh > 0.9) == (harmonic <= 3)
+  expect (weakest_mesh(mean, [23]) > 0.9) == (harmonic <= 3)
 }
