@@ -180,6 +180,12 @@ test "one hard knock isn't a chipped tooth" {
   expect verdicts(capture.report()) == [:healthy, :healthy, :healthy]
 }
 
+test "one knock that rings isn't a chipped tooth" {
+  var capture = Tractor { noise: 0.05 }.capture()
+  capture.knock(9000, 100.0, 0.1, 0.005)
+  expect verdicts(capture.report()) == [:healthy, :healthy, :healthy]
+}
+
 test "a dead tachometer leaves every shaft untested" {
   var capture = Tractor {}.capture()
   capture.pulse_times.truncate(each(0, 1, 12))

@@ -34,6 +34,15 @@ pub fn Capture.report(self, options: Options = Options {}) -> Report {
   analyze(recording, @gears, @meshes, options)
 }
 
+// Adds a blow at sample `start`, which rings at `pitch` cycles a sample and fades over `seconds`.
+pub fn Capture.knock(edit self, start: Size, height: F64, pitch: F64, seconds: F64) {
+  for at, edit sample in @samples[start..] {
+    fading = (-F64(at) / (seconds * @sample_rate)).exp()
+    if fading < 1e-6 { break }
+    sample += F32(height * fading * (tau * pitch * F64(at)).sin())
+  }
+}
+
 // In turns.
 pub fn engine_angle(time: F64) -> F64 {
   25.0 * time + 1.5 * (2.0 * time).sin() + 0.1 * (9.0 * time).sin()
