@@ -172,3 +172,28 @@ test "missed and doubled pulses don't move the blame" {
 
   expect expected.has(chip.blamed_tooth(report))
 }
+
+// Adds `count` knocks, each up to `height` times as loud as the meshing.
+fn Capture.draw_knocks(edit self, edit rng: Rng, count: Int, height: F64) {
+  for _ in 0..count {
+    (pitch, seconds) = (0.05 + 0.2 * rng.float(), 0.0005 + 0.003 * rng.float())
+    @knock(rng.below(@samples.size), height * rng.float(), pitch, seconds)
+  }
+}
+
+test "knocks don't get a sound gearbox accused" {
+  (count, height) = each((1, 300.0), (20, 20.0))
+  var rng = random.new(each(4000..4100))
+  var capture = draw_tractor(edit rng, ordinary).capture()
+  capture.draw_knocks(edit rng, count, height)
+  expect not capture.report().shafts.any(shaft => shaft.verdict is :suspect)
+}
+
+test "a knock doesn't hide a chip" {
+  var rng = random.new(each(4100..4200))
+  var tractor = draw_tractor(edit rng, ordinary)
+  chip = tractor.draw_chip(edit rng)
+  var capture = tractor.capture()
+  capture.draw_knocks(edit rng, 1, 300.0)
+  expect chip.blamed_tooth(capture.report()) == chip.tooth
+}
