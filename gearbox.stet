@@ -43,7 +43,7 @@ pub data Shaft {
   // The average of those turns, at equal angles from 0, in the samples' unit.
   average: List<F64> = [],
 
-  // The same trace, without the vibration of normal meshing.
+  // The same trace, without normal meshing, or a knock that only one turn had.
   residual: List<F64> = [],
 
   // Every tooth of every gear on the shaft, highest score first.
@@ -189,7 +189,7 @@ fn FieldTest.examine_turns(self, shaft: Size, take turns: List<Size>) -> Shaft {
   tooth_counts = train.tooth_counts(shaft, @gears)
   min_points = (tooth_counts.max() else never) * min_points_per_tooth
   average = averaging.average_turns(@recording, @repaired, ratio, turns, min_points)
-  residual = meshing.separate(average.mean, tooth_counts, @sources_seen_from(shaft))
+  residual = meshing.separate(average.without_knocks, tooth_counts, @sources_seen_from(shaft))
   scores = teeth.score_angles(residual, average)
   ranked = teeth.rank(scores, shaft, @gears, @options.suspicious_score)
 

@@ -1,13 +1,17 @@
 // Resamples a shaft's turns at equal angles, and averages them.
 
+import ./knocks { Extremes }
 import ./pulses { Pulse, is_trust_earned }
 import ./ratio { Ratio, TachAngle }
 import ./recording { Recording }
 import ./turns { are_usable, closing_pulse, is_usable }
 
-// Both lists cover one turn, at equal angles from 0.
+// Each list covers one turn, at equal angles from 0.
 pub data Average {
   mean: List<F64>,
+
+  // The mean, with each angle's highest and lowest values brought in to the next ones.
+  without_knocks: List<F64>,
 
   // How far the mean could be off at each angle, judging by how much the turns differ there.
   standard_error: List<F64>,
@@ -24,29 +28,33 @@ pub fn average_turns(
   require turns.size >= 2
   proved require can_average(recording, repaired, speed, turns, min_points)
   claim result.mean.size.is_power_of_two() and result.mean.size >= min_points
-  claim result.standard_error.size == result.mean.size
+  claim result.standard_error.size == result.without_knocks.size == result.mean.size
   claim is_mean_of(result.mean, recording, repaired, speed, turns)
   claim never panics except [turn_is_outside_recording]
   claim terminates
 
   points = count_points(recording, repaired, speed, turns, min_points)
   var sums = List.filled(points, 0.0), squares = List.filled(points, 0.0)
+  var extremes = List.filled(points, Extremes {})
   for done, turn in turns {
     invariant every point, sum in sums {
       identical(sum, total_at(point, points, recording, repaired, speed, turns[..done]))
     }
 
-    add_turn(edit sums, edit squares, resample(recording, repaired, speed, turn, points))
+    values = resample(recording, repaired, speed, turn, points)
+    add_turn(edit sums, edit squares, values)
+    for point, value in values { extremes[point].add(value) }
   }
 
   count = F64(turns.size)
   mean = sums.map(sum => sum / count)
+  without_knocks = List.filled_by(points, i => mean[i] - extremes[i].knock() / count)
   standard_error = List.filled_by(points, i => {
     variance = (squares[i] - sums[i] * mean[i]) / (count - 1.0)
     (max(variance, 0.0) / count).sqrt()  // Rounding can take a variance of 0 just below it.
   })
 
-  Average { mean, standard_error }
+  Average { mean, without_knocks, standard_error }
 }
 
 // **Only trustworthy turns.**

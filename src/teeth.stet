@@ -27,11 +27,11 @@ pub data Tooth {
 
 // Returns how far the residual rises above the background at each angle.
 pub fn score_angles(residual: [F64], average: Average) -> List<F64> {
-  proved require average.mean.size == average.standard_error.size == residual.size
+  proved require average.without_knocks.size == average.standard_error.size == residual.size
     and residual.size > 0
   claim result.size == residual.size
 
-  range = quantile(average.mean, 1.0) - quantile(average.mean, 0.0)
+  range = quantile(average.without_knocks, 1.0) - quantile(average.without_knocks, 0.0)
   background = max(noise_level(residual), resampling_error * range)
   if background == 0.0 { return List.filled(residual.size, 0.0) }  // The average is flat.
 

@@ -10,10 +10,14 @@ test "a shaft's teeth are ranked by their highest peak, and ties keep their orde
   ]
 }
 
+fn average_of(mean: [F64], standard_error: [F64]) -> Average {
+  Average { mean, without_knocks: mean, standard_error }
+}
+
 // Scores a peak in a background whose standard deviation is 1.
 fn peak_score(peak: F64, standard_error: F64) -> F64 {
   residual = [peak, 0.6745, -0.6745, 0.6745]
-  average = Average { mean: residual, standard_error: [standard_error, 1.0, 1.0, 1.0] }
+  average = average_of(residual, [standard_error, 1.0, 1.0, 1.0])
   score_angles(residual, average)[0]
 }
 
@@ -24,8 +28,8 @@ test "a peak of either sign is measured against the background" {
 test "a peak that came from one turn scores low" { expect peak_score(100.0, 100.0) == 2.0 }
 
 test "in a very clean recording, the background is 0.2% of the average's range" {
-  average = Average { mean: [-250.0, 0.0, 0.0, 250.0], standard_error: [0.0, 0.0, 0.0, 0.0] }
+  average = average_of([-250.0, 0.0, 0.0, 250.0], [0.0, 0.0, 0.0, 0.0])
   expect score_angles([3.0, 1e-9, -1e-9, 1e-9], average)[0] == 3.0
 }
 
-expect score_angles([0.0], Average { mean: [3.0], standard_error: [0.0] }) == [0.0]
+expect score_angles([0.0], average_of([3.0], [0.0])) == [0.0]
