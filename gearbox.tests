@@ -174,6 +174,11 @@ test "with a simple ratio a chip shows on both shafts, and scores higher on its 
   expect report.shafts[1].teeth[0].score > report.shafts[0].teeth[0].score
 }
 
+test "a louder mesh, which averages out, doesn't hide a chip" {
+  tractor = Tractor { chips: [Chip { gear: 3, tooth: 12 }], loudness: [6.0, 1.0] }
+  expect suspects(tractor.capture().report().shafts[2], 3) == [12]
+}
+
 test "one hard knock isn't a chipped tooth" {
   var capture = Tractor {}.capture()
   capture.samples[9000] = 200.0

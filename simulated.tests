@@ -15,6 +15,10 @@ pub data Tractor {
 
   // The sensor picks up no meshing from this stage.
   silent_stage: Int? = none,
+
+  // How loud each stage's meshing is, and the tractor's bouncing, which is at about 2 Hz.
+  loudness: List<F64> = [1.0, 1.0, 1.0],
+  bounce: F64 = 0.0,
   noise: F64 = 0.3,
   tach_turns: Int = 120,
   sample_rate: F64 = 6000.0,
@@ -63,14 +67,16 @@ pub fn Tractor.capture(self) -> Capture {
   }
 
   while F64(capture.samples.size - 1) < time * @sample_rate {
-    angle = engine_angle(F64(capture.samples.size) / @sample_rate)
+    now = F64(capture.samples.size) / @sample_rate
+    angle = engine_angle(now)
     var value = @noise * rng.normal() + 0.5 * (tau * 2.0 * angle).sin()
+    value += @bounce * (13.0 * now).sin()
     for shaft, (driver, _) in @stages {
       if shaft == @silent_stage { continue }
 
       radians = tau * angle * speeds[shaft]
       meshing = (F64(driver) * radians).sin() + 0.3 * (2.0 * F64(driver) * radians).cos()
-      value += (1.0 + 0.2 * radians.sin()) * meshing
+      value += @loudness[shaft] * (1.0 + 0.2 * radians.sin()) * meshing
     }
 
     // A chip gives one sharp swing, at the middle of its tooth.
