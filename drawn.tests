@@ -197,3 +197,35 @@ test "a knock doesn't hide a chip" {
   capture.draw_knocks(edit rng, 1, 300.0)
   expect chip.blamed_tooth(capture.report()) == chip.tooth
 }
+
+// Makes the bouncing, or each stage but `quiet_stage`, up to 6 times as loud as that stage.
+fn Tractor.draw_din(edit self, edit rng: Rng, quiet_stage: Int) {
+  if @stages.size == 1 or rng.chance(0.25) {
+    @bounce = 6.0 * rng.float()
+  } else {
+    for stage, edit level in @loudness {
+      if stage != quiet_stage { level = 1.0 + 5.0 * rng.float() }
+    }
+  }
+}
+
+test "louder vibration from elsewhere hides at most 1 chip in 100" {
+  set_time_limit(120s)
+  missed = count_errors(300, (edit rng) => {
+    var tractor = draw_tractor(edit rng, ordinary)
+    chip = tractor.draw_chip(edit rng)
+    tractor.draw_din(edit rng, chip.gear / 2)
+    chip.blamed_tooth(tractor.capture().report()) != chip.tooth
+  })
+
+  expect missed <= 3
+}
+
+test "louder vibration from elsewhere doesn't get a sound gearbox accused, even with a knock" {
+  var rng = random.new(each(5000..5200))
+  var tractor = draw_tractor(edit rng, ordinary)
+  tractor.draw_din(edit rng, 0)
+  var capture = tractor.capture()
+  capture.draw_knocks(edit rng, 1, 30.0)
+  expect not capture.report().shafts.any(shaft => shaft.verdict is :suspect)
+}
