@@ -15,6 +15,9 @@ pub data Average {
 
   // How far the mean could be off at each angle, judging by how much the turns differ there.
   standard_error: List<F64>,
+
+  // How far the mean would move at each angle if its lowest turn became like its highest.
+  one_turn_error: List<F64>,
 }
 
 // Averages `turns`, at a number of angles that's a power of two and at least `min_points`.
@@ -29,6 +32,7 @@ pub fn average_turns(
   proved require can_average(recording, repaired, speed, turns, min_points)
   claim result.mean.size.is_power_of_two() and result.mean.size >= min_points
   claim result.standard_error.size == result.without_knocks.size == result.mean.size
+  claim result.one_turn_error.size == result.mean.size
   claim is_mean_of(result.mean, recording, repaired, speed, turns)
   claim never panics except [turn_is_outside_recording]
   claim terminates
@@ -54,7 +58,8 @@ pub fn average_turns(
     (max(variance, 0.0) / count).sqrt()  // Rounding can take a variance of 0 just below it.
   })
 
-  Average { mean, without_knocks, standard_error }
+  one_turn_error = extremes.map(seen => (seen.highest - seen.lowest) / count)
+  Average { mean, without_knocks, standard_error, one_turn_error }
 }
 
 // **Only trustworthy turns.**

@@ -8,10 +8,14 @@ import ./train { Gear }
 // recording the background is taken to be no lower.
 const resampling_error = 0.002
 
-// A single knock, such as a stone, leaves a peak of one standard error. This makes that score 2,
-// however hard it was, while a chip that strikes harder on some turns than others still scores
-// well.
-const standard_error_weight = 0.5
+// A peak is also measured against the mean's error at its angle. With this weight, knocks would
+// have to meet on nine turns to score 6, while a chip that strikes harder on some turns still
+// scores well.
+const error_weight = 0.5
+
+// Tones that don't follow the shaft make its turns differ, but cancel far better than noise does.
+// So the standard error is scaled down if its median is over this multiple of the background.
+const max_usual_error = 3.0
 
 pub data Tooth {
   // The gear's position among those that were given.
@@ -28,6 +32,7 @@ pub data Tooth {
 // Returns how far the residual rises above the background at each angle.
 pub fn score_angles(residual: [F64], average: Average) -> List<F64> {
   proved require average.without_knocks.size == average.standard_error.size == residual.size
+    and average.one_turn_error.size == residual.size
     and residual.size > 0
   claim result.size == residual.size
 
@@ -35,8 +40,10 @@ pub fn score_angles(residual: [F64], average: Average) -> List<F64> {
   background = max(noise_level(residual), resampling_error * range)
   if background == 0.0 { return List.filled(residual.size, 0.0) }  // The average is flat.
 
+  scale = min(max_usual_error * background / quantile(average.standard_error, 0.5), 1.0)
   List.filled_by(residual.size, i => {
-    residual[i].abs() / max(background, standard_error_weight * average.standard_error[i])
+    error = max(scale * average.standard_error[i], average.one_turn_error[i])
+    residual[i].abs() / max(background, error_weight * error)
   })
 }
 

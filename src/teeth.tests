@@ -11,7 +11,7 @@ test "a shaft's teeth are ranked by their highest peak, and ties keep their orde
 }
 
 fn average_of(mean: [F64], standard_error: [F64]) -> Average {
-  Average { mean, without_knocks: mean, standard_error }
+  Average { mean, without_knocks: mean, standard_error, one_turn_error: mean.map(_ => 0.0) }
 }
 
 // Scores a peak in a background whose standard deviation is 1.
@@ -26,6 +26,14 @@ test "a peak of either sign is measured against the background" {
 }
 
 test "a peak that came from one turn scores low" { expect peak_score(100.0, 100.0) == 2.0 }
+
+test "turns that differ everywhere and still cancel only limit a score by one turn's worth" {
+  var average = average_of([15.0, 0.6745, -0.6745, 0.6745], [48.0; 4])
+  expect score_angles(average.mean, average)[0] == 10.0
+
+  average.one_turn_error[0] = 6.0
+  expect score_angles(average.mean, average)[0] == 5.0
+}
 
 test "in a very clean recording, the background is 0.2% of the average's range" {
   average = average_of([-250.0, 0.0, 0.0, 250.0], [0.0, 0.0, 0.0, 0.0])
