@@ -204,6 +204,12 @@ test "a dead vibration sensor leaves every shaft untested" {
   expect verdicts(capture.report()) == List.filled(3, Verdict.untested(:meshing_not_heard))
 }
 
+test "a vibration sensor that dies after a few turns leaves every shaft untested" {
+  var capture = Tractor { chips: [Chip { gear: 3, tooth: 12 }] }.capture()
+  for edit sample in capture.samples[capture.samples.size / 10..] { sample = 0.0 }
+  expect verdicts(capture.report()) == List.filled(3, Verdict.untested(:meshing_not_heard))
+}
+
 test "a shaft isn't healthy unless each of its gears is heard" {
   unheard = Verdict.untested(:meshing_not_heard)
   expect verdicts(Tractor { silent_stage: 0 }.capture().report()) == [unheard, unheard, :healthy]
