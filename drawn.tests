@@ -229,3 +229,25 @@ test "louder vibration from elsewhere doesn't get a sound gearbox accused, even 
   capture.draw_knocks(edit rng, 1, 30.0)
   expect not capture.report().shafts.any(shaft => shaft.verdict is :suspect)
 }
+
+test "a shaft is healthy only if the vibration sensor worked for enough of its turns" {
+  var rng = random.new(each(6000..6200))
+  var capture = draw_tractor(edit rng, ordinary).capture()
+
+  // The sensor works from `start` to `end`, and otherwise sticks at `level`, perhaps with a hiss.
+  working = 1 + rng.below(capture.samples.size * 3 / 4)
+  start = rng.below(capture.samples.size - working)
+  end = start + working
+  (level, hiss) = ([0.0, 0.0, 2.0][rng.below(3)], [0.0, 0.01][rng.below(2)])
+  for at, edit sample in capture.samples {
+    if not start <= at < end { sample = F32(level + hiss * rng.normal()) }
+  }
+
+  [first, last] = [start, end].map(at => engine_angle(F64(at) / capture.sample_rate)) else never
+  for shaft in capture.report().shafts {
+    // It may have worked for a part of one more turn at each end.
+    turns = (last - first) * shaft.ratio.to_float()
+    if turns < 18.0 { expect shaft.verdict is not :healthy }
+    if turns > 30.0 { expect shaft.verdict is :healthy }
+  }
+}
