@@ -238,7 +238,7 @@ test "a shaft is healthy only if the vibration sensor worked for enough of its t
   working = 1 + rng.below(capture.samples.size * 3 / 4)
   start = rng.below(capture.samples.size - working)
   end = start + working
-  (level, hiss) = ([0.0, 0.0, 2.0][rng.below(3)], [0.0, 0.01][rng.below(2)])
+  (level, hiss) = ([0.0, 0.0, 2.0][rng.below(3)], [0.0, 0.01, 0.1][rng.below(3)])
   for at, edit sample in capture.samples {
     if not start <= at < end { sample = F32(level + hiss * rng.normal()) }
   }

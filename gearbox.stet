@@ -87,7 +87,7 @@ export fn analyze(recording: Recording, gears: [Gear], meshes: [Mesh], options: 
 
   claim if succeeds {
     every number, shaft in result.shafts {
-      shaft.is_judged_by_ear(number, gears, recording, result.pulses)
+      shaft.is_judged_by_ear(number, gears, recording, result.pulses, options.min_turns)
     }
   }
 
@@ -153,7 +153,7 @@ fn FieldTest.examine(self, shaft: Size) -> Shaft {
   claim result.has_all_turns(shaft, @gears, @recording, @repaired)
   claim result.has_all_teeth(shaft, @gears, @options.suspicious_score)
   claim result.has_true_traces(@recording, @repaired)
-  claim result.is_judged_by_ear(shaft, @gears, @recording, @repaired)
+  claim result.is_judged_by_ear(shaft, @gears, @recording, @repaired, @options.min_turns)
 
   ratio = @ratios[shaft]
   tooth_counts = train.tooth_counts(shaft, @gears)
@@ -183,7 +183,7 @@ fn FieldTest.examine_turns(self, shaft: Size, take turns: List<Size>) -> Shaft {
   claim result.has_fair_verdict(@options.min_turns)
   claim result.has_all_teeth(shaft, @gears, @options.suspicious_score)
   claim result.has_true_traces(@recording, @repaired)
-  claim result.is_judged_by_ear(shaft, @gears, @recording, @repaired)
+  claim result.is_judged_by_ear(shaft, @gears, @recording, @repaired, @options.min_turns)
 
   ratio = @ratios[shaft]
   tooth_counts = train.tooth_counts(shaft, @gears)
@@ -194,8 +194,9 @@ fn FieldTest.examine_turns(self, shaft: Size, take turns: List<Size>) -> Shaft {
   ranked = teeth.rank(scores, shaft, @gears, @options.suspicious_score)
 
   // A tone that doesn't follow this shaft still leaks into its average, but by less than this.
-  is_heard =
-    meshing.weakest_mesh(average.mean, tooth_counts) > quantile(average.standard_error, 0.5)
+  is_heard = meshing.weakest_mesh(average.mean, tooth_counts)
+      > quantile(average.standard_error, 0.5)
+    and average.live_turns >= @options.min_turns
   verdict = judge(ranked.any(tooth => tooth.is_suspicious), is_heard)
   Shaft { verdict, ratio, turns, average: average.mean, residual, teeth: ranked }
 }

@@ -62,13 +62,14 @@ spec fn Shaft.has_true_traces(self, recording: Recording, repaired: [Pulse]) -> 
 }
 
 // Whether a shaft with no suspicious tooth is healthy exactly when each of its gears has a meshing
-// tone above the average's median standard error.
+// tone above the average's median standard error, and the sensor was live for `min_turns` turns.
 spec fn Shaft.is_judged_by_ear(
   self,
   number: Int,
   gears: [Gear],
   recording: Recording,
   repaired: [Pulse],
+  min_turns: Int,
 ) -> Bool {
   if @verdict is not (:healthy | :untested(:meshing_not_heard)) { return true }
 
@@ -79,8 +80,8 @@ spec fn Shaft.is_judged_by_ear(
 
   average = averaging.average_turns(recording, repaired, @ratio, @turns, min_points)
   leakage = quantile(average.standard_error, 0.5)
-  (@verdict is :healthy)
-    == every count in counts { meshing.mesh_tone(@average, counts, count) > leakage }
+  has_tones = every count in counts { meshing.mesh_tone(@average, counts, count) > leakage }
+  (@verdict is :healthy) == (has_tones and average.live_turns >= min_turns)
 }
 
 spec fn Options.are_valid(self) -> Bool {

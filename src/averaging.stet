@@ -1,9 +1,11 @@
 // Resamples a shaft's turns at equal angles, and averages them.
 
+import ./dropouts { count_live_turns }
 import ./knocks { Extremes }
 import ./pulses { Pulse, is_trust_earned }
 import ./ratio { Ratio, TachAngle }
 import ./recording { Recording }
+import ./statistics { standard_deviation }
 import ./turns { are_usable, closing_pulse, is_usable }
 
 // Each list covers one turn, at equal angles from 0.
@@ -18,6 +20,9 @@ pub data Average {
 
   // How far the mean would move at each angle if its lowest turn became like its highest.
   one_turn_error: List<F64>,
+
+  // For how many of the turns the sensor was working.
+  live_turns: Int,
 }
 
 // Averages `turns`, at a number of angles that's a power of two and at least `min_points`.
@@ -39,7 +44,7 @@ pub fn average_turns(
 
   points = count_points(recording, repaired, speed, turns, min_points)
   var sums = List.filled(points, 0.0), squares = List.filled(points, 0.0)
-  var extremes = List.filled(points, Extremes {})
+  var extremes = List.filled(points, Extremes {}), loudnesses = List<F64>()
   for done, turn in turns {
     invariant every point, sum in sums {
       identical(sum, total_at(point, points, recording, repaired, speed, turns[..done]))
@@ -48,6 +53,7 @@ pub fn average_turns(
     values = resample(recording, repaired, speed, turn, points)
     add_turn(edit sums, edit squares, values)
     for point, value in values { extremes[point].add(value) }
+    loudnesses.push(standard_deviation(values))
   }
 
   count = F64(turns.size)
@@ -59,7 +65,8 @@ pub fn average_turns(
   })
 
   one_turn_error = extremes.map(seen => (seen.highest - seen.lowest) / count)
-  Average { mean, without_knocks, standard_error, one_turn_error }
+  live_turns = count_live_turns(loudnesses, standard_deviation(sums))
+  Average { mean, without_knocks, standard_error, one_turn_error, live_turns }
 }
 
 // **Only trustworthy turns.**

@@ -14,6 +14,11 @@ pub fn quantile(values: [F64], fraction: F64) -> F64 {
 // Samples are finite F32s, and no sum of them or of their squares comes near an F64's limit.
 pub fn trace_has_nan() -> never { panic("a trace has no NaN") }
 
+pub fn standard_deviation(values: [F64]) -> F64 {
+  mean = values.sum() / F64(values.size)
+  (values.sum(value => (value - mean) * (value - mean)) / F64(values.size)).sqrt()
+}
+
 // Estimates the standard deviation of values around 0, in a way that a few peaks can't affect.
 pub fn noise_level(values: [F64]) -> F64 {
   proved require values.size > 0

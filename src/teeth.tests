@@ -11,7 +11,13 @@ test "a shaft's teeth are ranked by their highest peak, and ties keep their orde
 }
 
 fn average_of(mean: [F64], standard_error: [F64]) -> Average {
-  Average { mean, without_knocks: mean, standard_error, one_turn_error: mean.map(_ => 0.0) }
+  Average {
+    mean,
+    without_knocks: mean,
+    standard_error,
+    one_turn_error: mean.map(_ => 0.0),
+    live_turns: 20,
+  }
 }
 
 // Scores a peak in a background whose standard deviation is 1.
