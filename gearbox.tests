@@ -1,6 +1,6 @@
 import math { tau }
 import random
-import ./simulated { Capture, Chip, Tractor, engine_angle }
+import ./simulated { Capture, Chip, Tractor, engine_angle, engine_time }
 
 fn verdicts(report: Report) -> List<Verdict> { report.shafts.map(shaft => shaft.verdict) }
 
@@ -109,6 +109,13 @@ test "missed and doubled pulses don't move the blame" {
   expect report.pulses.size == real.size
   expect verdicts(report) == [:healthy, :healthy, :suspect]
   expect suspects(report.shafts[2], 3) == [12]
+}
+
+test "a tachometer that also fires at every half turn leaves every shaft untested" {
+  var capture = Tractor { chips: [Chip { gear: 3, tooth: 12 }] }.capture()
+  capture.pulse_times = List.filled_by(241, half => engine_time(F64(half) / 2.0))
+  expect verdicts(capture.report(Options { min_turns: 40 }))
+    == List.filled(3, Verdict.untested(:too_few_turns))
 }
 
 test "vibration near an untrusted pulse has no effect on the report" {

@@ -52,6 +52,12 @@ pub fn engine_angle(time: F64) -> F64 {
   25.0 * time + 1.5 * (2.0 * time).sin() + 0.1 * (9.0 * time).sin()
 }
 
+pub fn engine_time(angle: F64) -> F64 {
+  var time = angle / 25.0
+  for _ in 0..30 { time += (angle - engine_angle(time)) / 25.0 }
+  time
+}
+
 pub fn Tractor.capture(self) -> Capture {
   var capture = Capture { sample_rate: @sample_rate }, speeds: List<F64> = [1.0]
   for shaft, (driver, driven) in @stages {
@@ -60,13 +66,10 @@ pub fn Tractor.capture(self) -> Capture {
     speeds.push(speeds[shaft] * F64(driver) / F64(driven))
   }
 
-  var rng = random.new(@seed), time = 0.0
-  for turn in 0..=@tach_turns {
-    for _ in 0..30 { time += (F64(turn) - engine_angle(time)) / 25.0 }
-    capture.pulse_times.push(time)
-  }
+  capture.pulse_times = List.filled_by(@tach_turns + 1, turn => engine_time(F64(turn)))
 
-  while F64(capture.samples.size - 1) < time * @sample_rate {
+  var rng = random.new(@seed)
+  while F64(capture.samples.size - 1) < capture.pulse_times[@tach_turns] * @sample_rate {
     now = F64(capture.samples.size) / @sample_rate
     angle = engine_angle(now)
     var value = @noise * rng.normal() + 0.5 * (tau * 2.0 * angle).sin()
