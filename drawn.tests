@@ -5,7 +5,7 @@
 
 import random { Rng }
 import ./gearbox { Report, Shaft }
-import ./simulated { Capture, Chip, Tractor, engine_angle }
+import ./simulated { Capture, Chip, Tractor, engine_angle, engine_time }
 
 // The range of every gear's tooth count.
 data Sizes { fewest: Int, most: Int }
@@ -250,4 +250,26 @@ test "a shaft is healthy only if the vibration sensor worked for enough of its t
     if turns < 18.0 { expect shaft.verdict is not :healthy }
     if turns > 30.0 { expect shaft.verdict is :healthy }
   }
+}
+
+test "pulses at twice or half the real rate get a verdict at most 1 time in 10" {
+  set_time_limit(120s)
+  step = each(0.5, 2.0)
+  judged = count_errors(200, (edit rng) => {
+    var tractor = draw_tractor(edit rng, ordinary, turns: 80.0)
+    _ = tractor.draw_chip(edit rng)
+    var capture = tractor.capture(), angle = 0.0
+
+    // The fault lasts for most of the recording, or all of it.
+    recovery = F64(tractor.tach_turns) * (0.7 + 0.6 * rng.float())
+    capture.pulse_times.clear()
+    while angle <= F64(tractor.tach_turns) {
+      capture.pulse_times.push(engine_time(angle))
+      angle += if angle < recovery or angle % 1.0 != 0.0 { step } else { 1.0 }
+    }
+
+    capture.report().shafts.any(shaft => shaft.verdict is not :untested(_))
+  })
+
+  expect judged <= 20
 }
