@@ -273,3 +273,11 @@ test "pulses at twice or half the real rate get a verdict at most 1 time in 10" 
 
   expect judged <= 20
 }
+
+test "a chip that drowns out the meshing doesn't get good pulses doubted" {
+  var rng = random.new(each(7000..7100))
+  var tractor = draw_tractor(edit rng, ordinary)
+  (tractor.loudness, tractor.noise) = ([0.025, 0.025, 0.025], 0.01)
+  chip = tractor.draw_chip(edit rng)
+  expect chip.blamed_tooth(tractor.capture().report()) == chip.tooth
+}

@@ -2,7 +2,7 @@
 
 must only panic explicitly
 
-part promises
+part promises, pulse_rate
 
 import ./src/averaging { turn_is_outside_recording }
 import ./src/meshing
@@ -122,7 +122,10 @@ export fn analyze(recording: Recording, gears: [Gear], meshes: [Mesh], options: 
   ratios = train.shaft_ratios(gears, meshes)
   recording.validate()
 
-  repaired = pulses.repair(recording.covered_pulse_times())
+  counted = pulses.repair(recording.covered_pulse_times())
+  trial = FieldTest { recording, repaired: counted, gears, ratios, options }
+  repaired = if trial.is_pulse_rate_wrong() { List<Pulse>() } else { counted }
+
   field_test = FieldTest { recording, repaired, gears, ratios, options }
   shafts = List.filled_by(ratios.size, shaft => field_test.examine(shaft))
   Report { pulses: repaired, shafts }
@@ -193,9 +196,7 @@ fn FieldTest.examine_turns(self, shaft: Size, take turns: List<Size>) -> Shaft {
   scores = teeth.score_angles(residual, average)
   ranked = teeth.rank(scores, shaft, @gears, @options.suspicious_score)
 
-  // A tone that doesn't follow this shaft still leaks into its average, but by less than this.
-  is_heard = meshing.weakest_mesh(average.mean, tooth_counts)
-      > quantile(average.standard_error, 0.5)
+  is_heard = meshing.weakest_mesh(average.mean, tooth_counts) > average.leakage()
     and average.live_turns >= @options.min_turns
   verdict = judge(ranked.any(tooth => tooth.is_suspicious), is_heard)
   Shaft { verdict, ratio, turns, average: average.mean, residual, teeth: ranked }

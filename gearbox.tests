@@ -118,6 +118,22 @@ test "a tachometer that also fires at every half turn leaves every shaft unteste
     == List.filled(3, Verdict.untested(:too_few_turns))
 }
 
+test "good pulses aren't doubted for a loud mesh that's an octave from another" {
+  stages: List<(Int, Int)> = each([(23, 40), (20, 31)], [(23, 20), (40, 31)])
+  loudness: List<F64> = each([1.0, 3.0], [3.0, 1.0])
+  expect verdicts(Tractor { stages, loudness }.capture().report()) == [:healthy, :healthy, :healthy]
+}
+
+test "good pulses aren't doubted for loud firing or a loud second harmonic" {
+  order = each(6.0, 24.0)
+  var capture = Tractor { stages: [(12, 29)] }.capture()
+  for at, edit sample in capture.samples {
+    sample += F32(3.0 * (tau * order * engine_angle(F64(at) / capture.sample_rate)).sin())
+  }
+
+  expect verdicts(capture.report()) == [:healthy, :healthy]
+}
+
 test "vibration near an untrusted pulse has no effect on the report" {
   var capture = Tractor {}.capture()
   real = copy capture.pulse_times

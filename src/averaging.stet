@@ -5,7 +5,7 @@ import ./knocks { Extremes }
 import ./pulses { Pulse, is_trust_earned }
 import ./ratio { Ratio, TachAngle }
 import ./recording { Recording }
-import ./statistics { standard_deviation }
+import ./statistics { quantile, standard_deviation }
 import ./turns { are_usable, closing_pulse, is_usable }
 
 // Each list covers one turn, at equal angles from 0.
@@ -23,6 +23,13 @@ pub data Average {
 
   // For how many of the turns the sensor was working.
   live_turns: Int,
+}
+
+// A tone that doesn't follow the shaft still leaks into its average, but by less than this.
+pub fn Average.leakage(self) -> F64 {
+  proved require @standard_error.size > 0
+
+  quantile(@standard_error, 0.5)
 }
 
 // Averages `turns`, at a number of angles that's a power of two and at least `min_points`.

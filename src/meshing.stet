@@ -8,7 +8,7 @@ import ./fourier { Complex }
 import ./statistics { noise_level, quantile, trace_has_nan }
 
 // Imbalance, misalignment and the engine's firing give tones up to this order.
-const max_low_order = 8
+pub const max_low_order = 8
 
 // The same causes modulate a meshing tone, which puts sidebands this many orders to each side.
 const max_sideband = 6
@@ -87,6 +87,24 @@ pub fn weakest_mesh(mean: [F64], teeth: [Int]) -> F64 {
   }
 
   weakest
+}
+
+pub data Order { amplitude: F64, is_tone: Bool }
+
+// The orders at half, once and twice a gear's meshing frequency.
+pub data Octaves { lower: Order, expected: Order, higher: Order }
+
+// Measures those in a mean that covers two turns. A tone has to exceed `leakage`.
+pub fn find_octaves(two_turns: [F64], teeth: Int, leakage: F64) -> Octaves {
+  proved require two_turns.size.is_power_of_two() and 0 < 16 * teeth <= two_turns.size
+
+  amplitudes = amplitudes_of(fourier.transform(two_turns))
+  found = [teeth, 2 * teeth, 4 * teeth].map(order => Order {
+    amplitude: amplitudes[order],
+    is_tone: tone_at(amplitudes, order, reach_for(teeth)) > leakage,
+  })
+
+  Octaves { lower: found[0], expected: found[1], higher: found[2] }
 }
 
 pub spec fn can_separate(mean: [F64], teeth: [Int]) -> Bool {
@@ -172,10 +190,16 @@ fn mesh_amplitude(amplitudes: [F64], teeth: Int, reach: Int) -> F64 {
   for harmonic in 1..=main_harmonics {
     order = harmonic * teeth
     if order >= amplitudes.size { break }
-    if amplitudes[order] > hearing_factor * level_near(amplitudes, order, reach) {
-      largest = max(largest, amplitudes[order])
-    }
+    largest = max(largest, tone_at(amplitudes, order, reach))
   }
 
   largest
+}
+
+// Returns an order's amplitude if it stands out as a tone, and otherwise 0.
+fn tone_at(amplitudes: [F64], order: Int, reach: Int) -> F64 {
+  proved require 1 <= order < amplitudes.size and 0 <= reach <= max_reach
+
+  is_tone = amplitudes[order] > hearing_factor * level_near(amplitudes, order, reach)
+  if is_tone { amplitudes[order] } else { 0.0 }
 }
