@@ -317,6 +317,23 @@ test "the wildest speed that's trusted stays inside the recording, at any scale"
   }
 }
 
+test "a train of idlers is accepted, however long and however it's listed" (seed: u32) {
+  var rng = random.new(seed), capture = Capture { sample_rate: 1.0 }
+  for shaft in 0..rng.between(1, 30) {
+    capture.gears.push(Gear { shaft, teeth: rng.between(6, 200) })
+    if shaft == 0 { continue }
+
+    flip = rng.below(2)
+    capture.meshes.push(Mesh { first: shaft - 1 + flip, second: shaft - flip })
+  }
+
+  rng.shuffle(edit capture.meshes)
+  shafts = capture.report().shafts
+  for number, gear in capture.gears {
+    expect shafts[number].ratio == direct.through(capture.gears[0].teeth, gear.teeth)
+  }
+}
+
 test "any added gear is analyzed, or refused with a reason" (gear: Gear, meshes: List<Mesh>) {
   var capture = Tractor { tach_turns: 12 }.capture()
   capture.gears.push(gear)

@@ -89,6 +89,20 @@ test "a gap that isn't a whole number of turns loses the count" {
   expect repaired_times(steady(0, 20) + steady(22, 35).map(time => time + 0.4)) == steady(0, 20)
 }
 
+test "a gap across which the speed changed too much loses the count" {
+  (turns, period) = each((2.0, 1.3), (8.0, 1.2))
+  resumed = 19.0 + turns * (1.0 + period) / 2.0
+  slower = steady(0, 10).map(turn => resumed + turn * period)
+  expect repaired_times(steady(0, 20) + slower) == steady(0, 20)
+}
+
+test "a count can start with seven echoes of each pulse, but not eight" {
+  // With eight, the only beat that's found is inside one burst, which is far too short to test.
+  (echoes, counted) = each((7, 20), (8, 9))
+  times = steady(0, 20).flat_map(time => steady(0, 1 + echoes).map(echo => time + 0.025 * echo))
+  expect repair(times).size == counted
+}
+
 test "a start at half or twice the real rate doesn't set the count" {
   period = each(2.0, 0.5)
   start = steady(-12, 0).map(time => time * period)
