@@ -191,6 +191,23 @@ test "a count never moves to the echoes, however long the real pulses are missed
   expect worst_error(pulses) < 1e-12
 }
 
+test "a count never moves between the real pulses and doubles that come before them" {
+  var rng = random.new(each(0..500)), times = List<F64>()
+  (lead, start, end) = (0.03 + 0.15 * rng.float(), rng.between(10, 90), rng.between(110, 220))
+  missed = rng.between(start + 3, 105)
+  for turn in 0..200 {
+    if start <= turn < end { times.push(wandering_time(turn) - lead) }
+    if turn != missed { times.push(wandering_time(turn)) }
+  }
+
+  var pulses = repair(times)
+  if not List.filled_by(200, wandering_time).has(pulses[0].time) {
+    for edit pulse in pulses { pulse.time += lead }
+  }
+
+  expect pulses.size >= 50 and worst_error(pulses) < 1e-12
+}
+
 // This takes a moment, and minutes if each new count reads on to the end of the recording.
 test "hours of pulses that keep dropping to half their rate are repaired in time" {
   pattern = List.filled_by(20, i => 2.0 * F64(i)) + steady(40, 74)
