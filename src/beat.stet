@@ -99,18 +99,30 @@ pub fn pick_up(times: [F64], first: Size, turns: Size) -> Size? {
   none
 }
 
-// Returns the echoes of `first` and `second`, and the pulses that keep up their beat, for at most
-// `max_turns` turns. It's empty unless both have an echo that's too late to fit the real beat.
-pub fn follow_echoes(times: [F64], first: Size, second: Size, max_turns: Size) -> List<Size> {
+// Which neighbor of a real pulse is its double.
+pub table Side | step: Int {
+  before       | -1
+  after        | 1
+}
+
+// Returns the doubles of `first` and `second`, and the pulses that keep up their beat, for at most
+// `max_turns` turns. It's empty unless both have a double that's too far off to fit the real beat.
+pub fn follow_doubles(
+  times: [F64],
+  first: Size,
+  second: Size,
+  side: Side,
+  max_turns: Size,
+) -> List<Size> {
   proved require is_in_order(times) and is_turn(times, first, second)
 
-  period = times[second] - times[first]
-  has_echoes = [first, second].all(at => {
-    times.get(at + 1) is some(echo) and max_surprise < (echo - times[at]) / period < echo_span
-  })
+  (start, end) = (first + side.step, second + side.step)
+  if not (0 <= start and end < times.size and times[start] < times[end]) { return [] }
 
-  if not (has_echoes and times[first + 1] < times[second + 1]) { return [] }
-  follow(times, first + 1, second + 1, max_turns)
+  period = times[second] - times[first]
+  offsets = [times[start] - times[first], times[end] - times[second]]
+  if not offsets.all(offset => max_surprise < offset.abs() / period < echo_span) { return [] }
+  follow(times, start, end, max_turns)
 }
 
 // Whether any pulses between `first` and `second` are echoes of `first`.

@@ -206,8 +206,11 @@ fn cross_gap(times: [F64], previous: Size, from: Size) -> (Stretch, Size)? {
       and is_turn(times, crossed.end, resumed)
   }
 
-  // Echoes that go on through the gap look just like the real beat, only late.
-  echoes = beat.follow_echoes(times, previous, from, max_turns_in_doubt + max_gap + 1)
+  // Doubles that go on through the gap look just like the real beat, only early or late.
+  doubles = beat.Side.all.flat_map(side => {
+    beat.follow_doubles(times, previous, from, side, max_turns_in_doubt + max_gap + 1)
+  })
+
   period = times[from] - times[previous]
   var gap = Stretch { pulses: [], end: from }
   for at in from + 1..times.size {
@@ -216,7 +219,7 @@ fn cross_gap(times: [F64], previous: Size, from: Size) -> (Stretch, Size)? {
     elapsed = times[at] - times[gap.end]
     if elapsed > F64(max_gap + 1) * period or gap.pulses.size > max_turns_in_doubt { break }
 
-    if not echoes.has(at)
+    if not doubles.has(at)
         and beat.pick_up(times, at, turns_to_resume) is some(next)
         and count_turns(elapsed, period, times[next] - times[at]) is some(turns) {
       gap.advance(times, at, turns)
