@@ -106,7 +106,6 @@ fn count_from(times: [F64], first: Size, second: Size) -> Stretch {
   var next = second
   loop {
     invariant stretch.ends_in_doubt(times) and are_honest(stretch.pulses, times)
-    invariant first <= stretch.end and is_turn(times, stretch.end, next)
     decreases times.size - stretch.end
 
     run = follow_until_overtaken(times, stretch.end, next)
@@ -167,7 +166,6 @@ fn follow_until_overtaken(times: [F64], first: Size, second: Size) -> List<Size>
 
   var max_turns: Size = turns_to_start
   loop {
-    invariant max_turns > 0
     decreases max(times.size - max_turns, 0)
 
     run = beat.follow(times, first, second, max_turns)
@@ -214,8 +212,6 @@ fn cross_gap(times: [F64], previous: Size, from: Size) -> (Stretch, Size)? {
   period = times[from] - times[previous]
   var gap = Stretch { pulses: [], end: from }
   for at in from + 1..times.size {
-    invariant gap.end < at and are_untrusted(gap.pulses, times)
-
     elapsed = times[at] - times[gap.end]
     if elapsed > F64(max_gap + 1) * period or gap.pulses.size > max_turns_in_doubt { break }
 

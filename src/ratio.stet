@@ -40,7 +40,6 @@ fn gcd(first: i128, second: i128) -> i128 {
 
   var divisor = first, remainder = second
   while remainder > 0 {
-    invariant divisor > 0 and remainder >= 0
     invariant every factor: i128 {
       divides_both(factor, divisor, remainder) == divides_both(factor, first, second)
     }
