@@ -26,7 +26,8 @@ pub data Options {
 }
 
 // `sampled_too_slowly` means that a gear meshes faster than half the sample rate.
-// `meshing_not_heard` suggests a dead sensor, the wrong gear selected, or a wrong tooth count.
+// `meshing_not_heard` suggests a dead or failing sensor, violent knocks, the wrong gear selected,
+// or a wrong tooth count.
 pub type Untested = too_few_turns | sampled_too_slowly | meshing_not_heard
 
 // `untested` comes first, so that a zeroed struct in C doesn't read as healthy.

@@ -9,7 +9,7 @@ import ./train { Gear }
 const resampling_error = 0.002
 
 // A peak is also measured against the mean's error at its angle. With this weight, knocks would
-// have to meet on nine turns to score 6, while a chip that strikes harder on some turns still
+// have to meet on about nine turns to score 6, while a chip that strikes harder on some turns still
 // scores well.
 const error_weight = 0.5
 
@@ -24,7 +24,8 @@ pub data Tooth {
   // Counted from 0, in the order of meshing. Tooth k of n covers k/n to (k + 1)/n of a turn.
   number: Size,
 
-  // The tooth's highest peak, in standard deviations of the background.
+  // The tooth's highest peak, in standard deviations of the background, or less where the turns
+  // disagree.
   score: F64,
   is_suspicious: Bool,
 }
