@@ -5,7 +5,6 @@
 #include <stdlib.h>
 
 #define TAU 6.283185307179586
-#define SAMPLE_RATE 25600.0
 #define MEAN_SPEED 30.0  // in turns per second
 
 static const gearbox_Gear gears[] = {
@@ -22,6 +21,7 @@ static const double shaft_speeds[] = {
 
 const gearbox_GearSlice tractor_gears = {gears, sizeof gears / sizeof *gears};
 const gearbox_MeshSlice tractor_meshes = {meshes, sizeof meshes / sizeof *meshes};
+const Conditions usual_conditions = {.sample_rate = 25600, .noise = 1, .pump = 0};
 
 // In turns. The speed wanders between about 1,500 and 2,100 rpm.
 static double engine_angle(double time) {
@@ -66,11 +66,17 @@ static void *allocate(size_t count, size_t size) {
 }
 
 gearbox_Recording tractor_record(double seconds, const Chip *chip) {
-  size_t sample_count = (size_t)(seconds * SAMPLE_RATE) + 1;
+  return tractor_record_in(usual_conditions, seconds, chip);
+}
+
+gearbox_Recording tractor_record_in(Conditions conditions, double seconds, const Chip *chip) {
+  size_t sample_count = (size_t)(seconds * conditions.sample_rate) + 1;
   float *samples = allocate(sample_count, sizeof *samples);
   uint32_t state = 1;
   for (size_t i = 0; i < sample_count; i++) {
-    samples[i] = (float)(vibration(engine_angle((double)i / SAMPLE_RATE), chip) + noise(&state));
+    double angle = engine_angle((double)i / conditions.sample_rate);
+    double pump = conditions.pump * sin(TAU * 13 * angle);
+    samples[i] = (float)(vibration(angle, chip) + pump + conditions.noise * noise(&state));
   }
 
   size_t turns = (size_t)engine_angle(seconds) + 1, pulse_count = 0;
@@ -84,7 +90,7 @@ gearbox_Recording tractor_record(double seconds, const Chip *chip) {
 
   return (gearbox_Recording){
     .samples = {samples, sample_count},
-    .sample_rate = SAMPLE_RATE,
+    .sample_rate = conditions.sample_rate,
     .pulse_times = {pulse_times, pulse_count},
   };
 }

@@ -13,9 +13,18 @@ typedef struct {
   int tooth;
 } Chip;
 
+typedef struct {
+  double sample_rate;
+  double noise;  // Its largest value. Each mesh's tone has an amplitude of 1.
+  double pump;   // The amplitude of a tone at 13 cycles for each turn of shaft 0.
+} Conditions;
+
+extern const Conditions usual_conditions;
+
 // Records a field test. `chip` is NULL for a sound gearbox. The tachometer misses one pulse in 97,
 // and doubles one in 41.
 gearbox_Recording tractor_record(double seconds, const Chip *chip);
+gearbox_Recording tractor_record_in(Conditions conditions, double seconds, const Chip *chip);
 void tractor_free(gearbox_Recording *recording);
 
 #endif
