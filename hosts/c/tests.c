@@ -54,6 +54,16 @@ static void a_chip_stays_on_its_tooth_for_ten_minutes(void) {
   tractor_free(&recording);
 }
 
+static void a_chip_that_a_pump_drowns_out_is_untested(void) {
+  Conditions conditions = usual_conditions;
+  conditions.pump = 1;
+  gearbox_Recording recording = tractor_record_in(conditions, 60, &(Chip){.gear = 0, .tooth = 7});
+  gearbox_Report report = report_on(&recording);
+  CHECK(report.shafts.data[0].verdict.kind == gearbox_Verdict_untested);
+  gearbox_drop_Report(&report);
+  tractor_free(&recording);
+}
+
 static void an_empty_recording_is_untested(void) {
   gearbox_Report report = report_on(&(gearbox_Recording){.sample_rate = 1000});
   for (int i = 0; i < 4; i++) {
@@ -92,6 +102,7 @@ static void a_bad_sample_is_refused_with_a_message(void) {
 int main(void) {
   a_sound_gearbox_is_healthy();
   a_chip_stays_on_its_tooth_for_ten_minutes();
+  a_chip_that_a_pump_drowns_out_is_untested();
   an_empty_recording_is_untested();
   zeroed_structs_pass_nothing_as_healthy();
   a_bad_sample_is_refused_with_a_message();
