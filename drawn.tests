@@ -230,6 +230,28 @@ test "louder vibration from elsewhere doesn't get a sound gearbox accused, even 
   expect not capture.report().shafts.any(shaft => shaft.verdict is :suspect)
 }
 
+// Adds noise, or a pump that may follow shaft 0, up to 4 times as loud as the meshing.
+fn Tractor.draw_masking(edit self, edit rng: Rng) {
+  level = 4.0 * rng.float()
+  match rng.below(3) {
+    0 => @noise = level
+    1 => (@pump, @pump_order) = (level, F64(rng.between(9, 40)))
+    else => (@pump, @pump_order) = (level, 40.0 * rng.float())
+  }
+}
+
+test "a chip that's drowned out doesn't pass as healthy" {
+  set_time_limit(120s)
+  passed = count_errors(300, (edit rng) => {
+    var tractor = draw_tractor(edit rng, ordinary)
+    chip = tractor.draw_chip(edit rng)
+    tractor.draw_masking(edit rng)
+    chip.shaft_in(tractor.capture().report()).verdict is :healthy
+  })
+
+  expect passed == 0
+}
+
 test "a shaft is healthy only if the vibration sensor worked for enough of its turns" {
   var rng = random.new(each(6000..6200))
   var capture = draw_tractor(edit rng, ordinary).capture()

@@ -19,6 +19,10 @@ pub data Tractor {
   // How loud each stage's meshing is, and the tractor's bouncing, which is at about 2 Hz.
   loudness: List<F64> = [1.0, 1.0, 1.0],
   bounce: F64 = 0.0,
+
+  // A pump's amplitude, and its cycles for each turn of shaft 0.
+  pump: F64 = 0.0,
+  pump_order: F64 = 13.0,
   noise: F64 = 0.3,
   tach_turns: Int = 120,
   sample_rate: F64 = 6000.0,
@@ -73,7 +77,7 @@ pub fn Tractor.capture(self) -> Capture {
     now = F64(capture.samples.size) / @sample_rate
     angle = engine_angle(now)
     var value = @noise * rng.normal() + 0.5 * (tau * 2.0 * angle).sin()
-    value += @bounce * (13.0 * now).sin()
+    value += @bounce * (13.0 * now).sin() + @pump * (tau * @pump_order * angle).sin()
     for shaft, (driver, _) in @stages {
       if shaft == @silent_stage { continue }
 
