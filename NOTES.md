@@ -11,6 +11,8 @@ None.
 5. A chipped tooth is ranked first on its gear, and a sound gearbox isn't accused, even though the
    engine's speed wanders.
 6. Bad input is refused with a reason. It doesn't crash the dealer's program or pass as healthy.
+7. No shaft is healthy if its detection limit is over the allowance times the amplitude of its
+   quietest gear's meshing tone.
 
 ## Other rules
 - A filled-in pulse isn't trustworthy. It keeps the count of turns, but the turns around it are left
@@ -37,7 +39,8 @@ None.
 - Traces go in the report. The library opens no files, and the demo saves each trace as CSV.
 - By default a shaft needs 20 turns, and a score of 6 is suspicious.
 - Rules 4 and 5 may fail as often as README.md says, and those rates mustn't be loosened. Small
-  gears are still tested.
+  gears are still tested. A sound shaft may be too noisy, and README.md has to say how often.
+- A flat average, as from a dead sensor, has a detection limit of 0.
 - A wrong tooth count on the last gear may pass its chip as healthy, and README.md has to warn of it.
 - Time may grow quadratically if the engine slows by a factor of hundreds.
 - Input is refused if a number isn't finite, the sample rate or `suspicious_score` isn't positive,

@@ -4,7 +4,7 @@
 // in a few thousand accused, so fresh seeds would fail now and then with nothing wrong.
 
 import random { Rng }
-import ./gearbox { Report, Shaft }
+import ./gearbox { Options, Report, Shaft }
 import ./simulated { Capture, Chip, Tractor, engine_angle, engine_time }
 
 // The range of every gear's tooth count.
@@ -230,6 +230,30 @@ test "louder vibration from elsewhere doesn't get a sound gearbox accused, even 
   expect not capture.report().shafts.any(shaft => shaft.verdict is :suspect)
 }
 
+fn is_too_noisy(report: Report) -> Bool {
+  report.shafts.any(shaft => shaft.verdict is :untested(:too_noisy))
+}
+
+test "with only small gears, at most 1 sound gearbox in 25 is too noisy" {
+  set_time_limit(120s)
+  noisy = count_errors(1000, (edit rng) => {
+    is_too_noisy(draw_tractor(edit rng, small).capture().report())
+  })
+
+  expect noisy <= 40
+}
+
+test "with louder vibration from elsewhere, at most 1 sound gearbox in 4 is too noisy" {
+  set_time_limit(120s)
+  noisy = count_errors(300, (edit rng) => {
+    var tractor = draw_tractor(edit rng, ordinary)
+    tractor.draw_din(edit rng, 0)
+    is_too_noisy(tractor.capture().report())
+  })
+
+  expect noisy <= 75
+}
+
 // Adds noise, or a pump that may follow shaft 0, up to 4 times as loud as the meshing.
 fn Tractor.draw_masking(edit self, edit rng: Rng) {
   level = 4.0 * rng.float()
@@ -266,7 +290,9 @@ test "a shaft is healthy only if the vibration sensor worked for enough of its t
   }
 
   [first, last] = [start, end].map(at => engine_angle(F64(at) / capture.sample_rate)) else never
-  for shaft in capture.report().shafts {
+
+  // In the loudest noise, 30 turns can leave a limit just over the default allowance.
+  for shaft in capture.report(Options { allowance: 1.1 }).shafts {
     // It may have worked for a part of one more turn at each end.
     turns = (last - first) * shaft.ratio.to_float()
     if turns < 18.0 { expect shaft.verdict is not :healthy }

@@ -23,17 +23,21 @@ pub data Options {
 
   // A tooth that scores this much is suspicious. Normal noise hardly ever reaches 6.
   suspicious_score: F64 = 6.0,
+
+  // A healthy shaft's detection limit is at most this multiple of its quietest gear's meshing tone.
+  allowance: F64 = 1.0,
 }
 
 // `sampled_too_slowly` means that a gear meshes faster than half the sample rate.
 // `meshing_not_heard` suggests a dead or failing sensor, violent knocks, the wrong gear selected,
 // or a wrong tooth count.
-pub type Untested = too_few_turns | sampled_too_slowly | meshing_not_heard
+// `too_noisy` means that the detection limit is over what `allowance` permits.
+pub type Untested = too_few_turns | sampled_too_slowly | meshing_not_heard | too_noisy
 
 // `untested` comes first, so that a zeroed struct in C doesn't read as healthy.
 pub type Verdict = untested(Untested) | suspect | healthy
 
-// If a shaft has too few turns or is sampled too slowly, it has no traces and no teeth.
+// If a shaft has too few turns or is sampled too slowly, it has no traces, teeth or limit.
 pub data Shaft {
   verdict: Verdict,
   ratio: Ratio,
@@ -49,6 +53,10 @@ pub data Shaft {
 
   // Every tooth of every gear on the shaft, highest score first.
   teeth: List<Tooth> = [],
+
+  // The height that a peak in the residual needs to be suspicious, in the samples' unit. It's the
+  // median over the angles.
+  detection_limit: F64? = none,
 }
 
 pub data Report {
@@ -88,7 +96,13 @@ export fn analyze(recording: Recording, gears: [Gear], meshes: [Mesh], options: 
 
   claim if succeeds {
     every number, shaft in result.shafts {
-      shaft.is_judged_by_ear(number, gears, recording, result.pulses, options.min_turns)
+      shaft.is_judged_by_ear(number, gears, recording, result.pulses, options)
+    }
+  }
+
+  claim if succeeds {
+    every number, shaft in result.shafts {
+      if shaft.verdict is :healthy { shaft.is_within_allowance(number, gears, options.allowance) }
     }
   }
 
@@ -120,6 +134,7 @@ export fn analyze(recording: Recording, gears: [Gear], meshes: [Mesh], options: 
 
   if options.min_turns < 2 { fail :bad_min_turns }
   if not 0.0 < options.suspicious_score < F64.infinity() { fail :bad_suspicious_score }
+  if not 0.0 < options.allowance < F64.infinity() { fail :bad_allowance }
   ratios = train.shaft_ratios(gears, meshes)
   recording.validate()
 
@@ -157,7 +172,7 @@ fn FieldTest.examine(self, shaft: Size) -> Shaft {
   claim result.has_all_turns(shaft, @gears, @recording, @repaired)
   claim result.has_all_teeth(shaft, @gears, @options.suspicious_score)
   claim result.has_true_traces(@recording, @repaired)
-  claim result.is_judged_by_ear(shaft, @gears, @recording, @repaired, @options.min_turns)
+  claim result.is_judged_by_ear(shaft, @gears, @recording, @repaired, @options)
 
   ratio = @ratios[shaft]
   tooth_counts = train.tooth_counts(shaft, @gears)
@@ -187,27 +202,35 @@ fn FieldTest.examine_turns(self, shaft: Size, take turns: List<Size>) -> Shaft {
   claim result.has_fair_verdict(@options.min_turns)
   claim result.has_all_teeth(shaft, @gears, @options.suspicious_score)
   claim result.has_true_traces(@recording, @repaired)
-  claim result.is_judged_by_ear(shaft, @gears, @recording, @repaired, @options.min_turns)
+  claim result.is_judged_by_ear(shaft, @gears, @recording, @repaired, @options)
 
   ratio = @ratios[shaft]
   tooth_counts = train.tooth_counts(shaft, @gears)
   min_points = (tooth_counts.max() else never) * min_points_per_tooth
   average = averaging.average_turns(@recording, @repaired, ratio, turns, min_points)
   residual = meshing.separate(average.without_knocks, tooth_counts, @sources_seen_from(shaft))
-  scores = teeth.score_angles(residual, average)
-  ranked = teeth.rank(scores, shaft, @gears, @options.suspicious_score)
+  units = teeth.unit_heights(residual, average)
+  ranked = teeth.rank(teeth.score_angles(residual, units), shaft, @gears, @options.suspicious_score)
+  detection_limit = teeth.detection_limit(units, @options.suspicious_score)
 
-  is_heard = meshing.weakest_mesh(average.mean, tooth_counts) > average.leakage()
-    and average.live_turns >= @options.min_turns
-  verdict = judge(ranked.any(tooth => tooth.is_suspicious), is_heard)
-  Shaft { verdict, ratio, turns, average: average.mean, residual, teeth: ranked }
+  quietest_tone = meshing.weakest_mesh(average.mean, tooth_counts)
+  verdict = judge(
+    has_suspicious_tooth: ranked.any(tooth => tooth.is_suspicious),
+    is_meshing_heard: quietest_tone > average.leakage()
+      and average.live_turns >= @options.min_turns,
+    is_limit_allowed: detection_limit <= @options.allowance * quietest_tone,
+  )
+
+  Shaft { verdict, ratio, turns, average: average.mean, residual, teeth: ranked, detection_limit }
 }
 
-// If a gear's meshing didn't survive the averaging, its damage wouldn't have either.
-table judge(has_suspicious_tooth: Bool, is_meshing_heard: Bool) -> Verdict {
-  true  | _     => :suspect
-  false | true  => :healthy
-  false | false => :untested(:meshing_not_heard)
+// A shaft is healthy only if a chip would have shown. If a gear's meshing didn't survive the
+// averaging, its damage wouldn't have either.
+table judge(has_suspicious_tooth: Bool, is_meshing_heard: Bool, is_limit_allowed: Bool) -> Verdict {
+  true  | _     | _     => :suspect
+  false | false | _     => :untested(:meshing_not_heard)
+  false | true  | false => :untested(:too_noisy)
+  false | true  | true  => :healthy
 }
 
 fn FieldTest.is_sampled_too_slowly(self, ratio: Ratio, tooth_count: Int) -> Bool {

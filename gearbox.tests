@@ -8,9 +8,15 @@ fn suspects(shaft: Shaft, gear: Int) -> List<Size> {
   shaft.teeth.filter(tooth => tooth.is_suspicious and tooth.gear == gear).map(tooth => tooth.number)
 }
 
-test "a sound gearbox is healthy, however clean or noisy the recording" {
-  report = Tractor { noise: each(0.0, 0.02, 1.5) }.capture().report()
+test "a sound gearbox is healthy, however clean the recording" {
+  report = Tractor { noise: each(0.0, 0.02) }.capture().report()
   expect verdicts(report) == [:healthy, :healthy, :healthy]
+}
+
+test "in loud noise, a sound gearbox's slower shafts are healthy only with a larger allowance" {
+  (capture, noisy) = (Tractor { noise: 1.5 }.capture(), Verdict.untested(:too_noisy))
+  expect verdicts(capture.report()) == [:healthy, noisy, noisy]
+  expect verdicts(capture.report(Options { allowance: 2.0 })) == [:healthy, :healthy, :healthy]
 }
 
 test "a chipped tooth is found, and no other shaft is blamed" {
@@ -31,11 +37,13 @@ test "a shaft with one turn too few is untested" {
   expect report.shafts.map(shaft => shaft.turns.size) == [118, 57, 34]
 }
 
-expect default_options() == Options { min_turns: 20, suspicious_score: 6.0 }
+expect default_options() == Options { min_turns: 20, suspicious_score: 6.0, allowance: 1.0 }
 
 test "a tooth is suspicious from the caller's score upward" {
-  // The highest score is far above the default with a chip, and below it without one.
+  // The highest score is far above the default with a chip, and below it without one. A score that
+  // would overlook the chip puts the limit over the allowance.
   chips = each(List<Chip>(), [Chip { gear: 0, tooth: 4 }])
+  unsuspected: Verdict = if chips.is_empty() { :healthy } else { :untested(:too_noisy) }
   capture = Tractor { chips }.capture()
   highest = capture.report().shafts[0].teeth[0]
 
@@ -43,7 +51,7 @@ test "a tooth is suspicious from the caller's score upward" {
   expect reached.verdict == :suspect and suspects(reached, 0) == [highest.number]
 
   missed = capture.report(Options { suspicious_score: highest.score + 1e-9 }).shafts[0]
-  expect missed.verdict == :healthy and suspects(missed, 0).is_empty()
+  expect missed.verdict == unsuspected and suspects(missed, 0).is_empty()
 }
 
 test "the average keeps the meshing, and the residual doesn't" {
@@ -96,6 +104,37 @@ test "options that could pass anything as healthy are refused" {
   expect capture.report(Options { min_turns: each(1, 0, -1) }) fails :bad_min_turns
   suspicious_score = each(0.0, F64.nan(), F64.infinity())
   expect capture.report(Options { suspicious_score }) fails :bad_suspicious_score
+}
+
+test "an allowance that isn't finite and positive is refused" {
+  allowance = each(0.0, -1.0, F64.infinity(), F64.nan())
+  expect Tractor { tach_turns: 1 }.capture().report(Options { allowance }) fails :bad_allowance
+}
+
+test "a shaft is too noisy just when its limit is over the allowance for its quietest gear" {
+  loudness: List<F64> = each([2.0, 0.5], [0.5, 2.0])
+  capture = Tractor { loudness }.capture()
+  shaft = capture.report().shafts[1]
+  needed = (shaft.detection_limit else panic("it has traces")) / 0.5
+
+  expect capture.report(Options { allowance: 1.05 * needed }).shafts[1]
+    == Shaft { ..shaft, verdict: :healthy }
+  expect capture.report(Options { allowance: 0.95 * needed }).shafts[1]
+    == Shaft { ..shaft, verdict: :untested(:too_noisy) }
+}
+
+test "a chip shows if it's well over the limit, and not if it's well under" {
+  sound = Tractor {}.capture()
+  limit = sound.report().shafts[0].detection_limit else panic("it has traces")
+
+  // The simulated swing reaches 1.72, and is scaled to a multiple of the limit.
+  (multiple, verdict) = each((1.5, Verdict.suspect), (0.5, Verdict.healthy))
+  var chipped = Tractor { chips: [Chip { gear: 0, tooth: 4 }] }.capture()
+  for at, edit sample in chipped.samples {
+    sample = sound.samples[at] + (sample - sound.samples[at]) * F32(multiple * limit / 1.72)
+  }
+
+  expect chipped.report().shafts[0].verdict == verdict
 }
 
 test "missed and doubled pulses don't move the blame" {
@@ -281,6 +320,7 @@ test "absurd but valid input gets a report, in finite numbers" (seed: u32) {
   for shaft in capture.report(Options { min_turns: 2 }).shafts {
     expect (shaft.average + shaft.residual).all(value => value.is_finite())
     expect shaft.teeth.all(tooth => tooth.score.is_finite())
+    if shaft.detection_limit is some(limit) { expect 0.0 <= limit < F64.infinity() }
   }
 }
 
@@ -314,6 +354,7 @@ test "the wildest speed that's trusted stays inside the recording, at any scale"
     expect not shaft.average.is_empty()
     expect (shaft.average + shaft.residual).all(value => value.is_finite())
     expect shaft.teeth.all(tooth => tooth.score.is_finite())
+    if shaft.detection_limit is some(limit) { expect 0.0 <= limit < F64.infinity() }
   }
 }
 

@@ -12,7 +12,8 @@ spec fn Shaft.has_fair_verdict(self, min_turns: Int) -> Bool {
   match @verdict {
     :untested(:sampled_too_slowly) => @turns.size == 0 and not has_suspect
     :untested(:too_few_turns) => @turns.size < min_turns and not has_suspect
-    :untested(:meshing_not_heard) | :healthy => @turns.size >= min_turns and not has_suspect
+    :untested(:meshing_not_heard | :too_noisy) | :healthy =>
+      @turns.size >= min_turns and not has_suspect
     :suspect => @turns.size >= min_turns and has_suspect
   }
 }
@@ -54,24 +55,27 @@ spec fn Shaft.has_all_teeth(self, number: Int, gears: [Gear], suspicious_score: 
     and are_marked_from(@teeth, suspicious_score)
 }
 
-// Whether `average` is the mean of the shaft's `turns`, and `residual` covers the same angles.
+// Whether `average` is the mean of the shaft's `turns`, `residual` covers the same angles, and
+// there's a limit exactly when there are traces.
 spec fn Shaft.has_true_traces(self, recording: Recording, repaired: [Pulse]) -> Bool {
   @residual.size == @average.size
     and (@average.size > 0) == @is_averaged()
+    and (@detection_limit is not none) == @is_averaged()
     and averaging.is_mean_of(@average, recording, repaired, @ratio, @turns)
 }
 
-// Whether a shaft with no suspicious tooth is healthy exactly when each of its gears has a meshing
+// Whether a shaft with no suspicious tooth is heard exactly when each of its gears has a meshing
 // tone above the average's median standard error, and the sensor was live for `min_turns` turns.
+// One that's heard is healthy if it's within the allowance, and otherwise too noisy.
 spec fn Shaft.is_judged_by_ear(
   self,
   number: Int,
   gears: [Gear],
   recording: Recording,
   repaired: [Pulse],
-  min_turns: Int,
+  options: Options,
 ) -> Bool {
-  if @verdict is not (:healthy | :untested(:meshing_not_heard)) { return true }
+  if @verdict is not (:healthy | :untested(:meshing_not_heard | :too_noisy)) { return true }
 
   counts = train.tooth_counts(number, gears)
   min_points = (counts.max() else 0) * min_points_per_tooth
@@ -81,11 +85,26 @@ spec fn Shaft.is_judged_by_ear(
   average = averaging.average_turns(recording, repaired, @ratio, @turns, min_points)
   leakage = quantile(average.standard_error, 0.5)
   has_tones = every count in counts { meshing.mesh_tone(@average, counts, count) > leakage }
-  (@verdict is :healthy) == (has_tones and average.live_turns >= min_turns)
+  is_heard = has_tones and average.live_turns >= options.min_turns
+  (@verdict is not :untested(:meshing_not_heard)) == is_heard
+    and (@verdict is :healthy)
+      == (is_heard and @is_within_allowance(number, gears, options.allowance))
+}
+
+// Whether the shaft has a limit, of at most `allowance` times its quietest gear's meshing tone.
+spec fn Shaft.is_within_allowance(self, number: Int, gears: [Gear], allowance: F64) -> Bool {
+  counts = train.tooth_counts(number, gears)
+  meshing.can_separate(@average, counts)
+    and @detection_limit is some(limit)
+    and limit <= allowance * meshing.weakest_mesh(@average, counts)
 }
 
 spec fn Options.are_valid(self) -> Bool {
-  @min_turns >= 2 and @suspicious_score.is_finite() and @suspicious_score > 0.0
+  @min_turns >= 2
+    and @suspicious_score.is_finite()
+    and @suspicious_score > 0.0
+    and @allowance.is_finite()
+    and @allowance > 0.0
 }
 
 spec fn is_at_fault(
@@ -99,6 +118,7 @@ spec fn is_at_fault(
     :bad_min_turns => options.min_turns < 2
     :bad_suspicious_score =>
       not (options.suspicious_score.is_finite() and options.suspicious_score > 0.0)
+    :bad_allowance => not (options.allowance.is_finite() and options.allowance > 0.0)
     else => recording.is_at_fault(problem) or train.is_train_at_fault(problem, gears, meshes)
   }
 }

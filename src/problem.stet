@@ -14,6 +14,7 @@ pub type Problem =
   | bad_pulse_time(Size)
   | bad_min_turns
   | bad_suspicious_score
+  | bad_allowance
 
 pub Problem is Shown {
   fn text(self) -> Text {
@@ -30,6 +31,7 @@ pub Problem is Shown {
       :bad_pulse_time(at) => "pulse {at} has a time that isn't finite, or goes backward"
       :bad_min_turns => "min_turns is less than 2"
       :bad_suspicious_score => "suspicious_score isn't a positive, finite number"
+      :bad_allowance => "allowance isn't a positive, finite number"
     }
   }
 }

@@ -30,8 +30,8 @@ pub data Tooth {
   is_suspicious: Bool,
 }
 
-// Returns how far the residual rises above the background at each angle.
-pub fn score_angles(residual: [F64], average: Average) -> List<F64> {
+// Returns, for each angle, the height of a peak in the residual that would score 1.
+pub fn unit_heights(residual: [F64], average: Average) -> List<F64> {
   proved require average.without_knocks.size == average.standard_error.size == residual.size
     and average.one_turn_error.size == residual.size
     and residual.size > 0
@@ -44,8 +44,28 @@ pub fn score_angles(residual: [F64], average: Average) -> List<F64> {
   scale = min(max_usual_error * background / quantile(average.standard_error, 0.5), 1.0)
   List.filled_by(residual.size, i => {
     error = max(scale * average.standard_error[i], average.one_turn_error[i])
-    residual[i].abs() / max(background, error_weight * error)
+    max(background, error_weight * error)
   })
+}
+
+// Returns how far the residual rises above the background at each angle. A flat average, whose
+// units are 0, has no peaks.
+pub fn score_angles(residual: [F64], units: [F64]) -> List<F64> {
+  proved require units.size == residual.size
+  claim result.size == residual.size
+
+  List.filled_by(residual.size, i => if units[i] == 0.0 {
+    0.0
+  } else {
+    residual[i].abs() / units[i]
+  })
+}
+
+// Returns the median, over the angles, of the height that a peak needs to be suspicious.
+pub fn detection_limit(units: [F64], suspicious_score: F64) -> F64 {
+  proved require units.size > 0
+
+  suspicious_score * quantile(units, 0.5)
 }
 
 // Whether `teeth` has every tooth of every gear on `shaft`, once each, and nothing else.

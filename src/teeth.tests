@@ -20,11 +20,15 @@ fn average_of(mean: [F64], standard_error: [F64]) -> Average {
   }
 }
 
+fn scores_of(residual: [F64], average: Average) -> List<F64> {
+  score_angles(residual, unit_heights(residual, average))
+}
+
 // Scores a peak in a background whose standard deviation is 1.
 fn peak_score(peak: F64, standard_error: F64) -> F64 {
   residual = [peak, 0.6745, -0.6745, 0.6745]
   average = average_of(residual, [standard_error, 1.0, 1.0, 1.0])
-  score_angles(residual, average)[0]
+  scores_of(residual, average)[0]
 }
 
 test "a peak of either sign is measured against the background" {
@@ -35,15 +39,27 @@ test "a peak that came from one turn scores low" { expect peak_score(100.0, 100.
 
 test "turns that differ everywhere and still cancel only limit a score by one turn's worth" {
   var average = average_of([15.0, 0.6745, -0.6745, 0.6745], [48.0; 4])
-  expect score_angles(average.mean, average)[0] == 10.0
+  expect scores_of(average.mean, average)[0] == 10.0
 
   average.one_turn_error[0] = 6.0
-  expect score_angles(average.mean, average)[0] == 5.0
+  expect scores_of(average.mean, average)[0] == 5.0
 }
 
 test "in a very clean recording, the background is 0.2% of the average's range" {
   average = average_of([-250.0, 0.0, 0.0, 250.0], [0.0, 0.0, 0.0, 0.0])
-  expect score_angles([3.0, 1e-9, -1e-9, 1e-9], average)[0] == 3.0
+  expect scores_of([3.0, 1e-9, -1e-9, 1e-9], average)[0] == 3.0
 }
 
-expect score_angles([0.0], average_of([3.0], [0.0])) == [0.0]
+expect scores_of([0.0], average_of([3.0], [0.0])) == [0.0]
+
+test "the limit is the median height that's suspicious, with the turns' disagreement counted" {
+  var average = average_of([0.6745, -0.6745, 0.6745, -0.6745], [1.0; 4])
+  average.one_turn_error = [100.0, 0.0, 8.0, 4.0]
+
+  // A score of 6 takes heights of 300, 6, 24 and 12.
+  units = unit_heights(average.mean, average)
+  expect score_angles([300.0, 6.0, 24.0, 12.0], units) == [6.0; 4]
+  expect detection_limit(units, 6.0) == 18.0 and detection_limit(units, 3.0) == 9.0
+}
+
+expect detection_limit(unit_heights([0.0], average_of([3.0], [0.0])), 6.0) == 0.0

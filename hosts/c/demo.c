@@ -13,13 +13,16 @@ static const char *describe(gearbox_Verdict verdict) {
     case gearbox_Untested_too_few_turns: return "untested (too few turns)";
     case gearbox_Untested_sampled_too_slowly: return "untested (sampled too slowly)";
     case gearbox_Untested_meshing_not_heard: return "untested (meshing not heard)";
+    case gearbox_Untested_too_noisy: return "untested (too noisy)";
     default: return "untested";
   }
 }
 
 static void print_shaft(size_t number, const gearbox_Shaft *shaft) {
-  printf("shaft %zu, ratio %" PRId64 "/%" PRId64 ", %zu turns: %s\n", number, shaft->ratio.turns,
-         shaft->ratio.tach_turns, shaft->turns.size, describe(shaft->verdict));
+  printf("shaft %zu, ratio %" PRId64 "/%" PRId64 ", %zu turns", number, shaft->ratio.turns,
+         shaft->ratio.tach_turns, shaft->turns.size);
+  if (shaft->detection_limit.is_some) printf(", limit %.2f", shaft->detection_limit.value);
+  printf(": %s\n", describe(shaft->verdict));
 
   for (size_t rank = 0; rank < shaft->teeth.size; rank++) {
     gearbox_Tooth tooth = shaft->teeth.data[rank];

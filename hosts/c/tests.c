@@ -16,17 +16,51 @@ static void check(bool holds, const char *condition, int line) {
   exit(1);
 }
 
-static gearbox_ReportOrProblem analyze(const gearbox_Recording *recording) {
+static gearbox_ReportOrProblem analyze_allowing(const gearbox_Recording *recording,
+                                                double allowance) {
   gearbox_Options options = gearbox_default_options();
+  options.allowance = allowance;
   return gearbox_analyze(recording, tractor_gears, tractor_meshes, &options);
 }
 
-static gearbox_Report report_on(const gearbox_Recording *recording) {
-  gearbox_ReportOrProblem result = analyze(recording);
+static gearbox_ReportOrProblem analyze(const gearbox_Recording *recording) {
+  return analyze_allowing(recording, gearbox_default_options().allowance);
+}
+
+static gearbox_Report accepted(gearbox_ReportOrProblem result) {
   CHECK(result.kind == gearbox_ReportOrProblem_ok);
   CHECK(result.ok.shafts.size == 4);
   return result.ok;
 }
+
+static gearbox_Report report_on(const gearbox_Recording *recording) {
+  return accepted(analyze(recording));
+}
+
+static bool is_refused(gearbox_ReportOrProblem result, int problem) {
+  return result.kind == gearbox_ReportOrProblem_failed && result.failed.kind == problem;
+}
+
+static bool is_healthy(gearbox_Shaft shaft) {
+  return shaft.verdict.kind == gearbox_Verdict_healthy;
+}
+
+static bool is_untested(gearbox_Shaft shaft, gearbox_Untested reason) {
+  return shaft.verdict.kind == gearbox_Verdict_untested && shaft.verdict.untested == reason;
+}
+
+// Whether the shaft is suspect, and ranks `chip` first, with `score` to one decimal place.
+static bool blames(gearbox_Shaft shaft, Chip chip, double score) {
+  if (shaft.verdict.kind != gearbox_Verdict_suspect) return false;
+  gearbox_Tooth first = shaft.teeth.data[0];
+  return first.gear == chip.gear && first.number == chip.tooth && fabs(first.score - score) <= 0.05;
+}
+
+static bool has_limit_near(gearbox_Shaft shaft, double limit) {
+  return shaft.detection_limit.is_some && fabs(shaft.detection_limit.value - limit) <= limit / 5;
+}
+
+static const Chip demo_chip = {.gear = 1, .tooth = 30};
 
 static void a_sound_gearbox_is_healthy(void) {
   gearbox_Recording recording = tractor_record(40, NULL);
@@ -59,8 +93,69 @@ static void a_chip_that_a_pump_drowns_out_is_untested(void) {
   conditions.pump = 1;
   gearbox_Recording recording = tractor_record_in(conditions, 60, &(Chip){.gear = 0, .tooth = 7});
   gearbox_Report report = report_on(&recording);
-  CHECK(report.shafts.data[0].verdict.kind == gearbox_Verdict_untested);
+  const gearbox_Shaft *shafts = report.shafts.data;
+  CHECK(is_untested(shafts[0], gearbox_Untested_too_noisy) && has_limit_near(shafts[0], 6));
+  CHECK(shafts[0].average.size > 0 && shafts[0].residual.size > 0 && shafts[0].teeth.size == 23);
+  CHECK(is_healthy(shafts[1]) && is_healthy(shafts[2]));
   gearbox_drop_Report(&report);
+  tractor_free(&recording);
+}
+
+static void a_chip_that_noise_drowns_out_is_untested_unless_allowed(void) {
+  Conditions conditions = usual_conditions;
+  conditions.noise = 8;
+  gearbox_Recording recording = tractor_record_in(conditions, 60, &(Chip){.gear = 5, .tooth = 30});
+  gearbox_Report report = report_on(&recording);
+  const gearbox_Shaft *shafts = report.shafts.data;
+  CHECK(is_healthy(shafts[0]));
+  CHECK(is_untested(shafts[2], gearbox_Untested_too_noisy) && has_limit_near(shafts[2], 1.4));
+  CHECK(is_untested(shafts[3], gearbox_Untested_too_noisy) && has_limit_near(shafts[3], 3.4));
+  gearbox_drop_Report(&report);
+
+  report = accepted(analyze_allowing(&recording, 5));
+  for (int i = 0; i < 4; i++) CHECK(is_healthy(report.shafts.data[i]));
+  gearbox_drop_Report(&report);
+  tractor_free(&recording);
+}
+
+static void each_limit_is_reported_and_held_to_the_allowance(void) {
+  gearbox_Recording recording = tractor_record(60, NULL);
+  gearbox_Report report = report_on(&recording);
+  const double limits[] = {0.08, 0.11, 0.18, 0.50};
+  for (int i = 0; i < 4; i++) {
+    CHECK(is_healthy(report.shafts.data[i]) && has_limit_near(report.shafts.data[i], limits[i]));
+  }
+
+  gearbox_drop_Report(&report);
+
+  report = accepted(analyze_allowing(&recording, 0.3));
+  for (int i = 0; i < 3; i++) CHECK(is_healthy(report.shafts.data[i]));
+  CHECK(is_untested(report.shafts.data[3], gearbox_Untested_too_noisy));
+  gearbox_drop_Report(&report);
+
+  const double bad[] = {0, -1, INFINITY, NAN};
+  for (int i = 0; i < 4; i++) {
+    CHECK(is_refused(analyze_allowing(&recording, bad[i]), gearbox_Problem_bad_allowance));
+  }
+
+  tractor_free(&recording);
+}
+
+static void a_small_allowance_changes_only_healthy_shafts(void) {
+  gearbox_Recording recording = tractor_record(15, &demo_chip);
+  for (int is_small = 0; is_small <= 1; is_small++) {
+    gearbox_Report report = accepted(analyze_allowing(&recording, is_small ? 0.01 : 1));
+    const gearbox_Shaft *shafts = report.shafts.data;
+    for (int i = 0; i <= 2; i += 2) {
+      CHECK(is_small ? is_untested(shafts[i], gearbox_Untested_too_noisy) : is_healthy(shafts[i]));
+    }
+
+    CHECK(blames(shafts[1], demo_chip, 37.7) && shafts[1].detection_limit.is_some);
+    CHECK(is_untested(shafts[3], gearbox_Untested_too_few_turns));
+    CHECK(!shafts[3].detection_limit.is_some);
+    gearbox_drop_Report(&report);
+  }
+
   tractor_free(&recording);
 }
 
@@ -103,6 +198,9 @@ int main(void) {
   a_sound_gearbox_is_healthy();
   a_chip_stays_on_its_tooth_for_ten_minutes();
   a_chip_that_a_pump_drowns_out_is_untested();
+  a_chip_that_noise_drowns_out_is_untested_unless_allowed();
+  each_limit_is_reported_and_held_to_the_allowance();
+  a_small_allowance_changes_only_healthy_shafts();
   an_empty_recording_is_untested();
   zeroed_structs_pass_nothing_as_healthy();
   a_bad_sample_is_refused_with_a_message();
