@@ -159,6 +159,21 @@ static void a_small_allowance_changes_only_healthy_shafts(void) {
   tractor_free(&recording);
 }
 
+static gearbox_Report report_at(double sample_rate, double seconds, const Chip *chip) {
+  Conditions conditions = usual_conditions;
+  conditions.sample_rate = sample_rate;
+  gearbox_Recording recording = tractor_record_in(conditions, seconds, chip);
+  gearbox_Report report = report_on(&recording);
+  tractor_free(&recording);
+  return report;
+}
+
+static void a_chip_that_is_sampled_too_coarsely_is_untested(void) {
+  gearbox_Report report = report_at(1500, 15, &demo_chip);
+  CHECK(report.shafts.data[1].verdict.kind == gearbox_Verdict_untested);
+  gearbox_drop_Report(&report);
+}
+
 static void an_empty_recording_is_untested(void) {
   gearbox_Report report = report_on(&(gearbox_Recording){.sample_rate = 1000});
   for (int i = 0; i < 4; i++) {
@@ -201,6 +216,7 @@ int main(void) {
   a_chip_that_noise_drowns_out_is_untested_unless_allowed();
   each_limit_is_reported_and_held_to_the_allowance();
   a_small_allowance_changes_only_healthy_shafts();
+  a_chip_that_is_sampled_too_coarsely_is_untested();
   an_empty_recording_is_untested();
   zeroed_structs_pass_nothing_as_healthy();
   a_bad_sample_is_refused_with_a_message();
