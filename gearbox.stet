@@ -102,7 +102,10 @@ export fn analyze(recording: Recording, gears: [Gear], meshes: [Mesh], options: 
 
   claim if succeeds {
     every number, shaft in result.shafts {
-      if shaft.verdict is :healthy { shaft.is_within_allowance(number, gears, options.allowance) }
+      if shaft.verdict is :healthy {
+        shaft.is_within_allowance(number, gears, options.allowance)
+          and not shaft.has_coarse_gear(number, gears, recording, result.pulses)
+      }
     }
   }
 

@@ -47,6 +47,24 @@ spec fn outruns_samples(teeth: Int, ratio: Ratio, recording: Recording, repaired
     or tach_turns * ratio.turns / ratio.tach_turns * teeth > recording.samples.size
 }
 
+// Whether a gear gets fewer than five samples for each tooth, between the first pulse and the last.
+spec fn Shaft.has_coarse_gear(
+  self,
+  number: Int,
+  gears: [Gear],
+  recording: Recording,
+  repaired: [Pulse],
+) -> Bool {
+  tach_turns = repaired.size - 1
+  if tach_turns < 1 { return false }
+
+  samples = (repaired[tach_turns].time - repaired[0].time) * recording.sample_rate
+  shaft_turns = F64(tach_turns) * (F64(@ratio.turns) / F64(@ratio.tach_turns))
+  any gear in gears {
+    gear.shaft == number and samples < 5.0 * (shaft_turns * F64(gear.teeth))
+  }
+}
+
 spec fn Shaft.has_all_teeth(self, number: Int, gears: [Gear], suspicious_score: F64) -> Bool {
   if not @is_averaged() { return @teeth.size == 0 }
 
