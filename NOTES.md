@@ -13,6 +13,7 @@ None.
 6. Bad input is refused with a reason. It doesn't crash the dealer's program or pass as healthy.
 7. No shaft is healthy if its detection limit is over the allowance times the amplitude of its
    quietest gear's meshing tone.
+8. No shaft is healthy if it has a gear with fewer than 5 samples for each tooth.
 
 ## Other rules
 - A filled-in pulse isn't trustworthy. It keeps the count of turns, but the turns around it are left

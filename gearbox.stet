@@ -17,6 +17,9 @@ import ./src/turns { are_usable, count_complete, is_usable, usable_turns }
 
 const min_points_per_tooth = 8
 
+// With fewer, the meshing can still be heard, but a chip's ring may fall between the samples.
+const min_samples_per_tooth = 5.0
+
 pub data Options {
   // A shaft with fewer usable turns is untested. It takes at least 2 to see what repeats.
   min_turns: Int = 20,
@@ -32,7 +35,13 @@ pub data Options {
 // `meshing_not_heard` suggests a dead or failing sensor, violent knocks, the wrong gear selected,
 // or a wrong tooth count.
 // `too_noisy` means that the detection limit is over what `allowance` permits.
-pub type Untested = too_few_turns | sampled_too_slowly | meshing_not_heard | too_noisy
+// `needs_faster_sampling` means that a gear gets over 2 samples for each tooth, but fewer than 5.
+pub type Untested =
+  | too_few_turns
+  | sampled_too_slowly
+  | meshing_not_heard
+  | too_noisy
+  | needs_faster_sampling
 
 // `untested` comes first, so that a zeroed struct in C doesn't read as healthy.
 pub type Verdict = untested(Untested) | suspect | healthy
@@ -104,7 +113,7 @@ export fn analyze(recording: Recording, gears: [Gear], meshes: [Mesh], options: 
     every number, shaft in result.shafts {
       if shaft.verdict is :healthy {
         shaft.is_within_allowance(number, gears, options.allowance)
-          and not shaft.has_coarse_gear(number, gears, recording, result.pulses)
+          and not has_coarse_gear(number, shaft.ratio, gears, recording, result.pulses)
       }
     }
   }
@@ -219,6 +228,7 @@ fn FieldTest.examine_turns(self, shaft: Size, take turns: List<Size>) -> Shaft {
   quietest_tone = meshing.weakest_mesh(average.mean, tooth_counts)
   verdict = judge(
     has_suspicious_tooth: ranked.any(tooth => tooth.is_suspicious),
+    is_sampled_finely: not @is_sampled_coarsely(shaft),
     is_meshing_heard: quietest_tone > average.leakage()
       and average.live_turns >= @options.min_turns,
     is_limit_allowed: detection_limit <= @options.allowance * quietest_tone,
@@ -229,11 +239,17 @@ fn FieldTest.examine_turns(self, shaft: Size, take turns: List<Size>) -> Shaft {
 
 // A shaft is healthy only if a chip would have shown. If a gear's meshing didn't survive the
 // averaging, its damage wouldn't have either.
-table judge(has_suspicious_tooth: Bool, is_meshing_heard: Bool, is_limit_allowed: Bool) -> Verdict {
-  true  | _     | _     => :suspect
-  false | false | _     => :untested(:meshing_not_heard)
-  false | true  | false => :untested(:too_noisy)
-  false | true  | true  => :healthy
+table judge(
+  has_suspicious_tooth: Bool,
+  is_sampled_finely: Bool,
+  is_meshing_heard: Bool,
+  is_limit_allowed: Bool,
+) -> Verdict {
+  true  | _     | _     | _     => :suspect
+  false | false | _     | _     => :untested(:needs_faster_sampling)
+  false | true  | false | _     => :untested(:meshing_not_heard)
+  false | true  | true  | false => :untested(:too_noisy)
+  false | true  | true  | true  => :healthy
 }
 
 fn FieldTest.is_sampled_too_slowly(self, ratio: Ratio, tooth_count: Int) -> Bool {
@@ -246,9 +262,29 @@ fn FieldTest.is_sampled_too_slowly(self, ratio: Ratio, tooth_count: Int) -> Bool
   // The test below covers this case too, but it rounds, so it couldn't be proved to limit a size.
   if count_complete(ratio, @repaired) > @recording.samples.size / tooth_count { return true }
 
-  seconds = @repaired[@repaired.size - 1].time - @repaired[0].time
-  teeth_passed = F64(@repaired.size - 1) * ratio.to_float() * F64(tooth_count)
-  seconds * @recording.sample_rate <= 2.0 * teeth_passed
+  @samples_spanned() <= 2.0 * @teeth_passed(ratio, tooth_count)
+}
+
+fn FieldTest.is_sampled_coarsely(self, shaft: Size) -> Bool {
+  proved require shaft < @ratios.size and @repaired.size >= 2
+  claim result == has_coarse_gear(shaft, @ratios[shaft], @gears, @recording, @repaired)
+
+  @gears.any(gear => {
+    gear.shaft == shaft
+      and @samples_spanned() < min_samples_per_tooth * @teeth_passed(@ratios[shaft], gear.teeth)
+  })
+}
+
+// From the first pulse to the last.
+fn FieldTest.samples_spanned(self) -> F64 {
+  proved require @repaired.size >= 2
+
+  (@repaired[@repaired.size - 1].time - @repaired[0].time) * @recording.sample_rate
+}
+
+// From the first pulse to the last.
+fn FieldTest.teeth_passed(self, ratio: Ratio, tooth_count: Int) -> F64 {
+  F64(@repaired.size - 1) * ratio.to_float() * F64(tooth_count)
 }
 
 fn FieldTest.sources_seen_from(self, shaft: Size) -> List<meshing.Source> {

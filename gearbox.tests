@@ -288,7 +288,46 @@ test "a wrong tooth count doesn't let the shafts behind it pass" {
 test "a gear that meshes too fast for the sample rate is untested" {
   too_slow = Verdict.untested(:sampled_too_slowly)
   expect verdicts(Tractor { sample_rate: 1000.0 }.capture().report())
-    == [too_slow, too_slow, :healthy]
+    == [too_slow, too_slow, :untested(:needs_faster_sampling)]
+}
+
+// One gear of 16 teeth, at exactly one turn a second.
+fn steady_gear(samples_per_turn: Int, loudness: F64) -> Capture {
+  sample_rate = F64(samples_per_turn)
+  samples = List.filled_by(25 * samples_per_turn + 1, at => {
+    time = F64(at) / sample_rate
+    F32(loudness * (1.0 + 0.01 * time) * (tau * 16.0 * time + 1.0).sin())
+  })
+
+  pulse_times = List.filled_by(26, turn => F64(turn))
+  Capture { samples, sample_rate, pulse_times, gears: [Gear { shaft: 0, teeth: 16 }] }
+}
+
+test "a shaft is averaged with over 2 samples for each tooth, and can be healthy from 5" {
+  coarse = Verdict.untested(:needs_faster_sampling)
+  (samples_per_turn, verdict, turns) = each(
+    (32, Verdict.untested(:sampled_too_slowly), 0),
+    (33, coarse, 23),
+    (79, coarse, 23),
+    (80, Verdict.healthy, 23),
+  )
+
+  shaft = steady_gear(samples_per_turn, 1.0).report().shafts[0]
+  expect shaft.verdict == verdict and shaft.turns.size == turns
+}
+
+test "too few turns comes first, then faster sampling, meshing not heard and too noisy" {
+  (min_turns, samples_per_turn, loudness, reason) = each(
+    (24, 79, 0.0, Untested.too_few_turns),
+    (20, 79, 0.0, Untested.needs_faster_sampling),
+    (20, 79, 1.0, Untested.needs_faster_sampling),
+    (20, 80, 0.0, Untested.meshing_not_heard),
+    (20, 80, 1.0, Untested.too_noisy),
+  )
+
+  var capture = steady_gear(samples_per_turn, loudness), rng = random.new(1)
+  for edit sample in capture.samples { sample += F32(0.1 * rng.normal()) }
+  expect verdicts(capture.report(Options { min_turns, allowance: 0.01 })) == [:untested(reason)]
 }
 
 test "a trace has at least 8 points for each tooth, however few the samples" {

@@ -12,7 +12,7 @@ spec fn Shaft.has_fair_verdict(self, min_turns: Int) -> Bool {
   match @verdict {
     :untested(:sampled_too_slowly) => @turns.size == 0 and not has_suspect
     :untested(:too_few_turns) => @turns.size < min_turns and not has_suspect
-    :untested(:meshing_not_heard | :too_noisy) | :healthy =>
+    :untested(:needs_faster_sampling | :meshing_not_heard | :too_noisy) | :healthy =>
       @turns.size >= min_turns and not has_suspect
     :suspect => @turns.size >= min_turns and has_suspect
   }
@@ -48,9 +48,9 @@ spec fn outruns_samples(teeth: Int, ratio: Ratio, recording: Recording, repaired
 }
 
 // Whether a gear gets fewer than five samples for each tooth, between the first pulse and the last.
-spec fn Shaft.has_coarse_gear(
-  self,
+spec fn has_coarse_gear(
   number: Int,
+  ratio: Ratio,
   gears: [Gear],
   recording: Recording,
   repaired: [Pulse],
@@ -59,7 +59,7 @@ spec fn Shaft.has_coarse_gear(
   if tach_turns < 1 { return false }
 
   samples = (repaired[tach_turns].time - repaired[0].time) * recording.sample_rate
-  shaft_turns = F64(tach_turns) * (F64(@ratio.turns) / F64(@ratio.tach_turns))
+  shaft_turns = F64(tach_turns) * (F64(ratio.turns) / F64(ratio.tach_turns))
   any gear in gears {
     gear.shaft == number and samples < 5.0 * (shaft_turns * F64(gear.teeth))
   }
@@ -82,9 +82,11 @@ spec fn Shaft.has_true_traces(self, recording: Recording, repaired: [Pulse]) -> 
     and averaging.is_mean_of(@average, recording, repaired, @ratio, @turns)
 }
 
-// Whether a shaft with no suspicious tooth is heard exactly when each of its gears has a meshing
-// tone above the average's median standard error, and the sensor was live for `min_turns` turns.
-// One that's heard is healthy if it's within the allowance, and otherwise too noisy.
+// Whether an averaged shaft with no suspicious tooth gets the first of these that fits:
+// - It needs faster sampling if it has a coarse gear.
+// - It isn't heard unless each of its gears has a meshing tone above the average's median standard
+//   error, and the sensor was live for `min_turns` turns.
+// - It's healthy if it's within the allowance, and otherwise too noisy.
 spec fn Shaft.is_judged_by_ear(
   self,
   number: Int,
@@ -93,7 +95,10 @@ spec fn Shaft.is_judged_by_ear(
   repaired: [Pulse],
   options: Options,
 ) -> Bool {
-  if @verdict is not (:healthy | :untested(:meshing_not_heard | :too_noisy)) { return true }
+  if not @is_averaged() or @verdict is :suspect { return true }
+  if has_coarse_gear(number, @ratio, gears, recording, repaired) {
+    return @verdict is :untested(:needs_faster_sampling)
+  }
 
   counts = train.tooth_counts(number, gears)
   min_points = (counts.max() else 0) * min_points_per_tooth
@@ -103,10 +108,13 @@ spec fn Shaft.is_judged_by_ear(
   average = averaging.average_turns(recording, repaired, @ratio, @turns, min_points)
   leakage = quantile(average.standard_error, 0.5)
   has_tones = every count in counts { meshing.mesh_tone(@average, counts, count) > leakage }
-  is_heard = has_tones and average.live_turns >= options.min_turns
-  (@verdict is not :untested(:meshing_not_heard)) == is_heard
-    and (@verdict is :healthy)
-      == (is_heard and @is_within_allowance(number, gears, options.allowance))
+  if not has_tones or average.live_turns < options.min_turns {
+    @verdict is :untested(:meshing_not_heard)
+  } else if @is_within_allowance(number, gears, options.allowance) {
+    @verdict is :healthy
+  } else {
+    @verdict is :untested(:too_noisy)
+  }
 }
 
 // Whether the shaft has a limit, of at most `allowance` times its quietest gear's meshing tone.

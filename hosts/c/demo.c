@@ -14,6 +14,7 @@ static const char *describe(gearbox_Verdict verdict) {
     case gearbox_Untested_sampled_too_slowly: return "untested (sampled too slowly)";
     case gearbox_Untested_meshing_not_heard: return "untested (meshing not heard)";
     case gearbox_Untested_too_noisy: return "untested (too noisy)";
+    case gearbox_Untested_needs_faster_sampling: return "untested (needs faster sampling)";
     default: return "untested";
   }
 }

@@ -170,7 +170,27 @@ static gearbox_Report report_at(double sample_rate, double seconds, const Chip *
 
 static void a_chip_that_is_sampled_too_coarsely_is_untested(void) {
   gearbox_Report report = report_at(1500, 15, &demo_chip);
-  CHECK(report.shafts.data[1].verdict.kind == gearbox_Verdict_untested);
+  const gearbox_Shaft *shafts = report.shafts.data;
+  for (int i = 0; i < 2; i++) CHECK(is_untested(shafts[i], gearbox_Untested_needs_faster_sampling));
+  CHECK(shafts[0].turns.size == 426 && shafts[1].turns.size == 204);
+  gearbox_drop_Report(&report);
+}
+
+static void a_chip_that_shows_despite_coarse_sampling_is_blamed(void) {
+  gearbox_Report report = report_at(1500, 60, &demo_chip);
+  CHECK(blames(report.shafts.data[1], demo_chip, 9.3));
+  gearbox_drop_Report(&report);
+}
+
+static void healthy_takes_five_samples_for_each_tooth(void) {
+  gearbox_Report report = report_at(3400, 60, NULL);  // The first mesh gets 4.94.
+  const gearbox_Shaft *shafts = report.shafts.data;
+  for (int i = 0; i < 2; i++) CHECK(is_untested(shafts[i], gearbox_Untested_needs_faster_sampling));
+  CHECK(is_healthy(shafts[2]) && is_healthy(shafts[3]));
+  gearbox_drop_Report(&report);
+
+  report = report_at(3500, 60, NULL);  // It gets 5.09.
+  for (int i = 0; i < 4; i++) CHECK(is_healthy(report.shafts.data[i]));
   gearbox_drop_Report(&report);
 }
 
@@ -217,6 +237,8 @@ int main(void) {
   each_limit_is_reported_and_held_to_the_allowance();
   a_small_allowance_changes_only_healthy_shafts();
   a_chip_that_is_sampled_too_coarsely_is_untested();
+  a_chip_that_shows_despite_coarse_sampling_is_blamed();
+  healthy_takes_five_samples_for_each_tooth();
   an_empty_recording_is_untested();
   zeroed_structs_pass_nothing_as_healthy();
   a_bad_sample_is_refused_with_a_message();
