@@ -194,6 +194,22 @@ static void healthy_takes_five_samples_for_each_tooth(void) {
   gearbox_drop_Report(&report);
 }
 
+static float clip_both_ways(float sample) { return fmaxf(-2, fminf(sample, 2)); }
+
+// Analyzes a sound gearbox, as a faulty sensor would record it.
+static gearbox_ReportOrProblem analyze_through(float (*sensor)(float)) {
+  gearbox_Recording recording = tractor_record(60, NULL);
+  float *samples = (float *)recording.samples.data;
+  for (size_t i = 0; i < recording.samples.size; i++) samples[i] = sensor(samples[i]);
+  gearbox_ReportOrProblem result = analyze(&recording);
+  tractor_free(&recording);
+  return result;
+}
+
+static void a_clipped_recording_is_refused(void) {
+  CHECK(analyze_through(clip_both_ways).kind == gearbox_ReportOrProblem_failed);
+}
+
 static void an_empty_recording_is_untested(void) {
   gearbox_Report report = report_on(&(gearbox_Recording){.sample_rate = 1000});
   for (int i = 0; i < 4; i++) {
@@ -239,6 +255,7 @@ int main(void) {
   a_chip_that_is_sampled_too_coarsely_is_untested();
   a_chip_that_shows_despite_coarse_sampling_is_blamed();
   healthy_takes_five_samples_for_each_tooth();
+  a_clipped_recording_is_refused();
   an_empty_recording_is_untested();
   zeroed_structs_pass_nothing_as_healthy();
   a_bad_sample_is_refused_with_a_message();
