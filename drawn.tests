@@ -276,6 +276,19 @@ test "a chip that's drowned out doesn't pass as healthy" {
   expect passed == 0
 }
 
+test "an overloaded sensor doesn't get a sound gearbox accused" {
+  set_time_limit(120s)
+  accused = count_errors(300, (edit rng) => {
+    var capture = draw_tractor(edit rng, ordinary).capture()
+    (low, high) = (F32(-5.0 * rng.float()), F32(5.0 * rng.float()))
+    for edit sample in capture.samples { sample = sample.clamp(low, high) }
+    report = capture.report() catch _ { return false }
+    report.shafts.any(shaft => shaft.verdict is :suspect)
+  })
+
+  expect accused == 0
+}
+
 test "a shaft is healthy only if the vibration sensor worked for enough of its turns" {
   var rng = random.new(each(6000..6200))
   var capture = draw_tractor(edit rng, ordinary).capture()

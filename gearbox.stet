@@ -138,6 +138,7 @@ export fn analyze(recording: Recording, gears: [Gear], meshes: [Mesh], options: 
   // **Bad input is refused,** and the item that's blamed is at fault.
   claim if fails problem { is_at_fault(problem, recording, gears, meshes, options) }
   claim if succeeds { options.are_valid() and recording.is_valid() }
+  claim if succeeds { not recording.is_clipped() }
   claim if succeeds {
     fit_shafts(gears, result.shafts.size)
       and (every shaft in 0..result.shafts.size { has_gear(shaft, gears) })

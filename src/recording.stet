@@ -21,6 +21,17 @@ pub spec fn Recording.is_valid(self) -> Bool {
     and is_in_order(@pulse_times)
 }
 
+// Whether the samples aren't all equal, and those at the highest or lowest value are more than 20,
+// and more than 1 in 2,000.
+pub spec fn Recording.is_clipped(self) -> Bool {
+  highest = @samples.max() else return false
+  lowest = @samples.min() else return false
+  extreme = @samples.count(sample => sample == highest or sample == lowest)
+  (any sample in @samples { sample != @samples[0] })
+    and extreme > 20
+    and extreme * 2000 > @samples.size
+}
+
 pub spec fn Recording.is_at_fault(self, problem: Problem) -> Bool {
   match problem {
     :bad_sample_rate => not 0.0 < @sample_rate < F64.infinity()
