@@ -182,7 +182,7 @@ test "vibration near an untrusted pulse has no effect on the report" {
   for at, edit sample in capture.samples {
     time = F64(at) / capture.sample_rate
     is_untrusted = time < real[1] - 0.001 or real[48] + 0.001 < time < real[52] - 0.001
-    if is_untrusted or time > real[119] + 0.001 { sample = 1e9 }
+    if is_untrusted or time > real[119] + 0.001 { sample = F32(1e9 * (1.0 + time)) }
   }
 
   expect verdicts(before) == [:healthy, :healthy, :healthy]
@@ -335,6 +335,12 @@ test "a trace has at least 8 points for each tooth, however few the samples" {
   expect shaft.average.size == 256
 }
 
+// Puts the first two samples just beyond `loudness`, so that no others count as clipped.
+fn Capture.add_lone_extremes(edit self, loudness: F32) {
+  beyond = loudness.nextafter(F32.infinity())
+  (@samples[0], @samples[1]) = (beyond, -beyond)
+}
+
 test "absurd but valid input gets a report, in finite numbers" (seed: u32) {
   var rng = random.new(seed)
   sample_rate = 10.0.powi(rng.between(-304, 308))
@@ -348,6 +354,8 @@ test "absurd but valid input gets a report, in finite numbers" (seed: u32) {
   for _ in 0..2000 {
     capture.samples.push(F32(loudness * (2.0 * rng.float() - 1.0)))
   }
+
+  capture.add_lone_extremes(F32(loudness))
 
   var position = -10.0, period = 1.0 + 100.0 * rng.float()
   growth = 0.9 + 0.2 * rng.float()
@@ -382,11 +390,12 @@ test "the wildest speed that's trusted stays inside the recording, at any scale"
   capture.pulse_times = positions.map(position => position / sample_rate)
   for shaft in 0..2 { capture.gears.push(Gear { shaft, teeth: rng.between(6, 9) }) }
 
-  loudness = each(F32.max_value(), F32.from_bits(1))
+  loudness = each(F32.max_value().nextafter(0.0), F32.from_bits(1))
   while F64(capture.samples.size - 1) < end {
     capture.samples.push(if rng.chance(0.5) { loudness } else { -loudness })
   }
 
+  capture.add_lone_extremes(loudness)
   report = capture.report(Options { min_turns: 2 })
   expect report.pulses.size == positions.size
   for shaft in report.shafts {
