@@ -14,6 +14,8 @@ None.
 7. No shaft is healthy if its detection limit is over the allowance times the amplitude of its
    quietest gear's meshing tone.
 8. No shaft is healthy if it has a gear with fewer than 5 samples for each tooth.
+9. Input that's otherwise good is refused as clipped exactly when its samples aren't all equal, and
+   those at the highest or lowest value are more than 20, and more than 1 in 2,000.
 
 ## Other rules
 - A filled-in pulse isn't trustworthy. It keeps the count of turns, but the turns around it are left

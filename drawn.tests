@@ -282,7 +282,7 @@ test "an overloaded sensor doesn't get a sound gearbox accused" {
     var capture = draw_tractor(edit rng, ordinary).capture()
     (low, high) = (F32(-5.0 * rng.float()), F32(5.0 * rng.float()))
     for edit sample in capture.samples { sample = sample.clamp(low, high) }
-    report = capture.report() catch _ { return false }
+    report = capture.report() catch :clipped { return false }
     report.shafts.any(shaft => shaft.verdict is :suspect)
   })
 
@@ -300,6 +300,12 @@ test "a shaft is healthy only if the vibration sensor worked for enough of its t
   (level, hiss) = ([0.0, 0.0, 2.0][rng.below(3)], [0.0, 0.01, 0.1][rng.below(3)])
   for at, edit sample in capture.samples {
     if not start <= at < end { sample = F32(level + hiss * rng.normal()) }
+  }
+
+  // A sensor that sticks at its highest value can't be told from an overloaded one.
+  if hiss == 0.0 and capture.samples.max() == F32(level) {
+    expect capture.report() fails :clipped
+    return
   }
 
   [first, last] = [start, end].map(at => engine_angle(F64(at) / capture.sample_rate)) else never

@@ -138,18 +138,22 @@ export fn analyze(recording: Recording, gears: [Gear], meshes: [Mesh], options: 
   // **Bad input is refused,** and the item that's blamed is at fault.
   claim if fails problem { is_at_fault(problem, recording, gears, meshes, options) }
   claim if succeeds { options.are_valid() and recording.is_valid() }
-  claim if succeeds { not recording.is_clipped() }
   claim if succeeds {
     fit_shafts(gears, result.shafts.size)
       and (every shaft in 0..result.shafts.size { has_gear(shaft, gears) })
       and every mesh in meshes { train.is_between_shafts(mesh, gears) }
   }
 
+  // **A clipped recording is refused,** and every other refusal comes first.
+  claim if succeeds { not recording.is_clipped() }
+  claim before Recording.check_for_clipping(_) { train.shaft_ratios returned _ }
+
   if options.min_turns < 2 { fail :bad_min_turns }
   if not 0.0 < options.suspicious_score < F64.infinity() { fail :bad_suspicious_score }
   if not 0.0 < options.allowance < F64.infinity() { fail :bad_allowance }
   ratios = train.shaft_ratios(gears, meshes)
   recording.validate()
+  recording.check_for_clipping()
 
   counted = pulses.repair(recording.covered_pulse_times())
   trial = FieldTest { recording, repaired: counted, gears, ratios, options }

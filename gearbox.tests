@@ -111,6 +111,17 @@ test "an allowance that isn't finite and positive is refused" {
   expect Tractor { tach_turns: 1 }.capture().report(Options { allowance }) fails :bad_allowance
 }
 
+test "every other refusal comes before clipping" {
+  var capture = Tractor { tach_turns: 2 }.capture()
+  for edit sample in capture.samples { sample = sample.clamp(-1.0, 1.0) }
+  expect capture.report() fails :clipped
+  expect capture.report(Options { allowance: 0.0 }) fails :bad_allowance
+  expect Capture { ..capture, meshes: [] }.report() fails :shaft_not_driven(1)
+  expect Capture { ..capture, pulse_times: [1.0, 0.0] }.report() fails :bad_pulse_time(1)
+}
+
+expect Problem.clipped.message() == "the recording is clipped: lower the sensor's gain"
+
 test "a shaft is too noisy just when its limit is over the allowance for its quietest gear" {
   loudness: List<F64> = each([2.0, 0.5], [0.5, 2.0])
   capture = Tractor { loudness }.capture()

@@ -145,6 +145,7 @@ spec fn is_at_fault(
     :bad_suspicious_score =>
       not (options.suspicious_score.is_finite() and options.suspicious_score > 0.0)
     :bad_allowance => not (options.allowance.is_finite() and options.allowance > 0.0)
+    :clipped => options.are_valid() and recording.is_valid() and recording.is_clipped()
     else => recording.is_at_fault(problem) or train.is_train_at_fault(problem, gears, meshes)
   }
 }

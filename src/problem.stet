@@ -15,6 +15,7 @@ pub type Problem =
   | bad_min_turns
   | bad_suspicious_score
   | bad_allowance
+  | clipped
 
 pub Problem is Shown {
   fn text(self) -> Text {
@@ -32,6 +33,7 @@ pub Problem is Shown {
       :bad_min_turns => "min_turns is less than 2"
       :bad_suspicious_score => "suspicious_score isn't a positive, finite number"
       :bad_allowance => "allowance isn't a positive, finite number"
+      :clipped => "the recording is clipped: lower the sensor's gain"
     }
   }
 }

@@ -3,6 +3,10 @@
 import ./beat { is_in_order }
 import ./problem { Problem }
 
+// A recording is clipped if the samples at its highest or lowest value exceed this count and share.
+const max_extreme_samples = 20
+const samples_for_each_extreme = 2000
+
 pub data Recording {
   // Vibration at equal steps of time, in any unit.
   samples: [F32],
@@ -52,6 +56,19 @@ pub fn Recording.validate(self) fails Problem {
   for at, time in @pulse_times {
     if not time.is_finite() or (at > 0 and time < @pulse_times[at - 1]) { fail :bad_pulse_time(at) }
   }
+}
+
+// Clipping mixes the meshes' tones into new ones, which would be taken for damage.
+pub fn Recording.check_for_clipping(self) fails Problem {
+  proved require @is_valid()
+  claim if @is_clipped() { fails :clipped } else { succeeds }
+
+  highest = @samples.max() else return
+  lowest = @samples.min() else never
+  if highest == lowest { return }  // The sensor is dead, which each shaft's verdict shows.
+
+  extreme = @samples.count(sample => sample == highest or sample == lowest)
+  if extreme > max(max_extreme_samples, @samples.size / samples_for_each_extreme) { fail :clipped }
 }
 
 // Returns the pulses that came while vibration was being recorded.

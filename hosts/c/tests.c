@@ -195,6 +195,10 @@ static void healthy_takes_five_samples_for_each_tooth(void) {
 }
 
 static float clip_both_ways(float sample) { return fmaxf(-2, fminf(sample, 2)); }
+static float clip_above(float sample) { return fminf(sample, 2); }
+static float round_to_steps(float sample) { return roundf(sample / 0.05f) * 0.05f; }
+static float stick_at_0(float sample) { return 0 * sample; }
+static float stick_at_2(float sample) { return 0 * sample + 2; }
 
 // Analyzes a sound gearbox, as a faulty sensor would record it.
 static gearbox_ReportOrProblem analyze_through(float (*sensor)(float)) {
@@ -207,7 +211,23 @@ static gearbox_ReportOrProblem analyze_through(float (*sensor)(float)) {
 }
 
 static void a_clipped_recording_is_refused(void) {
-  CHECK(analyze_through(clip_both_ways).kind == gearbox_ReportOrProblem_failed);
+  CHECK(is_refused(analyze_through(clip_both_ways), gearbox_Problem_clipped));
+  CHECK(is_refused(analyze_through(clip_above), gearbox_Problem_clipped));
+}
+
+static void rounded_samples_are_not_clipped(void) {
+  gearbox_Report report = accepted(analyze_through(round_to_steps));
+  for (int i = 0; i < 4; i++) CHECK(is_healthy(report.shafts.data[i]));
+  gearbox_drop_Report(&report);
+}
+
+static void a_dead_sensor_is_not_clipped(float (*sensor)(float)) {
+  gearbox_Report report = accepted(analyze_through(sensor));
+  for (int i = 0; i < 4; i++) {
+    CHECK(is_untested(report.shafts.data[i], gearbox_Untested_meshing_not_heard));
+  }
+
+  gearbox_drop_Report(&report);
 }
 
 static void an_empty_recording_is_untested(void) {
@@ -256,6 +276,9 @@ int main(void) {
   a_chip_that_shows_despite_coarse_sampling_is_blamed();
   healthy_takes_five_samples_for_each_tooth();
   a_clipped_recording_is_refused();
+  rounded_samples_are_not_clipped();
+  a_dead_sensor_is_not_clipped(stick_at_0);
+  a_dead_sensor_is_not_clipped(stick_at_2);
   an_empty_recording_is_untested();
   zeroed_structs_pass_nothing_as_healthy();
   a_bad_sample_is_refused_with_a_message();
