@@ -335,7 +335,9 @@ test "pulses at twice or half the real rate get a verdict at most 1 time in 10" 
       angle += if angle < recovery or angle % 1.0 != 0.0 { step } else { 1.0 }
     }
 
-    capture.report().shafts.any(shaft => shaft.verdict is not :untested(_))
+    // With this allowance, a wrong rate that goes unnoticed can't be let off as too noisy.
+    capture.report(Options { allowance: 1e9 }).shafts
+      .any(shaft => shaft.verdict is not :untested(_))
   })
 
   expect judged <= 20
