@@ -16,8 +16,15 @@ None.
 8. No shaft is healthy if it has a gear with fewer than 5 samples for each tooth.
 9. Input that's otherwise good is refused as clipped exactly when its samples aren't all equal, and
    those at the highest or lowest value are more than 20, and more than 1 in 2,000.
+10. Every suspicious tooth belongs to exactly one finding, and no other tooth belongs to any. Each
+    shaft that a finding names has a suspicious tooth that belongs to it.
+11. A shaft is suspect exactly when a finding names it, and no shaft with a suspicious tooth is
+    healthy. One whose suspicious teeth are all echoes is masked.
+12. Gathering the findings changes no refusal, pulse, turn, trace, limit or tooth's score.
 
 ## Other rules
+- Findings cost a sound gearbox no time. Ten minutes with one chip take at most three times as long
+  as they would without them.
 - A filled-in pulse isn't trustworthy. It keeps the count of turns, but the turns around it are left
   out. A turn from which an extra pulse was dropped is still used.
 - A turn is steady if it lasts within 10% of the one before, and within 2% of what the last two
