@@ -3,6 +3,7 @@
 #include <math.h>
 #include <stdio.h>
 #include <stdlib.h>
+#include <string.h>
 
 #define TAU 6.283185307179586
 #define MEAN_SPEED 30.0  // in turns per second
@@ -15,35 +16,45 @@ static const gearbox_Gear gears[] = {
 static const gearbox_Mesh meshes[] = {
   {.first = 0, .second = 1}, {.first = 2, .second = 3}, {.first = 4, .second = 5},
 };
-static const double shaft_speeds[] = {
-  1, 23.0 / 47, 23.0 / 47 * 19 / 53, 23.0 / 47 * 19 / 53 * 17 / 71,
-};
 
 const gearbox_GearSlice tractor_gears = {gears, sizeof gears / sizeof *gears};
 const gearbox_MeshSlice tractor_meshes = {meshes, sizeof meshes / sizeof *meshes};
 const Conditions usual_conditions = {.sample_rate = 25600, .noise = 1, .pump = 0};
+
+Tractor tractor_with(const Chip *chips, size_t chip_count) {
+  Tractor tractor = {.chips = chips, .chip_count = chip_count};
+  memcpy(tractor.gears, gears, sizeof gears);
+  return tractor;
+}
 
 // In turns. The speed wanders between about 1,500 and 2,100 rpm.
 static double engine_angle(double time) {
   return MEAN_SPEED * time + 6 * sin(0.7 * time) + 0.2 * sin(4.3 * time);
 }
 
-static double teeth_passed(gearbox_Gear gear, double angle) {
-  return angle * shaft_speeds[gear.shaft] * (double)gear.teeth;
+static double teeth_passed(const Tractor *tractor, int64_t gear, double angle) {
+  const gearbox_Gear *fitted = tractor->gears;
+  double speed = 1;
+  for (int64_t i = 0; i < fitted[gear].shaft; i++) {
+    speed = speed * (double)fitted[meshes[i].first].teeth / (double)fitted[meshes[i].second].teeth;
+  }
+
+  return angle * speed * (double)fitted[gear].teeth;
 }
 
-static double vibration(double angle, const Chip *chip) {
+static double vibration(const Tractor *tractor, double angle) {
   double value = 0.5 * sin(TAU * 2 * angle);  // The engine fires twice a turn.
   for (size_t i = 0; i < tractor_meshes.size; i++) {
-    double phase = TAU * teeth_passed(gears[meshes[i].first], angle);
+    double phase = TAU * teeth_passed(tractor, meshes[i].first, angle);
     value += sin(phase) + 0.3 * cos(2 * phase);
   }
 
   // A chip sets off a short ring, soon after its tooth comes into mesh.
-  if (chip) {
-    gearbox_Gear gear = gears[chip->gear];
-    double since = fmod(teeth_passed(gear, angle), (double)gear.teeth) - chip->tooth - 0.25;
-    if (since >= 0 && since < 1) value += 2 * exp(-6 * since) * sin(TAU * 4 * since);
+  for (size_t i = 0; i < tractor->chip_count; i++) {
+    Chip chip = tractor->chips[i];
+    double teeth = (double)tractor->gears[chip.gear].teeth, height = chip.is_small ? 1 : 2;
+    double since = fmod(teeth_passed(tractor, chip.gear, angle), teeth) - chip.tooth - 0.25;
+    if (since >= 0 && since < 1) value += height * exp(-6 * since) * sin(TAU * 4 * since);
   }
 
   return value;
@@ -70,13 +81,18 @@ gearbox_Recording tractor_record(double seconds, const Chip *chip) {
 }
 
 gearbox_Recording tractor_record_in(Conditions conditions, double seconds, const Chip *chip) {
+  Tractor tractor = tractor_with(chip, chip ? 1 : 0);
+  return tractor_record_of(&tractor, conditions, seconds);
+}
+
+gearbox_Recording tractor_record_of(const Tractor *tractor, Conditions conditions, double seconds) {
   size_t sample_count = (size_t)(seconds * conditions.sample_rate) + 1;
   float *samples = allocate(sample_count, sizeof *samples);
   uint32_t state = 1;
   for (size_t i = 0; i < sample_count; i++) {
     double angle = engine_angle((double)i / conditions.sample_rate);
     double pump = conditions.pump * sin(TAU * 13 * angle);
-    samples[i] = (float)(vibration(angle, chip) + pump + conditions.noise * noise(&state));
+    samples[i] = (float)(vibration(tractor, angle) + pump + conditions.noise * noise(&state));
   }
 
   size_t turns = (size_t)engine_angle(seconds) + 1, pulse_count = 0;

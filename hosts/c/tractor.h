@@ -11,7 +11,18 @@ extern const gearbox_MeshSlice tractor_meshes;
 typedef struct {
   int gear;
   int tooth;
+  bool is_small;  // A small chip has half the height.
 } Chip;
+
+// The same gearbox, with other tooth counts or several chips.
+typedef struct {
+  gearbox_Gear gears[6];
+  const Chip *chips;
+  size_t chip_count;
+} Tractor;
+
+// This starts with the usual tooth counts.
+Tractor tractor_with(const Chip *chips, size_t chip_count);
 
 typedef struct {
   double sample_rate;
@@ -25,6 +36,7 @@ extern const Conditions usual_conditions;
 // and doubles one in 41.
 gearbox_Recording tractor_record(double seconds, const Chip *chip);
 gearbox_Recording tractor_record_in(Conditions conditions, double seconds, const Chip *chip);
+gearbox_Recording tractor_record_of(const Tractor *tractor, Conditions conditions, double seconds);
 void tractor_free(gearbox_Recording *recording);
 
 #endif
