@@ -2,9 +2,11 @@
 
 must only panic explicitly
 
-part promises, pulse_rate
+part findings, promises, pulse_rate
 
+import ./src/arcs { tooth_at }
 import ./src/averaging { turn_is_outside_recording }
+import ./src/faults { Fault, Peak, Trace }
 import ./src/meshing
 import ./src/problem { Problem }
 import ./src/pulses { Pulse }
@@ -68,12 +70,36 @@ pub data Shaft {
   detection_limit: F64? = none,
 }
 
+// A tooth, by its gear's position among those that were given, and its number on that gear.
+pub data GearTooth { gear: Size, number: Size }
+
+// One fault, however many teeth it marks.
+pub data Finding {
+  // Its shaft's number. Shafts of exactly the same speed can't be told apart, so this has each of
+  // those that has a suspicious tooth at the fault, in order.
+  shafts: List<Size>,
+
+  // The angle of its highest-scoring point, in degrees from 0 to under 360, and that point's score.
+  angle: F64,
+  score: F64,
+
+  // The residual's largest magnitude at the fault, in the samples' unit. Unlike a score, it doesn't
+  // grow with the recording's length.
+  height: F64,
+
+  // The tooth at that angle on each gear of those shafts, in the gears' order.
+  teeth: List<GearTooth>,
+}
+
 pub data Report {
   // One for each turn of shaft 0. The first is where every shaft has angle 0 and begins turn 0.
   pulses: List<Pulse>,
 
   // By shaft number.
   shafts: List<Shaft>,
+
+  // The greatest height comes first. Ties go to the lower shaft, and then to the lower angle.
+  findings: List<Finding>,
 }
 
 export fn default_options() -> Options { Options {} }
@@ -160,8 +186,15 @@ export fn analyze(recording: Recording, gears: [Gear], meshes: [Mesh], options: 
   repaired = if trial.is_pulse_rate_wrong() { List<Pulse>() } else { counted }
 
   field_test = FieldTest { recording, repaired, gears, ratios, options }
-  shafts = List.filled_by(ratios.size, shaft => field_test.examine(shaft))
-  Report { pulses: repaired, shafts }
+  var shafts = List<Shaft>(), traces = List<Trace?>()
+  for shaft in 0..ratios.size {
+    var trace: Trace? = none
+    shafts.push(field_test.examine(shaft, edit trace))
+    traces.push(trace)
+  }
+
+  findings = gather_findings(edit shafts, traces, gears)
+  Report { pulses: repaired, shafts, findings }
 }
 
 // The input, once it's checked, with what all the shafts share.
@@ -181,7 +214,8 @@ spec fn FieldTest.can_examine(self, shaft: Size) -> Bool {
     and @options.min_turns >= 2
 }
 
-fn FieldTest.examine(self, shaft: Size) -> Shaft {
+// If the shaft has a suspicious tooth, this also sets `trace`.
+fn FieldTest.examine(self, shaft: Size, edit trace: Trace?) -> Shaft {
   proved require @can_examine(shaft)
   claim result.ratio == @ratios[shaft]
   claim are_usable(result.turns, result.ratio, @repaired)
@@ -204,10 +238,10 @@ fn FieldTest.examine(self, shaft: Size) -> Shaft {
     return Shaft { verdict: :untested(:too_few_turns), ratio, turns }
   }
 
-  @examine_turns(shaft, turns)
+  @examine_turns(shaft, turns, edit trace)
 }
 
-fn FieldTest.examine_turns(self, shaft: Size, take turns: List<Size>) -> Shaft {
+fn FieldTest.examine_turns(self, shaft: Size, take turns: List<Size>, edit trace: Trace?) -> Shaft {
   proved require @can_examine(shaft) and turns.size >= @options.min_turns
   proved require are_usable(turns, @ratios[shaft], @repaired)
     and every turn in turns { turn < 1 << 56 }
@@ -227,7 +261,8 @@ fn FieldTest.examine_turns(self, shaft: Size, take turns: List<Size>) -> Shaft {
   average = averaging.average_turns(@recording, @repaired, ratio, turns, min_points)
   residual = meshing.separate(average.without_knocks, tooth_counts, @sources_seen_from(shaft))
   units = teeth.unit_heights(residual, average)
-  ranked = teeth.rank(teeth.score_angles(residual, units), shaft, @gears, @options.suspicious_score)
+  scores = teeth.score_angles(residual, units)
+  ranked = teeth.rank(scores, shaft, @gears, @options.suspicious_score)
   detection_limit = teeth.detection_limit(units, @options.suspicious_score)
 
   quietest_tone = meshing.weakest_mesh(average.mean, tooth_counts)
@@ -238,6 +273,11 @@ fn FieldTest.examine_turns(self, shaft: Size, take turns: List<Size>) -> Shaft {
       and average.live_turns >= @options.min_turns,
     is_limit_allowed: detection_limit <= @options.allowance * quietest_tone,
   )
+
+  if verdict is :suspect {
+    is_damage = scores.map(score => score >= @options.suspicious_score)
+    trace = Trace { ratio, tooth_counts, residual, scores, is_damage }
+  }
 
   Shaft { verdict, ratio, turns, average: average.mean, residual, teeth: ranked, detection_limit }
 }

@@ -28,6 +28,9 @@ pub data Tooth {
   // disagree.
   score: F64,
   is_suspicious: Bool,
+
+  // If it's suspicious, the position among the report's findings of the one that it belongs to.
+  finding: Size? = none,
 }
 
 // Returns, for each angle, the height of a peak in the residual that would score 1.

@@ -265,6 +265,121 @@ static void a_bad_sample_is_refused_with_a_message(void) {
   gearbox_drop_Text(&message);
 }
 
+// Tests for a minute, with `driver` teeth on gear 0 and `driven` on gear 1.
+static gearbox_Report report_with(int driver, int driven, const Chip *chips, size_t chip_count) {
+  Tractor tractor = tractor_with(chips, chip_count);
+  tractor.gears[0].teeth = driver;
+  tractor.gears[1].teeth = driven;
+  gearbox_GearSlice gears = {tractor.gears, tractor_gears.size};
+  gearbox_Recording recording = tractor_record_of(&tractor, usual_conditions, 60);
+  gearbox_Options options = gearbox_default_options();
+  gearbox_Report report = accepted(gearbox_analyze(&recording, gears, tractor_meshes, &options));
+  tractor_free(&recording);
+  return report;
+}
+
+// `expected` has a letter for each shaft: healthy, suspect or untested.
+static bool has_verdicts(gearbox_Report report, const char *expected) {
+  for (size_t i = 0; i < report.shafts.size; i++) {
+    gearbox_Shaft shaft = report.shafts.data[i];
+    char letter = is_healthy(shaft) ? 'h' : 'u';
+    if (shaft.verdict.kind == gearbox_Verdict_suspect) letter = 's';
+    if (letter != expected[i]) return false;
+  }
+
+  return true;
+}
+
+// `expected` has the finding's shafts, and then each of its teeth as GEAR:TOOTH.
+static bool names(gearbox_Finding finding, const char *expected) {
+  char text[512] = "", *end = text;
+  for (size_t i = 0; i < finding.shafts.size; i++) {
+    end += sprintf(end, "%d ", (int)finding.shafts.data[i]);
+  }
+
+  end += sprintf(end, "at");
+  for (size_t i = 0; i < finding.teeth.size; i++) {
+    gearbox_GearTooth tooth = finding.teeth.data[i];
+    end += sprintf(end, " %d:%d", (int)tooth.gear, (int)tooth.number);
+  }
+
+  return strcmp(text, expected) == 0;
+}
+
+static bool is_at(gearbox_Finding found, double angle) { return fabs(found.angle - angle) <= 1; }
+
+static bool has_height(gearbox_Finding found, double height) {
+  return fabs(found.height - height) <= 0.1;
+}
+
+static bool has_score(gearbox_Finding found, double score) {
+  return fabs(found.score - score) <= 0.05;
+}
+
+static gearbox_Tooth tooth_of(gearbox_Report report, int gear, int number) {
+  gearbox_ToothList teeth = report.shafts.data[tractor_gears.data[gear].shaft].teeth;
+  for (size_t rank = 0;; rank++) {
+    CHECK(rank < teeth.size);
+    if (teeth.data[rank].gear == gear && teeth.data[rank].number == number) return teeth.data[rank];
+  }
+}
+
+static bool belongs(gearbox_Report report, int gear, int number, int finding) {
+  gearbox_Tooth tooth = tooth_of(report, gear, number);
+  return tooth.is_suspicious && tooth.finding.is_some && tooth.finding.value == finding;
+}
+
+static void a_longer_test_raises_the_score_and_not_the_height(double seconds, double score) {
+  gearbox_Report report = report_at(usual_conditions.sample_rate, seconds, &demo_chip);
+  CHECK(report.findings.size == 1 && has_verdicts(report, seconds == 15 ? "hshu" : "hshh"));
+  gearbox_Finding found = report.findings.data[0];
+  CHECK(names(found, "1 at 1:30 2:12") && is_at(found, 232));
+  CHECK(has_height(found, 1.4) && has_score(found, score));
+  gearbox_drop_Report(&report);
+
+  report = report_at(usual_conditions.sample_rate, seconds, NULL);
+  CHECK(report.findings.size == 0);
+  gearbox_drop_Report(&report);
+}
+
+static void shafts_of_one_speed_share_a_finding(void) {
+  gearbox_Report report = report_with(30, 30, &(Chip){.gear = 1, .tooth = 7}, 1);
+  CHECK(report.findings.size == 1 && has_verdicts(report, "sshh"));
+  gearbox_Finding found = report.findings.data[0];
+  CHECK(names(found, "0 1 at 0:7 1:7 2:4") && is_at(found, 88) && has_score(found, 112.6));
+  gearbox_drop_Report(&report);
+}
+
+static void neighbors_are_one_fault_across_the_end_of_the_turn(void) {
+  const Chip chips[] = {{.gear = 1, .tooth = 46}, {.gear = 1, .tooth = 0, .is_small = true}};
+  gearbox_Report report = report_with(23, 47, chips, 2);
+  CHECK(report.findings.size == 1 && has_verdicts(report, "hshh"));
+  CHECK(names(report.findings.data[0], "1 at 1:46 2:18") && is_at(report.findings.data[0], 354.5));
+  CHECK(belongs(report, 1, 0, 0) && belongs(report, 2, 0, 0));
+  gearbox_drop_Report(&report);
+}
+
+static void a_sound_tooth_separates_two_faults(void) {
+  const Chip chips[] = {{.gear = 1, .tooth = 10}, {.gear = 1, .tooth = 12, .is_small = true}};
+  gearbox_Report report = report_with(23, 47, chips, 2);
+  CHECK(report.findings.size == 2 && has_verdicts(report, "hshh"));
+  const gearbox_Finding *found = report.findings.data;
+  CHECK(names(found[0], "1 at 1:10 2:4") && is_at(found[0], 79) && has_height(found[0], 1.4));
+  CHECK(names(found[1], "1 at 1:12 2:4") && is_at(found[1], 94) && has_height(found[1], 0.7));
+  CHECK(belongs(report, 2, 4, 0) && belongs(report, 2, 5, 1));
+  gearbox_drop_Report(&report);
+}
+
+static void the_greatest_height_comes_first_whatever_its_score(void) {
+  const Chip chips[] = {{.gear = 5, .tooth = 30}, {.gear = 0, .tooth = 7, .is_small = true}};
+  gearbox_Report report = report_with(23, 47, chips, 2);
+  CHECK(report.findings.size == 2 && has_verdicts(report, "shhs"));
+  const gearbox_Finding *found = report.findings.data;
+  CHECK(names(found[0], "3 at 5:30") && has_height(found[0], 1.6) && has_score(found[0], 18.6));
+  CHECK(names(found[1], "0 at 0:7") && has_height(found[1], 0.7) && has_score(found[1], 49.2));
+  gearbox_drop_Report(&report);
+}
+
 int main(void) {
   a_sound_gearbox_is_healthy();
   a_chip_stays_on_its_tooth_for_ten_minutes();
@@ -282,4 +397,10 @@ int main(void) {
   an_empty_recording_is_untested();
   zeroed_structs_pass_nothing_as_healthy();
   a_bad_sample_is_refused_with_a_message();
+  a_longer_test_raises_the_score_and_not_the_height(15, 37.7);
+  a_longer_test_raises_the_score_and_not_the_height(60, 75.9);
+  shafts_of_one_speed_share_a_finding();
+  neighbors_are_one_fault_across_the_end_of_the_turn();
+  a_sound_tooth_separates_two_faults();
+  the_greatest_height_comes_first_whatever_its_score();
 }
