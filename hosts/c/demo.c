@@ -1,5 +1,5 @@
-// Tests a simulated tractor that has a chipped tooth. It prints each shaft's verdict, and saves its
-// trace as FOLDER/shaft-N.csv.
+// Tests a simulated tractor that has a chipped tooth. It prints each shaft's verdict and then the
+// findings, and saves each shaft's trace as FOLDER/shaft-N.csv.
 #include <inttypes.h>
 #include <stdio.h>
 
@@ -24,12 +24,19 @@ static void print_shaft(size_t number, const gearbox_Shaft *shaft) {
          shaft->ratio.tach_turns, shaft->turns.size);
   if (shaft->detection_limit.is_some) printf(", limit %.2f", shaft->detection_limit.value);
   printf(": %s\n", describe(shaft->verdict));
+}
 
-  for (size_t rank = 0; rank < shaft->teeth.size; rank++) {
-    gearbox_Tooth tooth = shaft->teeth.data[rank];
-    if (!tooth.is_suspicious) break;
-    printf("  gear %" PRId64 ", tooth %" PRId64 ": score %.1f\n", tooth.gear, tooth.number,
-           tooth.score);
+static void print_finding(const gearbox_Finding *finding) {
+  printf("fault on");
+  for (size_t i = 0; i < finding->shafts.size; i++) {
+    printf("%s shaft %" PRId64, i == 0 ? "" : " or", finding->shafts.data[i]);
+  }
+
+  printf(" at %.1f degrees: height %.2f, score %.1f\n", finding->angle, finding->height,
+         finding->score);
+  for (size_t i = 0; i < finding->teeth.size; i++) {
+    gearbox_GearTooth tooth = finding->teeth.data[i];
+    printf("  gear %" PRId64 ", tooth %" PRId64 "\n", tooth.gear, tooth.number);
   }
 }
 
@@ -80,6 +87,8 @@ int main(int argc, char **argv) {
       status = 1;
     }
   }
+
+  for (size_t i = 0; i < result.ok.findings.size; i++) print_finding(&result.ok.findings.data[i]);
 
   gearbox_drop_Report(&result.ok);
   return status;
