@@ -180,9 +180,9 @@ spec fn are_trusted(repaired: [Pulse], first: Int, last: Int) -> Bool {
 }
 
 // A smooth curve between the middle two of four equally spaced values (a Catmull-Rom spline).
-data Cubic { constant: F64, linear: F64, square: F64, cube: F64 }
+pub data Cubic { constant: F64, linear: F64, square: F64, cube: F64 }
 
-inline fn Cubic.through(before: F64, start: F64, end: F64, after: F64) -> Cubic {
+pub inline fn Cubic.through(before: F64, start: F64, end: F64, after: F64) -> Cubic {
   (rise, start_slope, end_slope) = (end - start, 0.5 * (end - before), 0.5 * (after - start))
   Cubic {
     constant: start,
@@ -192,7 +192,7 @@ inline fn Cubic.through(before: F64, start: F64, end: F64, after: F64) -> Cubic 
   }
 }
 
-inline fn Cubic.at(self, fraction: F64) -> F64 {
+pub inline fn Cubic.at(self, fraction: F64) -> F64 {
   @constant + fraction * (@linear + fraction * (@square + fraction * @cube))
 }
 
