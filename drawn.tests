@@ -98,7 +98,8 @@ test "at most 1 chip in 5 also marks another shaft" {
   spread = count_errors(300, (edit rng) => {
     var tractor = draw_tractor(edit rng, ordinary)
     _ = tractor.draw_chip(edit rng)
-    tractor.capture().report().shafts.count(shaft => shaft.verdict is :suspect) > 1
+    shafts = tractor.capture().report().shafts
+    shafts.count(shaft => shaft.teeth.any(tooth => tooth.is_suspicious)) > 1
   })
 
   expect spread <= 60

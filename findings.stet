@@ -5,9 +5,16 @@ part of gearbox
 // A fault, with the tooth at which it was found: the one at `rank` among the teeth of `shaft`.
 data Lead { fault: Fault, shaft: Size, rank: Size }
 
-// Returns the findings, and tells the teeth which they belong to. `traces` is by shaft number.
+// Returns the findings, tells the teeth which they belong to, and masks each suspect shaft that
+// none of them names. `traces` is by shaft number.
 fn gather_findings(edit shafts: [Shaft], traces: [Trace?], gears: [Gear]) -> List<Finding> {
-  var leads = find_leads(shafts, traces, gears)
+  var leads = find_leads(shafts, traces, gears, skips_echoes: true)
+
+  // Should the faults all lie under each other's echoes, the marks still have to be reported.
+  if leads.is_empty() {
+    leads = find_leads(shafts, traces, gears, skips_echoes: false)
+  }
+
   if leads.is_empty() { return [] }
 
   leads.sort_by(lead => (-lead.fault.height, lead.shaft, degrees(lead.fault.peak)))
@@ -15,11 +22,18 @@ fn gather_findings(edit shafts: [Shaft], traces: [Trace?], gears: [Gear]) -> Lis
     if traces[number] is some(trace) { shaft.assign_teeth(number, trace, leads, gears) }
   }
 
-  List.filled_by(leads.size, index => describe(leads[index], index, shafts, gears))
+  findings = List.filled_by(leads.size, index => describe(leads[index], index, shafts, gears))
+  for number, edit shaft in shafts {
+    if shaft.verdict is :suspect and not findings.any(finding => finding.shafts.has(number)) {
+      shaft.verdict = :untested(:masked)
+    }
+  }
+
+  findings
 }
 
-// Returns each fault once.
-fn find_leads(shafts: [Shaft], traces: [Trace?], gears: [Gear]) -> List<Lead> {
+// Returns each fault that has the highest-scoring point of some suspicious tooth.
+fn find_leads(shafts: [Shaft], traces: [Trace?], gears: [Gear], skips_echoes: Bool) -> List<Lead> {
   var leads = List<Lead>()
   for number, shaft in shafts {
     trace = traces[number] else continue
@@ -27,6 +41,7 @@ fn find_leads(shafts: [Shaft], traces: [Trace?], gears: [Gear]) -> List<Lead> {
       if not tooth.is_suspicious { continue }
 
       point = trace.highest_point(tooth.number, gears[tooth.gear].teeth)
+      if skips_echoes and not trace.is_damage[point] { continue }
       if not leads.any(lead => lead.fault.has(point, trace)) {
         leads.push(Lead { fault: faults.around(point, trace, traces), shaft: number, rank })
       }

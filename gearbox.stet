@@ -7,6 +7,7 @@ part findings, promises, pulse_rate
 import ./src/arcs { tooth_at }
 import ./src/averaging { turn_is_outside_recording }
 import ./src/faults { Fault, Peak, Trace }
+import ./src/masking
 import ./src/meshing
 import ./src/problem { Problem }
 import ./src/pulses { Pulse }
@@ -38,12 +39,14 @@ pub data Options {
 // or a wrong tooth count.
 // `too_noisy` means that the detection limit is over what `allowance` permits.
 // `needs_faster_sampling` means that a gear gets over 2 samples for each tooth, but fewer than 5.
+// `masked` means that its suspicious teeth are all echoes of a fault on another shaft.
 pub type Untested =
   | too_few_turns
   | sampled_too_slowly
   | meshing_not_heard
   | too_noisy
   | needs_faster_sampling
+  | masked
 
 // `untested` comes first, so that a zeroed struct in C doesn't read as healthy.
 pub type Verdict = untested(Untested) | suspect | healthy
@@ -193,6 +196,7 @@ export fn analyze(recording: Recording, gears: [Gear], meshes: [Mesh], options: 
     traces.push(trace)
   }
 
+  masking.discount_echoes(edit traces, options.suspicious_score)
   findings = gather_findings(edit shafts, traces, gears)
   Report { pulses: repaired, shafts, findings }
 }
@@ -259,7 +263,8 @@ fn FieldTest.examine_turns(self, shaft: Size, take turns: List<Size>, edit trace
   tooth_counts = train.tooth_counts(shaft, @gears)
   min_points = (tooth_counts.max() else never) * min_points_per_tooth
   average = averaging.average_turns(@recording, @repaired, ratio, turns, min_points)
-  residual = meshing.separate(average.without_knocks, tooth_counts, @sources_seen_from(shaft))
+  sources = @sources_seen_from(shaft)
+  residual = meshing.separate(average.without_knocks, tooth_counts, sources)
   units = teeth.unit_heights(residual, average)
   scores = teeth.score_angles(residual, units)
   ranked = teeth.rank(scores, shaft, @gears, @options.suspicious_score)
@@ -275,15 +280,26 @@ fn FieldTest.examine_turns(self, shaft: Size, take turns: List<Size>, edit trace
   )
 
   if verdict is :suspect {
-    is_damage = scores.map(score => score >= @options.suspicious_score)
-    trace = Trace { ratio, tooth_counts, residual, scores, is_damage }
+    trace = Trace {
+      ratio,
+      turns,
+      tooth_counts,
+      sources,
+      without_knocks: average.without_knocks,
+      residual,
+      units,
+      scores,
+      echo: List.filled(scores.size, 0.0),
+      own: residual,
+      is_damage: scores.map(score => score >= @options.suspicious_score),
+    }
   }
 
   Shaft { verdict, ratio, turns, average: average.mean, residual, teeth: ranked, detection_limit }
 }
 
 // A shaft is healthy only if a chip would have shown. If a gear's meshing didn't survive the
-// averaging, its damage wouldn't have either.
+// averaging, its damage wouldn't have either. A suspect shaft may yet turn out to be masked.
 table judge(
   has_suspicious_tooth: Bool,
   is_sampled_finely: Bool,

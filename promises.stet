@@ -14,7 +14,7 @@ spec fn Shaft.has_fair_verdict(self, min_turns: Int) -> Bool {
     :untested(:too_few_turns) => @turns.size < min_turns and not has_suspect
     :untested(:needs_faster_sampling | :meshing_not_heard | :too_noisy) | :healthy =>
       @turns.size >= min_turns and not has_suspect
-    :suspect => @turns.size >= min_turns and has_suspect
+    :suspect | :untested(:masked) => @turns.size >= min_turns and has_suspect
   }
 }
 
@@ -95,7 +95,7 @@ spec fn Shaft.is_judged_by_ear(
   repaired: [Pulse],
   options: Options,
 ) -> Bool {
-  if not @is_averaged() or @verdict is :suspect { return true }
+  if not @is_averaged() or @verdict is :suspect | :untested(:masked) { return true }
   if has_coarse_gear(number, @ratio, gears, recording, repaired) {
     return @verdict is :untested(:needs_faster_sampling)
   }

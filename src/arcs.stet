@@ -30,7 +30,18 @@ pub fn around(tooth: Size, is_marked: [Bool]) -> Arc {
 pub fn Arc.covers(self, point: Size, points: Size) -> Bool {
   proved require point < points
 
-  (tooth_at(point, points, @teeth) - @first).floor_mod(@teeth) < @size
+  @has(tooth_at(point, points, @teeth))
+}
+
+fn Arc.has(self, tooth: Size) -> Bool { (tooth - @first).floor_mod(@teeth) < @size }
+
+// Whether two arcs of one gear share a tooth.
+pub fn Arc.overlaps(self, other: Arc) -> Bool { @has(other.first) or other.has(@first) }
+
+// Adds half a tooth at each end, so arcs that had a tooth between them still don't overlap.
+pub fn Arc.widened(self) -> Arc {
+  halves = 2 * @teeth
+  Arc { first: (2 * @first - 1).floor_mod(halves), size: min(2 * @size + 2, halves), teeth: halves }
 }
 
 // Returns those of a turn's `points` that the arc covers, from its start to its end.

@@ -17,3 +17,11 @@ test "an arc lists just the points that it covers" {
     expect times == if arc.covers(point, points) { 1 } else { 0 }
   }
 }
+
+test "arcs overlap if they share a tooth" {
+  (first, overlaps) = each((3, false), (4, true), (0, true), (1, false))
+  expect Arc { first, size: 2, teeth: 6 }.overlaps(Arc { first: 5, size: 2, teeth: 6 }) == overlaps
+}
+
+expect Arc { first: 0, size: 1, teeth: 6 }.widened().points(12) == [11, 0, 1, 2]
+expect Arc { first: 0, size: 6, teeth: 6 }.widened().points(12).size == 12

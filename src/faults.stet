@@ -1,16 +1,31 @@
 // Gathers the suspicious points of the shafts' traces into faults.
 
 import ./arcs { Arc, tooth_at }
+import ./echoes { Burst }
+import ./meshing
 import ./ratio { Ratio }
 
-// What's kept of a shaft that has a suspicious tooth. Each list has an item for each point.
+// Removing the meshing can spread about this much of an echo's height to any angle.
+const echo_spread = 0.1
+
+// What's kept of a shaft that has a suspicious tooth.
 pub data Trace {
   ratio: Ratio,
+  turns: List<Size>,
   tooth_counts: List<Int>,
+  sources: List<meshing.Source>,
+
+  // Each list from here on has an item for each point. These are as the teeth were scored.
+  without_knocks: List<F64>,
   residual: List<F64>,
+  units: List<F64>,
   scores: List<F64>,
 
-  // Whether the point is suspicious.
+  // What other shafts' faults are known to add to the average, and the residual without that.
+  echo: List<F64>,
+  own: List<F64>,
+
+  // Whether the point is suspicious, and not just because of an echo.
   is_damage: List<Bool>,
 } where tooth_counts.size > 0 and residual.size == is_damage.size == scores.size
 
@@ -22,10 +37,31 @@ pub data Fault {
 
   // The residual's largest magnitude.
   height: F64,
+
+  // Its vibration, without any echoes that fall on it.
+  burst: Burst,
+
+  // That vibration's height, times the square root of the shaft's speed. An echo is lower than its
+  // fault or on a slower shaft, so it's always weaker, even if it scores higher.
+  strength: F64,
 }
 
 // A fault's highest-scoring point, of the `points` in its trace.
 pub data Peak { point: Size, points: Size, score: F64 } where point < points
+
+pub fn all(traces: [Trace?]) -> List<Fault> {
+  var found = List<Fault>()
+  for kept in traces {
+    trace = kept else continue
+    for point, is_damage in trace.is_damage {
+      if is_damage and not found.any(fault => fault.has(point, trace)) {
+        found.push(around(point, trace, traces))
+      }
+    }
+  }
+
+  found
+}
 
 // Returns the fault that has `point` of `trace`, which is one of `traces`.
 pub fn around(point: Size, trace: Trace, traces: [Trace?]) -> Fault {
@@ -33,9 +69,18 @@ pub fn around(point: Size, trace: Trace, traces: [Trace?]) -> Fault {
 
   is_damaged = damaged_teeth(trace, traces)
   arc = arcs.around(tooth_at(point, trace.scores.size, is_damaged.size), is_damaged)
-  var fault = Fault { ratio: trace.ratio, arc, peak: trace.peak_at(point), height: 0.0 }
-  for found in traces {
-    if found is some(other) and other.ratio == trace.ratio { fault.measure(other) }
+
+  // It's described by the shaft on which it scores highest, of those that show it.
+  var fault = trace.measure(arc, point)
+  for kept in traces {
+    other = kept else continue
+    if other.ratio != trace.ratio { continue }
+
+    damage = arc.points(other.scores.size).first_where(at => other.is_damage[at]) else continue
+    seen = other.measure(arc, damage)
+    height = max(fault.height, seen.height)
+    if seen.peak.score > fault.peak.score { fault = seen }
+    fault.height = height
   }
 
   fault
@@ -66,21 +111,44 @@ fn damaged_teeth(trace: Trace, traces: [Trace?]) -> List<Bool> {
 
 fn Trace.most_teeth(self) -> Size { @tooth_counts.max() else never }
 
-fn Trace.peak_at(self, point: Size) -> Peak {
-  proved require point < @scores.size
+// Measures the fault on `arc`, which has damage at the point `damage`.
+fn Trace.measure(self, arc: Arc, damage: Size) -> Fault {
+  proved require damage < @scores.size
 
-  Peak { point, points: @scores.size, score: @scores[point] }
+  points = @scores.size
+  var highest = damage, height = 0.0, own_height = 0.0
+  for point in arc.points(points) {
+    is_mostly_echo = 2.0 * @own[point].abs() < @residual[point].abs()
+    if @is_damage[point] or not is_mostly_echo { height = max(height, @residual[point].abs()) }
+    if not @is_damage[point] { continue }
+
+    if @scores[point] > @scores[highest] { highest = point }
+
+    // Noise raises the highest point, and would favor the noisier shaft.
+    own_height = max(own_height, @own[point].abs() - @units[point])
+  }
+
+  // Its edges are too faint to be suspicious here, but may not be on another shaft.
+  span = arc.widened().points(points)
+  values = span.map(point => @own[point])
+  Fault {
+    ratio: @ratio,
+    arc,
+    peak: Peak { point: highest, points, score: @scores[highest] },
+    height,
+    burst: Burst { ratio: @ratio, start: span[0], points, values },
+    strength: own_height * @ratio.to_float().sqrt(),
+  }
 }
 
-// Raises the peak and the height to those in `trace`, if the fault shows there.
-fn Fault.measure(edit self, trace: Trace) {
-  points = @arc.points(trace.scores.size)
-  if not points.any(point => trace.is_damage[point]) { return }
+// Whether it shares a tooth with one of `others`.
+pub fn Fault.is_among(self, others: [Fault]) -> Bool {
+  others.any(other => other.ratio == @ratio and other.arc.overlaps(@arc))
+}
 
-  for point in points {
-    if trace.scores[point] > @peak.score { @peak = trace.peak_at(point) }
-    @height = max(@height, trace.residual[point].abs())
-  }
+// Adds the fault's echo on `trace` to `echo`. It has none on a shaft of its own speed.
+pub fn Fault.add_echo(self, edit echo: [F64], trace: Trace) {
+  if trace.ratio != @ratio { @burst.add_echo(edit echo, trace.ratio, trace.turns) }
 }
 
 // Whether a point of `trace` is part of this fault.
@@ -104,10 +172,15 @@ pub fn Trace.causes(self, faults: [Fault]) -> List<Size> {
   proved require faults.size > 0
   claim result.size == @scores.size and every cause in result { cause < faults.size }
 
-  var causes = List.filled(@scores.size, Size(0))
+  points = @scores.size
+  var causes = List.filled(points, Size(0)), largest_shares = List.filled(points, 0.0)
   for index, fault in faults {
-    for point, edit cause in causes {
-      if fault.has(point, self) { cause = index }
+    var echo = List.filled(points, 0.0)
+    fault.add_echo(edit echo, self)
+    spread = echo_spread * (echo.map(value => value.abs()).max() else never)
+    for point, value in echo {
+      share = if fault.has(point, self) { F64.infinity() } else { max(value.abs(), spread) }
+      if share > largest_shares[point] { (causes[point], largest_shares[point]) = (index, share) }
     }
   }
 

@@ -15,6 +15,7 @@ static const char *describe(gearbox_Verdict verdict) {
     case gearbox_Untested_meshing_not_heard: return "untested (meshing not heard)";
     case gearbox_Untested_too_noisy: return "untested (too noisy)";
     case gearbox_Untested_needs_faster_sampling: return "untested (needs faster sampling)";
+    case gearbox_Untested_masked: return "untested (masked)";
     default: return "untested";
   }
 }

@@ -278,12 +278,13 @@ static gearbox_Report report_with(int driver, int driven, const Chip *chips, siz
   return report;
 }
 
-// `expected` has a letter for each shaft: healthy, suspect or untested.
+// `expected` has a letter for each shaft: healthy, suspect, masked or otherwise untested.
 static bool has_verdicts(gearbox_Report report, const char *expected) {
   for (size_t i = 0; i < report.shafts.size; i++) {
     gearbox_Shaft shaft = report.shafts.data[i];
     char letter = is_healthy(shaft) ? 'h' : 'u';
     if (shaft.verdict.kind == gearbox_Verdict_suspect) letter = 's';
+    if (is_untested(shaft, gearbox_Untested_masked)) letter = 'm';
     if (letter != expected[i]) return false;
   }
 
@@ -339,6 +340,48 @@ static void a_longer_test_raises_the_score_and_not_the_height(double seconds, do
 
   report = report_at(usual_conditions.sample_rate, seconds, NULL);
   CHECK(report.findings.size == 0);
+  gearbox_drop_Report(&report);
+}
+
+static void echoes_belong_to_their_fault(void) {
+  gearbox_Report report = report_with(24, 36, &(Chip){.gear = 0, .tooth = 7}, 1);
+  CHECK(report.findings.size == 1 && has_verdicts(report, "smhh"));
+  gearbox_Finding found = report.findings.data[0];
+  CHECK(names(found, "0 at 0:7") && is_at(found, 109.5) && has_height(found, 1.4));
+  CHECK(belongs(report, 1, 7, 0) && belongs(report, 1, 19, 0) && belongs(report, 1, 31, 0));
+  CHECK(belongs(report, 2, 3, 0) && belongs(report, 2, 10, 0) && belongs(report, 2, 16, 0));
+
+  gearbox_Shaft masked = report.shafts.data[1];
+  CHECK(masked.average.size > 0 && masked.residual.size > 0 && masked.detection_limit.is_some);
+  CHECK(masked.teeth.size == 36 + 19);
+  gearbox_drop_Report(&report);
+}
+
+static void a_chip_that_is_fainter_than_the_echoes_gets_its_own_finding(void) {
+  const Chip chips[] = {{.gear = 0, .tooth = 7}, {.gear = 1, .tooth = 25, .is_small = true}};
+  gearbox_Report report = report_with(24, 36, chips, 2);
+  CHECK(report.findings.size == 2 && has_verdicts(report, "sshh"));
+  const gearbox_Finding *found = report.findings.data;
+  CHECK(names(found[0], "0 at 0:7") && is_at(found[0], 109.5) && has_height(found[0], 1.4));
+  CHECK(names(found[1], "1 at 1:25 2:13") && is_at(found[1], 253) && has_height(found[1], 0.65));
+  CHECK(has_score(found[1], 39.5) && found[1].score < tooth_of(report, 1, 31).score);
+  CHECK(belongs(report, 0, 1, 1) && belongs(report, 0, 13, 1) && belongs(report, 1, 31, 0));
+  gearbox_drop_Report(&report);
+}
+
+static void one_fault_on_the_faster_shaft_explains_evenly_spaced_marks(void) {
+  gearbox_Report report = report_with(20, 40, &(Chip){.gear = 0, .tooth = 7}, 1);
+  CHECK(report.findings.size == 1 && has_verdicts(report, "smhh"));
+  CHECK(names(report.findings.data[0], "0 at 0:7") && is_at(report.findings.data[0], 131.5));
+  CHECK(belongs(report, 1, 7, 0) && belongs(report, 1, 27, 0));
+  gearbox_drop_Report(&report);
+}
+
+static void a_chip_on_the_slower_shaft_masks_the_faster(void) {
+  gearbox_Report report = report_with(20, 40, &(Chip){.gear = 1, .tooth = 30}, 1);
+  CHECK(report.findings.size == 1 && has_verdicts(report, "mshh"));
+  CHECK(names(report.findings.data[0], "1 at 1:30 2:14") && is_at(report.findings.data[0], 273));
+  CHECK(belongs(report, 0, 10, 0));
   gearbox_drop_Report(&report);
 }
 
@@ -399,6 +442,10 @@ int main(void) {
   a_bad_sample_is_refused_with_a_message();
   a_longer_test_raises_the_score_and_not_the_height(15, 37.7);
   a_longer_test_raises_the_score_and_not_the_height(60, 75.9);
+  echoes_belong_to_their_fault();
+  a_chip_that_is_fainter_than_the_echoes_gets_its_own_finding();
+  one_fault_on_the_faster_shaft_explains_evenly_spaced_marks();
+  a_chip_on_the_slower_shaft_masks_the_faster();
   shafts_of_one_speed_share_a_finding();
   neighbors_are_one_fault_across_the_end_of_the_turn();
   a_sound_tooth_separates_two_faults();

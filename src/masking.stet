@@ -1,0 +1,79 @@
+// Tells damage from the echoes of damage on other shafts.
+//
+// The strongest mark in the gearbox can't be an echo. So it's accepted as real, its echoes are
+// taken out of the other shafts' averages, and the search goes on among the marks that remain.
+
+import ./faults { Fault, Trace }
+import ./meshing
+
+// An echo has at most 0.71 of its fault's strength. So a mark is real if it has this much of the
+// strength of any that it might come from.
+const sure_strength = 0.85
+
+// With the echoes taken out, damage keeps this much of a suspicious score. That's under 1, so that
+// a slight echo doesn't take a faint chip with it, and yet more than noise reaches.
+const kept_score = 0.75
+
+// An echo is only worked out to within this fraction of its height, at the points this near.
+const echo_error = 0.25
+const error_reach = 2
+
+// Faults that echo on each other are measured in turn, until no echo moves a score by this much.
+const settled_score = 0.5
+const max_settling_passes = 6
+
+// Leaves `is_damage` set only at the points that aren't echoes.
+pub fn discount_echoes(edit traces: [Trace?], suspicious_score: F64) {
+  var accepted = List<Fault>()
+
+  // Each round accepts at least one more tooth.
+  for _ in 0..traces.sum(trace => trace?.scores.size else 0) {
+    pending = faults.all(traces).filter(fault => not fault.is_among(accepted))
+    strongest = pending.max_by(fault => fault.strength) else return
+    rival = pending.filter(fault => fault.ratio != strongest.ratio).max_by(fault => fault.strength)
+    needed = sure_strength * (rival?.strength else 0.0)
+    accepted += pending.filter(fault => fault.ratio == strongest.ratio and fault.strength >= needed)
+
+    for _ in 0..max_settling_passes {
+      if not update_echoes(edit traces, accepted, suspicious_score) { break }
+    }
+  }
+}
+
+// Takes the accepted faults' echoes out of each trace in turn, and returns whether any changed.
+fn update_echoes(edit traces: [Trace?], accepted: [Fault], suspicious_score: F64) -> Bool {
+  var has_changed = false
+  for shaft in 0..traces.size {
+    real = faults.all(traces).filter(fault => fault.is_among(accepted))
+    edit trace = traces[shaft] else continue
+
+    var echo = List.filled(trace.scores.size, 0.0)
+    for fault in real { fault.add_echo(edit echo, trace) }
+    if any point, value in echo {
+      (value - trace.echo[point]).abs() > settled_score * trace.units[point]
+    } {
+      take_out(edit trace, echo, suspicious_score)
+      has_changed = true
+    }
+  }
+
+  has_changed
+}
+
+// The meshing is removed afresh, because evenly spaced echoes look like tones. Removing some of
+// those spreads the echoes over the whole turn.
+fn take_out(edit trace: Trace, take echo: List<F64>, suspicious_score: F64) {
+  points = echo.size
+  mean = List.filled_by(points, point => trace.without_knocks[point] - echo[point])
+  trace.own = meshing.separate(mean, trace.tooth_counts, trace.sources)
+  trace.is_damage = List.filled_by(points, point => {
+    left = trace.own[point].abs()
+    trace.scores[point] >= suspicious_score
+      and left >= kept_score * suspicious_score * trace.units[point]
+      and every near in point - error_reach..=point + error_reach {
+        left >= echo_error * echo[near.floor_mod(points)].abs()
+      }
+  })
+
+  trace.echo = echo
+}
