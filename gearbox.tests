@@ -247,6 +247,26 @@ test "with a simple ratio a chip shows on both shafts, and scores higher on its 
   expect report.shafts[1].teeth[0].score > report.shafts[0].teeth[0].score
 }
 
+// Each finding's first gear and its tooth there, in order of those.
+fn found_teeth(report: Report) -> List<(Size, Size)> {
+  report.findings.map(found => (found.teeth[0].gear, found.teeth[0].number)).sorted()
+}
+
+test "chips that lie beside each other's echoes get a finding each" {
+  chips: List<Chip> = [
+    Chip { gear: 0, tooth: 12 },
+    Chip { gear: 1, tooth: 29, scale: each(0.5, 1.0) },
+  ]
+  report = Tractor { stages: [(18, 36)], chips, noise: each(0.0, 0.1) }.capture().report()
+  expect found_teeth(report) == [(0, 12), (1, 29)]
+}
+
+test "chips on two teeth that meet get a finding each" {
+  chips: List<Chip> = [Chip { gear: 0, tooth: 14 }, Chip { gear: 1, tooth: 14 }]
+  report = Tractor { stages: [(50, 25)], chips, sample_rate: 15_000.0 }.capture().report()
+  expect found_teeth(report) == [(0, 14), (1, 14)]
+}
+
 test "a louder mesh, which averages out, doesn't hide a chip" {
   tractor = Tractor { chips: [Chip { gear: 3, tooth: 12 }], loudness: [6.0, 1.0] }
   expect suspects(tractor.capture().report().shafts[2], 3) == [12]

@@ -6,7 +6,8 @@ import ./gearbox { Options, Report, analyze }
 import ./src/recording { Recording }
 import ./src/train { Gear, Mesh }
 
-pub data Chip { gear: Int, tooth: Int }
+// At a `scale` of 1, its swing has a height of 1.72.
+pub data Chip { gear: Int, tooth: Int, scale: F64 = 1.0 }
 
 pub data Tractor {
   // Stage k has a driver on shaft k, which is gear 2k, and a driven gear on the next shaft.
@@ -90,7 +91,9 @@ pub fn Tractor.capture(self) -> Capture {
     for chip in @chips {
       gear = capture.gears[chip.gear]
       offset = 6.0 * ((angle * speeds[gear.shaft] % 1.0) * F64(gear.teeth) - F64(chip.tooth) - 0.5)
-      if offset.abs() < 4.0 { value += 4.0 * offset * (-offset * offset).exp() }
+      if offset.abs() < 4.0 {
+        value += chip.scale * 4.0 * offset * (-offset * offset).exp()
+      }
     }
 
     capture.samples.push(F32(value))

@@ -41,8 +41,8 @@ pub data Fault {
   // Its vibration, without any echoes that fall on it.
   burst: Burst,
 
-  // That vibration's height, times the square root of the shaft's speed. An echo is lower than its
-  // fault or on a slower shaft, so it's always weaker, even if it scores higher.
+  // Its height above the noise, times the square root of its shaft's speed. Each of p echoes that
+  // are 1/q as high is weaker by the square root of pq, even if it scores higher.
   strength: F64,
 }
 
@@ -116,7 +116,7 @@ fn Trace.measure(self, arc: Arc, damage: Size) -> Fault {
   proved require damage < @scores.size
 
   points = @scores.size
-  var highest = damage, height = 0.0, own_height = 0.0
+  var highest = damage, height = 0.0, clear_height = 0.0
   for point in arc.points(points) {
     is_mostly_echo = 2.0 * @own[point].abs() < @residual[point].abs()
     if @is_damage[point] or not is_mostly_echo { height = max(height, @residual[point].abs()) }
@@ -125,7 +125,7 @@ fn Trace.measure(self, arc: Arc, damage: Size) -> Fault {
     if @scores[point] > @scores[highest] { highest = point }
 
     // Noise raises the highest point, and would favor the noisier shaft.
-    own_height = max(own_height, @own[point].abs() - @units[point])
+    clear_height = max(clear_height, @residual[point].abs() - @units[point])
   }
 
   // Its edges are too faint to be suspicious here, but may not be on another shaft.
@@ -137,7 +137,7 @@ fn Trace.measure(self, arc: Arc, damage: Size) -> Fault {
     peak: Peak { point: highest, points, score: @scores[highest] },
     height,
     burst: Burst { ratio: @ratio, start: span[0], points, values },
-    strength: own_height * @ratio.to_float().sqrt(),
+    strength: clear_height * @ratio.to_float().sqrt(),
   }
 }
 

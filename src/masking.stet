@@ -10,9 +10,17 @@ import ./meshing
 // strength of any that it might come from.
 const sure_strength = 0.85
 
+// A mark with less than this of the strongest one's strength waits for a later round, since it may
+// only be an error in the echoes that have been taken out so far.
+const min_strength = 0.25
+
 // With the echoes taken out, damage keeps this much of a suspicious score. That's under 1, so that
 // a slight echo doesn't take a faint chip with it, and yet more than noise reaches.
 const kept_score = 0.75
+
+// Taking out too much echo makes a new mark, so damage has to keep its sign and grow no more than
+// this. That happens when a fault is measured together with an echo that lies beside it.
+const max_growth = 2.0
 
 // An echo is only worked out to within this fraction of its height, at the points this near.
 const echo_error = 0.25
@@ -30,8 +38,11 @@ pub fn discount_echoes(edit traces: [Trace?], suspicious_score: F64) {
   for _ in 0..traces.sum(trace => trace?.scores.size else 0) {
     pending = faults.all(traces).filter(fault => not fault.is_among(accepted))
     strongest = pending.max_by(fault => fault.strength) else return
-    rival = pending.filter(fault => fault.ratio != strongest.ratio).max_by(fault => fault.strength)
-    needed = sure_strength * (rival?.strength else 0.0)
+    var needed = min_strength * strongest.strength
+    for fault in pending {
+      if fault.ratio != strongest.ratio { needed = max(needed, sure_strength * fault.strength) }
+    }
+
     accepted += pending.filter(fault => fault.ratio == strongest.ratio and fault.strength >= needed)
 
     for _ in 0..max_settling_passes {
@@ -67,8 +78,10 @@ fn take_out(edit trace: Trace, take echo: List<F64>, suspicious_score: F64) {
   mean = List.filled_by(points, point => trace.without_knocks[point] - echo[point])
   trace.own = meshing.separate(mean, trace.tooth_counts, trace.sources)
   trace.is_damage = List.filled_by(points, point => {
-    left = trace.own[point].abs()
+    (own, residual) = (trace.own[point], trace.residual[point])
+    left = own.abs()
     trace.scores[point] >= suspicious_score
+      and 0.0 < own / residual <= max_growth
       and left >= kept_score * suspicious_score * trace.units[point]
       and every near in point - error_reach..=point + error_reach {
         left >= echo_error * echo[near.floor_mod(points)].abs()
