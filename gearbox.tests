@@ -267,6 +267,22 @@ test "chips on two teeth that meet get a finding each" {
   expect found_teeth(report) == [(0, 14), (1, 14)]
 }
 
+test "a chip keeps its echoes when its own shaft has by far the worst background" {
+  chips: List<Chip> = [Chip { gear: 4, tooth: 2 }]
+  tractor = Tractor {
+    stages: [(24, 32), (24, 36), (15, 32)],
+    chips,
+    noise: 0.0,
+    tach_turns: 170,
+    sample_rate: 8000.0,
+  }
+
+  report = tractor.capture().report()
+  expect found_teeth(report) == [(3, 5)] and report.findings[0].teeth[1].number == 2
+  expect report.shafts[1].verdict == :untested(:masked)
+  expect report.shafts[1].teeth[0].score > 2.0 * report.findings[0].score
+}
+
 test "a louder mesh, which averages out, doesn't hide a chip" {
   tractor = Tractor { chips: [Chip { gear: 3, tooth: 12 }], loudness: [6.0, 1.0] }
   expect suspects(tractor.capture().report().shafts[2], 3) == [12]

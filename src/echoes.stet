@@ -10,11 +10,14 @@ import ./ratio { Ratio }
 // A value affects the curve for this many points to each side.
 const reach = 2.0
 
+// Vibration at one point, and how far that may be off.
+pub data Estimate { value: F64 = 0.0, error: F64 = 0.0 }
+
 // The vibration that a shaft has in every turn, from point `start` of its `points` on.
-pub data Burst { ratio: Ratio, start: Size, points: Size, values: List<F64> }
+pub data Burst { ratio: Ratio, start: Size, points: Size, values: List<Estimate> }
 
 // Adds the burst's share to `echo`, which is an average over `turns` of a shaft that has `ratio`.
-pub fn Burst.add_echo(self, edit echo: [F64], ratio: Ratio, turns: [Size]) {
+pub fn Burst.add_echo(self, edit echo: [Estimate], ratio: Ratio, turns: [Size]) {
   speed = @ratio.to_float() / ratio.to_float()
   strikes = speed.ceil().to_int_clamped()
 
@@ -23,6 +26,7 @@ pub fn Burst.add_echo(self, edit echo: [F64], ratio: Ratio, turns: [Size]) {
   length = F64(@values.size) + 2.0 * reach
 
   for turn in turns {
+    share = 1.0 / F64(turns.size)
     passed = F64(turn) * speed - (F64(@start) - reach) / F64(@points)
 
     // Strike 0 begins before the turn does, and only the part of a strike that's inside it counts.
@@ -31,21 +35,20 @@ pub fn Burst.add_echo(self, edit echo: [F64], ratio: Ratio, turns: [Size]) {
       first = begins.ceil().to_int_clamped(0, echo.size)
       end = (begins + length / step).ceil().to_int_clamped(0, echo.size)
       for point in first..end {
-        echo[point] += @value_at((F64(point) - begins) * step - reach) / F64(turns.size)
+        Estimate { value, error } = @at((F64(point) - begins) * step - reach)
+        echo[point].value += share * value
+        echo[point].error += share * error
       }
     }
   }
 }
 
-// The burst is silent outside its values.
-inline fn Burst.value_at(self, position: F64) -> F64 {
-  at = position.floor().to_int(-2, @values.size) else return 0.0
-  curve = Cubic.through(
-    @values.get(at - 1) else 0.0,
-    @values.get(at) else 0.0,
-    @values.get(at + 1) else 0.0,
-    @values.get(at + 2) else 0.0,
-  )
-
-  curve.at(position - F64(at))
+inline fn Burst.at(self, position: F64) -> Estimate {
+  point = position.floor().to_int(-2, @values.size) else return Estimate {}
+  (start, end) = (@get(point), @get(point + 1))
+  curve = Cubic.through(@get(point - 1).value, start.value, end.value, @get(point + 2).value)
+  Estimate { value: curve.at(position - F64(point)), error: max(start.error, end.error) }
 }
+
+// The burst is silent outside its values.
+inline fn Burst.get(self, point: Int) -> Estimate { @values.get(point) else Estimate {} }

@@ -5,12 +5,20 @@ import ./recording { Recording }
 import ./turns { usable_turns }
 
 test "a shaft that makes 2 turns to the burst's 3 gets 3 echoes of half its height" {
-  var echo = List.filled(24, 0.0)
-  burst = Burst { ratio: direct, start: 1, points: 16, values: [4.0] }
-  burst.add_echo(edit echo, Ratio { turns: 2, tach_turns: 3 }, [6, 7])
-  for point, value in echo {
-    expect (value - if point % 8 == 1 { 2.0 } else { 0.0 }).abs() < 1e-9
+  var echo = List.filled(24, Estimate {})
+  burst = Burst {
+    ratio: direct,
+    start: 1,
+    points: 16,
+    values: [Estimate { value: 4.0, error: 1.0 }],
   }
+
+  burst.add_echo(edit echo, Ratio { turns: 2, tach_turns: 3 }, [6, 7])
+  for point, found in echo {
+    expect (found.value - if point % 8 == 1 { 2.0 } else { 0.0 }).abs() < 1e-9
+  }
+
+  expect echo[9].error == 0.5 and echo[13].error == 0.0
 }
 
 // A swing of height 0.43 across the end of each turn.
@@ -29,8 +37,8 @@ test "an echo is what averaging the vibration itself gives, even with turns left
   used = usable_turns(ratio, repaired)
   mean = average_turns(recording, repaired, ratio, used, 64).mean
 
-  values = List.filled_by(200, at => swing(F64(924 + at) / 1024.0))
-  var echo = List.filled(mean.size, 0.0)
+  values = List.filled_by(200, at => Estimate { value: swing(F64(924 + at) / 1024.0) })
+  var echo = List.filled(mean.size, Estimate {})
   Burst { ratio: direct, start: 924, points: 1024, values }.add_echo(edit echo, ratio, used)
-  for point, value in echo { expect (value - mean[point]).abs() < 1e-4 }
+  for point, found in echo { expect (found.value - mean[point]).abs() < 1e-4 }
 }

@@ -1,12 +1,19 @@
 // Gathers the suspicious points of the shafts' traces into faults.
 
+import arrays
 import ./arcs { Arc, tooth_at }
-import ./echoes { Burst }
+import ./echoes { Burst, Estimate }
 import ./meshing
 import ./ratio { Ratio }
 
 // Removing the meshing can spread about this much of an echo's height to any angle.
 const echo_spread = 0.1
+
+// A fault's vibration is known to within these multiples of its height, since some of it is removed
+// with the meshing, of its sharpest bend, since a trace may be coarse, and of the background.
+const height_error = 0.1
+const bend_error = 0.25
+const background_error = 2.0
 
 // What's kept of a shaft that has a suspicious tooth.
 pub data Trace {
@@ -130,7 +137,7 @@ fn Trace.measure(self, arc: Arc, damage: Size) -> Fault {
 
   // Its edges are too faint to be suspicious here, but may not be on another shaft.
   span = arc.widened().points(points)
-  values = span.map(point => @own[point])
+  values = span.map(point => @estimate_at(point))
   Fault {
     ratio: @ratio,
     arc,
@@ -141,13 +148,27 @@ fn Trace.measure(self, arc: Arc, damage: Size) -> Fault {
   }
 }
 
+fn Trace.estimate_at(self, point: Size) -> Estimate {
+  proved require point < @scores.size
+
+  near = arrays.map([-2, -1, 0, 1, 2], offset => @own[(point + offset).floor_mod(@own.size)])
+  var bend = 0.0
+  for i in 1..4 {
+    bend = max(bend, (near[i - 1] - 2.0 * near[i] + near[i + 1]).abs())
+  }
+
+  value = @own[point]
+  error = height_error * value.abs() + bend_error * bend + background_error * @units[point]
+  Estimate { value, error }
+}
+
 // Whether it shares a tooth with one of `others`.
 pub fn Fault.is_among(self, others: [Fault]) -> Bool {
   others.any(other => other.ratio == @ratio and other.arc.overlaps(@arc))
 }
 
 // Adds the fault's echo on `trace` to `echo`. It has none on a shaft of its own speed.
-pub fn Fault.add_echo(self, edit echo: [F64], trace: Trace) {
+pub fn Fault.add_echo(self, edit echo: [Estimate], trace: Trace) {
   if trace.ratio != @ratio { @burst.add_echo(edit echo, trace.ratio, trace.turns) }
 }
 
@@ -175,11 +196,12 @@ pub fn Trace.causes(self, faults: [Fault]) -> List<Size> {
   points = @scores.size
   var causes = List.filled(points, Size(0)), largest_shares = List.filled(points, 0.0)
   for index, fault in faults {
-    var echo = List.filled(points, 0.0)
+    var echo = List.filled(points, Estimate {})
     fault.add_echo(edit echo, self)
-    spread = echo_spread * (echo.map(value => value.abs()).max() else never)
-    for point, value in echo {
-      share = if fault.has(point, self) { F64.infinity() } else { max(value.abs(), spread) }
+    heights = echo.map(found => found.value.abs())
+    spread = echo_spread * (heights.max() else never)
+    for point, height in heights {
+      share = if fault.has(point, self) { F64.infinity() } else { max(height, spread) }
       if share > largest_shares[point] { (causes[point], largest_shares[point]) = (index, share) }
     }
   }

@@ -3,6 +3,7 @@
 // The strongest mark in the gearbox can't be an echo. So it's accepted as real, its echoes are
 // taken out of the other shafts' averages, and the search goes on among the marks that remain.
 
+import ./echoes { Estimate }
 import ./faults { Fault, Trace }
 import ./meshing
 
@@ -21,10 +22,6 @@ const kept_score = 0.75
 // Taking out too much echo makes a new mark, so damage has to keep its sign and grow no more than
 // this. That happens when a fault is measured together with an echo that lies beside it.
 const max_growth = 2.0
-
-// An echo is only worked out to within this fraction of its height, at the points this near.
-const echo_error = 0.25
-const error_reach = 2
 
 // Faults that echo on each other are measured in turn, until no echo moves a score by this much.
 const settled_score = 0.5
@@ -58,11 +55,9 @@ fn update_echoes(edit traces: [Trace?], accepted: [Fault], suspicious_score: F64
     real = faults.all(traces).filter(fault => fault.is_among(accepted))
     edit trace = traces[shaft] else continue
 
-    var echo = List.filled(trace.scores.size, 0.0)
+    var echo = List.filled(trace.scores.size, Estimate {})
     for fault in real { fault.add_echo(edit echo, trace) }
-    if any point, value in echo {
-      (value - trace.echo[point]).abs() > settled_score * trace.units[point]
-    } {
+    if not is_settled(trace, echo) {
       take_out(edit trace, echo, suspicious_score)
       has_changed = true
     }
@@ -71,22 +66,26 @@ fn update_echoes(edit traces: [Trace?], accepted: [Fault], suspicious_score: F64
   has_changed
 }
 
+fn is_settled(trace: Trace, echo: [Estimate]) -> Bool {
+  proved require echo.size == trace.scores.size
+
+  every point, found in echo {
+    (found.value - trace.echo[point]).abs() <= settled_score * trace.units[point]
+  }
+}
+
 // The meshing is removed afresh, because evenly spaced echoes look like tones. Removing some of
 // those spreads the echoes over the whole turn.
-fn take_out(edit trace: Trace, take echo: List<F64>, suspicious_score: F64) {
-  points = echo.size
-  mean = List.filled_by(points, point => trace.without_knocks[point] - echo[point])
-  trace.own = meshing.separate(mean, trace.tooth_counts, trace.sources)
-  trace.is_damage = List.filled_by(points, point => {
-    (own, residual) = (trace.own[point], trace.residual[point])
-    left = own.abs()
-    trace.scores[point] >= suspicious_score
-      and 0.0 < own / residual <= max_growth
-      and left >= kept_score * suspicious_score * trace.units[point]
-      and every near in point - error_reach..=point + error_reach {
-        left >= echo_error * echo[near.floor_mod(points)].abs()
-      }
-  })
+fn take_out(edit trace: Trace, echo: [Estimate], suspicious_score: F64) {
+  proved require echo.size == trace.scores.size
 
-  trace.echo = echo
+  trace.echo = echo.map(found => found.value)
+  mean = List.filled_by(echo.size, point => trace.without_knocks[point] - trace.echo[point])
+  trace.own = meshing.separate(mean, trace.tooth_counts, trace.sources)
+  trace.is_damage = List.filled_by(echo.size, point => {
+    needed = max(kept_score * suspicious_score * trace.units[point], echo[point].error)
+    trace.scores[point] >= suspicious_score
+      and trace.own[point].abs() >= needed
+      and 0.0 < trace.own[point] / trace.residual[point] <= max_growth
+  })
 }
