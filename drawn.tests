@@ -1,10 +1,10 @@
-// Rules 4 and 5, and README.md's limits, on gearboxes that are drawn at random.
+// Rules 4 and 5, the findings, and README.md's limits, on gearboxes that are drawn at random.
 //
 // The seeds are fixed, because a verdict is statistical: noise alone gets about one sound gearbox
 // in a few thousand accused, so fresh seeds would fail now and then with nothing wrong.
 
 import random { Rng }
-import ./gearbox { Options, Report, Shaft }
+import ./gearbox { GearTooth, Options, Report, Shaft }
 import ./simulated { Capture, Chip, Tractor, engine_angle, engine_time }
 
 // The range of every gear's tooth count.
@@ -47,7 +47,8 @@ fn Tractor.draw_chip(edit self, edit rng: Rng) -> Chip {
   chip
 }
 
-fn Chip.shaft_in(self, report: Report) -> Shaft { report.shafts[(@gear + 1) / 2] }
+fn Chip.shaft(self) -> Int { (@gear + 1) / 2 }
+fn Chip.shaft_in(self, report: Report) -> Shaft { report.shafts[@shaft()] }
 
 // The gear's first tooth in the ranking, if that's suspicious.
 fn Chip.blamed_tooth(self, report: Report) -> Int? {
@@ -350,4 +351,52 @@ test "a chip that drowns out the meshing doesn't get good pulses doubted" {
   (tractor.loudness, tractor.noise) = ([0.025, 0.025, 0.025], 0.01)
   chip = tractor.draw_chip(edit rng)
   expect chip.blamed_tooth(tractor.capture().report()) == chip.tooth
+}
+
+fn Chip.is_named_in(self, report: Report) -> Bool {
+  report.findings.any(found => {
+    found.shafts.has(@shaft()) and found.teeth.has(GearTooth { gear: @gear, number: @tooth })
+  })
+}
+
+// How many gearboxes had a finding for each chip, and how many of those had no other.
+data Tally { named: Int = 0, exact: Int = 0 }
+
+// Draws 300 gearboxes, each with `chips` chips on different shafts.
+fn tally_findings(sizes: Sizes, chips: Int, scale: F64 = 1.0) -> Tally {
+  var tally = Tally {}
+  for seed in 0..300 {
+    var rng = random.new(seed)
+    var tractor = draw_tractor(edit rng, sizes)
+    while tractor.chips.size < chips {
+      _ = tractor.draw_chip(edit rng)
+      tractor.chips.dedup_by(chip => chip.shaft())
+    }
+
+    for edit chip in tractor.chips { chip.scale = scale }
+    report = tractor.capture().report()
+    if tractor.chips.all(chip => chip.is_named_in(report)) {
+      tally.named += 1
+      if report.findings.size == chips { tally.exact += 1 }
+    }
+  }
+
+  tally
+}
+
+test "one chip always has a finding, and at least 97 in 100 have no other" {
+  set_time_limit(120s)
+  tally = tally_findings(ordinary, 1, scale: each(1.0, 5.0))
+  expect tally.named == 300 and tally.exact >= 291
+}
+
+test "at least 95 in 100 pairs of chips on different shafts give just their two findings" {
+  set_time_limit(120s)
+  expect tally_findings(ordinary, 2, scale: each(1.0, 5.0)).exact >= 285
+}
+
+test "with only small gears, 97 in 100 chips and 85 in 100 pairs give just their findings" {
+  set_time_limit(120s)
+  expect tally_findings(small, 1).exact >= 291
+  expect tally_findings(small, 2).exact >= 255
 }

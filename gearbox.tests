@@ -283,6 +283,27 @@ test "a chip keeps its echoes when its own shaft has by far the worst background
   expect report.shafts[1].teeth[0].score > 2.0 * report.findings[0].score
 }
 
+test "two like chips half a turn apart are taken for one on a shaft that's twice as fast" {
+  chips: List<Chip> = [Chip { gear: 1, tooth: 7 }, Chip { gear: 1, tooth: 27 }]
+  report = Tractor { stages: [(20, 40)], chips }.capture().report()
+  expect found_teeth(report) == [(0, 7)] and verdicts(report) == [:suspect, :untested(:masked)]
+}
+
+test "a chip on a shaft that has no traces may be reported where it echoes" {
+  capture = Tractor { stages: [(20, 40)], chips: [Chip { gear: 1, tooth: 27 }] }.capture()
+  report = capture.report(Options { min_turns: 100 })
+  expect found_teeth(report) == [(0, 7)]
+  expect verdicts(report) == [:suspect, :untested(:too_few_turns)]
+}
+
+test "shafts of one speed share a finding, and mask the shaft between them" {
+  chips: List<Chip> = [Chip { gear: 3, tooth: 7 }]
+  report = Tractor { stages: [(20, 40), (30, 15)], chips }.capture().report()
+  expect report.findings.map(found => found.shafts) == [[0, 2]]
+  expect report.findings[0].teeth.map(tooth => tooth.gear) == [0, 3]
+  expect verdicts(report) == [:suspect, :untested(:masked), :suspect]
+}
+
 test "a louder mesh, which averages out, doesn't hide a chip" {
   tractor = Tractor { chips: [Chip { gear: 3, tooth: 12 }], loudness: [6.0, 1.0] }
   expect suspects(tractor.capture().report().shafts[2], 3) == [12]
@@ -480,4 +501,101 @@ test "any added gear is analyzed, or refused with a reason" (gear: Gear, meshes:
   }
 
   expect report.shafts.size == max(3, gear.shaft + 1)
+}
+
+// A shaft with one gear, whose residual of 64 points is 0 but for `marks`. Each of those is a
+// point, its height and its score. `echoes` has the ones that are known to be echoes.
+data Sketch {
+  ratio: Ratio = direct,
+  teeth: Int = 8,
+  marks: List<(Int, F64, F64)>,
+  echoes: List<Int> = [],
+}
+
+const half_speed = Ratio { turns: 1, tach_turns: 2 }
+
+fn gather(sketches: [Sketch]) -> Report {
+  gears = List.filled_by(sketches.size, shaft => Gear { shaft, teeth: sketches[shaft].teeth })
+  var shafts = List<Shaft>(), traces = List<Trace?>()
+  for number, sketch in sketches {
+    var residual = List.filled(64, 0.0), scores = List.filled(64, 0.0)
+    for (point, height, score) in sketch.marks {
+      (residual[point], scores[point]) = (height, score)
+    }
+
+    own = List.filled_by(64, point => if sketch.echoes.has(point) { 0.0 } else { residual[point] })
+
+    ranked = teeth.rank(scores, number, gears, 6.0)
+    shafts.push(Shaft { verdict: :suspect, ratio: sketch.ratio, residual, teeth: ranked })
+    traces.push(Trace {
+      ratio: sketch.ratio,
+      turns: [0, 1],
+      tooth_counts: [sketch.teeth],
+      sources: [],
+      without_knocks: residual,
+      residual,
+      units: List.filled(64, 0.1),
+      scores,
+      echo: List.filled_by(64, point => residual[point] - own[point]),
+      own,
+      is_damage: List.filled_by(64, point => own[point] != 0.0 and scores[point] >= 6.0),
+    })
+  }
+
+  findings = gather_findings(edit shafts, traces, gears)
+  Report { pulses: [], shafts, findings }
+}
+
+test "findings of one height go by shaft, and then by angle" {
+  report = gather([
+    Sketch { marks: [(40, 1.0, 9.0), (16, -1.0, 7.0)] },
+    Sketch { ratio: half_speed, marks: [(0, 1.0, 20.0), (48, 2.0, 6.0)] },
+  ])
+
+  expect report.findings.map(found => (found.shafts[0], found.angle))
+    == [(1, 270.0), (0, 90.0), (0, 225.0), (1, 0.0)]
+}
+
+test "a finding's height may be at another point than its score, but neither is an echo's" {
+  marks: List<(Int, F64, F64)> = [(16, 1.0, 9.0), (17, -2.0, 5.0), (25, 1.0, 7.0), (30, 3.0, 30.0)]
+  [found] = gather([Sketch { marks, echoes: [30] }]).findings else panic("there's one")
+  expect (found.angle, found.score, found.height) == (90.0, 9.0, 2.0)
+}
+
+test "an echo doesn't join the faults on each side of it" {
+  report = gather([
+    Sketch { marks: [(40, 3.0, 30.0)] },
+    Sketch {
+      ratio: half_speed,
+      marks: [(12, 2.0, 20.0), (20, 3.0, 30.0), (28, 1.0, 10.0)],
+      echoes: [20],
+    },
+  ])
+
+  expect report.shafts[1].teeth[..3].map(tooth => (tooth.number, tooth.finding))
+    == [(2, 0), (1, 1), (3, 2)]
+}
+
+test "a chip that shares its only tooth with a higher echo leaves its shaft masked" {
+  report = gather([
+    Sketch { marks: [(40, 3.0, 30.0)] },
+    Sketch { ratio: half_speed, marks: [(17, 1.0, 10.0), (20, 3.0, 30.0)], echoes: [20] },
+  ])
+
+  expect found_teeth(report) == [(0, 5)] and verdicts(report) == [:suspect, :untested(:masked)]
+}
+
+test "marks are reported even if they all seem to be echoes" {
+  report = gather([Sketch { marks: [(40, 3.0, 30.0)], echoes: [40] }])
+  expect report.findings.map(found => (found.angle, found.height)) == [(225.0, 3.0)]
+}
+
+test "shafts of one speed go by their largest gear, and are named only where they're marked" {
+  report = gather([
+    Sketch { marks: [(9, 2.0, 20.0), (17, 1.0, 10.0)] },
+    Sketch { teeth: 16, marks: [(9, 3.0, 15.0), (17, 1.0, 12.0), (48, 0.5, 6.0)] },
+  ])
+
+  expect report.findings.map(found => (found.shafts, found.height, found.score))
+    == [([0, 1], 3.0, 20.0), ([0, 1], 1.0, 12.0), ([1], 0.5, 6.0)]
 }

@@ -123,7 +123,7 @@ fn Trace.measure(self, arc: Arc, damage: Size) -> Fault {
   proved require damage < @scores.size
 
   points = @scores.size
-  var highest = damage, height = 0.0, clear_height = 0.0
+  var highest = damage, height = @residual[damage].abs(), clear_height = 0.0
   for point in arc.points(points) {
     is_mostly_echo = 2.0 * @own[point].abs() < @residual[point].abs()
     if @is_damage[point] or not is_mostly_echo { height = max(height, @residual[point].abs()) }
