@@ -74,7 +74,7 @@ pub data Shaft {
 }
 
 // A tooth, by its gear's position among those that were given, and its number on that gear.
-pub data GearTooth { gear: Size, number: Size }
+pub data GearTooth { gear: Size, number: Int }
 
 // One fault, however many teeth it marks.
 pub data Finding {
@@ -160,6 +160,27 @@ export fn analyze(recording: Recording, gears: [Gear], meshes: [Mesh], options: 
     }
   }
 
+  // **Each suspicious tooth has one finding,** and a shaft is suspect exactly when one names it.
+  claim if succeeds {
+    every number, shaft in result.shafts {
+      shaft.has_assigned_teeth(result.findings.size)
+        and (shaft.verdict is :suspect) == is_named(number, result.findings)
+    }
+  }
+
+  claim if succeeds {
+    every index, finding in result.findings {
+      finding.is_founded(index, result.shafts) and finding.names_each_gear(gears)
+    }
+  }
+
+  claim if succeeds { are_highest_first(result.findings) }
+
+  // **A mark is never explained away.** The dealer always has a shaft to inspect.
+  claim if succeeds and any shaft in result.shafts { shaft.has_suspicious_tooth() } {
+    any shaft in result.shafts { shaft.verdict is :suspect }
+  }
+
   // **No crash.** These two panics stand for the facts about rounding that aren't proved.
   claim never panics except [turn_is_outside_recording, trace_has_nan]
   claim terminates
@@ -189,15 +210,16 @@ export fn analyze(recording: Recording, gears: [Gear], meshes: [Mesh], options: 
   repaired = if trial.is_pulse_rate_wrong() { List<Pulse>() } else { counted }
 
   field_test = FieldTest { recording, repaired, gears, ratios, options }
-  var shafts = List<Shaft>(), traces = List<Trace?>()
-  for shaft in 0..ratios.size {
-    var trace: Trace? = none
-    shafts.push(field_test.examine(shaft, edit trace))
-    traces.push(trace)
+  var traces = List<Trace?>()
+  var shafts = field_test.examine_all(edit traces)
+  masking.discount_echoes(edit traces, options.suspicious_score)
+
+  spec examined = shafts
+  findings = gather_findings(edit shafts, traces, gears)
+  prove every number, shaft in shafts { field_test.is_true_of(shaft, number) } by {
+    field_test.findings_keep_truth(shaft, examined[number], number)
   }
 
-  masking.discount_echoes(edit traces, options.suspicious_score)
-  findings = gather_findings(edit shafts, traces, gears)
   Report { pulses: repaired, shafts, findings }
 }
 
@@ -218,16 +240,45 @@ spec fn FieldTest.can_examine(self, shaft: Size) -> Bool {
     and @options.min_turns >= 2
 }
 
+// What's promised of each shaft by itself.
+spec fn FieldTest.is_true_of(self, shaft: Shaft, number: Int) -> Bool {
+  @ratios.get(number) == shaft.ratio
+    and are_usable(shaft.turns, shaft.ratio, @repaired)
+    and shaft.has_fair_verdict(@options.min_turns)
+    and shaft.has_all_turns(number, @gears, @recording, @repaired)
+    and shaft.has_all_teeth(number, @gears, @options.suspicious_score)
+    and shaft.has_true_traces(@recording, @repaired)
+    and shaft.is_judged_by_ear(number, @gears, @recording, @repaired, @options)
+}
+
+proof fn FieldTest.findings_keep_truth(self, shaft: Shaft, before: Shaft, number: Int) {
+  require @is_true_of(before, number), shaft.keeps_measurements(before)
+  claim @is_true_of(shaft, number)
+}
+
+fn FieldTest.examine_all(self, edit traces: List<Trace?>) -> List<Shaft> {
+  proved require traces.size == 0 and every shaft in 0..@ratios.size { @can_examine(shaft) }
+  claim result.size == @ratios.size and are_traced(result, traces, @gears)
+  claim every number, shaft in result { @is_true_of(shaft, number) }
+
+  var shafts = List<Shaft>()
+  for shaft in 0..@ratios.size {
+    invariant shafts.size == shaft and are_traced(shafts, traces, @gears)
+    invariant every number, done in shafts { @is_true_of(done, number) }
+
+    var trace: Trace? = none
+    shafts.push(@examine(shaft, edit trace))
+    traces.push(trace)
+  }
+
+  shafts
+}
+
 // If the shaft has a suspicious tooth, this also sets `trace`.
 fn FieldTest.examine(self, shaft: Size, edit trace: Trace?) -> Shaft {
-  proved require @can_examine(shaft)
-  claim result.ratio == @ratios[shaft]
-  claim are_usable(result.turns, result.ratio, @repaired)
-  claim result.has_fair_verdict(@options.min_turns)
-  claim result.has_all_turns(shaft, @gears, @recording, @repaired)
-  claim result.has_all_teeth(shaft, @gears, @options.suspicious_score)
-  claim result.has_true_traces(@recording, @repaired)
-  claim result.is_judged_by_ear(shaft, @gears, @recording, @repaired, @options)
+  proved require @can_examine(shaft) and trace is none
+  claim @is_true_of(result, shaft)
+  claim result.is_traced_by(trace, @gears)
 
   ratio = @ratios[shaft]
   tooth_counts = train.tooth_counts(shaft, @gears)
@@ -246,7 +297,7 @@ fn FieldTest.examine(self, shaft: Size, edit trace: Trace?) -> Shaft {
 }
 
 fn FieldTest.examine_turns(self, shaft: Size, take turns: List<Size>, edit trace: Trace?) -> Shaft {
-  proved require @can_examine(shaft) and turns.size >= @options.min_turns
+  proved require @can_examine(shaft) and turns.size >= @options.min_turns and trace is none
   proved require are_usable(turns, @ratios[shaft], @repaired)
     and every turn in turns { turn < 1 << 56 }
   proved require every gear in @gears {
@@ -258,6 +309,7 @@ fn FieldTest.examine_turns(self, shaft: Size, take turns: List<Size>, edit trace
   claim result.has_all_teeth(shaft, @gears, @options.suspicious_score)
   claim result.has_true_traces(@recording, @repaired)
   claim result.is_judged_by_ear(shaft, @gears, @recording, @repaired, @options)
+  claim result.is_traced_by(trace, @gears)
 
   ratio = @ratios[shaft]
   tooth_counts = train.tooth_counts(shaft, @gears)

@@ -248,7 +248,7 @@ test "with a simple ratio a chip shows on both shafts, and scores higher on its 
 }
 
 // Each finding's first gear and its tooth there, in order of those.
-fn found_teeth(report: Report) -> List<(Size, Size)> {
+fn found_teeth(report: Report) -> List<(Size, Int)> {
   report.findings.map(found => (found.teeth[0].gear, found.teeth[0].number)).sorted()
 }
 

@@ -8,7 +8,7 @@ spec fn Shaft.is_averaged(self) -> Bool {
 }
 
 spec fn Shaft.has_fair_verdict(self, min_turns: Int) -> Bool {
-  has_suspect = any tooth in @teeth { tooth.is_suspicious }
+  has_suspect = @has_suspicious_tooth()
   match @verdict {
     :untested(:sampled_too_slowly) => @turns.size == 0 and not has_suspect
     :untested(:too_few_turns) => @turns.size < min_turns and not has_suspect
@@ -123,6 +123,88 @@ spec fn Shaft.is_within_allowance(self, number: Int, gears: [Gear], allowance: F
   meshing.can_separate(@average, counts)
     and @detection_limit is some(limit)
     and limit <= allowance * meshing.weakest_mesh(@average, counts)
+}
+
+spec fn Shaft.has_suspicious_tooth(self) -> Bool {
+  any tooth in @teeth { tooth.is_suspicious }
+}
+
+// Whether each suspicious tooth belongs to one of that many findings, and no other tooth does.
+spec fn Shaft.has_assigned_teeth(self, findings: Int) -> Bool {
+  every tooth in @teeth {
+    if tooth.finding is some(index) {
+      tooth.is_suspicious and index < findings
+    } else {
+      not tooth.is_suspicious
+    }
+  }
+}
+
+spec fn Shaft.has_tooth_of(self, finding: Int) -> Bool {
+  any tooth in @teeth {
+    tooth.is_suspicious and tooth.finding is some(index) and index == finding
+  }
+}
+
+spec fn is_named(shaft: Int, findings: [Finding]) -> Bool {
+  any finding in findings {
+    any named in finding.shafts { named == shaft }
+  }
+}
+
+// Whether the finding at `index` names one or more shafts, in order and all of one speed, each of
+// which has a suspicious tooth that belongs to it.
+spec fn Finding.is_founded(self, index: Int, shafts: [Shaft]) -> Bool {
+  @shafts.size > 0
+    and (every i in 1..@shafts.size { @shafts[i - 1] < @shafts[i] })
+    and (every number in @shafts { number < shafts.size and shafts[number].has_tooth_of(index) })
+    and every number in @shafts { shafts[number].ratio == shafts[@shafts[0]].ratio }
+}
+
+// Whether it names one real tooth on each gear of its shafts, in the gears' order, and no other.
+spec fn Finding.names_each_gear(self, gears: [Gear]) -> Bool {
+  (every i in 1..@teeth.size { @teeth[i - 1].gear < @teeth[i].gear })
+    and (every tooth in @teeth {
+      gears.get(tooth.gear) is some(gear)
+        and 0 <= tooth.number < gear.teeth
+        and any number in @shafts { number == gear.shaft }
+    })
+    and every position, gear in gears {
+      if any number in @shafts { number == gear.shaft } {
+        any tooth in @teeth { tooth.gear == position }
+      }
+    }
+}
+
+spec fn are_highest_first(findings: [Finding]) -> Bool {
+  every j in 0..findings.size {
+    every i in 0..j { not findings[i].height < findings[j].height }
+  }
+}
+
+// Whether a shaft is as `examine` leaves it: suspect, and with a trace that has a point for each
+// tooth, exactly when a tooth is suspicious. No tooth has a finding yet.
+spec fn Shaft.is_traced_by(self, trace: Trace?, gears: [Gear]) -> Bool {
+  (@verdict is :suspect) == @has_suspicious_tooth()
+    and (every tooth in @teeth { tooth.finding is none })
+    and if trace is some(kept) {
+      every tooth in @teeth {
+        tooth.gear < gears.size and tooth.number < gears[tooth.gear].teeth <= kept.scores.size
+      }
+    } else {
+      not @has_suspicious_tooth()
+    }
+}
+
+// Whether a shaft differs only in its teeth's findings, or by being masked in place of suspect.
+spec fn Shaft.keeps_measurements(self, before: Shaft) -> Bool {
+  identical(self, Shaft { ..before, verdict: @verdict, teeth: @teeth })
+    and (@verdict == before.verdict
+      or (before.verdict is :suspect and @verdict is :untested(:masked)))
+    and @teeth.size == before.teeth.size
+    and every rank, tooth in @teeth {
+      identical(tooth, Tooth { ..before.teeth[rank], finding: tooth.finding })
+    }
 }
 
 spec fn Options.are_valid(self) -> Bool {

@@ -38,20 +38,16 @@ fn Arc.has(self, tooth: Size) -> Bool { (tooth - @first).floor_mod(@teeth) < @si
 // Whether two arcs of one gear share a tooth.
 pub fn Arc.overlaps(self, other: Arc) -> Bool { @has(other.first) or other.has(@first) }
 
-// Adds half a tooth at each end, so arcs that had a tooth between them still don't overlap.
-pub fn Arc.widened(self) -> Arc {
-  halves = 2 * @teeth
-  Arc { first: (2 * @first - 1).floor_mod(halves), size: min(2 * @size + 2, halves), teeth: halves }
-}
-
-// Returns those of a turn's `points` that the arc covers, from its start to its end.
-pub fn Arc.points(self, points: Size) -> List<Size> {
+// Returns those of a turn's `points` that the arc covers, from its start to its end, with up to
+// `margin` more on each side.
+pub fn Arc.points(self, points: Size, margin: Size = 0) -> List<Size> {
   proved require points > 0
   claim every point in result { point < points }
+  claim if margin > 0 or @size * points >= @teeth { result.size > 0 }
 
-  start = (i128(@first) * points + @teeth - 1) / @teeth
-  end = (i128(@first + @size) * points + @teeth - 1) / @teeth
+  start = Int((i128(@first) * points + @teeth - 1) / @teeth) - margin
+  end = Int((i128(@first + @size) * points + @teeth - 1) / @teeth) + margin
   var covered = List<Size>()
-  for point in Int(start)..Int(end) { covered.push(point % points) }
+  for point in start..min(end, start + points) { covered.push(point.floor_mod(points)) }
   covered
 }

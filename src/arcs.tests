@@ -23,5 +23,5 @@ test "arcs overlap if they share a tooth" {
   expect Arc { first, size: 2, teeth: 6 }.overlaps(Arc { first: 5, size: 2, teeth: 6 }) == overlaps
 }
 
-expect Arc { first: 0, size: 1, teeth: 6 }.widened().points(12) == [11, 0, 1, 2]
-expect Arc { first: 0, size: 6, teeth: 6 }.widened().points(12).size == 12
+expect Arc { first: 0, size: 1, teeth: 6 }.points(12, margin: 1) == [11, 0, 1, 2]
+expect Arc { first: 0, size: 6, teeth: 6 }.points(12, margin: 1).size == 12

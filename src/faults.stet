@@ -34,7 +34,12 @@ pub data Trace {
 
   // Whether the point is suspicious, and not just because of an echo.
   is_damage: List<Bool>,
-} where tooth_counts.size > 0 and residual.size == is_damage.size == scores.size
+}
+  where scores.size.is_power_of_two()
+    and tooth_counts.size > 0
+    and (every count in tooth_counts { 6 <= count <= scores.size })
+    and without_knocks.size == residual.size == units.size == scores.size
+    and echo.size == own.size == is_damage.size == scores.size
 
 // Damage on neighboring teeth, of whichever shafts turn at one speed.
 pub data Fault {
@@ -96,6 +101,8 @@ pub fn around(point: Size, trace: Trace, traces: [Trace?]) -> Fault {
 // Returns whether each tooth has damage, on the largest gear that turns at the speed of `trace`.
 // Shafts of one speed can't be told apart, so they count as one.
 fn damaged_teeth(trace: Trace, traces: [Trace?]) -> List<Bool> {
+  claim result.size > 0
+
   var teeth = trace.most_teeth()
   for found in traces {
     if found is some(other) and other.ratio == trace.ratio {
@@ -135,8 +142,9 @@ fn Trace.measure(self, arc: Arc, damage: Size) -> Fault {
     clear_height = max(clear_height, @residual[point].abs() - @units[point])
   }
 
-  // Its edges are too faint to be suspicious here, but may not be on another shaft.
-  span = arc.widened().points(points)
+  // Its edges are too faint to be suspicious here, but may not be on another shaft. With half a
+  // tooth more on each side, it stops where the next fault's edge may begin.
+  span = arc.points(points, margin: max(points / arc.teeth / 2, 1))
   values = span.map(point => @estimate_at(point))
   Fault {
     ratio: @ratio,

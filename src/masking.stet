@@ -29,10 +29,12 @@ const max_settling_passes = 6
 
 // Leaves `is_damage` set only at the points that aren't echoes.
 pub fn discount_echoes(edit traces: [Trace?], suspicious_score: F64) {
+  claim have_same_points(traces, old traces)
+
   var accepted = List<Fault>()
 
   // Each round accepts at least one more tooth.
-  for _ in 0..traces.sum(trace => trace?.scores.size else 0) {
+  for _ in 0..traces.sum(trace => i128(trace?.scores.size else 0)) {
     pending = faults.all(traces).filter(fault => not fault.is_among(accepted))
     strongest = pending.max_by(fault => fault.strength) else return
     var needed = min_strength * strongest.strength
@@ -48,8 +50,15 @@ pub fn discount_echoes(edit traces: [Trace?], suspicious_score: F64) {
   }
 }
 
+pub spec fn have_same_points(traces: [Trace?], others: [Trace?]) -> Bool {
+  traces.size == others.size
+    and every shaft, trace in traces { trace?.scores.size == others[shaft]?.scores.size }
+}
+
 // Takes the accepted faults' echoes out of each trace in turn, and returns whether any changed.
 fn update_echoes(edit traces: [Trace?], accepted: [Fault], suspicious_score: F64) -> Bool {
+  claim have_same_points(traces, old traces)
+
   var has_changed = false
   for shaft in 0..traces.size {
     real = faults.all(traces).filter(fault => fault.is_among(accepted))

@@ -110,6 +110,7 @@ pub fn rank(scores: [F64], shaft: Int, gears: [Gear], suspicious_score: F64) -> 
   claim lists_each_once(result, shaft, gears)
   claim are_ranked(result)
   claim are_marked_from(result, suspicious_score)
+  claim every tooth in result { tooth.finding is none }
 
   var ranked = List<Tooth>()
   for index, gear in gears {
