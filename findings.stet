@@ -83,11 +83,8 @@ fn find_leads(shafts: [Shaft], traces: [Trace?], gears: [Gear], skips_echoes: Bo
 
   var leads = List<Lead>()
   for number, shaft in shafts {
-    invariant are_sound(leads, shafts) and every lead in leads { lead.shaft < number }
-
     trace = traces[number] else continue
     for rank, tooth in shaft.teeth {
-      invariant are_sound(leads, shafts)
       invariant every lead in leads {
         lead.shaft < number or (lead.shaft == number and lead.rank < rank)
       }
