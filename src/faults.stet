@@ -1,6 +1,5 @@
 // Gathers the suspicious points of the shafts' traces into faults.
 
-import arrays
 import ./arcs { Arc, tooth_at }
 import ./echoes { Burst, Estimate }
 import ./meshing
@@ -159,7 +158,7 @@ fn Trace.measure(self, arc: Arc, damage: Size) -> Fault {
 fn Trace.estimate_at(self, point: Size) -> Estimate {
   proved require point < @scores.size
 
-  near = arrays.map([-2, -1, 0, 1, 2], offset => @own[(point + offset).floor_mod(@own.size)])
+  near = [-2, -1, 0, 1, 2].map(offset => @own[(point + offset).floor_mod(@own.size)])
   var bend = 0.0
   for i in 1..4 {
     bend = max(bend, (near[i - 1] - 2.0 * near[i] + near[i + 1]).abs())
