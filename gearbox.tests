@@ -409,6 +409,10 @@ fn Capture.add_lone_extremes(edit self, loudness: F32) {
   (@samples[0], @samples[1]) = (beyond, -beyond)
 }
 
+fn is_in_range(found: Finding) -> Bool {
+  0.0 <= found.angle < 360.0 and found.score.is_finite() and 0.0 < found.height < F64.infinity()
+}
+
 test "absurd but valid input gets a report, in finite numbers" (seed: u32) {
   var rng = random.new(seed)
   sample_rate = 10.0.powi(rng.between(-304, 308))
@@ -437,6 +441,8 @@ test "absurd but valid input gets a report, in finite numbers" (seed: u32) {
     expect shaft.teeth.all(tooth => tooth.score.is_finite())
     if shaft.detection_limit is some(limit) { expect 0.0 <= limit < F64.infinity() }
   }
+
+  expect capture.report(Options { min_turns: 2, suspicious_score: 1.0 }).findings.all(is_in_range)
 }
 
 // This aims at the two panics that aren't ruled out by proof.
@@ -472,6 +478,9 @@ test "the wildest speed that's trusted stays inside the recording, at any scale"
     expect shaft.teeth.all(tooth => tooth.score.is_finite())
     if shaft.detection_limit is some(limit) { expect 0.0 <= limit < F64.infinity() }
   }
+
+  // At this score, noise makes faults on both shafts, whose echoes are then taken out.
+  expect capture.report(Options { min_turns: 2, suspicious_score: 1.0 }).findings.all(is_in_range)
 }
 
 test "a train of idlers is accepted, however long and however it's listed" (seed: u32) {

@@ -84,6 +84,7 @@ static void a_chip_stays_on_its_tooth_for_ten_minutes(void) {
   CHECK(teeth.size == 71);
   CHECK(teeth.data[0].gear == 5 && teeth.data[0].number == 64);
   CHECK(teeth.data[0].is_suspicious && !teeth.data[1].is_suspicious);
+  CHECK(report.findings.size == 1 && report.findings.data[0].teeth.data[0].number == 64);
   gearbox_drop_Report(&report);
   tractor_free(&recording);
 }
