@@ -25,6 +25,11 @@ None.
 ## Other rules
 - Findings cost a sound gearbox no time. Ten minutes with one chip take at most three times as long
   as they would without them.
+- Where several shafts of one speed have suspicious teeth, neighbors go by the largest gear on any
+  of them.
+- A tooth that has both damage and a higher-scoring echo goes with the echo. Damage that's left with
+  no tooth gets no finding, and its own echoes go to one of the findings that there are.
+- A mark that several faults echo on goes to the one whose echo is highest there.
 - A filled-in pulse isn't trustworthy. It keeps the count of turns, but the turns around it are left
   out. A turn from which an extra pulse was dropped is still used.
 - A turn is steady if it lasts within 10% of the one before, and within 2% of what the last two
@@ -50,7 +55,8 @@ None.
 - By default a shaft needs 20 turns, and a score of 6 is suspicious.
 - Rules 4 and 5 may fail as often as README.md says, and those rates mustn't be loosened. Small
   gears are still tested. A sound shaft may be too noisy, and README.md has to say how often.
-- A flat average, as from a dead sensor, has a detection limit of 0.
+- A flat average, as from a dead sensor, has a detection limit of 0. A sensor that sticks at an
+  extreme for part of a test is refused as clipped. The owner accepts both.
 - A wrong tooth count on the last gear may pass its chip as healthy, and README.md has to warn of it.
 - Time may grow quadratically if the engine slows by a factor of hundreds.
 - Input is refused if a number isn't finite, the sample rate or `suspicious_score` isn't positive,
