@@ -1,7 +1,11 @@
 # Notes
 
 ## Open questions
-None.
+- Should a shaft with fewer turns than the minimum ever be suspect or masked? Its teeth were to be
+  "marked as on any other shaft". But a marked tooth needs a finding (rule 10), and a finding makes
+  its shaft suspect (rule 11), which rule 3 and SPEC.md forbid. Even a marked echo would make it
+  masked (rule 11), in place of too few turns. So for now its teeth are scored and ranked, but none
+  is suspicious. In 15 seconds of the demo's tractor, a chip on gear 5 scores 9.4 and isn't marked.
 
 ## Rules that must always hold
 1. Tooth positions never drift, however long the test runs: shaft ratios are exact fractions.
@@ -21,8 +25,13 @@ None.
 11. A shaft is suspect exactly when a finding names it, and no shaft with a suspicious tooth is
     healthy. One whose suspicious teeth are all echoes is masked.
 12. Gathering the findings changes no refusal, pulse, turn, trace, limit or tooth's score.
+13. A shaft has traces, teeth and a limit exactly when it lists at least 2 turns, and its average is
+    the mean of those turns.
+14. The minimum changes no shaft's turns, traces, limit or teeth's scores.
 
 ## Other rules
+- A call may take the time and memory that it would with `min_turns` at 2. Averaging shafts that are
+  under the minimum costs nothing when there are none.
 - Findings cost a sound gearbox no time. Ten minutes with one chip take at most three times as long
   as they would without them.
 - Where several shafts of one speed have suspicious teeth, neighbors go by the largest gear on any
