@@ -20,6 +20,9 @@ import ./src/turns { are_usable, count_complete, is_usable, usable_turns }
 
 const min_points_per_tooth = 8
 
+// With fewer, there's no telling what repeats.
+const min_turns_to_average = 2
+
 // With fewer, the meshing can still be heard, but a chip's ring may fall between the samples.
 const min_samples_per_tooth = 5.0
 
@@ -27,7 +30,8 @@ pub data Options {
   // A shaft with fewer usable turns is untested. It takes at least 2 to see what repeats.
   min_turns: Int = 20,
 
-  // A tooth that scores this much is suspicious. Normal noise hardly ever reaches 6.
+  // A tooth that scores this much is suspicious, if its shaft has `min_turns` turns. Normal noise
+  // hardly ever reaches 6.
   suspicious_score: F64 = 6.0,
 
   // A healthy shaft's detection limit is at most this multiple of its quietest gear's meshing tone.
@@ -51,7 +55,8 @@ pub type Untested =
 // `untested` comes first, so that a zeroed struct in C doesn't read as healthy.
 pub type Verdict = untested(Untested) | suspect | healthy
 
-// If a shaft has too few turns or is sampled too slowly, it has no traces, teeth or limit.
+// A shaft has traces, teeth and a limit if it lists at least 2 turns. With fewer than `min_turns`,
+// it's still untested, and none of its teeth is suspicious, whatever it scores.
 pub data Shaft {
   verdict: Verdict,
   ratio: Ratio,
@@ -155,9 +160,7 @@ export fn analyze(recording: Recording, gears: [Gear], meshes: [Mesh], options: 
   }
 
   claim if succeeds {
-    every number, shaft in result.shafts {
-      shaft.has_all_teeth(number, gears, options.suspicious_score)
-    }
+    every number, shaft in result.shafts { shaft.has_all_teeth(number, gears, options) }
   }
 
   // **Each suspicious tooth has one finding,** and a shaft is suspect exactly when one names it.
@@ -198,7 +201,7 @@ export fn analyze(recording: Recording, gears: [Gear], meshes: [Mesh], options: 
   claim if succeeds { not recording.is_clipped() }
   claim before Recording.check_for_clipping(_) { train.shaft_ratios returned _ }
 
-  if options.min_turns < 2 { fail :bad_min_turns }
+  if options.min_turns < min_turns_to_average { fail :bad_min_turns }
   if not 0.0 < options.suspicious_score < F64.infinity() { fail :bad_suspicious_score }
   if not 0.0 < options.allowance < F64.infinity() { fail :bad_allowance }
   ratios = train.shaft_ratios(gears, meshes)
@@ -246,7 +249,7 @@ spec fn FieldTest.is_true_of(self, shaft: Shaft, number: Int) -> Bool {
     and are_usable(shaft.turns, shaft.ratio, @repaired)
     and shaft.has_fair_verdict(@options.min_turns)
     and shaft.has_all_turns(number, @gears, @recording, @repaired)
-    and shaft.has_all_teeth(number, @gears, @options.suspicious_score)
+    and shaft.has_all_teeth(number, @gears, @options)
     and shaft.has_true_traces(@recording, @repaired)
     and shaft.is_judged_by_ear(number, @gears, @recording, @repaired, @options)
 }
@@ -289,7 +292,7 @@ fn FieldTest.examine(self, shaft: Size, edit trace: Trace?) -> Shaft {
   }
 
   turns = usable_turns(ratio, @repaired)
-  if turns.size < @options.min_turns {
+  if turns.size < min_turns_to_average {
     return Shaft { verdict: :untested(:too_few_turns), ratio, turns }
   }
 
@@ -297,21 +300,23 @@ fn FieldTest.examine(self, shaft: Size, edit trace: Trace?) -> Shaft {
 }
 
 fn FieldTest.examine_turns(self, shaft: Size, take turns: List<Size>, edit trace: Trace?) -> Shaft {
-  proved require @can_examine(shaft) and turns.size >= @options.min_turns and trace is none
+  proved require @can_examine(shaft) and turns.size >= min_turns_to_average and trace is none
   proved require are_usable(turns, @ratios[shaft], @repaired)
     and every turn in turns { turn < 1 << 56 }
   proved require every gear in @gears {
     if gear.shaft == shaft { gear.teeth <= @recording.samples.size }
   }
 
-  claim result.ratio == @ratios[shaft] and result.turns == old turns and result.is_averaged()
+  claim result.ratio == @ratios[shaft] and result.turns == old turns
   claim result.has_fair_verdict(@options.min_turns)
-  claim result.has_all_teeth(shaft, @gears, @options.suspicious_score)
+  claim result.has_all_teeth(shaft, @gears, @options)
   claim result.has_true_traces(@recording, @repaired)
   claim result.is_judged_by_ear(shaft, @gears, @recording, @repaired, @options)
   claim result.is_traced_by(trace, @gears)
 
   ratio = @ratios[shaft]
+  prove is_usable(turns[0], ratio, @repaired) and @repaired.size >= 2
+
   tooth_counts = train.tooth_counts(shaft, @gears)
   min_points = (tooth_counts.max() else never) * min_points_per_tooth
   average = averaging.average_turns(@recording, @repaired, ratio, turns, min_points)
@@ -319,11 +324,16 @@ fn FieldTest.examine_turns(self, shaft: Size, take turns: List<Size>, edit trace
   residual = meshing.separate(average.without_knocks, tooth_counts, sources)
   units = teeth.unit_heights(residual, average)
   scores = teeth.score_angles(residual, units)
-  ranked = teeth.rank(scores, shaft, @gears, @options.suspicious_score)
   detection_limit = teeth.detection_limit(units, @options.suspicious_score)
+
+  // A shaft under the minimum stays untested, and a suspicious tooth could make it suspect.
+  has_enough_turns = turns.size >= @options.min_turns
+  marked_from = if has_enough_turns { @options.suspicious_score } else { none }
+  ranked = teeth.rank(scores, shaft, @gears, marked_from)
 
   quietest_tone = meshing.weakest_mesh(average.mean, tooth_counts)
   verdict = judge(
+    has_enough_turns,
     has_suspicious_tooth: ranked.any(tooth => tooth.is_suspicious),
     is_sampled_finely: not @is_sampled_coarsely(shaft),
     is_meshing_heard: quietest_tone > average.leakage()
@@ -353,16 +363,18 @@ fn FieldTest.examine_turns(self, shaft: Size, take turns: List<Size>, edit trace
 // A shaft is healthy only if a chip would have shown. If a gear's meshing didn't survive the
 // averaging, its damage wouldn't have either. A suspect shaft may yet turn out to be masked.
 table judge(
+  has_enough_turns: Bool,
   has_suspicious_tooth: Bool,
   is_sampled_finely: Bool,
   is_meshing_heard: Bool,
   is_limit_allowed: Bool,
 ) -> Verdict {
-  true  | _     | _     | _     => :suspect
-  false | false | _     | _     => :untested(:needs_faster_sampling)
-  false | true  | false | _     => :untested(:meshing_not_heard)
-  false | true  | true  | false => :untested(:too_noisy)
-  false | true  | true  | true  => :healthy
+  false | _     | _     | _     | _     => :untested(:too_few_turns)
+  true  | true  | _     | _     | _     => :suspect
+  true  | false | false | _     | _     => :untested(:needs_faster_sampling)
+  true  | false | true  | false | _     => :untested(:meshing_not_heard)
+  true  | false | true  | true  | false => :untested(:too_noisy)
+  true  | false | true  | true  | true  => :healthy
 }
 
 fn FieldTest.is_sampled_too_slowly(self, ratio: Ratio, tooth_count: Int) -> Bool {

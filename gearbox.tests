@@ -37,6 +37,36 @@ test "a shaft with one turn too few is untested" {
   expect report.shafts.map(shaft => shaft.turns.size) == [118, 57, 34]
 }
 
+test "a shaft has traces, teeth and a limit from 2 turns up" {
+  turns = each(1, 2)
+  shaft = Tractor { tach_turns: 6 + 3 * turns }.capture().report().shafts[2]
+  expect shaft.verdict == :untested(:too_few_turns) and shaft.turns.size == turns
+  expect (shaft.average.size, shaft.residual.size, shaft.teeth.size)
+    == if turns == 2 { (1024, 1024, 31) } else { (0, 0, 0) }
+  expect (shaft.detection_limit is not none) == (turns == 2)
+}
+
+test "a chip on a shaft with too few turns is ranked first, but the shaft stays untested" {
+  capture = Tractor { chips: [Chip { gear: 3, tooth: 12 }] }.capture()
+  expect suspects(capture.report(Options { min_turns: 34 }).shafts[2], 3) == [12]
+
+  report = capture.report(Options { min_turns: 35 })
+  expect verdicts(report) == [:healthy, :healthy, :untested(:too_few_turns)]
+  expect report.findings.is_empty()
+
+  ranked = report.shafts[2].teeth
+  expect ranked[0].number == 12 and ranked[0].score > 6.0
+  expect ranked.all(tooth => not tooth.is_suspicious and tooth.finding is none)
+}
+
+test "an echo doesn't mask a shaft with too few turns" {
+  capture = Tractor { stages: [(20, 40)], chips: [Chip { gear: 0, tooth: 7 }] }.capture()
+  report = capture.report(Options { min_turns: 100 })
+  expect found_teeth(report) == [(0, 7)]
+  expect verdicts(report) == [:suspect, :untested(:too_few_turns)]
+  expect report.shafts[1].teeth[0].score > 6.0 and suspects(report.shafts[1], 1).is_empty()
+}
+
 expect default_options() == Options { min_turns: 20, suspicious_score: 6.0, allowance: 1.0 }
 
 test "a tooth is suspicious from the caller's score upward" {
@@ -289,7 +319,7 @@ test "two like chips half a turn apart are taken for one on a shaft that's twice
   expect found_teeth(report) == [(0, 7)] and verdicts(report) == [:suspect, :untested(:masked)]
 }
 
-test "a chip on a shaft that has no traces may be reported where it echoes" {
+test "a chip on a shaft with too few turns may be reported where it echoes" {
   capture = Tractor { stages: [(20, 40)], chips: [Chip { gear: 1, tooth: 27 }] }.capture()
   report = capture.report(Options { min_turns: 100 })
   expect found_teeth(report) == [(0, 7)]

@@ -2,10 +2,8 @@
 
 part of gearbox
 
-// Whether a shaft got as far as having its turns averaged.
-spec fn Shaft.is_averaged(self) -> Bool {
-  @verdict is not :untested(:too_few_turns | :sampled_too_slowly)
-}
+// Whether a shaft lists enough turns to have traces, teeth and a limit.
+spec fn Shaft.is_averaged(self) -> Bool { @turns.size >= 2 }
 
 spec fn Shaft.has_fair_verdict(self, min_turns: Int) -> Bool {
   has_suspect = @has_suspicious_tooth()
@@ -65,12 +63,12 @@ spec fn has_coarse_gear(
   }
 }
 
-spec fn Shaft.has_all_teeth(self, number: Int, gears: [Gear], suspicious_score: F64) -> Bool {
+spec fn Shaft.has_all_teeth(self, number: Int, gears: [Gear], options: Options) -> Bool {
   if not @is_averaged() { return @teeth.size == 0 }
 
   lists_each_once(@teeth, number, gears)
     and are_ranked(@teeth)
-    and are_marked_from(@teeth, suspicious_score)
+    and (@turns.size < options.min_turns or are_marked_from(@teeth, options.suspicious_score))
 }
 
 // Whether `average` is the mean of the shaft's `turns`, `residual` covers the same angles, and
@@ -82,7 +80,7 @@ spec fn Shaft.has_true_traces(self, recording: Recording, repaired: [Pulse]) -> 
     and averaging.is_mean_of(@average, recording, repaired, @ratio, @turns)
 }
 
-// Whether an averaged shaft with no suspicious tooth gets the first of these that fits:
+// Whether a shaft with `min_turns` turns and no suspicious tooth gets the first of these that fits:
 // - It needs faster sampling if it has a coarse gear.
 // - It isn't heard unless each of its gears has a meshing tone above the average's median standard
 //   error, and the sensor was live for `min_turns` turns.
@@ -95,7 +93,7 @@ spec fn Shaft.is_judged_by_ear(
   repaired: [Pulse],
   options: Options,
 ) -> Bool {
-  if not @is_averaged() or @verdict is :suspect | :untested(:masked) { return true }
+  if @turns.size < options.min_turns or @verdict is :suspect | :untested(:masked) { return true }
   if has_coarse_gear(number, @ratio, gears, recording, repaired) {
     return @verdict is :untested(:needs_faster_sampling)
   }

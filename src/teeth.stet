@@ -96,13 +96,16 @@ pub spec fn are_ranked(teeth: [Tooth]) -> Bool {
   }
 }
 
-// Whether a tooth is suspicious exactly when it reaches the score.
-pub spec fn are_marked_from(teeth: [Tooth], suspicious_score: F64) -> Bool {
-  every tooth in teeth { tooth.is_suspicious == (tooth.score >= suspicious_score) }
+// Whether a tooth is suspicious exactly when there's a score to reach, and it does.
+pub spec fn are_marked_from(teeth: [Tooth], suspicious_score: F64?) -> Bool {
+  every tooth in teeth {
+    tooth.is_suspicious == (suspicious_score is some(needed) and tooth.score >= needed)
+  }
 }
 
 // Returns every tooth on `shaft`, highest score first. Ties keep the order of gears and teeth.
-pub fn rank(scores: [F64], shaft: Int, gears: [Gear], suspicious_score: F64) -> List<Tooth> {
+// With no `suspicious_score`, none is suspicious.
+pub fn rank(scores: [F64], shaft: Int, gears: [Gear], suspicious_score: F64?) -> List<Tooth> {
   proved require every gear in gears {
     if gear.shaft == shaft { 0 < gear.teeth <= scores.size }
   }
@@ -126,7 +129,8 @@ pub fn rank(scores: [F64], shaft: Int, gears: [Gear], suspicious_score: F64) -> 
         }
       }
 
-      ranked.push(Tooth { gear: index, number, score, is_suspicious: score >= suspicious_score })
+      is_suspicious = suspicious_score is some(needed) and score >= needed
+      ranked.push(Tooth { gear: index, number, score, is_suspicious })
     }
   }
 

@@ -18,11 +18,14 @@ mkdir dist/traces
 dist/demo dist/traces > dist/demo.txt
 diff hosts/c/demo.expected dist/demo.txt
 
-# The highest peak of the saved trace is on tooth 30 of 47, and the untested shaft has no trace.
+# The highest peak of the saved trace is on tooth 30 of 47.
 tooth=$(awk -F, 'NR > 1 && $3 * $3 > peak { peak = $3 * $3; degrees = $1 }
   END { print int(degrees / 360 * 47) }' dist/traces/shaft-1.csv)
 test "$tooth" = 30
-test "$(cat dist/traces/shaft-3.csv)" = degrees,average,residual
+
+# The shaft with too few turns has a row for each of its points.
+test "$(head -n 1 dist/traces/shaft-3.csv)" = degrees,average,residual
+test "$(grep -c '^[0-9]' dist/traces/shaft-3.csv)" = 32768
 
 if dist/demo dist/traces/missing > /dev/null 2>&1; then
   echo "the demo didn't report that it couldn't save" >&2

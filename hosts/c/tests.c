@@ -153,7 +153,7 @@ static void a_small_allowance_changes_only_healthy_shafts(void) {
 
     CHECK(blames(shafts[1], demo_chip, 37.7) && shafts[1].detection_limit.is_some);
     CHECK(is_untested(shafts[3], gearbox_Untested_too_few_turns));
-    CHECK(!shafts[3].detection_limit.is_some);
+    CHECK(shafts[3].detection_limit.is_some);
     gearbox_drop_Report(&report);
   }
 
