@@ -424,6 +424,117 @@ static void the_greatest_height_comes_first_whatever_its_score(void) {
   gearbox_drop_Report(&report);
 }
 
+static bool is_short(gearbox_Shaft shaft, size_t turns) {
+  return is_untested(shaft, gearbox_Untested_too_few_turns) && shaft.turns.size == turns;
+}
+
+// Whether the shaft has both traces, that many teeth, and `limit` to within 0.02.
+static bool is_measured(gearbox_Shaft shaft, size_t teeth, double limit) {
+  return shaft.average.size > 0 && shaft.residual.size == shaft.average.size &&
+         shaft.teeth.size == teeth && shaft.detection_limit.is_some &&
+         fabs(shaft.detection_limit.value - limit) <= 0.02;
+}
+
+static bool is_unmeasured(gearbox_Shaft shaft) {
+  return shaft.average.size == 0 && shaft.residual.size == 0 && shaft.teeth.size == 0 &&
+         !shaft.detection_limit.is_some;
+}
+
+static void a_shaft_with_too_few_turns_is_measured(void) {
+  gearbox_Report report = report_at(usual_conditions.sample_rate, 15, &demo_chip);
+  gearbox_Shaft shaft = report.shafts.data[3];
+  CHECK(is_short(shaft, 12) && is_measured(shaft, 71, 1.10));
+  CHECK(fabs(shaft.teeth.data[0].score - 3.6) <= 0.1);
+  gearbox_drop_Report(&report);
+}
+
+static void a_higher_minimum_changes_no_measurement(void) {
+  gearbox_Recording recording = tractor_record(60, NULL);
+  gearbox_Options options = gearbox_default_options();
+  options.min_turns = 100;
+  gearbox_Report usual = report_on(&recording);
+  gearbox_Report strict =
+      accepted(gearbox_analyze(&recording, tractor_gears, tractor_meshes, &options));
+
+  gearbox_Shaft shaft = strict.shafts.data[3], expected = usual.shafts.data[3];
+  CHECK(is_short(shaft, 52) && is_measured(shaft, 71, 0.51));
+  CHECK(shaft.detection_limit.value == expected.detection_limit.value);
+  CHECK(shaft.average.size == expected.average.size && shaft.teeth.size == expected.teeth.size);
+  for (size_t i = 0; i < shaft.average.size; i++) {
+    CHECK(shaft.average.data[i] == expected.average.data[i]);
+    CHECK(shaft.residual.data[i] == expected.residual.data[i]);
+  }
+
+  for (size_t rank = 0; rank < shaft.teeth.size; rank++) {
+    gearbox_Tooth tooth = shaft.teeth.data[rank], same = expected.teeth.data[rank];
+    CHECK(tooth.gear == same.gear && tooth.number == same.number);
+    CHECK(tooth.score == same.score && tooth.is_suspicious == same.is_suspicious);
+  }
+
+  gearbox_drop_Report(&strict);
+  gearbox_drop_Report(&usual);
+  tractor_free(&recording);
+}
+
+static void two_turns_are_measured(void) {
+  gearbox_Report report = report_at(usual_conditions.sample_rate, 2.5, NULL);
+  const gearbox_Shaft *shafts = report.shafts.data;
+  CHECK(is_short(shafts[2], 12) && is_measured(shafts[2], 70, 0.93));
+  for (int number = 0; number < 53; number++) CHECK(tooth_of(report, 3, number).score > 0);
+  for (int number = 0; number < 17; number++) CHECK(tooth_of(report, 4, number).score > 0);
+  CHECK(is_short(shafts[3], 2) && is_measured(shafts[3], 71, 2.31));
+  gearbox_drop_Report(&report);
+}
+
+static void one_turn_is_not_measured(void) {
+  gearbox_Report report = report_at(usual_conditions.sample_rate, 2, NULL);
+  const gearbox_Shaft *shafts = report.shafts.data;
+  CHECK(is_short(shafts[2], 10) && is_measured(shafts[2], 70, 0.99));
+  CHECK(is_short(shafts[3], 1) && is_unmeasured(shafts[3]));
+  gearbox_drop_Report(&report);
+}
+
+static void a_shaft_that_is_sampled_too_slowly_is_not_measured(void) {
+  gearbox_Report report = report_at(1000, 15, NULL);
+  const gearbox_Shaft *shafts = report.shafts.data;
+  for (int i = 0; i < 2; i++) {
+    CHECK(is_untested(shafts[i], gearbox_Untested_sampled_too_slowly));
+    CHECK(shafts[i].turns.size == 0 && is_unmeasured(shafts[i]));
+  }
+
+  CHECK(is_short(shafts[3], 12) && is_measured(shafts[3], 71, 1.54));
+  gearbox_drop_Report(&report);
+}
+
+static void a_dead_sensor_measures_0_over_a_few_turns(void) {
+  gearbox_Recording recording = tractor_record(15, NULL);
+  memset((float *)recording.samples.data, 0, recording.samples.size * sizeof(float));
+  gearbox_Report report = report_on(&recording);
+  gearbox_Shaft shaft = report.shafts.data[3];
+  CHECK(is_short(shaft, 12) && is_measured(shaft, 71, 0) && shaft.detection_limit.value == 0);
+  for (size_t i = 0; i < shaft.average.size; i++) {
+    CHECK(shaft.average.data[i] == 0 && shaft.residual.data[i] == 0);
+  }
+
+  for (size_t rank = 0; rank < shaft.teeth.size; rank++) CHECK(shaft.teeth.data[rank].score == 0);
+  gearbox_drop_Report(&report);
+  tractor_free(&recording);
+}
+
+static void nothing_is_measured_with_no_pulses_or_a_minimum_of_1(void) {
+  gearbox_Recording recording = tractor_record(15, NULL);
+  gearbox_Options options = gearbox_default_options();
+  options.min_turns = 1;
+  CHECK(is_refused(gearbox_analyze(&recording, tractor_gears, tractor_meshes, &options),
+                   gearbox_Problem_bad_min_turns));
+
+  recording.pulse_times.size = 0;
+  gearbox_Report report = report_on(&recording);
+  for (int i = 0; i < 4; i++) CHECK(is_unmeasured(report.shafts.data[i]));
+  gearbox_drop_Report(&report);
+  tractor_free(&recording);
+}
+
 int main(void) {
   a_sound_gearbox_is_healthy();
   a_chip_stays_on_its_tooth_for_ten_minutes();
@@ -451,4 +562,11 @@ int main(void) {
   neighbors_are_one_fault_across_the_end_of_the_turn();
   a_sound_tooth_separates_two_faults();
   the_greatest_height_comes_first_whatever_its_score();
+  a_shaft_with_too_few_turns_is_measured();
+  a_higher_minimum_changes_no_measurement();
+  two_turns_are_measured();
+  one_turn_is_not_measured();
+  a_shaft_that_is_sampled_too_slowly_is_not_measured();
+  a_dead_sensor_measures_0_over_a_few_turns();
+  nothing_is_measured_with_no_pulses_or_a_minimum_of_1();
 }
