@@ -400,3 +400,25 @@ test "with only small gears, 97 in 100 chips and 85 in 100 pairs give just their
   expect tally_findings(small, 1).exact >= 291
   expect tally_findings(small, 2).exact >= 255
 }
+
+// The shaft, less its verdict and its teeth's marks.
+fn Shaft.measurements(take self) -> Shaft {
+  @verdict = :untested(:too_few_turns)
+  for edit tooth in @teeth { (tooth.is_suspicious, tooth.finding) = (false, none) }
+  self
+}
+
+test "the minimum changes no measurement, and no shaft under it is judged" {
+  var rng = random.new(each(8000..8100))
+  var tractor = draw_tractor(edit rng, ordinary, turns: 2.0 + 30.0 * rng.float())
+  _ = tractor.draw_chip(edit rng)
+  (capture, min_turns) = (tractor.capture(), rng.between(3, 60))
+  (lenient, strict) =
+    (capture.report(Options { min_turns: 2 }), capture.report(Options { min_turns }))
+
+  expect strict.pulses == lenient.pulses
+  for number, shaft in strict.shafts {
+    expect shaft.measurements() == lenient.shafts[number].measurements()
+    if shaft.turns.size < min_turns { expect shaft == shaft.measurements() }
+  }
+}

@@ -132,6 +132,16 @@ export fn analyze(recording: Recording, gears: [Gear], meshes: [Mesh], options: 
     every shaft in result.shafts { shaft.has_true_traces(recording, result.pulses) }
   }
 
+  // **The minimum changes no measurement.** They all follow from the turns that are listed.
+  claim if succeeds {
+    ratios = result.shafts.map(shaft => shaft.ratio)
+    every number, shaft in result.shafts {
+      shaft.is_scored_by_its_turns(
+        number, gears, ratios, recording, result.pulses, options.suspicious_score,
+      )
+    }
+  }
+
   // **Never healthy without evidence.**
   claim if succeeds {
     every shaft in result.shafts { shaft.has_fair_verdict(options.min_turns) }
@@ -251,6 +261,9 @@ spec fn FieldTest.is_true_of(self, shaft: Shaft, number: Int) -> Bool {
     and shaft.has_all_turns(number, @gears, @recording, @repaired)
     and shaft.has_all_teeth(number, @gears, @options)
     and shaft.has_true_traces(@recording, @repaired)
+    and shaft.is_scored_by_its_turns(
+      number, @gears, @ratios, @recording, @repaired, @options.suspicious_score,
+    )
     and shaft.is_judged_by_ear(number, @gears, @recording, @repaired, @options)
 }
 
@@ -311,6 +324,9 @@ fn FieldTest.examine_turns(self, shaft: Size, take turns: List<Size>, edit trace
   claim result.has_fair_verdict(@options.min_turns)
   claim result.has_all_teeth(shaft, @gears, @options)
   claim result.has_true_traces(@recording, @repaired)
+  claim result.is_scored_by_its_turns(
+    shaft, @gears, @ratios, @recording, @repaired, @options.suspicious_score,
+  )
   claim result.is_judged_by_ear(shaft, @gears, @recording, @repaired, @options)
   claim result.is_traced_by(trace, @gears)
 
@@ -320,7 +336,7 @@ fn FieldTest.examine_turns(self, shaft: Size, take turns: List<Size>, edit trace
   tooth_counts = train.tooth_counts(shaft, @gears)
   min_points = (tooth_counts.max() else never) * min_points_per_tooth
   average = averaging.average_turns(@recording, @repaired, ratio, turns, min_points)
-  sources = @sources_seen_from(shaft)
+  sources = sources_seen_from(ratio, @gears, @ratios)
   residual = meshing.separate(average.without_knocks, tooth_counts, sources)
   units = teeth.unit_heights(residual, average)
   scores = teeth.score_angles(residual, units)
@@ -412,11 +428,11 @@ fn FieldTest.teeth_passed(self, ratio: Ratio, tooth_count: Int) -> F64 {
   F64(@repaired.size - 1) * ratio.to_float() * F64(tooth_count)
 }
 
-fn FieldTest.sources_seen_from(self, shaft: Size) -> List<meshing.Source> {
-  proved require @can_examine(shaft)
+fn sources_seen_from(ratio: Ratio, gears: [Gear], ratios: [Ratio]) -> List<meshing.Source> {
+  proved require fit_shafts(gears, ratios.size)
 
-  @gears.map(gear => meshing.Source {
-    speed: @ratios[gear.shaft].to_float() / @ratios[shaft].to_float(),
+  gears.map(gear => meshing.Source {
+    speed: ratios[gear.shaft].to_float() / ratio.to_float(),
     teeth: gear.teeth,
   })
 }

@@ -80,6 +80,36 @@ spec fn Shaft.has_true_traces(self, recording: Recording, repaired: [Pulse]) -> 
     and averaging.is_mean_of(@average, recording, repaired, @ratio, @turns)
 }
 
+// Whether the residual, the limit and each tooth's score are those that the shaft's turns give.
+// This isn't told `min_turns`, so that can't affect them.
+spec fn Shaft.is_scored_by_its_turns(
+  self,
+  number: Int,
+  gears: [Gear],
+  ratios: [Ratio],
+  recording: Recording,
+  repaired: [Pulse],
+  suspicious_score: F64,
+) -> Bool {
+  if not @is_averaged() { return true }
+
+  counts = train.tooth_counts(number, gears)
+  min_points = (counts.max() else 0) * min_points_per_tooth
+  if not averaging.can_average(recording, repaired, @ratio, @turns, min_points) { return false }
+
+  average = averaging.average_turns(recording, repaired, @ratio, @turns, min_points)
+  if not meshing.can_separate(average.without_knocks, counts) { return false }
+  if not fit_shafts(gears, ratios.size) { return false }
+
+  sources = sources_seen_from(@ratio, gears, ratios)
+  residual = meshing.separate(average.without_knocks, counts, sources)
+  units = teeth.unit_heights(residual, average)
+  identical(@residual, residual)
+    and @detection_limit is some(limit)
+    and identical(limit, teeth.detection_limit(units, suspicious_score))
+    and teeth.have_peak_scores(@teeth, teeth.score_angles(residual, units), gears)
+}
+
 // Whether a shaft with `min_turns` turns and no suspicious tooth gets the first of these that fits:
 // - It needs faster sampling if it has a coarse gear.
 // - It isn't heard unless each of its gears has a meshing tone above the average's median standard

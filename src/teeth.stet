@@ -89,6 +89,15 @@ spec fn times_listed(teeth: [Tooth], gear: Int, number: Int) -> Int {
   teeth.count(tooth => tooth.gear == gear and tooth.number == number)
 }
 
+// Whether each tooth has the highest of the `scores` at its angles.
+pub spec fn have_peak_scores(teeth: [Tooth], scores: [F64], gears: [Gear]) -> Bool {
+  every tooth in teeth {
+    gears.get(tooth.gear) is some(gear)
+      and tooth.number < gear.teeth <= scores.size
+      and identical(tooth.score, peak_scores(scores, gear.teeth)[tooth.number])
+  }
+}
+
 // Whether no tooth comes after one with a lower score.
 pub spec fn are_ranked(teeth: [Tooth]) -> Bool {
   every j in 0..teeth.size {
@@ -111,6 +120,7 @@ pub fn rank(scores: [F64], shaft: Int, gears: [Gear], suspicious_score: F64?) ->
   }
 
   claim lists_each_once(result, shaft, gears)
+  claim have_peak_scores(result, scores, gears)
   claim are_ranked(result)
   claim are_marked_from(result, suspicious_score)
   claim every tooth in result { tooth.finding is none }
