@@ -331,6 +331,8 @@ fn FieldTest.examine_turns(self, shaft: Size, take turns: List<Size>, edit trace
   claim result.is_traced_by(trace, @gears)
 
   ratio = @ratios[shaft]
+
+  // Judging the sampling takes two pulses, and any usable turn has them.
   prove is_usable(turns[0], ratio, @repaired) and @repaired.size >= 2
 
   tooth_counts = train.tooth_counts(shaft, @gears)

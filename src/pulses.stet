@@ -105,6 +105,7 @@ fn count_from(times: [F64], first: Size, second: Size) -> Stretch {
   var stretch = Stretch { pulses: [Pulse { time: times[first], kind: :doubtful }], end: first }
   var next = second
   loop {
+    // The last pulse can't be trusted until a steady turn follows it.
     invariant stretch.ends_in_doubt(times) and are_honest(stretch.pulses, times)
     decreases times.size - stretch.end
 
