@@ -25,7 +25,7 @@ and `tractor_record_of`, for 15 seconds. Gear 4 has 17 teeth, and gear 0 has 23.
 | Gear 0, teeth 3 to 7 | Two findings, on the sound teeth 2 and 8. Teeth 2, 8, 1 and 9 rank above every chip. |
 
 The shaft should be suspect, with a chipped tooth ranked first and named (NOTES.md, rule 5). Each
-chip is at least twice the limit, and four more of them can't make a gear healthy. README.md only
+chip is well over the limit, and four more of them can't make a gear healthy. README.md only
 excuses wear that's equal on all teeth, and gears of about 12 teeth or fewer. Of the 17 places for
 five small chips on gear 4, 11 were healthy. With three full chips, the first finding named a sound
 tooth in 16 places. Sound teeth are also blamed if the chips differ in height, or if the recording
