@@ -75,3 +75,87 @@ README.md or NOTES.md allows the first five, but each could hurt a dealer.
 - **Sharp engine firing is taken for chips.** A ring of height 1 at 2 kHz, fading over 1 ms, twice
   in each turn, gives two findings on shaft 0. One sensor may not be able to tell these from damage,
   but README.md doesn't warn of it.
+
+## 2027-01-08, at 5a88186
+A second review of the same code, called through its C header, on cases that the first left out. The
+same defaults apply, and all recordings were simulated. A **ring** of height h, pitch f and fade d
+adds `h * exp(-s / d) * sin(2 * pi * f * s)` to the samples, for s from 0 to `10 * d` seconds after
+it begins. A **ringing chip** begins one each time that its tooth is a quarter of the way through
+the mesh, on an otherwise sound tractor.
+
+These gave right answers, or untested shafts:
+- 60 drawn gearboxes, sound and chipped, for each of these: gears of up to 160 teeth, ratios near 1,
+  overdrives, branches, shafts of one speed, five stages, and meshes of very uneven loudness.
+- 100 for each of four scattered chips, a loud chip with a faint one, and an idler.
+- A silent tooth, chips three teeth wide, a chip under torsional vibration, one wild sample, sample
+  rates from 1,500 up, and an engine that runs down to a stop.
+- 4,400 pulse trains with 11 kinds of gap, double and noise. None slipped the count.
+
+Eight threads at once agreed, memory was level over 300 calls, and empty slices with null pointers
+were handled. The order of the meshes changed no trace or score, and nor did `min_turns`. Nothing
+panicked, and no call that I timed took over 3 s.
+
+### Bugs, worst first
+**4. One knock makes a chipped gear healthy.** Take `tractor_record` for 30 seconds, with a chip on
+tooth 20 of gear 5. Its highest sample is 4.8. Add one ring at 4.152 s, of 100 Hz and a 20 ms fade.
+
+| The knock's height | Shaft 3, which has 26 turns and a limit of 0.73 each time |
+|-|-|
+| No knock | Right: suspect, with a finding on tooth 20 that scores 13.0. |
+| 15 | **Healthy,** as are all four shafts. The residual at tooth 20 is still 1.58. |
+| 30 | **Healthy,** and the sound tooth 21 is ranked first. |
+
+The shaft should be suspect, or at least untested (rule 5). The chip is in every turn, and over
+twice the limit, and 25 of the turns are untouched. README.md says that at some angles a chip has to
+be higher. But of knocks it says just that lone ones are removed, that chips are found despite one,
+and that violent ones can leave a shaft untested. With knocks of height 20 at random times, the
+shaft was healthy in 2 of 300 recordings with one knock, and in 24 of 300 with twenty.
+
+**5. A sound final drive is accused, on its first or last tooth.** Use `tractor_record_of` with the
+tooth counts 24, 50, 15, 56, 14 and 59, and no chip. Nothing else need differ from the demo.
+
+| Seconds | `noise` | Shaft 3 is **suspect,** with a finding on gear 5 |
+|-|-|-|
+| 60 | 1, as in the demo | Tooth 0, score 6.7 |
+| 120 | 1 | Tooth 58, score 6.8 |
+| 60 | 0.2 | Tooth 0, score 22.0 |
+| 300 | 0.2 | Tooth 0, score 8.4, from 172 turns |
+
+No shaft should be suspect (rule 5), and every gear is within README.md's 13 to 60 teeth. I drew 400
+gearboxes with the counts in 20–30, 25–50, 13–22, 45–60, 13–17 and 50–60, and recorded about 30 to
+50 turns of shaft 3. With a `noise` of 0.2, 6 were accused, and of 400 more at 1, one was. So were
+33 of 1,500 with two stages of 9–14 and 40–90 teeth, at 8 kHz and a `noise` of 0.1 or 0.3. In all of
+them, the first finding was within 8 degrees of angle 0. The demo's own gears do it too, for 3
+seconds with a `noise` of 0.1 and `min_turns` at 2: tooth 70 scores 11.2.
+
+**6. One chip that rings for a few milliseconds gets sound shafts and teeth blamed.** Use the tooth
+counts 24, 48, 18, 54, 17 and 71, for 60 seconds, which is healthy with no chip. Put a ringing chip
+of height 5 on tooth 10 of gear 0.
+
+| Pitch and fade | What the library did |
+|-|-|
+| 2,000 Hz, 5 ms | Right: one finding, on that tooth. Shafts 1 and 2 are masked. |
+| 700 Hz, 5 ms | That finding, and **two more on the sound shaft 1,** which both score 16.5. |
+| 300 Hz, 10 ms | **Just two findings, both on shaft 1.** Shaft 0 is too noisy. |
+| 200 Hz, 5 ms | **Just six findings, all on the sound shaft 2.** Shaft 0 is too noisy. |
+
+There should be one finding, on the chip, since "echoes belong to the fault that made them".
+README.md excuses the echoes of a chip that's under its own shaft's limit, which may cover the last
+two rows, but not the second. And there it's the chip itself that raises the limit, from 0.07 to 2.8
+and 3.9. On the demo's gears, for 15 seconds, a ringing chip on gear 1 (5, 3,000 Hz, 5 ms) gave more
+than one finding in 23 of its 47 places. On tooth 0, the second names the sound tooth 4.
+
+### For the owner to decide
+- **A sensor that saturates gently isn't refused, and gets a sound gearbox accused.** Replace each
+  sample x of a sound tractor with `3 * tanh(x / 3)`. It gets 3 findings in 60 seconds, and 16 in
+  300. With `5 * tanh(x / 5)`, 300 seconds give 7. Rule 9 only covers flat clipping.
+- **A tooth that strikes on only some turns can be healthy.** In 60 seconds, let a ringing chip on
+  tooth 20 of gear 5 (10, 2,000 Hz, 1 ms) strike on every sixth turn from the first. That's 7 of the
+  52 that are used. The residual reaches 1.23, the limit is 0.51, and all four shafts are healthy.
+- **A chip with a low ring can be healthy, or be blamed on the next tooth.** In 15 seconds, a
+  ringing chip on tooth 10 of gear 0 (1.5, 150 Hz, 5 ms) leaves shaft 0 healthy, with a limit of
+  0.44. At a height of 2, the finding names tooth 11. Of 220 rings of 100 to 1,000 Hz, 5 were
+  healthy in 15 seconds, and none in 60.
+- **Lost samples can move the blame.** In 60 seconds with the demo's chip, cut out 16 samples from
+  number 600,000 on. The finding names tooth 29, with a height of 0.50 in place of 1.4. README.md
+  doesn't warn that the samples must have no gap.
