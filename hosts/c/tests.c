@@ -266,17 +266,23 @@ static void a_bad_sample_is_refused_with_a_message(void) {
   gearbox_drop_Text(&message);
 }
 
+static gearbox_Report report_of(const Tractor *tractor, double noise, double seconds) {
+  Conditions conditions = usual_conditions;
+  conditions.noise = noise;
+  gearbox_GearSlice gears = {tractor->gears, tractor_gears.size};
+  gearbox_Recording recording = tractor_record_of(tractor, conditions, seconds);
+  gearbox_Options options = gearbox_default_options();
+  gearbox_Report report = accepted(gearbox_analyze(&recording, gears, tractor_meshes, &options));
+  tractor_free(&recording);
+  return report;
+}
+
 // Tests for a minute, with `driver` teeth on gear 0 and `driven` on gear 1.
 static gearbox_Report report_with(int driver, int driven, const Chip *chips, size_t chip_count) {
   Tractor tractor = tractor_with(chips, chip_count);
   tractor.gears[0].teeth = driver;
   tractor.gears[1].teeth = driven;
-  gearbox_GearSlice gears = {tractor.gears, tractor_gears.size};
-  gearbox_Recording recording = tractor_record_of(&tractor, usual_conditions, 60);
-  gearbox_Options options = gearbox_default_options();
-  gearbox_Report report = accepted(gearbox_analyze(&recording, gears, tractor_meshes, &options));
-  tractor_free(&recording);
-  return report;
+  return report_of(&tractor, usual_conditions.noise, 60);
 }
 
 // `expected` has a letter for each shaft: healthy, suspect, masked or otherwise untested.
@@ -535,6 +541,24 @@ static void nothing_is_measured_with_no_pulses_or_a_minimum_of_1(void) {
   tractor_free(&recording);
 }
 
+static gearbox_Report final_drive_report(const Chip *chip, double noise, double seconds) {
+  Tractor tractor = tractor_with(chip, chip ? 1 : 0);
+  tractor_fit_gears(&tractor, (int[]){24, 50, 15, 56, 14, 59});
+  return report_of(&tractor, noise, seconds);
+}
+
+static void a_sound_final_drive_is_healthy(double noise, double seconds) {
+  gearbox_Report report = final_drive_report(NULL, noise, seconds);
+  CHECK(has_verdicts(report, "hhhh"));
+  gearbox_drop_Report(&report);
+}
+
+static void a_chip_on_the_final_drive_gives_one_finding(int tooth, const char *expected) {
+  gearbox_Report report = final_drive_report(&(Chip){.gear = 5, .tooth = tooth}, 0.2, 60);
+  CHECK(report.findings.size == 1 && names(report.findings.data[0], expected));
+  gearbox_drop_Report(&report);
+}
+
 int main(void) {
   a_sound_gearbox_is_healthy();
   a_chip_stays_on_its_tooth_for_ten_minutes();
@@ -569,4 +593,11 @@ int main(void) {
   a_shaft_that_is_sampled_too_slowly_is_not_measured();
   a_dead_sensor_measures_0_over_a_few_turns();
   nothing_is_measured_with_no_pulses_or_a_minimum_of_1();
+  a_sound_final_drive_is_healthy(1, 60);
+  a_sound_final_drive_is_healthy(1, 120);
+  a_sound_final_drive_is_healthy(0.2, 60);
+  a_sound_final_drive_is_healthy(0.2, 300);
+  a_chip_on_the_final_drive_gives_one_finding(0, "3 at 5:0");
+  a_chip_on_the_final_drive_gives_one_finding(20, "3 at 5:20");
+  a_chip_on_the_final_drive_gives_one_finding(58, "3 at 5:58");
 }

@@ -27,6 +27,10 @@ Tractor tractor_with(const Chip *chips, size_t chip_count) {
   return tractor;
 }
 
+void tractor_fit_gears(Tractor *tractor, const int tooth_counts[6]) {
+  for (int i = 0; i < 6; i++) tractor->gears[i].teeth = tooth_counts[i];
+}
+
 // In turns. The speed wanders between about 1,500 and 2,100 rpm.
 static double engine_angle(double time) {
   return MEAN_SPEED * time + 6 * sin(0.7 * time) + 0.2 * sin(4.3 * time);

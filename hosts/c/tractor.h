@@ -23,6 +23,7 @@ typedef struct {
 
 // This starts with the usual tooth counts.
 Tractor tractor_with(const Chip *chips, size_t chip_count);
+void tractor_fit_gears(Tractor *tractor, const int tooth_counts[6]);
 
 typedef struct {
   double sample_rate;
