@@ -175,6 +175,43 @@ test "missed and doubled pulses don't move the blame" {
   expect expected.has(chip.blamed_tooth(report))
 }
 
+// Draws two steep reductions, and a clean recording of 40 usable turns or so.
+fn draw_final_drive(edit rng: Rng) -> Tractor {
+  stages = List.filled_by(2, _ => (rng.between(13, 17), rng.between(45, 60)))
+  tach_turns = 60 * stages[0].1 * stages[1].1 / (stages[0].0 * stages[1].0)
+  Tractor { stages, eccentricity: 0.0, noise: 0.02, tach_turns, seed: rng.below(1_000_000) }
+}
+
+// Each gap lets more of the faster shafts' tones into a slow shaft's average.
+fn Tractor.report_with_gaps(self, edit rng: Rng) -> Report {
+  var capture = @capture()
+  period = rng.between(40, 60)
+  for gap in reverse 1..capture.pulse_times.size / period {
+    capture.pulse_times.remove(gap * period)
+  }
+
+  capture.report()
+}
+
+test "a sound final drive is healthy, however its turns are broken up" {
+  set_time_limit(120s)
+  doubted = count_errors(100, (edit rng) => {
+    report = draw_final_drive(edit rng).report_with_gaps(edit rng)
+    report.shafts.any(shaft => shaft.verdict is not :healthy)
+  })
+
+  expect doubted == 0
+}
+
+test "a chip on a final drive's first or last tooth gives just its finding" {
+  var rng = random.new(each(9000..9030))
+  var tractor = draw_final_drive(edit rng)
+  chip = Chip { gear: 3, tooth: rng.below(2) * (tractor.tooth_count(3) - 1) }
+  tractor.chips.push(chip)
+  report = tractor.report_with_gaps(edit rng)
+  expect chip.is_named_in(report) and report.findings.size == 1
+}
+
 // Adds `count` knocks, each up to `height` times as loud as the meshing.
 fn Capture.draw_knocks(edit self, edit rng: Rng, count: Int, height: F64) {
   for _ in 0..count {

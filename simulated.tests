@@ -21,6 +21,9 @@ pub data Tractor {
   loudness: List<F64> = [1.0, 1.0, 1.0],
   bounce: F64 = 0.0,
 
+  // How much each mesh's loudness swings as its driver turns.
+  eccentricity: F64 = 0.2,
+
   // A pump's amplitude, and its cycles for each turn of shaft 0.
   pump: F64 = 0.0,
   pump_order: F64 = 13.0,
@@ -84,7 +87,7 @@ pub fn Tractor.capture(self) -> Capture {
 
       radians = tau * angle * speeds[shaft]
       meshing = (F64(driver) * radians).sin() + 0.3 * (2.0 * F64(driver) * radians).cos()
-      value += @loudness[shaft] * (1.0 + 0.2 * radians.sin()) * meshing
+      value += @loudness[shaft] * (1.0 + @eccentricity * radians.sin()) * meshing
     }
 
     // A chip gives one sharp swing, at the middle of its tooth.

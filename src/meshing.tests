@@ -37,6 +37,12 @@ test "the engine's firing is removed from a shaft at a third of its speed" {
   expect residual.all(value => value.abs() < 1e-9)
 }
 
+test "another shaft's meshing is removed at every angle, whatever its speed" {
+  other = Source { speed: 2.0 + 0.0137 * F64(each(0..100)), teeth: 29 }
+  mean = turn_of(angle => normal_running(angle) + 0.5 * tone(29, other.speed * angle))
+  expect separated(mean, [23], [other]).all(value => value.abs() < 0.03)
+}
+
 test "a burst is kept where it was, and leaves no ghost" {
   mean = turn_of(angle => normal_running(angle) + burst(angle - 0.25))
   for point, value in separated(mean, [23], []) {

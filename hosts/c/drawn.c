@@ -1,0 +1,78 @@
+// Counts the errors on full-size recordings of the demo's tractor, varied from a fixed seed.
+#include <math.h>
+#include <stdio.h>
+#include <stdlib.h>
+
+#include "gearbox.h"
+#include "tractor.h"
+
+static uint64_t state;
+
+// Uniform from 0 to under 1, and the same on every platform.
+static double draw(void) {
+  state = state * 6364136223846793005u + 1442695040888963407u;
+  return ldexp((double)(state >> 11), -53);
+}
+
+// Draws each gear's tooth count from its range.
+static Tractor draw_tractor(const int ranges[6][2]) {
+  Tractor tractor = tractor_with(NULL, 0);
+  for (int i = 0; i < 6; i++) {
+    tractor.gears[i].teeth = ranges[i][0] + (int)(draw() * (ranges[i][1] - ranges[i][0] + 1));
+  }
+
+  return tractor;
+}
+
+// About how many seconds shaft 3 takes to make `turns`.
+static double seconds_for(const Tractor *tractor, double turns) {
+  for (int i = 0; i < 6; i += 2) {
+    turns *= (double)tractor->gears[i + 1].teeth / (double)tractor->gears[i].teeth;
+  }
+
+  return turns / 30;
+}
+
+// Counts the shafts that get `verdict`, from number `first` on, and frees the recording.
+static int count_shafts(const Tractor *tractor, gearbox_Recording recording, int first,
+                        int verdict) {
+  gearbox_GearSlice gears = {tractor->gears, tractor_gears.size};
+  gearbox_Options options = gearbox_default_options();
+  gearbox_ReportOrProblem result = gearbox_analyze(&recording, gears, tractor_meshes, &options);
+  tractor_free(&recording);
+  if (result.kind != gearbox_ReportOrProblem_ok) {
+    fputs("a recording was refused\n", stderr);
+    exit(1);
+  }
+
+  int count = 0;
+  for (int i = first; i < 4; i++) count += result.ok.shafts.data[i].verdict.kind == verdict;
+  gearbox_drop_Report(&result.ok);
+  return count;
+}
+
+static bool is_accused(const Tractor *tractor, gearbox_Recording recording) {
+  return count_shafts(tractor, recording, 0, gearbox_Verdict_suspect) > 0;
+}
+
+static bool is_rare(const char *name, bool (*goes_wrong)(void), int allowed, int trials) {
+  state = 1;
+  int errors = 0;
+  for (int i = 0; i < trials; i++) errors += goes_wrong();
+  printf("%s: %d of %d, with %d allowed\n", name, errors, trials, allowed);
+  return errors <= allowed;
+}
+
+static bool final_drive_is_accused(void) {
+  const int ranges[6][2] = {{20, 30}, {25, 50}, {13, 22}, {45, 60}, {13, 17}, {50, 60}};
+  Tractor tractor = draw_tractor(ranges);
+  Conditions conditions = usual_conditions;
+  conditions.noise = 0.2;
+  return is_accused(&tractor, tractor_record_of(&tractor, conditions, seconds_for(&tractor, 48)));
+}
+
+int main(void) {
+  bool is_right = true;
+  is_right &= is_rare("a sound final drive is accused", final_drive_is_accused, 1, 300);
+  return !is_right;
+}
