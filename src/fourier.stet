@@ -23,6 +23,11 @@ pub fn invert(take spectrum: List<Complex>) -> List<F64> {
   spectrum.map(value => value.re / F64(spectrum.size))
 }
 
+// Returns the amplitude of each order's tone.
+pub fn amplitudes_of(spectrum: [Complex]) -> List<F64> {
+  spectrum[..spectrum.size / 2].map(part => 2.0 * part.re.hypot(part.im) / F64(spectrum.size))
+}
+
 // The radix-2 Cooley-Tukey algorithm. `direction` is the sign of the exponent.
 fn transform_in_place(edit values: [Complex], direction: F64) {
   require values.size.is_power_of_two()

@@ -4,8 +4,9 @@
 // short burst, which spreads evenly over many orders. An order is removed only if the gearbox
 // explains it and it stands out as a tone.
 
-import ./fourier { Complex }
-import ./statistics { noise_level, quantile, trace_has_nan }
+import ./fourier { amplitudes_of }
+import ./statistics { noise_level, trace_has_nan }
+import ./tones { Fit, Search, stands_out }
 
 // Imbalance, misalignment and the engine's firing give tones up to this order.
 pub const max_low_order = 8
@@ -16,10 +17,8 @@ const max_sideband = 6
 // Nearly all of a mesh's vibration is in this many harmonics.
 const main_harmonics = 3
 
-// An order is compared with those around it, as far as `max_reach` each way. Their level is taken
-// above the median, because two or three evenly spaced chips leave most orders empty.
+// An order is compared with the level of those around it, as far as this each way.
 const max_reach = 24
-const level_quantile = 0.7
 
 // Noise hardly ever reaches this multiple of that level.
 const hearing_factor = 3.0
@@ -51,15 +50,17 @@ pub fn separate(mean: [F64], teeth: [Int], sources: [Source]) -> List<F64> {
   fewest_teeth = teeth.min() else never
   sidebands = (fewest_teeth / 8).clamp(1, max_sideband)
 
-  var explained = List<Int>()
-  for order in 1..mean.size / 2 {
-    is_own = teeth.any(count => (order + sidebands) % count <= 2 * sidebands)
-    if is_own or sources.any(source => source.explains(order, sidebands)) { explained.push(order) }
-  }
+  var is_explained = List.filled_by(mean.size / 2, order => {
+    teeth.any(count => (order + sidebands) % count <= 2 * sidebands)
+  })
 
+  // Another shaft's tones count too, since they survive the averaging when the ratio is simple.
+  for source in sources { source.explain(edit is_explained, sidebands) }
+
+  search = Search { is_candidate: is_explained, reach: reach_for(fewest_teeth) }
   is_crowded = fewest_teeth <= max_crowded_teeth
   factors = if is_crowded { crowded_removal_factors[..] } else { removal_factors[..] }
-  remove_tones(mean, explained, reach_for(fewest_teeth), factors)
+  remove_tones(mean, search, factors)
 }
 
 // Returns the amplitude of the meshing tone of the shaft's quietest gear, or 0 if one has no tone.
@@ -124,61 +125,45 @@ pub fn mesh_tone(mean: [F64], teeth: [Int], count: Int) -> F64 {
 // to be narrower for a small gear, or its burst would be taken for tones.
 fn reach_for(fewest_teeth: Size) -> Size { min(fewest_teeth * 2 / 3, max_reach) }
 
-// Removes the offset, and any tones among the `explained` orders. It searches once for each factor.
+// Removes the offset, and any tones that `search` finds. It searches once for each factor.
 //
 // A burst has a share in those orders too. It hides the weaker tones, and deleting its share leaves
 // a ghost of it on every tooth. So each pass after the first fits the tones with the peaks clipped.
-fn remove_tones(mean: [F64], explained: [Int], reach: Int, factors: [F64]) -> List<F64> {
-  proved require mean.size.is_power_of_two() and 0 <= reach <= max_reach
-  proved require every order in explained { 1 <= order < mean.size / 2 }
+fn remove_tones(mean: [F64], search: Search, factors: [F64]) -> List<F64> {
+  proved require mean.size.is_power_of_two()
   claim result.size == mean.size
 
-  var residual = copy mean, limit = F64.infinity()
-  var is_tone = List.filled_by(mean.size / 2 + 1, order => order == 0)
+  var fit = Fit(mean), limit = F64.infinity()
   for pass in 0..fitting_passes {
-    var spectrum = fourier.transform(residual.map(value => value.clamp(-limit, limit)))
-
-    if factors.get(pass) is some(factor) {
-      amplitudes = amplitudes_of(spectrum)
-      for order in explained {
-        if amplitudes[order] > factor * level_near(amplitudes, order, reach) {
-          is_tone[order] = true
-        }
-      }
-    }
-
-    for at, edit part in spectrum {
-      if not is_tone[min(at, mean.size - at)] { part = Complex {} }
-    }
-
-    for point, value in fourier.invert(spectrum) { residual[point] -= value }
-    limit = clipping_level * noise_level(residual)
+    clipped = fit.residual.map(value => value.clamp(-limit, limit))
+    if factors.get(pass) is some(factor) { fit.find_tones(clipped, search, factor) }
+    fit.subtract_tones(clipped)
+    limit = clipping_level * noise_level(fit.residual)
   }
 
-  residual
+  fit.residual
 }
 
-fn amplitudes_of(spectrum: [Complex]) -> List<F64> {
-  spectrum[..spectrum.size / 2].map(part => 2.0 * part.re.hypot(part.im) / F64(spectrum.size))
+// These two return exact frequencies, in cycles for each turn of the shaft that sees the gear.
+fn Source.low_orders(self) -> List<F64> {
+  List.filled_by(max_low_order, below => F64(below + 1) * @speed)
 }
 
-// Another shaft's tones count too, since they survive the averaging when the ratio is simple.
-fn Source.explains(self, order: Int, sidebands: Int) -> Bool {
-  is_near_harmonic(order, @speed, max_low_order, 0)
-    or is_near_harmonic(order, @speed * F64(@teeth), main_harmonics, sidebands)
+fn Source.harmonics(self) -> List<F64> {
+  List.filled_by(main_harmonics, below => F64(below + 1) * (@speed * F64(@teeth)))
 }
 
-fn is_near_harmonic(order: Int, fundamental: F64, harmonics: Int, distance: Int) -> Bool {
-  any harmonic in 1..=harmonics {
-    (F64(order) - (F64(harmonic) * fundamental).round()).abs() <= F64(distance)
+fn Source.explain(self, edit is_explained: [Bool], sidebands: Size) {
+  for frequency in @low_orders() { mark_near(edit is_explained, frequency, 0) }
+  for frequency in @harmonics() { mark_near(edit is_explained, frequency, sidebands) }
+}
+
+// Marks the order that's nearest to `frequency`, and those within `distance` of it.
+fn mark_near(edit is_marked: [Bool], frequency: F64, distance: Size) {
+  nearest = frequency.round().to_int(0, is_marked.size + distance) else return
+  for order in max(nearest - distance, 0)..min(nearest + distance + 1, is_marked.size) {
+    is_marked[order] = true
   }
-}
-
-fn level_near(amplitudes: [F64], order: Int, reach: Int) -> F64 {
-  proved require 1 <= order < amplitudes.size and 0 <= reach <= max_reach
-
-  around = amplitudes[max(order - reach, 1)..min(order + reach + 1, amplitudes.size)]
-  quantile(around, level_quantile)
 }
 
 // Returns the largest tone among a gear's main harmonics.
@@ -200,6 +185,5 @@ fn mesh_amplitude(amplitudes: [F64], teeth: Int, reach: Int) -> F64 {
 fn tone_at(amplitudes: [F64], order: Int, reach: Int) -> F64 {
   proved require 1 <= order < amplitudes.size and 0 <= reach <= max_reach
 
-  is_tone = amplitudes[order] > hearing_factor * level_near(amplitudes, order, reach)
-  if is_tone { amplitudes[order] } else { 0.0 }
+  if stands_out(amplitudes, order, reach, hearing_factor) { amplitudes[order] } else { 0.0 }
 }
