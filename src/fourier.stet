@@ -25,7 +25,7 @@ pub fn invert(take spectrum: List<Complex>) -> List<F64> {
 
 // Returns the amplitude of each order's tone.
 pub fn amplitudes_of(spectrum: [Complex]) -> List<F64> {
-  spectrum[..spectrum.size / 2].map(part => 2.0 * part.re.hypot(part.im) / F64(spectrum.size))
+  spectrum[..spectrum.size / 2].map(part => part.amplitude(spectrum.size))
 }
 
 // The radix-2 Cooley-Tukey algorithm. `direction` is the sign of the exponent.
@@ -34,10 +34,7 @@ fn transform_in_place(edit values: [Complex], direction: F64) {
 
   size = values.size
   reorder_by_reversed_bits(edit values)
-  roots = List.filled_by(size / 2, k => {
-    angle = direction * tau * F64(k) / F64(size)
-    Complex { re: angle.cos(), im: angle.sin() }
-  })
+  roots = List.filled_by(size / 2, k => Complex.at(direction * tau * F64(k) / F64(size)))
 
   var half = 1
   while half < size {
@@ -46,8 +43,8 @@ fn transform_in_place(edit values: [Complex], direction: F64) {
       for k in 0..half {
         at = 2 * half * block + k
         (a, b) = (values[at], values[at + half].times(roots[k * stride]))
-        values[at] = Complex { re: a.re + b.re, im: a.im + b.im }
-        values[at + half] = Complex { re: a.re - b.re, im: a.im - b.im }
+        values[at] = a.plus(b)
+        values[at + half] = a.minus(b)
       }
     }
 
@@ -75,6 +72,26 @@ fn reorder_by_reversed_bits(edit values: [Complex]) {
   }
 }
 
-fn Complex.times(self, other: Complex) -> Complex {
+// The amplitude of the tone that gives this item, in a spectrum of `size` items.
+pub fn Complex.amplitude(self, size: Int) -> F64 { 2.0 * @re.hypot(@im) / F64(size) }
+
+// The number of magnitude 1 at an angle, in radians.
+pub fn Complex.at(angle: F64) -> Complex { Complex { re: angle.cos(), im: angle.sin() } }
+
+pub fn Complex.conjugate(self) -> Complex { Complex { re: @re, im: -@im } }
+
+pub fn Complex.scaled(self, factor: F64) -> Complex {
+  Complex { re: factor * @re, im: factor * @im }
+}
+
+pub fn Complex.plus(self, other: Complex) -> Complex {
+  Complex { re: @re + other.re, im: @im + other.im }
+}
+
+pub fn Complex.minus(self, other: Complex) -> Complex {
+  Complex { re: @re - other.re, im: @im - other.im }
+}
+
+pub fn Complex.times(self, other: Complex) -> Complex {
   Complex { re: @re * other.re - @im * other.im, im: @re * other.im + @im * other.re }
 }

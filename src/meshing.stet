@@ -57,7 +57,8 @@ pub fn separate(mean: [F64], teeth: [Int], sources: [Source]) -> List<F64> {
   // Another shaft's tones count too, since they survive the averaging when the ratio is simple.
   for source in sources { source.explain(edit is_explained, sidebands) }
 
-  search = Search { is_candidate: is_explained, reach: reach_for(fewest_teeth) }
+  frequencies = sources.flat_map(source => source.low_orders() + source.harmonics())
+  search = Search { is_candidate: is_explained, frequencies, reach: reach_for(fewest_teeth) }
   is_crowded = fewest_teeth <= max_crowded_teeth
   factors = if is_crowded { crowded_removal_factors[..] } else { removal_factors[..] }
   remove_tones(mean, search, factors)

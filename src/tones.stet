@@ -2,16 +2,23 @@
 
 import ./fourier { Complex }
 import ./statistics { quantile }
+import ./strays
 
 // An order is compared with those around it. Their level is taken above the median, because two or
 // three evenly spaced chips leave most orders empty.
 const level_quantile = 0.7
 
-// Which orders to look for tones at. Each is compared with others as far as `reach` each way.
-pub data Search { is_candidate: List<Bool>, reach: Size }
+// A stray that isn't there would leave a jump of its own. So it has to reach this multiple of the
+// level, and be this much louder than any two orders that could pass for it.
+const stray_factor = 4.0
+const stray_margin = 1.15
+
+// Where to look for tones: at each order that's a candidate, and at the `frequencies` next to
+// one. An order is compared with others as far as `reach` each way.
+pub data Search { is_candidate: List<Bool>, frequencies: List<F64>, reach: Size }
 
 // The tones that have been found in a turn, and what's left of it.
-pub type Fit { pub readonly residual: List<F64>, is_tone: List<Bool> }
+pub type Fit { pub readonly residual: List<F64>, is_tone: List<Bool>, strays: List<F64> = [] }
   where residual.size.is_power_of_two() and is_tone.size == residual.size / 2 + 1
 
 // At first, the only tone is the offset.
@@ -22,15 +29,46 @@ pub fn Fit.new(mean: [F64]) -> Fit {
   Fit { residual: mean, is_tone: List.filled_by(mean.size / 2 + 1, order => order == 0) }
 }
 
-// Adds the tones of `values` that are over `factor` times the level around them.
+// Adds the tones of `values` that are over `factor` times the level around them. The loudest come
+// first, so that a stray is gone before the orders that it spreads to are judged.
 pub fn Fit.find_tones(edit self, values: [F64], search: Search, factor: F64) {
   proved require values.size == @residual.size
 
-  amplitudes = fourier.amplitudes_of(fourier.transform(values))
+  var spectrum = fourier.transform(values)
+  amplitudes = fourier.amplitudes_of(spectrum)
+  @remove_from(edit spectrum)
+
+  var loud = List<Size>()
   for order, is_candidate in search.is_candidate {
-    if is_candidate and stands_out(amplitudes, order, search.reach, factor) {
-      @is_tone[order] = true
+    if is_candidate and stands_out(amplitudes, order, search.reach, factor) { loud.push(order) }
+  }
+
+  for order in loud.sorted_by(order => -amplitudes[order]) {
+    level = level_near(amplitudes, order, search.reach)
+    @find_stray(edit spectrum, order, search.frequencies, stray_factor * level)
+    if spectrum[order].amplitude(values.size) > factor * level {
+      (@is_tone[order], spectrum[order]) = (true, Complex {})
+
+      // One that's very near the order only shows now.
+      @find_stray(edit spectrum, order, search.frequencies, stray_factor * level)
     }
+  }
+}
+
+fn Fit.find_stray(
+  edit self,
+  edit spectrum: [Complex],
+  order: Size,
+  frequencies: [F64],
+  needed: F64,
+) {
+  proved require spectrum.size == @residual.size and 1 <= order < spectrum.size / 2
+
+  stray = strays.loudest_near(order, frequencies, spectrum, @is_tone) else return
+  near = spectrum[order - 1..=order + 1].map(part => part.amplitude(spectrum.size)).sorted()
+  if stray.amplitude > max(needed, stray_margin * near[2].hypot(near[1])) {
+    @strays.push(stray.frequency)
+    strays.subtract(edit spectrum, stray.frequency, @is_tone)
   }
 }
 
@@ -50,6 +88,8 @@ fn Fit.remove_from(self, edit spectrum: [Complex]) {
   for at, edit part in spectrum {
     if @is_tone[min(at, @residual.size - at)] { part = Complex {} }
   }
+
+  for frequency in @strays { strays.subtract(edit spectrum, frequency, @is_tone) }
 }
 
 // Whether there's such an order, and it's over `factor` times the level around it.
