@@ -559,6 +559,31 @@ static void a_chip_on_the_final_drive_gives_one_finding(int tooth, const char *e
   gearbox_drop_Report(&report);
 }
 
+static void six_harmonics_are_normal_meshing(const Chip *chip, double seconds) {
+  Tractor tractor = tractor_with(chip, chip ? 1 : 0);
+  tractor_fit_gears(&tractor, (int[]){29, 48, 30, 48, 21, 28});
+  tractor.harmonics = (double[]){1, 0.5, 0.33, 0.25, 0.2, 0.16};
+  tractor.harmonic_count = 6;
+  gearbox_Report report = report_of(&tractor, usual_conditions.noise, seconds);
+  if (chip) {
+    CHECK(report.findings.size == 1 && names(report.findings.data[0], "1 at 1:30 2:18"));
+  } else {
+    CHECK(report.findings.size == 0 && has_verdicts(report, "hhhh"));
+  }
+
+  gearbox_drop_Report(&report);
+}
+
+static void eight_harmonics_are_normal_meshing(void) {
+  Tractor tractor = tractor_with(NULL, 0);
+  tractor_fit_gears(&tractor, (int[]){20, 40, 25, 50, 18, 36});
+  tractor.harmonics = (double[]){1, 0.7, 0.5, 0.4, 0.3, 0.2, 0.1, 0.1};
+  tractor.harmonic_count = 8;
+  gearbox_Report report = report_of(&tractor, usual_conditions.noise, 60);
+  CHECK(report.findings.size == 0 && has_verdicts(report, "hhhh"));
+  gearbox_drop_Report(&report);
+}
+
 int main(void) {
   a_sound_gearbox_is_healthy();
   a_chip_stays_on_its_tooth_for_ten_minutes();
@@ -600,4 +625,8 @@ int main(void) {
   a_chip_on_the_final_drive_gives_one_finding(0, "3 at 5:0");
   a_chip_on_the_final_drive_gives_one_finding(20, "3 at 5:20");
   a_chip_on_the_final_drive_gives_one_finding(58, "3 at 5:58");
+  six_harmonics_are_normal_meshing(NULL, 15);
+  six_harmonics_are_normal_meshing(NULL, 60);
+  six_harmonics_are_normal_meshing(&demo_chip, 15);
+  eight_harmonics_are_normal_meshing();
 }

@@ -50,7 +50,10 @@ static double vibration(const Tractor *tractor, double angle) {
   double value = 0.5 * sin(TAU * 2 * angle);  // The engine fires twice a turn.
   for (size_t i = 0; i < tractor_meshes.size; i++) {
     double phase = TAU * teeth_passed(tractor, meshes[i].first, angle);
-    value += sin(phase) + 0.3 * cos(2 * phase);
+    if (tractor->harmonic_count == 0) value += sin(phase) + 0.3 * cos(2 * phase);
+    for (size_t k = 1; k <= tractor->harmonic_count; k++) {
+      value += tractor->harmonics[k - 1] * cos((double)k * phase);
+    }
   }
 
   // A chip sets off a short ring, soon after its tooth comes into mesh.

@@ -14,11 +14,15 @@ typedef struct {
   bool is_small;  // A small chip has half the height.
 } Chip;
 
-// The same gearbox, with other tooth counts or several chips.
+// The same gearbox, with other tooth counts, other meshing or several chips.
 typedef struct {
   gearbox_Gear gears[6];
   const Chip *chips;
   size_t chip_count;
+
+  // If there are any, each mesh gives harmonics of these amplitudes, in place of its usual two.
+  const double *harmonics;
+  size_t harmonic_count;
 } Tractor;
 
 // This starts with the usual tooth counts.
