@@ -3,9 +3,10 @@
 // The seeds are fixed, because a verdict is statistical: noise alone gets about one sound gearbox
 // in a few thousand accused, so fresh seeds would fail now and then with nothing wrong.
 
+import math { tau }
 import random { Rng }
 import ./gearbox { GearTooth, Options, Report, Shaft }
-import ./simulated { Capture, Chip, Tractor, engine_angle, engine_time }
+import ./simulated { Capture, Chip, Harmonic, Tractor, engine_angle, engine_time }
 
 // The range of every gear's tooth count.
 data Sizes { fewest: Int, most: Int }
@@ -209,6 +210,40 @@ test "a chip on a final drive's first or last tooth gives just its finding" {
   chip = Chip { gear: 3, tooth: rng.below(2) * (tractor.tooth_count(3) - 1) }
   tractor.chips.push(chip)
   report = tractor.report_with_gaps(edit rng)
+  expect chip.is_named_in(report) and report.findings.size == 1
+}
+
+// Gives every tooth the same three to eight harmonics, and samples fast enough for them.
+fn Tractor.draw_harmonics(edit self, edit rng: Rng) {
+  @harmonics = List.filled_by(rng.between(3, 8), below => {
+    Harmonic { amplitude: (1.0 + 0.5 * rng.float()) / F64(below + 1), phase: 0.0 }
+  })
+
+  // In phase, they add up to a sharp peak on each tooth, which is the most like a chip.
+  if rng.chance(0.25) {
+    for edit harmonic in @harmonics { harmonic.phase = tau * rng.float() }
+  }
+
+  (@eccentricity, @sample_rate) = (0.0, 2.0 * @sample_rate)
+}
+
+test "a gearbox whose teeth are all alike is healthy, whatever their harmonics" {
+  set_time_limit(120s)
+  doubted = count_errors(200, (edit rng) => {
+    var tractor = draw_tractor(edit rng, ordinary)
+    tractor.draw_harmonics(edit rng)
+    tractor.capture().report().shafts.any(shaft => shaft.verdict is not :healthy)
+  })
+
+  expect doubted == 0
+}
+
+test "a chip gives just its finding, whatever the meshing's harmonics" {
+  var rng = random.new(each(9100..9150))
+  var tractor = draw_tractor(edit rng, ordinary)
+  tractor.draw_harmonics(edit rng)
+  chip = tractor.draw_chip(edit rng)
+  report = tractor.capture().report()
   expect chip.is_named_in(report) and report.findings.size == 1
 }
 

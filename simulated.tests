@@ -9,6 +9,9 @@ import ./src/train { Gear, Mesh }
 // At a `scale` of 1, its swing has a height of 1.72.
 pub data Chip { gear: Int, tooth: Int, scale: F64 = 1.0 }
 
+// A cosine, whose phase is in radians.
+pub data Harmonic { amplitude: F64, phase: F64 }
+
 pub data Tractor {
   // Stage k has a driver on shaft k, which is gear 2k, and a driven gear on the next shaft.
   stages: List<(Int, Int)> = [(23, 47), (19, 31)],
@@ -20,6 +23,12 @@ pub data Tractor {
   // How loud each stage's meshing is, and the tractor's bouncing, which is at about 2 Hz.
   loudness: List<F64> = [1.0, 1.0, 1.0],
   bounce: F64 = 0.0,
+
+  // The tones of every mesh, from its fundamental up.
+  harmonics: List<Harmonic> = [
+    Harmonic { amplitude: 1.0, phase: -tau / 4.0 },
+    Harmonic { amplitude: 0.3, phase: 0.0 },
+  ],
 
   // How much each mesh's loudness swings as its driver turns.
   eccentricity: F64 = 0.2,
@@ -86,7 +95,11 @@ pub fn Tractor.capture(self) -> Capture {
       if shaft == @silent_stage { continue }
 
       radians = tau * angle * speeds[shaft]
-      meshing = (F64(driver) * radians).sin() + 0.3 * (2.0 * F64(driver) * radians).cos()
+      var meshing = 0.0
+      for below, tone in @harmonics {
+        meshing += tone.amplitude * (F64((below + 1) * driver) * radians + tone.phase).cos()
+      }
+
       value += @loudness[shaft] * (1.0 + @eccentricity * radians.sin()) * meshing
     }
 

@@ -71,8 +71,19 @@ static bool final_drive_is_accused(void) {
   return is_accused(&tractor, tractor_record_of(&tractor, conditions, seconds_for(&tractor, 48)));
 }
 
+static bool rich_meshing_is_doubted(void) {
+  const int ranges[6][2] = {{13, 35}, {20, 60}, {13, 35}, {20, 60}, {13, 35}, {20, 60}};
+  Tractor tractor = draw_tractor(ranges);
+  tractor.harmonics = (double[]){1, 0.5, 0.33, 0.25, 0.2, 0.16};
+  tractor.harmonic_count = 6;
+  gearbox_Recording recording =
+      tractor_record_of(&tractor, usual_conditions, fmax(15, seconds_for(&tractor, 45)));
+  return count_shafts(&tractor, recording, 0, gearbox_Verdict_healthy) < 4;
+}
+
 int main(void) {
   bool is_right = true;
   is_right &= is_rare("a sound final drive is accused", final_drive_is_accused, 1, 300);
+  is_right &= is_rare("six harmonics aren't healthy", rich_meshing_is_doubted, 1, 200);
   return !is_right;
 }
