@@ -302,6 +302,8 @@ test "a chip keeps its echoes when its own shaft has by far the worst background
   tractor = Tractor {
     stages: [(24, 32), (24, 36), (15, 32)],
     chips,
+    pump: 0.15,
+    pump_order: 27.5,
     noise: 0.0,
     tach_turns: 170,
     sample_rate: 8000.0,

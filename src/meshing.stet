@@ -14,8 +14,9 @@ pub const max_low_order = 8
 // The same causes modulate a meshing tone, which puts sidebands this many orders to each side.
 const max_sideband = 6
 
-// Nearly all of a mesh's vibration is in this many harmonics.
+// A mesh is heard by its main harmonics, but may have this many in all.
 const main_harmonics = 3
+const max_harmonics = 8
 
 // An order is compared with the level of those around it, as far as this each way.
 const max_reach = 24
@@ -151,12 +152,18 @@ fn Source.low_orders(self) -> List<F64> {
 }
 
 fn Source.harmonics(self) -> List<F64> {
-  List.filled_by(main_harmonics, below => F64(below + 1) * (@speed * F64(@teeth)))
+  List.filled_by(max_harmonics, below => F64(below + 1) * (@speed * F64(@teeth)))
 }
 
 fn Source.explain(self, edit is_explained: [Bool], sidebands: Size) {
   for frequency in @low_orders() { mark_near(edit is_explained, frequency, 0) }
-  for frequency in @harmonics() { mark_near(edit is_explained, frequency, sidebands) }
+  for below, frequency in @harmonics() {
+    // A gear that's off center puts a sideband on each side.
+    for side in [-@speed, 0.0, @speed] { mark_near(edit is_explained, frequency + side, 0) }
+
+    // If every harmonic had these too, a slow mesh would explain all the orders up to its highest.
+    if below < main_harmonics { mark_near(edit is_explained, frequency, sidebands) }
+  }
 }
 
 // Marks the order that's nearest to `frequency`, and those within `distance` of it.

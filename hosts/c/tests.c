@@ -371,7 +371,7 @@ static void a_chip_that_is_fainter_than_the_echoes_gets_its_own_finding(void) {
   const gearbox_Finding *found = report.findings.data;
   CHECK(names(found[0], "0 at 0:7") && is_at(found[0], 109.5) && has_height(found[0], 1.4));
   CHECK(names(found[1], "1 at 1:25 2:13") && is_at(found[1], 253) && has_height(found[1], 0.65));
-  CHECK(has_score(found[1], 39.5) && found[1].score < tooth_of(report, 1, 31).score);
+  CHECK(has_score(found[1], 39.85) && found[1].score < tooth_of(report, 1, 31).score);
   CHECK(belongs(report, 0, 1, 1) && belongs(report, 0, 13, 1) && belongs(report, 1, 31, 0));
   gearbox_drop_Report(&report);
 }
@@ -425,7 +425,7 @@ static void the_greatest_height_comes_first_whatever_its_score(void) {
   gearbox_Report report = report_with(23, 47, chips, 2);
   CHECK(report.findings.size == 2 && has_verdicts(report, "shhs"));
   const gearbox_Finding *found = report.findings.data;
-  CHECK(names(found[0], "3 at 5:30") && has_height(found[0], 1.6) && has_score(found[0], 18.6));
+  CHECK(names(found[0], "3 at 5:30") && has_height(found[0], 1.6) && has_score(found[0], 18.55));
   CHECK(names(found[1], "0 at 0:7") && has_height(found[1], 0.7) && has_score(found[1], 49.2));
   gearbox_drop_Report(&report);
 }
