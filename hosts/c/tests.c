@@ -584,6 +584,48 @@ static void eight_harmonics_are_normal_meshing(void) {
   gearbox_drop_Report(&report);
 }
 
+static bool is_chipped(const Tractor *tractor, int64_t gear, int64_t tooth) {
+  for (size_t i = 0; i < tractor->chip_count; i++) {
+    if (tractor->chips[i].gear == gear && tractor->chips[i].tooth == tooth) return true;
+  }
+
+  return false;
+}
+
+static bool names_a_chip(gearbox_Finding finding, const Tractor *tractor) {
+  for (size_t i = 0; i < finding.teeth.size; i++) {
+    if (is_chipped(tractor, finding.teeth.data[i].gear, finding.teeth.data[i].number)) return true;
+  }
+
+  return false;
+}
+
+static void a_run_of_chips_is_blamed_wherever_it_begins(int gear, int length, bool is_small) {
+  gearbox_Gear damaged = tractor_gears.data[gear];
+  for (int first = 0; first < damaged.teeth; first++) {
+    Chip chips[5];
+    for (int i = 0; i < length; i++) {
+      chips[i] = (Chip){.gear = gear, .tooth = (first + i) % damaged.teeth, .is_small = is_small};
+    }
+
+    Tractor tractor = tractor_with(chips, length);
+    gearbox_Report report = report_of(&tractor, usual_conditions.noise, 15);
+    for (int i = 0; i < 4; i++) {
+      bool is_suspect = report.shafts.data[i].verdict.kind == gearbox_Verdict_suspect;
+      CHECK(is_suspect == (i == damaged.shaft));
+    }
+
+    const gearbox_Tooth *highest = report.shafts.data[damaged.shaft].teeth.data;
+    while (highest->gear != gear) highest++;
+    CHECK(is_chipped(&tractor, gear, highest->number));
+    for (size_t i = 0; i < report.findings.size; i++) {
+      CHECK(names_a_chip(report.findings.data[i], &tractor));
+    }
+
+    gearbox_drop_Report(&report);
+  }
+}
+
 int main(void) {
   a_sound_gearbox_is_healthy();
   a_chip_stays_on_its_tooth_for_ten_minutes();
@@ -629,4 +671,8 @@ int main(void) {
   six_harmonics_are_normal_meshing(NULL, 60);
   six_harmonics_are_normal_meshing(&demo_chip, 15);
   eight_harmonics_are_normal_meshing();
+  a_run_of_chips_is_blamed_wherever_it_begins(4, 5, true);
+  a_run_of_chips_is_blamed_wherever_it_begins(4, 3, false);
+  a_run_of_chips_is_blamed_wherever_it_begins(4, 4, false);
+  a_run_of_chips_is_blamed_wherever_it_begins(0, 5, false);
 }
