@@ -473,6 +473,56 @@ test "with only small gears, 97 in 100 chips and 85 in 100 pairs give just their
   expect tally_findings(small, 2).exact >= 255
 }
 
+// Chips two to five teeth in a row, on under a third of their gear.
+fn Tractor.draw_run(edit self, edit rng: Rng) {
+  first = @draw_chip(edit rng)
+  teeth = @tooth_count(first.gear)
+  for later in 1..min(rng.between(2, 5), (teeth - 1) / 3) {
+    @chips.push(Chip { ..first, tooth: (first.tooth + later) % teeth })
+  }
+}
+
+// Whether one of a gear's chips is ranked first on it, and there are findings, which all name one.
+fn are_blamed(chips: [Chip], report: Report) -> Bool {
+  chipped = chips.map(chip => GearTooth { gear: chip.gear, number: chip.tooth })
+  chips.any(chip => chip.blamed_tooth(report) == chip.tooth)
+    and chips[0].shaft_in(report).verdict is :suspect
+    and report.findings.all(found => found.teeth.any(tooth => chipped.has(tooth)))
+}
+
+test "a run of chips gets the blame, and no sound tooth does" {
+  set_time_limit(120s)
+  pinions = Sizes { fewest: 13, most: 24 }
+  (sizes, lowest, highest) = each((ordinary, 1.0, 1.0), (pinions, 1.0, 1.0), (ordinary, 0.7, 2.0))
+  misled = count_errors(300, (edit rng) => {
+    var tractor = draw_tractor(edit rng, sizes)
+    tractor.draw_run(edit rng)
+    for edit chip in tractor.chips { chip.scale = lowest + (highest - lowest) * rng.float() }
+    not are_blamed(tractor.chips, tractor.capture().report())
+  })
+
+  expect misled == 0
+}
+
+test "at most 1 faint chip in 100 is found alone, and passes as healthy in a run" {
+  set_time_limit(120s)
+  hidden = count_errors(300, (edit rng) => {
+    var tractor = draw_tractor(edit rng, ordinary)
+    tractor.draw_run(edit rng)
+    scale = 0.1 + 0.5 * rng.float()
+    for edit chip in tractor.chips { chip.scale = scale }
+    first = tractor.chips[0]
+    if first.shaft_in(tractor.capture().report()).verdict is not :healthy { return false }
+
+    // Only one that noise has just lifted over the limit may be lost.
+    alone = Tractor { ..tractor, chips: [first] }.capture().report()
+    expect first.shaft_in(alone).highest_score() < 6.5
+    first.is_named_in(alone)
+  })
+
+  expect hidden <= 3
+}
+
 // The shaft, less its verdict and its teeth's marks.
 fn Shaft.measurements(take self) -> Shaft {
   @verdict = :untested(:too_few_turns)
