@@ -29,6 +29,9 @@
     the mean of those turns.
 14. The minimum changes no shaft's turns, traces, limit or teeth's scores.
 15. A sound gearbox isn't accused for its normal meshing, at any angle.
+16. For a run of up to five chips that covers under a third of its gear, the shaft is suspect, a
+    chipped tooth ranks first on that gear, and every finding names a chipped tooth.
+17. A chip that's found when it's alone doesn't pass as healthy because of such a run.
 
 ## Other rules
 - A call may take the time and memory that it would with `min_turns` at 2. Averaging shafts that are
@@ -63,7 +66,7 @@
 - A gear is heard even if another mesh shares its tone.
 - Traces go in the report. The library opens no files, and the demo saves each trace as CSV.
 - By default a shaft needs 20 turns, and a score of 6 is suspicious.
-- Rules 4, 5 and 15 may fail as often as README.md says, and those rates mustn't be loosened.
+- Rules 4, 5 and 15 to 17 may fail as often as README.md says, and those rates mustn't be loosened.
   Small gears are still tested. A sound shaft may be too noisy, and README.md has to say how often.
 - A flat average, as from a dead sensor, has a detection limit of 0. A sensor that sticks at an
   extreme for part of a test is refused as clipped. The owner accepts both.

@@ -5,6 +5,7 @@
 // explains it and it stands out as a tone.
 
 import ./fourier { amplitudes_of }
+import ./runs
 import ./statistics { noise_level, trace_has_nan }
 import ./tones { Fit, Search, stands_out }
 
@@ -62,7 +63,9 @@ pub fn separate(mean: [F64], teeth: [Int], sources: [Source]) -> List<F64> {
   search = Search { is_candidate: is_explained, frequencies, reach: reach_for(fewest_teeth) }
   is_crowded = fewest_teeth <= max_crowded_teeth
   factors = if is_crowded { crowded_removal_factors[..] } else { removal_factors[..] }
-  remove_tones(mean, search, factors)
+  run = runs.find(mean, teeth, frequencies) else return remove_tones(mean, search, factors)
+  rest = remove_tones(List.filled_by(mean.size, point => mean[point] - run[point]), search, factors)
+  List.filled_by(mean.size, point => rest[point] + run[point])
 }
 
 // Returns the amplitude of the meshing tone of the shaft's quietest gear, or 0 if one has no tone.

@@ -40,8 +40,7 @@ pub fn unit_heights(residual: [F64], average: Average) -> List<F64> {
     and residual.size > 0
   claim result.size == residual.size
 
-  range = quantile(average.without_knocks, 1.0) - quantile(average.without_knocks, 0.0)
-  background = max(noise_level(residual), resampling_error * range)
+  background = max(noise_level(residual), min_background(average.without_knocks))
   if background == 0.0 { return List.filled(residual.size, 0.0) }  // The average is flat.
 
   scale = min(max_usual_error * background / quantile(average.standard_error, 0.5), 1.0)
@@ -49,6 +48,13 @@ pub fn unit_heights(residual: [F64], average: Average) -> List<F64> {
     error = max(scale * average.standard_error[i], average.one_turn_error[i])
     max(background, error_weight * error)
   })
+}
+
+// The lowest that an average's background is taken to be.
+pub fn min_background(mean: [F64]) -> F64 {
+  proved require mean.size > 0
+
+  resampling_error * (quantile(mean, 1.0) - quantile(mean, 0.0))
 }
 
 // Returns how far the residual rises above the background at each angle. A flat average, whose

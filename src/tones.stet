@@ -21,12 +21,15 @@ pub data Search { is_candidate: List<Bool>, frequencies: List<F64>, reach: Size 
 pub type Fit { pub readonly residual: List<F64>, is_tone: List<Bool>, strays: List<F64> = [] }
   where residual.size.is_power_of_two() and is_tone.size == residual.size / 2 + 1
 
-// At first, the only tone is the offset.
-pub fn Fit.new(mean: [F64]) -> Fit {
+// At first, the only tones are the offset and the `known` orders.
+pub fn Fit.new(mean: [F64], known: [Int] = []) -> Fit {
   proved require mean.size.is_power_of_two()
   claim result.residual.size == mean.size
 
-  Fit { residual: mean, is_tone: List.filled_by(mean.size / 2 + 1, order => order == 0) }
+  Fit {
+    residual: mean,
+    is_tone: List.filled_by(mean.size / 2 + 1, order => order == 0 or known.has(order)),
+  }
 }
 
 // Adds the tones of `values` that are over `factor` times the level around them. The loudest come
@@ -72,14 +75,14 @@ fn Fit.find_stray(
   }
 }
 
-// Measures the tones in `values`, and subtracts them from the residual.
-pub fn Fit.subtract_tones(edit self, values: [F64]) {
+// Measures the tones in `values`, and subtracts `gain` times that from the residual.
+pub fn Fit.subtract_tones(edit self, values: [F64], gain: F64 = 1.0) {
   proved require values.size == @residual.size
   claim @residual.size == old @residual.size
 
   var spectrum = fourier.transform(values)
   @remove_from(edit spectrum)
-  for point, rest in fourier.invert(spectrum) { @residual[point] -= values[point] - rest }
+  for point, rest in fourier.invert(spectrum) { @residual[point] -= gain * (values[point] - rest) }
 }
 
 fn Fit.remove_from(self, edit spectrum: [Complex]) {
