@@ -626,6 +626,24 @@ static void a_run_of_chips_is_blamed_wherever_it_begins(int gear, int length, bo
   }
 }
 
+static gearbox_Report report_after_knock(const Chip *chip, double height) {
+  gearbox_Recording recording = tractor_record(30, chip);
+  tractor_knock(&recording, 4.152, height);
+  gearbox_Report report = report_on(&recording);
+  tractor_free(&recording);
+  return report;
+}
+
+static void a_knock_neither_hides_a_chip_nor_makes_one(double height) {
+  gearbox_Report report = report_after_knock(&(Chip){.gear = 5, .tooth = 20}, height);
+  CHECK(report.findings.size == 1 && names(report.findings.data[0], "3 at 5:20"));
+  gearbox_drop_Report(&report);
+
+  report = report_after_knock(NULL, height);
+  CHECK(has_verdicts(report, "hhhh"));
+  gearbox_drop_Report(&report);
+}
+
 int main(void) {
   a_sound_gearbox_is_healthy();
   a_chip_stays_on_its_tooth_for_ten_minutes();
@@ -675,4 +693,6 @@ int main(void) {
   a_run_of_chips_is_blamed_wherever_it_begins(4, 3, false);
   a_run_of_chips_is_blamed_wherever_it_begins(4, 4, false);
   a_run_of_chips_is_blamed_wherever_it_begins(0, 5, false);
+  a_knock_neither_hides_a_chip_nor_makes_one(15);
+  a_knock_neither_hides_a_chip_nor_makes_one(30);
 }

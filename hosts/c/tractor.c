@@ -122,3 +122,12 @@ void tractor_free(gearbox_Recording *recording) {
   free((void *)recording->samples.data);
   free((void *)recording->pulse_times.data);
 }
+
+void tractor_knock(gearbox_Recording *recording, double time, double height) {
+  float *samples = (float *)recording->samples.data;
+  for (size_t i = (size_t)ceil(time * recording->sample_rate); i < recording->samples.size; i++) {
+    double since = (double)i / recording->sample_rate - time;
+    if (since > 0.2) break;
+    samples[i] += (float)(height * exp(-since / 0.02) * sin(TAU * 100 * since));
+  }
+}

@@ -44,4 +44,7 @@ gearbox_Recording tractor_record_in(Conditions conditions, double seconds, const
 gearbox_Recording tractor_record_of(const Tractor *tractor, Conditions conditions, double seconds);
 void tractor_free(gearbox_Recording *recording);
 
+// Adds a blow at `time`, which rings at 100 Hz and fades over 20 ms.
+void tractor_knock(gearbox_Recording *recording, double time, double height);
+
 #endif
