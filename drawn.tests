@@ -272,6 +272,26 @@ test "a knock doesn't hide a chip" {
   expect chip.blamed_tooth(capture.report()) == chip.tooth
 }
 
+test "a knock doesn't hide a chip that it lands on" {
+  set_time_limit(120s)
+  hidden = count_errors(200, (edit rng) => {
+    var tractor = draw_tractor(edit rng, ordinary)
+    chip = tractor.draw_chip(edit rng)
+
+    // It begins as the chipped tooth comes into mesh, in one of the shaft's turns.
+    var angle = F64(rng.between(15, 30)) + F64(chip.tooth) / F64(tractor.tooth_count(chip.gear))
+    for (driver, driven) in tractor.stages[..chip.shaft()] { angle *= F64(driven) / F64(driver) }
+    start = (engine_time(angle) * tractor.sample_rate).to_int() else panic("the time is finite")
+
+    var capture = tractor.capture()
+    (pitch, seconds) = (0.01 + 0.2 * rng.float(), 0.0005 + 0.005 * rng.float())
+    capture.knock(start, 300.0.pow(rng.float()), pitch, seconds)
+    chip.blamed_tooth(capture.report()) != chip.tooth
+  })
+
+  expect hidden == 0
+}
+
 // Makes the bouncing, or each stage but `quiet_stage`, up to 6 times as loud as that stage.
 fn Tractor.draw_din(edit self, edit rng: Rng, quiet_stage: Int) {
   if @stages.size == 1 or rng.chance(0.25) {

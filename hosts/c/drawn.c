@@ -81,9 +81,27 @@ static bool rich_meshing_is_doubted(void) {
   return count_shafts(&tractor, recording, 0, gearbox_Verdict_healthy) < 4;
 }
 
+static gearbox_Recording record_knocks(const Tractor *tractor) {
+  gearbox_Recording recording = tractor_record_of(tractor, usual_conditions, 30);
+  for (int i = 0; i < 20; i++) tractor_knock(&recording, 30 * draw(), 20);
+  return recording;
+}
+
+static bool knocks_hide_a_chip(void) {
+  Tractor tractor = tractor_with(&(Chip){.gear = 5, .tooth = 20}, 1);
+  return count_shafts(&tractor, record_knocks(&tractor), 3, gearbox_Verdict_healthy) > 0;
+}
+
+static bool knocks_are_accused(void) {
+  Tractor tractor = tractor_with(NULL, 0);
+  return is_accused(&tractor, record_knocks(&tractor));
+}
+
 int main(void) {
   bool is_right = true;
   is_right &= is_rare("a sound final drive is accused", final_drive_is_accused, 1, 300);
   is_right &= is_rare("six harmonics aren't healthy", rich_meshing_is_doubted, 1, 200);
+  is_right &= is_rare("twenty knocks make a chip healthy", knocks_hide_a_chip, 3, 300);
+  is_right &= is_rare("twenty knocks are accused", knocks_are_accused, 0, 300);
   return !is_right;
 }
