@@ -31,7 +31,8 @@
 15. A sound gearbox isn't accused for its normal meshing, at any angle.
 16. For a run of up to five chips that covers under a third of its gear, the shaft is suspect, a
     chipped tooth ranks first on that gear, and every finding names a chipped tooth.
-17. A chip that's found when it's alone doesn't pass as healthy because of such a run.
+17. A chip that's found when it's alone doesn't pass as healthy because of such a run, or a lone
+    knock.
 
 ## Other rules
 - A call may take the time and memory that it would with `min_turns` at 2. Averaging shafts that are

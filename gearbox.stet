@@ -67,7 +67,7 @@ pub data Shaft {
   // The average of those turns, at equal angles from 0, in the samples' unit.
   average: List<F64> = [],
 
-  // The same trace, without normal meshing, or a knock that only one turn had.
+  // The same trace, without normal meshing or knocks.
   residual: List<F64> = [],
 
   // Every tooth of every gear on the shaft, highest score first.
@@ -369,6 +369,7 @@ fn FieldTest.examine_turns(self, shaft: Size, take turns: List<Size>, edit trace
       residual,
       units,
       scores,
+      knocks: List.filled_by(scores.size, i => average.mean[i] - average.without_knocks[i]),
       echo: List.filled(scores.size, 0.0),
       own: residual,
       is_damage: scores.map(score => score >= @options.suspicious_score),

@@ -5,24 +5,33 @@ import ./knocks { Extremes }
 import ./pulses { Pulse, is_trust_earned }
 import ./ratio { Ratio, TachAngle }
 import ./recording { Recording }
-import ./statistics { quantile, standard_deviation }
+import ./statistics { Totals, quantile, standard_deviation }
 import ./turns { are_usable, closing_pulse, is_usable }
 
 // Each list covers one turn, at equal angles from 0.
 pub data Average {
   mean: List<F64>,
 
-  // The mean, with each angle's highest and lowest values brought in to the next ones.
+  // The mean, with knocks left out. A faint one can't be told from noise, so each angle's highest
+  // and lowest values are also brought in to the next ones.
   without_knocks: List<F64>,
 
   // How far the mean could be off at each angle, judging by how much the turns differ there.
   standard_error: List<F64>,
 
-  // How far the mean would move at each angle if its lowest turn became like its highest.
-  one_turn_error: List<F64>,
+  // How much the turns differ at each angle, knocks aside.
+  spreads: List<Spread>,
 
   // For how many of the turns the sensor was working.
   live_turns: Int,
+}
+
+pub data Spread {
+  standard_error: F64,
+
+  // How far the mean would move if the lowest turn became like the highest.
+  one_turn_error: F64 = 0.0,
+  had_knock: Bool = false,
 }
 
 // A tone that doesn't follow the shaft still leaks into its average, but by less than this.
@@ -44,7 +53,7 @@ pub fn average_turns(
   proved require can_average(recording, repaired, speed, turns, min_points)
   claim result.mean.size.is_power_of_two() and result.mean.size >= min_points
   claim result.standard_error.size == result.without_knocks.size == result.mean.size
-  claim result.one_turn_error.size == result.mean.size
+  claim result.spreads.size == result.mean.size
   claim is_mean_of(result.mean, recording, repaired, speed, turns)
   claim never panics except [turn_is_outside_recording]
   claim terminates
@@ -65,15 +74,28 @@ pub fn average_turns(
 
   count = F64(turns.size)
   mean = sums.map(sum => sum / count)
-  without_knocks = List.filled_by(points, i => mean[i] - extremes[i].knock() / count)
-  standard_error = List.filled_by(points, i => {
-    variance = (squares[i] - sums[i] * mean[i]) / (count - 1.0)
-    (max(variance, 0.0) / count).sqrt()  // Rounding can take a variance of 0 just below it.
-  })
+  var standard_error = List.filled(points, 0.0), without_knocks = List.filled(points, 0.0)
+  var spreads = List.filled(points, Spread { standard_error: 0.0 })
+  limit = knocks.find_limit(extremes, turns.size)
+  for point, edit seen in extremes {
+    var totals = Totals { count, sum: sums[point], squares: squares[point] }
+    standard_error[point] = totals.standard_error()
 
-  one_turn_error = extremes.map(seen => (seen.highest - seen.lowest) / count)
+    full_range = seen.range()
+    seen.remove_knocks(limit, edit totals)
+    without_knocks[point] = (totals.sum - seen.knock()) / totals.count
+
+    // A knock that counted in full would hide a chip that all the other turns have at its angle. So
+    // it widens the range only as much as a value that stayed could have.
+    spreads[point] = Spread {
+      standard_error: totals.standard_error(),
+      one_turn_error: min(full_range, seen.range() + limit.lead) / totals.count,
+      had_knock: totals.count < count,
+    }
+  }
+
   live_turns = count_live_turns(loudnesses, standard_deviation(sums))
-  Average { mean, without_knocks, standard_error, one_turn_error, live_turns }
+  Average { mean, without_knocks, standard_error, spreads, live_turns }
 }
 
 // **Only trustworthy turns.**

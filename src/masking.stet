@@ -92,7 +92,9 @@ fn take_out(edit trace: Trace, echo: [Estimate], suspicious_score: F64) {
   mean = List.filled_by(echo.size, point => trace.without_knocks[point] - trace.echo[point])
   trace.own = meshing.separate(mean, trace.tooth_counts, trace.sources)
   trace.is_damage = List.filled_by(echo.size, point => {
-    needed = max(kept_score * suspicious_score * trace.units[point], echo[point].error)
+    // Any of the echo that was left out as knocks has now been taken out twice.
+    error = echo[point].error + min(echo[point].value.abs(), trace.knocks[point].abs())
+    needed = max(kept_score * suspicious_score * trace.units[point], error)
     trace.scores[point] >= suspicious_score
       and trace.own[point].abs() >= needed
       and 0.0 < trace.own[point] / trace.residual[point] <= max_growth

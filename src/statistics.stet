@@ -25,3 +25,18 @@ pub fn noise_level(values: [F64]) -> F64 {
 
   quantile(values.map(value => value.abs()), 0.5) / median_deviation
 }
+
+// The number of some values, their sum, and the sum of their squares.
+pub data Totals { count: F64, sum: F64, squares: F64 }
+
+pub fn Totals.remove(edit self, value: F64) {
+  @count -= 1.0
+  @sum -= value
+  @squares -= value * value
+}
+
+// That of the values' mean.
+pub fn Totals.standard_error(self) -> F64 {
+  variance = (@squares - @sum * (@sum / @count)) / (@count - 1.0)
+  (max(variance, 0.0) / @count).sqrt()  // Rounding can take a variance of 0 just below it.
+}

@@ -17,6 +17,10 @@ const error_weight = 0.5
 // So the standard error is scaled down if its median is over this multiple of the background.
 const max_usual_error = 3.0
 
+// Where a knock was left out, the tails of others may remain. They're noise that the background
+// doesn't show, so there any standard error beyond this multiple of the median counts in full.
+const max_quiet_error = 1.5
+
 pub data Tooth {
   // The gear's position among those that were given.
   gear: Size,
@@ -35,18 +39,20 @@ pub data Tooth {
 
 // Returns, for each angle, the height of a peak in the residual that would score 1.
 pub fn unit_heights(residual: [F64], average: Average) -> List<F64> {
-  proved require average.without_knocks.size == average.standard_error.size == residual.size
-    and average.one_turn_error.size == residual.size
+  proved require average.without_knocks.size == average.spreads.size == residual.size
     and residual.size > 0
   claim result.size == residual.size
 
   background = max(noise_level(residual), min_background(average.without_knocks))
   if background == 0.0 { return List.filled(residual.size, 0.0) }  // The average is flat.
 
-  scale = min(max_usual_error * background / quantile(average.standard_error, 0.5), 1.0)
-  List.filled_by(residual.size, i => {
-    error = max(scale * average.standard_error[i], average.one_turn_error[i])
-    max(background, error_weight * error)
+  usual_error = quantile(average.spreads.map(spread => spread.standard_error), 0.5)
+  scale = min(max_usual_error * background / usual_error, 1.0)
+  average.spreads.map(spread => {
+    error = max(scale * spread.standard_error, spread.one_turn_error)
+    excess = spread.standard_error.powi(2) - (max_quiet_error * usual_error).powi(2)
+    knock_noise = if spread.had_knock and excess > 0.0 { excess.sqrt() } else { 0.0 }
+    max(max(background, knock_noise), error_weight * error)
   })
 }
 

@@ -1,3 +1,5 @@
+import ./averaging { Spread }
+
 test "a shaft's teeth are ranked by their highest peak, and ties keep their order" {
   gears = [Gear { shaft: 1, teeth: 2 }, Gear { shaft: 0, teeth: 6 }, Gear { shaft: 1, teeth: 3 }]
   ranked = rank([1.0, 6.0, 2.0, 5.9, 9.0, 0.0], 1, gears, 6.0)
@@ -15,7 +17,7 @@ fn average_of(mean: [F64], standard_error: [F64]) -> Average {
     mean,
     without_knocks: mean,
     standard_error,
-    one_turn_error: mean.map(_ => 0.0),
+    spreads: standard_error.map(error => Spread { standard_error: error }),
     live_turns: 20,
   }
 }
@@ -41,7 +43,15 @@ test "turns that differ everywhere and still cancel only limit a score by one tu
   var average = average_of([15.0, 0.6745, -0.6745, 0.6745], [48.0; 4])
   expect scores_of(average.mean, average)[0] == 10.0
 
-  average.one_turn_error[0] = 6.0
+  average.spreads[0].one_turn_error = 6.0
+  expect scores_of(average.mean, average)[0] == 5.0
+}
+
+test "where there was a knock, the turns' extra disagreement counts in full" {
+  var average = average_of([10.0, 0.6745, -0.6745, 0.6745], [2.5, 1.0, 1.0, 1.0])
+  expect scores_of(average.mean, average)[0] == 8.0
+
+  average.spreads[0].had_knock = true
   expect scores_of(average.mean, average)[0] == 5.0
 }
 
@@ -54,7 +64,7 @@ expect scores_of([0.0], average_of([3.0], [0.0])) == [0.0]
 
 test "the limit is the median height that's suspicious, with the turns' disagreement counted" {
   var average = average_of([0.6745, -0.6745, 0.6745, -0.6745], [1.0; 4])
-  average.one_turn_error = [100.0, 0.0, 8.0, 4.0]
+  for at, error in [100.0, 0.0, 8.0, 4.0] { average.spreads[at].one_turn_error = error }
 
   // A score of 6 takes heights of 300, 6, 24 and 12.
   units = unit_heights(average.mean, average)
