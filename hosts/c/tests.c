@@ -644,6 +644,39 @@ static void a_knock_neither_hides_a_chip_nor_makes_one(double height) {
   gearbox_drop_Report(&report);
 }
 
+static double to_millisecond(double time) { return round(time * 1000) / 1000; }
+static double to_tenth_millisecond(double time) { return round(time * 10000) / 10000; }
+static double to_sample(double time) { return round(time * 25600) / 25600; }
+static double late_by_5_ms(double time) { return time + 0.005; }
+static double fast_by_20_ppm(double time) { return time * 1.00002; }
+static double fast_by_10_ppm(double time) { return time * 1.00001; }
+
+static gearbox_Report report_timed_by(double (*timer)(double), double seconds, const Chip *chip) {
+  gearbox_Recording recording = tractor_record(seconds, chip);
+  double *times = (double *)recording.pulse_times.data;
+  for (size_t i = 0; i < recording.pulse_times.size; i++) times[i] = timer(times[i]);
+  gearbox_Report report = report_on(&recording);
+  tractor_free(&recording);
+  return report;
+}
+
+static void a_badly_timed_chip_is_untested(double (*timer)(double), double seconds, Chip chip) {
+  gearbox_Report report = report_timed_by(timer, seconds, &chip);
+  gearbox_Shaft shaft = report.shafts.data[tractor_gears.data[chip.gear].shaft];
+  CHECK(shaft.verdict.kind == gearbox_Verdict_untested && report.findings.size == 0);
+  gearbox_drop_Report(&report);
+}
+
+static void good_enough_timing_changes_no_verdict(double (*timer)(double)) {
+  gearbox_Report report = report_timed_by(timer, 60, NULL);
+  CHECK(has_verdicts(report, "hhhh"));
+  gearbox_drop_Report(&report);
+
+  report = report_timed_by(timer, 60, &demo_chip);
+  CHECK(report.findings.size == 1 && names(report.findings.data[0], "1 at 1:30 2:12"));
+  gearbox_drop_Report(&report);
+}
+
 int main(void) {
   a_sound_gearbox_is_healthy();
   a_chip_stays_on_its_tooth_for_ten_minutes();
@@ -695,4 +728,11 @@ int main(void) {
   a_run_of_chips_is_blamed_wherever_it_begins(0, 5, false);
   a_knock_neither_hides_a_chip_nor_makes_one(15);
   a_knock_neither_hides_a_chip_nor_makes_one(30);
+  a_badly_timed_chip_is_untested(to_millisecond, 15, (Chip){.gear = 0, .tooth = 10});
+  a_badly_timed_chip_is_untested(to_millisecond, 120, (Chip){.gear = 0, .tooth = 10});
+  a_badly_timed_chip_is_untested(late_by_5_ms, 60, demo_chip);
+  a_badly_timed_chip_is_untested(fast_by_20_ppm, 120, demo_chip);
+  a_badly_timed_chip_is_untested(fast_by_10_ppm, 600, demo_chip);
+  good_enough_timing_changes_no_verdict(to_tenth_millisecond);
+  good_enough_timing_changes_no_verdict(to_sample);
 }
