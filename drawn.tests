@@ -176,6 +176,41 @@ test "missed and doubled pulses don't move the blame" {
   expect expected.has(chip.blamed_tooth(report))
 }
 
+// Puts the pulses off by about `seconds`, through rounding, jitter, a delay or a clock that drifts.
+fn Capture.mistime_pulses(edit self, edit rng: Rng, seconds: F64) {
+  (kind, duration) = (rng.below(4), F64(@samples.size) / @sample_rate)
+  for edit time in @pulse_times {
+    time = match kind {
+      0 => (time / seconds).round() * seconds
+      1 => time + seconds * (rng.float() - 0.5)
+      2 => time + 3.0 * seconds  // A delay matters only as far as the speed changes.
+      else => time + seconds * time / duration
+    }
+  }
+}
+
+test "a sharp chip doesn't pass as healthy, however the pulse times are off" {
+  set_time_limit(120s)
+  passed = count_errors(300, (edit rng) => {
+    var tractor = draw_tractor(edit rng, ordinary)
+    chip = Chip { ..tractor.draw_chip(edit rng), sharpness: 16.0 }
+    (tractor.chips, tractor.sample_rate) = ([chip], 2.0 * tractor.sample_rate)
+    tractor.noise = 0.3
+
+    // The error is up to twice the time that the chipped tooth is in mesh.
+    var tooth_seconds = 1.0 / (25.0 * F64(tractor.tooth_count(chip.gear)))
+    for (driver, driven) in tractor.stages[..chip.shaft()] {
+      tooth_seconds *= F64(driven) / F64(driver)
+    }
+
+    var capture = tractor.capture()
+    capture.mistime_pulses(edit rng, 2.0 * tooth_seconds * (1.0 - rng.float()))
+    chip.shaft_in(capture.report()).verdict is :healthy
+  })
+
+  expect passed == 0
+}
+
 // Draws two steep reductions, and a clean recording of 40 usable turns or so.
 fn draw_final_drive(edit rng: Rng) -> Tractor {
   stages = List.filled_by(2, _ => (rng.between(13, 17), rng.between(45, 60)))

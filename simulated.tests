@@ -6,8 +6,8 @@ import ./gearbox { Options, Report, analyze }
 import ./src/recording { Recording }
 import ./src/train { Gear, Mesh }
 
-// At a `scale` of 1, its swing has a height of 1.72.
-pub data Chip { gear: Int, tooth: Int, scale: F64 = 1.0 }
+// At a `scale` of 1, its swing has a height of 1.72. A greater `sharpness` narrows it.
+pub data Chip { gear: Int, tooth: Int, scale: F64 = 1.0, sharpness: F64 = 6.0 }
 
 // A cosine, whose phase is in radians.
 pub data Harmonic { amplitude: F64, phase: F64 }
@@ -106,7 +106,8 @@ pub fn Tractor.capture(self) -> Capture {
     // A chip gives one sharp swing, at the middle of its tooth.
     for chip in @chips {
       gear = capture.gears[chip.gear]
-      offset = 6.0 * ((angle * speeds[gear.shaft] % 1.0) * F64(gear.teeth) - F64(chip.tooth) - 0.5)
+      passed = (angle * speeds[gear.shaft] % 1.0) * F64(gear.teeth)
+      offset = chip.sharpness * (passed - F64(chip.tooth) - 0.5)
       if offset.abs() < 4.0 {
         value += chip.scale * 4.0 * offset * (-offset * offset).exp()
       }
