@@ -33,6 +33,7 @@
     chipped tooth ranks first on that gear, and every finding names a chipped tooth.
 17. A chip that's found when it's alone doesn't pass as healthy because of such a run, or a lone
     knock.
+18. No shaft is healthy if its turns fail README.md's rule on timing.
 
 ## Other rules
 - A call may take the time and memory that it would with `min_turns` at 2. Averaging shafts that are

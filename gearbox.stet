@@ -15,6 +15,7 @@ import ./src/ratio { Ratio, direct }
 import ./src/recording { Recording }
 import ./src/statistics { quantile, trace_has_nan }
 import ./src/teeth { Tooth, are_marked_from, are_ranked, lists_each_once }
+import ./src/timing
 import ./src/train { Gear, Mesh, fit_shafts, has_gear, is_in_step }
 import ./src/turns { are_usable, count_complete, is_usable, usable_turns }
 
@@ -44,6 +45,7 @@ pub data Options {
 // `too_noisy` means that the detection limit is over what `allowance` permits.
 // `needs_faster_sampling` means that a gear gets over 2 samples for each tooth, but fewer than 5.
 // `masked` means that its suspicious teeth are all echoes of a fault on another shaft.
+// `bad_timing` means that its turns don't line up, so the pulse times and clocks need checking.
 pub type Untested =
   | too_few_turns
   | sampled_too_slowly
@@ -51,6 +53,7 @@ pub type Untested =
   | too_noisy
   | needs_faster_sampling
   | masked
+  | bad_timing
 
 // `untested` comes first, so that a zeroed struct in C doesn't read as healthy.
 pub type Verdict = untested(Untested) | suspect | healthy
@@ -148,8 +151,18 @@ export fn analyze(recording: Recording, gears: [Gear], meshes: [Mesh], options: 
   }
 
   claim if succeeds {
+    ratios = result.shafts.map(shaft => shaft.ratio)
     every number, shaft in result.shafts {
-      shaft.is_judged_by_ear(number, gears, recording, result.pulses, options)
+      shaft.is_judged_by_ear(number, gears, ratios, recording, result.pulses, options)
+    }
+  }
+
+  claim if succeeds {
+    ratios = result.shafts.map(shaft => shaft.ratio)
+    every number, shaft in result.shafts {
+      if shaft.verdict is :healthy {
+        shaft.is_lined_up(number, gears, ratios, recording, result.pulses)
+      }
     }
   }
 
@@ -264,7 +277,7 @@ spec fn FieldTest.is_true_of(self, shaft: Shaft, number: Int) -> Bool {
     and shaft.is_scored_by_its_turns(
       number, @gears, @ratios, @recording, @repaired, @options.suspicious_score,
     )
-    and shaft.is_judged_by_ear(number, @gears, @recording, @repaired, @options)
+    and shaft.is_judged_by_ear(number, @gears, @ratios, @recording, @repaired, @options)
 }
 
 proof fn FieldTest.findings_keep_truth(self, shaft: Shaft, before: Shaft, number: Int) {
@@ -327,7 +340,7 @@ fn FieldTest.examine_turns(self, shaft: Size, take turns: List<Size>, edit trace
   claim result.is_scored_by_its_turns(
     shaft, @gears, @ratios, @recording, @repaired, @options.suspicious_score,
   )
-  claim result.is_judged_by_ear(shaft, @gears, @recording, @repaired, @options)
+  claim result.is_judged_by_ear(shaft, @gears, @ratios, @recording, @repaired, @options)
   claim result.is_traced_by(trace, @gears)
 
   ratio = @ratios[shaft]
@@ -357,6 +370,10 @@ fn FieldTest.examine_turns(self, shaft: Size, take turns: List<Size>, edit trace
     is_meshing_heard: quietest_tone > average.leakage()
       and average.live_turns >= @options.min_turns,
     is_limit_allowed: detection_limit <= @options.allowance * quietest_tone,
+    is_lined_up: has_enough_turns
+      and timing.are_lined_up(
+        @recording, @repaired, ratio, turns, average.mean, tooth_counts, sources,
+      ),
   )
 
   if verdict is :suspect {
@@ -387,13 +404,15 @@ table judge(
   is_sampled_finely: Bool,
   is_meshing_heard: Bool,
   is_limit_allowed: Bool,
+  is_lined_up: Bool,
 ) -> Verdict {
-  false | _     | _     | _     | _     => :untested(:too_few_turns)
-  true  | true  | _     | _     | _     => :suspect
-  true  | false | false | _     | _     => :untested(:needs_faster_sampling)
-  true  | false | true  | false | _     => :untested(:meshing_not_heard)
-  true  | false | true  | true  | false => :untested(:too_noisy)
-  true  | false | true  | true  | true  => :healthy
+  false | _     | _     | _     | _     | _     => :untested(:too_few_turns)
+  true  | true  | _     | _     | _     | _     => :suspect
+  true  | false | false | _     | _     | _     => :untested(:needs_faster_sampling)
+  true  | false | true  | false | _     | _     => :untested(:meshing_not_heard)
+  true  | false | true  | true  | false | _     => :untested(:too_noisy)
+  true  | false | true  | true  | true  | false => :untested(:bad_timing)
+  true  | false | true  | true  | true  | true  => :healthy
 }
 
 fn FieldTest.is_sampled_too_slowly(self, ratio: Ratio, tooth_count: Int) -> Bool {

@@ -430,6 +430,37 @@ test "too few turns comes first, then faster sampling, meshing not heard and too
   expect verdicts(capture.report(Options { min_turns, allowance: 0.01 })) == [:untested(reason)]
 }
 
+test "a shaft has bad timing once its meshing wanders by a 25th of a tooth" {
+  // Half of the turns are within a quarter of the drift, so the wander is 0.37 of it.
+  (drift, verdict) = each((0.1, Verdict.healthy), (0.13, Verdict.untested(:bad_timing)))
+  var capture = steady_gear(320, 1.0)
+  for edit time in capture.pulse_times { time *= 1.0 - drift / 16.0 / 23.0 }
+  expect verdicts(capture.report()) == [verdict]
+}
+
+test "bad timing comes after too noisy, and doesn't clear a chip that shows" {
+  var capture = Tractor { chips: [Chip { gear: 0, tooth: 4 }] }.capture()
+  for edit time in capture.pulse_times { time *= 0.9999 }
+  expect found_teeth(capture.report()) == [(0, 4)]
+  expect capture.report().shafts[1].verdict == :untested(:bad_timing)
+  expect capture.report(Options { allowance: 0.01 }).shafts[1].verdict == :untested(:too_noisy)
+}
+
+test "a slow shaft has bad timing even if its pulses' errors cancel over each turn" {
+  var capture = Tractor { stages: [(6, 120)], tach_turns: 500 }.capture(), rng = random.new(1)
+  expect capture.report().shafts[1].verdict == :healthy
+  for turn, edit time in capture.pulse_times {
+    time += 0.001 * (0.6 * F64(turn) + 0.1 * rng.float()).sin()
+  }
+
+  expect capture.report().shafts[1].verdict == :untested(:bad_timing)
+}
+
+test "a louder mesh at nearly the same frequency isn't taken for bad timing" {
+  tractor = Tractor { stages: [(23, 47), (each(46, 48), 31)], loudness: [1.0, each(2.0, 4.0)] }
+  expect verdicts(tractor.capture().report()) == [:healthy, :healthy, :healthy]
+}
+
 test "a trace has at least 8 points for each tooth, however few the samples" {
   shaft = Tractor { stages: [(23, 47)], sample_rate: 1400.0 }.capture().report().shafts[0]
   expect shaft.average.size == 256

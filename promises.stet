@@ -10,7 +10,7 @@ spec fn Shaft.has_fair_verdict(self, min_turns: Int) -> Bool {
   match @verdict {
     :untested(:sampled_too_slowly) => @turns.size == 0 and not has_suspect
     :untested(:too_few_turns) => @turns.size < min_turns and not has_suspect
-    :untested(:needs_faster_sampling | :meshing_not_heard | :too_noisy) | :healthy =>
+    :untested(:needs_faster_sampling | :meshing_not_heard | :too_noisy | :bad_timing) | :healthy =>
       @turns.size >= min_turns and not has_suspect
     :suspect | :untested(:masked) => @turns.size >= min_turns and has_suspect
   }
@@ -114,11 +114,13 @@ spec fn Shaft.is_scored_by_its_turns(
 // - It needs faster sampling if it has a coarse gear.
 // - It isn't heard unless each of its gears has a meshing tone above the average's median standard
 //   error, and the sensor was live for `min_turns` turns.
-// - It's healthy if it's within the allowance, and otherwise too noisy.
+// - It's too noisy unless it's within the allowance.
+// - It's healthy if its turns line up, and otherwise has bad timing.
 spec fn Shaft.is_judged_by_ear(
   self,
   number: Int,
   gears: [Gear],
+  ratios: [Ratio],
   recording: Recording,
   repaired: [Pulse],
   options: Options,
@@ -138,11 +140,32 @@ spec fn Shaft.is_judged_by_ear(
   has_tones = every count in counts { meshing.mesh_tone(@average, counts, count) > leakage }
   if not has_tones or average.live_turns < options.min_turns {
     @verdict is :untested(:meshing_not_heard)
-  } else if @is_within_allowance(number, gears, options.allowance) {
+  } else if not @is_within_allowance(number, gears, options.allowance) {
+    @verdict is :untested(:too_noisy)
+  } else if @is_lined_up(number, gears, ratios, recording, repaired) {
     @verdict is :healthy
   } else {
-    @verdict is :untested(:too_noisy)
+    @verdict is :untested(:bad_timing)
   }
+}
+
+// Whether the turns that the shaft lists pass the rule on timing.
+spec fn Shaft.is_lined_up(
+  self,
+  number: Int,
+  gears: [Gear],
+  ratios: [Ratio],
+  recording: Recording,
+  repaired: [Pulse],
+) -> Bool {
+  counts = train.tooth_counts(number, gears)
+  if not averaging.can_average(recording, repaired, @ratio, @turns, 0) { return false }
+  if not (meshing.can_separate(@average, counts) and fit_shafts(gears, ratios.size)) {
+    return false
+  }
+
+  sources = sources_seen_from(@ratio, gears, ratios)
+  timing.are_lined_up(recording, repaired, @ratio, @turns, @average, counts, sources)
 }
 
 // Whether the shaft has a limit, of at most `allowance` times its quietest gear's meshing tone.

@@ -192,7 +192,7 @@ fn count_points(
 // them. The prover can't follow that through the rounding.
 pub fn turn_is_outside_recording() -> never { panic("a trusted turn lies inside the recording") }
 
-spec fn can_locate(turn: Size, speed: Ratio, repaired: [Pulse]) -> Bool {
+pub spec fn can_locate(turn: Size, speed: Ratio, repaired: [Pulse]) -> Bool {
   turn < 1 << 56 and is_usable(turn, speed, repaired) and is_trust_earned(repaired)
 }
 
@@ -248,7 +248,7 @@ fn time_at(angle: TachAngle, speed: Ratio, repaired: [Pulse]) -> F64 {
 }
 
 // Returns the vibration at `points` equal angles through `turn`.
-fn resample(
+pub fn resample(
   recording: Recording,
   repaired: [Pulse],
   speed: Ratio,

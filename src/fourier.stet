@@ -73,11 +73,13 @@ fn reorder_by_reversed_bits(edit values: [Complex]) {
 }
 
 // The amplitude of the tone that gives this item, in a spectrum of `size` items.
-pub fn Complex.amplitude(self, size: Int) -> F64 { 2.0 * @re.hypot(@im) / F64(size) }
+pub fn Complex.amplitude(self, size: Int) -> F64 { 2.0 * @magnitude() / F64(size) }
 
 // The number of magnitude 1 at an angle, in radians.
 pub fn Complex.at(angle: F64) -> Complex { Complex { re: angle.cos(), im: angle.sin() } }
 
+pub fn Complex.angle(self) -> F64 { @im.atan2(@re) }
+pub fn Complex.magnitude(self) -> F64 { @re.hypot(@im) }
 pub fn Complex.conjugate(self) -> Complex { Complex { re: @re, im: -@im } }
 
 pub fn Complex.scaled(self, factor: F64) -> Complex {

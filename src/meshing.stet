@@ -16,7 +16,7 @@ pub const max_low_order = 8
 const max_sideband = 6
 
 // A mesh is heard by its main harmonics, but may have this many in all.
-const main_harmonics = 3
+pub const main_harmonics = 3
 const max_harmonics = 8
 
 // An order is compared with the level of those around it, as far as this each way.
@@ -150,11 +150,11 @@ fn remove_tones(mean: [F64], search: Search, factors: [F64]) -> List<F64> {
 }
 
 // These two return exact frequencies, in cycles for each turn of the shaft that sees the gear.
-fn Source.low_orders(self) -> List<F64> {
+pub fn Source.low_orders(self) -> List<F64> {
   List.filled_by(max_low_order, below => F64(below + 1) * @speed)
 }
 
-fn Source.harmonics(self) -> List<F64> {
+pub fn Source.harmonics(self) -> List<F64> {
   List.filled_by(max_harmonics, below => F64(below + 1) * (@speed * F64(@teeth)))
 }
 

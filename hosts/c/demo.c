@@ -16,6 +16,7 @@ static const char *describe(gearbox_Verdict verdict) {
     case gearbox_Untested_too_noisy: return "untested (too noisy)";
     case gearbox_Untested_needs_faster_sampling: return "untested (needs faster sampling)";
     case gearbox_Untested_masked: return "untested (masked)";
+    case gearbox_Untested_bad_timing: return "untested (check the timing)";
     default: return "untested";
   }
 }

@@ -663,7 +663,7 @@ static gearbox_Report report_timed_by(double (*timer)(double), double seconds, c
 static void a_badly_timed_chip_is_untested(double (*timer)(double), double seconds, Chip chip) {
   gearbox_Report report = report_timed_by(timer, seconds, &chip);
   gearbox_Shaft shaft = report.shafts.data[tractor_gears.data[chip.gear].shaft];
-  CHECK(shaft.verdict.kind == gearbox_Verdict_untested && report.findings.size == 0);
+  CHECK(is_untested(shaft, gearbox_Untested_bad_timing) && report.findings.size == 0);
   gearbox_drop_Report(&report);
 }
 
