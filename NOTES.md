@@ -1,11 +1,7 @@
 # Notes
 
 ## Open questions
-- Should a shaft with fewer turns than the minimum ever be suspect or masked? Its teeth were to be
-  "marked as on any other shaft". But a marked tooth needs a finding (rule 10), and a finding makes
-  its shaft suspect (rule 11), which rule 3 and SPEC.md forbid. Even a marked echo would make it
-  masked (rule 11), in place of too few turns. So for now its teeth are scored and ranked, but none
-  is suspicious. In 15 seconds of the demo's tractor, a chip on gear 5 scores 9.4 and isn't marked.
+None.
 
 ## Rules that must always hold
 1. Tooth positions never drift, however long the test runs: shaft ratios are exact fractions.
@@ -36,6 +32,8 @@
 18. No shaft is healthy if its turns fail README.md's rule on timing.
 
 ## Other rules
+- A shaft under the minimum of turns is never suspect or masked, and none of its teeth is
+  suspicious. The owner has confirmed this.
 - A call may take the time and memory that it would with `min_turns` at 2. Averaging shafts that are
   under the minimum costs nothing when there are none.
 - Findings cost a sound gearbox no time. Ten minutes with one chip take at most three times as long

@@ -1,4 +1,5 @@
 # Reviews
+Bugs 1 to 5 have since been fixed, and bug 6 is open.
 
 ## 2027-01-08, at 47ce257
 I called the released library from C, on the demo's tractor (hosts/c/tractor.c) and variations of it.
