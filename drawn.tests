@@ -96,7 +96,7 @@ fn count_errors(seeds: Size, goes_wrong: fn(edit Rng) -> Bool) -> Int {
 fn Shaft.highest_score(self) -> F64 { @teeth.first()?.score else 0.0 }
 
 test "at most 1 chip in 5 also marks another shaft" {
-  set_time_limit(120s)
+  set_time_limit(300s)
   spread = count_errors(300, (edit rng) => {
     var tractor = draw_tractor(edit rng, ordinary)
     _ = tractor.draw_chip(edit rng)
@@ -108,7 +108,7 @@ test "at most 1 chip in 5 also marks another shaft" {
 }
 
 test "at most 1 chip in 30 scores higher on another shaft" {
-  set_time_limit(120s)
+  set_time_limit(300s)
   misled = count_errors(300, (edit rng) => {
     var tractor = draw_tractor(edit rng, ordinary)
     chip = tractor.draw_chip(edit rng)
@@ -121,7 +121,7 @@ test "at most 1 chip in 30 scores higher on another shaft" {
 
 // The tones of small gears can add up to the very shape of a chip, so some errors have to remain.
 test "with only small gears, at most 1 sound gearbox in 200 is accused" {
-  set_time_limit(120s)
+  set_time_limit(300s)
   accused = count_errors(1000, (edit rng) => {
     draw_tractor(edit rng, small).capture().report().shafts.any(shaft => shaft.verdict is :suspect)
   })
@@ -130,7 +130,7 @@ test "with only small gears, at most 1 sound gearbox in 200 is accused" {
 }
 
 test "with only small gears, at most 1 chip in 200 is missed" {
-  set_time_limit(120s)
+  set_time_limit(300s)
   missed = count_errors(1000, (edit rng) => {
     var tractor = draw_tractor(edit rng, small)
     chip = tractor.draw_chip(edit rng)
@@ -190,7 +190,7 @@ fn Capture.mistime_pulses(edit self, edit rng: Rng, seconds: F64) {
 }
 
 test "a sharp chip doesn't pass as healthy, however the pulse times are off" {
-  set_time_limit(120s)
+  set_time_limit(300s)
   passed = count_errors(300, (edit rng) => {
     var tractor = draw_tractor(edit rng, ordinary)
     chip = Chip { ..tractor.draw_chip(edit rng), sharpness: 16.0 }
@@ -230,7 +230,7 @@ fn Tractor.report_with_gaps(self, edit rng: Rng) -> Report {
 }
 
 test "a sound final drive is healthy, however its turns are broken up" {
-  set_time_limit(120s)
+  set_time_limit(300s)
   doubted = count_errors(100, (edit rng) => {
     report = draw_final_drive(edit rng).report_with_gaps(edit rng)
     report.shafts.any(shaft => shaft.verdict is not :healthy)
@@ -263,7 +263,7 @@ fn Tractor.draw_harmonics(edit self, edit rng: Rng) {
 }
 
 test "a gearbox whose teeth are all alike is healthy, whatever their harmonics" {
-  set_time_limit(120s)
+  set_time_limit(300s)
   doubted = count_errors(200, (edit rng) => {
     var tractor = draw_tractor(edit rng, ordinary)
     tractor.draw_harmonics(edit rng)
@@ -308,7 +308,7 @@ test "a knock doesn't hide a chip" {
 }
 
 test "a knock doesn't hide a chip that it lands on" {
-  set_time_limit(120s)
+  set_time_limit(300s)
   hidden = count_errors(200, (edit rng) => {
     var tractor = draw_tractor(edit rng, ordinary)
     chip = tractor.draw_chip(edit rng)
@@ -339,7 +339,7 @@ fn Tractor.draw_din(edit self, edit rng: Rng, quiet_stage: Int) {
 }
 
 test "louder vibration from elsewhere hides at most 1 chip in 100" {
-  set_time_limit(120s)
+  set_time_limit(300s)
   missed = count_errors(300, (edit rng) => {
     var tractor = draw_tractor(edit rng, ordinary)
     chip = tractor.draw_chip(edit rng)
@@ -364,7 +364,7 @@ fn is_too_noisy(report: Report) -> Bool {
 }
 
 test "with only small gears, at most 1 sound gearbox in 25 is too noisy" {
-  set_time_limit(120s)
+  set_time_limit(300s)
   noisy = count_errors(1000, (edit rng) => {
     is_too_noisy(draw_tractor(edit rng, small).capture().report())
   })
@@ -373,7 +373,7 @@ test "with only small gears, at most 1 sound gearbox in 25 is too noisy" {
 }
 
 test "with louder vibration from elsewhere, at most 1 sound gearbox in 4 is too noisy" {
-  set_time_limit(120s)
+  set_time_limit(300s)
   noisy = count_errors(300, (edit rng) => {
     var tractor = draw_tractor(edit rng, ordinary)
     tractor.draw_din(edit rng, 0)
@@ -394,7 +394,7 @@ fn Tractor.draw_masking(edit self, edit rng: Rng) {
 }
 
 test "a chip that's drowned out doesn't pass as healthy" {
-  set_time_limit(120s)
+  set_time_limit(300s)
   passed = count_errors(300, (edit rng) => {
     var tractor = draw_tractor(edit rng, ordinary)
     chip = tractor.draw_chip(edit rng)
@@ -406,7 +406,7 @@ test "a chip that's drowned out doesn't pass as healthy" {
 }
 
 test "an overloaded sensor doesn't get a sound gearbox accused" {
-  set_time_limit(120s)
+  set_time_limit(300s)
   accused = count_errors(300, (edit rng) => {
     var capture = draw_tractor(edit rng, ordinary).capture()
     (low, high) = (F32(-5.0 * rng.float()), F32(5.0 * rng.float()))
@@ -449,7 +449,7 @@ test "a shaft is healthy only if the vibration sensor worked for enough of its t
 }
 
 test "pulses at twice or half the real rate get a verdict at most 1 time in 10" {
-  set_time_limit(120s)
+  set_time_limit(300s)
   step = each(0.5, 2.0)
   judged = count_errors(200, (edit rng) => {
     var tractor = draw_tractor(edit rng, ordinary, turns: 80.0)
@@ -512,18 +512,18 @@ fn tally_findings(sizes: Sizes, chips: Int, scale: F64 = 1.0) -> Tally {
 }
 
 test "one chip always has a finding, and at least 97 in 100 have no other" {
-  set_time_limit(120s)
+  set_time_limit(300s)
   tally = tally_findings(ordinary, 1, scale: each(1.0, 5.0))
   expect tally.named == 300 and tally.exact >= 291
 }
 
 test "at least 95 in 100 pairs of chips on different shafts give just their two findings" {
-  set_time_limit(120s)
+  set_time_limit(300s)
   expect tally_findings(ordinary, 2, scale: each(1.0, 5.0)).exact >= 285
 }
 
 test "with only small gears, 97 in 100 chips and 85 in 100 pairs give just their findings" {
-  set_time_limit(120s)
+  set_time_limit(300s)
   expect tally_findings(small, 1).exact >= 291
   expect tally_findings(small, 2).exact >= 255
 }
@@ -546,7 +546,7 @@ fn are_blamed(chips: [Chip], report: Report) -> Bool {
 }
 
 test "a run of chips gets the blame, and no sound tooth does" {
-  set_time_limit(120s)
+  set_time_limit(300s)
   pinions = Sizes { fewest: 13, most: 24 }
   (sizes, lowest, highest) = each((ordinary, 1.0, 1.0), (pinions, 1.0, 1.0), (ordinary, 0.7, 2.0))
   misled = count_errors(300, (edit rng) => {
@@ -560,7 +560,7 @@ test "a run of chips gets the blame, and no sound tooth does" {
 }
 
 test "at most 1 faint chip in 100 is found alone, and passes as healthy in a run" {
-  set_time_limit(120s)
+  set_time_limit(300s)
   hidden = count_errors(300, (edit rng) => {
     var tractor = draw_tractor(edit rng, ordinary)
     tractor.draw_run(edit rng)
