@@ -285,13 +285,15 @@ static gearbox_Report report_with(int driver, int driven, const Chip *chips, siz
   return report_of(&tractor, usual_conditions.noise, 60);
 }
 
-// `expected` has a letter for each shaft: healthy, suspect, masked or otherwise untested.
+// `expected` has a letter for each shaft: healthy, suspect, masked, not heard or otherwise
+// untested.
 static bool has_verdicts(gearbox_Report report, const char *expected) {
   for (size_t i = 0; i < report.shafts.size; i++) {
     gearbox_Shaft shaft = report.shafts.data[i];
     char letter = is_healthy(shaft) ? 'h' : 'u';
     if (shaft.verdict.kind == gearbox_Verdict_suspect) letter = 's';
     if (is_untested(shaft, gearbox_Untested_masked)) letter = 'm';
+    if (is_untested(shaft, gearbox_Untested_meshing_not_heard)) letter = 'n';
     if (letter != expected[i]) return false;
   }
 
@@ -677,6 +679,48 @@ static void good_enough_timing_changes_no_verdict(double (*timer)(double)) {
   gearbox_drop_Report(&report);
 }
 
+// Tests for a minute, in which the sensor doesn't work from `start` until `end`.
+static gearbox_Report report_with_dropout(const Chip *chip, double start, double end, double hiss) {
+  gearbox_Recording recording = tractor_record(60, chip);
+  tractor_drop_out(&recording, start, end, hiss);
+  gearbox_Report report = report_on(&recording);
+  tractor_free(&recording);
+  return report;
+}
+
+static void a_sensor_that_falls_off_leaves_slow_shafts_unheard(double time, const char *expected) {
+  gearbox_Report report = report_with_dropout(NULL, time, INFINITY, 0);
+  CHECK(report.findings.size == 0 && has_verdicts(report, expected));
+  gearbox_drop_Report(&report);
+}
+
+static void a_dropout_gives_no_finding(double start, double end, double hiss) {
+  gearbox_Report report = report_with_dropout(NULL, start, end, hiss);
+  CHECK(report.findings.size == 0);
+  gearbox_drop_Report(&report);
+}
+
+static void a_sensor_may_stop_or_start_at_any_time(void) {
+  for (double seconds = 0.5; seconds <= 30; seconds += 0.5) {
+    a_dropout_gives_no_finding(seconds, INFINITY, 0);
+    a_dropout_gives_no_finding(0, 60 - seconds, 0);
+    if (seconds <= 12) a_dropout_gives_no_finding(seconds, INFINITY, 0.01);
+  }
+}
+
+static void a_chip_is_found_before_the_sensor_falls_off(double time, const char *expected) {
+  gearbox_Report report = report_with_dropout(&demo_chip, time, INFINITY, 0);
+  CHECK(report.findings.size == 1 && names(report.findings.data[0], "1 at 1:30 2:12"));
+  CHECK(has_verdicts(report, expected));
+  gearbox_drop_Report(&report);
+}
+
+static void half_a_second_of_a_chip_clears_no_shaft_and_blames_no_other(void) {
+  gearbox_Report report = report_with_dropout(&demo_chip, 0.5, INFINITY, 0);
+  CHECK(report.findings.size == 0 && has_verdicts(report, "nnnn"));
+  gearbox_drop_Report(&report);
+}
+
 int main(void) {
   a_sound_gearbox_is_healthy();
   a_chip_stays_on_its_tooth_for_ten_minutes();
@@ -735,4 +779,11 @@ int main(void) {
   a_badly_timed_chip_is_untested(fast_by_10_ppm, 600, demo_chip);
   good_enough_timing_changes_no_verdict(to_tenth_millisecond);
   good_enough_timing_changes_no_verdict(to_sample);
+  a_sensor_that_falls_off_leaves_slow_shafts_unheard(3, "hhnn");
+  a_sensor_that_falls_off_leaves_slow_shafts_unheard(5.5, "hhhn");
+  a_sensor_that_falls_off_leaves_slow_shafts_unheard(0.5, "nnnn");
+  a_sensor_may_stop_or_start_at_any_time();
+  a_chip_is_found_before_the_sensor_falls_off(3, "hsnn");
+  a_chip_is_found_before_the_sensor_falls_off(5.5, "hshn");
+  half_a_second_of_a_chip_clears_no_shaft_and_blames_no_other();
 }

@@ -131,3 +131,12 @@ void tractor_knock(gearbox_Recording *recording, double time, double height) {
     samples[i] += (float)(height * exp(-since / 0.02) * sin(TAU * 100 * since));
   }
 }
+
+void tractor_drop_out(gearbox_Recording *recording, double start, double end, double hiss) {
+  float *samples = (float *)recording->samples.data;
+  uint32_t state = 2;
+  for (size_t i = 0; i < recording->samples.size; i++) {
+    double time = (double)i / recording->sample_rate;
+    if (start <= time && time < end) samples[i] = (float)(hiss * noise(&state));
+  }
+}

@@ -47,4 +47,7 @@ void tractor_free(gearbox_Recording *recording);
 // Adds a blow at `time`, which rings at 100 Hz and fades over 20 ms.
 void tractor_knock(gearbox_Recording *recording, double time, double height);
 
+// Silences the sensor from `start` until `end`, but for noise whose largest value is `hiss`.
+void tractor_drop_out(gearbox_Recording *recording, double start, double end, double hiss);
+
 #endif
