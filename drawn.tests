@@ -441,11 +441,87 @@ test "a shaft is healthy only if the vibration sensor worked for enough of its t
 
   // In the loudest noise, 30 turns can leave a limit just over the default allowance.
   for shaft in capture.report(Options { allowance: 1.1 }).shafts {
-    // It may have worked for a part of one more turn at each end.
     turns = (last - first) * shaft.ratio.to_float()
-    if turns < 18.0 { expect shaft.verdict is not :healthy }
+    if turns < 20.0 { expect shaft.verdict is :untested(:meshing_not_heard) }
     if turns > 30.0 { expect shaft.verdict is :healthy }
   }
+}
+
+// A time for which the sensor worked, from one angle of shaft 0 to another.
+data Spell { start: F64, end: F64 }
+
+// Leaves the sensor working at the start, at the end, or for one or many spells in between. At
+// other times it's silent, or hisses.
+fn Capture.draw_spells(edit self, edit rng: Rng) -> List<Spell> {
+  count = [1, 1, 1, rng.between(2, 30)][rng.below(4)]
+  (period, share) = (F64(@pulse_times.size) / F64(count), rng.float().powi(2))
+  spells = List.filled_by(count, earlier => {
+    start = period * (F64(earlier) + (1.0 - share) * [0.0, rng.float(), 1.0][rng.below(3)])
+    Spell { start, end: start + share * period }
+  })
+
+  hiss = [0.0, 0.01, 0.1][rng.below(3)]
+  for at, edit sample in @samples {
+    angle = engine_angle(F64(at) / @sample_rate)
+    if not spells.any(spell => spell.start <= angle < spell.end) {
+      sample = F32(hiss * rng.normal())
+    }
+  }
+
+  // With next to nothing else, silence could be the highest or lowest value, and count as clipping.
+  (@samples[0], @samples[1]) = (1.0, -1.0)
+  spells
+}
+
+test "a sensor that stops and starts gets no sound shaft accused" {
+  set_time_limit(300s)
+  has_chip = each(false, true)
+  accused = count_errors(500, (edit rng) => {
+    var tractor = draw_tractor(edit rng, ordinary)
+    if has_chip { _ = tractor.draw_chip(edit rng) }
+    var capture = tractor.capture()
+    _ = capture.draw_spells(edit rng)
+    is_misleading(capture.report(), tractor.chips)
+  })
+
+  expect accused == 0
+}
+
+// A sensor that cuts out again and again may leave a slow shaft with no live turns at all.
+test "few live turns get at most 1 echo in 50 blamed, and none if the sensor worked just once" {
+  set_time_limit(300s)
+  accused = count_errors(300, (edit rng) => {
+    var tractor = draw_tractor(edit rng, ordinary)
+    (driver, reduction) = (rng.between(13, 20), rng.between(2, 5))
+    (tractor.stages, tractor.tach_turns) = ([(driver, reduction * driver)], 40 * reduction)
+    tractor.chips = [Chip { gear: 1, tooth: rng.below(reduction * driver) }]
+    var capture = tractor.capture()
+    spells = capture.draw_spells(edit rng)
+    is_wrong = is_misleading(capture.report(), tractor.chips)
+    expect not is_wrong or spells.size > 1
+    is_wrong
+  })
+
+  expect accused <= 6
+}
+
+test "a chip is found if its shaft has enough live turns, however many are dead" {
+  set_time_limit(300s)
+  missed = count_errors(200, (edit rng) => {
+    var tractor = Tractor { ..draw_tractor(edit rng, ordinary, turns: 120.0), noise: 0.3 }
+    chip = Chip { ..tractor.draw_chip(edit rng), scale: 0.6 }
+    tractor.chips = [chip]
+    var capture = tractor.capture()
+    spells = capture.draw_spells(edit rng)
+    report = capture.report()
+
+    // A spell may lose a turn of shaft 0 at each end, and then part of a turn of the chip's shaft.
+    speed = chip.shaft_in(report).ratio.to_float()
+    turns = spells.sum(spell => max((spell.end - spell.start - 2.0) * speed - 2.0, 0.0))
+    turns >= 20.0 and not chip.is_named_in(report)
+  })
+
+  expect missed == 0
 }
 
 test "pulses at twice or half the real rate get a verdict at most 1 time in 10" {
@@ -484,6 +560,12 @@ fn Chip.is_named_in(self, report: Report) -> Bool {
   report.findings.any(found => {
     found.shafts.has(@shaft()) and found.teeth.has(GearTooth { gear: @gear, number: @tooth })
   })
+}
+
+// Whether there's a finding on a sound shaft, or on one whose chip no finding names.
+fn is_misleading(report: Report, chips: [Chip]) -> Bool {
+  named = chips.filter(chip => chip.is_named_in(report))
+  report.findings.any(found => not named.any(chip => found.shafts.has(chip.shaft())))
 }
 
 // How many gearboxes had a finding for each chip, and how many of those had no other.

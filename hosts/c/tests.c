@@ -721,6 +721,12 @@ static void half_a_second_of_a_chip_clears_no_shaft_and_blames_no_other(void) {
   gearbox_drop_Report(&report);
 }
 
+static void dead_turns_do_not_hide_a_chip(void) {
+  gearbox_Report report = report_with_dropout(&(Chip){.gear = 3, .tooth = 10}, 4.7, INFINITY, 0);
+  CHECK(report.findings.size == 1 && names(report.findings.data[0], "2 at 3:10 4:3"));
+  gearbox_drop_Report(&report);
+}
+
 int main(void) {
   a_sound_gearbox_is_healthy();
   a_chip_stays_on_its_tooth_for_ten_minutes();
@@ -786,4 +792,5 @@ int main(void) {
   a_chip_is_found_before_the_sensor_falls_off(3, "hsnn");
   a_chip_is_found_before_the_sensor_falls_off(5.5, "hshn");
   half_a_second_of_a_chip_clears_no_shaft_and_blames_no_other();
+  dead_turns_do_not_hide_a_chip();
 }
