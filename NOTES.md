@@ -1,7 +1,10 @@
 # Notes
 
 ## Open questions
-None.
+- A sensor that keeps cutting out can leave a fast shaft with enough live turns, and a slow one with
+  none. If their ratio is simple, a chip on the slow shaft may be blamed on the fast one, against
+  rule 19. Should such a recording be wholly untested? For now it isn't, since a chip with enough
+  live turns has to be found.
 
 ## Rules that must always hold
 1. Tooth positions never drift, however long the test runs: shaft ratios are exact fractions.
@@ -30,6 +33,8 @@ None.
 17. A chip that's found when it's alone doesn't pass as healthy because of such a run, or a lone
     knock.
 18. No shaft is healthy if its turns fail README.md's rule on timing.
+19. A sound shaft isn't accused because the sensor worked for only part of the test. With fewer live
+    turns than the minimum, it's untested. A chip with enough live turns is still found.
 
 ## Other rules
 - A shaft under the minimum of turns is never suspect or masked, and none of its teeth is
@@ -55,8 +60,9 @@ None.
   no mesh passes more than 16 teeth for each pulse.
 - When several pulses fit the beat, the earliest is taken as the real one. A count doesn't resume on
   pulses that were doubles before the gap, though a new count may begin on them.
-- A turn is live if it's over a quarter as loud as the turns that the average mostly came from.
-  Other turns are still averaged, but don't count toward healthy.
+- A turn is loud if it's over a quarter as loud as the turns that the average mostly came from. A
+  healthy shaft needs the minimum of loud turns, as well as of live ones. Every usable turn is in
+  the average, even a dead one.
 - Up to 7 missed pulses in a row are filled in. The count is lost at a longer gap, at one that isn't
   a whole number of turns, or after 32 turns with no steady run.
 - After a lost count, only the stretch with the most trusted time is used, for every shaft.
@@ -66,8 +72,9 @@ None.
 - A gear is heard even if another mesh shares its tone.
 - Traces go in the report. The library opens no files, and the demo saves each trace as CSV.
 - By default a shaft needs 20 turns, and a score of 6 is suspicious.
-- Rules 4, 5 and 15 to 17 may fail as often as README.md says, and those rates mustn't be loosened.
-  Small gears are still tested. A sound shaft may be too noisy, and README.md has to say how often.
+- Rules 4, 5, 15 to 17 and 19 may fail as often as README.md says, and those rates mustn't be
+  loosened. Small gears are still tested. A sound shaft may be too noisy, and README.md has to say
+  how often.
 - A flat average, as from a dead sensor, has a detection limit of 0. A sensor that sticks at an
   extreme for part of a test is refused as clipped. The owner accepts both.
 - A wrong tooth count on the last gear may pass its chip as healthy, and README.md has to warn of it.

@@ -6,6 +6,7 @@ part findings, promises, pulse_rate
 
 import ./src/arcs { tooth_at }
 import ./src/averaging { turn_is_outside_recording }
+import ./src/dropouts { Dropouts }
 import ./src/faults { Fault, Peak, Trace }
 import ./src/masking
 import ./src/meshing
@@ -31,8 +32,8 @@ pub data Options {
   // A shaft with fewer usable turns is untested. It takes at least 2 to see what repeats.
   min_turns: Int = 20,
 
-  // A tooth that scores this much is suspicious, if its shaft has `min_turns` turns. Normal noise
-  // hardly ever reaches 6.
+  // A tooth that scores this much is suspicious, if its shaft has `min_turns` live turns. Normal
+  // noise hardly ever reaches 6.
   suspicious_score: F64 = 6.0,
 
   // A healthy shaft's detection limit is at most this multiple of its quietest gear's meshing tone.
@@ -70,7 +71,7 @@ pub data Shaft {
   // The average of those turns, at equal angles from 0, in the samples' unit.
   average: List<F64> = [],
 
-  // The same trace, without normal meshing or knocks.
+  // The same trace, without normal meshing or knocks. Turns that aren't live add nothing to it.
   residual: List<F64> = [],
 
   // Every tooth of every gear on the shaft, highest score first.
@@ -138,9 +139,10 @@ export fn analyze(recording: Recording, gears: [Gear], meshes: [Mesh], options: 
   // **The minimum changes no measurement.** They all follow from the turns that are listed.
   claim if succeeds {
     ratios = result.shafts.map(shaft => shaft.ratio)
+    dead = dropouts.find(recording, result.pulses, gears)
     every number, shaft in result.shafts {
       shaft.is_scored_by_its_turns(
-        number, gears, ratios, recording, result.pulses, options.suspicious_score,
+        number, gears, ratios, recording, result.pulses, dead, options.suspicious_score,
       )
     }
   }
@@ -152,8 +154,9 @@ export fn analyze(recording: Recording, gears: [Gear], meshes: [Mesh], options: 
 
   claim if succeeds {
     ratios = result.shafts.map(shaft => shaft.ratio)
+    dead = dropouts.find(recording, result.pulses, gears)
     every number, shaft in result.shafts {
-      shaft.is_judged_by_ear(number, gears, ratios, recording, result.pulses, options)
+      shaft.is_judged_by_ear(number, gears, ratios, recording, result.pulses, dead, options)
     }
   }
 
@@ -175,6 +178,12 @@ export fn analyze(recording: Recording, gears: [Gear], meshes: [Mesh], options: 
     }
   }
 
+  // **A few live turns accuse no gearbox.**
+  claim if succeeds {
+    dead = dropouts.find(recording, result.pulses, gears)
+    marks_have_live_witness(result.shafts, dead, options.min_turns)
+  }
+
   // **Nothing is left out:** no usable turn, and no tooth.
   claim if succeeds {
     every number, shaft in result.shafts {
@@ -183,7 +192,8 @@ export fn analyze(recording: Recording, gears: [Gear], meshes: [Mesh], options: 
   }
 
   claim if succeeds {
-    every number, shaft in result.shafts { shaft.has_all_teeth(number, gears, options) }
+    dead = dropouts.find(recording, result.pulses, gears)
+    every number, shaft in result.shafts { shaft.has_all_teeth(number, gears, dead, options) }
   }
 
   // **Each suspicious tooth has one finding,** and a shaft is suspect exactly when one names it.
@@ -235,7 +245,8 @@ export fn analyze(recording: Recording, gears: [Gear], meshes: [Mesh], options: 
   trial = FieldTest { recording, repaired: counted, gears, ratios, options }
   repaired = if trial.is_pulse_rate_wrong() { List<Pulse>() } else { counted }
 
-  field_test = FieldTest { recording, repaired, gears, ratios, options }
+  dead = dropouts.find(recording, repaired, gears)
+  field_test = FieldTest { recording, repaired, gears, ratios, options, dropouts: dead }
   var traces = List<Trace?>()
   var shafts = field_test.examine_all(edit traces)
   masking.discount_echoes(edit traces, options.suspicious_score)
@@ -256,6 +267,7 @@ data FieldTest {
   gears: [Gear],
   ratios: [Ratio],
   options: Options,
+  dropouts: Dropouts = Dropouts {},
 }
 
 spec fn FieldTest.can_examine(self, shaft: Size) -> Bool {
@@ -272,12 +284,12 @@ spec fn FieldTest.is_true_of(self, shaft: Shaft, number: Int) -> Bool {
     and are_usable(shaft.turns, shaft.ratio, @repaired)
     and shaft.has_fair_verdict(@options.min_turns)
     and shaft.has_all_turns(number, @gears, @recording, @repaired)
-    and shaft.has_all_teeth(number, @gears, @options)
+    and shaft.has_all_teeth(number, @gears, @dropouts, @options)
     and shaft.has_true_traces(@recording, @repaired)
     and shaft.is_scored_by_its_turns(
-      number, @gears, @ratios, @recording, @repaired, @options.suspicious_score,
+      number, @gears, @ratios, @recording, @repaired, @dropouts, @options.suspicious_score,
     )
-    and shaft.is_judged_by_ear(number, @gears, @ratios, @recording, @repaired, @options)
+    and shaft.is_judged_by_ear(number, @gears, @ratios, @recording, @repaired, @dropouts, @options)
 }
 
 proof fn FieldTest.findings_keep_truth(self, shaft: Shaft, before: Shaft, number: Int) {
@@ -289,23 +301,51 @@ fn FieldTest.examine_all(self, edit traces: List<Trace?>) -> List<Shaft> {
   proved require traces.size == 0 and every shaft in 0..@ratios.size { @can_examine(shaft) }
   claim result.size == @ratios.size and are_traced(result, traces, @gears)
   claim every number, shaft in result { @is_true_of(shaft, number) }
+  claim marks_have_live_witness(result, @dropouts, @options.min_turns)
 
   var shafts = List<Shaft>()
   for shaft in 0..@ratios.size {
     invariant shafts.size == shaft and are_traced(shafts, traces, @gears)
     invariant every number, done in shafts { @is_true_of(done, number) }
+    invariant every done in shafts {
+      if done.has_suspicious_tooth() { done.live_turns(@dropouts).size >= @options.min_turns }
+    }
 
     var trace: Trace? = none
-    shafts.push(@examine(shaft, edit trace))
+    shafts.push(@examine(shaft, @options.min_turns, edit trace))
     traces.push(trace)
+  }
+
+  suspects =
+    shafts.filter_map(shaft => if shaft.verdict is :suspect { shaft.top_score() } else { none })
+  echo_score = suspects.min() else return shafts
+
+  // A suspect shaft's marks may be the echoes of a chip that scores higher, on a shaft with too few
+  // live turns. Unless that chip is marked too, the sound shaft would get the blame.
+  for shaft in 0..@ratios.size {
+    invariant shafts.size == @ratios.size and are_traced(shafts, traces, @gears)
+    invariant every number, done in shafts { @is_true_of(done, number) }
+    invariant any done in shafts {
+      done.verdict is :suspect and done.live_turns(@dropouts).size >= @options.min_turns
+    }
+
+    if shafts[shaft].verdict is :suspect | :untested(:too_few_turns) { continue }
+    if shafts[shaft].top_score() <= echo_score { continue }
+
+    var trace: Trace? = none
+    shafts[shaft] = @examine(shaft, min_turns_to_average, edit trace)
+    traces[shaft] = trace
   }
 
   shafts
 }
 
-// If the shaft has a suspicious tooth, this also sets `trace`.
-fn FieldTest.examine(self, shaft: Size, edit trace: Trace?) -> Shaft {
-  proved require @can_examine(shaft) and trace is none
+fn Shaft.top_score(self) -> F64 { @teeth.first()?.score else 0.0 }
+
+// With fewer than `min_live_turns`, no tooth is suspicious. If one is, this also sets `trace`.
+fn FieldTest.examine(self, shaft: Size, min_live_turns: Int, edit trace: Trace?) -> Shaft {
+  proved require @can_examine(shaft) and trace is none and min_live_turns <= @options.min_turns
+  claim if result.has_suspicious_tooth() { result.live_turns(@dropouts).size >= min_live_turns }
   claim @is_true_of(result, shaft)
   claim result.is_traced_by(trace, @gears)
 
@@ -322,11 +362,18 @@ fn FieldTest.examine(self, shaft: Size, edit trace: Trace?) -> Shaft {
     return Shaft { verdict: :untested(:too_few_turns), ratio, turns }
   }
 
-  @examine_turns(shaft, turns, edit trace)
+  @examine_turns(shaft, turns, min_live_turns, edit trace)
 }
 
-fn FieldTest.examine_turns(self, shaft: Size, take turns: List<Size>, edit trace: Trace?) -> Shaft {
+fn FieldTest.examine_turns(
+  self,
+  shaft: Size,
+  take turns: List<Size>,
+  min_live_turns: Int,
+  edit trace: Trace?,
+) -> Shaft {
   proved require @can_examine(shaft) and turns.size >= min_turns_to_average and trace is none
+  proved require min_live_turns <= @options.min_turns
   proved require are_usable(turns, @ratios[shaft], @repaired)
     and every turn in turns { turn < 1 << 56 }
   proved require every gear in @gears {
@@ -335,12 +382,13 @@ fn FieldTest.examine_turns(self, shaft: Size, take turns: List<Size>, edit trace
 
   claim result.ratio == @ratios[shaft] and result.turns == old turns
   claim result.has_fair_verdict(@options.min_turns)
-  claim result.has_all_teeth(shaft, @gears, @options)
+  claim result.has_all_teeth(shaft, @gears, @dropouts, @options)
+  claim if result.has_suspicious_tooth() { result.live_turns(@dropouts).size >= min_live_turns }
   claim result.has_true_traces(@recording, @repaired)
   claim result.is_scored_by_its_turns(
-    shaft, @gears, @ratios, @recording, @repaired, @options.suspicious_score,
+    shaft, @gears, @ratios, @recording, @repaired, @dropouts, @options.suspicious_score,
   )
-  claim result.is_judged_by_ear(shaft, @gears, @ratios, @recording, @repaired, @options)
+  claim result.is_judged_by_ear(shaft, @gears, @ratios, @recording, @repaired, @dropouts, @options)
   claim result.is_traced_by(trace, @gears)
 
   ratio = @ratios[shaft]
@@ -352,14 +400,18 @@ fn FieldTest.examine_turns(self, shaft: Size, take turns: List<Size>, edit trace
   min_points = (tooth_counts.max() else never) * min_points_per_tooth
   average = averaging.average_turns(@recording, @repaired, ratio, turns, min_points)
   sources = sources_seen_from(ratio, @gears, @ratios)
-  residual = meshing.separate(average.without_knocks, tooth_counts, sources)
-  units = teeth.unit_heights(residual, average)
+  live = @dropouts.live_turns(turns, ratio)
+  live_average = @dropouts.average_live(@recording, @repaired, ratio, turns, average.mean.size)
+  scored = live_average else average
+  residual = meshing.separate(scored.without_knocks, tooth_counts, sources)
+  units = teeth.unit_heights(residual, scored)
   scores = teeth.score_angles(residual, units)
   detection_limit = teeth.detection_limit(units, @options.suspicious_score)
 
   // A shaft under the minimum stays untested, and a suspicious tooth could make it suspect.
   has_enough_turns = turns.size >= @options.min_turns
-  marked_from = if has_enough_turns { @options.suspicious_score } else { none }
+  is_judged = has_enough_turns and live.size >= min_live_turns
+  marked_from = if is_judged { @options.suspicious_score } else { none }
   ranked = teeth.rank(scores, shaft, @gears, marked_from)
 
   quietest_tone = meshing.weakest_mesh(average.mean, tooth_counts)
@@ -368,7 +420,7 @@ fn FieldTest.examine_turns(self, shaft: Size, take turns: List<Size>, edit trace
     has_suspicious_tooth: ranked.any(tooth => tooth.is_suspicious),
     is_sampled_finely: not @is_sampled_coarsely(shaft),
     is_meshing_heard: quietest_tone > average.leakage()
-      and average.live_turns >= @options.min_turns,
+      and min(live.size, average.loud_turns) >= @options.min_turns,
     is_limit_allowed: detection_limit <= @options.allowance * quietest_tone,
     is_lined_up: has_enough_turns
       and timing.are_lined_up(
@@ -379,14 +431,15 @@ fn FieldTest.examine_turns(self, shaft: Size, take turns: List<Size>, edit trace
   if verdict is :suspect {
     trace = Trace {
       ratio,
-      turns,
+      turns: live,
+      live_share: F64(live.size) / F64(turns.size),
       tooth_counts,
       sources,
-      without_knocks: average.without_knocks,
+      without_knocks: scored.without_knocks,
       residual,
       units,
       scores,
-      knocks: List.filled_by(scores.size, i => average.mean[i] - average.without_knocks[i]),
+      knocks: scored.knocks(),
       echo: List.filled(scores.size, 0.0),
       own: residual,
       is_damage: scores.map(score => score >= @options.suspicious_score),

@@ -5,6 +5,15 @@ part of gearbox
 // Whether a shaft lists enough turns to have traces, teeth and a limit.
 spec fn Shaft.is_averaged(self) -> Bool { @turns.size >= 2 }
 
+spec fn Shaft.live_turns(self, dead: Dropouts) -> List<Size> { dead.live_turns(@turns, @ratio) }
+
+// Whether no tooth is suspicious, or else one is on a shaft that has `min_turns` live turns.
+spec fn marks_have_live_witness(shafts: [Shaft], dead: Dropouts, min_turns: Int) -> Bool {
+  (every shaft in shafts { not shaft.has_suspicious_tooth() }) or any shaft in shafts {
+    shaft.has_suspicious_tooth() and shaft.live_turns(dead).size >= min_turns
+  }
+}
+
 spec fn Shaft.has_fair_verdict(self, min_turns: Int) -> Bool {
   has_suspect = @has_suspicious_tooth()
   match @verdict {
@@ -63,12 +72,19 @@ spec fn has_coarse_gear(
   }
 }
 
-spec fn Shaft.has_all_teeth(self, number: Int, gears: [Gear], options: Options) -> Bool {
+spec fn Shaft.has_all_teeth(
+  self,
+  number: Int,
+  gears: [Gear],
+  dead: Dropouts,
+  options: Options,
+) -> Bool {
   if not @is_averaged() { return @teeth.size == 0 }
 
   lists_each_once(@teeth, number, gears)
     and are_ranked(@teeth)
-    and (@turns.size < options.min_turns or are_marked_from(@teeth, options.suspicious_score))
+    and (are_marked_from(@teeth, options.suspicious_score)
+      or (@live_turns(dead).size < options.min_turns and not @has_suspicious_tooth()))
 }
 
 // Whether `average` is the mean of the shaft's `turns`, `residual` covers the same angles, and
@@ -80,8 +96,8 @@ spec fn Shaft.has_true_traces(self, recording: Recording, repaired: [Pulse]) -> 
     and averaging.is_mean_of(@average, recording, repaired, @ratio, @turns)
 }
 
-// Whether the residual, the limit and each tooth's score are those that the shaft's turns give.
-// This isn't told `min_turns`, so that can't affect them.
+// Whether the residual, the limit and each tooth's score are those that the shaft's live turns
+// give. This isn't told `min_turns`, so that can't affect them.
 spec fn Shaft.is_scored_by_its_turns(
   self,
   number: Int,
@@ -89,6 +105,7 @@ spec fn Shaft.is_scored_by_its_turns(
   ratios: [Ratio],
   recording: Recording,
   repaired: [Pulse],
+  dead: Dropouts,
   suspicious_score: F64,
 ) -> Bool {
   if not @is_averaged() { return true }
@@ -97,7 +114,8 @@ spec fn Shaft.is_scored_by_its_turns(
   min_points = (counts.max() else 0) * min_points_per_tooth
   if not averaging.can_average(recording, repaired, @ratio, @turns, min_points) { return false }
 
-  average = averaging.average_turns(recording, repaired, @ratio, @turns, min_points)
+  whole = averaging.average_turns(recording, repaired, @ratio, @turns, min_points)
+  average = dead.average_live(recording, repaired, @ratio, @turns, whole.mean.size) else whole
   if not meshing.can_separate(average.without_knocks, counts) { return false }
   if not fit_shafts(gears, ratios.size) { return false }
 
@@ -113,7 +131,7 @@ spec fn Shaft.is_scored_by_its_turns(
 // Whether a shaft with `min_turns` turns and no suspicious tooth gets the first of these that fits:
 // - It needs faster sampling if it has a coarse gear.
 // - It isn't heard unless each of its gears has a meshing tone above the average's median standard
-//   error, and the sensor was live for `min_turns` turns.
+//   error, and it has `min_turns` live turns and as many loud ones.
 // - It's too noisy unless it's within the allowance.
 // - It's healthy if its turns line up, and otherwise has bad timing.
 spec fn Shaft.is_judged_by_ear(
@@ -123,6 +141,7 @@ spec fn Shaft.is_judged_by_ear(
   ratios: [Ratio],
   recording: Recording,
   repaired: [Pulse],
+  dead: Dropouts,
   options: Options,
 ) -> Bool {
   if @turns.size < options.min_turns or @verdict is :suspect | :untested(:masked) { return true }
@@ -138,7 +157,7 @@ spec fn Shaft.is_judged_by_ear(
   average = averaging.average_turns(recording, repaired, @ratio, @turns, min_points)
   leakage = quantile(average.standard_error, 0.5)
   has_tones = every count in counts { meshing.mesh_tone(@average, counts, count) > leakage }
-  if not has_tones or average.live_turns < options.min_turns {
+  if not has_tones or min(@live_turns(dead).size, average.loud_turns) < options.min_turns {
     @verdict is :untested(:meshing_not_heard)
   } else if not @is_within_allowance(number, gears, options.allowance) {
     @verdict is :untested(:too_noisy)

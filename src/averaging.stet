@@ -1,6 +1,6 @@
 // Resamples a shaft's turns at equal angles, and averages them.
 
-import ./dropouts { count_live_turns }
+import ./dropouts { count_loud_turns }
 import ./knocks { Extremes }
 import ./pulses { Pulse, is_trust_earned }
 import ./ratio { Ratio, TachAngle }
@@ -22,8 +22,11 @@ pub data Average {
   // How much the turns differ at each angle, knocks aside.
   spreads: List<Spread>,
 
-  // For how many of the turns the sensor was working.
-  live_turns: Int,
+  // Unlike the lists above, this has an item for each turn: its standard deviation.
+  loudnesses: List<F64> = [],
+
+  // How many turns weren't far quieter than those that the mean mostly came from.
+  loud_turns: Size = 0,
 }
 
 pub data Spread {
@@ -41,6 +44,44 @@ pub fn Average.leakage(self) -> F64 {
   quantile(@standard_error, 0.5)
 }
 
+// What was left out of the mean as knocks.
+pub fn Average.knocks(self) -> List<F64> {
+  proved require @without_knocks.size == @mean.size
+  claim result.size == @mean.size
+
+  List.filled_by(@mean.size, point => @mean[point] - @without_knocks[point])
+}
+
+pub fn Average.flat(points: Size) -> Average {
+  claim result.has_points(points)
+
+  zeros = List.filled(points, 0.0)
+  spreads = List.filled(points, Spread { standard_error: 0.0 })
+  Average { mean: zeros, without_knocks: zeros, standard_error: zeros, spreads }
+}
+
+// The average of turns that were `factor` times as loud.
+pub fn Average.scaled(self, factor: F64) -> Average {
+  claim if @has_points(@mean.size) { result.has_points(@mean.size) }
+
+  Average {
+    mean: @mean.map(value => factor * value),
+    without_knocks: @without_knocks.map(value => factor * value),
+    standard_error: @standard_error.map(error => factor * error),
+    spreads: @spreads.map(spread => Spread {
+      standard_error: factor * spread.standard_error,
+      one_turn_error: factor * spread.one_turn_error,
+      had_knock: spread.had_knock,
+    }),
+    loudnesses: @loudnesses.map(loudness => factor * loudness),
+    loud_turns: @loud_turns,
+  }
+}
+
+pub spec fn Average.has_points(self, points: Int) -> Bool {
+  @mean.size == @without_knocks.size == @standard_error.size == @spreads.size == points
+}
+
 // Averages `turns`, at a number of angles that's a power of two and at least `min_points`.
 pub fn average_turns(
   recording: Recording,
@@ -52,13 +93,26 @@ pub fn average_turns(
   require turns.size >= 2
   proved require can_average(recording, repaired, speed, turns, min_points)
   claim result.mean.size.is_power_of_two() and result.mean.size >= min_points
-  claim result.standard_error.size == result.without_knocks.size == result.mean.size
-  claim result.spreads.size == result.mean.size
+  claim result.has_points(result.mean.size) and result.loudnesses.size == turns.size
   claim is_mean_of(result.mean, recording, repaired, speed, turns)
   claim never panics except [turn_is_outside_recording]
   claim terminates
 
   points = count_points(recording, repaired, speed, turns, min_points)
+  average_at(recording, repaired, speed, turns, points)
+}
+
+pub fn average_at(
+  recording: Recording,
+  repaired: [Pulse],
+  speed: Ratio,
+  turns: [Size],
+  points: Size,
+) -> Average {
+  proved require can_average(recording, repaired, speed, turns, 0) and points > 0
+  claim result.has_points(points) and result.loudnesses.size == turns.size
+  claim is_mean_of(result.mean, recording, repaired, speed, turns)
+
   var sums = List.filled(points, 0.0), squares = List.filled(points, 0.0)
   var extremes = List.filled(points, Extremes {}), loudnesses = List<F64>()
   for done, turn in turns {
@@ -94,8 +148,8 @@ pub fn average_turns(
     }
   }
 
-  live_turns = count_live_turns(loudnesses, standard_deviation(sums))
-  Average { mean, without_knocks, standard_error, spreads, live_turns }
+  loud_turns = count_loud_turns(loudnesses, standard_deviation(sums))
+  Average { mean, without_knocks, standard_error, spreads, loudnesses, loud_turns }
 }
 
 // **Only trustworthy turns.**

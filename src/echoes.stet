@@ -16,8 +16,9 @@ pub data Estimate { value: F64 = 0.0, error: F64 = 0.0 }
 // The vibration that a shaft has in every turn, from point `start` of its `points` on.
 pub data Burst { ratio: Ratio, start: Size, points: Size, values: List<Estimate> }
 
-// Adds the burst's share to `echo`, which is an average over `turns` of a shaft that has `ratio`.
-pub fn Burst.add_echo(self, edit echo: [Estimate], ratio: Ratio, turns: [Size]) {
+// Adds the burst's share to `echo`, which is an average over `turns` of a shaft that has `ratio`,
+// times `scale`.
+pub fn Burst.add_echo(self, edit echo: [Estimate], ratio: Ratio, turns: [Size], scale: F64 = 1.0) {
   speed = @ratio.to_float() / ratio.to_float()
   strikes = speed.ceil().to_int_clamped()
 
@@ -26,7 +27,7 @@ pub fn Burst.add_echo(self, edit echo: [Estimate], ratio: Ratio, turns: [Size]) 
   length = F64(@values.size) + 2.0 * reach
 
   for turn in turns {
-    share = 1.0 / F64(turns.size)
+    share = scale / F64(turns.size)
     passed = F64(turn) * speed - (F64(@start) - reach) / F64(@points)
 
     // Strike 0 begins before the turn does, and only the part of a strike that's inside it counts.

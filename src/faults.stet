@@ -17,9 +17,12 @@ const background_error = 2.0
 // What's kept of a shaft that has a suspicious tooth.
 pub data Trace {
   ratio: Ratio,
-  turns: List<Size>,
   tooth_counts: List<Int>,
   sources: List<meshing.Source>,
+
+  // The live turns, and their share of all the turns. Every height has shrunk by that share.
+  turns: List<Size>,
+  live_share: F64 = 1.0,
 
   // Each list from here on has an item for each point. These are as the teeth were scored.
   without_knocks: List<F64>,
@@ -52,7 +55,7 @@ pub data Fault {
   // The residual's largest magnitude.
   height: F64,
 
-  // Its vibration, without any echoes that fall on it.
+  // Its vibration in a live turn, without any echoes that fall on it.
   burst: Burst,
 
   // Its height above the noise, times the square root of its shaft's speed. Each of p echoes that
@@ -154,7 +157,7 @@ fn Trace.measure(self, arc: Arc, damage: Size) -> Fault {
     peak: Peak { point: highest, points, score: @scores[highest] },
     height,
     burst: Burst { ratio: @ratio, start: span[0], points, values },
-    strength: clear_height * @ratio.to_float().sqrt(),
+    strength: clear_height / @live_share * @ratio.to_float().sqrt(),
   }
 }
 
@@ -169,7 +172,7 @@ fn Trace.estimate_at(self, point: Size) -> Estimate {
 
   value = @own[point]
   error = height_error * value.abs() + bend_error * bend + background_error * @units[point]
-  Estimate { value, error }
+  Estimate { value: value / @live_share, error: error / @live_share }
 }
 
 // Whether it shares a tooth with one of `others`.
@@ -179,7 +182,9 @@ pub fn Fault.is_among(self, others: [Fault]) -> Bool {
 
 // Adds the fault's echo on `trace` to `echo`. It has none on a shaft of its own speed.
 pub fn Fault.add_echo(self, edit echo: [Estimate], trace: Trace) {
-  if trace.ratio != @ratio { @burst.add_echo(edit echo, trace.ratio, trace.turns) }
+  if trace.ratio != @ratio {
+    @burst.add_echo(edit echo, trace.ratio, trace.turns, trace.live_share)
+  }
 }
 
 // Whether a point of `trace` is part of this fault.

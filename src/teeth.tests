@@ -18,7 +18,6 @@ fn average_of(mean: [F64], standard_error: [F64]) -> Average {
     without_knocks: mean,
     standard_error,
     spreads: standard_error.map(error => Spread { standard_error: error }),
-    live_turns: 20,
   }
 }
 

@@ -5,7 +5,7 @@
 
 import math { pi, tau }
 import ./averaging { can_average }
-import ./dropouts { count_live_turns }
+import ./dropouts { count_loud_turns }
 import ./fourier { Complex }
 import ./meshing { Source }
 import ./pulses { Pulse }
@@ -72,8 +72,8 @@ pub fn are_lined_up(
   }
 
   // Where the sensor wasn't working, there's no phase to read.
-  live = count_live_turns(loudnesses, F64(loudnesses.size) * standard_deviation(mean))
-  quietest = loudnesses.sorted().last_items(live).first() else return false
+  loud = count_loud_turns(loudnesses, F64(loudnesses.size) * standard_deviation(mean))
+  quietest = loudnesses.sorted().last_items(loud).first() else return false
   frequencies = sources.flat_map(tones_of)
   for edit meter in meters {
     meter.readings.retain(reading => reading.loudness >= quietest)
