@@ -646,6 +646,27 @@ static void a_knock_neither_hides_a_chip_nor_makes_one(double height) {
   gearbox_drop_Report(&report);
 }
 
+static void knocks_give_no_finding(const double *times, size_t count) {
+  gearbox_Recording recording = tractor_record(30, NULL);
+  for (size_t i = 0; i < count; i++) tractor_knock(&recording, times[i], 20);
+  gearbox_Report report = report_on(&recording);
+  CHECK(report.findings.size == 0);
+  gearbox_drop_Report(&report);
+  tractor_free(&recording);
+}
+
+static void knocks_that_meet_at_one_angle_are_not_a_chip(void) {
+  knocks_give_no_finding((double[]){0.307, 1.532, 8.769, 13.058, 13.273, 13.950, 17.217}, 7);
+}
+
+static void knocks_that_ring_like_the_meshing_are_not_a_run_of_chips(void) {
+  const double times[] = {
+    0.0595, 2.5987, 5.2197, 5.5259, 7.1147, 8.1018, 8.9613, 13.6465, 14.1441, 14.2841,
+    16.0416, 18.9607, 24.1325, 24.9693, 25.6540, 26.0722, 27.8049, 27.8387, 28.1878, 28.5496,
+  };
+  knocks_give_no_finding(times, 20);
+}
+
 static double to_millisecond(double time) { return round(time * 1000) / 1000; }
 static double to_tenth_millisecond(double time) { return round(time * 10000) / 10000; }
 static double to_sample(double time) { return round(time * 25600) / 25600; }
@@ -778,6 +799,8 @@ int main(void) {
   a_run_of_chips_is_blamed_wherever_it_begins(0, 5, false);
   a_knock_neither_hides_a_chip_nor_makes_one(15);
   a_knock_neither_hides_a_chip_nor_makes_one(30);
+  knocks_that_meet_at_one_angle_are_not_a_chip();
+  knocks_that_ring_like_the_meshing_are_not_a_run_of_chips();
   a_badly_timed_chip_is_untested(to_millisecond, 15, (Chip){.gear = 0, .tooth = 10});
   a_badly_timed_chip_is_untested(to_millisecond, 120, (Chip){.gear = 0, .tooth = 10});
   a_badly_timed_chip_is_untested(late_by_5_ms, 60, demo_chip);
