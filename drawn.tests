@@ -327,6 +327,53 @@ test "a knock doesn't hide a chip that it lands on" {
   expect hidden == 0
 }
 
+// Adds knocks that all ring alike, for several of `gear`'s teeth and near the pitch of its meshing.
+// Either up to 40 come at any time, or 4 to 7 meet at one angle of its shaft.
+fn Tractor.capture_among_stones(self, edit rng: Rng, gear: Int) -> Capture {
+  var speed = 1.0
+  for (driver, driven) in @stages[..(gear + 1) / 2] { speed *= F64(driver) / F64(driven) }
+  meshing = 25.0 * speed * F64(@tooth_count(gear))
+  (height, seconds) = (5.0 + 25.0 * rng.float(), (1.0 + 2.0 * rng.float()) / meshing)
+  pitch = (0.7 + 0.8 * rng.float()) * meshing / @sample_rate
+
+  angles = if rng.chance(0.5) {
+    List.filled_by(rng.between(4, 40), _ => F64(@tach_turns) * rng.float())
+  } else {
+    first = 2.0 + rng.float()
+    List.filled_by(rng.between(4, 7), earlier => (first + 5.0 * F64(earlier)) / speed)
+  }
+
+  var capture = @capture()
+  for angle in angles {
+    start = (engine_time(angle) * @sample_rate).to_int() else panic("the time is finite")
+    capture.knock(start, height, pitch, seconds)
+  }
+
+  capture
+}
+
+test "knocks that ring for long, or meet at one angle, don't get a sound gearbox accused" {
+  set_time_limit(300s)
+  accused = count_errors(600, (edit rng) => {
+    tractor = draw_tractor(edit rng, ordinary)
+    gear = rng.below(2 * tractor.stages.size)
+    not tractor.capture_among_stones(edit rng, gear).report().findings.is_empty()
+  })
+
+  expect accused == 0
+}
+
+test "knocks that ring for long, or meet at one angle, don't let a chip pass as healthy" {
+  set_time_limit(300s)
+  passed = count_errors(300, (edit rng) => {
+    var tractor = draw_tractor(edit rng, ordinary)
+    chip = tractor.draw_chip(edit rng)
+    chip.shaft_in(tractor.capture_among_stones(edit rng, chip.gear).report()).verdict is :healthy
+  })
+
+  expect passed == 0
+}
+
 // Makes the bouncing, or each stage but `quiet_stage`, up to 6 times as loud as that stage.
 fn Tractor.draw_din(edit self, edit rng: Rng, quiet_stage: Int) {
   if @stages.size == 1 or rng.chance(0.25) {

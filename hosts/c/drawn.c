@@ -33,9 +33,8 @@ static double seconds_for(const Tractor *tractor, double turns) {
   return turns / 30;
 }
 
-// Counts the shafts that get `verdict`, from number `first` on, and frees the recording.
-static int count_shafts(const Tractor *tractor, gearbox_Recording recording, int first,
-                        int verdict) {
+// This frees the recording.
+static gearbox_Report report_on(const Tractor *tractor, gearbox_Recording recording) {
   gearbox_GearSlice gears = {tractor->gears, tractor_gears.size};
   gearbox_Options options = gearbox_default_options();
   gearbox_ReportOrProblem result = gearbox_analyze(&recording, gears, tractor_meshes, &options);
@@ -45,9 +44,16 @@ static int count_shafts(const Tractor *tractor, gearbox_Recording recording, int
     exit(1);
   }
 
+  return result.ok;
+}
+
+// Counts the shafts that get `verdict`, from number `first` on.
+static int count_shafts(const Tractor *tractor, gearbox_Recording recording, int first,
+                        int verdict) {
+  gearbox_Report report = report_on(tractor, recording);
   int count = 0;
-  for (int i = first; i < 4; i++) count += result.ok.shafts.data[i].verdict.kind == verdict;
-  gearbox_drop_Report(&result.ok);
+  for (int i = first; i < 4; i++) count += report.shafts.data[i].verdict.kind == verdict;
+  gearbox_drop_Report(&report);
   return count;
 }
 
@@ -81,20 +87,64 @@ static bool rich_meshing_is_doubted(void) {
   return count_shafts(&tractor, recording, 0, gearbox_Verdict_healthy) < 4;
 }
 
-static gearbox_Recording record_knocks(const Tractor *tractor) {
+static gearbox_Recording record_knocks(const Tractor *tractor, int count) {
   gearbox_Recording recording = tractor_record_of(tractor, usual_conditions, 30);
-  for (int i = 0; i < 20; i++) tractor_knock(&recording, 30 * draw(), 20);
+  for (int i = 0; i < count; i++) tractor_knock(&recording, 30 * draw(), 20);
   return recording;
 }
 
 static bool knocks_hide_a_chip(void) {
   Tractor tractor = tractor_with(&(Chip){.gear = 5, .tooth = 20}, 1);
-  return count_shafts(&tractor, record_knocks(&tractor), 3, gearbox_Verdict_healthy) > 0;
+  return count_shafts(&tractor, record_knocks(&tractor, 20), 3, gearbox_Verdict_healthy) > 0;
 }
 
 static bool knocks_are_accused(void) {
   Tractor tractor = tractor_with(NULL, 0);
-  return is_accused(&tractor, record_knocks(&tractor));
+  return is_accused(&tractor, record_knocks(&tractor, 20));
+}
+
+static bool knocks_leave_a_chip_unnamed(void) {
+  Tractor tractor = tractor_with(&(Chip){.gear = 5, .tooth = 20}, 1);
+  gearbox_Report report = report_on(&tractor, record_knocks(&tractor, 20));
+  bool is_named = false;
+  for (size_t i = 0; i < report.findings.size; i++) {
+    gearbox_GearTooth tooth = report.findings.data[i].teeth.data[0];
+    is_named |= tooth.gear == 5 && tooth.number == 20;
+  }
+
+  gearbox_drop_Report(&report);
+  return !is_named;
+}
+
+typedef struct {
+  int accused;
+  int healthy;
+} Tally;
+
+static Tally tally_knocks(int knocks, int trials) {
+  Tractor tractor = tractor_with(NULL, 0);
+  Tally tally = {0};
+  for (int trial = 0; trial < trials; trial++) {
+    gearbox_Report report = report_on(&tractor, record_knocks(&tractor, knocks));
+    bool is_healthy = true;
+    for (int i = 0; i < 4; i++) {
+      is_healthy &= report.shafts.data[i].verdict.kind == gearbox_Verdict_healthy;
+    }
+
+    tally.accused += report.findings.size > 0;
+    tally.healthy += is_healthy;
+    gearbox_drop_Report(&report);
+  }
+
+  printf("%d knocks: %d of %d accused, and %d healthy\n", knocks, tally.accused, trials,
+         tally.healthy);
+  return tally;
+}
+
+static bool a_stony_field_seldom_casts_doubt(void) {
+  state = 1;
+  Tally twenty = tally_knocks(20, 2000), forty = tally_knocks(40, 1000);
+  return twenty.accused + forty.accused <= 2 && twenty.healthy >= 1900;
 }
 
 int main(void) {
@@ -103,5 +153,7 @@ int main(void) {
   is_right &= is_rare("six harmonics aren't healthy", rich_meshing_is_doubted, 1, 200);
   is_right &= is_rare("twenty knocks make a chip healthy", knocks_hide_a_chip, 3, 300);
   is_right &= is_rare("twenty knocks are accused", knocks_are_accused, 0, 300);
+  is_right &= is_rare("twenty knocks leave a chip unnamed", knocks_leave_a_chip_unnamed, 15, 300);
+  is_right &= a_stony_field_seldom_casts_doubt();
   return !is_right;
 }
