@@ -35,6 +35,8 @@
 18. No shaft is healthy if its turns fail README.md's rule on timing.
 19. A sound shaft isn't accused because the sensor worked for only part of the test. With fewer live
     turns than the minimum, it's untested. A chip with enough live turns is still found.
+20. Knocks don't get a sound gearbox accused, and don't let a chip pass as healthy. Where the
+    recording can't settle it, the shaft is untested.
 
 ## Other rules
 - A shaft under the minimum of turns is never suspect or masked, and none of its teeth is
@@ -72,9 +74,11 @@
 - A gear is heard even if another mesh shares its tone.
 - Traces go in the report. The library opens no files, and the demo saves each trace as CSV.
 - By default a shaft needs 20 turns, and a score of 6 is suspicious.
-- Rules 4, 5, 15 to 17 and 19 may fail as often as README.md says, and those rates mustn't be
+- Rules 4, 5, 15 to 17, 19 and 20 may fail as often as README.md says, and those rates mustn't be
   loosened. Small gears are still tested. A sound shaft may be too noisy, and README.md has to say
   how often.
+- The owner accepts README.md's limits on timing, faint runs and strong sidebands. A very loud run
+  may be left untested, despite rule 16, so long as README.md says so.
 - A flat average, as from a dead sensor, has a detection limit of 0. A sensor that sticks at an
   extreme for part of a test is refused as clipped. The owner accepts both.
 - A wrong tooth count on the last gear may pass its chip as healthy, and README.md has to warn of it.

@@ -15,6 +15,7 @@ import ./src/pulses { Pulse }
 import ./src/ratio { Ratio, direct }
 import ./src/recording { Recording }
 import ./src/statistics { quantile, trace_has_nan }
+import ./src/tails
 import ./src/teeth { Tooth, are_marked_from, are_ranked, lists_each_once }
 import ./src/timing
 import ./src/train { Gear, Mesh, fit_shafts, has_gear, is_in_step }
@@ -43,7 +44,8 @@ pub data Options {
 // `sampled_too_slowly` means that a gear meshes faster than half the sample rate.
 // `meshing_not_heard` suggests a dead or failing sensor, violent knocks, the wrong gear selected,
 // or a wrong tooth count.
-// `too_noisy` means that the detection limit is over what `allowance` permits.
+// `too_noisy` means that the detection limit is over what `allowance` permits, or that a peak can't
+// be told from the knocks around it.
 // `needs_faster_sampling` means that a gear gets over 2 samples for each tooth, but fewer than 5.
 // `masked` means that its suspicious teeth are all echoes of a fault on another shaft.
 // `bad_timing` means that its turns don't line up, so the pulse times and clocks need checking.
@@ -403,10 +405,11 @@ fn FieldTest.examine_turns(
   live = @dropouts.live_turns(turns, ratio)
   live_average = @dropouts.average_live(@recording, @repaired, ratio, turns, average.mean.size)
   scored = live_average else average
-  residual = meshing.separate(scored.without_knocks, tooth_counts, sources)
-  units = teeth.unit_heights(residual, scored)
-  scores = teeth.score_angles(residual, units)
-  detection_limit = teeth.detection_limit(units, @options.suspicious_score)
+  meshing.Separated { residual, run } =
+    meshing.separate(scored.without_knocks, tooth_counts, sources)
+  units = teeth.find_units(residual, scored, run)
+  scores = teeth.score_angles(residual, units.heights)
+  detection_limit = teeth.detection_limit(units.heights, @options.suspicious_score)
 
   // A shaft under the minimum stays untested, and a suspicious tooth could make it suspect.
   has_enough_turns = turns.size >= @options.min_turns
@@ -421,7 +424,8 @@ fn FieldTest.examine_turns(
     is_sampled_finely: not @is_sampled_coarsely(shaft),
     is_meshing_heard: quietest_tone > average.leakage()
       and min(live.size, average.loud_turns) >= @options.min_turns,
-    is_limit_allowed: detection_limit <= @options.allowance * quietest_tone,
+    is_quiet_enough: detection_limit <= @options.allowance * quietest_tone
+      and not units.has_doubtful_peak(@options.suspicious_score),
     is_lined_up: has_enough_turns
       and timing.are_lined_up(
         @recording, @repaired, ratio, turns, average.mean, tooth_counts, sources,
@@ -437,7 +441,7 @@ fn FieldTest.examine_turns(
       sources,
       without_knocks: scored.without_knocks,
       residual,
-      units,
+      units: units.heights,
       scores,
       knocks: scored.knocks(),
       echo: List.filled(scores.size, 0.0),
@@ -456,7 +460,7 @@ table judge(
   has_suspicious_tooth: Bool,
   is_sampled_finely: Bool,
   is_meshing_heard: Bool,
-  is_limit_allowed: Bool,
+  is_quiet_enough: Bool,
   is_lined_up: Bool,
 ) -> Verdict {
   false | _     | _     | _     | _     | _     => :untested(:too_few_turns)

@@ -96,8 +96,32 @@ spec fn Shaft.has_true_traces(self, recording: Recording, repaired: [Pulse]) -> 
     and averaging.is_mean_of(@average, recording, repaired, @ratio, @turns)
 }
 
-// Whether the residual, the limit and each tooth's score are those that the shaft's live turns
-// give. This isn't told `min_turns`, so that can't affect them.
+// The residual and the units that the shaft's live turns give. This isn't told `min_turns`, so that
+// can't affect them.
+spec fn Shaft.measure(
+  self,
+  number: Int,
+  gears: [Gear],
+  ratios: [Ratio],
+  recording: Recording,
+  repaired: [Pulse],
+  dead: Dropouts,
+) -> (List<F64>, teeth.Units)? {
+  counts = train.tooth_counts(number, gears)
+  min_points = (counts.max() else 0) * min_points_per_tooth
+  if not averaging.can_average(recording, repaired, @ratio, @turns, min_points) { return none }
+
+  whole = averaging.average_turns(recording, repaired, @ratio, @turns, min_points)
+  average = dead.average_live(recording, repaired, @ratio, @turns, whole.mean.size) else whole
+  if not meshing.can_separate(average.without_knocks, counts) { return none }
+  if not fit_shafts(gears, ratios.size) { return none }
+
+  sources = sources_seen_from(@ratio, gears, ratios)
+  meshing.Separated { residual, run } = meshing.separate(average.without_knocks, counts, sources)
+  (residual, teeth.find_units(residual, average, run))
+}
+
+// Whether the residual, the limit and each tooth's score are those that were measured.
 spec fn Shaft.is_scored_by_its_turns(
   self,
   number: Int,
@@ -110,29 +134,18 @@ spec fn Shaft.is_scored_by_its_turns(
 ) -> Bool {
   if not @is_averaged() { return true }
 
-  counts = train.tooth_counts(number, gears)
-  min_points = (counts.max() else 0) * min_points_per_tooth
-  if not averaging.can_average(recording, repaired, @ratio, @turns, min_points) { return false }
-
-  whole = averaging.average_turns(recording, repaired, @ratio, @turns, min_points)
-  average = dead.average_live(recording, repaired, @ratio, @turns, whole.mean.size) else whole
-  if not meshing.can_separate(average.without_knocks, counts) { return false }
-  if not fit_shafts(gears, ratios.size) { return false }
-
-  sources = sources_seen_from(@ratio, gears, ratios)
-  residual = meshing.separate(average.without_knocks, counts, sources)
-  units = teeth.unit_heights(residual, average)
+  (residual, units) = @measure(number, gears, ratios, recording, repaired, dead) else return false
   identical(@residual, residual)
     and @detection_limit is some(limit)
-    and identical(limit, teeth.detection_limit(units, suspicious_score))
-    and teeth.have_peak_scores(@teeth, teeth.score_angles(residual, units), gears)
+    and identical(limit, teeth.detection_limit(units.heights, suspicious_score))
+    and teeth.have_peak_scores(@teeth, teeth.score_angles(residual, units.heights), gears)
 }
 
 // Whether a shaft with `min_turns` turns and no suspicious tooth gets the first of these that fits:
 // - It needs faster sampling if it has a coarse gear.
 // - It isn't heard unless each of its gears has a meshing tone above the average's median standard
 //   error, and it has `min_turns` live turns and as many loud ones.
-// - It's too noisy unless it's within the allowance.
+// - It's too noisy unless it's within the allowance, and knocks leave no peak in doubt.
 // - It's healthy if its turns line up, and otherwise has bad timing.
 spec fn Shaft.is_judged_by_ear(
   self,
@@ -155,11 +168,13 @@ spec fn Shaft.is_judged_by_ear(
   if not meshing.can_separate(@average, counts) { return false }
 
   average = averaging.average_turns(recording, repaired, @ratio, @turns, min_points)
+  (_, units) = @measure(number, gears, ratios, recording, repaired, dead) else return false
   leakage = quantile(average.standard_error, 0.5)
   has_tones = every count in counts { meshing.mesh_tone(@average, counts, count) > leakage }
   if not has_tones or min(@live_turns(dead).size, average.loud_turns) < options.min_turns {
     @verdict is :untested(:meshing_not_heard)
-  } else if not @is_within_allowance(number, gears, options.allowance) {
+  } else if not @is_within_allowance(number, gears, options.allowance)
+      or units.has_doubtful_peak(options.suspicious_score) {
     @verdict is :untested(:too_noisy)
   } else if @is_lined_up(number, gears, ratios, recording, repaired) {
     @verdict is :healthy

@@ -34,7 +34,10 @@ pub data Spread {
 
   // How far the mean would move if the lowest turn became like the highest.
   one_turn_error: F64 = 0.0,
-  had_knock: Bool = false,
+
+  // About what the standard error would be if every turn were as far from the mean as the farthest.
+  // Knocks do count in this.
+  worst_error: F64 = 0.0,
 }
 
 // A tone that doesn't follow the shaft still leaks into its average, but by less than this.
@@ -71,7 +74,7 @@ pub fn Average.scaled(self, factor: F64) -> Average {
     spreads: @spreads.map(spread => Spread {
       standard_error: factor * spread.standard_error,
       one_turn_error: factor * spread.one_turn_error,
-      had_knock: spread.had_knock,
+      worst_error: factor * spread.worst_error,
     }),
     loudnesses: @loudnesses.map(loudness => factor * loudness),
     loud_turns: @loud_turns,
@@ -135,7 +138,7 @@ pub fn average_at(
     var totals = Totals { count, sum: sums[point], squares: squares[point] }
     standard_error[point] = totals.standard_error()
 
-    full_range = seen.range()
+    (full_range, farthest) = (seen.range(), seen.farthest_from(mean[point]))
     seen.remove_knocks(limit, edit totals)
     without_knocks[point] = (totals.sum - seen.knock()) / totals.count
 
@@ -144,7 +147,7 @@ pub fn average_at(
     spreads[point] = Spread {
       standard_error: totals.standard_error(),
       one_turn_error: min(full_range, seen.range() + limit.lead) / totals.count,
-      had_knock: totals.count < count,
+      worst_error: farthest / count.sqrt(),
     }
   }
 

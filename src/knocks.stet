@@ -65,5 +65,7 @@ fn take_outermost(edit side: [F64; max_knocks + 1]) -> F64 {
 
 pub fn Extremes.range(self) -> F64 { @highest[0] - @lowest[0] }
 
+pub fn Extremes.farthest_from(self, mean: F64) -> F64 { max(@highest[0] - mean, mean - @lowest[0]) }
+
 // How much of the values' sum is due to one that lies beyond all the others, on either side.
 pub fn Extremes.knock(self) -> F64 { (@highest[0] - @highest[1]) + (@lowest[0] - @lowest[1]) }

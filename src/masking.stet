@@ -90,7 +90,7 @@ fn take_out(edit trace: Trace, echo: [Estimate], suspicious_score: F64) {
 
   trace.echo = echo.map(found => found.value)
   mean = List.filled_by(echo.size, point => trace.without_knocks[point] - trace.echo[point])
-  trace.own = meshing.separate(mean, trace.tooth_counts, trace.sources)
+  trace.own = meshing.separate(mean, trace.tooth_counts, trace.sources).residual
   trace.is_damage = List.filled_by(echo.size, point => {
     // Any of the echo that was left out as knocks has now been taken out twice.
     error = echo[point].error + min(echo[point].value.abs(), trace.knocks[point].abs())

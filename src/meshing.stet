@@ -4,6 +4,7 @@
 // short burst, which spreads evenly over many orders. An order is removed only if the gearbox
 // explains it and it stands out as a tone.
 
+import ./arcs { Arc }
 import ./fourier { amplitudes_of }
 import ./runs
 import ./statistics { noise_level, trace_has_nan }
@@ -41,11 +42,14 @@ const fitting_passes = 12
 // A gear, as one shaft sees it. It makes `speed` turns in each of that shaft's.
 pub data Source { speed: F64, teeth: Int }
 
+// `run` has any teeth that were taken for a run of chips.
+pub data Separated { residual: List<F64>, run: Arc? = none }
+
 // Returns `mean` without its tones. `teeth` has the count for each gear on this shaft, and
 // `sources` has every gear in the box.
-pub fn separate(mean: [F64], teeth: [Int], sources: [Source]) -> List<F64> {
+pub fn separate(mean: [F64], teeth: [Int], sources: [Source]) -> Separated {
   proved require can_separate(mean, teeth)
-  claim result.size == mean.size
+  claim result.residual.size == mean.size
   claim never panics except [trace_has_nan]
   claim terminates
 
@@ -63,9 +67,12 @@ pub fn separate(mean: [F64], teeth: [Int], sources: [Source]) -> List<F64> {
   search = Search { is_candidate: is_explained, frequencies, reach: reach_for(fewest_teeth) }
   is_crowded = fewest_teeth <= max_crowded_teeth
   factors = if is_crowded { crowded_removal_factors[..] } else { removal_factors[..] }
-  run = runs.find(mean, teeth, frequencies) else return remove_tones(mean, search, factors)
-  rest = remove_tones(List.filled_by(mean.size, point => mean[point] - run[point]), search, factors)
-  List.filled_by(mean.size, point => rest[point] + run[point])
+  run = runs.find(mean, teeth, frequencies)
+    else return Separated { residual: remove_tones(mean, search, factors) }
+  without_run = List.filled_by(mean.size, point => mean[point] - run.vibration[point])
+  rest = remove_tones(without_run, search, factors)
+  residual = List.filled_by(mean.size, point => rest[point] + run.vibration[point])
+  Separated { residual, run: run.arc }
 }
 
 // Returns the amplitude of the meshing tone of the shaft's quietest gear, or 0 if one has no tone.

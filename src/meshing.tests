@@ -15,7 +15,7 @@ fn normal_running(angle: F64) -> F64 {
 }
 
 fn separated(mean: [F64], teeth: [Int], others: [Source]) -> List<F64> {
-  separate(mean, teeth, teeth.map(count => Source { speed: 1.0, teeth: count }) + others)
+  separate(mean, teeth, teeth.map(count => Source { speed: 1.0, teeth: count }) + others).residual
 }
 
 test "offset, imbalance, meshing and its sidebands are all removed" {

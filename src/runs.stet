@@ -51,13 +51,14 @@ const clipping_level = 3.0
 // In weighing the evidence, orders count once they have about this multiple of the noise's power.
 const min_order_power = 10.0
 
-data Run { evidence: F64, vibration: List<F64> }
+// `vibration` has an item for each point of the turn.
+pub data Run { arc: Arc, evidence: F64, vibration: List<F64> }
 
-// Returns the vibration of a run at each point, if one of the gears has one. `teeth` has their
-// counts, and `frequencies` has those of the gearbox's tones.
-pub fn find(mean: [F64], teeth: [Int], frequencies: [F64]) -> List<F64>? {
+// Returns a run, if one of the gears has one. `teeth` has their counts, and `frequencies` has those
+// of the gearbox's tones.
+pub fn find(mean: [F64], teeth: [Int], frequencies: [F64]) -> Run? {
   proved require mean.size.is_power_of_two() and every count in teeth { 6 <= count <= mean.size }
-  claim if result is some(run) { run.size == mean.size }
+  claim if result is some(run) { run.vibration.size == mean.size }
 
   var best: Run? = none
   for attempt in attempts {
@@ -65,7 +66,7 @@ pub fn find(mean: [F64], teeth: [Int], frequencies: [F64]) -> List<F64>? {
     if run.evidence > max(attempt.min_evidence, best?.evidence else 0.0) { best = run }
   }
 
-  best?.vibration
+  best
 }
 
 fn search_for_run(mean: [F64], teeth: [Int], frequencies: [F64], attempt: Attempt) -> Run? {
@@ -94,7 +95,7 @@ fn search_for_run(mean: [F64], teeth: [Int], frequencies: [F64], attempt: Attemp
 
   rest = without(fit.residual, arc)
   vibration = List.filled_by(mean.size, point => fit.residual[point] - rest[point])
-  Run { evidence: weigh(mean, vibration, rest, arc), vibration }
+  Run { arc, evidence: weigh(mean, vibration, rest, arc), vibration }
 }
 
 // Returns the teeth in a row that have the most vibration in common, if any have enough.

@@ -1,7 +1,9 @@
 // Scores each tooth by the vibration that's left at its angles, and ranks them.
 
+import ./arcs { Arc }
 import ./averaging { Average }
 import ./statistics { noise_level, quantile }
+import ./tails
 import ./train { Gear }
 
 // Resampling is only accurate to about this fraction of the average's range, so in a very clean
@@ -17,9 +19,9 @@ const error_weight = 0.5
 // So the standard error is scaled down if its median is over this multiple of the background.
 const max_usual_error = 3.0
 
-// Where a knock was left out, the tails of others may remain. They're noise that the background
-// doesn't show, so there any standard error beyond this multiple of the median counts in full.
-const max_quiet_error = 1.5
+// Knocks may have taken some of a chip's height, so among them a peak is in doubt if it would
+// otherwise have this much of a suspicious score.
+const doubtful_share = 0.9
 
 pub data Tooth {
   // The gear's position among those that were given.
@@ -37,23 +39,47 @@ pub data Tooth {
   finding: Size? = none,
 }
 
-// Returns, for each angle, the height of a peak in the residual that would score 1.
-pub fn unit_heights(residual: [F64], average: Average) -> List<F64> {
+pub data Units {
+  // For each angle, the height of a peak in the residual that would score 1.
+  heights: List<F64>,
+
+  // The highest score among knocks, if their tails weren't counted as noise.
+  doubtful_score: F64 = 0.0,
+}
+
+// `run` has any teeth that were taken for a run of chips.
+pub fn find_units(residual: [F64], average: Average, run: Arc? = none) -> Units {
   proved require average.without_knocks.size == average.spreads.size == residual.size
     and residual.size > 0
-  claim result.size == residual.size
+  claim result.heights.size == residual.size
 
   background = max(noise_level(residual), min_background(average.without_knocks))
-  if background == 0.0 { return List.filled(residual.size, 0.0) }  // The average is flat.
+  var units = Units { heights: List.filled(residual.size, 0.0) }
+  if background == 0.0 { return units }  // The average is flat.
 
   usual_error = quantile(average.spreads.map(spread => spread.standard_error), 0.5)
   scale = min(max_usual_error * background / usual_error, 1.0)
-  average.spreads.map(spread => {
+  noise = tails.noise(average.spreads, run)
+  for point, spread in average.spreads {
     error = max(scale * spread.standard_error, spread.one_turn_error)
-    excess = spread.standard_error.powi(2) - (max_quiet_error * usual_error).powi(2)
-    knock_noise = if spread.had_knock and excess > 0.0 { excess.sqrt() } else { 0.0 }
-    max(max(background, knock_noise), error_weight * error)
-  })
+    var height = max(background, error_weight * error)
+    if noise[point] > 0.0 {
+      units.doubtful_score = max(units.doubtful_score, residual[point].abs() / height)
+
+      // Knocks don't cancel as tones do, so the error that they add isn't scaled down.
+      added = max(spread.standard_error.powi(2) - usual_error.powi(2), 0.0).sqrt()
+      height = max(height, background.hypot(max(noise[point], error_weight * added)))
+    }
+
+    units.heights[point] = height
+  }
+
+  units
+}
+
+// Whether there's a peak that may be a chip, or may just be what knocks have left.
+pub fn Units.has_doubtful_peak(self, suspicious_score: F64) -> Bool {
+  @doubtful_score >= doubtful_share * suspicious_score
 }
 
 // The lowest that an average's background is taken to be.

@@ -22,7 +22,7 @@ fn average_of(mean: [F64], standard_error: [F64]) -> Average {
 }
 
 fn scores_of(residual: [F64], average: Average) -> List<F64> {
-  score_angles(residual, unit_heights(residual, average))
+  score_angles(residual, find_units(residual, average).heights)
 }
 
 // Scores a peak in a background whose standard deviation is 1.
@@ -47,11 +47,15 @@ test "turns that differ everywhere and still cancel only limit a score by one tu
 }
 
 test "where there was a knock, the turns' extra disagreement counts in full" {
-  var average = average_of([10.0, 0.6745, -0.6745, 0.6745], [2.5, 1.0, 1.0, 1.0])
-  expect scores_of(average.mean, average)[0] == 8.0
+  mean = List.filled_by(128, point => if point == 1 { 10.0 } else { 0.6745 })
+  var average = average_of(mean, List.filled_by(128, point => if point < 3 { 2.5 } else { 1.0 }))
+  expect scores_of(mean, average)[1] == 8.0
+  expect not find_units(mean, average).has_doubtful_peak(6.0)
 
-  average.spreads[0].had_knock = true
-  expect scores_of(average.mean, average)[0] == 5.0
+  average.spreads[1].worst_error = 10.0
+  expect scores_of(mean, average)[1].to_fixed(6) == "4.000000"
+  expect find_units(mean, average).has_doubtful_peak(8.8)
+  expect not find_units(mean, average).has_doubtful_peak(9.0)
 }
 
 test "in a very clean recording, the background is 0.2% of the average's range" {
@@ -66,9 +70,9 @@ test "the limit is the median height that's suspicious, with the turns' disagree
   for at, error in [100.0, 0.0, 8.0, 4.0] { average.spreads[at].one_turn_error = error }
 
   // A score of 6 takes heights of 300, 6, 24 and 12.
-  units = unit_heights(average.mean, average)
+  units = find_units(average.mean, average).heights
   expect score_angles([300.0, 6.0, 24.0, 12.0], units) == [6.0; 4]
   expect detection_limit(units, 6.0) == 18.0 and detection_limit(units, 3.0) == 9.0
 }
 
-expect detection_limit(unit_heights([0.0], average_of([3.0], [0.0])), 6.0) == 0.0
+expect detection_limit(find_units([0.0], average_of([3.0], [0.0])).heights, 6.0) == 0.0

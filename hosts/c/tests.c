@@ -650,7 +650,8 @@ static void knocks_give_no_finding(const double *times, size_t count) {
   gearbox_Recording recording = tractor_record(30, NULL);
   for (size_t i = 0; i < count; i++) tractor_knock(&recording, times[i], 20);
   gearbox_Report report = report_on(&recording);
-  CHECK(report.findings.size == 0);
+  CHECK(report.findings.size == 0 && has_verdicts(report, "hhuh"));
+  CHECK(is_untested(report.shafts.data[2], gearbox_Untested_too_noisy));
   gearbox_drop_Report(&report);
   tractor_free(&recording);
 }
