@@ -310,7 +310,7 @@ fn FieldTest.examine_all(self, edit traces: List<Trace?>) -> List<Shaft> {
     invariant shafts.size == shaft and are_traced(shafts, traces, @gears)
     invariant every number, done in shafts { @is_true_of(done, number) }
     invariant every done in shafts {
-      if done.has_suspicious_tooth() { done.live_turns(@dropouts).size >= @options.min_turns }
+      if done.has_suspicious_tooth() { done.count_live(@dropouts) >= @options.min_turns }
     }
 
     var trace: Trace? = none
@@ -328,7 +328,7 @@ fn FieldTest.examine_all(self, edit traces: List<Trace?>) -> List<Shaft> {
     invariant shafts.size == @ratios.size and are_traced(shafts, traces, @gears)
     invariant every number, done in shafts { @is_true_of(done, number) }
     invariant any done in shafts {
-      done.verdict is :suspect and done.live_turns(@dropouts).size >= @options.min_turns
+      done.verdict is :suspect and done.count_live(@dropouts) >= @options.min_turns
     }
 
     if shafts[shaft].verdict is :suspect | :untested(:too_few_turns) { continue }
@@ -347,7 +347,7 @@ fn Shaft.top_score(self) -> F64 { @teeth.first()?.score else 0.0 }
 // With fewer than `min_live_turns`, no tooth is suspicious. If one is, this also sets `trace`.
 fn FieldTest.examine(self, shaft: Size, min_live_turns: Int, edit trace: Trace?) -> Shaft {
   proved require @can_examine(shaft) and trace is none and min_live_turns <= @options.min_turns
-  claim if result.has_suspicious_tooth() { result.live_turns(@dropouts).size >= min_live_turns }
+  claim if result.has_suspicious_tooth() { result.count_live(@dropouts) >= min_live_turns }
   claim @is_true_of(result, shaft)
   claim result.is_traced_by(trace, @gears)
 
@@ -385,7 +385,7 @@ fn FieldTest.examine_turns(
   claim result.ratio == @ratios[shaft] and result.turns == old turns
   claim result.has_fair_verdict(@options.min_turns)
   claim result.has_all_teeth(shaft, @gears, @dropouts, @options)
-  claim if result.has_suspicious_tooth() { result.live_turns(@dropouts).size >= min_live_turns }
+  claim if result.has_suspicious_tooth() { result.count_live(@dropouts) >= min_live_turns }
   claim result.has_true_traces(@recording, @repaired)
   claim result.is_scored_by_its_turns(
     shaft, @gears, @ratios, @recording, @repaired, @dropouts, @options.suspicious_score,
@@ -400,14 +400,12 @@ fn FieldTest.examine_turns(
 
   tooth_counts = train.tooth_counts(shaft, @gears)
   min_points = (tooth_counts.max() else never) * min_points_per_tooth
-  average = averaging.average_turns(@recording, @repaired, ratio, turns, min_points)
+  average = averaging.average_turns(@recording, @repaired, ratio, turns, min_points, @dropouts)
+  live = average.live_turns
   sources = sources_seen_from(ratio, @gears, @ratios)
-  live = @dropouts.live_turns(turns, ratio)
-  live_average = @dropouts.average_live(@recording, @repaired, ratio, turns, average.mean.size)
-  scored = live_average else average
   meshing.Separated { residual, run } =
-    meshing.separate(scored.without_knocks, tooth_counts, sources)
-  units = teeth.find_units(residual, scored, run)
+    meshing.separate(average.without_knocks, tooth_counts, sources)
+  units = teeth.find_units(residual, average, run)
   scores = teeth.score_angles(residual, units.heights)
   detection_limit = teeth.detection_limit(units.heights, @options.suspicious_score)
 
@@ -439,11 +437,11 @@ fn FieldTest.examine_turns(
       live_share: F64(live.size) / F64(turns.size),
       tooth_counts,
       sources,
-      without_knocks: scored.without_knocks,
+      without_knocks: average.without_knocks,
       residual,
       units: units.heights,
       scores,
-      knocks: scored.knocks(),
+      knocks: average.knocks,
       echo: List.filled(scores.size, 0.0),
       own: residual,
       is_damage: scores.map(score => score >= @options.suspicious_score),

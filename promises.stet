@@ -5,12 +5,14 @@ part of gearbox
 // Whether a shaft lists enough turns to have traces, teeth and a limit.
 spec fn Shaft.is_averaged(self) -> Bool { @turns.size >= 2 }
 
-spec fn Shaft.live_turns(self, dead: Dropouts) -> List<Size> { dead.live_turns(@turns, @ratio) }
+spec fn Shaft.count_live(self, dead: Dropouts) -> Int {
+  @turns.count(turn => dead.is_live(turn, @ratio))
+}
 
 // Whether no tooth is suspicious, or else one is on a shaft that has `min_turns` live turns.
 spec fn marks_have_live_witness(shafts: [Shaft], dead: Dropouts, min_turns: Int) -> Bool {
   (every shaft in shafts { not shaft.has_suspicious_tooth() }) or any shaft in shafts {
-    shaft.has_suspicious_tooth() and shaft.live_turns(dead).size >= min_turns
+    shaft.has_suspicious_tooth() and shaft.count_live(dead) >= min_turns
   }
 }
 
@@ -84,7 +86,7 @@ spec fn Shaft.has_all_teeth(
   lists_each_once(@teeth, number, gears)
     and are_ranked(@teeth)
     and (are_marked_from(@teeth, options.suspicious_score)
-      or (@live_turns(dead).size < options.min_turns and not @has_suspicious_tooth()))
+      or (@count_live(dead) < options.min_turns and not @has_suspicious_tooth()))
 }
 
 // Whether `average` is the mean of the shaft's `turns`, `residual` covers the same angles, and
@@ -111,8 +113,7 @@ spec fn Shaft.measure(
   min_points = (counts.max() else 0) * min_points_per_tooth
   if not averaging.can_average(recording, repaired, @ratio, @turns, min_points) { return none }
 
-  whole = averaging.average_turns(recording, repaired, @ratio, @turns, min_points)
-  average = dead.average_live(recording, repaired, @ratio, @turns, whole.mean.size) else whole
+  average = averaging.average_turns(recording, repaired, @ratio, @turns, min_points, dead)
   if not meshing.can_separate(average.without_knocks, counts) { return none }
   if not fit_shafts(gears, ratios.size) { return none }
 
@@ -167,11 +168,11 @@ spec fn Shaft.is_judged_by_ear(
   if not averaging.can_average(recording, repaired, @ratio, @turns, min_points) { return false }
   if not meshing.can_separate(@average, counts) { return false }
 
-  average = averaging.average_turns(recording, repaired, @ratio, @turns, min_points)
+  average = averaging.average_turns(recording, repaired, @ratio, @turns, min_points, dead)
   (_, units) = @measure(number, gears, ratios, recording, repaired, dead) else return false
   leakage = quantile(average.standard_error, 0.5)
   has_tones = every count in counts { meshing.mesh_tone(@average, counts, count) > leakage }
-  if not has_tones or min(@live_turns(dead).size, average.loud_turns) < options.min_turns {
+  if not has_tones or min(@count_live(dead), average.loud_turns) < options.min_turns {
     @verdict is :untested(:meshing_not_heard)
   } else if not @is_within_allowance(number, gears, options.allowance)
       or units.has_doubtful_peak(options.suspicious_score) {

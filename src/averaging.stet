@@ -1,6 +1,6 @@
 // Resamples a shaft's turns at equal angles, and averages them.
 
-import ./dropouts { count_loud_turns }
+import ./dropouts { Dropouts, count_loud_turns }
 import ./knocks { Extremes }
 import ./pulses { Pulse, is_trust_earned }
 import ./ratio { Ratio, TachAngle }
@@ -12,17 +12,23 @@ import ./turns { are_usable, closing_pulse, is_usable }
 pub data Average {
   mean: List<F64>,
 
-  // The mean, with knocks left out. A faint one can't be told from noise, so each angle's highest
-  // and lowest values are also brought in to the next ones.
+  // What the live turns add to the mean, with knocks left out. A faint one can't be told from
+  // noise, so each angle's highest and lowest values are also brought in to the next ones.
   without_knocks: List<F64>,
+
+  // What was left out.
+  knocks: List<F64>,
 
   // How far the mean could be off at each angle, judging by how much the turns differ there.
   standard_error: List<F64>,
 
-  // How much the turns differ at each angle, knocks aside.
+  // How much the live turns differ at each angle, knocks aside.
   spreads: List<Spread>,
 
-  // Unlike the lists above, this has an item for each turn: its standard deviation.
+  // The rest is by turn, and not by angle. These are the turns in which the sensor worked.
+  live_turns: List<Size> = [],
+
+  // Each turn's standard deviation.
   loudnesses: List<F64> = [],
 
   // How many turns weren't far quieter than those that the mean mostly came from.
@@ -47,42 +53,13 @@ pub fn Average.leakage(self) -> F64 {
   quantile(@standard_error, 0.5)
 }
 
-// What was left out of the mean as knocks.
-pub fn Average.knocks(self) -> List<F64> {
-  proved require @without_knocks.size == @mean.size
-  claim result.size == @mean.size
-
-  List.filled_by(@mean.size, point => @mean[point] - @without_knocks[point])
-}
-
-pub fn Average.flat(points: Size) -> Average {
-  claim result.has_points(points)
-
-  zeros = List.filled(points, 0.0)
-  spreads = List.filled(points, Spread { standard_error: 0.0 })
-  Average { mean: zeros, without_knocks: zeros, standard_error: zeros, spreads }
-}
-
-// The average of turns that were `factor` times as loud.
-pub fn Average.scaled(self, factor: F64) -> Average {
-  claim if @has_points(@mean.size) { result.has_points(@mean.size) }
-
-  Average {
-    mean: @mean.map(value => factor * value),
-    without_knocks: @without_knocks.map(value => factor * value),
-    standard_error: @standard_error.map(error => factor * error),
-    spreads: @spreads.map(spread => Spread {
-      standard_error: factor * spread.standard_error,
-      one_turn_error: factor * spread.one_turn_error,
-      worst_error: factor * spread.worst_error,
-    }),
-    loudnesses: @loudnesses.map(loudness => factor * loudness),
-    loud_turns: @loud_turns,
-  }
-}
-
 pub spec fn Average.has_points(self, points: Int) -> Bool {
-  @mean.size == @without_knocks.size == @standard_error.size == @spreads.size == points
+  @mean.size
+    == @without_knocks.size
+    == @standard_error.size
+    == @spreads.size
+    == @knocks.size
+    == points
 }
 
 // Averages `turns`, at a number of angles that's a power of two and at least `min_points`.
@@ -92,32 +69,39 @@ pub fn average_turns(
   speed: Ratio,
   turns: [Size],
   min_points: Size,
+  dead: Dropouts = Dropouts {},
 ) -> Average {
   require turns.size >= 2
   proved require can_average(recording, repaired, speed, turns, min_points)
   claim result.mean.size.is_power_of_two() and result.mean.size >= min_points
   claim result.has_points(result.mean.size) and result.loudnesses.size == turns.size
+  claim result.live_turns.size == turns.count(turn => dead.is_live(turn, speed))
   claim is_mean_of(result.mean, recording, repaired, speed, turns)
   claim never panics except [turn_is_outside_recording]
   claim terminates
 
   points = count_points(recording, repaired, speed, turns, min_points)
-  average_at(recording, repaired, speed, turns, points)
+  average_at(recording, repaired, speed, turns, points, dead)
 }
 
+// With under 2 live turns, nothing is known to repeat, so `without_knocks` is flat.
 pub fn average_at(
   recording: Recording,
   repaired: [Pulse],
   speed: Ratio,
   turns: [Size],
   points: Size,
+  dead: Dropouts = Dropouts {},
 ) -> Average {
   proved require can_average(recording, repaired, speed, turns, 0) and points > 0
   claim result.has_points(points) and result.loudnesses.size == turns.size
+  claim result.live_turns.size == turns.count(turn => dead.is_live(turn, speed))
   claim is_mean_of(result.mean, recording, repaired, speed, turns)
 
   var sums = List.filled(points, 0.0), squares = List.filled(points, 0.0)
-  var extremes = List.filled(points, Extremes {}), loudnesses = List<F64>()
+  var live_sums = List.filled(points, 0.0), live_squares = List.filled(points, 0.0)
+  var extremes = List.filled(points, Extremes {})
+  var loudnesses = List<F64>(), live_turns = List<Size>()
   for done, turn in turns {
     invariant every point, sum in sums {
       identical(sum, total_at(point, points, recording, repaired, speed, turns[..done]))
@@ -125,34 +109,63 @@ pub fn average_at(
 
     values = resample(recording, repaired, speed, turn, points)
     add_turn(edit sums, edit squares, values)
-    for point, value in values { extremes[point].add(value) }
     loudnesses.push(standard_deviation(values))
-  }
 
-  count = F64(turns.size)
-  mean = sums.map(sum => sum / count)
-  var standard_error = List.filled(points, 0.0), without_knocks = List.filled(points, 0.0)
-  var spreads = List.filled(points, Spread { standard_error: 0.0 })
-  limit = knocks.find_limit(extremes, turns.size)
-  for point, edit seen in extremes {
-    var totals = Totals { count, sum: sums[point], squares: squares[point] }
-    standard_error[point] = totals.standard_error()
-
-    (full_range, farthest) = (seen.range(), seen.farthest_from(mean[point]))
-    seen.remove_knocks(limit, edit totals)
-    without_knocks[point] = (totals.sum - seen.knock()) / totals.count
-
-    // A knock that counted in full would hide a chip that all the other turns have at its angle. So
-    // it widens the range only as much as a value that stayed could have.
-    spreads[point] = Spread {
-      standard_error: totals.standard_error(),
-      one_turn_error: min(full_range, seen.range() + limit.lead) / totals.count,
-      worst_error: farthest / count.sqrt(),
+    // Among dead turns, a few live ones would pass for knocks, and more would seem to disagree.
+    if dead.is_live(turn, speed) {
+      live_turns.push(turn)
+      add_turn(edit live_sums, edit live_squares, values)
+      for point, value in values { extremes[point].add(value) }
     }
   }
 
-  loud_turns = count_loud_turns(loudnesses, standard_deviation(sums))
-  Average { mean, without_knocks, standard_error, spreads, loudnesses, loud_turns }
+  count = F64(turns.size)
+  var without_knocks = List.filled(points, 0.0), left_out = List.filled(points, 0.0)
+  var spreads = List.filled(points, Spread { standard_error: 0.0 })
+  if live_turns.size >= 2 {
+    (limit, live) = (knocks.find_limit(extremes, live_turns.size), F64(live_turns.size))
+    for point, edit seen in extremes {
+      var totals = Totals { count: live, sum: live_sums[point], squares: live_squares[point] }
+      (without_knocks[point], spreads[point]) =
+        leave_out_knocks(edit seen, edit totals, limit, live / count)
+      left_out[point] = live_sums[point] / count - without_knocks[point]
+    }
+  }
+
+  Average {
+    mean: sums.map(sum => sum / count),
+    without_knocks,
+    knocks: left_out,
+    standard_error: List.filled_by(points, point => {
+      Totals { count, sum: sums[point], squares: squares[point] }.standard_error()
+    }),
+    spreads,
+    live_turns,
+    loud_turns: count_loud_turns(loudnesses, standard_deviation(sums)),
+    loudnesses,
+  }
+}
+
+// Returns the mean and the spread of the values at one angle, knocks aside, times `scale`.
+fn leave_out_knocks(
+  edit seen: Extremes,
+  edit totals: Totals,
+  limit: knocks.Limit,
+  scale: F64,
+) -> (F64, Spread) {
+  full_range = seen.range()
+  worst_error = seen.farthest_from(totals.sum / totals.count) / totals.count.sqrt()
+  seen.remove_knocks(limit, edit totals)
+
+  // A knock that counted in full would hide a chip that all the other turns have at its angle. So
+  // it widens the range only as much as a value that stayed could have.
+  spread = Spread {
+    standard_error: scale * totals.standard_error(),
+    one_turn_error: scale * min(full_range, seen.range() + limit.lead) / totals.count,
+    worst_error: scale * worst_error,
+  }
+
+  (scale * (totals.sum - seen.knock()) / totals.count, spread)
 }
 
 // **Only trustworthy turns.**
@@ -221,7 +234,7 @@ fn resampled(
 }
 
 // With a point for every sample of the slowest turn, no high tone aliases to a lower one.
-fn count_points(
+pub fn count_points(
   recording: Recording,
   repaired: [Pulse],
   speed: Ratio,

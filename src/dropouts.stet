@@ -1,6 +1,6 @@
 // Finds the turns during which the vibration sensor wasn't working.
 
-import ./averaging { Average, can_average }
+import ./averaging { Average }
 import ./meshing
 import ./pulses { Pulse, is_trust_earned }
 import ./ratio { Ratio, direct }
@@ -10,6 +10,10 @@ import ./turns { are_usable, usable_turns }
 
 // A turn is loud if it's more than this fraction as loud as the turns that the average came from.
 const min_loudness = 0.25
+
+// Hearing the meshing takes far fewer points than seeing a chip does.
+const enough_points = 256
+const enough_points_per_tooth = 8
 
 // The turns of shaft 0 in which the sensor was dead, in order.
 pub data Dropouts { dead: List<Size> = [] }
@@ -21,6 +25,15 @@ pub fn find(recording: Recording, repaired: [Pulse], gears: [Gear]) -> Dropouts 
   usable = usable_turns(direct, repaired)
   if usable.size < 2 or recording.samples.is_empty() { return Dropouts {} }
 
+  teeth = tooth_counts(0, gears)
+  var points = averaging.count_points(recording, repaired, direct, usable, 0)
+  while points > enough_points
+      and teeth.all(count => count <= points / 2 / enough_points_per_tooth) {
+    invariant points.is_power_of_two()
+
+    points /= 2
+  }
+
   // Beside a violent knock or a loud chip, ordinary turns are quiet too. They still have the
   // meshing, so the search goes on among them.
   var quiet = usable
@@ -28,8 +41,8 @@ pub fn find(recording: Recording, repaired: [Pulse], gears: [Gear]) -> Dropouts 
     invariant are_usable(quiet, direct, repaired)
     decreases quiet.size
 
-    average = averaging.average_turns(recording, repaired, direct, quiet, 0)
-    if quiet.size < usable.size and not has_meshing(average, tooth_counts(0, gears)) { break }
+    average = averaging.average_at(recording, repaired, direct, quiet, points)
+    if quiet.size < usable.size and not has_meshing(average, teeth) { break }
 
     quieter = quiet_turns(quiet, average)
     if quieter.size == quiet.size { break }  // They're all flat.
@@ -80,44 +93,11 @@ pub fn count_loud_turns(loudnesses: [F64], loudness_of_sum: F64) -> Size {
   0  // Every turn is flat, and their sum is only uneven by rounding.
 }
 
-// Returns those of a shaft's `turns` in which the sensor worked throughout.
-pub fn Dropouts.live_turns(self, turns: [Size], speed: Ratio) -> List<Size> {
-  claim result.size <= turns.size and every turn in result { turns.has(turn) }
-  claim if are_rising(turns) { are_rising(result) }
-
-  turns.filter(turn => not @touches(turn, speed))
-}
-
-spec fn are_rising(turns: [Size]) -> Bool {
-  every i in 1..turns.size { turns[i - 1] < turns[i] }
-}
-
-// The sensor may have stopped or started at any time in a turn that's next to a dead one, so this
-// looks one turn of shaft 0 further each way.
-fn Dropouts.touches(self, turn: Size, speed: Ratio) -> Bool {
+// Whether the sensor worked throughout a shaft's `turn`. It may have stopped or started at any time
+// in a turn that's next to a dead one, so this looks one turn of shaft 0 further each way.
+pub fn Dropouts.is_live(self, turn: Size, speed: Ratio) -> Bool {
   first = i128(turn) * speed.tach_turns / speed.turns
   last = ((i128(turn) + 1) * speed.tach_turns - 1) / speed.turns
-  next = @dead.get(@dead.partition_point(dead => dead < first - 1)) else return false
-  next <= last + 1
-}
-
-// Returns what the live turns add to the average of `turns`, or none if they're all live. Among
-// dead turns, a few live ones would pass for knocks, and more would seem to disagree with the rest.
-pub fn Dropouts.average_live(
-  self,
-  recording: Recording,
-  repaired: [Pulse],
-  speed: Ratio,
-  turns: [Size],
-  points: Size,
-) -> Average? {
-  proved require can_average(recording, repaired, speed, turns, 0) and points > 0
-  claim if result is some(average) { average.has_points(points) }
-
-  live = @live_turns(turns, speed)
-  if live.size == turns.size { return none }
-  if live.size < 2 { return Average.flat(points) }
-
-  average = averaging.average_at(recording, repaired, speed, live, points)
-  average.scaled(F64(live.size) / F64(turns.size))
+  next = @dead.get(@dead.partition_point(dead => dead < first - 1)) else return true
+  next > last + 1
 }

@@ -10,6 +10,10 @@ test "neither a knock nor a quiet spell keeps other turns from being loud" {
 
 expect count_loud_turns([0.0; 20], 0.0) == 0
 
+fn Dropouts.live_turns(self, turns: [Size], speed: Ratio) -> List<Size> {
+  turns.filter(turn => @is_live(turn, speed))
+}
+
 test "a turn is live unless it overlaps a dead turn of shaft 0, or one next to that" {
   (dropouts, turns) = (Dropouts { dead: [4] }, List.filled_by(14, turn => Size(turn)))
   expect dropouts.live_turns(turns[..8], direct) == [0, 1, 2, 6, 7]

@@ -16,6 +16,7 @@ fn average_of(mean: [F64], standard_error: [F64]) -> Average {
   Average {
     mean,
     without_knocks: mean,
+    knocks: mean.map(_ => 0.0),
     standard_error,
     spreads: standard_error.map(error => Spread { standard_error: error }),
   }
