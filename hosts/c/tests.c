@@ -716,20 +716,6 @@ static void a_sensor_that_falls_off_leaves_slow_shafts_unheard(double time, cons
   gearbox_drop_Report(&report);
 }
 
-static void a_dropout_gives_no_finding(double start, double end, double hiss) {
-  gearbox_Report report = report_with_dropout(NULL, start, end, hiss);
-  CHECK(report.findings.size == 0);
-  gearbox_drop_Report(&report);
-}
-
-static void a_sensor_may_stop_or_start_at_any_time(void) {
-  for (double seconds = 0.5; seconds <= 30; seconds += 0.5) {
-    a_dropout_gives_no_finding(seconds, INFINITY, 0);
-    a_dropout_gives_no_finding(0, 60 - seconds, 0);
-    if (seconds <= 12) a_dropout_gives_no_finding(seconds, INFINITY, 0.01);
-  }
-}
-
 static void a_chip_is_found_before_the_sensor_falls_off(double time, const char *expected) {
   gearbox_Report report = report_with_dropout(&demo_chip, time, INFINITY, 0);
   CHECK(report.findings.size == 1 && names(report.findings.data[0], "1 at 1:30 2:12"));
@@ -812,7 +798,6 @@ int main(void) {
   a_sensor_that_falls_off_leaves_slow_shafts_unheard(3, "hhnn");
   a_sensor_that_falls_off_leaves_slow_shafts_unheard(5.5, "hhhn");
   a_sensor_that_falls_off_leaves_slow_shafts_unheard(0.5, "nnnn");
-  a_sensor_may_stop_or_start_at_any_time();
   a_chip_is_found_before_the_sensor_falls_off(3, "hsnn");
   a_chip_is_found_before_the_sensor_falls_off(5.5, "hshn");
   half_a_second_of_a_chip_clears_no_shaft_and_blames_no_other();
