@@ -8,6 +8,7 @@ folder=$1
 shift
 stet build gearbox.stet --lib c -o "$folder"
 for file in "$@"; do
-  cc -O2 -Wall -Wextra -Werror -iquote "$folder" "$file" hosts/c/tractor.c \
-    "$folder/libgearbox.a" -pthread -lm -o "$folder/$(basename "$file" .c)"
+  cc -O2 -Wall -Wextra -Werror -iquote "$folder" -iquote hosts/c "$file" \
+    hosts/c/tractor.c hosts/c/trial.c "$folder/libgearbox.a" -pthread -lm \
+    -o "$folder/$(basename "$file" .c)"
 done

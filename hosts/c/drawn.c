@@ -1,10 +1,8 @@
 // Counts the errors on full-size recordings of the demo's tractor, varied from a fixed seed.
 #include <math.h>
 #include <stdio.h>
-#include <stdlib.h>
 
-#include "gearbox.h"
-#include "tractor.h"
+#include "trial.h"
 
 static uint64_t state;
 
@@ -16,7 +14,7 @@ static double draw(void) {
 
 // Draws each gear's tooth count from its range.
 static Tractor draw_tractor(const int ranges[6][2]) {
-  Tractor tractor = tractor_with(NULL, 0);
+  Tractor tractor = sound_tractor();
   for (int i = 0; i < 6; i++) {
     tractor.gears[i].teeth = ranges[i][0] + (int)(draw() * (ranges[i][1] - ranges[i][0] + 1));
   }
@@ -33,33 +31,16 @@ static double seconds_for(const Tractor *tractor, double turns) {
   return turns / 30;
 }
 
-// This frees the recording.
-static gearbox_Report report_on(const Tractor *tractor, gearbox_Recording recording) {
-  gearbox_GearSlice gears = {tractor->gears, tractor_gears.size};
-  gearbox_Options options = gearbox_default_options();
-  gearbox_ReportOrProblem result = gearbox_analyze(&recording, gears, tractor_meshes, &options);
-  tractor_free(&recording);
-  if (result.kind != gearbox_ReportOrProblem_ok) {
-    fputs("a recording was refused\n", stderr);
-    exit(1);
-  }
-
-  return result.ok;
-}
-
-// Counts the shafts that get `verdict`, from number `first` on.
-static int count_shafts(const Tractor *tractor, gearbox_Recording recording, int first,
-                        int verdict) {
-  gearbox_Report report = report_on(tractor, recording);
+// Analyzes a trial, and counts the shafts that get `verdict`, from number `first` on.
+static int count_shafts(Trial trial, int first, Verdict verdict) {
+  gearbox_Report report = report_on(trial);
   int count = 0;
-  for (int i = first; i < 4; i++) count += report.shafts.data[i].verdict.kind == verdict;
+  for (int i = first; i < 4; i++) count += verdict_of(report.shafts.data[i]) == verdict;
   gearbox_drop_Report(&report);
   return count;
 }
 
-static bool is_accused(const Tractor *tractor, gearbox_Recording recording) {
-  return count_shafts(tractor, recording, 0, gearbox_Verdict_suspect) > 0;
-}
+static bool is_accused(Trial trial) { return count_shafts(trial, 0, SUSPECT) > 0; }
 
 static bool is_rare(const char *name, bool (*goes_wrong)(void), int allowed, int trials) {
   state = 1;
@@ -72,9 +53,8 @@ static bool is_rare(const char *name, bool (*goes_wrong)(void), int allowed, int
 static bool final_drive_is_accused(void) {
   const int ranges[6][2] = {{20, 30}, {25, 50}, {13, 22}, {45, 60}, {13, 17}, {50, 60}};
   Tractor tractor = draw_tractor(ranges);
-  Conditions conditions = usual_conditions;
-  conditions.noise = 0.2;
-  return is_accused(&tractor, tractor_record_of(&tractor, conditions, seconds_for(&tractor, 48)));
+  tractor.noise = 0.2;
+  return is_accused(record(tractor, seconds_for(&tractor, 48)));
 }
 
 static bool rich_meshing_is_doubted(void) {
@@ -82,30 +62,25 @@ static bool rich_meshing_is_doubted(void) {
   Tractor tractor = draw_tractor(ranges);
   tractor.harmonics = (double[]){1, 0.5, 0.33, 0.25, 0.2, 0.16};
   tractor.harmonic_count = 6;
-  gearbox_Recording recording =
-      tractor_record_of(&tractor, usual_conditions, fmax(15, seconds_for(&tractor, 45)));
-  return count_shafts(&tractor, recording, 0, gearbox_Verdict_healthy) < 4;
+  return count_shafts(record(tractor, fmax(15, seconds_for(&tractor, 45))), 0, HEALTHY) < 4;
 }
 
-static gearbox_Recording record_knocks(const Tractor *tractor, int count) {
-  gearbox_Recording recording = tractor_record_of(tractor, usual_conditions, 30);
-  for (int i = 0; i < count; i++) tractor_knock(&recording, 30 * draw(), 20);
-  return recording;
+static Trial record_knocks(Tractor tractor, int count) {
+  Trial trial = record(tractor, 30);
+  for (int i = 0; i < count; i++) tractor_knock(&trial.recording, 30 * draw(), 20);
+  return trial;
 }
 
 static bool knocks_hide_a_chip(void) {
   Tractor tractor = tractor_with(&(Chip){.gear = 5, .tooth = 20}, 1);
-  return count_shafts(&tractor, record_knocks(&tractor, 20), 3, gearbox_Verdict_healthy) > 0;
+  return count_shafts(record_knocks(tractor, 20), 3, HEALTHY) > 0;
 }
 
-static bool knocks_are_accused(void) {
-  Tractor tractor = tractor_with(NULL, 0);
-  return is_accused(&tractor, record_knocks(&tractor, 20));
-}
+static bool knocks_are_accused(void) { return is_accused(record_knocks(sound_tractor(), 20)); }
 
 static bool knocks_leave_a_chip_unnamed(void) {
   Tractor tractor = tractor_with(&(Chip){.gear = 5, .tooth = 20}, 1);
-  gearbox_Report report = report_on(&tractor, record_knocks(&tractor, 20));
+  gearbox_Report report = report_on(record_knocks(tractor, 20));
   bool is_named = false;
   for (size_t i = 0; i < report.findings.size; i++) {
     gearbox_GearTooth tooth = report.findings.data[i].teeth.data[0];
@@ -122,17 +97,11 @@ typedef struct {
 } Tally;
 
 static Tally tally_knocks(int knocks, int trials) {
-  Tractor tractor = tractor_with(NULL, 0);
   Tally tally = {0};
   for (int trial = 0; trial < trials; trial++) {
-    gearbox_Report report = report_on(&tractor, record_knocks(&tractor, knocks));
-    bool is_healthy = true;
-    for (int i = 0; i < 4; i++) {
-      is_healthy &= report.shafts.data[i].verdict.kind == gearbox_Verdict_healthy;
-    }
-
+    gearbox_Report report = report_on(record_knocks(sound_tractor(), knocks));
     tally.accused += report.findings.size > 0;
-    tally.healthy += is_healthy;
+    tally.healthy += all_shafts_are(report, HEALTHY);
     gearbox_drop_Report(&report);
   }
 

@@ -22,9 +22,16 @@ const gearbox_MeshSlice tractor_meshes = {meshes, sizeof meshes / sizeof *meshes
 const Conditions usual_conditions = {.sample_rate = 25600, .noise = 1, .pump = 0};
 
 Tractor tractor_with(const Chip *chips, size_t chip_count) {
-  Tractor tractor = {.chips = chips, .chip_count = chip_count};
+  Tractor tractor = {.chips = chips, .chip_count = chip_count, .sample_rate = 25600, .noise = 1};
   memcpy(tractor.gears, gears, sizeof gears);
   return tractor;
+}
+
+Tractor sound_tractor(void) { return tractor_with(NULL, 0); }
+
+Tractor demo_tractor(void) {
+  static const Chip chip = {.gear = 1, .tooth = 30};
+  return tractor_with(&chip, 1);
 }
 
 void tractor_fit_gears(Tractor *tractor, const int tooth_counts[6]) {

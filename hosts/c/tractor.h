@@ -14,7 +14,7 @@ typedef struct {
   bool is_small;  // A small chip has half the height.
 } Chip;
 
-// The same gearbox, with other tooth counts, other meshing or several chips.
+// The same gearbox, and the conditions in which it's recorded. A test may change any of them.
 typedef struct {
   gearbox_Gear gears[6];
   const Chip *chips;
@@ -23,10 +23,17 @@ typedef struct {
   // If there are any, each mesh gives harmonics of these amplitudes, in place of its usual two.
   const double *harmonics;
   size_t harmonic_count;
+
+  double sample_rate;
+  double noise;  // Its largest value. Each mesh's tone has an amplitude of 1.
+  double pump;   // The amplitude of a tone at 13 cycles for each turn of shaft 0.
 } Tractor;
 
-// This starts with the usual tooth counts.
+// These start with the usual tooth counts, 25,600 samples a second, a noise of 1 and no pump.
 Tractor tractor_with(const Chip *chips, size_t chip_count);
+Tractor sound_tractor(void);
+Tractor demo_tractor(void);  // It has a chip on tooth 30 of gear 1.
+
 void tractor_fit_gears(Tractor *tractor, const int tooth_counts[6]);
 
 typedef struct {
