@@ -37,27 +37,12 @@ static gearbox_Report report_on(const gearbox_Recording *recording) {
   return accepted(analyze(recording));
 }
 
-static bool is_refused(gearbox_ReportOrProblem result, int problem) {
-  return result.kind == gearbox_ReportOrProblem_failed && result.failed.kind == problem;
-}
-
 static bool is_healthy(gearbox_Shaft shaft) {
   return shaft.verdict.kind == gearbox_Verdict_healthy;
 }
 
 static bool is_untested(gearbox_Shaft shaft, gearbox_Untested reason) {
   return shaft.verdict.kind == gearbox_Verdict_untested && shaft.verdict.untested == reason;
-}
-
-// Whether the shaft is suspect, and ranks `chip` first, with `score` to one decimal place.
-static bool blames(gearbox_Shaft shaft, Chip chip, double score) {
-  if (shaft.verdict.kind != gearbox_Verdict_suspect) return false;
-  gearbox_Tooth first = shaft.teeth.data[0];
-  return first.gear == chip.gear && first.number == chip.tooth && fabs(first.score - score) <= 0.05;
-}
-
-static bool has_limit_near(gearbox_Shaft shaft, double limit) {
-  return shaft.detection_limit.is_some && fabs(shaft.detection_limit.value - limit) <= limit / 5;
 }
 
 static const Chip demo_chip = {.gear = 1, .tooth = 30};
@@ -89,77 +74,6 @@ static void a_chip_stays_on_its_tooth_for_ten_minutes(void) {
   tractor_free(&recording);
 }
 
-static void a_chip_that_a_pump_drowns_out_is_untested(void) {
-  Conditions conditions = usual_conditions;
-  conditions.pump = 1;
-  gearbox_Recording recording = tractor_record_in(conditions, 60, &(Chip){.gear = 0, .tooth = 7});
-  gearbox_Report report = report_on(&recording);
-  const gearbox_Shaft *shafts = report.shafts.data;
-  CHECK(is_untested(shafts[0], gearbox_Untested_too_noisy) && has_limit_near(shafts[0], 6));
-  CHECK(shafts[0].average.size > 0 && shafts[0].residual.size > 0 && shafts[0].teeth.size == 23);
-  CHECK(is_healthy(shafts[1]) && is_healthy(shafts[2]));
-  gearbox_drop_Report(&report);
-  tractor_free(&recording);
-}
-
-static void a_chip_that_noise_drowns_out_is_untested_unless_allowed(void) {
-  Conditions conditions = usual_conditions;
-  conditions.noise = 8;
-  gearbox_Recording recording = tractor_record_in(conditions, 60, &(Chip){.gear = 5, .tooth = 30});
-  gearbox_Report report = report_on(&recording);
-  const gearbox_Shaft *shafts = report.shafts.data;
-  CHECK(is_healthy(shafts[0]));
-  CHECK(is_untested(shafts[2], gearbox_Untested_too_noisy) && has_limit_near(shafts[2], 1.4));
-  CHECK(is_untested(shafts[3], gearbox_Untested_too_noisy) && has_limit_near(shafts[3], 3.4));
-  gearbox_drop_Report(&report);
-
-  report = accepted(analyze_allowing(&recording, 5));
-  for (int i = 0; i < 4; i++) CHECK(is_healthy(report.shafts.data[i]));
-  gearbox_drop_Report(&report);
-  tractor_free(&recording);
-}
-
-static void each_limit_is_reported_and_held_to_the_allowance(void) {
-  gearbox_Recording recording = tractor_record(60, NULL);
-  gearbox_Report report = report_on(&recording);
-  const double limits[] = {0.08, 0.11, 0.18, 0.50};
-  for (int i = 0; i < 4; i++) {
-    CHECK(is_healthy(report.shafts.data[i]) && has_limit_near(report.shafts.data[i], limits[i]));
-  }
-
-  gearbox_drop_Report(&report);
-
-  report = accepted(analyze_allowing(&recording, 0.3));
-  for (int i = 0; i < 3; i++) CHECK(is_healthy(report.shafts.data[i]));
-  CHECK(is_untested(report.shafts.data[3], gearbox_Untested_too_noisy));
-  gearbox_drop_Report(&report);
-
-  const double bad[] = {0, -1, INFINITY, NAN};
-  for (int i = 0; i < 4; i++) {
-    CHECK(is_refused(analyze_allowing(&recording, bad[i]), gearbox_Problem_bad_allowance));
-  }
-
-  tractor_free(&recording);
-}
-
-static void a_small_allowance_changes_only_healthy_shafts(void) {
-  gearbox_Recording recording = tractor_record(15, &demo_chip);
-  for (int is_small = 0; is_small <= 1; is_small++) {
-    gearbox_Report report = accepted(analyze_allowing(&recording, is_small ? 0.01 : 1));
-    const gearbox_Shaft *shafts = report.shafts.data;
-    for (int i = 0; i <= 2; i += 2) {
-      CHECK(is_small ? is_untested(shafts[i], gearbox_Untested_too_noisy) : is_healthy(shafts[i]));
-    }
-
-    CHECK(blames(shafts[1], demo_chip, 37.7) && shafts[1].detection_limit.is_some);
-    CHECK(is_untested(shafts[3], gearbox_Untested_too_few_turns));
-    CHECK(shafts[3].detection_limit.is_some);
-    gearbox_drop_Report(&report);
-  }
-
-  tractor_free(&recording);
-}
-
 static gearbox_Report report_at(double sample_rate, double seconds, const Chip *chip) {
   Conditions conditions = usual_conditions;
   conditions.sample_rate = sample_rate;
@@ -167,103 +81,6 @@ static gearbox_Report report_at(double sample_rate, double seconds, const Chip *
   gearbox_Report report = report_on(&recording);
   tractor_free(&recording);
   return report;
-}
-
-static void a_chip_that_is_sampled_too_coarsely_is_untested(void) {
-  gearbox_Report report = report_at(1500, 15, &demo_chip);
-  const gearbox_Shaft *shafts = report.shafts.data;
-  for (int i = 0; i < 2; i++) CHECK(is_untested(shafts[i], gearbox_Untested_needs_faster_sampling));
-  CHECK(shafts[0].turns.size == 426 && shafts[1].turns.size == 204);
-  gearbox_drop_Report(&report);
-}
-
-static void a_chip_that_shows_despite_coarse_sampling_is_blamed(void) {
-  gearbox_Report report = report_at(1500, 60, &demo_chip);
-  CHECK(blames(report.shafts.data[1], demo_chip, 9.3));
-  gearbox_drop_Report(&report);
-}
-
-static void healthy_takes_five_samples_for_each_tooth(void) {
-  gearbox_Report report = report_at(3400, 60, NULL);  // The first mesh gets 4.94.
-  const gearbox_Shaft *shafts = report.shafts.data;
-  for (int i = 0; i < 2; i++) CHECK(is_untested(shafts[i], gearbox_Untested_needs_faster_sampling));
-  CHECK(is_healthy(shafts[2]) && is_healthy(shafts[3]));
-  gearbox_drop_Report(&report);
-
-  report = report_at(3500, 60, NULL);  // It gets 5.09.
-  for (int i = 0; i < 4; i++) CHECK(is_healthy(report.shafts.data[i]));
-  gearbox_drop_Report(&report);
-}
-
-static float clip_both_ways(float sample) { return fmaxf(-2, fminf(sample, 2)); }
-static float clip_above(float sample) { return fminf(sample, 2); }
-static float round_to_steps(float sample) { return roundf(sample / 0.05f) * 0.05f; }
-static float stick_at_0(float sample) { return 0 * sample; }
-static float stick_at_2(float sample) { return 0 * sample + 2; }
-
-// Analyzes a sound gearbox, as a faulty sensor would record it.
-static gearbox_ReportOrProblem analyze_through(float (*sensor)(float)) {
-  gearbox_Recording recording = tractor_record(60, NULL);
-  float *samples = (float *)recording.samples.data;
-  for (size_t i = 0; i < recording.samples.size; i++) samples[i] = sensor(samples[i]);
-  gearbox_ReportOrProblem result = analyze(&recording);
-  tractor_free(&recording);
-  return result;
-}
-
-static void a_clipped_recording_is_refused(void) {
-  CHECK(is_refused(analyze_through(clip_both_ways), gearbox_Problem_clipped));
-  CHECK(is_refused(analyze_through(clip_above), gearbox_Problem_clipped));
-}
-
-static void rounded_samples_are_not_clipped(void) {
-  gearbox_Report report = accepted(analyze_through(round_to_steps));
-  for (int i = 0; i < 4; i++) CHECK(is_healthy(report.shafts.data[i]));
-  gearbox_drop_Report(&report);
-}
-
-static void a_dead_sensor_is_not_clipped(float (*sensor)(float)) {
-  gearbox_Report report = accepted(analyze_through(sensor));
-  for (int i = 0; i < 4; i++) {
-    CHECK(is_untested(report.shafts.data[i], gearbox_Untested_meshing_not_heard));
-  }
-
-  gearbox_drop_Report(&report);
-}
-
-static void an_empty_recording_is_untested(void) {
-  gearbox_Report report = report_on(&(gearbox_Recording){.sample_rate = 1000});
-  for (int i = 0; i < 4; i++) {
-    gearbox_Shaft shaft = report.shafts.data[i];
-    CHECK(shaft.verdict.kind == gearbox_Verdict_untested);
-    CHECK(shaft.verdict.untested == gearbox_Untested_too_few_turns);
-    CHECK(shaft.average.size == 0 && shaft.residual.size == 0 && shaft.teeth.size == 0);
-  }
-
-  gearbox_drop_Report(&report);
-}
-
-static void zeroed_structs_pass_nothing_as_healthy(void) {
-  CHECK((gearbox_Verdict){0}.kind == gearbox_Verdict_untested);
-
-  gearbox_Recording recording = {.sample_rate = 1000};
-  gearbox_ReportOrProblem result =
-      gearbox_analyze(&recording, tractor_gears, tractor_meshes, &(gearbox_Options){0});
-  CHECK(result.kind == gearbox_ReportOrProblem_failed);
-  CHECK(result.failed.kind == gearbox_Problem_bad_min_turns);
-}
-
-static void a_bad_sample_is_refused_with_a_message(void) {
-  const float samples[] = {0, 1, NAN};
-  gearbox_Recording recording = {.samples = {samples, 3}, .sample_rate = 1000};
-  gearbox_ReportOrProblem result = analyze(&recording);
-  CHECK(result.kind == gearbox_ReportOrProblem_failed);
-  CHECK(result.failed.kind == gearbox_Problem_bad_sample && result.failed.bad_sample == 2);
-
-  const char *expected = "sample 2 isn't finite";
-  gearbox_Text message = gearbox_Problem_message(&result.failed);
-  CHECK(message.size == strlen(expected) && memcmp(message.data, expected, message.size) == 0);
-  gearbox_drop_Text(&message);
 }
 
 static gearbox_Report report_of(const Tractor *tractor, double noise, double seconds) {
@@ -430,117 +247,6 @@ static void the_greatest_height_comes_first_whatever_its_score(void) {
   CHECK(names(found[0], "3 at 5:30") && has_height(found[0], 1.6) && has_score(found[0], 18.55));
   CHECK(names(found[1], "0 at 0:7") && has_height(found[1], 0.7) && has_score(found[1], 49.2));
   gearbox_drop_Report(&report);
-}
-
-static bool is_short(gearbox_Shaft shaft, size_t turns) {
-  return is_untested(shaft, gearbox_Untested_too_few_turns) && shaft.turns.size == turns;
-}
-
-// Whether the shaft has both traces, that many teeth, and `limit` to within 0.02.
-static bool is_measured(gearbox_Shaft shaft, size_t teeth, double limit) {
-  return shaft.average.size > 0 && shaft.residual.size == shaft.average.size &&
-         shaft.teeth.size == teeth && shaft.detection_limit.is_some &&
-         fabs(shaft.detection_limit.value - limit) <= 0.02;
-}
-
-static bool is_unmeasured(gearbox_Shaft shaft) {
-  return shaft.average.size == 0 && shaft.residual.size == 0 && shaft.teeth.size == 0 &&
-         !shaft.detection_limit.is_some;
-}
-
-static void a_shaft_with_too_few_turns_is_measured(void) {
-  gearbox_Report report = report_at(usual_conditions.sample_rate, 15, &demo_chip);
-  gearbox_Shaft shaft = report.shafts.data[3];
-  CHECK(is_short(shaft, 12) && is_measured(shaft, 71, 1.10));
-  CHECK(fabs(shaft.teeth.data[0].score - 3.6) <= 0.1);
-  gearbox_drop_Report(&report);
-}
-
-static void a_higher_minimum_changes_no_measurement(void) {
-  gearbox_Recording recording = tractor_record(60, NULL);
-  gearbox_Options options = gearbox_default_options();
-  options.min_turns = 100;
-  gearbox_Report usual = report_on(&recording);
-  gearbox_Report strict =
-      accepted(gearbox_analyze(&recording, tractor_gears, tractor_meshes, &options));
-
-  gearbox_Shaft shaft = strict.shafts.data[3], expected = usual.shafts.data[3];
-  CHECK(is_short(shaft, 52) && is_measured(shaft, 71, 0.51));
-  CHECK(shaft.detection_limit.value == expected.detection_limit.value);
-  CHECK(shaft.average.size == expected.average.size && shaft.teeth.size == expected.teeth.size);
-  for (size_t i = 0; i < shaft.average.size; i++) {
-    CHECK(shaft.average.data[i] == expected.average.data[i]);
-    CHECK(shaft.residual.data[i] == expected.residual.data[i]);
-  }
-
-  for (size_t rank = 0; rank < shaft.teeth.size; rank++) {
-    gearbox_Tooth tooth = shaft.teeth.data[rank], same = expected.teeth.data[rank];
-    CHECK(tooth.gear == same.gear && tooth.number == same.number);
-    CHECK(tooth.score == same.score && tooth.is_suspicious == same.is_suspicious);
-  }
-
-  gearbox_drop_Report(&strict);
-  gearbox_drop_Report(&usual);
-  tractor_free(&recording);
-}
-
-static void two_turns_are_measured(void) {
-  gearbox_Report report = report_at(usual_conditions.sample_rate, 2.5, NULL);
-  const gearbox_Shaft *shafts = report.shafts.data;
-  CHECK(is_short(shafts[2], 12) && is_measured(shafts[2], 70, 0.93));
-  for (int number = 0; number < 53; number++) CHECK(tooth_of(report, 3, number).score > 0);
-  for (int number = 0; number < 17; number++) CHECK(tooth_of(report, 4, number).score > 0);
-  CHECK(is_short(shafts[3], 2) && is_measured(shafts[3], 71, 2.31));
-  gearbox_drop_Report(&report);
-}
-
-static void one_turn_is_not_measured(void) {
-  gearbox_Report report = report_at(usual_conditions.sample_rate, 2, NULL);
-  const gearbox_Shaft *shafts = report.shafts.data;
-  CHECK(is_short(shafts[2], 10) && is_measured(shafts[2], 70, 0.99));
-  CHECK(is_short(shafts[3], 1) && is_unmeasured(shafts[3]));
-  gearbox_drop_Report(&report);
-}
-
-static void a_shaft_that_is_sampled_too_slowly_is_not_measured(void) {
-  gearbox_Report report = report_at(1000, 15, NULL);
-  const gearbox_Shaft *shafts = report.shafts.data;
-  for (int i = 0; i < 2; i++) {
-    CHECK(is_untested(shafts[i], gearbox_Untested_sampled_too_slowly));
-    CHECK(shafts[i].turns.size == 0 && is_unmeasured(shafts[i]));
-  }
-
-  CHECK(is_short(shafts[3], 12) && is_measured(shafts[3], 71, 1.54));
-  gearbox_drop_Report(&report);
-}
-
-static void a_dead_sensor_measures_0_over_a_few_turns(void) {
-  gearbox_Recording recording = tractor_record(15, NULL);
-  memset((float *)recording.samples.data, 0, recording.samples.size * sizeof(float));
-  gearbox_Report report = report_on(&recording);
-  gearbox_Shaft shaft = report.shafts.data[3];
-  CHECK(is_short(shaft, 12) && is_measured(shaft, 71, 0) && shaft.detection_limit.value == 0);
-  for (size_t i = 0; i < shaft.average.size; i++) {
-    CHECK(shaft.average.data[i] == 0 && shaft.residual.data[i] == 0);
-  }
-
-  for (size_t rank = 0; rank < shaft.teeth.size; rank++) CHECK(shaft.teeth.data[rank].score == 0);
-  gearbox_drop_Report(&report);
-  tractor_free(&recording);
-}
-
-static void nothing_is_measured_with_no_pulses_or_a_minimum_of_1(void) {
-  gearbox_Recording recording = tractor_record(15, NULL);
-  gearbox_Options options = gearbox_default_options();
-  options.min_turns = 1;
-  CHECK(is_refused(gearbox_analyze(&recording, tractor_gears, tractor_meshes, &options),
-                   gearbox_Problem_bad_min_turns));
-
-  recording.pulse_times.size = 0;
-  gearbox_Report report = report_on(&recording);
-  for (int i = 0; i < 4; i++) CHECK(is_unmeasured(report.shafts.data[i]));
-  gearbox_drop_Report(&report);
-  tractor_free(&recording);
 }
 
 static gearbox_Report final_drive_report(const Chip *chip, double noise, double seconds) {
@@ -738,20 +444,6 @@ static void dead_turns_do_not_hide_a_chip(void) {
 int main(void) {
   a_sound_gearbox_is_healthy();
   a_chip_stays_on_its_tooth_for_ten_minutes();
-  a_chip_that_a_pump_drowns_out_is_untested();
-  a_chip_that_noise_drowns_out_is_untested_unless_allowed();
-  each_limit_is_reported_and_held_to_the_allowance();
-  a_small_allowance_changes_only_healthy_shafts();
-  a_chip_that_is_sampled_too_coarsely_is_untested();
-  a_chip_that_shows_despite_coarse_sampling_is_blamed();
-  healthy_takes_five_samples_for_each_tooth();
-  a_clipped_recording_is_refused();
-  rounded_samples_are_not_clipped();
-  a_dead_sensor_is_not_clipped(stick_at_0);
-  a_dead_sensor_is_not_clipped(stick_at_2);
-  an_empty_recording_is_untested();
-  zeroed_structs_pass_nothing_as_healthy();
-  a_bad_sample_is_refused_with_a_message();
   a_longer_test_raises_the_score_and_not_the_height(15, 37.7);
   a_longer_test_raises_the_score_and_not_the_height(60, 75.9);
   echoes_belong_to_their_fault();
@@ -762,13 +454,6 @@ int main(void) {
   neighbors_are_one_fault_across_the_end_of_the_turn();
   a_sound_tooth_separates_two_faults();
   the_greatest_height_comes_first_whatever_its_score();
-  a_shaft_with_too_few_turns_is_measured();
-  a_higher_minimum_changes_no_measurement();
-  two_turns_are_measured();
-  one_turn_is_not_measured();
-  a_shaft_that_is_sampled_too_slowly_is_not_measured();
-  a_dead_sensor_measures_0_over_a_few_turns();
-  nothing_is_measured_with_no_pulses_or_a_minimum_of_1();
   a_sound_final_drive_is_healthy(1, 60);
   a_sound_final_drive_is_healthy(1, 120);
   a_sound_final_drive_is_healthy(0.2, 60);

@@ -22,6 +22,8 @@ Trial record(Tractor tractor, double seconds) {
 }
 
 static void *duplicate(const void *data, size_t bytes) {
+  if (bytes == 0) return NULL;
+
   void *memory = malloc(bytes);
   CHECK(memory);
   return memcpy(memory, data, bytes);
@@ -77,6 +79,44 @@ bool is_near(double value, double expected, double tolerance) {
 
 bool has_limit(gearbox_Shaft shaft, double limit, double tolerance) {
   return shaft.detection_limit.is_some && is_near(shaft.detection_limit.value, limit, tolerance);
+}
+
+bool ranks_first(gearbox_Shaft shaft, int gear, int number) {
+  if (shaft.teeth.size == 0) return false;
+  return shaft.teeth.data[0].gear == gear && shaft.teeth.data[0].number == number;
+}
+
+bool is_all_0(gearbox_F64List trace) {
+  for (size_t i = 0; i < trace.size; i++) {
+    if (trace.data[i] != 0) return false;
+  }
+
+  return true;
+}
+
+bool measures_0(gearbox_Shaft shaft) {
+  for (size_t rank = 0; rank < shaft.teeth.size; rank++) {
+    if (shaft.teeth.data[rank].score != 0) return false;
+  }
+
+  return is_all_0(shaft.residual) && has_limit(shaft, 0, 0);
+}
+
+static bool is_same_tooth(gearbox_Tooth a, gearbox_Tooth b) {
+  return a.gear == b.gear && a.number == b.number && a.score == b.score &&
+         a.is_suspicious == b.is_suspicious && a.finding.is_some == b.finding.is_some &&
+         (!a.finding.is_some || a.finding.value == b.finding.value);
+}
+
+bool have_same_measurements(gearbox_Shaft a, gearbox_Shaft b) {
+  if (a.teeth.size != b.teeth.size) return false;
+  for (size_t rank = 0; rank < a.teeth.size; rank++) {
+    if (!is_same_tooth(a.teeth.data[rank], b.teeth.data[rank])) return false;
+  }
+
+  return ARE_SAME(a.turns, b.turns) && ARE_SAME(a.average, b.average) &&
+         ARE_SAME(a.residual, b.residual) && a.detection_limit.is_some &&
+         has_limit(b, a.detection_limit.value, 0);
 }
 
 bool names(gearbox_Finding finding, const char *expected) {

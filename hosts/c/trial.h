@@ -2,6 +2,8 @@
 #ifndef TRIAL_H
 #define TRIAL_H
 
+#include <string.h>
+
 #include "gearbox.h"
 #include "tractor.h"
 
@@ -49,6 +51,18 @@ bool all_shafts_are(gearbox_Report report, Verdict verdict);
 
 bool is_near(double value, double expected, double tolerance);
 bool has_limit(gearbox_Shaft shaft, double limit, double tolerance);
+bool ranks_first(gearbox_Shaft shaft, int gear, int number);
+bool is_all_0(gearbox_F64List trace);
+
+// Whether the residual, the scores and the limit are all exactly 0.
+bool measures_0(gearbox_Shaft shaft);
+
+// Whether two lists of numbers are exactly the same.
+#define ARE_SAME(a, b) \
+  ((a).size == (b).size && memcmp((a).data, (b).data, (a).size * sizeof *(a).data) == 0)
+
+// Whether two shafts were measured, and have exactly the same turns, traces, limit and teeth.
+bool have_same_measurements(gearbox_Shaft a, gearbox_Shaft b);
 
 // `expected` has the finding's shafts, and then each of its teeth as GEAR:TOOTH.
 bool names(gearbox_Finding finding, const char *expected);
