@@ -2,10 +2,10 @@
 set -e
 # Tests the library as C sees it, with a program for each subject. It starts in the project's folder.
 
-sh hosts/c/build.sh dist/hosts hosts/c/tests.c hosts/c/tests/*.c
+sh hosts/c/build.sh dist/hosts hosts/c/tests/*.c
 
 jobs=
-for file in hosts/c/tests.c hosts/c/tests/*.c; do
+for file in hosts/c/tests/*.c; do
   "dist/hosts/$(basename "$file" .c)" &
   jobs="$jobs $!"
 done

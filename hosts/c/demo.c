@@ -67,7 +67,8 @@ int main(int argc, char **argv) {
     return 2;
   }
 
-  gearbox_Recording recording = tractor_record(15, &(Chip){.gear = 1, .tooth = 30});
+  Tractor tractor = demo_tractor();
+  gearbox_Recording recording = tractor_record(&tractor, 15);
   gearbox_Options options = gearbox_default_options();
   gearbox_ReportOrProblem result =
       gearbox_analyze(&recording, tractor_gears, tractor_meshes, &options);

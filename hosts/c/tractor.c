@@ -19,7 +19,6 @@ static const gearbox_Mesh meshes[] = {
 
 const gearbox_GearSlice tractor_gears = {gears, sizeof gears / sizeof *gears};
 const gearbox_MeshSlice tractor_meshes = {meshes, sizeof meshes / sizeof *meshes};
-const Conditions usual_conditions = {.sample_rate = 25600, .noise = 1, .pump = 0};
 
 Tractor tractor_with(const Chip *chips, size_t chip_count) {
   Tractor tractor = {.chips = chips, .chip_count = chip_count, .sample_rate = 25600, .noise = 1};
@@ -90,23 +89,14 @@ static void *allocate(size_t count, size_t size) {
   return memory;
 }
 
-gearbox_Recording tractor_record(double seconds, const Chip *chip) {
-  return tractor_record_in(usual_conditions, seconds, chip);
-}
-
-gearbox_Recording tractor_record_in(Conditions conditions, double seconds, const Chip *chip) {
-  Tractor tractor = tractor_with(chip, chip ? 1 : 0);
-  return tractor_record_of(&tractor, conditions, seconds);
-}
-
-gearbox_Recording tractor_record_of(const Tractor *tractor, Conditions conditions, double seconds) {
-  size_t sample_count = (size_t)(seconds * conditions.sample_rate) + 1;
+gearbox_Recording tractor_record(const Tractor *tractor, double seconds) {
+  size_t sample_count = (size_t)(seconds * tractor->sample_rate) + 1;
   float *samples = allocate(sample_count, sizeof *samples);
   uint32_t state = 1;
   for (size_t i = 0; i < sample_count; i++) {
-    double angle = engine_angle((double)i / conditions.sample_rate);
-    double pump = conditions.pump * sin(TAU * 13 * angle);
-    samples[i] = (float)(vibration(tractor, angle) + pump + conditions.noise * noise(&state));
+    double angle = engine_angle((double)i / tractor->sample_rate);
+    double pump = tractor->pump * sin(TAU * 13 * angle);
+    samples[i] = (float)(vibration(tractor, angle) + pump + tractor->noise * noise(&state));
   }
 
   size_t turns = (size_t)engine_angle(seconds) + 1, pulse_count = 0;
@@ -120,7 +110,7 @@ gearbox_Recording tractor_record_of(const Tractor *tractor, Conditions condition
 
   return (gearbox_Recording){
     .samples = {samples, sample_count},
-    .sample_rate = conditions.sample_rate,
+    .sample_rate = tractor->sample_rate,
     .pulse_times = {pulse_times, pulse_count},
   };
 }

@@ -36,19 +36,8 @@ Tractor demo_tractor(void);  // It has a chip on tooth 30 of gear 1.
 
 void tractor_fit_gears(Tractor *tractor, const int tooth_counts[6]);
 
-typedef struct {
-  double sample_rate;
-  double noise;  // Its largest value. Each mesh's tone has an amplitude of 1.
-  double pump;   // The amplitude of a tone at 13 cycles for each turn of shaft 0.
-} Conditions;
-
-extern const Conditions usual_conditions;
-
-// Records a field test. `chip` is NULL for a sound gearbox. The tachometer misses one pulse in 97,
-// and doubles one in 41.
-gearbox_Recording tractor_record(double seconds, const Chip *chip);
-gearbox_Recording tractor_record_in(Conditions conditions, double seconds, const Chip *chip);
-gearbox_Recording tractor_record_of(const Tractor *tractor, Conditions conditions, double seconds);
+// Records a field test. The tachometer misses one pulse in 97, and doubles one in 41.
+gearbox_Recording tractor_record(const Tractor *tractor, double seconds);
 void tractor_free(gearbox_Recording *recording);
 
 // Adds a blow at `time`, which rings at 100 Hz and fades over 20 ms.

@@ -12,10 +12,9 @@ void check(bool holds, const char *condition, const char *file, int line) {
 }
 
 Trial record(Tractor tractor, double seconds) {
-  Conditions conditions = {tractor.sample_rate, tractor.noise, tractor.pump};
   return (Trial){
     .tractor = tractor,
-    .recording = tractor_record_of(&tractor, conditions, seconds),
+    .recording = tractor_record(&tractor, seconds),
     .meshes = tractor_meshes,
     .options = gearbox_default_options(),
   };
