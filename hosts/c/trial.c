@@ -137,6 +137,10 @@ bool has_one_finding(gearbox_Report report, const char *expected) {
   return report.findings.size == 1 && names(report.findings.data[0], expected);
 }
 
+bool has_size(gearbox_Finding finding, double height, double score) {
+  return is_near(finding.height, height, 0.01) && is_near(finding.score, score, 0.1);
+}
+
 gearbox_Tooth tooth_of(gearbox_Report report, int gear, int number) {
   gearbox_ToothList teeth = report.shafts.data[tractor_gears.data[gear].shaft].teeth;
   for (size_t rank = 0;; rank++) {

@@ -68,6 +68,9 @@ bool have_same_measurements(gearbox_Shaft a, gearbox_Shaft b);
 bool names(gearbox_Finding finding, const char *expected);
 bool has_one_finding(gearbox_Report report, const char *expected);
 
+// Whether it has that height to within 0.01, and that score to within 0.1.
+bool has_size(gearbox_Finding finding, double height, double score);
+
 gearbox_Tooth tooth_of(gearbox_Report report, int gear, int number);
 
 #endif

@@ -1,4 +1,4 @@
-// Tests bad, empty and clipped input, as C passes it.
+// Tests input that's bad, empty or clipped, and differences in it that shouldn't matter.
 #include <math.h>
 #include <string.h>
 
@@ -90,6 +90,63 @@ static void a_dead_sensor_is_not_clipped(float (*sensor)(float)) {
   gearbox_drop_Report(&report);
 }
 
+static float add_gravity(float sample) { return sample + 9.8f; }
+static float multiply_by_1000(float sample) { return sample * 1000; }
+
+static bool is_like_the_demo(gearbox_Report report) {
+  return has_verdicts(report, HEALTHY, SUSPECT, HEALTHY, TOO_FEW_TURNS) &&
+         has_one_finding(report, "1 at 1:30 2:12");
+}
+
+static void the_offset_does_not_matter(void) {
+  Trial trial = record(demo_tractor(), 15);
+  gearbox_Report demo = report_on(copy_of(trial)), report = report_on(through(add_gravity, trial));
+  CHECK(is_like_the_demo(report) && has_size(report.findings.data[0], 1.39, 37.7));
+  for (int i = 0; i < 4; i++) {
+    gearbox_Shaft shaft = report.shafts.data[i], expected = demo.shafts.data[i];
+    CHECK(ARE_SAME(shaft.turns, expected.turns));
+    CHECK(has_limit(shaft, expected.detection_limit.value, 0.01));
+  }
+
+  gearbox_drop_Report(&report);
+  gearbox_drop_Report(&demo);
+}
+
+static void the_unit_does_not_matter(void) {
+  gearbox_Report report = report_on(through(multiply_by_1000, record(demo_tractor(), 15)));
+  CHECK(is_like_the_demo(report));
+  gearbox_Finding found = report.findings.data[0];
+  CHECK(is_near(found.height, 1389, 1) && is_near(found.score, 37.7, 0.1));
+  gearbox_drop_Report(&report);
+}
+
+static void the_order_of_the_meshes_does_not_matter(void) {
+  Trial trial = record(demo_tractor(), 15);
+  gearbox_Report demo = report_on(copy_of(trial));
+  trial.meshes = (gearbox_MeshSlice){(gearbox_Mesh[]){{5, 4}, {3, 2}, {1, 0}}, 3};
+  gearbox_Report report = report_on(trial);
+
+  CHECK(report.pulses.size == demo.pulses.size);
+  for (size_t i = 0; i < demo.pulses.size; i++) {
+    gearbox_Pulse pulse = report.pulses.data[i], expected = demo.pulses.data[i];
+    CHECK(pulse.time == expected.time && pulse.kind == expected.kind);
+  }
+
+  for (int i = 0; i < 4; i++) {
+    gearbox_Shaft shaft = report.shafts.data[i], expected = demo.shafts.data[i];
+    CHECK(shaft.ratio.turns == expected.ratio.turns);
+    CHECK(shaft.ratio.tach_turns == expected.ratio.tach_turns);
+    CHECK(have_same_measurements(shaft, expected));
+  }
+
+  CHECK(is_like_the_demo(report) && is_like_the_demo(demo));
+  gearbox_Finding found = report.findings.data[0], expected = demo.findings.data[0];
+  CHECK(found.angle == expected.angle && found.score == expected.score);
+  CHECK(found.height == expected.height);
+  gearbox_drop_Report(&report);
+  gearbox_drop_Report(&demo);
+}
+
 int main(void) {
   an_empty_recording_is_untested();
   zeroed_structs_pass_nothing_as_healthy();
@@ -104,4 +161,7 @@ int main(void) {
   rounded_samples_are_not_clipped();
   a_dead_sensor_is_not_clipped(stick_at_0);
   a_dead_sensor_is_not_clipped(stick_at_2);
+  the_offset_does_not_matter();
+  the_unit_does_not_matter();
+  the_order_of_the_meshes_does_not_matter();
 }

@@ -38,9 +38,18 @@ static void knocks_that_ring_like_the_meshing_are_not_a_run_of_chips(void) {
   knocks_give_no_finding(times, 20);
 }
 
+static void a_peak_that_knocks_obscure_is_too_noisy_under_a_low_limit(void) {
+  const double times[] = {10.572, 14.893, 23.601};
+  gearbox_Report report = report_on(record_knocks(sound_tractor(), 20, times, 3));
+  CHECK(report.findings.size == 0 && has_verdicts(report, HEALTHY, HEALTHY, HEALTHY, TOO_NOISY));
+  CHECK(has_limit(report.shafts.data[3], 0.73, 0.01));
+  gearbox_drop_Report(&report);
+}
+
 int main(void) {
   a_knock_neither_hides_a_chip_nor_makes_one(15);
   a_knock_neither_hides_a_chip_nor_makes_one(30);
   knocks_that_meet_at_one_angle_are_not_a_chip();
   knocks_that_ring_like_the_meshing_are_not_a_run_of_chips();
+  a_peak_that_knocks_obscure_is_too_noisy_under_a_low_limit();
 }
