@@ -4,7 +4,7 @@
 // q, that shaft's average gets p evenly spaced copies of it, each 1/q as high. Going through the
 // turns that were really averaged also covers gaps, and ratios that never come round.
 
-import ./averaging { Cubic }
+import ./cubic { Cubic }
 import ./ratio { Ratio }
 
 // A value affects the curve for this many points to each side.

@@ -5,10 +5,10 @@
 // stand out instead. So the tones are fitted to the other teeth, and carried on across the run.
 
 import ./arcs { Arc, tooth_at }
-import ./averaging { Cubic }
+import ./background { min_background }
+import ./cubic { Cubic }
 import ./fourier
 import ./statistics { noise_level, quantile }
-import ./teeth { min_background }
 import ./tones { Fit, Search }
 
 // A run has up to this many chips, on under a third of its gear.

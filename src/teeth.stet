@@ -1,14 +1,11 @@
 // Scores each tooth by the vibration that's left at its angles, and ranks them.
 
-import ./arcs { Arc }
+import ./arcs { Arc, tooth_at }
 import ./averaging { Average }
+import ./background { min_background }
 import ./statistics { noise_level, quantile }
 import ./tails
 import ./train { Gear }
-
-// Resampling is only accurate to about this fraction of the average's range, so in a very clean
-// recording the background is taken to be no lower.
-const resampling_error = 0.002
 
 // A peak is also measured against the mean's error at its angle. With this weight, knocks would
 // have to meet on about nine turns to score 6, while a chip that strikes harder on some turns still
@@ -80,13 +77,6 @@ pub fn find_units(residual: [F64], average: Average, run: Arc? = none) -> Units 
 // Whether there's a peak that may be a chip, or may just be what knocks have left.
 pub fn Units.has_doubtful_peak(self, suspicious_score: F64) -> Bool {
   @doubtful_score >= doubtful_share * suspicious_score
-}
-
-// The lowest that an average's background is taken to be.
-pub fn min_background(mean: [F64]) -> F64 {
-  proved require mean.size > 0
-
-  resampling_error * (quantile(mean, 1.0) - quantile(mean, 0.0))
 }
 
 // Returns how far the residual rises above the background at each angle. A flat average, whose
@@ -196,7 +186,7 @@ fn peak_scores(scores: [F64], teeth: Int) -> List<F64> {
 
   var peaks = List.filled(teeth, 0.0)
   for point, score in scores {
-    number = Int(i128(point) * teeth / scores.size)
+    number = tooth_at(point, scores.size, teeth)
     peaks[number] = max(peaks[number], score)
   }
 
