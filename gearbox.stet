@@ -14,6 +14,7 @@ import ./src/problem { Problem }
 import ./src/pulses { Pulse }
 import ./src/ratio { Ratio, direct }
 import ./src/recording { Recording }
+import ./src/sources
 import ./src/statistics { quantile, trace_has_nan }
 import ./src/tails
 import ./src/teeth { Tooth, are_marked_from, are_ranked, lists_each_once }
@@ -402,9 +403,8 @@ fn FieldTest.examine_turns(
   min_points = (tooth_counts.max() else never) * min_points_per_tooth
   average = averaging.average_turns(@recording, @repaired, ratio, turns, min_points, @dropouts)
   live = average.live_turns
-  sources = sources_seen_from(ratio, @gears, @ratios)
-  meshing.Separated { residual, run } =
-    meshing.separate(average.without_knocks, tooth_counts, sources)
+  seen = sources.seen_from(ratio, @gears, @ratios)
+  meshing.Separated { residual, run } = meshing.separate(average.without_knocks, tooth_counts, seen)
   units = teeth.find_units(residual, average, run)
   scores = teeth.score_angles(residual, units.heights)
   detection_limit = teeth.detection_limit(units.heights, @options.suspicious_score)
@@ -426,7 +426,7 @@ fn FieldTest.examine_turns(
       and not units.has_doubtful_peak(@options.suspicious_score),
     is_lined_up: has_enough_turns
       and timing.are_lined_up(
-        @recording, @repaired, ratio, turns, average.mean, tooth_counts, sources,
+        @recording, @repaired, ratio, turns, average.mean, tooth_counts, seen,
       ),
   )
 
@@ -436,7 +436,7 @@ fn FieldTest.examine_turns(
       turns: live,
       live_share: F64(live.size) / F64(turns.size),
       tooth_counts,
-      sources,
+      sources: seen,
       without_knocks: average.without_knocks,
       residual,
       units: units.heights,
@@ -503,13 +503,4 @@ fn FieldTest.samples_spanned(self) -> F64 {
 // From the first pulse to the last.
 fn FieldTest.teeth_passed(self, ratio: Ratio, tooth_count: Int) -> F64 {
   F64(@repaired.size - 1) * ratio.to_float() * F64(tooth_count)
-}
-
-fn sources_seen_from(ratio: Ratio, gears: [Gear], ratios: [Ratio]) -> List<meshing.Source> {
-  proved require fit_shafts(gears, ratios.size)
-
-  gears.map(gear => meshing.Source {
-    speed: ratios[gear.shaft].to_float() / ratio.to_float(),
-    teeth: gear.teeth,
-  })
 }

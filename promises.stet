@@ -117,8 +117,8 @@ spec fn Shaft.measure(
   if not meshing.can_separate(average.without_knocks, counts) { return none }
   if not fit_shafts(gears, ratios.size) { return none }
 
-  sources = sources_seen_from(@ratio, gears, ratios)
-  meshing.Separated { residual, run } = meshing.separate(average.without_knocks, counts, sources)
+  seen = sources.seen_from(@ratio, gears, ratios)
+  meshing.Separated { residual, run } = meshing.separate(average.without_knocks, counts, seen)
   (residual, teeth.find_units(residual, average, run))
 }
 
@@ -199,8 +199,8 @@ spec fn Shaft.is_lined_up(
     return false
   }
 
-  sources = sources_seen_from(@ratio, gears, ratios)
-  timing.are_lined_up(recording, repaired, @ratio, @turns, @average, counts, sources)
+  seen = sources.seen_from(@ratio, gears, ratios)
+  timing.are_lined_up(recording, repaired, @ratio, @turns, @average, counts, seen)
 }
 
 // Whether the shaft has a limit, of at most `allowance` times its quietest gear's meshing tone.

@@ -42,7 +42,7 @@ fn FieldTest.gather_evidence(self, shaft: Size) -> List<Evidence> {
   average = averaging.average_turns(@recording, @repaired, paired, pairs, min_points)
   tooth_counts.map(count => {
     // The engine's firing could account for a tone among the low orders.
-    could_be_firing = F64(count) * paired.to_float() <= F64(meshing.max_low_order)
+    could_be_firing = F64(count) * paired.to_float() <= F64(sources.max_low_order)
     weigh(meshing.find_octaves(average.mean, count, average.leakage()), could_be_firing)
   })
 }

@@ -2,8 +2,8 @@
 
 import ./arcs { Arc, tooth_at }
 import ./echoes { Burst, Estimate }
-import ./meshing
 import ./ratio { Ratio }
+import ./sources { Source }
 
 // Removing the meshing can spread about this much of an echo's height to any angle.
 const echo_spread = 0.1
@@ -18,7 +18,7 @@ const background_error = 2.0
 pub data Trace {
   ratio: Ratio,
   tooth_counts: List<Int>,
-  sources: List<meshing.Source>,
+  sources: List<Source>,
 
   // The live turns, and their share of all the turns. Every height has shrunk by that share.
   turns: List<Size>,

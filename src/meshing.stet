@@ -7,18 +7,13 @@
 import ./arcs { Arc }
 import ./fourier { amplitudes_of }
 import ./runs
+import ./sources { Source, Tone, main_harmonics }
 import ./statistics { noise_level, trace_has_nan }
 import ./tones { Fit, Search, stands_out }
 
-// Imbalance, misalignment and the engine's firing give tones up to this order.
-pub const max_low_order = 8
-
-// The same causes modulate a meshing tone, which puts sidebands this many orders to each side.
+// Imbalance, misalignment and the engine's firing modulate a meshing tone, which puts sidebands
+// this many of the shaft's own orders to each side.
 const max_sideband = 6
-
-// A mesh is heard by its main harmonics, but may have this many in all.
-pub const main_harmonics = 3
-const max_harmonics = 8
 
 // An order is compared with the level of those around it, as far as this each way.
 const max_reach = 24
@@ -39,9 +34,6 @@ const crowded_removal_factors = [1.5, 1.5, hearing_factor]
 const clipping_level = 1.5
 const fitting_passes = 12
 
-// A gear, as one shaft sees it. It makes `speed` turns in each of that shaft's.
-pub data Source { speed: F64, teeth: Int }
-
 // `run` has any teeth that were taken for a run of chips.
 pub data Separated { residual: List<F64>, run: Arc? = none }
 
@@ -54,17 +46,12 @@ pub fn separate(mean: [F64], teeth: [Int], sources: [Source]) -> Separated {
   claim terminates
 
   fewest_teeth = teeth.min() else never
-  sidebands = (fewest_teeth / 8).clamp(1, max_sideband)
+  expected = sources.flat_map(source => source.tones())
 
-  var is_explained = List.filled_by(mean.size / 2, order => {
-    teeth.any(count => (order + sidebands) % count <= 2 * sidebands)
-  })
-
-  // Another shaft's tones count too, since they survive the averaging when the ratio is simple.
-  for source in sources { source.explain(edit is_explained, sidebands) }
-
-  frequencies = sources.flat_map(source => source.low_orders() + source.harmonics())
-  search = Search { is_candidate: is_explained, frequencies, reach: reach_for(fewest_teeth) }
+  // Sidebands aren't tried as strays. They're faint, and a stray that isn't there leaves a mark.
+  frequencies = expected.filter(tone => tone.kind is not :sideband).map(tone => tone.frequency)
+  is_candidate = explained_orders(mean.size / 2, teeth, expected)
+  search = Search { is_candidate, frequencies, reach: reach_for(fewest_teeth) }
   is_crowded = fewest_teeth <= max_crowded_teeth
   factors = if is_crowded { crowded_removal_factors[..] } else { removal_factors[..] }
   run = runs.find(mean, teeth, frequencies)
@@ -156,24 +143,24 @@ fn remove_tones(mean: [F64], search: Search, factors: [F64]) -> List<F64> {
   fit.residual
 }
 
-// These two return exact frequencies, in cycles for each turn of the shaft that sees the gear.
-pub fn Source.low_orders(self) -> List<F64> {
-  List.filled_by(max_low_order, below => F64(below + 1) * @speed)
-}
+// Returns whether the gearbox explains each of that many `orders`, on a shaft whose gears have
+// `teeth`. Other shafts' tones count too, since they survive the averaging when the ratio is
+// simple.
+fn explained_orders(orders: Size, teeth: [Int], expected: [Tone]) -> List<Bool> {
+  proved require teeth.size > 0 and every count in teeth { count >= 6 }
 
-pub fn Source.harmonics(self) -> List<F64> {
-  List.filled_by(max_harmonics, below => F64(below + 1) * (@speed * F64(@teeth)))
-}
+  sidebands = ((teeth.min() else never) / 8).clamp(1, max_sideband)
+  var is_explained = List.filled_by(orders, order => {
+    teeth.any(count => (order + sidebands) % count <= 2 * sidebands)
+  })
 
-fn Source.explain(self, edit is_explained: [Bool], sidebands: Size) {
-  for frequency in @low_orders() { mark_near(edit is_explained, frequency, 0) }
-  for below, frequency in @harmonics() {
-    // A gear that's off center puts a sideband on each side.
-    for side in [-@speed, 0.0, @speed] { mark_near(edit is_explained, frequency + side, 0) }
-
-    // If every harmonic had these too, a slow mesh would explain all the orders up to its highest.
-    if below < main_harmonics { mark_near(edit is_explained, frequency, sidebands) }
+  // If every harmonic had these sidebands, a slow mesh would explain all the orders to its highest.
+  for tone in expected {
+    distance = if tone.kind is :main_harmonic { sidebands } else { 0 }
+    mark_near(edit is_explained, tone.frequency, distance)
   }
+
+  is_explained
 }
 
 // Marks the order that's nearest to `frequency`, and those within `distance` of it.

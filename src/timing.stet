@@ -7,10 +7,11 @@ import math { pi, tau }
 import ./averaging { can_average }
 import ./dropouts { count_loud_turns }
 import ./fourier { Complex }
-import ./meshing { Source }
+import ./meshing
 import ./pulses { Pulse }
 import ./ratio { Positive, Ratio }
 import ./recording { Recording }
+import ./sources { Source, main_harmonics }
 import ./statistics { noise_level, quantile, standard_deviation }
 
 // The most that the meshing may wander, as a standard deviation in teeth. That takes about half the
@@ -74,7 +75,9 @@ pub fn are_lined_up(
   // Where the sensor wasn't working, there's no phase to read.
   loud = count_loud_turns(loudnesses, F64(loudnesses.size) * standard_deviation(mean))
   quietest = loudnesses.sorted().last_items(loud).first() else return false
-  frequencies = sources.flat_map(tones_of)
+
+  // A tone of any kind may get into a reading.
+  frequencies = sources.flat_map(source => source.tones()).map(tone => tone.frequency)
   for edit meter in meters {
     meter.readings.retain(reading => reading.loudness >= quietest)
     meter.remove_intruders(frequencies)
@@ -83,23 +86,13 @@ pub fn are_lined_up(
   meters.all(meter => meter.is_steady())
 }
 
-// A gear that's off center gives each harmonic a sideband on each side.
-fn tones_of(source: Source) -> List<F64> {
-  var found = source.low_orders()
-  for tone in source.harmonics() {
-    found.extend([tone - source.speed, tone, tone + source.speed])
-  }
-
-  found
-}
-
 fn Meter.new(mean: [F64], teeth: Positive, speed: Ratio) -> Meter {
   proved require mean.size.is_power_of_two() and teeth <= mean.size
   claim result.weights.size == mean.size
 
   (spectrum, points) = (fourier.transform(mean), F64(mean.size))
   var harmonic = 1, usual = Complex {}
-  for multiple in 1..=meshing.main_harmonics {
+  for multiple in 1..=main_harmonics {
     tone = spectrum[..mean.size / 2].get(multiple * teeth) else break
     if tone.magnitude() > usual.magnitude() { (harmonic, usual) = (multiple, tone) }
   }
