@@ -8,6 +8,7 @@ import ./src/arcs { tooth_at }
 import ./src/averaging { turn_is_outside_recording }
 import ./src/dropouts { Dropouts }
 import ./src/faults { Fault, Peak, Trace }
+import ./src/hearing
 import ./src/masking
 import ./src/meshing
 import ./src/problem { Problem }
@@ -19,6 +20,7 @@ import ./src/statistics { quantile, trace_has_nan }
 import ./src/tails
 import ./src/teeth { Tooth, are_marked_from, are_ranked, lists_each_once }
 import ./src/timing
+import ./src/tones { can_resolve }
 import ./src/train { Gear, Mesh, fit_shafts, has_gear, is_in_step }
 import ./src/turns { are_usable, count_complete, is_usable, usable_turns }
 
@@ -415,7 +417,7 @@ fn FieldTest.examine_turns(
   marked_from = if is_judged { @options.suspicious_score } else { none }
   ranked = teeth.rank(scores, shaft, @gears, marked_from)
 
-  quietest_tone = meshing.weakest_mesh(average.mean, tooth_counts)
+  quietest_tone = hearing.weakest_mesh(average.mean, tooth_counts)
   verdict = judge(
     has_enough_turns,
     has_suspicious_tooth: ranked.any(tooth => tooth.is_suspicious),

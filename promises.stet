@@ -114,7 +114,7 @@ spec fn Shaft.measure(
   if not averaging.can_average(recording, repaired, @ratio, @turns, min_points) { return none }
 
   average = averaging.average_turns(recording, repaired, @ratio, @turns, min_points, dead)
-  if not meshing.can_separate(average.without_knocks, counts) { return none }
+  if not can_resolve(average.without_knocks, counts) { return none }
   if not fit_shafts(gears, ratios.size) { return none }
 
   seen = sources.seen_from(@ratio, gears, ratios)
@@ -166,12 +166,12 @@ spec fn Shaft.is_judged_by_ear(
   counts = train.tooth_counts(number, gears)
   min_points = (counts.max() else 0) * min_points_per_tooth
   if not averaging.can_average(recording, repaired, @ratio, @turns, min_points) { return false }
-  if not meshing.can_separate(@average, counts) { return false }
+  if not can_resolve(@average, counts) { return false }
 
   average = averaging.average_turns(recording, repaired, @ratio, @turns, min_points, dead)
   (_, units) = @measure(number, gears, ratios, recording, repaired, dead) else return false
   leakage = quantile(average.standard_error, 0.5)
-  has_tones = every count in counts { meshing.mesh_tone(@average, counts, count) > leakage }
+  has_tones = every count in counts { hearing.mesh_tone(@average, counts, count) > leakage }
   if not has_tones or min(@count_live(dead), average.loud_turns) < options.min_turns {
     @verdict is :untested(:meshing_not_heard)
   } else if not @is_within_allowance(number, gears, options.allowance)
@@ -195,9 +195,7 @@ spec fn Shaft.is_lined_up(
 ) -> Bool {
   counts = train.tooth_counts(number, gears)
   if not averaging.can_average(recording, repaired, @ratio, @turns, 0) { return false }
-  if not (meshing.can_separate(@average, counts) and fit_shafts(gears, ratios.size)) {
-    return false
-  }
+  if not (can_resolve(@average, counts) and fit_shafts(gears, ratios.size)) { return false }
 
   seen = sources.seen_from(@ratio, gears, ratios)
   timing.are_lined_up(recording, repaired, @ratio, @turns, @average, counts, seen)
@@ -206,9 +204,9 @@ spec fn Shaft.is_lined_up(
 // Whether the shaft has a limit, of at most `allowance` times its quietest gear's meshing tone.
 spec fn Shaft.is_within_allowance(self, number: Int, gears: [Gear], allowance: F64) -> Bool {
   counts = train.tooth_counts(number, gears)
-  meshing.can_separate(@average, counts)
+  can_resolve(@average, counts)
     and @detection_limit is some(limit)
-    and limit <= allowance * meshing.weakest_mesh(@average, counts)
+    and limit <= allowance * hearing.weakest_mesh(@average, counts)
 }
 
 spec fn Shaft.has_suspicious_tooth(self) -> Bool {

@@ -43,12 +43,12 @@ fn FieldTest.gather_evidence(self, shaft: Size) -> List<Evidence> {
   tooth_counts.map(count => {
     // The engine's firing could account for a tone among the low orders.
     could_be_firing = F64(count) * paired.to_float() <= F64(sources.max_low_order)
-    weigh(meshing.find_octaves(average.mean, count, average.leakage()), could_be_firing)
+    weigh(hearing.find_octaves(average.mean, count, average.leakage()), could_be_firing)
   })
 }
 
-fn weigh(octaves: meshing.Octaves, could_be_firing: Bool) -> Evidence {
-  meshing.Octaves { lower, expected, higher } = octaves
+fn weigh(octaves: hearing.Octaves, could_be_firing: Bool) -> Evidence {
+  hearing.Octaves { lower, expected, higher } = octaves
   if lower.is_tone and lower.amplitude > expected.amplitude {
     if could_be_firing { :ambiguous } else { :contradicts }
   } else if expected.is_tone {

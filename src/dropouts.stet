@@ -1,7 +1,7 @@
 // Finds the turns during which the vibration sensor wasn't working.
 
 import ./averaging { Average }
-import ./meshing
+import ./hearing
 import ./pulses { Pulse, is_trust_earned }
 import ./ratio { Ratio, direct }
 import ./recording { Recording }
@@ -60,7 +60,7 @@ fn has_meshing(average: Average, teeth: [Int]) -> Bool {
   power = average.loudnesses.sum(loudness => loudness * loudness)
   leakage = power.sqrt() / F64(average.loudnesses.size)
   teeth.any(count => {
-    count <= average.mean.size and meshing.weakest_mesh(average.mean, [count]) > leakage
+    count <= average.mean.size and hearing.weakest_mesh(average.mean, [count]) > leakage
   })
 }
 

@@ -5,21 +5,14 @@
 // explains it and it stands out as a tone.
 
 import ./arcs { Arc }
-import ./fourier { amplitudes_of }
 import ./runs
-import ./sources { Source, Tone, main_harmonics }
+import ./sources { Source, Tone }
 import ./statistics { noise_level, trace_has_nan }
-import ./tones { Fit, Search, stands_out }
+import ./tones { Fit, Search, can_resolve, hearing_factor, reach_for }
 
 // Imbalance, misalignment and the engine's firing modulate a meshing tone, which puts sidebands
 // this many of the shaft's own orders to each side.
 const max_sideband = 6
-
-// An order is compared with the level of those around it, as far as this each way.
-const max_reach = 24
-
-// Noise hardly ever reaches this multiple of that level.
-const hearing_factor = 3.0
 
 // The multiples that count as a tone in each search. Above 1.5, an order is more tone than burst.
 // Clipping makes small tones of its own, so the search is repeated only once, more strictly.
@@ -40,7 +33,7 @@ pub data Separated { residual: List<F64>, run: Arc? = none }
 // Returns `mean` without its tones. `teeth` has the count for each gear on this shaft, and
 // `sources` has every gear in the box.
 pub fn separate(mean: [F64], teeth: [Int], sources: [Source]) -> Separated {
-  proved require can_separate(mean, teeth)
+  proved require can_resolve(mean, teeth)
   claim result.residual.size == mean.size
   claim never panics except [trace_has_nan]
   claim terminates
@@ -61,68 +54,6 @@ pub fn separate(mean: [F64], teeth: [Int], sources: [Source]) -> Separated {
   residual = List.filled_by(mean.size, point => rest[point] + run.vibration[point])
   Separated { residual, run: run.arc }
 }
-
-// Returns the amplitude of the meshing tone of the shaft's quietest gear, or 0 if one has no tone.
-pub fn weakest_mesh(mean: [F64], teeth: [Int]) -> F64 {
-  proved require can_separate(mean, teeth)
-
-  // No gear is quieter than the weakest, which is one of them.
-  claim every count in teeth { result <= mesh_tone(mean, teeth, count) }
-  claim any count in teeth { result == mesh_tone(mean, teeth, count) }
-  claim never panics except [trace_has_nan]
-  claim terminates
-
-  reach = reach_for(teeth.min() else never)
-  amplitudes = amplitudes_of(fourier.transform(mean))
-  var weakest = F64.infinity()
-  for at, count in teeth {
-    invariant every i in 0..at { weakest <= mesh_amplitude(amplitudes, teeth[i], reach) }
-    invariant if at == 0 {
-      weakest == F64.infinity()
-    } else {
-      any i in 0..at { weakest == mesh_amplitude(amplitudes, teeth[i], reach) }
-    }
-
-    weakest = min(weakest, mesh_amplitude(amplitudes, count, reach))
-  }
-
-  weakest
-}
-
-pub data Order { amplitude: F64, is_tone: Bool }
-
-// The orders at half, once and twice a gear's meshing frequency.
-pub data Octaves { lower: Order, expected: Order, higher: Order }
-
-// Measures those in a mean that covers two turns. A tone has to exceed `leakage`.
-pub fn find_octaves(two_turns: [F64], teeth: Int, leakage: F64) -> Octaves {
-  proved require two_turns.size.is_power_of_two() and 0 < 16 * teeth <= two_turns.size
-
-  amplitudes = amplitudes_of(fourier.transform(two_turns))
-  found = [teeth, 2 * teeth, 4 * teeth].map(order => Order {
-    amplitude: amplitudes[order],
-    is_tone: tone_at(amplitudes, order, reach_for(teeth)) > leakage,
-  })
-
-  Octaves { lower: found[0], expected: found[1], higher: found[2] }
-}
-
-pub spec fn can_separate(mean: [F64], teeth: [Int]) -> Bool {
-  mean.size.is_power_of_two()
-    and teeth.size > 0
-    and every count in teeth { 6 <= count <= mean.size }
-}
-
-// The amplitude of the meshing of the gear that has `count` teeth, or 0 if it has no tone.
-pub fn mesh_tone(mean: [F64], teeth: [Int], count: Int) -> F64 {
-  proved require can_separate(mean, teeth) and teeth.has(count)
-
-  mesh_amplitude(amplitudes_of(fourier.transform(mean)), count, reach_for(teeth.min() else never))
-}
-
-// A burst as wide as a tooth spreads over only as many orders as there are teeth, so everything has
-// to be narrower for a small gear, or its burst would be taken for tones.
-fn reach_for(fewest_teeth: Size) -> Size { min(fewest_teeth * 2 / 3, max_reach) }
 
 // Removes the offset, and any tones that `search` finds. It searches once for each factor.
 //
@@ -169,26 +100,4 @@ fn mark_near(edit is_marked: [Bool], frequency: F64, distance: Size) {
   for order in max(nearest - distance, 0)..min(nearest + distance + 1, is_marked.size) {
     is_marked[order] = true
   }
-}
-
-// Returns the largest tone among a gear's main harmonics.
-fn mesh_amplitude(amplitudes: [F64], teeth: Int, reach: Int) -> F64 {
-  proved require 1 <= teeth <= 1 << 56 and 0 <= reach <= max_reach
-  claim result >= 0.0
-
-  var largest = 0.0
-  for harmonic in 1..=main_harmonics {
-    order = harmonic * teeth
-    if order >= amplitudes.size { break }
-    largest = max(largest, tone_at(amplitudes, order, reach))
-  }
-
-  largest
-}
-
-// Returns an order's amplitude if it stands out as a tone, and otherwise 0.
-fn tone_at(amplitudes: [F64], order: Int, reach: Int) -> F64 {
-  proved require 1 <= order < amplitudes.size and 0 <= reach <= max_reach
-
-  if stands_out(amplitudes, order, reach, hearing_factor) { amplitudes[order] } else { 0.0 }
 }

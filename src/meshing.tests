@@ -1,18 +1,4 @@
-import math { tau }
-
-// Samples one turn of a function of the angle, in turns.
-fn turn_of(f: fn(F64) -> F64) -> List<F64> { List.filled_by(1024, i => f(F64(i) / 1024.0)) }
-
-fn tone(order: Int, angle: F64) -> F64 { (tau * F64(order) * angle + 1.0).sin() }
-
-fn burst(angle: F64) -> F64 {
-  (-(angle * 100.0).powi(2)).exp() * (tau * 50.0 * angle).cos()
-}
-
-fn normal_running(angle: F64) -> F64 {
-  eccentric = (1.0 + 0.3 * tone(1, angle)) * tone(23, angle)
-  5.0 + tone(1, angle) + eccentric + 0.4 * tone(46, angle) + 0.1 * tone(230, angle)
-}
+import ./shapes { burst, normal_running, tone, turn_of }
 
 fn separated(mean: [F64], teeth: [Int], others: [Source]) -> List<F64> {
   separate(mean, teeth, teeth.map(count => Source { speed: 1.0, teeth: count }) + others).residual
@@ -21,7 +7,6 @@ fn separated(mean: [F64], teeth: [Int], others: [Source]) -> List<F64> {
 test "offset, imbalance, meshing and its sidebands are all removed" {
   mean = turn_of(normal_running)
   expect separated(mean, [23], []).all(value => value.abs() < 1e-9)
-  expect (weakest_mesh(mean, [23]) - 1.0).abs() < 1e-9
 }
 
 test "the meshing of a second gear, or of another shaft, is removed" {
@@ -54,22 +39,4 @@ test "evenly spaced bursts aren't taken for meshing" {
   count = F64(each(2, 3, 4, 6))
   mean = turn_of(angle => tone(24, angle) + burst(((angle * count + 0.5) % 1.0 - 0.5) / count))
   expect separated(mean, [24], [])[0] > 0.9
-}
-
-test "a gear with no tone isn't heard" {
-  expect weakest_mesh(turn_of(_ => 3.0), [23]) == 0.0
-  mean = turn_of(angle => normal_running(angle) + burst(angle - 0.25))
-  expect weakest_mesh(mean, [23, 35]) == 0.0
-}
-
-test "the quietest gear is found wherever it's listed" {
-  mean = turn_of(angle => tone(23, angle) + 0.25 * tone(35, angle) + 0.5 * tone(51, angle))
-  teeth = each([35, 23, 51], [23, 35, 51], [23, 51, 35])
-  expect (weakest_mesh(mean, teeth) - 0.25).abs() < 1e-9
-}
-
-test "a gear is heard by any of its first three harmonics" {
-  harmonic = each(1..=4)
-  mean = turn_of(angle => tone(23 * harmonic, angle) + burst(angle - 0.25))
-  expect (weakest_mesh(mean, [23]) > 0.9) == (harmonic <= 3)
 }

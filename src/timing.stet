@@ -7,12 +7,12 @@ import math { pi, tau }
 import ./averaging { can_average }
 import ./dropouts { count_loud_turns }
 import ./fourier { Complex }
-import ./meshing
 import ./pulses { Pulse }
 import ./ratio { Positive, Ratio }
 import ./recording { Recording }
 import ./sources { Source, main_harmonics }
 import ./statistics { noise_level, quantile, standard_deviation }
+import ./tones { can_resolve }
 
 // The most that the meshing may wander, as a standard deviation in teeth. That takes about half the
 // height off a chip that rings four times in a tooth.
@@ -62,7 +62,7 @@ pub fn are_lined_up(
 ) -> Bool {
   require turns.size >= 2
   proved require can_average(recording, repaired, speed, turns, 0)
-  proved require meshing.can_separate(mean, teeth)
+  proved require can_resolve(mean, teeth)
 
   var meters = teeth.map(count => Meter(mean, count, speed)), loudnesses = List<F64>()
   for at in 0..turns.size by turns.size.ceil_div(max_turns) {

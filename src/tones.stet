@@ -4,9 +4,15 @@ import ./fourier { Complex }
 import ./statistics { quantile }
 import ./strays
 
-// An order is compared with those around it. Their level is taken above the median, because two or
-// three evenly spaced chips leave most orders empty.
+// An order is compared with the level of those around it, as far as this each way.
+pub const max_reach = 24
+
+// That level is taken above the median, because two or three evenly spaced chips leave most orders
+// empty.
 const level_quantile = 0.7
+
+// Noise hardly ever reaches this multiple of the level.
+pub const hearing_factor = 3.0
 
 // A stray that isn't there would leave a jump of its own. So it has to reach this multiple of the
 // level, and be this much louder than any two orders that could pass for it.
@@ -94,6 +100,17 @@ fn Fit.remove_from(self, edit spectrum: [Complex]) {
 
   for frequency in @strays { strays.subtract(edit spectrum, frequency, @is_tone) }
 }
+
+// Whether a turn can be searched for the tones of gears that have those `teeth`.
+pub spec fn can_resolve(mean: [F64], teeth: [Int]) -> Bool {
+  mean.size.is_power_of_two()
+    and teeth.size > 0
+    and every count in teeth { 6 <= count <= mean.size }
+}
+
+// A burst as wide as a tooth spreads over only as many orders as there are teeth, so everything has
+// to be narrower for a small gear, or its burst would be taken for tones.
+pub fn reach_for(fewest_teeth: Size) -> Size { min(fewest_teeth * 2 / 3, max_reach) }
 
 // Whether there's such an order, and it's over `factor` times the level around it.
 pub fn stands_out(amplitudes: [F64], order: Int, reach: Size, factor: F64) -> Bool {
