@@ -5,7 +5,7 @@ must only panic explicitly
 part findings, promises, pulse_rate
 
 import ./src/arcs { tooth_at }
-import ./src/averaging { turn_is_outside_recording }
+import ./src/averaging
 import ./src/dropouts { Dropouts }
 import ./src/faults { Fault, Peak, Trace }
 import ./src/hearing
@@ -15,6 +15,7 @@ import ./src/problem { Problem }
 import ./src/pulses { Pulse }
 import ./src/ratio { Ratio, direct }
 import ./src/recording { Recording }
+import ./src/resampling { turn_is_outside_recording }
 import ./src/sources
 import ./src/statistics { quantile, trace_has_nan }
 import ./src/tails

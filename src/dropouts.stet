@@ -5,6 +5,7 @@ import ./hearing
 import ./pulses { Pulse, is_trust_earned }
 import ./ratio { Ratio, direct }
 import ./recording { Recording }
+import ./resampling { count_points }
 import ./train { Gear, tooth_counts }
 import ./turns { are_usable, usable_turns }
 
@@ -26,7 +27,7 @@ pub fn find(recording: Recording, repaired: [Pulse], gears: [Gear]) -> Dropouts 
   if usable.size < 2 or recording.samples.is_empty() { return Dropouts {} }
 
   teeth = tooth_counts(0, gears)
-  var points = averaging.count_points(recording, repaired, direct, usable, 0)
+  var points = count_points(recording, repaired, direct, usable, 0)
   while points > enough_points
       and teeth.all(count => count <= points / 2 / enough_points_per_tooth) {
     invariant points.is_power_of_two()

@@ -10,6 +10,7 @@ import ./fourier { Complex }
 import ./pulses { Pulse }
 import ./ratio { Positive, Ratio }
 import ./recording { Recording }
+import ./resampling { resample }
 import ./sources { Source, main_harmonics }
 import ./statistics { noise_level, quantile, standard_deviation }
 import ./tones { can_resolve }
@@ -66,7 +67,7 @@ pub fn are_lined_up(
 
   var meters = teeth.map(count => Meter(mean, count, speed)), loudnesses = List<F64>()
   for at in 0..turns.size by turns.size.ceil_div(max_turns) {
-    values = averaging.resample(recording, repaired, speed, turns[at], mean.size)
+    values = resample(recording, repaired, speed, turns[at], mean.size)
     loudness = standard_deviation(values)
     loudnesses.push(loudness)
     for edit meter in meters { meter.read_turn(turns[at], values, mean, loudness) }
