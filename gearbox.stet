@@ -18,7 +18,7 @@ import ./src/recording { Recording }
 import ./src/resampling { turn_is_outside_recording }
 import ./src/sources
 import ./src/statistics { quantile, trace_has_nan }
-import ./src/tails
+import ./src/survey { Survey }
 import ./src/teeth { Tooth, are_marked_from, are_ranked, lists_each_once }
 import ./src/timing
 import ./src/tones { can_resolve }
@@ -404,11 +404,11 @@ fn FieldTest.examine_turns(
 
   tooth_counts = train.tooth_counts(shaft, @gears)
   min_points = (tooth_counts.max() else never) * min_points_per_tooth
-  average = averaging.average_turns(@recording, @repaired, ratio, turns, min_points, @dropouts)
-  live = average.live_turns
+  Survey { average, live_turns: live, cleaned, loud_count } =
+    Survey(@recording, @repaired, ratio, turns, min_points, @dropouts)
   seen = sources.seen_from(ratio, @gears, @ratios)
-  meshing.Separated { residual, run } = meshing.separate(average.without_knocks, tooth_counts, seen)
-  units = teeth.find_units(residual, average, run)
+  meshing.Separated { residual, run } = meshing.separate(cleaned.without_knocks, tooth_counts, seen)
+  units = teeth.find_units(residual, cleaned, run)
   scores = teeth.score_angles(residual, units.heights)
   detection_limit = teeth.detection_limit(units.heights, @options.suspicious_score)
 
@@ -424,7 +424,7 @@ fn FieldTest.examine_turns(
     has_suspicious_tooth: ranked.any(tooth => tooth.is_suspicious),
     is_sampled_finely: not @is_sampled_coarsely(shaft),
     is_meshing_heard: quietest_tone > average.leakage()
-      and min(live.size, average.loud_turns) >= @options.min_turns,
+      and min(live.size, loud_count) >= @options.min_turns,
     is_quiet_enough: detection_limit <= @options.allowance * quietest_tone
       and not units.has_doubtful_peak(@options.suspicious_score),
     is_lined_up: has_enough_turns
@@ -440,11 +440,11 @@ fn FieldTest.examine_turns(
       live_share: F64(live.size) / F64(turns.size),
       tooth_counts,
       sources: seen,
-      without_knocks: average.without_knocks,
+      without_knocks: cleaned.without_knocks,
       residual,
       units: units.heights,
       scores,
-      knocks: average.knocks,
+      knocks: cleaned.left_out,
       echo: List.filled(scores.size, 0.0),
       own: residual,
       is_damage: scores.map(score => score >= @options.suspicious_score),

@@ -113,13 +113,13 @@ spec fn Shaft.measure(
   min_points = (counts.max() else 0) * min_points_per_tooth
   if not averaging.can_average(recording, repaired, @ratio, @turns, min_points) { return none }
 
-  average = averaging.average_turns(recording, repaired, @ratio, @turns, min_points, dead)
-  if not can_resolve(average.without_knocks, counts) { return none }
+  cleaned = Survey(recording, repaired, @ratio, @turns, min_points, dead).cleaned
+  if not can_resolve(cleaned.without_knocks, counts) { return none }
   if not fit_shafts(gears, ratios.size) { return none }
 
   seen = sources.seen_from(@ratio, gears, ratios)
-  meshing.Separated { residual, run } = meshing.separate(average.without_knocks, counts, seen)
-  (residual, teeth.find_units(residual, average, run))
+  meshing.Separated { residual, run } = meshing.separate(cleaned.without_knocks, counts, seen)
+  (residual, teeth.find_units(residual, cleaned, run))
 }
 
 // Whether the residual, the limit and each tooth's score are those that were measured.
@@ -168,11 +168,11 @@ spec fn Shaft.is_judged_by_ear(
   if not averaging.can_average(recording, repaired, @ratio, @turns, min_points) { return false }
   if not can_resolve(@average, counts) { return false }
 
-  average = averaging.average_turns(recording, repaired, @ratio, @turns, min_points, dead)
+  survey = Survey(recording, repaired, @ratio, @turns, min_points, dead)
   (_, units) = @measure(number, gears, ratios, recording, repaired, dead) else return false
-  leakage = quantile(average.standard_error, 0.5)
+  leakage = quantile(survey.average.standard_error, 0.5)
   has_tones = every count in counts { hearing.mesh_tone(@average, counts, count) > leakage }
-  if not has_tones or min(@count_live(dead), average.loud_turns) < options.min_turns {
+  if not has_tones or min(@count_live(dead), survey.loud_count) < options.min_turns {
     @verdict is :untested(:meshing_not_heard)
   } else if not @is_within_allowance(number, gears, options.allowance)
       or units.has_doubtful_peak(options.suspicious_score) {

@@ -6,6 +6,18 @@ import ./statistics { quantile }
 // recording the background is taken to be no lower.
 const resampling_error = 0.002
 
+// How much a shaft's live turns differ at one angle.
+pub data Spread {
+  standard_error: F64,
+
+  // How far the mean would move if the lowest turn became like the highest.
+  one_turn_error: F64 = 0.0,
+
+  // About what the standard error would be if every turn were as far from the mean as the farthest.
+  // Knocks do count in this.
+  worst_error: F64 = 0.0,
+}
+
 // The lowest that an average's background is taken to be.
 pub fn min_background(mean: [F64]) -> F64 {
   proved require mean.size > 0

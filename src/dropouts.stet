@@ -1,16 +1,15 @@
 // Finds the turns during which the vibration sensor wasn't working.
 
-import ./averaging { Average }
+import ./averaging { Sums }
 import ./hearing
+import ./loudness { loud_threshold }
 import ./pulses { Pulse, is_trust_earned }
 import ./ratio { Ratio, direct }
 import ./recording { Recording }
-import ./resampling { count_points }
+import ./resampling { count_points, resample }
+import ./statistics { standard_deviation }
 import ./train { Gear, tooth_counts }
 import ./turns { are_usable, usable_turns }
-
-// A turn is loud if it's more than this fraction as loud as the turns that the average came from.
-const min_loudness = 0.25
 
 // Hearing the meshing takes far fewer points than seeing a chip does.
 const enough_points = 256
@@ -42,10 +41,21 @@ pub fn find(recording: Recording, repaired: [Pulse], gears: [Gear]) -> Dropouts 
     invariant are_usable(quiet, direct, repaired)
     decreases quiet.size
 
-    average = averaging.average_at(recording, repaired, direct, quiet, points)
-    if quiet.size < usable.size and not has_meshing(average, teeth) { break }
+    var sums = Sums(points), loudnesses = List<F64>()
+    for done, turn in quiet {
+      invariant sums.has_points(points) and sums.count == loudnesses.size == done
 
-    quieter = quiet_turns(quiet, average)
+      values = resample(recording, repaired, direct, turn, points)
+      sums.add(values)
+      loudnesses.push(standard_deviation(values))
+    }
+
+    if quiet.size < usable.size and not has_meshing(sums.average().mean, loudnesses, teeth) {
+      break
+    }
+
+    threshold = loud_threshold(loudnesses, standard_deviation(sums.values))
+    quieter = quiet_turns(quiet, loudnesses, threshold)
     if quieter.size == quiet.size { break }  // They're all flat.
     quiet = quieter
   }
@@ -53,45 +63,26 @@ pub fn find(recording: Recording, repaired: [Pulse], gears: [Gear]) -> Dropouts 
   Dropouts { dead: quiet }
 }
 
-// Whether any of the gears that have those `teeth` is heard.
-fn has_meshing(average: Average, teeth: [Int]) -> Bool {
-  proved require average.mean.size.is_power_of_two() and every count in teeth { count >= 6 }
+// Whether any of the gears that have those `teeth` is heard, in turns that have that `mean`.
+fn has_meshing(mean: [F64], loudnesses: [F64], teeth: [Int]) -> Bool {
+  proved require mean.size.is_power_of_two() and every count in teeth { count >= 6 }
 
   // `Average.leakage` would also count a change in the sensor's offset, as when it's unplugged.
-  power = average.loudnesses.sum(loudness => loudness * loudness)
-  leakage = power.sqrt() / F64(average.loudnesses.size)
-  teeth.any(count => {
-    count <= average.mean.size and hearing.weakest_mesh(average.mean, [count]) > leakage
-  })
+  power = loudnesses.sum(loudness => loudness * loudness)
+  leakage = power.sqrt() / F64(loudnesses.size)
+  teeth.any(count => count <= mean.size and hearing.weakest_mesh(mean, [count]) > leakage)
 }
 
-// Returns those of `turns` that aren't loud in their `average`.
-fn quiet_turns(turns: [Size], average: Average) -> List<Size> {
-  proved require average.loudnesses.size == turns.size
+// Returns those of `turns` that are no louder than `threshold`.
+fn quiet_turns(turns: [Size], loudnesses: [F64], threshold: F64) -> List<Size> {
+  proved require loudnesses.size == turns.size
 
-  needed = average.loudnesses.sorted().last_items(average.loud_turns).first() else return turns
   var quiet = List<Size>()
   for at, turn in turns {
-    if average.loudnesses[at] < needed { quiet.push(turn) }
+    if loudnesses[at] <= threshold { quiet.push(turn) }
   }
 
   quiet
-}
-
-// Takes the standard deviation of each turn, and that of their sum.
-//
-// The loudest turn may just have a knock, and most turns may be dead. So the one to compare with is
-// found by going down from the loudest, until there are enough to make half of the sum.
-pub fn count_loud_turns(loudnesses: [F64], loudness_of_sum: F64) -> Size {
-  var total = 0.0
-  for typical in reverse loudnesses.sorted() {
-    total += typical
-    if total >= loudness_of_sum / 2.0 {
-      return loudnesses.count(loudness => loudness > min_loudness * typical)
-    }
-  }
-
-  0  // Every turn is flat, and their sum is only uneven by rounding.
 }
 
 // Whether the sensor worked throughout a shaft's `turn`. It may have stopped or started at any time

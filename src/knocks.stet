@@ -1,5 +1,7 @@
 // Tells knocks, such as stones', from damage. Few of the turns have a knock at any one angle.
 
+import ./averaging { Sums }
+import ./background { Spread }
 import ./statistics { Totals }
 
 // Up to this many turns may have a knock of each sign at one angle, and no more than one in five.
@@ -7,11 +9,14 @@ const max_knocks = 3
 const turns_per_knock = 5
 
 // A knock lies beyond the other turns by more than this multiple of their range.
-const min_lead = 1.25
+const min_clearance = 1.25
 
 // That range is taken where it's nearly widest. Another shaft's chip may hit many angles a few
 // times each, and leaving it out at only some of them would make marks there.
 const range_percentile = 98
+
+// What has to be kept of a shaft's live turns, to leave their knocks out once all have been seen.
+pub data Sieve { sums: Sums, extremes: List<Extremes> }
 
 // The highest and lowest values that the turns have had at one angle, from the outermost in.
 pub data Extremes {
@@ -19,10 +24,87 @@ pub data Extremes {
   lowest: [F64; max_knocks + 1] = [F64.infinity(); max_knocks + 1],
 }
 
-// The first `count` extremes on each side are knocks if they're over `lead` beyond the next one.
-pub data Limit { count: Size, lead: F64 } where count <= max_knocks
+// A knock is one of the first `count` extremes on a side, if it's over `clearance` beyond the next.
+data Fence { count: Size, clearance: F64 } where count <= max_knocks
 
-pub inline fn Extremes.add(edit self, value: F64) {
+// What the live turns add to a shaft's average. Each list covers one turn, at equal angles from 0.
+pub data Cleaned {
+  without_knocks: List<F64>,
+  left_out: List<F64>,
+
+  // How much the turns differ, knocks aside.
+  spreads: List<Spread>,
+}
+
+pub spec fn Sieve.has_points(self, points: Int) -> Bool {
+  @sums.has_points(points) and @extremes.size == points
+}
+
+pub spec fn Cleaned.has_points(self, points: Int) -> Bool {
+  @without_knocks.size == @left_out.size == @spreads.size == points
+}
+
+pub fn Sieve.new(points: Size) -> Sieve {
+  claim result.has_points(points) and result.sums.count == 0
+
+  Sieve { sums: Sums(points), extremes: List.filled(points, Extremes {}) }
+}
+
+pub fn Sieve.add(edit self, turn: [F64]) {
+  proved require @has_points(turn.size) and @sums.count < 1 << 56
+  claim @has_points(turn.size) and @sums.count == old @sums.count + 1
+
+  @sums.add(turn)
+  for point, edit seen in @extremes { seen.add(turn[point]) }
+}
+
+// `all_turns` counts those in the average, dead ones included. With under 2 live turns, nothing is
+// known to repeat, so the result is flat.
+pub fn Sieve.clean(take self, all_turns: Size) -> Cleaned {
+  proved require @extremes.size > 0 and @has_points(@extremes.size)
+  claim result.has_points(old @extremes.size)
+
+  points = @extremes.size
+  var without_knocks = List.filled(points, 0.0), left_out = List.filled(points, 0.0)
+  var spreads = List.filled(points, Spread { standard_error: 0.0 })
+  if @sums.count >= 2 {
+    (fence, live_share) = (find_fence(@extremes, @sums.count), F64(@sums.count) / F64(all_turns))
+    for point, edit seen in @extremes {
+      var totals = @sums.at(point)
+      (without_knocks[point], spreads[point]) =
+        clean_angle(edit seen, edit totals, fence, live_share)
+      left_out[point] = @sums.values[point] / F64(all_turns) - without_knocks[point]
+    }
+  }
+
+  Cleaned { without_knocks, left_out, spreads }
+}
+
+// Returns the mean and the spread of the values at one angle, knocks aside, times `scale`.
+fn clean_angle(
+  edit seen: Extremes,
+  edit totals: Totals,
+  fence: Fence,
+  scale: F64,
+) -> (F64, Spread) {
+  full_range = seen.range()
+  worst_error = seen.farthest_from(totals.sum / totals.count) / totals.count.sqrt()
+  seen.remove_knocks(fence, edit totals)
+
+  // A knock that counted in full would hide a chip that all the other turns have at its angle. So
+  // it widens the range only as much as a value that stayed could have.
+  spread = Spread {
+    standard_error: scale * totals.standard_error(),
+    one_turn_error: scale * min(full_range, seen.range() + fence.clearance) / totals.count,
+    worst_error: scale * worst_error,
+  }
+
+  // A blow that stays inside the fence can't be told from noise. So at every angle, the highest and
+  // lowest values that are left are brought in to the next ones.
+  (scale * (totals.sum - seen.overhang()) / totals.count, spread)
+}
+
+inline fn Extremes.add(edit self, value: F64) {
   if value > @highest[max_knocks] {
     var rest = value
     for edit kept in @highest {
@@ -39,18 +121,18 @@ pub inline fn Extremes.add(edit self, value: F64) {
 }
 
 // Takes the extremes at each angle, of that many `turns`.
-pub fn find_limit(angles: [Extremes], turns: Size) -> Limit {
+fn find_fence(angles: [Extremes], turns: Size) -> Fence {
   proved require angles.size > 0
 
   count = min(turns / turns_per_knock, max_knocks)
   ranges = angles.map(seen => seen.highest[count] - seen.lowest[count]).sorted()
-  Limit { count, lead: min_lead * ranges[ranges.size * range_percentile / 100] }
+  Fence { count, clearance: min_clearance * ranges[ranges.size * range_percentile / 100] }
 }
 
 // Leaves any knocks out of these extremes, and out of the `totals` of all the values.
-pub fn Extremes.remove_knocks(edit self, limit: Limit, edit totals: Totals) {
-  (low, high) = (@lowest[limit.count] - limit.lead, @highest[limit.count] + limit.lead)
-  for _ in 0..limit.count {
+fn Extremes.remove_knocks(edit self, fence: Fence, edit totals: Totals) {
+  (low, high) = (@lowest[fence.count] - fence.clearance, @highest[fence.count] + fence.clearance)
+  for _ in 0..fence.count {
     if @highest[0] > high { totals.remove(take_outermost(edit @highest)) }
     if @lowest[0] < low { totals.remove(take_outermost(edit @lowest)) }
   }
@@ -63,9 +145,9 @@ fn take_outermost(edit side: [F64; max_knocks + 1]) -> F64 {
   outermost
 }
 
-pub fn Extremes.range(self) -> F64 { @highest[0] - @lowest[0] }
+fn Extremes.range(self) -> F64 { @highest[0] - @lowest[0] }
 
-pub fn Extremes.farthest_from(self, mean: F64) -> F64 { max(@highest[0] - mean, mean - @lowest[0]) }
+fn Extremes.farthest_from(self, mean: F64) -> F64 { max(@highest[0] - mean, mean - @lowest[0]) }
 
-// How much of the values' sum is due to one that lies beyond all the others, on either side.
-pub fn Extremes.knock(self) -> F64 { (@highest[0] - @highest[1]) + (@lowest[0] - @lowest[1]) }
+// What the outermost value on each side adds to the sum, by lying beyond the next one.
+fn Extremes.overhang(self) -> F64 { (@highest[0] - @highest[1]) + (@lowest[0] - @lowest[1]) }

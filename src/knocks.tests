@@ -4,24 +4,24 @@ fn extremes_of(values: [F64]) -> Extremes {
   extremes
 }
 
-test "a knock of either sign is found in any turn" {
+test "a lone value of either sign overhangs, in any turn" {
   var values = List.filled(5, 2.0)
   knock = each(-30.0, 30.0)
   values[each(0..5)] += knock
-  expect extremes_of(values).knock() == knock
+  expect extremes_of(values).overhang() == knock
 }
 
-test "what happens twice isn't a lone knock" {
-  expect extremes_of([0.0, 9.0, 0.0, 9.0, 0.0]).knock() == 0.0
+test "what happens twice doesn't overhang" {
+  expect extremes_of([0.0, 9.0, 0.0, 9.0, 0.0]).overhang() == 0.0
 }
 
-test "of two turns, neither is the odd one out" { expect extremes_of([1.0, 9.0]).knock() == 0.0 }
+test "of two turns, neither is the odd one out" { expect extremes_of([1.0, 9.0]).overhang() == 0.0 }
 
 // Returns how many of `values` aren't knocks, and their sum.
 fn kept_of(values: [F64]) -> (F64, F64) {
   var extremes = extremes_of(values)
   var totals = Totals { count: F64(values.size), sum: values.sum(), squares: 0.0 }
-  extremes.remove_knocks(find_limit([extremes], values.size), edit totals)
+  extremes.remove_knocks(find_fence([extremes], values.size), edit totals)
   (totals.count, totals.sum)
 }
 

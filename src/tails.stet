@@ -4,7 +4,7 @@
 // it's at just some of the angles, so the background doesn't show it. How the turns differ does.
 
 import ./arcs { Arc, tooth_at }
-import ./averaging { Spread }
+import ./background { Spread }
 import ./statistics { quantile }
 
 // The turn is measured in this many sectors, each together with its neighbors. That evens out a

@@ -1,8 +1,8 @@
 // Scores each tooth by the vibration that's left at its angles, and ranks them.
 
 import ./arcs { Arc, tooth_at }
-import ./averaging { Average }
 import ./background { min_background }
+import ./knocks { Cleaned }
 import ./statistics { noise_level, quantile }
 import ./tails
 import ./train { Gear }
@@ -45,19 +45,18 @@ pub data Units {
 }
 
 // `run` has any teeth that were taken for a run of chips.
-pub fn find_units(residual: [F64], average: Average, run: Arc? = none) -> Units {
-  proved require average.without_knocks.size == average.spreads.size == residual.size
-    and residual.size > 0
+pub fn find_units(residual: [F64], cleaned: Cleaned, run: Arc? = none) -> Units {
+  proved require cleaned.has_points(residual.size) and residual.size > 0
   claim result.heights.size == residual.size
 
-  background = max(noise_level(residual), min_background(average.without_knocks))
+  background = max(noise_level(residual), min_background(cleaned.without_knocks))
   var units = Units { heights: List.filled(residual.size, 0.0) }
   if background == 0.0 { return units }  // The average is flat.
 
-  usual_error = quantile(average.spreads.map(spread => spread.standard_error), 0.5)
+  usual_error = quantile(cleaned.spreads.map(spread => spread.standard_error), 0.5)
   scale = min(max_usual_error * background / usual_error, 1.0)
-  noise = tails.noise(average.spreads, run)
-  for point, spread in average.spreads {
+  noise = tails.noise(cleaned.spreads, run)
+  for point, spread in cleaned.spreads {
     error = max(scale * spread.standard_error, spread.one_turn_error)
     var height = max(background, error_weight * error)
     if noise[point] > 0.0 {

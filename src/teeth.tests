@@ -1,4 +1,4 @@
-import ./averaging { Spread }
+import ./background { Spread }
 
 test "a shaft's teeth are ranked by their highest peak, and ties keep their order" {
   gears = [Gear { shaft: 1, teeth: 2 }, Gear { shaft: 0, teeth: 6 }, Gear { shaft: 1, teeth: 3 }]
@@ -12,17 +12,12 @@ test "a shaft's teeth are ranked by their highest peak, and ties keep their orde
   ]
 }
 
-fn average_of(mean: [F64], standard_error: [F64]) -> Average {
-  Average {
-    mean,
-    without_knocks: mean,
-    knocks: mean.map(_ => 0.0),
-    standard_error,
-    spreads: standard_error.map(error => Spread { standard_error: error }),
-  }
+fn average_of(mean: [F64], standard_error: [F64]) -> Cleaned {
+  spreads = standard_error.map(error => Spread { standard_error: error })
+  Cleaned { without_knocks: mean, left_out: mean.map(_ => 0.0), spreads }
 }
 
-fn scores_of(residual: [F64], average: Average) -> List<F64> {
+fn scores_of(residual: [F64], average: Cleaned) -> List<F64> {
   score_angles(residual, find_units(residual, average).heights)
 }
 
@@ -41,10 +36,10 @@ test "a peak that came from one turn scores low" { expect peak_score(100.0, 100.
 
 test "turns that differ everywhere and still cancel only limit a score by one turn's worth" {
   var average = average_of([15.0, 0.6745, -0.6745, 0.6745], [48.0; 4])
-  expect scores_of(average.mean, average)[0] == 10.0
+  expect scores_of(average.without_knocks, average)[0] == 10.0
 
   average.spreads[0].one_turn_error = 6.0
-  expect scores_of(average.mean, average)[0] == 5.0
+  expect scores_of(average.without_knocks, average)[0] == 5.0
 }
 
 test "where there was a knock, the turns' extra disagreement counts in full" {
@@ -71,7 +66,7 @@ test "the limit is the median height that's suspicious, with the turns' disagree
   for at, error in [100.0, 0.0, 8.0, 4.0] { average.spreads[at].one_turn_error = error }
 
   // A score of 6 takes heights of 300, 6, 24 and 12.
-  units = find_units(average.mean, average).heights
+  units = find_units(average.without_knocks, average).heights
   expect score_angles([300.0, 6.0, 24.0, 12.0], units) == [6.0; 4]
   expect detection_limit(units, 6.0) == 18.0 and detection_limit(units, 3.0) == 9.0
 }

@@ -5,8 +5,8 @@
 
 import math { pi, tau }
 import ./averaging { can_average }
-import ./dropouts { count_loud_turns }
 import ./fourier { Complex }
+import ./loudness { loud_threshold }
 import ./pulses { Pulse }
 import ./ratio { Positive, Ratio }
 import ./recording { Recording }
@@ -74,13 +74,13 @@ pub fn are_lined_up(
   }
 
   // Where the sensor wasn't working, there's no phase to read.
-  loud = count_loud_turns(loudnesses, F64(loudnesses.size) * standard_deviation(mean))
-  quietest = loudnesses.sorted().last_items(loud).first() else return false
+  threshold = loud_threshold(loudnesses, F64(loudnesses.size) * standard_deviation(mean))
+  if not loudnesses.any(loudness => loudness > threshold) { return false }
 
   // A tone of any kind may get into a reading.
   frequencies = sources.flat_map(source => source.tones()).map(tone => tone.frequency)
   for edit meter in meters {
-    meter.readings.retain(reading => reading.loudness >= quietest)
+    meter.readings.retain(reading => reading.loudness > threshold)
     meter.remove_intruders(frequencies)
   }
 
