@@ -9,6 +9,7 @@ import ./src/averaging
 import ./src/dropouts { Dropouts }
 import ./src/faults { Fault, Peak, Trace }
 import ./src/hearing
+import ./src/knocks { Units }
 import ./src/masking
 import ./src/meshing
 import ./src/problem { Problem }
@@ -408,7 +409,7 @@ fn FieldTest.examine_turns(
     Survey(@recording, @repaired, ratio, turns, min_points, @dropouts)
   seen = sources.seen_from(ratio, @gears, @ratios)
   meshing.Separated { residual, run } = meshing.separate(cleaned.without_knocks, tooth_counts, seen)
-  units = teeth.find_units(residual, cleaned, run)
+  units = cleaned.find_units(residual, run)
   scores = teeth.score_angles(residual, units.heights)
   detection_limit = teeth.detection_limit(units.heights, @options.suspicious_score)
 
@@ -426,7 +427,7 @@ fn FieldTest.examine_turns(
     is_meshing_heard: quietest_tone > average.leakage()
       and min(live.size, loud_count) >= @options.min_turns,
     is_quiet_enough: detection_limit <= @options.allowance * quietest_tone
-      and not units.has_doubtful_peak(@options.suspicious_score),
+      and not units.has_obscured_peak(@options.suspicious_score),
     is_lined_up: has_enough_turns
       and timing.are_lined_up(
         @recording, @repaired, ratio, turns, average.mean, tooth_counts, seen,
@@ -444,7 +445,7 @@ fn FieldTest.examine_turns(
       residual,
       units: units.heights,
       scores,
-      knocks: cleaned.left_out,
+      left_out: cleaned.left_out,
       echo: List.filled(scores.size, 0.0),
       own: residual,
       is_damage: scores.map(score => score >= @options.suspicious_score),

@@ -651,7 +651,7 @@ fn gather(sketches: [Sketch]) -> Report {
       residual,
       units: List.filled(64, 0.1),
       scores,
-      knocks: List.filled(64, 0.0),
+      left_out: List.filled(64, 0.0),
       echo: List.filled_by(64, point => residual[point] - own[point]),
       own,
       is_damage: List.filled_by(64, point => own[point] != 0.0 and scores[point] >= 6.0),

@@ -108,7 +108,7 @@ spec fn Shaft.measure(
   recording: Recording,
   repaired: [Pulse],
   dead: Dropouts,
-) -> (List<F64>, teeth.Units)? {
+) -> (List<F64>, Units)? {
   counts = train.tooth_counts(number, gears)
   min_points = (counts.max() else 0) * min_points_per_tooth
   if not averaging.can_average(recording, repaired, @ratio, @turns, min_points) { return none }
@@ -119,7 +119,7 @@ spec fn Shaft.measure(
 
   seen = sources.seen_from(@ratio, gears, ratios)
   meshing.Separated { residual, run } = meshing.separate(cleaned.without_knocks, counts, seen)
-  (residual, teeth.find_units(residual, cleaned, run))
+  (residual, cleaned.find_units(residual, run))
 }
 
 // Whether the residual, the limit and each tooth's score are those that were measured.
@@ -146,7 +146,7 @@ spec fn Shaft.is_scored_by_its_turns(
 // - It needs faster sampling if it has a coarse gear.
 // - It isn't heard unless each of its gears has a meshing tone above the average's median standard
 //   error, and it has `min_turns` live turns and as many loud ones.
-// - It's too noisy unless it's within the allowance, and knocks leave no peak in doubt.
+// - It's too noisy unless it's within the allowance, and knocks obscure no peak.
 // - It's healthy if its turns line up, and otherwise has bad timing.
 spec fn Shaft.is_judged_by_ear(
   self,
@@ -175,7 +175,7 @@ spec fn Shaft.is_judged_by_ear(
   if not has_tones or min(@count_live(dead), survey.loud_count) < options.min_turns {
     @verdict is :untested(:meshing_not_heard)
   } else if not @is_within_allowance(number, gears, options.allowance)
-      or units.has_doubtful_peak(options.suspicious_score) {
+      or units.has_obscured_peak(options.suspicious_score) {
     @verdict is :untested(:too_noisy)
   } else if @is_lined_up(number, gears, ratios, recording, repaired) {
     @verdict is :healthy

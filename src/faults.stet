@@ -31,7 +31,7 @@ pub data Trace {
   scores: List<F64>,
 
   // What was left out of the average as knocks.
-  knocks: List<F64>,
+  left_out: List<F64>,
 
   // What other shafts' faults are known to add to the average, and the residual without that.
   echo: List<F64>,
@@ -44,7 +44,7 @@ pub data Trace {
     and tooth_counts.size > 0
     and (every count in tooth_counts { 6 <= count <= scores.size })
     and without_knocks.size == residual.size == units.size == scores.size
-    and knocks.size == echo.size == own.size == is_damage.size == scores.size
+    and left_out.size == echo.size == own.size == is_damage.size == scores.size
 
 // Damage on neighboring teeth, of whichever shafts turn at one speed.
 pub data Fault {

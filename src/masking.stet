@@ -5,6 +5,7 @@
 
 import ./echoes { Estimate }
 import ./faults { Fault, Trace }
+import ./knocks
 import ./meshing
 
 // An echo has at most 0.71 of its fault's strength. So a mark is real if it has this much of the
@@ -92,8 +93,7 @@ fn take_out(edit trace: Trace, echo: [Estimate], suspicious_score: F64) {
   mean = List.filled_by(echo.size, point => trace.without_knocks[point] - trace.echo[point])
   trace.own = meshing.separate(mean, trace.tooth_counts, trace.sources).residual
   trace.is_damage = List.filled_by(echo.size, point => {
-    // Any of the echo that was left out as knocks has now been taken out twice.
-    error = echo[point].error + min(echo[point].value.abs(), trace.knocks[point].abs())
+    error = echo[point].error + knocks.echo_error(echo[point].value, trace.left_out[point])
     needed = max(kept_score * suspicious_score * trace.units[point], error)
     trace.scores[point] >= suspicious_score
       and trace.own[point].abs() >= needed

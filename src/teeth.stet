@@ -1,24 +1,8 @@
 // Scores each tooth by the vibration that's left at its angles, and ranks them.
 
-import ./arcs { Arc, tooth_at }
-import ./background { min_background }
-import ./knocks { Cleaned }
-import ./statistics { noise_level, quantile }
-import ./tails
+import ./arcs { tooth_at }
+import ./statistics { quantile }
 import ./train { Gear }
-
-// A peak is also measured against the mean's error at its angle. With this weight, knocks would
-// have to meet on about nine turns to score 6, while a chip that strikes harder on some turns still
-// scores well.
-const error_weight = 0.5
-
-// Tones that don't follow the shaft make its turns differ, but cancel far better than noise does.
-// So the standard error is scaled down if its median is over this multiple of the background.
-const max_usual_error = 3.0
-
-// Knocks may have taken some of a chip's height, so among them a peak is in doubt if it would
-// otherwise have this much of a suspicious score.
-const doubtful_share = 0.9
 
 pub data Tooth {
   // The gear's position among those that were given.
@@ -34,48 +18,6 @@ pub data Tooth {
 
   // If it's suspicious, the position among the report's findings of the one that it belongs to.
   finding: Size? = none,
-}
-
-pub data Units {
-  // For each angle, the height of a peak in the residual that would score 1.
-  heights: List<F64>,
-
-  // The highest score among knocks, if their tails weren't counted as noise.
-  doubtful_score: F64 = 0.0,
-}
-
-// `run` has any teeth that were taken for a run of chips.
-pub fn find_units(residual: [F64], cleaned: Cleaned, run: Arc? = none) -> Units {
-  proved require cleaned.has_points(residual.size) and residual.size > 0
-  claim result.heights.size == residual.size
-
-  background = max(noise_level(residual), min_background(cleaned.without_knocks))
-  var units = Units { heights: List.filled(residual.size, 0.0) }
-  if background == 0.0 { return units }  // The average is flat.
-
-  usual_error = quantile(cleaned.spreads.map(spread => spread.standard_error), 0.5)
-  scale = min(max_usual_error * background / usual_error, 1.0)
-  noise = tails.noise(cleaned.spreads, run)
-  for point, spread in cleaned.spreads {
-    error = max(scale * spread.standard_error, spread.one_turn_error)
-    var height = max(background, error_weight * error)
-    if noise[point] > 0.0 {
-      units.doubtful_score = max(units.doubtful_score, residual[point].abs() / height)
-
-      // Knocks don't cancel as tones do, so the error that they add isn't scaled down.
-      added = max(spread.standard_error.powi(2) - usual_error.powi(2), 0.0).sqrt()
-      height = max(height, background.hypot(max(noise[point], error_weight * added)))
-    }
-
-    units.heights[point] = height
-  }
-
-  units
-}
-
-// Whether there's a peak that may be a chip, or may just be what knocks have left.
-pub fn Units.has_doubtful_peak(self, suspicious_score: F64) -> Bool {
-  @doubtful_score >= doubtful_share * suspicious_score
 }
 
 // Returns how far the residual rises above the background at each angle. A flat average, whose

@@ -1,4 +1,5 @@
 import ./background { Spread }
+import ./knocks { Cleaned }
 
 test "a shaft's teeth are ranked by their highest peak, and ties keep their order" {
   gears = [Gear { shaft: 1, teeth: 2 }, Gear { shaft: 0, teeth: 6 }, Gear { shaft: 1, teeth: 3 }]
@@ -18,7 +19,7 @@ fn average_of(mean: [F64], standard_error: [F64]) -> Cleaned {
 }
 
 fn scores_of(residual: [F64], average: Cleaned) -> List<F64> {
-  score_angles(residual, find_units(residual, average).heights)
+  score_angles(residual, average.find_units(residual).heights)
 }
 
 // Scores a peak in a background whose standard deviation is 1.
@@ -42,18 +43,6 @@ test "turns that differ everywhere and still cancel only limit a score by one tu
   expect scores_of(average.without_knocks, average)[0] == 5.0
 }
 
-test "where there was a knock, the turns' extra disagreement counts in full" {
-  mean = List.filled_by(128, point => if point == 1 { 10.0 } else { 0.6745 })
-  var average = average_of(mean, List.filled_by(128, point => if point < 3 { 2.5 } else { 1.0 }))
-  expect scores_of(mean, average)[1] == 8.0
-  expect not find_units(mean, average).has_doubtful_peak(6.0)
-
-  average.spreads[1].worst_error = 10.0
-  expect scores_of(mean, average)[1].to_fixed(6) == "4.000000"
-  expect find_units(mean, average).has_doubtful_peak(8.8)
-  expect not find_units(mean, average).has_doubtful_peak(9.0)
-}
-
 test "in a very clean recording, the background is 0.2% of the average's range" {
   average = average_of([-250.0, 0.0, 0.0, 250.0], [0.0, 0.0, 0.0, 0.0])
   expect scores_of([3.0, 1e-9, -1e-9, 1e-9], average)[0] == 3.0
@@ -66,9 +55,9 @@ test "the limit is the median height that's suspicious, with the turns' disagree
   for at, error in [100.0, 0.0, 8.0, 4.0] { average.spreads[at].one_turn_error = error }
 
   // A score of 6 takes heights of 300, 6, 24 and 12.
-  units = find_units(average.without_knocks, average).heights
+  units = average.find_units(average.without_knocks).heights
   expect score_angles([300.0, 6.0, 24.0, 12.0], units) == [6.0; 4]
   expect detection_limit(units, 6.0) == 18.0 and detection_limit(units, 3.0) == 9.0
 }
 
-expect detection_limit(find_units([0.0], average_of([3.0], [0.0])).heights, 6.0) == 0.0
+expect detection_limit(average_of([3.0], [0.0]).find_units([0.0]).heights, 6.0) == 0.0
