@@ -126,82 +126,43 @@ export fn default_options() -> Options { Options {} }
 // Examines every shaft. Give it only the gears that were in mesh throughout the recording.
 export fn analyze(recording: Recording, gears: [Gear], meshes: [Mesh], options: Options) -> Report
     fails Problem {
+  spec test = result.field_test(recording, gears, options)
+
   // **No drift.** The ratios that are reported keep every mesh in step.
   claim if succeeds { result.shafts.size > 0 and result.shafts[0].ratio == direct }
   claim if succeeds {
-    ratios = result.shafts.map(shaft => shaft.ratio)
-    every mesh in meshes { is_in_step(mesh, gears, ratios) }
+    every mesh in meshes { is_in_step(mesh, gears, test.ratios) }
   }
 
   // **Only trustworthy turns.**
   claim if succeeds { pulses.are_honest(result.pulses, recording.pulse_times) }
   claim if succeeds {
-    every shaft in result.shafts { are_usable(shaft.turns, shaft.ratio, result.pulses) }
-  }
-
-  claim if succeeds {
-    every shaft in result.shafts { shaft.has_true_traces(recording, result.pulses) }
-  }
-
-  // **The minimum changes no measurement.** They all follow from the turns that are listed.
-  claim if succeeds {
-    ratios = result.shafts.map(shaft => shaft.ratio)
-    dead = dropouts.find(recording, result.pulses, gears)
-    every number, shaft in result.shafts {
-      shaft.is_scored_by_its_turns(
-        number, gears, ratios, recording, result.pulses, dead, options.suspicious_score,
-      )
+    every shaft in result.shafts {
+      are_usable(shaft.turns, shaft.ratio, result.pulses) and test.has_true_traces(shaft)
     }
-  }
-
-  // **Never healthy without evidence.**
-  claim if succeeds {
-    every shaft in result.shafts { shaft.has_fair_verdict(options.min_turns) }
-  }
-
-  claim if succeeds {
-    ratios = result.shafts.map(shaft => shaft.ratio)
-    dead = dropouts.find(recording, result.pulses, gears)
-    every number, shaft in result.shafts {
-      shaft.is_judged_by_ear(number, gears, ratios, recording, result.pulses, dead, options)
-    }
-  }
-
-  claim if succeeds {
-    ratios = result.shafts.map(shaft => shaft.ratio)
-    every number, shaft in result.shafts {
-      if shaft.verdict is :healthy {
-        shaft.is_lined_up(number, gears, ratios, recording, result.pulses)
-      }
-    }
-  }
-
-  claim if succeeds {
-    every number, shaft in result.shafts {
-      if shaft.verdict is :healthy {
-        shaft.is_within_allowance(number, gears, options.allowance)
-          and not has_coarse_gear(number, shaft.ratio, gears, recording, result.pulses)
-      }
-    }
-  }
-
-  // **A few live turns accuse no gearbox.**
-  claim if succeeds {
-    dead = dropouts.find(recording, result.pulses, gears)
-    marks_have_live_witness(result.shafts, dead, options.min_turns)
   }
 
   // **Nothing is left out:** no usable turn, and no tooth.
   claim if succeeds {
     every number, shaft in result.shafts {
-      shaft.has_all_turns(number, gears, recording, result.pulses)
+      test.has_all_turns(shaft, number) and test.has_all_teeth(shaft, number)
     }
   }
 
+  // **The minimum changes no measurement.** They all follow from the turns that are listed.
   claim if succeeds {
-    dead = dropouts.find(recording, result.pulses, gears)
-    every number, shaft in result.shafts { shaft.has_all_teeth(number, gears, dead, options) }
+    every number, shaft in result.shafts { test.has_true_scores(shaft, number) }
   }
+
+  // **Never healthy without evidence.** Each shaft gets the first verdict that fits.
+  claim if succeeds {
+    every number, shaft in result.shafts {
+      shaft.has_fair_verdict(options.min_turns) and test.has_checked_verdict(shaft, number)
+    }
+  }
+
+  // **A few live turns accuse no gearbox.**
+  claim if succeeds { test.has_live_witness(result.shafts) }
 
   // **Each suspicious tooth has one finding,** and a shaft is suspect exactly when one names it.
   claim if succeeds {
@@ -290,13 +251,11 @@ spec fn FieldTest.is_true_of(self, shaft: Shaft, number: Int) -> Bool {
   @ratios.get(number) == shaft.ratio
     and are_usable(shaft.turns, shaft.ratio, @repaired)
     and shaft.has_fair_verdict(@options.min_turns)
-    and shaft.has_all_turns(number, @gears, @recording, @repaired)
-    and shaft.has_all_teeth(number, @gears, @dropouts, @options)
-    and shaft.has_true_traces(@recording, @repaired)
-    and shaft.is_scored_by_its_turns(
-      number, @gears, @ratios, @recording, @repaired, @dropouts, @options.suspicious_score,
-    )
-    and shaft.is_judged_by_ear(number, @gears, @ratios, @recording, @repaired, @dropouts, @options)
+    and @has_all_turns(shaft, number)
+    and @has_all_teeth(shaft, number)
+    and @has_true_traces(shaft)
+    and @has_true_scores(shaft, number)
+    and @has_checked_verdict(shaft, number)
 }
 
 proof fn FieldTest.findings_keep_truth(self, shaft: Shaft, before: Shaft, number: Int) {
@@ -308,14 +267,14 @@ fn FieldTest.examine_all(self, edit traces: List<Trace?>) -> List<Shaft> {
   proved require traces.size == 0 and every shaft in 0..@ratios.size { @can_examine(shaft) }
   claim result.size == @ratios.size and are_traced(result, traces, @gears)
   claim every number, shaft in result { @is_true_of(shaft, number) }
-  claim marks_have_live_witness(result, @dropouts, @options.min_turns)
+  claim @has_live_witness(result)
 
   var shafts = List<Shaft>()
   for shaft in 0..@ratios.size {
     invariant shafts.size == shaft and are_traced(shafts, traces, @gears)
     invariant every number, done in shafts { @is_true_of(done, number) }
     invariant every done in shafts {
-      if done.has_suspicious_tooth() { done.count_live(@dropouts) >= @options.min_turns }
+      if done.has_suspicious_tooth() { @has_enough_live_turns(done) }
     }
 
     var trace: Trace? = none
@@ -332,9 +291,7 @@ fn FieldTest.examine_all(self, edit traces: List<Trace?>) -> List<Shaft> {
   for shaft in 0..@ratios.size {
     invariant shafts.size == @ratios.size and are_traced(shafts, traces, @gears)
     invariant every number, done in shafts { @is_true_of(done, number) }
-    invariant any done in shafts {
-      done.verdict is :suspect and done.count_live(@dropouts) >= @options.min_turns
-    }
+    invariant any done in shafts { done.verdict is :suspect and @has_enough_live_turns(done) }
 
     if shafts[shaft].verdict is :suspect | :untested(:too_few_turns) { continue }
     if shafts[shaft].top_score() <= echo_score { continue }
@@ -352,7 +309,7 @@ fn Shaft.top_score(self) -> F64 { @teeth.first()?.score else 0.0 }
 // With fewer than `min_live_turns`, no tooth is suspicious. If one is, this also sets `trace`.
 fn FieldTest.examine(self, shaft: Size, min_live_turns: Int, edit trace: Trace?) -> Shaft {
   proved require @can_examine(shaft) and trace is none and min_live_turns <= @options.min_turns
-  claim if result.has_suspicious_tooth() { result.count_live(@dropouts) >= min_live_turns }
+  claim if result.has_suspicious_tooth() { @count_live(result) >= min_live_turns }
   claim @is_true_of(result, shaft)
   claim result.is_traced_by(trace, @gears)
 
@@ -389,13 +346,10 @@ fn FieldTest.examine_turns(
 
   claim result.ratio == @ratios[shaft] and result.turns == old turns
   claim result.has_fair_verdict(@options.min_turns)
-  claim result.has_all_teeth(shaft, @gears, @dropouts, @options)
-  claim if result.has_suspicious_tooth() { result.count_live(@dropouts) >= min_live_turns }
-  claim result.has_true_traces(@recording, @repaired)
-  claim result.is_scored_by_its_turns(
-    shaft, @gears, @ratios, @recording, @repaired, @dropouts, @options.suspicious_score,
-  )
-  claim result.is_judged_by_ear(shaft, @gears, @ratios, @recording, @repaired, @dropouts, @options)
+  claim @has_all_teeth(result, shaft)
+  claim if result.has_suspicious_tooth() { @count_live(result) >= min_live_turns }
+  claim @has_true_traces(result) and @has_true_scores(result, shaft)
+  claim @has_checked_verdict(result, shaft)
   claim result.is_traced_by(trace, @gears)
 
   ratio = @ratios[shaft]
@@ -476,7 +430,7 @@ table judge(
 
 fn FieldTest.is_sampled_too_slowly(self, ratio: Ratio, tooth_count: Int) -> Bool {
   proved require tooth_count > 0
-  claim result == outruns_samples(tooth_count, ratio, @recording, @repaired)
+  claim result == @outruns_samples(tooth_count, ratio)
   claim result or count_complete(ratio, @repaired) * tooth_count <= @recording.samples.size
 
   if @repaired.size < 2 { return false }
@@ -489,7 +443,7 @@ fn FieldTest.is_sampled_too_slowly(self, ratio: Ratio, tooth_count: Int) -> Bool
 
 fn FieldTest.is_sampled_coarsely(self, shaft: Size) -> Bool {
   proved require shaft < @ratios.size and @repaired.size >= 2
-  claim result == has_coarse_gear(shaft, @ratios[shaft], @gears, @recording, @repaired)
+  claim result == @has_coarse_gear(shaft, @ratios[shaft])
 
   @gears.any(gear => {
     gear.shaft == shaft

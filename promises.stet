@@ -1,21 +1,127 @@
 // The terms in which `analyze` makes its claims. None of this is built.
+//
+// A promise about one shaft is a method of the FieldTest, and takes the shaft and its number.
 
 part of gearbox
+
+// The field test that a report describes, worked out afresh from the report and the input.
+spec fn Report.field_test(
+  self,
+  recording: Recording,
+  gears: [Gear],
+  options: Options,
+) -> FieldTest {
+  require pulses.is_trust_earned(@pulses) and every gear in gears { gear.teeth >= 6 }
+
+  FieldTest {
+    recording,
+    repaired: @pulses,
+    gears,
+    ratios: @shafts.map(shaft => shaft.ratio),
+    options,
+    dropouts: dropouts.find(recording, @pulses, gears),
+  }
+}
+
+// ---- Turns ----
 
 // Whether a shaft lists enough turns to have traces, teeth and a limit.
 spec fn Shaft.is_averaged(self) -> Bool { @turns.size >= 2 }
 
-spec fn Shaft.count_live(self, dead: Dropouts) -> Int {
-  @turns.count(turn => dead.is_live(turn, @ratio))
+spec fn FieldTest.count_live(self, shaft: Shaft) -> Int {
+  shaft.turns.count(turn => @dropouts.is_live(turn, shaft.ratio))
 }
 
-// Whether no tooth is suspicious, or else one is on a shaft that has `min_turns` live turns.
-spec fn marks_have_live_witness(shafts: [Shaft], dead: Dropouts, min_turns: Int) -> Bool {
-  (every shaft in shafts { not shaft.has_suspicious_tooth() }) or any shaft in shafts {
-    shaft.has_suspicious_tooth() and shaft.count_live(dead) >= min_turns
+spec fn FieldTest.has_enough_live_turns(self, shaft: Shaft) -> Bool {
+  @count_live(shaft) >= @options.min_turns
+}
+
+// Whether a shaft has all of its usable turns, or else has a gear that's too fast for the samples.
+spec fn FieldTest.has_all_turns(self, shaft: Shaft, number: Int) -> Bool {
+  has_fast_gear = any gear in @gears {
+    gear.shaft == number and @outruns_samples(gear.teeth, shaft.ratio)
   }
+
+  (shaft.verdict is :untested(:sampled_too_slowly)) == has_fast_gear
+    and (has_fast_gear or every turn: Size {
+      shaft.turns.has(turn) == is_usable(turn, shaft.ratio, @repaired)
+    })
 }
 
+// Whether a gear gets no more than two samples for each tooth, between the first pulse and the
+// last.
+spec fn FieldTest.outruns_samples(self, teeth: Int, ratio: Ratio) -> Bool {
+  tach_turns = @repaired.size - 1
+  if tach_turns < 1 { return false }
+
+  samples = (@repaired[tach_turns].time - @repaired[0].time) * @recording.sample_rate
+  teeth_passed = F64(tach_turns) * (F64(ratio.turns) / F64(ratio.tach_turns)) * F64(teeth)
+  samples <= 2.0 * teeth_passed
+    or tach_turns * ratio.turns / ratio.tach_turns * teeth > @recording.samples.size
+}
+
+// ---- Measurements ----
+
+// Whether `average` is the mean of the shaft's `turns`, `residual` covers the same angles, and
+// there's a limit exactly when there are traces.
+spec fn FieldTest.has_true_traces(self, shaft: Shaft) -> Bool {
+  shaft.residual.size == shaft.average.size
+    and (shaft.average.size > 0) == shaft.is_averaged()
+    and (shaft.detection_limit is not none) == shaft.is_averaged()
+    and averaging.is_mean_of(shaft.average, @recording, @repaired, shaft.ratio, shaft.turns)
+}
+
+// The survey of the turns that the shaft lists.
+spec fn FieldTest.survey_of(self, shaft: Shaft, number: Int) -> Survey? {
+  min_points = (train.tooth_counts(number, @gears).max() else 0) * min_points_per_tooth
+  if not averaging.can_average(@recording, @repaired, shaft.ratio, shaft.turns, min_points) {
+    return none
+  }
+
+  Survey(@recording, @repaired, shaft.ratio, shaft.turns, min_points, @dropouts)
+}
+
+// The residual and the units that the shaft's live turns give. Neither this nor `survey_of` reads
+// `options`, so `min_turns` can't affect them.
+spec fn FieldTest.residual_of(self, shaft: Shaft, number: Int) -> (List<F64>, Units)? {
+  survey = @survey_of(shaft, number) else return none
+  (cleaned, counts) = (survey.cleaned, train.tooth_counts(number, @gears))
+  if not (can_resolve(cleaned.without_knocks, counts) and fit_shafts(@gears, @ratios.size)) {
+    return none
+  }
+
+  seen = sources.seen_from(shaft.ratio, @gears, @ratios)
+  meshing.Separated { residual, run } = meshing.separate(cleaned.without_knocks, counts, seen)
+  if residual.size == 0 or not cleaned.has_points(residual.size) { return none }
+
+  (residual, cleaned.find_units(residual, run))
+}
+
+// Whether the residual, the limit and each tooth's score are those that the shaft's turns give.
+spec fn FieldTest.has_true_scores(self, shaft: Shaft, number: Int) -> Bool {
+  if not shaft.is_averaged() { return true }
+
+  (residual, units) = @residual_of(shaft, number) else return false
+  identical(shaft.residual, residual)
+    and shaft.detection_limit is some(limit)
+    and identical(limit, teeth.detection_limit(units.heights, @options.suspicious_score))
+    and teeth.have_peak_scores(shaft.teeth, teeth.score_angles(residual, units.heights), @gears)
+}
+
+// Whether a shaft with traces ranks every tooth once. Those that reach the score are suspicious,
+// except that with too few live turns, none may be.
+spec fn FieldTest.has_all_teeth(self, shaft: Shaft, number: Int) -> Bool {
+  if not shaft.is_averaged() { return shaft.teeth.size == 0 }
+
+  lists_each_once(shaft.teeth, number, @gears)
+    and are_ranked(shaft.teeth)
+    and (are_marked_from(shaft.teeth, @options.suspicious_score)
+      or not (@has_enough_live_turns(shaft) or shaft.has_suspicious_tooth()))
+}
+
+// ---- Verdicts ----
+
+// Whether the verdict fits the number of turns, and whether any tooth is suspicious.
 spec fn Shaft.has_fair_verdict(self, min_turns: Int) -> Bool {
   has_suspect = @has_suspicious_tooth()
   match @verdict {
@@ -27,187 +133,84 @@ spec fn Shaft.has_fair_verdict(self, min_turns: Int) -> Bool {
   }
 }
 
-// Whether a shaft has all of its usable turns, or else has a gear that's too fast for the samples.
-spec fn Shaft.has_all_turns(
-  self,
-  number: Int,
-  gears: [Gear],
-  recording: Recording,
-  repaired: [Pulse],
-) -> Bool {
-  has_fast_gear = any gear in gears {
-    gear.shaft == number and outruns_samples(gear.teeth, @ratio, recording, repaired)
+// Whether a shaft with `min_turns` turns and no suspicious tooth gets the verdict of the first
+// check that it fails, and is healthy if it fails none.
+spec fn FieldTest.has_checked_verdict(self, shaft: Shaft, number: Int) -> Bool {
+  if shaft.turns.size < @options.min_turns or shaft.verdict is :suspect | :untested(:masked) {
+    return true
   }
 
-  (@verdict is :untested(:sampled_too_slowly)) == has_fast_gear
-    and (has_fast_gear
-      or every turn: Size { @turns.has(turn) == is_usable(turn, @ratio, repaired) })
-}
+  if @has_coarse_gear(number, shaft.ratio) {
+    return shaft.verdict is :untested(:needs_faster_sampling)
+  }
 
-// Whether a gear gets no more than two samples for each tooth, between the first pulse and the
-// last.
-spec fn outruns_samples(teeth: Int, ratio: Ratio, recording: Recording, repaired: [Pulse]) -> Bool {
-  tach_turns = repaired.size - 1
-  if tach_turns < 1 { return false }
+  survey = @survey_of(shaft, number) else return false
+  (_, units) = @residual_of(shaft, number) else return false
+  counts = train.tooth_counts(number, @gears)
+  if not can_resolve(shaft.average, counts) { return false }
 
-  samples = (repaired[tach_turns].time - repaired[0].time) * recording.sample_rate
-  teeth_passed = F64(tach_turns) * (F64(ratio.turns) / F64(ratio.tach_turns)) * F64(teeth)
-  samples <= 2.0 * teeth_passed
-    or tach_turns * ratio.turns / ratio.tach_turns * teeth > recording.samples.size
+  leakage = quantile(survey.average.standard_error, 0.5)
+  is_heard = (every count in counts { hearing.mesh_tone(shaft.average, counts, count) > leakage })
+    and @has_enough_live_turns(shaft)
+    and survey.loud_count >= @options.min_turns
+  if not is_heard {
+    shaft.verdict is :untested(:meshing_not_heard)
+  } else if not @is_within_allowance(shaft, number)
+      or units.has_obscured_peak(@options.suspicious_score) {
+    shaft.verdict is :untested(:too_noisy)
+  } else if not @is_lined_up(shaft, number) {
+    shaft.verdict is :untested(:bad_timing)
+  } else {
+    shaft.verdict is :healthy
+  }
 }
 
 // Whether a gear gets fewer than five samples for each tooth, between the first pulse and the last.
-spec fn has_coarse_gear(
-  number: Int,
-  ratio: Ratio,
-  gears: [Gear],
-  recording: Recording,
-  repaired: [Pulse],
-) -> Bool {
-  tach_turns = repaired.size - 1
+spec fn FieldTest.has_coarse_gear(self, number: Int, ratio: Ratio) -> Bool {
+  tach_turns = @repaired.size - 1
   if tach_turns < 1 { return false }
 
-  samples = (repaired[tach_turns].time - repaired[0].time) * recording.sample_rate
+  samples = (@repaired[tach_turns].time - @repaired[0].time) * @recording.sample_rate
   shaft_turns = F64(tach_turns) * (F64(ratio.turns) / F64(ratio.tach_turns))
-  any gear in gears {
+  any gear in @gears {
     gear.shaft == number and samples < 5.0 * (shaft_turns * F64(gear.teeth))
   }
 }
 
-spec fn Shaft.has_all_teeth(
-  self,
-  number: Int,
-  gears: [Gear],
-  dead: Dropouts,
-  options: Options,
-) -> Bool {
-  if not @is_averaged() { return @teeth.size == 0 }
-
-  lists_each_once(@teeth, number, gears)
-    and are_ranked(@teeth)
-    and (are_marked_from(@teeth, options.suspicious_score)
-      or (@count_live(dead) < options.min_turns and not @has_suspicious_tooth()))
-}
-
-// Whether `average` is the mean of the shaft's `turns`, `residual` covers the same angles, and
-// there's a limit exactly when there are traces.
-spec fn Shaft.has_true_traces(self, recording: Recording, repaired: [Pulse]) -> Bool {
-  @residual.size == @average.size
-    and (@average.size > 0) == @is_averaged()
-    and (@detection_limit is not none) == @is_averaged()
-    and averaging.is_mean_of(@average, recording, repaired, @ratio, @turns)
-}
-
-// The residual and the units that the shaft's live turns give. This isn't told `min_turns`, so that
-// can't affect them.
-spec fn Shaft.measure(
-  self,
-  number: Int,
-  gears: [Gear],
-  ratios: [Ratio],
-  recording: Recording,
-  repaired: [Pulse],
-  dead: Dropouts,
-) -> (List<F64>, Units)? {
-  counts = train.tooth_counts(number, gears)
-  min_points = (counts.max() else 0) * min_points_per_tooth
-  if not averaging.can_average(recording, repaired, @ratio, @turns, min_points) { return none }
-
-  cleaned = Survey(recording, repaired, @ratio, @turns, min_points, dead).cleaned
-  if not can_resolve(cleaned.without_knocks, counts) { return none }
-  if not fit_shafts(gears, ratios.size) { return none }
-
-  seen = sources.seen_from(@ratio, gears, ratios)
-  meshing.Separated { residual, run } = meshing.separate(cleaned.without_knocks, counts, seen)
-  (residual, cleaned.find_units(residual, run))
-}
-
-// Whether the residual, the limit and each tooth's score are those that were measured.
-spec fn Shaft.is_scored_by_its_turns(
-  self,
-  number: Int,
-  gears: [Gear],
-  ratios: [Ratio],
-  recording: Recording,
-  repaired: [Pulse],
-  dead: Dropouts,
-  suspicious_score: F64,
-) -> Bool {
-  if not @is_averaged() { return true }
-
-  (residual, units) = @measure(number, gears, ratios, recording, repaired, dead) else return false
-  identical(@residual, residual)
-    and @detection_limit is some(limit)
-    and identical(limit, teeth.detection_limit(units.heights, suspicious_score))
-    and teeth.have_peak_scores(@teeth, teeth.score_angles(residual, units.heights), gears)
-}
-
-// Whether a shaft with `min_turns` turns and no suspicious tooth gets the first of these that fits:
-// - It needs faster sampling if it has a coarse gear.
-// - It isn't heard unless each of its gears has a meshing tone above the average's median standard
-//   error, and it has `min_turns` live turns and as many loud ones.
-// - It's too noisy unless it's within the allowance, and knocks obscure no peak.
-// - It's healthy if its turns line up, and otherwise has bad timing.
-spec fn Shaft.is_judged_by_ear(
-  self,
-  number: Int,
-  gears: [Gear],
-  ratios: [Ratio],
-  recording: Recording,
-  repaired: [Pulse],
-  dead: Dropouts,
-  options: Options,
-) -> Bool {
-  if @turns.size < options.min_turns or @verdict is :suspect | :untested(:masked) { return true }
-  if has_coarse_gear(number, @ratio, gears, recording, repaired) {
-    return @verdict is :untested(:needs_faster_sampling)
-  }
-
-  counts = train.tooth_counts(number, gears)
-  min_points = (counts.max() else 0) * min_points_per_tooth
-  if not averaging.can_average(recording, repaired, @ratio, @turns, min_points) { return false }
-  if not can_resolve(@average, counts) { return false }
-
-  survey = Survey(recording, repaired, @ratio, @turns, min_points, dead)
-  (_, units) = @measure(number, gears, ratios, recording, repaired, dead) else return false
-  leakage = quantile(survey.average.standard_error, 0.5)
-  has_tones = every count in counts { hearing.mesh_tone(@average, counts, count) > leakage }
-  if not has_tones or min(@count_live(dead), survey.loud_count) < options.min_turns {
-    @verdict is :untested(:meshing_not_heard)
-  } else if not @is_within_allowance(number, gears, options.allowance)
-      or units.has_obscured_peak(options.suspicious_score) {
-    @verdict is :untested(:too_noisy)
-  } else if @is_lined_up(number, gears, ratios, recording, repaired) {
-    @verdict is :healthy
-  } else {
-    @verdict is :untested(:bad_timing)
-  }
+// Whether the shaft has a limit, of at most `allowance` times its quietest gear's meshing tone.
+spec fn FieldTest.is_within_allowance(self, shaft: Shaft, number: Int) -> Bool {
+  counts = train.tooth_counts(number, @gears)
+  can_resolve(shaft.average, counts)
+    and shaft.detection_limit is some(limit)
+    and limit <= @options.allowance * hearing.weakest_mesh(shaft.average, counts)
 }
 
 // Whether the turns that the shaft lists pass the rule on timing.
-spec fn Shaft.is_lined_up(
-  self,
-  number: Int,
-  gears: [Gear],
-  ratios: [Ratio],
-  recording: Recording,
-  repaired: [Pulse],
-) -> Bool {
-  counts = train.tooth_counts(number, gears)
-  if not averaging.can_average(recording, repaired, @ratio, @turns, 0) { return false }
-  if not (can_resolve(@average, counts) and fit_shafts(gears, ratios.size)) { return false }
+spec fn FieldTest.is_lined_up(self, shaft: Shaft, number: Int) -> Bool {
+  counts = train.tooth_counts(number, @gears)
+  if not averaging.can_average(@recording, @repaired, shaft.ratio, shaft.turns, 0) { return false }
+  if not (can_resolve(shaft.average, counts) and fit_shafts(@gears, @ratios.size)) { return false }
 
-  seen = sources.seen_from(@ratio, gears, ratios)
-  timing.are_lined_up(recording, repaired, @ratio, @turns, @average, counts, seen)
+  seen = sources.seen_from(shaft.ratio, @gears, @ratios)
+  timing.are_lined_up(@recording, @repaired, shaft.ratio, shaft.turns, shaft.average, counts, seen)
 }
 
-// Whether the shaft has a limit, of at most `allowance` times its quietest gear's meshing tone.
-spec fn Shaft.is_within_allowance(self, number: Int, gears: [Gear], allowance: F64) -> Bool {
-  counts = train.tooth_counts(number, gears)
-  can_resolve(@average, counts)
-    and @detection_limit is some(limit)
-    and limit <= allowance * hearing.weakest_mesh(@average, counts)
+// This guards the two rules on verdicts themselves, against a change that lets more shafts pass.
+pub proof fn FieldTest.healthy_takes_evidence(self, shaft: Shaft, number: Int) {
+  require shaft.has_fair_verdict(@options.min_turns), @has_checked_verdict(shaft, number)
+  require shaft.verdict is :healthy
+  claim not @has_coarse_gear(number, shaft.ratio)
+  claim @is_within_allowance(shaft, number) and @is_lined_up(shaft, number)
 }
+
+// Whether no tooth is suspicious, or else one is on a shaft that has `min_turns` live turns.
+spec fn FieldTest.has_live_witness(self, shafts: [Shaft]) -> Bool {
+  (every shaft in shafts { not shaft.has_suspicious_tooth() }) or any shaft in shafts {
+    shaft.has_suspicious_tooth() and @has_enough_live_turns(shaft)
+  }
+}
+
+// ---- Findings ----
 
 spec fn Shaft.has_suspicious_tooth(self) -> Bool {
   any tooth in @teeth { tooth.is_suspicious }
@@ -290,6 +293,8 @@ spec fn Shaft.keeps_measurements(self, before: Shaft) -> Bool {
       identical(tooth, Tooth { ..before.teeth[rank], finding: tooth.finding })
     }
 }
+
+// ---- Refusals ----
 
 spec fn Options.are_valid(self) -> Bool {
   @min_turns >= 2
