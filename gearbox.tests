@@ -640,7 +640,8 @@ fn gather(sketches: [Sketch]) -> Report {
 
     own = List.filled_by(64, point => if sketch.echoes.has(point) { 0.0 } else { residual[point] })
 
-    ranked = teeth.rank(scores, number, gears, 6.0)
+    var ranked = teeth.rank(scores, number, gears)
+    teeth.mark(edit ranked, 6.0)
     shafts.push(Shaft { verdict: :suspect, ratio: sketch.ratio, residual, teeth: ranked })
     traces.push(Trace {
       ratio: sketch.ratio,

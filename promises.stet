@@ -108,18 +108,21 @@ spec fn FieldTest.has_true_scores(self, shaft: Shaft, number: Int) -> Bool {
     and teeth.have_peak_scores(shaft.teeth, teeth.score_angles(residual, units.heights), @gears)
 }
 
-// Whether a shaft with traces ranks every tooth once. Those that reach the score are suspicious,
-// except that with too few live turns, none may be.
+// Whether a shaft with traces ranks every tooth once, and any other has none.
 spec fn FieldTest.has_all_teeth(self, shaft: Shaft, number: Int) -> Bool {
   if not shaft.is_averaged() { return shaft.teeth.size == 0 }
 
-  lists_each_once(shaft.teeth, number, @gears)
-    and are_ranked(shaft.teeth)
-    and (are_marked_from(shaft.teeth, @options.suspicious_score)
-      or not (@has_enough_live_turns(shaft) or shaft.has_suspicious_tooth()))
+  lists_each_once(shaft.teeth, number, @gears) and are_ranked(shaft.teeth)
 }
 
 // ---- Verdicts ----
+
+// Whether just the teeth that reach the score are suspicious. With too few live turns, it may
+// instead be that none is.
+spec fn FieldTest.has_true_marks(self, shaft: Shaft) -> Bool {
+  are_marked_from(shaft.teeth, @options.suspicious_score)
+    or not (@has_enough_live_turns(shaft) or shaft.has_suspicious_tooth())
+}
 
 // Whether the verdict fits the number of turns, and whether any tooth is suspicious.
 spec fn Shaft.has_fair_verdict(self, min_turns: Int) -> Bool {
@@ -147,7 +150,9 @@ spec fn FieldTest.has_checked_verdict(self, shaft: Shaft, number: Int) -> Bool {
   survey = @survey_of(shaft, number) else return false
   (_, units) = @residual_of(shaft, number) else return false
   counts = train.tooth_counts(number, @gears)
-  if not can_resolve(shaft.average, counts) { return false }
+  if not (can_resolve(shaft.average, counts) and survey.average.has_points(shaft.average.size)) {
+    return false
+  }
 
   leakage = quantile(survey.average.standard_error, 0.5)
   is_heard = (every count in counts { hearing.mesh_tone(shaft.average, counts, count) > leakage })
@@ -269,8 +274,8 @@ spec fn are_highest_first(findings: [Finding]) -> Bool {
   }
 }
 
-// Whether a shaft is as `examine` leaves it: suspect, and with a trace that has a point for each
-// tooth, exactly when a tooth is suspicious. No tooth has a finding yet.
+// Whether a shaft is ready for the findings. It's suspect exactly when a tooth is suspicious, and
+// then has a trace with a point for each tooth. No tooth has a finding yet.
 spec fn Shaft.is_traced_by(self, trace: Trace?, gears: [Gear]) -> Bool {
   (@verdict is :suspect) == @has_suspicious_tooth()
     and (every tooth in @teeth { tooth.finding is none })

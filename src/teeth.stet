@@ -74,16 +74,20 @@ pub spec fn are_ranked(teeth: [Tooth]) -> Bool {
   }
 }
 
-// Whether a tooth is suspicious exactly when there's a score to reach, and it does.
-pub spec fn are_marked_from(teeth: [Tooth], suspicious_score: F64?) -> Bool {
-  every tooth in teeth {
-    tooth.is_suspicious == (suspicious_score is some(needed) and tooth.score >= needed)
+// Whether a tooth is suspicious exactly when it reaches the score.
+pub spec fn are_marked_from(teeth: [Tooth], suspicious_score: F64) -> Bool {
+  every tooth in teeth { tooth.is_suspicious == (tooth.score >= suspicious_score) }
+}
+
+pub spec fn differ_only_in_marks(teeth: [Tooth], others: [Tooth]) -> Bool {
+  teeth.size == others.size and every at, tooth in teeth {
+    identical(tooth, Tooth { ..others[at], is_suspicious: tooth.is_suspicious })
   }
 }
 
-// Returns every tooth on `shaft`, highest score first. Ties keep the order of gears and teeth.
-// With no `suspicious_score`, none is suspicious.
-pub fn rank(scores: [F64], shaft: Int, gears: [Gear], suspicious_score: F64?) -> List<Tooth> {
+// Returns every tooth on `shaft`, highest score first, with none marked as suspicious. Ties keep
+// the order of gears and teeth.
+pub fn rank(scores: [F64], shaft: Int, gears: [Gear]) -> List<Tooth> {
   proved require every gear in gears {
     if gear.shaft == shaft { 0 < gear.teeth <= scores.size }
   }
@@ -91,15 +95,13 @@ pub fn rank(scores: [F64], shaft: Int, gears: [Gear], suspicious_score: F64?) ->
   claim lists_each_once(result, shaft, gears)
   claim have_peak_scores(result, scores, gears)
   claim are_ranked(result)
-  claim are_marked_from(result, suspicious_score)
-  claim every tooth in result { tooth.finding is none }
+  claim every tooth in result { not tooth.is_suspicious and tooth.finding is none }
 
   var ranked = List<Tooth>()
   for index, gear in gears {
     if gear.shaft != shaft { continue }
 
     for number, score in peak_scores(scores, gear.teeth) {
-      invariant are_marked_from(ranked, suspicious_score)
       invariant every g: Size {
         every n: Size {
           is_done = g < index or (g == index and n < number)
@@ -108,13 +110,18 @@ pub fn rank(scores: [F64], shaft: Int, gears: [Gear], suspicious_score: F64?) ->
         }
       }
 
-      is_suspicious = suspicious_score is some(needed) and score >= needed
-      ranked.push(Tooth { gear: index, number, score, is_suspicious })
+      ranked.push(Tooth { gear: index, number, score, is_suspicious: false })
     }
   }
 
   ranked.sort_by(tooth => -tooth.score)
   ranked
+}
+
+pub fn mark(edit teeth: [Tooth], suspicious_score: F64) {
+  claim are_marked_from(teeth, suspicious_score) and differ_only_in_marks(teeth, old teeth)
+
+  for edit tooth in teeth { tooth.is_suspicious = tooth.score >= suspicious_score }
 }
 
 // Returns the highest score at each tooth's angles.

@@ -3,7 +3,8 @@ import ./knocks { Cleaned }
 
 test "a shaft's teeth are ranked by their highest peak, and ties keep their order" {
   gears = [Gear { shaft: 1, teeth: 2 }, Gear { shaft: 0, teeth: 6 }, Gear { shaft: 1, teeth: 3 }]
-  ranked = rank([1.0, 6.0, 2.0, 5.9, 9.0, 0.0], 1, gears, 6.0)
+  var ranked = rank([1.0, 6.0, 2.0, 5.9, 9.0, 0.0], 1, gears)
+  mark(edit ranked, 6.0)
   expect ranked.map(tooth => (tooth.gear, tooth.number, tooth.score, tooth.is_suspicious)) == [
     (0, 1, 9.0, true),
     (2, 2, 9.0, true),
