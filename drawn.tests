@@ -1,4 +1,4 @@
-// Rules 4 and 5, the findings, and README.md's limits, on gearboxes that are drawn at random.
+// Rules 4 and 5, the findings, and the rates of error, on gearboxes that are drawn at random.
 //
 // The seeds are fixed, because a verdict is statistical: noise alone gets about one sound gearbox
 // in a few thousand accused, so fresh seeds would fail now and then with nothing wrong.
@@ -140,15 +140,15 @@ test "with only small gears, at most 1 chip in 200 is missed" {
   expect missed <= 5
 }
 
-// Adds up to one stray pulse for every ten real ones, and makes three gaps of up to four pulses.
+// Adds up to one extra pulse for every ten real ones, and makes three gaps of up to four pulses.
 fn Capture.damage_pulses(edit self, edit rng: Rng) {
-  strays = rng.sample(@pulse_times, 1 + rng.below(@pulse_times.size / 10))
+  extras = rng.sample(@pulse_times, 1 + rng.below(@pulse_times.size / 10))
   for _ in 0..3 {
     start = rng.below(@pulse_times.size - 4)
     @pulse_times.remove_range(start, start + rng.between(1, 4))
   }
 
-  for time in strays { @pulse_times.push(time + rng.float() / 25.0) }
+  for time in extras { @pulse_times.push(time + rng.float() / 25.0) }
   @pulse_times.sort()
 }
 
@@ -231,12 +231,12 @@ fn Tractor.report_with_gaps(self, edit rng: Rng) -> Report {
 
 test "a sound final drive is healthy, however its turns are broken up" {
   set_time_limit(300s)
-  doubted = count_errors(100, (edit rng) => {
+  unhealthy = count_errors(100, (edit rng) => {
     report = draw_final_drive(edit rng).report_with_gaps(edit rng)
     report.shafts.any(shaft => shaft.verdict is not :healthy)
   })
 
-  expect doubted == 0
+  expect unhealthy == 0
 }
 
 test "a chip on a final drive's first or last tooth gives just its finding" {
@@ -264,13 +264,13 @@ fn Tractor.draw_harmonics(edit self, edit rng: Rng) {
 
 test "a gearbox whose teeth are all alike is healthy, whatever their harmonics" {
   set_time_limit(300s)
-  doubted = count_errors(200, (edit rng) => {
+  unhealthy = count_errors(200, (edit rng) => {
     var tractor = draw_tractor(edit rng, ordinary)
     tractor.draw_harmonics(edit rng)
     tractor.capture().report().shafts.any(shaft => shaft.verdict is not :healthy)
   })
 
-  expect doubted == 0
+  expect unhealthy == 0
 }
 
 test "a chip gives just its finding, whatever the meshing's harmonics" {
@@ -374,10 +374,10 @@ test "knocks that ring for long, or meet at one angle, don't let a chip pass as 
   expect passed == 0
 }
 
-// Makes the bouncing, or each stage but `quiet_stage`, up to 6 times as loud as that stage.
+// Makes the rocking, or each stage but `quiet_stage`, up to 6 times as loud as that stage.
 fn Tractor.draw_din(edit self, edit rng: Rng, quiet_stage: Int) {
   if @stages.size == 1 or rng.chance(0.25) {
-    @bounce = 6.0 * rng.float()
+    @rocking = 6.0 * rng.float()
   } else {
     for stage, edit level in @loudness {
       if stage != quiet_stage { level = 1.0 + 5.0 * rng.float() }

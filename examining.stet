@@ -210,7 +210,7 @@ fn FieldTest.is_sampled_too_slowly(self, ratio: Ratio, tooth_count: Int) -> Bool
 
   if @repaired.size < 2 { return false }
 
-  // The test below covers this case too, but it rounds, so it couldn't be proved to limit a size.
+  // The test below covers this case too, but it rounds, so it couldn't be proved to bound a size.
   if count_complete(ratio, @repaired) > @recording.samples.size / tooth_count { return true }
 
   @samples_spanned() <= 2.0 * @teeth_passed(ratio, tooth_count)

@@ -11,7 +11,7 @@ const max_second_harmonic = 10.0
 type Evidence = confirms | contradicts | unheard | ambiguous
 
 // One gear that confirms the rate is enough, since another's mesh may be an octave from its own.
-// It takes most of them to contradict it, since a loud chip can drown the meshing in stray tones.
+// It takes most of them to contradict it, since a loud chip can drown the meshing in other tones.
 fn FieldTest.is_pulse_rate_wrong(self) -> Bool {
   proved require every shaft in 0..@ratios.size { @can_examine(shaft) }
 

@@ -20,9 +20,9 @@ pub data Tractor {
   // The sensor picks up no meshing from this stage.
   silent_stage: Int? = none,
 
-  // How loud each stage's meshing is, and the tractor's bouncing, which is at about 2 Hz.
+  // How loud each stage's meshing is, and the tractor's rocking, which is at about 2 Hz.
   loudness: List<F64> = [1.0, 1.0, 1.0],
-  bounce: F64 = 0.0,
+  rocking: F64 = 0.0,
 
   // The tones of every mesh, from its fundamental up.
   harmonics: List<Harmonic> = [
@@ -90,7 +90,7 @@ pub fn Tractor.capture(self) -> Capture {
     now = F64(capture.samples.size) / @sample_rate
     angle = engine_angle(now)
     var value = @noise * rng.normal() + 0.5 * (tau * 2.0 * angle).sin()
-    value += @bounce * (13.0 * now).sin() + @pump * (tau * @pump_order * angle).sin()
+    value += @rocking * (13.0 * now).sin() + @pump * (tau * @pump_order * angle).sin()
     for shaft, (driver, _) in @stages {
       if shaft == @silent_stage { continue }
 

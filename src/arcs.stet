@@ -1,4 +1,4 @@
-// Runs of neighboring teeth on a gear, and the points of a trace that they cover.
+// Rows of neighboring teeth on a gear, and the points of a trace that they cover.
 
 // `size` teeth from `first` on, of a gear that has `teeth`. It may cross the end of the turn.
 pub data Arc { first: Size, size: Size, teeth: Size } where first < teeth and 1 <= size <= teeth

@@ -4,7 +4,7 @@ import ./turns { usable_turns }
 
 // Averages three seconds in which shaft 0 speeds up evenly from 10 turns a second to 22. The
 // vibration is a function of that shaft's angle, in turns.
-fn run_up(speed: Ratio, vibration: fn(F64) -> F64) -> Average {
+fn speed_up(speed: Ratio, vibration: fn(F64) -> F64) -> Average {
   samples = List.filled_by(6000, i => {
     time = F64(i) / 2000.0
     F32(vibration(10.0 * time + 2.0 * time * time))
@@ -18,7 +18,7 @@ fn run_up(speed: Ratio, vibration: fn(F64) -> F64) -> Average {
 
 test "a tone that follows the shaft keeps its size and angle as the speed doubles" {
   (turns, tach_turns) = each((1, 1), (23, 47), (7, 3), (3, 19))
-  average = run_up(
+  average = speed_up(
     Ratio { turns, tach_turns },
     angle => (tau * 3.0 * angle * F64(turns) / F64(tach_turns)).sin(),
   )
@@ -30,7 +30,7 @@ test "a tone that follows the shaft keeps its size and angle as the speed double
 }
 
 test "a tone that follows another shaft averages out" {
-  average = run_up(Ratio { turns: 1, tach_turns: 1 }, angle => (tau * 3.4 * angle).sin())
+  average = speed_up(Ratio { turns: 1, tach_turns: 1 }, angle => (tau * 3.4 * angle).sin())
   expect average.mean.all(value => value.abs() < 0.001)
 
   // There are 45 turns, and a sine's variance is a half.
@@ -38,6 +38,6 @@ test "a tone that follows another shaft averages out" {
 }
 
 test "the slowest turn has a point for each of its samples" {
-  expect run_up(Ratio { turns: 1, tach_turns: 1 }, _ => 0.0).mean.size == 256
-  expect run_up(Ratio { turns: 10, tach_turns: 1 }, _ => 0.0).mean.size == 64
+  expect speed_up(Ratio { turns: 1, tach_turns: 1 }, _ => 0.0).mean.size == 256
+  expect speed_up(Ratio { turns: 10, tach_turns: 1 }, _ => 0.0).mean.size == 64
 }

@@ -9,10 +9,10 @@ const max_speed_change = 0.1
 // How far a pulse may be from where the last two turns predict it, as a fraction of a turn.
 const max_surprise = 0.02
 
-// A bouncing sensor, or the far edge of its target, gives echoes soon after the real pulse. One
+// A chattering sensor, or the far edge of its target, gives bounces soon after the real pulse. One
 // that came later in the turn couldn't be told from a real pulse whose neighbors were missed.
-const echo_span = 0.25
-const max_echoes = 7
+const bounce_span = 0.25
+const max_bounces = 7
 
 // Whether no time is earlier than one before it.
 pub spec fn is_in_order(times: [F64]) -> Bool {
@@ -26,12 +26,14 @@ pub spec fn is_steady(start: F64, middle: F64, end: F64) -> Bool {
   -0.1 <= (end - middle) / (middle - start) - 1.0 <= 0.1
 }
 
-// Whether each position in `run` is later than the one before, and each turn is steady.
-pub spec fn is_steady_run(run: [Size], times: [F64]) -> Bool {
-  (every at in run { at < times.size })
-    and (every i in 1..run.size { run[i - 1] < run[i] and times[run[i - 1]] < times[run[i]] })
-    and every i in 2..run.size {
-      is_steady(times[run[i - 2]], times[run[i - 1]], times[run[i]])
+// Whether each position in `streak` is later than the one before, and each turn is steady.
+pub spec fn is_steady_streak(streak: [Size], times: [F64]) -> Bool {
+  (every at in streak { at < times.size })
+    and (every i in 1..streak.size {
+      streak[i - 1] < streak[i] and times[streak[i - 1]] < times[streak[i]]
+    })
+    and every i in 2..streak.size {
+      is_steady(times[streak[i - 2]], times[streak[i - 1]], times[streak[i]])
     }
 }
 
@@ -45,20 +47,23 @@ pub spec fn is_turn(times: [F64], first: Int, second: Int) -> Bool {
 pub fn follow(times: [F64], first: Size, second: Size, max_turns: Size) -> List<Size> {
   proved require is_in_order(times) and is_turn(times, first, second)
   claim result.size >= 2 and result[0] == first and result[1] == second
-  claim is_steady_run(result, times)
+  claim is_steady_streak(result, times)
 
-  var run: List<Size> = [first, second], last = second
+  var streak: List<Size> = [first, second], last = second
   var period = times[second] - times[first]
   var least_change = -max_speed_change, most_change = max_speed_change
 
-  while run.size <= max_turns {
-    invariant run.size >= 2 and run[0] == first and run[1] == second and run[run.size - 1] == last
-    invariant is_steady_run(run, times)
-    invariant identical(period, times[last] - times[run[run.size - 2]])
+  while streak.size <= max_turns {
+    invariant streak.size >= 2
+      and streak[0] == first
+      and streak[1] == second
+      and streak[streak.size - 1] == last
+    invariant is_steady_streak(streak, times)
+    invariant identical(period, times[last] - times[streak[streak.size - 2]])
     invariant least_change >= -0.1 and most_change <= 0.1
     decreases times.size - last
 
-    // If several pulses fit, the earliest is the real one and the rest are its echoes.
+    // If several pulses fit, the earliest is the real one and the rest are its bounces.
     earliest = times[last] + period * (1.0 + least_change)
     next = last + 1 + times[last + 1..].partition_point(time => time < earliest)
     if next == times.size { break }
@@ -73,27 +78,30 @@ pub fn follow(times: [F64], first: Size, second: Size, max_turns: Size) -> List<
     least_change = max(change - max_surprise, -max_speed_change)
     most_change = min(change + max_surprise, max_speed_change)
     (last, period) = (next, next_period)
-    run.push(next)
+    streak.push(next)
   }
 
-  run
+  streak
 }
 
-// If `first` begins `turns` steady turns with nothing but echoes inside them, returns the pulse
+// If `first` begins `turns` steady turns with nothing but bounces inside them, returns the pulse
 // that ends the first of those. A beat is only picked up at such a place, since every second real
-// pulse keeps a steady beat too, and so do the echoes.
+// pulse keeps a steady beat too, and so do the bounces.
 pub fn pick_up(times: [F64], first: Size, turns: Size) -> Size? {
   proved require is_in_order(times)
   claim if result is some(second) { is_turn(times, first, second) }
 
-  for second in first + 1..min(first + 2 + max_echoes, times.size) {
+  for second in first + 1..min(first + 2 + max_bounces, times.size) {
     period = times[second] - times[first]
-    is_echo = first > 0 and times[first] - times[first - 1] < echo_span * period
-    if is_echo or not has_only_echoes(times, first, second, period) { continue }
+    is_bounce = first > 0 and times[first] - times[first - 1] < bounce_span * period
+    if is_bounce or not has_only_bounces(times, first, second, period) { continue }
 
-    run = follow(times, first, second, turns)
-    is_clean = every i in 1..run.size { has_only_echoes(times, run[i - 1], run[i], period) }
-    if run.size > turns and is_clean { return second }
+    streak = follow(times, first, second, turns)
+    is_clean = every i in 1..streak.size {
+      has_only_bounces(times, streak[i - 1], streak[i], period)
+    }
+
+    if streak.size > turns and is_clean { return second }
   }
 
   none
@@ -121,13 +129,13 @@ pub fn follow_doubles(
 
   period = times[second] - times[first]
   offsets = [times[start] - times[first], times[end] - times[second]]
-  if not offsets.all(offset => max_surprise < offset.abs() / period < echo_span) { return [] }
+  if not offsets.all(offset => max_surprise < offset.abs() / period < bounce_span) { return [] }
   follow(times, start, end, max_turns)
 }
 
-// Whether any pulses between `first` and `second` are echoes of `first`.
-pub fn has_only_echoes(times: [F64], first: Size, second: Size, period: F64) -> Bool {
+// Whether any pulses between `first` and `second` are bounces of `first`.
+pub fn has_only_bounces(times: [F64], first: Size, second: Size, period: F64) -> Bool {
   proved require first < second < times.size
 
-  times[second - 1] - times[first] < echo_span * period
+  times[second - 1] - times[first] < bounce_span * period
 }

@@ -20,7 +20,7 @@ test "a beat stops where the speed changes by more than 10% in a turn" {
   expect followed([0.0, 1.0, each(1.89, 2.11)]) == [0.0, 1.0]
 }
 
-test "a beat is picked up from a real pulse, and not from its echo" {
+test "a beat is picked up from a real pulse, and not from its bounce" {
   times = [0.0, 0.1, 1.0, 1.1, 2.0, 2.1, 3.0, 3.1, 4.0]
   expect pick_up(times, 0, 3) == 2
   expect pick_up(times, 1, 3) is none

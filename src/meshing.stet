@@ -15,7 +15,7 @@ import ./tones { Fit, Search, can_resolve, hearing_factor, reach_for }
 const max_sideband = 6
 
 // The multiples that count as a tone in each search. Above 1.5, an order is more tone than burst.
-// Clipping makes small tones of its own, so the search is repeated only once, more strictly.
+// Capping makes small tones of its own, so the search is repeated only once, more strictly.
 const removal_factors = [1.5, hearing_factor]
 
 // Up to this many teeth, tones are so close that they raise each other's level, and one search
@@ -23,8 +23,8 @@ const removal_factors = [1.5, hearing_factor]
 const max_crowded_teeth = 12
 const crowded_removal_factors = [1.5, 1.5, hearing_factor]
 
-// Peaks are clipped at this many standard deviations while the tones are fitted.
-const clipping_level = 1.5
+// Peaks are capped at this many standard deviations while the tones are fitted.
+const cap_level = 1.5
 const fitting_passes = 12
 
 // `run` has any teeth that were taken for a run of chips.
@@ -58,17 +58,17 @@ pub fn separate(mean: [F64], teeth: [Int], sources: [Source]) -> Separated {
 // Removes the offset, and any tones that `search` finds. It searches once for each factor.
 //
 // A burst has a share in those orders too. It hides the weaker tones, and deleting its share leaves
-// a ghost of it on every tooth. So each pass after the first fits the tones with the peaks clipped.
+// a ghost of it on every tooth. So each pass after the first fits the tones with the peaks capped.
 fn remove_tones(mean: [F64], search: Search, factors: [F64]) -> List<F64> {
   proved require mean.size.is_power_of_two()
   claim result.size == mean.size
 
-  var fit = Fit(mean), limit = F64.infinity()
+  var fit = Fit(mean), cap = F64.infinity()
   for pass in 0..fitting_passes {
-    clipped = fit.residual.map(value => value.clamp(-limit, limit))
-    if factors.get(pass) is some(factor) { fit.find_tones(clipped, search, factor) }
-    fit.subtract_tones(clipped)
-    limit = clipping_level * noise_level(fit.residual)
+    capped = fit.residual.map(value => value.clamp(-cap, cap))
+    if factors.get(pass) is some(factor) { fit.find_tones(capped, search, factor) }
+    fit.subtract_tones(capped)
+    cap = cap_level * noise_level(fit.residual)
   }
 
   fit.residual

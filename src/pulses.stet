@@ -109,9 +109,9 @@ fn count_from(times: [F64], first: Size, second: Size) -> Stretch {
     invariant stretch.ends_in_doubt(times) and are_honest(stretch.pulses, times)
     decreases times.size - stretch.end
 
-    run = follow_until_overtaken(times, stretch.end, next)
-    stretch.add_run(times, run)
-    previous = run[run.size - 2]
+    streak = follow_until_overtaken(times, stretch.end, next)
+    stretch.add_streak(times, streak)
+    previous = streak[streak.size - 2]
     if is_overtaken(times, previous, stretch.end) { return stretch }
 
     (gap, resumed) = cross_gap(times, previous, stretch.end) else return stretch
@@ -127,24 +127,24 @@ spec fn Stretch.ends_in_doubt(self, times: [F64]) -> Bool {
     and identical(@pulses[@pulses.size - 1], Pulse { time: times[@end], kind: :doubtful })
 }
 
-// Adds a steady run that begins at the end.
-fn Stretch.add_run(edit self, times: [F64], run: [Size]) {
-  proved require is_in_order(times) and beat.is_steady_run(run, times)
-  proved require run.size >= 2 and run[0] == @end
+// Adds a steady streak that begins at the end.
+fn Stretch.add_streak(edit self, times: [F64], streak: [Size]) {
+  proved require is_in_order(times) and beat.is_steady_streak(streak, times)
+  proved require streak.size >= 2 and streak[0] == @end
   proved require @ends_in_doubt(times) and are_honest(@pulses, times)
   claim @ends_in_doubt(times) and are_honest(@pulses, times)
   claim @end > old @end
-  claim @end == run[run.size - 1]
+  claim @end == streak[streak.size - 1]
 
   spec start = @pulses.size - 1
-  for i in 1..run.size {
-    invariant @end == run[i - 1] and @end >= old @end and (i == 1 or @end > old @end)
+  for i in 1..streak.size {
+    invariant @end == streak[i - 1] and @end >= old @end and (i == 1 or @end > old @end)
     invariant are_measured(@pulses, times) and are_rising(@pulses)
     invariant identical(@pulses[start + i - 1].time, times[@end])
     invariant @pulses[start + i - 1].kind
-      == if i == 1 or i == run.size { :doubtful } else { :trusted }
+      == if i == 1 or i == streak.size { :doubtful } else { :trusted }
     invariant if i > 1 {
-      identical(@pulses[start + i - 2].time, times[run[i - 2]])
+      identical(@pulses[start + i - 2].time, times[streak[i - 2]])
         and @pulses[start + i - 2].kind is not :filled_in
     }
 
@@ -152,29 +152,29 @@ fn Stretch.add_run(edit self, times: [F64], run: [Size]) {
       if @pulses[k].kind is :trusted { has_steady_sides(@pulses, k) }
     }
 
-    at = run[i]
-    is_last = i == run.size - 1
+    at = streak[i]
+    is_last = i == streak.size - 1
     @pulses.push(Pulse { time: times[at], kind: if is_last { :doubtful } else { :trusted } })
     @end = at
   }
 }
 
 // Follows a beat until it stops or is overtaken. It looks ahead in steps that double, so that a
-// short run never costs a pass over the rest of the recording.
+// short streak never costs a pass over the rest of the recording.
 fn follow_until_overtaken(times: [F64], first: Size, second: Size) -> List<Size> {
   proved require is_in_order(times) and is_turn(times, first, second)
-  claim result.size >= 2 and result[0] == first and beat.is_steady_run(result, times)
+  claim result.size >= 2 and result[0] == first and beat.is_steady_streak(result, times)
 
   var max_turns: Size = turns_to_start
   loop {
     decreases max(times.size - max_turns, 0)
 
-    run = beat.follow(times, first, second, max_turns)
-    for i in 1..run.size {
-      if is_overtaken(times, run[i - 1], run[i]) { return run[..=i] }
+    streak = beat.follow(times, first, second, max_turns)
+    for i in 1..streak.size {
+      if is_overtaken(times, streak[i - 1], streak[i]) { return streak[..=i] }
     }
 
-    if run.size <= max_turns or max_turns >= times.size { return run }
+    if streak.size <= max_turns or max_turns >= times.size { return streak }
     max_turns = min(2 * max_turns, times.size)
   }
 }
@@ -229,7 +229,7 @@ fn cross_gap(times: [F64], previous: Size, from: Size) -> (Stretch, Size)? {
     }
 
     // In a burst of noise some pulse always fits, so one only counts if it stands alone.
-    if beat.has_only_echoes(times, gap.end, at, period)
+    if beat.has_only_bounces(times, gap.end, at, period)
         and count_turns(elapsed, period, period) is some(turns)
         and turns <= max_gap_to_lone_pulse {
       gap.advance(times, at, turns)

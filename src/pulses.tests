@@ -34,7 +34,7 @@ test "a turn in which the shaft lurched isn't trusted" {
   expect drawn(repair(steady(0, 10) + late)) == "?||||||||??|||?"
 }
 
-test "a stray pulse near where a real one was missed isn't trusted" {
+test "an extra pulse near where a real one was missed isn't trusted" {
   times = steady(0, 10) + [each(10.985, 11.015)] + steady(12, 16)
   expect drawn(repair(times)) == "?||||||||?.?|||?"
 }
@@ -49,7 +49,7 @@ test "a lone pulse only carries the count over three turns" {
   expect repair(steady(0, 20) + [23.0, 27.0] + steady(30, 40)).size == 20
 }
 
-test "the count is lost after 32 turns with no steady run" {
+test "the count is lost after 32 turns with no steady streak" {
   // After turn 19, two pulses in every four are missed. Turn 51 is the 32nd in doubt.
   (resumed, counted) = each((54, 64), (58, 20))
   patchy = List.filled_by(resumed - 20, i => 20 + i).filter(turn => turn % 4 >= 2)
@@ -62,7 +62,7 @@ test "a pulse that's always doubled a third of a turn later gives no count" {
   expect repair((steady(0, 30) + doubles).sorted()).is_empty()
 }
 
-test "an echo of every pulse is dropped, even where the real one is missed" {
+test "a bounce of every pulse is dropped, even where the real one is missed" {
   delay = each(0.0, 0.005, 0.03, 0.08, 0.2)
   times = (steady(0, 15) + steady(16, 30) + steady(0, 30).map(time => time + delay)).sorted()
   pulses = repair(times)
@@ -96,10 +96,11 @@ test "a gap across which the speed changed too much loses the count" {
   expect repaired_times(steady(0, 20) + slower) == steady(0, 20)
 }
 
-test "a count can start with seven echoes of each pulse, but not eight" {
+test "a count can start with seven bounces of each pulse, but not eight" {
   // With eight, the only beat that's found is inside one burst, which is far too short to test.
-  (echoes, counted) = each((7, 20), (8, 9))
-  times = steady(0, 20).flat_map(time => steady(0, 1 + echoes).map(echo => time + 0.025 * echo))
+  (bounces, counted) = each((7, 20), (8, 9))
+  times =
+    steady(0, 20).flat_map(time => steady(0, 1 + bounces).map(bounce => time + 0.025 * bounce))
   expect repair(times).size == counted
 }
 
@@ -153,11 +154,11 @@ fn worst_error(pulses: [Pulse]) -> F64 {
 
 // The seeds are fixed, because in about one of 40,000 the noise itself keeps the beat for three
 // turns or more, which nothing could tell from a real shaft.
-test "a mix of faults neither slips the count nor gets a stray pulse trusted" {
+test "a mix of faults neither slips the count nor gets an extra pulse trusted" {
   for seed in 0..500 { expect worst_error(repair(damaged_times(seed))) < 0.03 }
 }
 
-test "a stray pulse at either end of a steady run isn't trusted" {
+test "an extra pulse at either end of a steady streak isn't trusted" {
   expect worst_error(repair(damaged_times(each(256, 963103868)))) < 0.03
 }
 
@@ -165,13 +166,13 @@ test "lone pulses in a burst of noise don't slip the count" {
   expect worst_error(repair(damaged_times(each(5559, 39368, 68087, 121368, 535161)))) < 0.03
 }
 
-test "the count resumes on the real pulses, and not on echoes that outlasted them" {
-  echoes = steady(0, 60).map(time => time + 0.05)
-  pulses = repair((steady(0, 20) + steady(25, 60) + echoes).sorted())
+test "the count resumes on the real pulses, and not on bounces that outlasted them" {
+  bounces = steady(0, 60).map(time => time + 0.05)
+  pulses = repair((steady(0, 20) + steady(25, 60) + bounces).sorted())
   expect pulses.size == 60 and pulses[40] == Pulse { time: 40.0, kind: :trusted }
 }
 
-test "a count never moves to the echoes, however long the real pulses are missed" {
+test "a count never moves to the bounces, however long the real pulses are missed" {
   var rng = random.new(each(0..500)), times = List<F64>()
   (delay, start, missed) = (0.03 + 0.15 * rng.float(), rng.between(10, 100), rng.between(1, 60))
   for turn in 0..200 {
@@ -179,12 +180,13 @@ test "a count never moves to the echoes, however long the real pulses are missed
     times.push(wandering_time(turn) + delay)
   }
 
-  // Echoes may carry the count through a gap, and a step back of about 0.1 of a turn then loses it.
+  // Bounces may carry the count through a gap, and a step back of about 0.1 of a turn then loses
+  // it.
   var pulses = repair(times)
   if missed <= 7 and not 0.08 < delay < 0.12 {
     expect pulses.size == 200
   } else if not List.filled_by(200, wandering_time).has(pulses[0].time) {
-    // A new count began on the echoes, so all of its angles are measured from those.
+    // A new count began on the bounces, so all of its angles are measured from those.
     for edit pulse in pulses { pulse.time -= delay }
   }
 
@@ -193,16 +195,16 @@ test "a count never moves to the echoes, however long the real pulses are missed
 
 test "a count never moves between the real pulses and doubles that come before them" {
   var rng = random.new(each(0..500)), times = List<F64>()
-  (lead, start, end) = (0.03 + 0.15 * rng.float(), rng.between(10, 90), rng.between(110, 220))
+  (head_start, start, end) = (0.03 + 0.15 * rng.float(), rng.between(10, 90), rng.between(110, 220))
   missed = rng.between(start + 3, 105)
   for turn in 0..200 {
-    if start <= turn < end { times.push(wandering_time(turn) - lead) }
+    if start <= turn < end { times.push(wandering_time(turn) - head_start) }
     if turn != missed { times.push(wandering_time(turn)) }
   }
 
   var pulses = repair(times)
   if not List.filled_by(200, wandering_time).has(pulses[0].time) {
-    for edit pulse in pulses { pulse.time += lead }
+    for edit pulse in pulses { pulse.time += head_start }
   }
 
   expect pulses.size >= 50 and worst_error(pulses) < 1e-12
@@ -216,7 +218,7 @@ test "hours of pulses that keep dropping to half their rate are repaired in time
 }
 
 test "hours of pulses are repaired in time, whichever fault keeps coming back" {
-  // In a bad spell, only every `kept`th pulse comes, and `extra` is the chance of a stray one.
+  // In a bad spell, only every `kept`th pulse comes, and `extra` is the chance of an extra one.
   (kept, extra) = each((2, 0.0), (3, 0.0), (1000, 0.0), (1, 1.0), (1000, 1.0))
   var rng = random.new(kept), times = List<F64>(), turn = 0
   while times.size < 500_000 {

@@ -45,8 +45,8 @@ const fitting_passes = 30
 // Leaving teeth out makes the tones seem weaker, so each pass subtracts more than it measures.
 const fitting_gain = 1.5
 
-// Other damage is clipped at this many standard deviations.
-const clipping_level = 3.0
+// Other damage is capped at this many standard deviations.
+const cap_level = 3.0
 
 // In weighing the evidence, orders count once they have about this multiple of the noise's power.
 const min_order_power = 10.0
@@ -86,8 +86,8 @@ fn search_for_run(mean: [F64], teeth: [Int], frequencies: [F64], attempt: Attemp
 
   var arc = try loudest_run(fit.residual, teeth)
   for pass in 1..=fitting_passes {
-    limit = clipping_level * noise_level(fit.residual)
-    others = without(fit.residual, arc).map(value => value.clamp(-limit, limit))
+    cap = cap_level * noise_level(fit.residual)
+    others = without(fit.residual, arc).map(value => value.clamp(-cap, cap))
     if pass % passes_per_search == 0 { fit.find_tones(others, search, later_factor) }
     fit.subtract_tones(others, fitting_gain)
     arc = try loudest_run(fit.residual, teeth)

@@ -11,7 +11,7 @@ pub fn quantile(values: [F64], fraction: F64) -> F64 {
   found[0]
 }
 
-// Samples are finite F32s, and no sum of them or of their squares comes near an F64's limit.
+// Samples are finite F32s, and no sum of them or of their squares comes near overflowing an F64.
 pub fn trace_has_nan() -> never { panic("a trace has no NaN") }
 
 pub fn standard_deviation(values: [F64]) -> F64 {

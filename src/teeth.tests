@@ -36,7 +36,7 @@ test "a peak of either sign is measured against the background" {
 
 test "a peak that came from one turn scores low" { expect peak_score(100.0, 100.0) == 2.0 }
 
-test "turns that differ everywhere and still cancel only limit a score by one turn's worth" {
+test "turns that differ everywhere and still cancel only lower a score by one turn's worth" {
   var average = average_of([15.0, 0.6745, -0.6745, 0.6745], [48.0; 4])
   expect scores_of(average.without_knocks, average)[0] == 10.0
 

@@ -57,7 +57,7 @@ static bool final_drive_is_accused(void) {
   return is_accused(record(tractor, seconds_for(&tractor, 48)));
 }
 
-static bool rich_meshing_is_doubted(void) {
+static bool rich_meshing_is_not_healthy(void) {
   const int ranges[6][2] = {{13, 35}, {20, 60}, {13, 35}, {20, 60}, {13, 35}, {20, 60}};
   Tractor tractor = draw_tractor(ranges);
   tractor.harmonics = (double[]){1, 0.5, 0.33, 0.25, 0.2, 0.16};
@@ -110,7 +110,7 @@ static Tally tally_knocks(int knocks, int trials) {
   return tally;
 }
 
-static bool a_stony_field_seldom_casts_doubt(void) {
+static bool a_stony_field_is_mostly_healthy(void) {
   state = 1;
   Tally twenty = tally_knocks(20, 2000), forty = tally_knocks(40, 1000);
   return twenty.accused + forty.accused <= 2 && twenty.healthy >= 1900;
@@ -119,10 +119,10 @@ static bool a_stony_field_seldom_casts_doubt(void) {
 int main(void) {
   bool is_right = true;
   is_right &= is_rare("a sound final drive is accused", final_drive_is_accused, 1, 300);
-  is_right &= is_rare("six harmonics aren't healthy", rich_meshing_is_doubted, 1, 200);
+  is_right &= is_rare("six harmonics aren't healthy", rich_meshing_is_not_healthy, 1, 200);
   is_right &= is_rare("twenty knocks make a chip healthy", knocks_hide_a_chip, 3, 300);
   is_right &= is_rare("twenty knocks are accused", knocks_are_accused, 0, 300);
   is_right &= is_rare("twenty knocks leave a chip unnamed", knocks_leave_a_chip_unnamed, 15, 300);
-  is_right &= a_stony_field_seldom_casts_doubt();
+  is_right &= a_stony_field_is_mostly_healthy();
   return !is_right;
 }
