@@ -1,66 +1,16 @@
-// Rules 4 and 5, the findings, and the rates of error, on gearboxes that are drawn at random.
-//
-// The seeds are fixed, because a verdict is statistical: noise alone gets about one sound gearbox
-// in a few thousand accused, so fresh seeds would fail now and then with nothing wrong.
+// Tests on gearboxes that are drawn at random.
 
 import math { tau }
 import random { Rng }
 import ./gearbox { GearTooth, Options, Report, Shaft }
-import ./simulated { Capture, Chip, Harmonic, Tractor, engine_angle, engine_time }
-
-// The range of every gear's tooth count.
-data Sizes { fewest: Int, most: Int }
-
-const ordinary = Sizes { fewest: 13, most: 60 }
-const small = Sizes { fewest: 6, most: 12 }
-
-// Draws one to three stages. The slowest shaft makes `turns` turns, and the fastest mesh gets 10 to
-// 16 samples for each tooth.
-fn draw_tractor(edit rng: Rng, sizes: Sizes, turns: F64 = 40.0) -> Tractor {
-  var stages = List<(Int, Int)>(), speed = 1.0, slowest = 1.0, fastest_mesh = 0.0
-  for _ in 0..rng.between(1, 3) {
-    driver = rng.between(sizes.fewest, sizes.most)
-    driven = rng.between(sizes.fewest, sizes.most)
-    stages.push((driver, driven))
-    fastest_mesh = max(fastest_mesh, speed * F64(driver))
-    speed *= F64(driver) / F64(driven)
-    slowest = min(slowest, speed)
-  }
-
-  Tractor {
-    stages,
-    noise: [0.0, 0.02, 0.3, 1.0][rng.below(4)],
-    tach_turns: (turns / slowest).to_int() else panic("a speed is positive"),
-    sample_rate: 25.0 * fastest_mesh * (10.0 + 6.0 * rng.float()),
-    seed: rng.below(1_000_000),
-  }
-}
-
-fn Tractor.tooth_count(self, gear: Int) -> Int {
-  (driver, driven) = @stages[gear / 2]
-  if gear % 2 == 0 { driver } else { driven }
-}
-
-fn Tractor.draw_chip(edit self, edit rng: Rng) -> Chip {
-  gear = rng.below(2 * @stages.size)
-  chip = Chip { gear, tooth: rng.below(@tooth_count(gear)) }
-  @chips.push(chip)
-  chip
-}
-
-fn Chip.shaft(self) -> Int { (@gear + 1) / 2 }
-fn Chip.shaft_in(self, report: Report) -> Shaft { report.shafts[@shaft()] }
-
-// The gear's first tooth in the ranking, if that's suspicious.
-fn Chip.blamed_tooth(self, report: Report) -> Int? {
-  first = try @shaft_in(report).teeth.first_where(tooth => tooth.gear == @gear)
-  if first.is_suspicious { first.number } else { none }
-}
+import ./tests/drawing { Sizes, count_errors, draw_chip, draw_din, draw_tractor, ordinary, small }
+import ./tests/reading { blamed_tooth, highest_score, is_accused, is_healthy, is_named, shaft_of }
+import ./tests/simulated { Capture, Chip, Harmonic, Tractor, engine_angle, engine_time }
 
 test "a sound gearbox is healthy" {
   var rng = random.new(each(0..300))
   report = draw_tractor(edit rng, ordinary).capture().report()
-  expect report.shafts.all(shaft => shaft.verdict is :healthy)
+  expect is_healthy(report)
 }
 
 test "a sound gearbox isn't accused if pulse times are rounded to samples" {
@@ -70,36 +20,23 @@ test "a sound gearbox isn't accused if pulse times are rounded to samples" {
     time = (time * capture.sample_rate).round() / capture.sample_rate
   }
 
-  expect not capture.report().shafts.any(shaft => shaft.verdict is :suspect)
+  expect not is_accused(capture.report())
 }
 
 test "a chipped tooth is ranked first on its gear" {
   var rng = random.new(each(2000..2300))
   var tractor = draw_tractor(edit rng, ordinary)
-  chip = tractor.draw_chip(edit rng)
+  chip = draw_chip(edit tractor, edit rng)
   report = tractor.capture().report()
-  expect chip.blamed_tooth(report) == chip.tooth
-  expect chip.shaft_in(report).verdict == :suspect
+  expect blamed_tooth(chip, report) == chip.tooth
+  expect shaft_of(chip, report).verdict == :suspect
 }
-
-// Counts the seeds for which `goes_wrong` is true.
-fn count_errors(seeds: Size, goes_wrong: fn(edit Rng) -> Bool) -> Int {
-  var errors = 0
-  for seed in 0..seeds {
-    var rng = random.new(seed)
-    if goes_wrong(edit rng) { errors += 1 }
-  }
-
-  errors
-}
-
-fn Shaft.highest_score(self) -> F64 { @teeth.first()?.score else 0.0 }
 
 test "at most 1 chip in 5 also marks another shaft" {
   set_time_limit(300s)
   spread = count_errors(300, (edit rng) => {
     var tractor = draw_tractor(edit rng, ordinary)
-    _ = tractor.draw_chip(edit rng)
+    _ = draw_chip(edit tractor, edit rng)
     shafts = tractor.capture().report().shafts
     shafts.count(shaft => shaft.teeth.any(tooth => tooth.is_suspicious)) > 1
   })
@@ -111,9 +48,9 @@ test "at most 1 chip in 30 scores higher on another shaft" {
   set_time_limit(300s)
   misled = count_errors(300, (edit rng) => {
     var tractor = draw_tractor(edit rng, ordinary)
-    chip = tractor.draw_chip(edit rng)
+    chip = draw_chip(edit tractor, edit rng)
     report = tractor.capture().report()
-    report.shafts.any(shaft => shaft.highest_score() > chip.shaft_in(report).highest_score())
+    report.shafts.any(shaft => highest_score(shaft) > highest_score(shaft_of(chip, report)))
   })
 
   expect misled <= 10
@@ -123,7 +60,7 @@ test "at most 1 chip in 30 scores higher on another shaft" {
 test "with only small gears, at most 1 sound gearbox in 200 is accused" {
   set_time_limit(300s)
   accused = count_errors(1000, (edit rng) => {
-    draw_tractor(edit rng, small).capture().report().shafts.any(shaft => shaft.verdict is :suspect)
+    is_accused(draw_tractor(edit rng, small).capture().report())
   })
 
   expect accused <= 5
@@ -133,8 +70,8 @@ test "with only small gears, at most 1 chip in 200 is missed" {
   set_time_limit(300s)
   missed = count_errors(1000, (edit rng) => {
     var tractor = draw_tractor(edit rng, small)
-    chip = tractor.draw_chip(edit rng)
-    chip.blamed_tooth(tractor.capture().report()) != chip.tooth
+    chip = draw_chip(edit tractor, edit rng)
+    blamed_tooth(chip, tractor.capture().report()) != chip.tooth
   })
 
   expect missed <= 5
@@ -155,17 +92,14 @@ fn Capture.damage_pulses(edit self, edit rng: Rng) {
 test "missed and doubled pulses don't move the blame" {
   var rng = random.new(each(3000..3200))
   var tractor = draw_tractor(edit rng, ordinary, turns: 80.0)
-  chip = tractor.draw_chip(edit rng)
+  chip = draw_chip(edit tractor, edit rng)
   var capture = tractor.capture()
   capture.damage_pulses(edit rng)
   report = capture.report()
 
   // Teeth are numbered from the report's first pulse, which may not be the real first.
   teeth = F64(tractor.tooth_count(chip.gear))
-  var passed = engine_angle(report.pulses[0].time).round() * teeth
-  for (driver, driven) in tractor.stages[..(chip.gear + 1) / 2] {
-    passed *= F64(driver) / F64(driven)
-  }
+  passed = engine_angle(report.pulses[0].time).round() * tractor.mesh_order(chip.gear)
 
   // A chip's two peaks are 0.12 of a tooth from its middle, so they may then fall on two teeth.
   expected = [-0.15, 0.15].map(peak => {
@@ -173,7 +107,7 @@ test "missed and doubled pulses don't move the blame" {
     (angle - teeth * (angle / teeth).floor()).to_int()
   })
 
-  expect expected.has(chip.blamed_tooth(report))
+  expect expected.has(blamed_tooth(chip, report))
 }
 
 // Puts the pulses off by about `seconds`, through rounding, jitter, a delay or a clock that drifts.
@@ -193,19 +127,15 @@ test "a sharp chip doesn't pass as healthy, however the pulse times are off" {
   set_time_limit(300s)
   passed = count_errors(300, (edit rng) => {
     var tractor = draw_tractor(edit rng, ordinary)
-    chip = Chip { ..tractor.draw_chip(edit rng), sharpness: 16.0 }
+    chip = Chip { ..draw_chip(edit tractor, edit rng), sharpness: 16.0 }
     (tractor.chips, tractor.sample_rate) = ([chip], 2.0 * tractor.sample_rate)
     tractor.noise = 0.3
 
     // The error is up to twice the time that the chipped tooth is in mesh.
-    var tooth_seconds = 1.0 / (25.0 * F64(tractor.tooth_count(chip.gear)))
-    for (driver, driven) in tractor.stages[..chip.shaft()] {
-      tooth_seconds *= F64(driven) / F64(driver)
-    }
-
+    tooth_seconds = 1.0 / (25.0 * tractor.mesh_order(chip.gear))
     var capture = tractor.capture()
     capture.mistime_pulses(edit rng, 2.0 * tooth_seconds * (1.0 - rng.float()))
-    chip.shaft_in(capture.report()).verdict is :healthy
+    shaft_of(chip, capture.report()).verdict is :healthy
   })
 
   expect passed == 0
@@ -233,7 +163,7 @@ test "a sound final drive is healthy, however its turns are broken up" {
   set_time_limit(300s)
   unhealthy = count_errors(100, (edit rng) => {
     report = draw_final_drive(edit rng).report_with_gaps(edit rng)
-    report.shafts.any(shaft => shaft.verdict is not :healthy)
+    not is_healthy(report)
   })
 
   expect unhealthy == 0
@@ -245,7 +175,7 @@ test "a chip on a final drive's first or last tooth gives just its finding" {
   chip = Chip { gear: 3, tooth: rng.below(2) * (tractor.tooth_count(3) - 1) }
   tractor.chips.push(chip)
   report = tractor.report_with_gaps(edit rng)
-  expect chip.is_named_in(report) and report.findings.size == 1
+  expect is_named(chip, report) and report.findings.size == 1
 }
 
 // Gives every tooth the same three to eight harmonics, and samples fast enough for them.
@@ -267,7 +197,7 @@ test "a gearbox whose teeth are all alike is healthy, whatever their harmonics" 
   unhealthy = count_errors(200, (edit rng) => {
     var tractor = draw_tractor(edit rng, ordinary)
     tractor.draw_harmonics(edit rng)
-    tractor.capture().report().shafts.any(shaft => shaft.verdict is not :healthy)
+    not is_healthy(tractor.capture().report())
   })
 
   expect unhealthy == 0
@@ -277,9 +207,9 @@ test "a chip gives just its finding, whatever the meshing's harmonics" {
   var rng = random.new(each(9100..9150))
   var tractor = draw_tractor(edit rng, ordinary)
   tractor.draw_harmonics(edit rng)
-  chip = tractor.draw_chip(edit rng)
+  chip = draw_chip(edit tractor, edit rng)
   report = tractor.capture().report()
-  expect chip.is_named_in(report) and report.findings.size == 1
+  expect is_named(chip, report) and report.findings.size == 1
 }
 
 // Adds `count` knocks, each up to `height` times as loud as the meshing.
@@ -295,33 +225,31 @@ test "knocks don't get a sound gearbox accused" {
   var rng = random.new(each(4000..4100))
   var capture = draw_tractor(edit rng, ordinary).capture()
   capture.draw_knocks(edit rng, count, height)
-  expect not capture.report().shafts.any(shaft => shaft.verdict is :suspect)
+  expect not is_accused(capture.report())
 }
 
 test "a knock doesn't hide a chip" {
   var rng = random.new(each(4100..4200))
   var tractor = draw_tractor(edit rng, ordinary)
-  chip = tractor.draw_chip(edit rng)
+  chip = draw_chip(edit tractor, edit rng)
   var capture = tractor.capture()
   capture.draw_knocks(edit rng, 1, 300.0)
-  expect chip.blamed_tooth(capture.report()) == chip.tooth
+  expect blamed_tooth(chip, capture.report()) == chip.tooth
 }
 
 test "a knock doesn't hide a chip that it lands on" {
   set_time_limit(300s)
   hidden = count_errors(200, (edit rng) => {
     var tractor = draw_tractor(edit rng, ordinary)
-    chip = tractor.draw_chip(edit rng)
+    chip = draw_chip(edit tractor, edit rng)
 
     // It begins as the chipped tooth comes into mesh, in one of the shaft's turns.
-    var angle = F64(rng.between(15, 30)) + F64(chip.tooth) / F64(tractor.tooth_count(chip.gear))
-    for (driver, driven) in tractor.stages[..chip.shaft()] { angle *= F64(driven) / F64(driver) }
-    start = (engine_time(angle) * tractor.sample_rate).to_int() else panic("the time is finite")
-
     var capture = tractor.capture()
+    turns = F64(rng.between(15, 30)) + F64(chip.tooth) / F64(tractor.tooth_count(chip.gear))
+    start = capture.sample_at(turns / tractor.speed(chip.shaft()))
     (pitch, seconds) = (0.01 + 0.2 * rng.float(), 0.0005 + 0.005 * rng.float())
     capture.knock(start, 300.0.pow(rng.float()), pitch, seconds)
-    chip.blamed_tooth(capture.report()) != chip.tooth
+    blamed_tooth(chip, capture.report()) != chip.tooth
   })
 
   expect hidden == 0
@@ -330,9 +258,7 @@ test "a knock doesn't hide a chip that it lands on" {
 // Adds knocks that all ring alike, for several of `gear`'s teeth and near the pitch of its meshing.
 // Either up to 40 come at any time, or 4 to 7 meet at one angle of its shaft.
 fn Tractor.capture_among_stones(self, edit rng: Rng, gear: Int) -> Capture {
-  var speed = 1.0
-  for (driver, driven) in @stages[..(gear + 1) / 2] { speed *= F64(driver) / F64(driven) }
-  meshing = 25.0 * speed * F64(@tooth_count(gear))
+  (speed, meshing) = (@speed((gear + 1) / 2), 25.0 * @mesh_order(gear))
   (height, seconds) = (5.0 + 25.0 * rng.float(), (1.0 + 2.0 * rng.float()) / meshing)
   pitch = (0.7 + 0.8 * rng.float()) * meshing / @sample_rate
 
@@ -345,8 +271,7 @@ fn Tractor.capture_among_stones(self, edit rng: Rng, gear: Int) -> Capture {
 
   var capture = @capture()
   for angle in angles {
-    start = (engine_time(angle) * @sample_rate).to_int() else panic("the time is finite")
-    capture.knock(start, height, pitch, seconds)
+    capture.knock(capture.sample_at(angle), height, pitch, seconds)
   }
 
   capture
@@ -367,31 +292,20 @@ test "knocks that ring for long, or meet at one angle, don't let a chip pass as 
   set_time_limit(300s)
   passed = count_errors(300, (edit rng) => {
     var tractor = draw_tractor(edit rng, ordinary)
-    chip = tractor.draw_chip(edit rng)
-    chip.shaft_in(tractor.capture_among_stones(edit rng, chip.gear).report()).verdict is :healthy
+    chip = draw_chip(edit tractor, edit rng)
+    shaft_of(chip, tractor.capture_among_stones(edit rng, chip.gear).report()).verdict is :healthy
   })
 
   expect passed == 0
-}
-
-// Makes the rocking, or each stage but `quiet_stage`, up to 6 times as loud as that stage.
-fn Tractor.draw_din(edit self, edit rng: Rng, quiet_stage: Int) {
-  if @stages.size == 1 or rng.chance(0.25) {
-    @rocking = 6.0 * rng.float()
-  } else {
-    for stage, edit level in @loudness {
-      if stage != quiet_stage { level = 1.0 + 5.0 * rng.float() }
-    }
-  }
 }
 
 test "louder vibration from elsewhere hides at most 1 chip in 100" {
   set_time_limit(300s)
   missed = count_errors(300, (edit rng) => {
     var tractor = draw_tractor(edit rng, ordinary)
-    chip = tractor.draw_chip(edit rng)
-    tractor.draw_din(edit rng, chip.gear / 2)
-    chip.blamed_tooth(tractor.capture().report()) != chip.tooth
+    chip = draw_chip(edit tractor, edit rng)
+    draw_din(edit tractor, edit rng, chip.gear / 2)
+    blamed_tooth(chip, tractor.capture().report()) != chip.tooth
   })
 
   expect missed <= 3
@@ -400,10 +314,10 @@ test "louder vibration from elsewhere hides at most 1 chip in 100" {
 test "louder vibration from elsewhere doesn't get a sound gearbox accused, even with a knock" {
   var rng = random.new(each(5000..5200))
   var tractor = draw_tractor(edit rng, ordinary)
-  tractor.draw_din(edit rng, 0)
+  draw_din(edit tractor, edit rng, 0)
   var capture = tractor.capture()
   capture.draw_knocks(edit rng, 1, 30.0)
-  expect not capture.report().shafts.any(shaft => shaft.verdict is :suspect)
+  expect not is_accused(capture.report())
 }
 
 fn is_too_noisy(report: Report) -> Bool {
@@ -423,7 +337,7 @@ test "with louder vibration from elsewhere, at most 1 sound gearbox in 4 is too 
   set_time_limit(300s)
   noisy = count_errors(300, (edit rng) => {
     var tractor = draw_tractor(edit rng, ordinary)
-    tractor.draw_din(edit rng, 0)
+    draw_din(edit tractor, edit rng, 0)
     is_too_noisy(tractor.capture().report())
   })
 
@@ -444,9 +358,9 @@ test "a chip that's drowned out doesn't pass as healthy" {
   set_time_limit(300s)
   passed = count_errors(300, (edit rng) => {
     var tractor = draw_tractor(edit rng, ordinary)
-    chip = tractor.draw_chip(edit rng)
+    chip = draw_chip(edit tractor, edit rng)
     tractor.draw_masking(edit rng)
-    chip.shaft_in(tractor.capture().report()).verdict is :healthy
+    shaft_of(chip, tractor.capture().report()).verdict is :healthy
   })
 
   expect passed == 0
@@ -459,7 +373,7 @@ test "an overloaded sensor doesn't get a sound gearbox accused" {
     (low, high) = (F32(-5.0 * rng.float()), F32(5.0 * rng.float()))
     for edit sample in capture.samples { sample = sample.clamp(low, high) }
     report = capture.report() catch :clipped { return false }
-    report.shafts.any(shaft => shaft.verdict is :suspect)
+    is_accused(report)
   })
 
   expect accused == 0
@@ -525,7 +439,7 @@ test "a sensor that stops and starts gets no sound shaft accused" {
   has_chip = each(false, true)
   accused = count_errors(500, (edit rng) => {
     var tractor = draw_tractor(edit rng, ordinary)
-    if has_chip { _ = tractor.draw_chip(edit rng) }
+    if has_chip { _ = draw_chip(edit tractor, edit rng) }
     var capture = tractor.capture()
     _ = capture.draw_spells(edit rng)
     is_misleading(capture.report(), tractor.chips)
@@ -556,16 +470,16 @@ test "a chip is found if its shaft has enough live turns, however many are dead"
   set_time_limit(300s)
   missed = count_errors(200, (edit rng) => {
     var tractor = Tractor { ..draw_tractor(edit rng, ordinary, turns: 120.0), noise: 0.3 }
-    chip = Chip { ..tractor.draw_chip(edit rng), scale: 0.6 }
+    chip = Chip { ..draw_chip(edit tractor, edit rng), scale: 0.6 }
     tractor.chips = [chip]
     var capture = tractor.capture()
     spells = capture.draw_spells(edit rng)
     report = capture.report()
 
     // A spell may lose a turn of shaft 0 at each end, and then part of a turn of the chip's shaft.
-    speed = chip.shaft_in(report).ratio.to_float()
+    speed = tractor.speed(chip.shaft())
     turns = spells.sum(spell => max((spell.end - spell.start - 2.0) * speed - 2.0, 0.0))
-    turns >= 20.0 and not chip.is_named_in(report)
+    turns >= 20.0 and not is_named(chip, report)
   })
 
   expect missed == 0
@@ -576,7 +490,7 @@ test "pulses at twice or half the real rate get a verdict at most 1 time in 10" 
   step = each(0.5, 2.0)
   judged = count_errors(200, (edit rng) => {
     var tractor = draw_tractor(edit rng, ordinary, turns: 80.0)
-    _ = tractor.draw_chip(edit rng)
+    _ = draw_chip(edit tractor, edit rng)
     var capture = tractor.capture(), angle = 0.0
 
     // The fault lasts for most of the recording, or all of it.
@@ -599,19 +513,13 @@ test "a chip that drowns out the meshing doesn't get good pulses doubted" {
   var rng = random.new(each(7000..7100))
   var tractor = draw_tractor(edit rng, ordinary)
   (tractor.loudness, tractor.noise) = ([0.025, 0.025, 0.025], 0.01)
-  chip = tractor.draw_chip(edit rng)
-  expect chip.blamed_tooth(tractor.capture().report()) == chip.tooth
-}
-
-fn Chip.is_named_in(self, report: Report) -> Bool {
-  report.findings.any(found => {
-    found.shafts.has(@shaft()) and found.teeth.has(GearTooth { gear: @gear, number: @tooth })
-  })
+  chip = draw_chip(edit tractor, edit rng)
+  expect blamed_tooth(chip, tractor.capture().report()) == chip.tooth
 }
 
 // Whether there's a finding on a sound shaft, or on one whose chip no finding names.
 fn is_misleading(report: Report, chips: [Chip]) -> Bool {
-  named = chips.filter(chip => chip.is_named_in(report))
+  named = chips.filter(chip => is_named(chip, report))
   report.findings.any(found => not named.any(chip => found.shafts.has(chip.shaft())))
 }
 
@@ -625,13 +533,13 @@ fn tally_findings(sizes: Sizes, chips: Int, scale: F64 = 1.0) -> Tally {
     var rng = random.new(seed)
     var tractor = draw_tractor(edit rng, sizes)
     while tractor.chips.size < chips {
-      _ = tractor.draw_chip(edit rng)
+      _ = draw_chip(edit tractor, edit rng)
       tractor.chips.dedup_by(chip => chip.shaft())
     }
 
     for edit chip in tractor.chips { chip.scale = scale }
     report = tractor.capture().report()
-    if tractor.chips.all(chip => chip.is_named_in(report)) {
+    if tractor.chips.all(chip => is_named(chip, report)) {
       tally.named += 1
       if report.findings.size == chips { tally.exact += 1 }
     }
@@ -659,7 +567,7 @@ test "with only small gears, 97 in 100 chips and 85 in 100 pairs give just their
 
 // Chips two to five teeth in a row, on under a third of their gear.
 fn Tractor.draw_run(edit self, edit rng: Rng) {
-  first = @draw_chip(edit rng)
+  first = draw_chip(edit self, edit rng)
   teeth = @tooth_count(first.gear)
   for later in 1..min(rng.between(2, 5), (teeth - 1) / 3) {
     @chips.push(Chip { ..first, tooth: (first.tooth + later) % teeth })
@@ -669,8 +577,8 @@ fn Tractor.draw_run(edit self, edit rng: Rng) {
 // Whether one of a gear's chips is ranked first on it, and there are findings, which all name one.
 fn are_blamed(chips: [Chip], report: Report) -> Bool {
   chipped = chips.map(chip => GearTooth { gear: chip.gear, number: chip.tooth })
-  chips.any(chip => chip.blamed_tooth(report) == chip.tooth)
-    and chips[0].shaft_in(report).verdict is :suspect
+  chips.any(chip => blamed_tooth(chip, report) == chip.tooth)
+    and shaft_of(chips[0], report).verdict is :suspect
     and report.findings.all(found => found.teeth.any(tooth => chipped.has(tooth)))
 }
 
@@ -696,12 +604,12 @@ test "at most 1 faint chip in 100 is found alone, and passes as healthy in a run
     scale = 0.1 + 0.5 * rng.float()
     for edit chip in tractor.chips { chip.scale = scale }
     first = tractor.chips[0]
-    if first.shaft_in(tractor.capture().report()).verdict is not :healthy { return false }
+    if shaft_of(first, tractor.capture().report()).verdict is not :healthy { return false }
 
     // Only one that noise has just lifted over the limit may be lost.
     alone = Tractor { ..tractor, chips: [first] }.capture().report()
-    expect first.shaft_in(alone).highest_score() < 6.5
-    first.is_named_in(alone)
+    expect highest_score(shaft_of(first, alone)) < 6.5
+    is_named(first, alone)
   })
 
   expect hidden <= 3
@@ -717,7 +625,7 @@ fn Shaft.measurements(take self) -> Shaft {
 test "the minimum changes no measurement, and no shaft under it is judged" {
   var rng = random.new(each(8000..8100))
   var tractor = draw_tractor(edit rng, ordinary, turns: 2.0 + 30.0 * rng.float())
-  _ = tractor.draw_chip(edit rng)
+  _ = draw_chip(edit tractor, edit rng)
   (capture, min_turns) = (tractor.capture(), rng.between(3, 60))
   (lenient, strict) =
     (capture.report(Options { min_turns: 2 }), capture.report(Options { min_turns }))

@@ -1,12 +1,7 @@
 import math { tau }
 import random
-import ./simulated { Capture, Chip, Tractor, engine_angle, engine_time }
-
-fn verdicts(report: Report) -> List<Verdict> { report.shafts.map(shaft => shaft.verdict) }
-
-fn suspects(shaft: Shaft, gear: Int) -> List<Size> {
-  shaft.teeth.filter(tooth => tooth.is_suspicious and tooth.gear == gear).map(tooth => tooth.number)
-}
+import ./tests/reading { found_teeth, suspects, verdicts }
+import ./tests/simulated { Capture, Chip, Tractor, engine_angle, engine_time, steady_gear }
 
 test "a sound gearbox is healthy, however clean the recording" {
   report = Tractor { noise: each(0.0, 0.02) }.capture().report()
@@ -277,11 +272,6 @@ test "with a simple ratio a chip shows on both shafts, and scores higher on its 
   expect report.shafts[1].teeth[0].score > report.shafts[0].teeth[0].score
 }
 
-// Each finding's first gear and its tooth there, in order of those.
-fn found_teeth(report: Report) -> List<(Size, Int)> {
-  report.findings.map(found => (found.teeth[0].gear, found.teeth[0].number)).sorted()
-}
-
 test "chips that lie beside each other's echoes get a finding each" {
   chips: List<Chip> = [
     Chip { gear: 0, tooth: 12 },
@@ -434,18 +424,6 @@ test "a gear that meshes too fast for the sample rate is untested" {
     == [too_slow, too_slow, :untested(:needs_faster_sampling)]
 }
 
-// One gear of 16 teeth, at exactly one turn a second.
-fn steady_gear(samples_per_turn: Int, loudness: F64) -> Capture {
-  sample_rate = F64(samples_per_turn)
-  samples = List.filled_by(25 * samples_per_turn + 1, at => {
-    time = F64(at) / sample_rate
-    F32(loudness * (1.0 + 0.01 * time) * (tau * 16.0 * time + 1.0).sin())
-  })
-
-  pulse_times = List.filled_by(26, turn => F64(turn))
-  Capture { samples, sample_rate, pulse_times, gears: [Gear { shaft: 0, teeth: 16 }] }
-}
-
 test "a shaft is averaged with over 2 samples for each tooth, and can be healthy from 5" {
   coarse = Verdict.untested(:needs_faster_sampling)
   (samples_per_turn, verdict, turns) = each(
@@ -507,12 +485,6 @@ test "a louder mesh at nearly the same frequency isn't taken for bad timing" {
 test "a trace has at least 8 points for each tooth, however few the samples" {
   shaft = Tractor { stages: [(23, 47)], sample_rate: 1400.0 }.capture().report().shafts[0]
   expect shaft.average.size == 256
-}
-
-// Puts the first two samples just beyond `loudness`, so that no others count as clipped.
-fn Capture.add_lone_extremes(edit self, loudness: F32) {
-  beyond = loudness.nextafter(F32.infinity())
-  (@samples[0], @samples[1]) = (beyond, -beyond)
 }
 
 fn is_in_range(found: Finding) -> Bool {
@@ -616,103 +588,4 @@ test "any added gear is analyzed, or refused with a reason" (gear: Gear, meshes:
   }
 
   expect report.shafts.size == max(3, gear.shaft + 1)
-}
-
-// A shaft with one gear, whose residual of 64 points is 0 but for `marks`. Each of those is a
-// point, its height and its score. `echoes` has the ones that are known to be echoes.
-data Sketch {
-  ratio: Ratio = direct,
-  teeth: Int = 8,
-  marks: List<(Int, F64, F64)>,
-  echoes: List<Int> = [],
-}
-
-const half_speed = Ratio { turns: 1, tach_turns: 2 }
-
-fn gather(sketches: [Sketch]) -> Report {
-  gears = List.filled_by(sketches.size, shaft => Gear { shaft, teeth: sketches[shaft].teeth })
-  var shafts = List<Shaft>(), traces = List<Trace?>()
-  for number, sketch in sketches {
-    var residual = List.filled(64, 0.0), scores = List.filled(64, 0.0)
-    for (point, height, score) in sketch.marks {
-      (residual[point], scores[point]) = (height, score)
-    }
-
-    own = List.filled_by(64, point => if sketch.echoes.has(point) { 0.0 } else { residual[point] })
-
-    var ranked = teeth.rank(scores, number, gears)
-    teeth.mark(edit ranked, 6.0)
-    shafts.push(Shaft { verdict: :suspect, ratio: sketch.ratio, residual, teeth: ranked })
-    traces.push(Trace {
-      ratio: sketch.ratio,
-      turns: [0, 1],
-      tooth_counts: [sketch.teeth],
-      sources: [],
-      without_knocks: residual,
-      residual,
-      units: List.filled(64, 0.1),
-      scores,
-      left_out: List.filled(64, 0.0),
-      echo: List.filled_by(64, point => residual[point] - own[point]),
-      own,
-      is_damage: List.filled_by(64, point => own[point] != 0.0 and scores[point] >= 6.0),
-    })
-  }
-
-  findings = gather_findings(edit shafts, traces, gears)
-  Report { pulses: [], shafts, findings }
-}
-
-test "findings of one height go by shaft, and then by angle" {
-  report = gather([
-    Sketch { marks: [(40, 1.0, 9.0), (16, -1.0, 7.0)] },
-    Sketch { ratio: half_speed, marks: [(0, 1.0, 20.0), (48, 2.0, 6.0)] },
-  ])
-
-  expect report.findings.map(found => (found.shafts[0], found.angle))
-    == [(1, 270.0), (0, 90.0), (0, 225.0), (1, 0.0)]
-}
-
-test "a finding's height may be at another point than its score, but neither is an echo's" {
-  marks: List<(Int, F64, F64)> = [(16, 1.0, 9.0), (17, -2.0, 5.0), (25, 1.0, 7.0), (30, 3.0, 30.0)]
-  [found] = gather([Sketch { marks, echoes: [30] }]).findings else panic("there's one")
-  expect (found.angle, found.score, found.height) == (90.0, 9.0, 2.0)
-}
-
-test "an echo doesn't join the faults on each side of it" {
-  report = gather([
-    Sketch { marks: [(40, 3.0, 30.0)] },
-    Sketch {
-      ratio: half_speed,
-      marks: [(12, 2.0, 20.0), (20, 3.0, 30.0), (28, 1.0, 10.0)],
-      echoes: [20],
-    },
-  ])
-
-  expect report.shafts[1].teeth[..3].map(tooth => (tooth.number, tooth.finding))
-    == [(2, 0), (1, 1), (3, 2)]
-}
-
-test "a chip that shares its only tooth with a higher echo leaves its shaft masked" {
-  report = gather([
-    Sketch { marks: [(40, 3.0, 30.0)] },
-    Sketch { ratio: half_speed, marks: [(17, 1.0, 10.0), (20, 3.0, 30.0)], echoes: [20] },
-  ])
-
-  expect found_teeth(report) == [(0, 5)] and verdicts(report) == [:suspect, :untested(:masked)]
-}
-
-test "marks are reported even if they all seem to be echoes" {
-  report = gather([Sketch { marks: [(40, 3.0, 30.0)], echoes: [40] }])
-  expect report.findings.map(found => (found.angle, found.height)) == [(225.0, 3.0)]
-}
-
-test "shafts of one speed go by their largest gear, and are named only where they're marked" {
-  report = gather([
-    Sketch { marks: [(9, 2.0, 20.0), (17, 1.0, 10.0)] },
-    Sketch { teeth: 16, marks: [(9, 3.0, 15.0), (17, 1.0, 12.0), (48, 0.5, 6.0)] },
-  ])
-
-  expect report.findings.map(found => (found.shafts, found.height, found.score))
-    == [([0, 1], 3.0, 20.0), ([0, 1], 1.0, 12.0), ([1], 0.5, 6.0)]
 }

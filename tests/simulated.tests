@@ -2,12 +2,14 @@
 
 import math { tau }
 import random
-import ./gearbox { Options, Report, analyze }
-import ./src/recording { Recording }
-import ./src/train { Gear, Mesh }
+import /gearbox { Options, Report, analyze }
+import /src/recording { Recording }
+import /src/train { Gear, Mesh }
 
 // At a `scale` of 1, its swing has a height of 1.72. A greater `sharpness` narrows it.
 pub data Chip { gear: Int, tooth: Int, scale: F64 = 1.0, sharpness: F64 = 6.0 }
+
+pub fn Chip.shaft(self) -> Int { (@gear + 1) / 2 }
 
 // A cosine, whose phase is in radians.
 pub data Harmonic { amplitude: F64, phase: F64 }
@@ -42,6 +44,23 @@ pub data Tractor {
   seed: Int = 1,
 }
 
+// The turns that `shaft` makes in each of shaft 0's.
+pub fn Tractor.speed(self, shaft: Int) -> F64 {
+  var speed = 1.0
+  for (driver, driven) in @stages[..shaft] { speed *= F64(driver) / F64(driven) }
+  speed
+}
+
+pub fn Tractor.tooth_count(self, gear: Int) -> Int {
+  (driver, driven) = @stages[gear / 2]
+  if gear % 2 == 0 { driver } else { driven }
+}
+
+// The teeth that `gear` passes in each turn of shaft 0.
+pub fn Tractor.mesh_order(self, gear: Int) -> F64 {
+  @speed((gear + 1) / 2) * F64(@tooth_count(gear))
+}
+
 pub data Capture {
   samples: List<F32> = [],
   sample_rate: F64,
@@ -64,6 +83,17 @@ pub fn Capture.knock(edit self, start: Size, height: F64, pitch: F64, seconds: F
   }
 }
 
+// Puts the first two samples just beyond `loudness`, so that no others count as clipped.
+pub fn Capture.add_lone_extremes(edit self, loudness: F32) {
+  beyond = loudness.nextafter(F32.infinity())
+  (@samples[0], @samples[1]) = (beyond, -beyond)
+}
+
+// The sample that's taken when shaft 0 has turned through `angle`.
+pub fn Capture.sample_at(self, angle: F64) -> Int {
+  (engine_time(angle) * @sample_rate).to_int() else panic("the time is finite")
+}
+
 // In turns.
 pub fn engine_angle(time: F64) -> F64 {
   25.0 * time + 1.5 * (2.0 * time).sin() + 0.1 * (9.0 * time).sin()
@@ -76,15 +106,15 @@ pub fn engine_time(angle: F64) -> F64 {
 }
 
 pub fn Tractor.capture(self) -> Capture {
-  var capture = Capture { sample_rate: @sample_rate }, speeds: List<F64> = [1.0]
+  var capture = Capture { sample_rate: @sample_rate }
   for shaft, (driver, driven) in @stages {
     capture.gears.extend([Gear { shaft, teeth: driver }, Gear { shaft: shaft + 1, teeth: driven }])
     capture.meshes.push(Mesh { first: 2 * shaft, second: 2 * shaft + 1 })
-    speeds.push(speeds[shaft] * F64(driver) / F64(driven))
   }
 
   capture.pulse_times = List.filled_by(@tach_turns + 1, turn => engine_time(F64(turn)))
 
+  speeds = List.filled_by(@stages.size + 1, shaft => @speed(shaft))
   var rng = random.new(@seed)
   while F64(capture.samples.size - 1) < capture.pulse_times[@tach_turns] * @sample_rate {
     now = F64(capture.samples.size) / @sample_rate
@@ -117,4 +147,16 @@ pub fn Tractor.capture(self) -> Capture {
   }
 
   capture
+}
+
+// One gear of 16 teeth, at exactly one turn a second.
+pub fn steady_gear(samples_per_turn: Int, loudness: F64) -> Capture {
+  sample_rate = F64(samples_per_turn)
+  samples = List.filled_by(25 * samples_per_turn + 1, at => {
+    time = F64(at) / sample_rate
+    F32(loudness * (1.0 + 0.01 * time) * (tau * 16.0 * time + 1.0).sin())
+  })
+
+  pulse_times = List.filled_by(26, turn => F64(turn))
+  Capture { samples, sample_rate, pulse_times, gears: [Gear { shaft: 0, teeth: 16 }] }
 }
