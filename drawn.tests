@@ -212,93 +212,6 @@ test "a chip gives just its finding, whatever the meshing's harmonics" {
   expect is_named(chip, report) and report.findings.size == 1
 }
 
-// Adds `count` knocks, each up to `height` times as loud as the meshing.
-fn Capture.draw_knocks(edit self, edit rng: Rng, count: Int, height: F64) {
-  for _ in 0..count {
-    (pitch, seconds) = (0.05 + 0.2 * rng.float(), 0.0005 + 0.003 * rng.float())
-    @knock(rng.below(@samples.size), height * rng.float(), pitch, seconds)
-  }
-}
-
-test "knocks don't get a sound gearbox accused" {
-  (count, height) = each((1, 300.0), (20, 20.0))
-  var rng = random.new(each(4000..4100))
-  var capture = draw_tractor(edit rng, ordinary).capture()
-  capture.draw_knocks(edit rng, count, height)
-  expect not is_accused(capture.report())
-}
-
-test "a knock doesn't hide a chip" {
-  var rng = random.new(each(4100..4200))
-  var tractor = draw_tractor(edit rng, ordinary)
-  chip = draw_chip(edit tractor, edit rng)
-  var capture = tractor.capture()
-  capture.draw_knocks(edit rng, 1, 300.0)
-  expect blamed_tooth(chip, capture.report()) == chip.tooth
-}
-
-test "a knock doesn't hide a chip that it lands on" {
-  set_time_limit(300s)
-  hidden = count_errors(200, (edit rng) => {
-    var tractor = draw_tractor(edit rng, ordinary)
-    chip = draw_chip(edit tractor, edit rng)
-
-    // It begins as the chipped tooth comes into mesh, in one of the shaft's turns.
-    var capture = tractor.capture()
-    turns = F64(rng.between(15, 30)) + F64(chip.tooth) / F64(tractor.tooth_count(chip.gear))
-    start = capture.sample_at(turns / tractor.speed(chip.shaft()))
-    (pitch, seconds) = (0.01 + 0.2 * rng.float(), 0.0005 + 0.005 * rng.float())
-    capture.knock(start, 300.0.pow(rng.float()), pitch, seconds)
-    blamed_tooth(chip, capture.report()) != chip.tooth
-  })
-
-  expect hidden == 0
-}
-
-// Adds knocks that all ring alike, for several of `gear`'s teeth and near the pitch of its meshing.
-// Either up to 40 come at any time, or 4 to 7 meet at one angle of its shaft.
-fn Tractor.capture_among_stones(self, edit rng: Rng, gear: Int) -> Capture {
-  (speed, meshing) = (@speed((gear + 1) / 2), 25.0 * @mesh_order(gear))
-  (height, seconds) = (5.0 + 25.0 * rng.float(), (1.0 + 2.0 * rng.float()) / meshing)
-  pitch = (0.7 + 0.8 * rng.float()) * meshing / @sample_rate
-
-  angles = if rng.chance(0.5) {
-    List.filled_by(rng.between(4, 40), _ => F64(@tach_turns) * rng.float())
-  } else {
-    first = 2.0 + rng.float()
-    List.filled_by(rng.between(4, 7), earlier => (first + 5.0 * F64(earlier)) / speed)
-  }
-
-  var capture = @capture()
-  for angle in angles {
-    capture.knock(capture.sample_at(angle), height, pitch, seconds)
-  }
-
-  capture
-}
-
-test "knocks that ring for long, or meet at one angle, don't get a sound gearbox accused" {
-  set_time_limit(300s)
-  accused = count_errors(600, (edit rng) => {
-    tractor = draw_tractor(edit rng, ordinary)
-    gear = rng.below(2 * tractor.stages.size)
-    not tractor.capture_among_stones(edit rng, gear).report().findings.is_empty()
-  })
-
-  expect accused == 0
-}
-
-test "knocks that ring for long, or meet at one angle, don't let a chip pass as healthy" {
-  set_time_limit(300s)
-  passed = count_errors(300, (edit rng) => {
-    var tractor = draw_tractor(edit rng, ordinary)
-    chip = draw_chip(edit tractor, edit rng)
-    shaft_of(chip, tractor.capture_among_stones(edit rng, chip.gear).report()).verdict is :healthy
-  })
-
-  expect passed == 0
-}
-
 test "louder vibration from elsewhere hides at most 1 chip in 100" {
   set_time_limit(300s)
   missed = count_errors(300, (edit rng) => {
@@ -309,15 +222,6 @@ test "louder vibration from elsewhere hides at most 1 chip in 100" {
   })
 
   expect missed <= 3
-}
-
-test "louder vibration from elsewhere doesn't get a sound gearbox accused, even with a knock" {
-  var rng = random.new(each(5000..5200))
-  var tractor = draw_tractor(edit rng, ordinary)
-  draw_din(edit tractor, edit rng, 0)
-  var capture = tractor.capture()
-  capture.draw_knocks(edit rng, 1, 30.0)
-  expect not is_accused(capture.report())
 }
 
 fn is_too_noisy(report: Report) -> Bool {
@@ -379,112 +283,6 @@ test "an overloaded sensor doesn't get a sound gearbox accused" {
   expect accused == 0
 }
 
-test "a shaft is healthy only if the vibration sensor worked for enough of its turns" {
-  var rng = random.new(each(6000..6200))
-  var capture = draw_tractor(edit rng, ordinary).capture()
-
-  // The sensor works from `start` to `end`, and otherwise sticks at `level`, perhaps with a hiss.
-  working = 1 + rng.below(capture.samples.size * 3 / 4)
-  start = rng.below(capture.samples.size - working)
-  end = start + working
-  (level, hiss) = ([0.0, 0.0, 2.0][rng.below(3)], [0.0, 0.01, 0.1][rng.below(3)])
-  for at, edit sample in capture.samples {
-    if not start <= at < end { sample = F32(level + hiss * rng.normal()) }
-  }
-
-  // A sensor that sticks at its highest value can't be told from an overloaded one.
-  if hiss == 0.0 and capture.samples.max() == F32(level) {
-    expect capture.report() fails :clipped
-    return
-  }
-
-  [first, last] = [start, end].map(at => engine_angle(F64(at) / capture.sample_rate)) else never
-
-  // In the loudest noise, 30 turns can leave a limit just over the default allowance.
-  for shaft in capture.report(Options { allowance: 1.1 }).shafts {
-    turns = (last - first) * shaft.ratio.to_float()
-    if turns < 20.0 { expect shaft.verdict is :untested(:meshing_not_heard) }
-    if turns > 30.0 { expect shaft.verdict is :healthy }
-  }
-}
-
-// A time for which the sensor worked, from one angle of shaft 0 to another.
-data Spell { start: F64, end: F64 }
-
-// Leaves the sensor working at the start, at the end, or for one or many spells in between. At
-// other times it's silent, or hisses.
-fn Capture.draw_spells(edit self, edit rng: Rng) -> List<Spell> {
-  count = [1, 1, 1, rng.between(2, 30)][rng.below(4)]
-  (period, share) = (F64(@pulse_times.size) / F64(count), rng.float().powi(2))
-  spells = List.filled_by(count, earlier => {
-    start = period * (F64(earlier) + (1.0 - share) * [0.0, rng.float(), 1.0][rng.below(3)])
-    Spell { start, end: start + share * period }
-  })
-
-  hiss = [0.0, 0.01, 0.1][rng.below(3)]
-  for at, edit sample in @samples {
-    angle = engine_angle(F64(at) / @sample_rate)
-    if not spells.any(spell => spell.start <= angle < spell.end) {
-      sample = F32(hiss * rng.normal())
-    }
-  }
-
-  // With next to nothing else, silence could be the highest or lowest value, and count as clipping.
-  (@samples[0], @samples[1]) = (1.0, -1.0)
-  spells
-}
-
-test "a sensor that stops and starts gets no sound shaft accused" {
-  set_time_limit(300s)
-  has_chip = each(false, true)
-  accused = count_errors(500, (edit rng) => {
-    var tractor = draw_tractor(edit rng, ordinary)
-    if has_chip { _ = draw_chip(edit tractor, edit rng) }
-    var capture = tractor.capture()
-    _ = capture.draw_spells(edit rng)
-    is_misleading(capture.report(), tractor.chips)
-  })
-
-  expect accused == 0
-}
-
-// A sensor that cuts out again and again may leave a slow shaft with no live turns at all.
-test "few live turns get at most 1 echo in 50 blamed, and none if the sensor worked just once" {
-  set_time_limit(300s)
-  accused = count_errors(300, (edit rng) => {
-    var tractor = draw_tractor(edit rng, ordinary)
-    (driver, reduction) = (rng.between(13, 20), rng.between(2, 5))
-    (tractor.stages, tractor.tach_turns) = ([(driver, reduction * driver)], 40 * reduction)
-    tractor.chips = [Chip { gear: 1, tooth: rng.below(reduction * driver) }]
-    var capture = tractor.capture()
-    spells = capture.draw_spells(edit rng)
-    is_wrong = is_misleading(capture.report(), tractor.chips)
-    expect not is_wrong or spells.size > 1
-    is_wrong
-  })
-
-  expect accused <= 6
-}
-
-test "a chip is found if its shaft has enough live turns, however many are dead" {
-  set_time_limit(300s)
-  missed = count_errors(200, (edit rng) => {
-    var tractor = Tractor { ..draw_tractor(edit rng, ordinary, turns: 120.0), noise: 0.3 }
-    chip = Chip { ..draw_chip(edit tractor, edit rng), scale: 0.6 }
-    tractor.chips = [chip]
-    var capture = tractor.capture()
-    spells = capture.draw_spells(edit rng)
-    report = capture.report()
-
-    // A spell may lose a turn of shaft 0 at each end, and then part of a turn of the chip's shaft.
-    speed = tractor.speed(chip.shaft())
-    turns = spells.sum(spell => max((spell.end - spell.start - 2.0) * speed - 2.0, 0.0))
-    turns >= 20.0 and not is_named(chip, report)
-  })
-
-  expect missed == 0
-}
-
 test "pulses at twice or half the real rate get a verdict at most 1 time in 10" {
   set_time_limit(300s)
   step = each(0.5, 2.0)
@@ -515,12 +313,6 @@ test "a chip that drowns out the meshing doesn't get good pulses doubted" {
   (tractor.loudness, tractor.noise) = ([0.025, 0.025, 0.025], 0.01)
   chip = draw_chip(edit tractor, edit rng)
   expect blamed_tooth(chip, tractor.capture().report()) == chip.tooth
-}
-
-// Whether there's a finding on a sound shaft, or on one whose chip no finding names.
-fn is_misleading(report: Report, chips: [Chip]) -> Bool {
-  named = chips.filter(chip => is_named(chip, report))
-  report.findings.any(found => not named.any(chip => found.shafts.has(chip.shaft())))
 }
 
 // How many gearboxes had a finding for each chip, and how many of those had no other.

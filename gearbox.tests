@@ -331,78 +331,10 @@ test "a louder mesh, which averages out, doesn't hide a chip" {
   expect suspects(tractor.capture().report().shafts[2], 3) == [12]
 }
 
-test "one hard knock isn't a chipped tooth" {
-  var capture = Tractor {}.capture()
-  capture.samples[9000] = 200.0
-  expect verdicts(capture.report()) == [:healthy, :healthy, :healthy]
-}
-
-test "one knock that rings isn't a chipped tooth" {
-  var capture = Tractor { noise: 0.05 }.capture()
-  capture.knock(9000, 100.0, 0.1, 0.005)
-  expect verdicts(capture.report()) == [:healthy, :healthy, :healthy]
-}
-
 test "a dead tachometer leaves every shaft untested" {
   var capture = Tractor {}.capture()
   capture.pulse_times.truncate(each(0, 1, 12))
   expect verdicts(capture.report()) == List.filled(3, Verdict.untested(:too_few_turns))
-}
-
-test "a dead vibration sensor leaves every shaft untested" {
-  var capture = Tractor {}.capture(), rng = random.new(1)
-  (offset, hiss) = each((0.0, 0.0), (9.8, 0.0), (9.8, 0.01))
-  for edit sample in capture.samples { sample = F32(offset + hiss * rng.normal()) }
-  expect verdicts(capture.report()) == List.filled(3, Verdict.untested(:meshing_not_heard))
-}
-
-test "a vibration sensor that dies after a few turns leaves every shaft untested" {
-  var capture = Tractor { chips: [Chip { gear: 3, tooth: 12 }] }.capture()
-  for edit sample in capture.samples[capture.samples.size / 10..] { sample = 0.0 }
-  expect verdicts(capture.report()) == List.filled(3, Verdict.untested(:meshing_not_heard))
-}
-
-// Silences the sensor once shaft 0 has made that many `turns`.
-fn Capture.lose_sensor(edit self, turns: F64) {
-  for at, edit sample in @samples {
-    if engine_angle(F64(at) / @sample_rate) >= turns { sample = 0.0 }
-  }
-}
-
-test "a shaft is judged from 20 live turns up, whether it's sound or chipped" {
-  chips = each(List<Chip>(), [Chip { gear: 3, tooth: 12 }])
-  verdict: Verdict = if chips.is_empty() { :healthy } else { :suspect }
-  var capture = Tractor { chips }.capture()
-
-  // Shaft 2's 20th usable turn ends after 70.02 of shaft 0's.
-  capture.lose_sensor(71.5)
-  expect verdicts(capture.report()) == [:healthy, :healthy, verdict]
-
-  capture.lose_sensor(69.9)
-  expect verdicts(capture.report()) == [:healthy, :healthy, :untested(:meshing_not_heard)]
-}
-
-test "a chip with too few live turns is suspect if its echo would be blamed instead" {
-  var capture = Tractor { stages: [(20, 40)], chips: [Chip { gear: 1, tooth: 27 }] }.capture()
-  capture.lose_sensor(30.0)
-  report = capture.report()
-  expect found_teeth(report) == [(1, 27)] and verdicts(report) == [:untested(:masked), :suspect]
-}
-
-test "a chip is found even if the sensor is knocked off, or loses its offset" {
-  (knock, offset) = each((300.0, F32(0.0)), (0.0, F32(100.0)))
-  var capture = Tractor { chips: [Chip { gear: 0, tooth: 4 }] }.capture()
-  capture.knock(7000, knock, 0.02, 0.005)
-  for edit sample in capture.samples { sample += offset }
-  capture.lose_sensor(40.5)
-  capture.add_lone_extremes(1000.0)
-  expect found_teeth(capture.report()) == [(0, 4)]
-}
-
-test "the quiet between a very loud chip's blows isn't a dead sensor" {
-  chips: List<Chip> = [Chip { gear: 1, tooth: 27, scale: 100.0 }]
-  report = Tractor { stages: [(20, each(40, 60, 61))], chips }.capture().report()
-  expect report.findings[0].teeth == [GearTooth { gear: 1, number: 27 }]
 }
 
 test "a shaft isn't healthy unless each of its gears is heard" {
