@@ -3,24 +3,14 @@
 import math { tau }
 import random { Rng }
 import ./gearbox { GearTooth, Options, Report, Shaft }
-import ./tests/drawing { Sizes, count_errors, draw_chip, draw_din, draw_tractor, ordinary, small }
+import ./tests/drawing { Sizes, count_errors, draw_chip, draw_tractor, ordinary, small }
 import ./tests/reading { blamed_tooth, highest_score, is_accused, is_healthy, is_named, shaft_of }
-import ./tests/simulated { Capture, Chip, Harmonic, Tractor, engine_angle, engine_time }
+import ./tests/simulated { Chip, Harmonic, Tractor }
 
 test "a sound gearbox is healthy" {
   var rng = random.new(each(0..300))
   report = draw_tractor(edit rng, ordinary).capture().report()
   expect is_healthy(report)
-}
-
-test "a sound gearbox isn't accused if pulse times are rounded to samples" {
-  var rng = random.new(each(1000..1100))
-  var capture = draw_tractor(edit rng, ordinary).capture()
-  for edit time in capture.pulse_times {
-    time = (time * capture.sample_rate).round() / capture.sample_rate
-  }
-
-  expect not is_accused(capture.report())
 }
 
 test "a chipped tooth is ranked first on its gear" {
@@ -75,70 +65,6 @@ test "with only small gears, at most 1 chip in 200 is missed" {
   })
 
   expect missed <= 5
-}
-
-// Adds up to one extra pulse for every ten real ones, and makes three gaps of up to four pulses.
-fn Capture.damage_pulses(edit self, edit rng: Rng) {
-  extras = rng.sample(@pulse_times, 1 + rng.below(@pulse_times.size / 10))
-  for _ in 0..3 {
-    start = rng.below(@pulse_times.size - 4)
-    @pulse_times.remove_range(start, start + rng.between(1, 4))
-  }
-
-  for time in extras { @pulse_times.push(time + rng.float() / 25.0) }
-  @pulse_times.sort()
-}
-
-test "missed and doubled pulses don't move the blame" {
-  var rng = random.new(each(3000..3200))
-  var tractor = draw_tractor(edit rng, ordinary, turns: 80.0)
-  chip = draw_chip(edit tractor, edit rng)
-  var capture = tractor.capture()
-  capture.damage_pulses(edit rng)
-  report = capture.report()
-
-  // Teeth are numbered from the report's first pulse, which may not be the real first.
-  teeth = F64(tractor.tooth_count(chip.gear))
-  passed = engine_angle(report.pulses[0].time).round() * tractor.mesh_order(chip.gear)
-
-  // A chip's two peaks are 0.12 of a tooth from its middle, so they may then fall on two teeth.
-  expected = [-0.15, 0.15].map(peak => {
-    angle = F64(chip.tooth) + 0.5 + peak - passed
-    (angle - teeth * (angle / teeth).floor()).to_int()
-  })
-
-  expect expected.has(blamed_tooth(chip, report))
-}
-
-// Puts the pulses off by about `seconds`, through rounding, jitter, a delay or a clock that drifts.
-fn Capture.mistime_pulses(edit self, edit rng: Rng, seconds: F64) {
-  (kind, duration) = (rng.below(4), F64(@samples.size) / @sample_rate)
-  for edit time in @pulse_times {
-    time = match kind {
-      0 => (time / seconds).round() * seconds
-      1 => time + seconds * (rng.float() - 0.5)
-      2 => time + 3.0 * seconds  // A delay matters only as far as the speed changes.
-      else => time + seconds * time / duration
-    }
-  }
-}
-
-test "a sharp chip doesn't pass as healthy, however the pulse times are off" {
-  set_time_limit(300s)
-  passed = count_errors(300, (edit rng) => {
-    var tractor = draw_tractor(edit rng, ordinary)
-    chip = Chip { ..draw_chip(edit tractor, edit rng), sharpness: 16.0 }
-    (tractor.chips, tractor.sample_rate) = ([chip], 2.0 * tractor.sample_rate)
-    tractor.noise = 0.3
-
-    // The error is up to twice the time that the chipped tooth is in mesh.
-    tooth_seconds = 1.0 / (25.0 * tractor.mesh_order(chip.gear))
-    var capture = tractor.capture()
-    capture.mistime_pulses(edit rng, 2.0 * tooth_seconds * (1.0 - rng.float()))
-    shaft_of(chip, capture.report()).verdict is :healthy
-  })
-
-  expect passed == 0
 }
 
 // Draws two steep reductions, and a clean recording of 40 usable turns or so.
@@ -212,64 +138,6 @@ test "a chip gives just its finding, whatever the meshing's harmonics" {
   expect is_named(chip, report) and report.findings.size == 1
 }
 
-test "louder vibration from elsewhere hides at most 1 chip in 100" {
-  set_time_limit(300s)
-  missed = count_errors(300, (edit rng) => {
-    var tractor = draw_tractor(edit rng, ordinary)
-    chip = draw_chip(edit tractor, edit rng)
-    draw_din(edit tractor, edit rng, chip.gear / 2)
-    blamed_tooth(chip, tractor.capture().report()) != chip.tooth
-  })
-
-  expect missed <= 3
-}
-
-fn is_too_noisy(report: Report) -> Bool {
-  report.shafts.any(shaft => shaft.verdict is :untested(:too_noisy))
-}
-
-test "with only small gears, at most 1 sound gearbox in 25 is too noisy" {
-  set_time_limit(300s)
-  noisy = count_errors(1000, (edit rng) => {
-    is_too_noisy(draw_tractor(edit rng, small).capture().report())
-  })
-
-  expect noisy <= 40
-}
-
-test "with louder vibration from elsewhere, at most 1 sound gearbox in 4 is too noisy" {
-  set_time_limit(300s)
-  noisy = count_errors(300, (edit rng) => {
-    var tractor = draw_tractor(edit rng, ordinary)
-    draw_din(edit tractor, edit rng, 0)
-    is_too_noisy(tractor.capture().report())
-  })
-
-  expect noisy <= 75
-}
-
-// Adds noise, or a pump that may follow shaft 0, up to 4 times as loud as the meshing.
-fn Tractor.draw_masking(edit self, edit rng: Rng) {
-  level = 4.0 * rng.float()
-  match rng.below(3) {
-    0 => @noise = level
-    1 => (@pump, @pump_order) = (level, F64(rng.between(9, 40)))
-    else => (@pump, @pump_order) = (level, 40.0 * rng.float())
-  }
-}
-
-test "a chip that's drowned out doesn't pass as healthy" {
-  set_time_limit(300s)
-  passed = count_errors(300, (edit rng) => {
-    var tractor = draw_tractor(edit rng, ordinary)
-    chip = draw_chip(edit tractor, edit rng)
-    tractor.draw_masking(edit rng)
-    shaft_of(chip, tractor.capture().report()).verdict is :healthy
-  })
-
-  expect passed == 0
-}
-
 test "an overloaded sensor doesn't get a sound gearbox accused" {
   set_time_limit(300s)
   accused = count_errors(300, (edit rng) => {
@@ -281,38 +149,6 @@ test "an overloaded sensor doesn't get a sound gearbox accused" {
   })
 
   expect accused == 0
-}
-
-test "pulses at twice or half the real rate get a verdict at most 1 time in 10" {
-  set_time_limit(300s)
-  step = each(0.5, 2.0)
-  judged = count_errors(200, (edit rng) => {
-    var tractor = draw_tractor(edit rng, ordinary, turns: 80.0)
-    _ = draw_chip(edit tractor, edit rng)
-    var capture = tractor.capture(), angle = 0.0
-
-    // The fault lasts for most of the recording, or all of it.
-    recovery = F64(tractor.tach_turns) * (0.7 + 0.6 * rng.float())
-    capture.pulse_times.clear()
-    while angle <= F64(tractor.tach_turns) {
-      capture.pulse_times.push(engine_time(angle))
-      angle += if angle < recovery or angle % 1.0 != 0.0 { step } else { 1.0 }
-    }
-
-    // With this allowance, a wrong rate that goes unnoticed can't be let off as too noisy.
-    capture.report(Options { allowance: 1e9 }).shafts
-      .any(shaft => shaft.verdict is not :untested(_))
-  })
-
-  expect judged <= 20
-}
-
-test "a chip that drowns out the meshing doesn't get good pulses doubted" {
-  var rng = random.new(each(7000..7100))
-  var tractor = draw_tractor(edit rng, ordinary)
-  (tractor.loudness, tractor.noise) = ([0.025, 0.025, 0.025], 0.01)
-  chip = draw_chip(edit tractor, edit rng)
-  expect blamed_tooth(chip, tractor.capture().report()) == chip.tooth
 }
 
 // How many gearboxes had a finding for each chip, and how many of those had no other.

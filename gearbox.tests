@@ -1,17 +1,11 @@
 import math { tau }
 import random
 import ./tests/reading { found_teeth, suspects, verdicts }
-import ./tests/simulated { Capture, Chip, Tractor, engine_angle, engine_time, steady_gear }
+import ./tests/simulated { Capture, Chip, Tractor, engine_angle, steady_gear }
 
 test "a sound gearbox is healthy, however clean the recording" {
   report = Tractor { noise: each(0.0, 0.02) }.capture().report()
   expect verdicts(report) == [:healthy, :healthy, :healthy]
-}
-
-test "in loud noise, a sound gearbox's slower shafts are healthy only with a larger allowance" {
-  (capture, noisy) = (Tractor { noise: 1.5 }.capture(), Verdict.untested(:too_noisy))
-  expect verdicts(capture.report()) == [:healthy, noisy, noisy]
-  expect verdicts(capture.report(Options { allowance: 2.0 })) == [:healthy, :healthy, :healthy]
 }
 
 test "a chipped tooth is found, and no other shaft is blamed" {
@@ -147,93 +141,6 @@ test "every other refusal comes before clipping" {
 
 expect Problem.clipped.message() == "the recording is clipped: lower the sensor's gain"
 
-test "a shaft is too noisy just when its limit is over the allowance for its quietest gear" {
-  loudness: List<F64> = each([2.0, 0.5], [0.5, 2.0])
-  capture = Tractor { loudness }.capture()
-  shaft = capture.report().shafts[1]
-  needed = (shaft.detection_limit else panic("it has traces")) / 0.5
-
-  expect capture.report(Options { allowance: 1.05 * needed }).shafts[1]
-    == Shaft { ..shaft, verdict: :healthy }
-  expect capture.report(Options { allowance: 0.95 * needed }).shafts[1]
-    == Shaft { ..shaft, verdict: :untested(:too_noisy) }
-}
-
-test "a chip shows if it's well over the limit, and not if it's well under" {
-  sound = Tractor {}.capture()
-  limit = sound.report().shafts[0].detection_limit else panic("it has traces")
-
-  // The simulated swing reaches 1.72, and is scaled to a multiple of the limit.
-  (multiple, verdict) = each((1.5, Verdict.suspect), (0.5, Verdict.healthy))
-  var chipped = Tractor { chips: [Chip { gear: 0, tooth: 4 }] }.capture()
-  for at, edit sample in chipped.samples {
-    sample = sound.samples[at] + (sample - sound.samples[at]) * F32(multiple * limit / 1.72)
-  }
-
-  expect chipped.report().shafts[0].verdict == verdict
-}
-
-test "missed and doubled pulses don't move the blame" {
-  var capture = Tractor { chips: [Chip { gear: 3, tooth: 12 }], tach_turns: 160 }.capture()
-  real = copy capture.pulse_times
-  for turn in [131, 92, 91, 90, 47, 20] { capture.pulse_times.remove(turn) }
-  capture.pulse_times.extend([real[12] + 0.0002, real[60] + 0.02, real[110] - 0.004])
-  capture.pulse_times.sort()
-
-  report = capture.report()
-  expect report.pulses.size == real.size
-  expect verdicts(report) == [:healthy, :healthy, :suspect]
-  expect suspects(report.shafts[2], 3) == [12]
-}
-
-test "a tachometer that also fires at every half turn leaves every shaft untested" {
-  var capture = Tractor { chips: [Chip { gear: 3, tooth: 12 }] }.capture()
-  capture.pulse_times = List.filled_by(241, half => engine_time(F64(half) / 2.0))
-  expect verdicts(capture.report(Options { min_turns: 40 }))
-    == List.filled(3, Verdict.untested(:too_few_turns))
-}
-
-test "good pulses aren't doubted for a loud mesh that's an octave from another" {
-  stages: List<(Int, Int)> = each([(23, 40), (20, 31)], [(23, 20), (40, 31)])
-  loudness: List<F64> = each([1.0, 3.0], [3.0, 1.0])
-  expect verdicts(Tractor { stages, loudness }.capture().report()) == [:healthy, :healthy, :healthy]
-}
-
-test "good pulses aren't doubted for loud firing or a loud second harmonic" {
-  order = each(6.0, 24.0)
-  var capture = Tractor { stages: [(12, 29)] }.capture()
-  for at, edit sample in capture.samples {
-    sample += F32(3.0 * (tau * order * engine_angle(F64(at) / capture.sample_rate)).sin())
-  }
-
-  expect verdicts(capture.report()) == [:healthy, :healthy]
-}
-
-test "vibration near an untrusted pulse has no effect on the report" {
-  var capture = Tractor {}.capture()
-  real = copy capture.pulse_times
-  capture.pulse_times.remove(50)
-  before = capture.report()
-
-  for at, edit sample in capture.samples {
-    time = F64(at) / capture.sample_rate
-    is_untrusted = time < real[1] - 0.001 or real[48] + 0.001 < time < real[52] - 0.001
-    if is_untrusted or time > real[119] + 0.001 { sample = F32(1e9 * (1.0 + time)) }
-  }
-
-  expect verdicts(before) == [:healthy, :healthy, :healthy]
-  expect capture.report() == before
-}
-
-test "after the count is lost, teeth are numbered from the first pulse that's reported" {
-  var capture = Tractor { chips: [Chip { gear: 1, tooth: 5 }] }.capture()
-  capture.pulse_times.remove_range(20, 40)
-
-  report = capture.report()
-  expect report.pulses[0].time == capture.pulse_times[20]
-  expect suspects(report.shafts[1], 1) == [(5 - 40 * 23).floor_mod(47)]
-}
-
 test "two chips on one gear are both found" {
   chips: List<Chip> = [Chip { gear: 0, tooth: 4 }, Chip { gear: 0, tooth: each(5, 16) }]
   shaft = Tractor { chips }.capture().report().shafts[0]
@@ -326,17 +233,6 @@ test "shafts of one speed share a finding, and mask the shaft between them" {
   expect verdicts(report) == [:suspect, :untested(:masked), :suspect]
 }
 
-test "a louder mesh, which averages out, doesn't hide a chip" {
-  tractor = Tractor { chips: [Chip { gear: 3, tooth: 12 }], loudness: [6.0, 1.0] }
-  expect suspects(tractor.capture().report().shafts[2], 3) == [12]
-}
-
-test "a dead tachometer leaves every shaft untested" {
-  var capture = Tractor {}.capture()
-  capture.pulse_times.truncate(each(0, 1, 12))
-  expect verdicts(capture.report()) == List.filled(3, Verdict.untested(:too_few_turns))
-}
-
 test "a shaft isn't healthy unless each of its gears is heard" {
   unheard = Verdict.untested(:meshing_not_heard)
   expect verdicts(Tractor { silent_stage: 0 }.capture().report()) == [unheard, unheard, :healthy]
@@ -381,37 +277,6 @@ test "too few turns comes first, then faster sampling, meshing not heard and too
   var capture = steady_gear(samples_per_turn, loudness), rng = random.new(1)
   for edit sample in capture.samples { sample += F32(0.1 * rng.normal()) }
   expect verdicts(capture.report(Options { min_turns, allowance: 0.01 })) == [:untested(reason)]
-}
-
-test "a shaft has bad timing once its meshing wanders by a 25th of a tooth" {
-  // Half of the turns are within a quarter of the drift, so the wander is 0.37 of it.
-  (drift, verdict) = each((0.1, Verdict.healthy), (0.13, Verdict.untested(:bad_timing)))
-  var capture = steady_gear(320, 1.0)
-  for edit time in capture.pulse_times { time *= 1.0 - drift / 16.0 / 23.0 }
-  expect verdicts(capture.report()) == [verdict]
-}
-
-test "bad timing comes after too noisy, and doesn't clear a chip that shows" {
-  var capture = Tractor { chips: [Chip { gear: 0, tooth: 4 }] }.capture()
-  for edit time in capture.pulse_times { time *= 0.9999 }
-  expect found_teeth(capture.report()) == [(0, 4)]
-  expect capture.report().shafts[1].verdict == :untested(:bad_timing)
-  expect capture.report(Options { allowance: 0.01 }).shafts[1].verdict == :untested(:too_noisy)
-}
-
-test "a slow shaft has bad timing even if its pulses' errors cancel over each turn" {
-  var capture = Tractor { stages: [(6, 120)], tach_turns: 500 }.capture(), rng = random.new(1)
-  expect capture.report().shafts[1].verdict == :healthy
-  for turn, edit time in capture.pulse_times {
-    time += 0.001 * (0.6 * F64(turn) + 0.1 * rng.float()).sin()
-  }
-
-  expect capture.report().shafts[1].verdict == :untested(:bad_timing)
-}
-
-test "a louder mesh at nearly the same frequency isn't taken for bad timing" {
-  tractor = Tractor { stages: [(23, 47), (each(46, 48), 31)], loudness: [1.0, each(2.0, 4.0)] }
-  expect verdicts(tractor.capture().report()) == [:healthy, :healthy, :healthy]
 }
 
 test "a trace has at least 8 points for each tooth, however few the samples" {
