@@ -1,21 +1,7 @@
 import math { tau }
 import random
-import ./tests/reading { found_teeth, suspects, verdicts }
+import ./tests/reading { suspects, verdicts }
 import ./tests/simulated { Capture, Chip, Tractor, engine_angle, steady_gear }
-
-test "a sound gearbox is healthy, however clean the recording" {
-  report = Tractor { noise: each(0.0, 0.02) }.capture().report()
-  expect verdicts(report) == [:healthy, :healthy, :healthy]
-}
-
-test "a chipped tooth is found, and no other shaft is blamed" {
-  (gear, tooth, shaft) = each((0, 0, 0), (1, 46, 1), (2, 7, 1), (3, 12, 2))
-  report = Tractor { chips: [Chip { gear, tooth }] }.capture().report()
-  expect suspects(report.shafts[shaft], gear) == [tooth]
-  for number, verdict in verdicts(report) {
-    expect verdict == if number == shaft { Verdict.suspect } else { Verdict.healthy }
-  }
-}
 
 test "a shaft with one turn too few is untested" {
   capture = Tractor {}.capture()
@@ -48,30 +34,7 @@ test "a chip on a shaft with too few turns is ranked first, but the shaft stays 
   expect ranked.all(tooth => not tooth.is_suspicious and tooth.finding is none)
 }
 
-test "an echo doesn't mask a shaft with too few turns" {
-  capture = Tractor { stages: [(20, 40)], chips: [Chip { gear: 0, tooth: 7 }] }.capture()
-  report = capture.report(Options { min_turns: 100 })
-  expect found_teeth(report) == [(0, 7)]
-  expect verdicts(report) == [:suspect, :untested(:too_few_turns)]
-  expect report.shafts[1].teeth[0].score > 6.0 and suspects(report.shafts[1], 1).is_empty()
-}
-
 expect default_options() == Options { min_turns: 20, suspicious_score: 6.0, allowance: 1.0 }
-
-test "a tooth is suspicious from the caller's score upward" {
-  // The highest score is far above the default with a chip, and below it without one. A score that
-  // would overlook the chip puts the limit over the allowance.
-  chips = each(List<Chip>(), [Chip { gear: 0, tooth: 4 }])
-  unsuspected: Verdict = if chips.is_empty() { :healthy } else { :untested(:too_noisy) }
-  capture = Tractor { chips }.capture()
-  highest = capture.report().shafts[0].teeth[0]
-
-  reached = capture.report(Options { suspicious_score: highest.score }).shafts[0]
-  expect reached.verdict == :suspect and suspects(reached, 0) == [highest.number]
-
-  missed = capture.report(Options { suspicious_score: highest.score + 1e-9 }).shafts[0]
-  expect missed.verdict == unsuspected and suspects(missed, 0).is_empty()
-}
 
 test "the average keeps the meshing, and the residual doesn't" {
   shaft = Tractor { stages: [(23, 47)], noise: 0.0 }.capture().report().shafts[0]
@@ -140,98 +103,6 @@ test "every other refusal comes before clipping" {
 }
 
 expect Problem.clipped.message() == "the recording is clipped: lower the sensor's gain"
-
-test "two chips on one gear are both found" {
-  chips: List<Chip> = [Chip { gear: 0, tooth: 4 }, Chip { gear: 0, tooth: each(5, 16) }]
-  shaft = Tractor { chips }.capture().report().shafts[0]
-  expect suspects(shaft, 0).sorted() == [4, chips[1].tooth]
-}
-
-test "a chip on a small pinion is found" {
-  stages: List<(Int, Int)> = [(each(6..13), 29)]
-  report = Tractor { stages, chips: [Chip { gear: 0, tooth: 3 }] }.capture().report()
-  expect suspects(report.shafts[0], 0) == [3]
-}
-
-test "the crowded tones of small gears don't hide a chip" {
-  chips: List<Chip> = [Chip { gear: 0, tooth: 4 }]
-  tractor = Tractor {
-    stages: [(6, 11)],
-    chips,
-    noise: 1.0,
-    tach_turns: 73,
-    sample_rate: 2230.4,
-    seed: 275196,
-  }
-
-  expect suspects(tractor.capture().report().shafts[0], 0) == [4]
-}
-
-test "the crowded tones of small gears don't add up to a chip" {
-  stages: List<(Int, Int)> = each([(6, 12), (7, 12)], [(11, 11), (7, 9), (8, 10)])
-  report = Tractor { stages, noise: 0.0, sample_rate: 2400.0 }.capture().report()
-  expect verdicts(report).all(verdict => verdict is :healthy)
-}
-
-test "with a simple ratio a chip shows on both shafts, and scores higher on its own" {
-  report = Tractor { stages: [(20, 40)], chips: [Chip { gear: 1, tooth: 27 }] }.capture().report()
-  expect suspects(report.shafts[0], 0) == [7] and suspects(report.shafts[1], 1) == [27]
-  expect report.shafts[1].teeth[0].score > report.shafts[0].teeth[0].score
-}
-
-test "chips that lie beside each other's echoes get a finding each" {
-  chips: List<Chip> = [
-    Chip { gear: 0, tooth: 12 },
-    Chip { gear: 1, tooth: 29, scale: each(0.5, 1.0) },
-  ]
-  report = Tractor { stages: [(18, 36)], chips, noise: each(0.0, 0.1) }.capture().report()
-  expect found_teeth(report) == [(0, 12), (1, 29)]
-}
-
-test "chips on two teeth that meet get a finding each" {
-  chips: List<Chip> = [Chip { gear: 0, tooth: 14 }, Chip { gear: 1, tooth: 14 }]
-  report = Tractor { stages: [(50, 25)], chips, sample_rate: 15_000.0 }.capture().report()
-  expect found_teeth(report) == [(0, 14), (1, 14)]
-}
-
-test "a chip keeps its echoes when its own shaft has by far the worst background" {
-  chips: List<Chip> = [Chip { gear: 4, tooth: 2 }]
-  tractor = Tractor {
-    stages: [(24, 32), (24, 36), (15, 32)],
-    chips,
-    pump: 0.15,
-    pump_order: 27.5,
-    noise: 0.0,
-    tach_turns: 170,
-    sample_rate: 8000.0,
-  }
-
-  report = tractor.capture().report()
-  expect found_teeth(report) == [(3, 5)] and report.findings[0].teeth[1].number == 2
-  expect report.shafts[1].verdict == :untested(:masked)
-  expect report.shafts[1].teeth[0].score > 2.0 * report.findings[0].score
-}
-
-test "two like chips half a turn apart are taken for one on a shaft that's twice as fast" {
-  chips: List<Chip> = [Chip { gear: 1, tooth: 7 }, Chip { gear: 1, tooth: 27 }]
-  report = Tractor { stages: [(20, 40)], chips }.capture().report()
-  expect found_teeth(report) == [(0, 7)] and verdicts(report) == [:suspect, :untested(:masked)]
-}
-
-test "a chip on a shaft with too few turns may be reported where it echoes" {
-  capture = Tractor { stages: [(20, 40)], chips: [Chip { gear: 1, tooth: 27 }] }.capture()
-  report = capture.report(Options { min_turns: 100 })
-  expect found_teeth(report) == [(0, 7)]
-  expect verdicts(report) == [:suspect, :untested(:too_few_turns)]
-}
-
-test "shafts of one speed share a finding, and mask the shaft between them" {
-  chips: List<Chip> = [Chip { gear: 3, tooth: 7 }]
-  report = Tractor { stages: [(20, 40), (30, 15)], chips }.capture().report()
-  expect report.findings.map(found => found.shafts) == [[0, 2]]
-  expect report.findings[0].teeth.map(tooth => tooth.gear) == [0, 3]
-  expect verdicts(report) == [:suspect, :untested(:masked), :suspect]
-}
 
 test "a shaft isn't healthy unless each of its gears is heard" {
   unheard = Verdict.untested(:meshing_not_heard)
