@@ -1,6 +1,6 @@
 #!/bin/sh
 set -e
-# Tests the library as C sees it, with a program for each subject. It starts in the project's folder.
+# Tests the library from C, with a program for each subject. It starts in the project's folder.
 
 sh hosts/c/build.sh dist/hosts hosts/c/tests/*.c
 

@@ -1,4 +1,4 @@
-// What the tests share: one way to analyze a recording, and the questions that they ask of a report.
+// What the tests share: one way to analyze a recording, and the questions to ask of its report.
 #ifndef TRIAL_H
 #define TRIAL_H
 
