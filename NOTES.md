@@ -12,7 +12,7 @@ There are none.
 3. **Never healthy without evidence.** A shaft with fewer usable turns than the minimum is untested.
    No shaft is healthy if it has a suspicious tooth, fewer live turns than the minimum, a gear with
    fewer than 5 samples for each tooth, a detection limit over the allowance times the amplitude of
-   its quietest gear's meshing tone, or turns that fail the rule on timing.
+   its quietest gear's meshing tone, or turns that fail the rule on timing in docs/rules.md.
 4. **Sound gears aren't accused,** whether for a wandering speed, missed or doubled pulses, normal
    meshing at any angle, knocks, or a sensor that worked for only part of the test. Where the
    recording can't settle it, the shaft is untested.
